@@ -29,6 +29,15 @@ WrongSize is Shown {
   }
 }
 
+// Two selections can't be combined, since their photos have these different widths and heights.
+pub data DifferentPhotos { first: (Side, Side), second: (Side, Side) }
+
+DifferentPhotos is Shown {
+  fn text(self) -> Text {
+    "can't combine a selection of {@first.0}x{@first.1} with one of {@second.0}x{@second.1}"
+  }
+}
+
 // Two selections are equal if they're the same size, and every pixel has the same coverage.
 pub type Selection { pub readonly width: Side, pub readonly height: Side, rows: List<Row> }
   where rows.size == height
@@ -81,4 +90,32 @@ pub fn Selection.row(self, y: Size) -> [Run] {
 // Selects each pixel as strongly as it was unselected.
 pub fn Selection.inverted(self) -> Selection {
   Selection { width: @width, height: @height, rows: parallel.map(@rows, row => row.inverted()) }
+}
+
+// Adds the coverages, up to fully selected. Shapes that share an edge join with no seam.
+pub fn Selection.plus(self, other: Selection) -> Selection fails DifferentPhotos {
+  @combined(other, (ours, theirs) => ours.saturating_add(theirs))
+}
+
+// Takes the other's coverage away, down to unselected.
+pub fn Selection.minus(self, other: Selection) -> Selection fails DifferentPhotos {
+  @combined(other, (ours, theirs) => ours.saturating_sub(theirs))
+}
+
+// Keeps the weaker coverage of each pixel.
+pub fn Selection.intersection(self, other: Selection) -> Selection fails DifferentPhotos {
+  @combined(other, (ours, theirs) => min(ours, theirs))
+}
+
+fn Selection.combined(
+  self,
+  other: Selection,
+  rule: pure fn(Coverage, Coverage) -> Coverage,
+) -> Selection {
+  if @width != other.width or @height != other.height {
+    fail DifferentPhotos { first: (@width, @height), second: (other.width, other.height) }
+  }
+
+  rows = parallel.filled_by(@height, y => @rows[y].combined(other.rows[y], rule))
+  Selection { width: @width, height: @height, rows }
 }

@@ -110,3 +110,20 @@ pub fn Row.unpack(self, left: Position, edit pixels: [Coverage]) {
 pub fn Row.inverted(self) -> Row {
   Row { runs: @runs.map(run => Run(run.end(), full - run.coverage())) }
 }
+
+// Applies `rule` to each pair of pixels, in time that depends only on the number of runs.
+pub inline fn Row.combined(self, other: Row, rule: fn(Coverage, Coverage) -> Coverage) -> Row {
+  require @width() == other.width()
+
+  var row = Row(), i: Size = 0, j: Size = 0
+  row.runs.reserve(max(@runs.size, other.runs.size))
+  while i < @runs.size {
+    (ours, theirs) = (@runs[i], other.runs[j])
+    end = min(ours.end(), theirs.end())
+    row.fill_to(end, rule(ours.coverage(), theirs.coverage()))
+    i += Int(ours.end() == end)
+    j += Int(theirs.end() == end)
+  }
+
+  row
+}
