@@ -7,6 +7,7 @@ pub module
 
 import parallel
 import ./core/runs { Row, full }
+import ./core/shapes
 
 // How strongly a pixel is selected, from 0 (not at all) to 255 (fully).
 pub type Coverage = runs.Coverage
@@ -19,6 +20,13 @@ pub type Position = runs.Position
 
 // Pixels of one coverage, from the end of the run before it (or column 0) up to `end()`.
 pub type Run = runs.Run
+
+// An `x` and a `y` in pixels, which needn't be whole, or on the photo. The first pixel is the
+// square from (0, 0) to (1, 1).
+pub type Point = shapes.Point
+
+// A shape's `point` was NaN, infinite, or more than 10^12 pixels from the photo's corner.
+pub type BadPoint = shapes.BadPoint
 
 // A list of pixels didn't have the size that the call needs. Nothing has been changed.
 pub data WrongSize { expected: Int, found: Int }
@@ -50,6 +58,18 @@ pub fn Selection.nothing(width: Side, height: Side) -> Selection {
 
 pub fn Selection.everything(width: Side, height: Side) -> Selection {
   Selection { width, height, rows: List.filled(height, Row.uniform(width, full)) }
+}
+
+// Selects each pixel by how much of it is inside the rectangle. The corners can be in any order.
+pub fn Selection.rectangle(width: Side, height: Side, corner: Point, opposite: Point) -> Selection
+    fails BadPoint {
+  Selection { width, height, rows: shapes.rectangle(width, height, corner, opposite) }
+}
+
+// Selects the ellipse that just fits in a rectangle with those corners.
+pub fn Selection.ellipse(width: Side, height: Side, corner: Point, opposite: Point) -> Selection
+    fails BadPoint {
+  Selection { width, height, rows: shapes.ellipse(width, height, corner, opposite) }
 }
 
 // Reads a mask that has one byte for each pixel, a row at a time.
