@@ -72,6 +72,12 @@ pub fn Selection.ellipse(width: Side, height: Side, corner: Point, opposite: Poi
   Selection { width, height, rows: shapes.ellipse(width, height, corner, opposite) }
 }
 
+// Selects everything that a path goes around, however many times and in either direction. The last
+// point is joined to the first.
+pub fn Selection.lasso(width: Side, height: Side, points: [Point]) -> Selection fails BadPoint {
+  Selection { width, height, rows: shapes.lasso(width, height, points) }
+}
+
 // Reads a mask that has one byte for each pixel, a row at a time.
 pub fn Selection.from_mask(width: Side, height: Side, mask: [Coverage]) -> Selection
     fails WrongSize {

@@ -59,6 +59,74 @@ pub fn ellipse(width: Side, height: Side, corner: Point, opposite: Point) -> Lis
   })
 }
 
+// The inside is wherever the path winds around, so a hand that overlaps its own track leaves no
+// hole.
+pub fn lasso(width: Side, height: Side, points: [Point]) -> List<Row> {
+  check_points(points)
+  edges = lasso_edges(points, height)
+  draw_bands(width, height, (start, end, edit painter) => {
+    var active = edges.filter(edge => edge.start < start * lines_per_row < edge.end)
+    var next = edges.partition_point(edge => edge.start < start * lines_per_row)
+    for y in start..end {
+      for line in y * lines_per_row..(y + 1) * lines_per_row {
+        while edges.get(next) is some(edge) and edge.start == line {
+          active.push(edge)
+          next += 1
+        }
+
+        move_to_line(edit active, line)
+        paint_inside(active, edit painter)
+      }
+
+      painter.finish_row()
+    }
+  })
+}
+
+// A straight piece of a lasso, which crosses the measuring lines from `start` up to `end`.
+type Edge {
+  start: Int,
+  end: Int,
+  top: Point,
+  slope: F64,    // How far it moves right for each pixel down.
+  winding: Int,  // 1 if the path runs down it, and -1 if it runs up.
+  x: F64 = 0.0,  // Where it crosses the current line.
+}
+
+// Returns the edges that cross a measuring line of the photo, from the top down.
+fn lasso_edges(points: [Point], height: Side) -> List<Edge> {
+  var edges = List<Edge>()
+  for i, from in points {
+    to = points[(i + 1) % points.size]
+    (top, bottom, winding) = if from.y < to.y { (from, to, 1) } else { (to, from, -1) }
+    (start, end) = (first_line_from(top.y, height), first_line_from(bottom.y, height))
+    if start == end { continue }
+    edges.push(Edge { start, end, top, slope: (bottom.x - top.x) / (bottom.y - top.y), winding })
+  }
+
+  edges.sort_by_int(edge => edge.start)
+  edges
+}
+
+// Drops the edges that have ended, and orders the rest by where they cross the line.
+fn move_to_line(edit edges: List<Edge>, line: Int) {
+  edges.retain(edge => edge.end > line)
+  for edit edge in edges {
+    edge.x = edge.top.x + (line_y(line) - edge.top.y) * edge.slope
+  }
+
+  if not edges.is_sorted_by(edge => edge.x) { edges.sort_by(edge => edge.x) }
+}
+
+fn paint_inside(edges: [Edge], edit painter: Painter) {
+  var winding = 0, left = 0.0
+  for edge in edges {
+    if winding == 0 { left = edge.x }
+    winding += edge.winding
+    if winding == 0 { painter.add_span(left, edge.x, steps / lines_per_row) }
+  }
+}
+
 fn check_points(points: [Point]) {
   for point in points {
     // A NaN fails both comparisons.
@@ -70,6 +138,11 @@ fn check_points(points: [Point]) {
 
 // How far down the photo a measuring line is.
 fn line_y(line: Int) -> F64 { (F64(line) + 0.5) / F64(lines_per_row) }
+
+// The first of the photo's measuring lines that isn't above y.
+fn first_line_from(y: F64, height: Side) -> Int {
+  (y * F64(lines_per_row) - 0.5).ceil().to_int_clamped(0, height * lines_per_row)
+}
 
 // Rounds a coordinate to the nearest step. One that's off the photo moves to its edge, which is how
 // shapes are cropped.

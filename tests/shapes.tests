@@ -64,10 +64,59 @@ test "an ellipse that spans several bands has the right area" {
   expect area(selection).is_near(pi * 140.0 * 100.0, 0.5)
 }
 
+// Counts the turns that a path makes around a point, by which side of each edge the point is on.
+fn turns_around(path: [Point], x: F64, y: F64) -> Int {
+  var turns = 0
+  for i, a in path {
+    b = path[(i + 1) % path.size]
+    side = (b.x - a.x) * (y - a.y) - (x - a.x) * (b.y - a.y)
+    if a.y <= y < b.y and side > 0.0 { turns += 1 }
+    if b.y <= y < a.y and side < 0.0 { turns -= 1 }
+  }
+
+  turns
+}
+
+type Spots = List<Spot> where it.size <= 8
+
+test "a lasso selects what it goes around" (width: Small, height: Small, spots: Spots) {
+  path = spots.map(spot => spot.point())
+  model = sampled(width, height, 32, (x, y) => turns_around(path, x, y) != 0)
+
+  // The model can misplace each edge by 1/64 of a pixel, and the lasso by 1/512.
+  expect largest_difference(Selection.lasso(width, height, path), model) <= 1 + path.size * 9 / 2
+}
+
+test "a lasso around a rectangle selects it, in either direction or twice over" {
+  corners = [point(2.5, 3.25), point(9.125, 3.25), point(9.125, 150.5), point(2.5, 150.5)].list()
+  path = each(corners, corners.reversed(), corners + corners)
+  expect Selection.lasso(12, 160, path) == Selection.rectangle(12, 160, corners[0], corners[2])
+}
+
+test "both halves of a figure of eight are selected" {
+  path = [point(0.0, 0.0), point(200.0, 200.0), point(200.0, 0.0), point(0.0, 200.0)]
+  selection = Selection.lasso(200, 200, path)
+  expect selection.coverage_at(10, 100) == 255 and selection.coverage_at(190, 100) == 255
+  expect selection.coverage_at(100, 10) == 0 and area(selection).is_near(20_000.0, 1.0)
+}
+
+test "lassos that share an edge join with no seam" (top: Eighths, bottom: Eighths) {
+  (a, b) = (point(F64(top) / 7.0, 0.0), point(F64(bottom) / 7.0, 12.0))
+  left = Selection.lasso(12, 12, [a, b, point(-9.0, 12.0), point(-9.0, 0.0)])
+  right = Selection.lasso(12, 12, [a, b, point(30.0, 12.0), point(30.0, 0.0)])
+  expect left.plus(right) == Selection.everything(12, 12)
+}
+
+test "a lasso with no area selects nothing" {
+  line = [point(1.0, 1.0), point(4.0, 3.0)].list()
+  expect Selection.lasso(5, 5, line[..each(0..3)]) == Selection.nothing(5, 5)
+}
+
 test "a shape can be far larger than the photo" {
   (a, b) = (point(-1e12, -1e12), point(1e12, 1e12))
   expect Selection.rectangle(5, 5, a, b) == Selection.everything(5, 5)
   expect Selection.ellipse(5, 5, a, b) == Selection.everything(5, 5)
+  expect Selection.lasso(2, 2, [a, b, point(1e12, -1e12)]).to_mask() == [128, 255, 0, 128]
 }
 
 test "a point that can't be placed is refused" {
@@ -75,4 +124,5 @@ test "a point that can't be placed is refused" {
   (good, wrong) = (point(1.0, 1.0), each(point(bad, 0.0), point(0.0, bad)))
   expect Selection.rectangle(5, 5, good, wrong) fails BadPoint { .. }
   expect Selection.ellipse(5, 5, wrong, good) fails BadPoint { .. }
+  expect Selection.lasso(5, 5, [good, good, wrong]) fails BadPoint { .. }
 }
