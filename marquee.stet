@@ -6,6 +6,7 @@
 pub module
 
 import parallel
+import ./core/blending
 import ./core/runs { Row, full }
 import ./core/shapes
 
@@ -27,6 +28,13 @@ pub type Point = shapes.Point
 
 // A shape's `point` was NaN, infinite, or more than 10^12 pixels from the photo's corner.
 pub type BadPoint = shapes.BadPoint
+
+// What a photo's channels can be: u8, u16 or F32.
+pub trait Sample = blending.Sample
+
+// How many samples a photo has for each pixel, such as 3 for red, green and blue. With more, the
+// largest photo's samples couldn't be counted in an Int.
+pub type Channels = Int where 1 <= it <= 32_767
 
 // A list of pixels didn't have the size that the call needs. Nothing has been changed.
 pub data WrongSize { expected: Int, found: Int }
@@ -144,4 +152,43 @@ fn Selection.combined(
 
   rows = parallel.filled_by(@height, y => @rows[y].combined(other.rows[y], rule))
   Selection { width: @width, height: @height, rows }
+}
+
+// Adjusts the selected part of a photo in place. The photo has `channels` samples for each pixel,
+// a row at a time.
+//
+// `change(x, y, edit samples)` gets a copy of some selected pixels that lie side by side, starting
+// at (x, y), and adjusts them at full strength. They're then mixed into the photo by their
+// coverage. Rows are adjusted on several cores.
+pub fn Selection.adjust<S: Sample>(
+  self,
+  edit photo: [S],
+  channels: Channels,
+  change: pure fn(Int, Int, edit [S]),
+) fails WrongSize {
+  @check_samples(photo.size, channels)
+  parallel.each_index(@height, y => {
+    edit line = photo.chunk(y, @width * channels)
+    blending.adjust_row(
+      @rows[y],
+      edit line,
+      channels,
+      (x, edit samples) => change(x, y, edit samples),
+    )
+  })
+}
+
+// Like `adjust`, for an adjustment that has already been made to a copy of the whole photo.
+pub fn Selection.blend<S: Sample>(self, edit photo: [S], channels: Channels, adjusted: [S])
+    fails WrongSize {
+  @check_samples(adjusted.size, channels)
+  @adjust(edit photo, channels, (x, y, edit samples) => {
+    start = (y * @width + x) * channels
+    samples.copy_from(adjusted[start..start + samples.size])
+  })
+}
+
+fn Selection.check_samples(self, found: Size, channels: Channels) {
+  expected = @width * @height * channels
+  if found != expected { fail WrongSize { expected, found } }
 }

@@ -49,6 +49,13 @@ pub fn Row.uniform(width: Side, coverage: Coverage) -> Row { Row { runs: [Run(wi
 
 pub fn Row.width(self) -> Position { @runs.last()?.end() else 0 }
 
+// The first column of a run. An index just past the last run gives the row's width.
+pub fn Row.start_of(self, index: Size) -> Position {
+  require index <= @runs.size
+
+  if index == 0 { 0 } else { @runs[index - 1].end() }
+}
+
 // Adds pixels of one coverage until the row is `end` wide.
 pub inline fn Row.fill_to(edit self, end: Position, coverage: Coverage) {
   require end >= @width()

@@ -1,0 +1,65 @@
+import marquee { Selection, WrongSize }
+import ./masks { Small, blotches }
+
+type FewChannels = Int where 1 <= it <= 4
+
+fn plain_mix(original: Int, adjusted: Int, coverage: u8) -> Int {
+  exact = F64(original) + F64(adjusted - original) * F64(coverage) / 255.0
+  exact.round().to_int() else panic("a mix of two samples is finite")
+}
+
+test "a blend mixes each pixel by its coverage" (
+  width: Small,
+  height: Small,
+  channels: FewChannels,
+  seed: u32,
+) {
+  mask = blotches(width, height, seed)
+  original = List.filled_by(width * height * channels, i => u8.wrap(i * 37 + seed))
+  adjusted = List.filled_by(original.size, i => u8.wrap(i * 101))
+  var photo = copy original
+  mask.selection().blend(edit photo, channels, adjusted)
+  for i, sample in photo {
+    expect sample == plain_mix(original[i], adjusted[i], mask.pixels[i / channels])
+  }
+}
+
+test "an adjustment alters only selected pixels" (
+  width: Small,
+  height: Small,
+  channels: FewChannels,
+  seed: u32,
+) {
+  mask = blotches(width, height, seed)
+  var photo = List<u16>.filled(width * height * channels, 300)
+  mask.selection().adjust(edit photo, channels, (_, _, edit samples) => samples.fill(65_535))
+  for i, sample in photo {
+    coverage = mask.pixels[i / channels]
+    expect (sample == 300) == (coverage == 0)
+    expect sample == plain_mix(300, 65_535, coverage)
+  }
+}
+
+test "an adjustment is given the photo's pixels and their place" {
+  var photo: List<u8> = [1, 2, 3, 4, 5, 6, 7, 8]
+  selection = Selection.from_mask(4, 2, [0, 255, 255, 0, 255, 0, 0, 255])
+  selection.adjust(edit photo, 1, (x, y, edit samples) => {
+    for i, edit sample in samples { sample += u8(100 * y + 10 * (x + i)) }
+  })
+
+  expect photo == [1, 12, 23, 4, 105, 6, 7, 138]
+}
+
+test "a NaN in an adjustment doesn't reach unselected pixels" {
+  var photo: List<F32> = [0.25, 0.0, 0.5]
+  Selection.from_mask(3, 1, [0, 51, 255]).blend(edit photo, 1, [F32.nan(), 5.0, 0.125])
+  expect photo == [0.25, 1.0, 0.125]
+}
+
+test "a photo of the wrong size is refused, and left alone" {
+  selection = Selection.everything(2, 1)
+  var photo: List<u8> = [1, 2, 3, 4]
+  expect selection.blend(edit photo, 2, [9, 9, 9]) fails WrongSize { expected: 4, found: 3 }
+  expect selection.blend(edit photo, 1, [9, 9]) fails WrongSize { expected: 2, found: 4 }
+  expect photo == [1, 2, 3, 4]
+}
