@@ -7,6 +7,8 @@ pub module
 
 import parallel
 import ./core/blending
+import ./core/growing
+import ./core/patches { Tiling }
 import ./core/runs { Row, full }
 import ./core/shapes
 
@@ -28,6 +30,9 @@ pub type Point = shapes.Point
 
 // A shape's `point` was NaN, infinite, or more than 10^12 pixels from the photo's corner.
 pub type BadPoint = shapes.BadPoint
+
+// A distance to grow, shrink or feather by, from 0 to 65,535 pixels.
+pub type Radius = patches.Radius
 
 // What a photo's channels can be: u8, u16 or F32.
 pub trait Sample = blending.Sample
@@ -153,6 +158,17 @@ fn Selection.combined(
   rows = parallel.filled_by(@height, y => @rows[y].combined(other.rows[y], rule))
   Selection { width: @width, height: @height, rows }
 }
+
+// Gives each pixel the strongest coverage within `radius` of it. Corners become round, and a soft
+// edge stays soft.
+pub fn Selection.grown(self, radius: Radius) -> Selection {
+  rows = growing.grow(@rows, @width, radius, Tiling.best(@height, radius))
+  Selection { width: @width, height: @height, rows }
+}
+
+// Gives each pixel the weakest coverage within `radius` of it. Only pixels of the photo count, so a
+// sky doesn't pull away from the top of the frame.
+pub fn Selection.shrunk(self, radius: Radius) -> Selection { @inverted().grown(radius).inverted() }
 
 // Adjusts the selected part of a photo in place. The photo has `channels` samples for each pixel,
 // a row at a time.

@@ -1,6 +1,8 @@
 // Plain masks, with a byte for each pixel, which the tests use as their model of a selection.
 import marquee { Selection }
 import random
+import ../core/patches { Tiling }
+import ../core/runs { Row }
 
 pub data Mask { width: Int, height: Int, pixels: List<u8> }
 
@@ -16,6 +18,22 @@ pub fn Mask.at(self, x: Int, y: Int) -> u8 {
 
 pub fn Mask.selection(self) -> Selection { Selection.from_mask(@width, @height, @pixels) }
 
+pub fn Mask.rows(self) -> List<Row> {
+  @pixels.chunks(@width).map(pixels => {
+    var row = Row()
+    row.extend(pixels)
+    row
+  })
+}
+
+// Cuts even a small mask into many bands and patches.
+pub data FineTiling { band_height: Small, patch_width: Wide, shortest_flat: Small }
+
+pub fn FineTiling.tiling(self) -> Tiling {
+  Tiling { band_height: @band_height, patch_width: @patch_width, shortest_flat: @shortest_flat }
+}
+
+pub type Medium = Int where 1 <= it <= 40
 pub type Small = Int where 1 <= it <= 12
 pub type Wide = Int where 1 <= it <= 100
 

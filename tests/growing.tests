@@ -1,0 +1,63 @@
+import marquee { Point, Selection }
+import ../core/growing
+import ./masks { FineTiling, Mask, Medium, Small, blotches }
+
+type SmallRadius = Int where 0 <= it <= 16
+
+// The coverages of the mask's pixels that are within the radius of (x, y).
+fn disc(mask: Mask, x: Int, y: Int, radius: Int) -> List<u8> {
+  var found = List<u8>()
+  for v in max(y - radius, 0)..min(y + radius + 1, mask.height) {
+    for u in max(x - radius, 0)..min(x + radius + 1, mask.width) {
+      if (u - x) * (u - x) + (v - y) * (v - y) <= radius * radius { found.push(mask.at(u, v)) }
+    }
+  }
+
+  found
+}
+
+fn plain_grow(mask: Mask, radius: Int) -> Mask {
+  Mask.of(mask.width, mask.height, (x, y) => disc(mask, x, y, radius).max() else panic("no center"))
+}
+
+fn plain_shrink(mask: Mask, radius: Int) -> Mask {
+  Mask.of(mask.width, mask.height, (x, y) => disc(mask, x, y, radius).min() else panic("no center"))
+}
+
+test "each pixel takes the strongest or weakest near it" (
+  width: Small,
+  height: Small,
+  radius: SmallRadius,
+  seed: u32,
+) {
+  mask = blotches(width, height, seed)
+  expect mask.selection().grown(radius) == plain_grow(mask, radius).selection()
+  expect mask.selection().shrunk(radius) == plain_shrink(mask, radius).selection()
+}
+
+test "growing doesn't depend on the tiling" (
+  width: Medium,
+  height: Medium,
+  radius: SmallRadius,
+  seed: u32,
+  fine: FineTiling,
+) {
+  mask = blotches(width, height, seed)
+  expect growing.grow(mask.rows(), width, radius, fine.tiling()) == plain_grow(mask, radius).rows()
+}
+
+test "a pixel grows into a disc, across bands" {
+  radius = each(1, 5, 41, 100)
+  dot = Selection.rectangle(260, 250, Point { x: 140.0, y: 126.0 }, Point { x: 141.0, y: 127.0 })
+  expected = Mask.of(260, 250, (x, y) => {
+    if (x - 140) * (x - 140) + (y - 126) * (y - 126) <= radius * radius { 255 } else { 0 }
+  })
+
+  expect dot.grown(radius) == expected.selection()
+}
+
+test "the largest radius reaches the whole photo" {
+  selection = Selection.from_mask(3, 2, [9, 5, 5, 5, 5, 2])
+  expect selection.grown(65_535).to_mask() == [9, 9, 9, 9, 9, 9]
+  expect selection.shrunk(65_535).to_mask() == [2, 2, 2, 2, 2, 2]
+}
