@@ -7,6 +7,7 @@ pub module
 
 import parallel
 import ./core/blending
+import ./core/feathering
 import ./core/growing
 import ./core/patches { Tiling }
 import ./core/runs { Row, full }
@@ -169,6 +170,13 @@ pub fn Selection.grown(self, radius: Radius) -> Selection {
 // Gives each pixel the weakest coverage within `radius` of it. Only pixels of the photo count, so a
 // sky doesn't pull away from the top of the frame.
 pub fn Selection.shrunk(self, radius: Radius) -> Selection { @inverted().grown(radius).inverted() }
+
+// Softens each edge, so that it fades over `radius` pixels on both sides. The photo's own frame
+// isn't an edge, so a sky stays fully selected up to it.
+pub fn Selection.feathered(self, radius: Radius) -> Selection {
+  rows = feathering.feather(@rows, @width, radius, Tiling.best(@height, radius))
+  Selection { width: @width, height: @height, rows }
+}
 
 // Adjusts the selected part of a photo in place. The photo has `channels` samples for each pixel,
 // a row at a time.

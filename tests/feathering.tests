@@ -1,0 +1,92 @@
+import marquee { Point, Selection }
+import ../core/feathering
+import ./masks { FineTiling, Mask, Medium, Small, blotches }
+
+type SmallRadius = Int where 0 <= it <= 16
+
+// Blurs a single point with three boxes, whose reaches are as equal as they can be.
+fn weights(radius: Int) -> List<F64> {
+  var spread: List<F64> = [1.0]
+  for box in 0..3 {
+    size = (radius + box) / 3 * 2 + 1
+    var wider = List.filled(spread.size + size - 1, 0.0)
+    for i, weight in spread {
+      for j in 0..size { wider[i + j] += weight / F64(size) }
+    }
+
+    spread = wider
+  }
+
+  spread
+}
+
+// The blurred coverages before they're rounded.
+fn plain_feather(mask: Mask, radius: Int) -> List<F64> {
+  (kernel, width) = (weights(radius), mask.width)
+  var across = List.filled(mask.pixels.size, 0.0), down = List.filled(mask.pixels.size, 0.0)
+  for i, edit sum in across {
+    for k, weight in kernel {
+      sum += weight * F64(mask.at((i % width + k - radius).clamp(0, width - 1), i / width))
+    }
+  }
+
+  for i, edit sum in down {
+    for k, weight in kernel {
+      sum += weight * across[(i / width + k - radius).clamp(0, mask.height - 1) * width + i % width]
+    }
+  }
+
+  down
+}
+
+fn expect_plain_feather(mask: Mask, radius: Int) {
+  exact = plain_feather(mask, radius)
+  for i, coverage in mask.selection().feathered(radius).to_mask() {
+    // It's rounded to a 257th between the two directions, and to a whole number at the end.
+    expect F64(coverage).is_near(exact[i], 0.503)
+  }
+}
+
+test "feathering is three box blurs" (
+  width: Medium,
+  height: Medium,
+  radius: SmallRadius,
+  seed: u32,
+) {
+  expect_plain_feather(blotches(width, height, seed), radius)
+}
+
+test "a radius can be wider than the photo" (width: Small, height: Small, seed: u32) {
+  expect_plain_feather(blotches(width, height, seed), 200)
+}
+
+test "feathering doesn't depend on the tiling" (
+  width: Medium,
+  height: Medium,
+  radius: SmallRadius,
+  seed: u32,
+  fine: FineTiling,
+) {
+  mask = blotches(width, height, seed)
+  whole = Mask { width, height, pixels: mask.selection().feathered(radius).to_mask() }
+  expect feathering.feather(mask.rows(), width, radius, fine.tiling()) == whole.rows()
+}
+
+test "a feathered edge fades evenly, and only within the radius" {
+  sky = Selection.rectangle(60, 300, Point { x: 0.0, y: 0.0 }, Point { x: 60.0, y: 130.0 })
+  soft = sky.feathered(12)
+  for y in 0..300 { expect soft.row(y).size == 1 }
+  for y in 0..118 { expect soft.coverage_at(0, y) == 255 }
+  for y in 142..300 { expect soft.coverage_at(0, y) == 0 }
+  for y in 118..142 {
+    expect soft.coverage_at(0, y) <= soft.coverage_at(0, y - 1)
+    expect soft.coverage_at(0, y) == 255 - soft.coverage_at(0, 259 - y)
+    expect (soft.coverage_at(0, y) >= 128) == (y < 130)
+  }
+}
+
+test "the largest radius doesn't overflow the sums" {
+  expect Selection.from_mask(2, 2, [255, 255, 255, 254]).feathered(65_535)
+    == Selection.everything(2, 2)
+  expect Selection.from_mask(2, 2, [255, 0, 0, 0]).feathered(65_535).to_mask() == [64, 64, 64, 64]
+}
