@@ -9,6 +9,7 @@ import parallel
 import ./core/blending
 import ./core/feathering
 import ./core/growing
+import ./core/outlines { half }
 import ./core/patches { Tiling }
 import ./core/runs { Row, full }
 import ./core/shapes
@@ -41,6 +42,22 @@ pub trait Sample = blending.Sample
 // How many samples a photo has for each pixel, such as 3 for red, green and blue. With more, the
 // largest photo's samples couldn't be counted in an Int.
 pub type Channels = Int where 1 <= it <= 32_767
+
+// The boundary of a selection, as loops: `loop_count()` and `corners_of(index)`.
+pub type Outline = outlines.Outline
+
+// The `x` and `y` of a place where an outline turns.
+pub type Corner = outlines.Corner
+
+// Something is selected, but no pixel is half selected, so there's no outline to show. An
+// adjustment would still change the photo.
+pub data TooFaint { strongest: Coverage }
+
+TooFaint is Shown {
+  fn text(self) -> Text {
+    "the selection is too faint to have an outline: its strongest pixel is {@strongest} out of 255"
+  }
+}
 
 // A list of pixels didn't have the size that the call needs. Nothing has been changed.
 pub data WrongSize { expected: Int, found: Int }
@@ -125,6 +142,17 @@ pub fn Selection.row(self, y: Size) -> [Run] {
   require y < @height
 
   @rows[y].runs
+}
+
+// The highest coverage of any pixel. It's 0 if nothing is selected.
+pub fn Selection.strongest(self) -> Coverage {
+  var strongest: Coverage = 0
+  for row in @rows {
+    for run in row.runs { strongest = max(strongest, run.coverage()) }
+    if strongest == full { break }
+  }
+
+  strongest
 }
 
 // Selects each pixel as strongly as it was unselected.
@@ -215,4 +243,12 @@ pub fn Selection.blend<S: Sample>(self, edit photo: [S], channels: Channels, adj
 fn Selection.check_samples(self, found: Size, channels: Channels) {
   expected = @width * @height * channels
   if found != expected { fail WrongSize { expected, found } }
+}
+
+// Traces the boundary of the pixels that are at least half selected. If nothing at all is selected,
+// the outline has no loops.
+pub fn Selection.outline(self) -> Outline fails TooFaint {
+  strongest = @strongest()
+  if 0 < strongest < half { fail TooFaint { strongest } }
+  outlines.trace_rows(@rows)
 }

@@ -16,6 +16,8 @@ pub fn Mask.at(self, x: Int, y: Int) -> u8 {
   if 0 <= x < @width and 0 <= y < @height { @pixels[y * @width + x] } else { 0 }
 }
 
+pub fn Mask.is_half_selected(self, x: Int, y: Int) -> Bool { F64(@at(x, y)) / 255.0 >= 0.5 }
+
 pub fn Mask.selection(self) -> Selection { Selection.from_mask(@width, @height, @pixels) }
 
 pub fn Mask.rows(self) -> List<Row> {
