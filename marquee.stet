@@ -13,6 +13,7 @@ import ./core/outlines { half }
 import ./core/patches { Tiling }
 import ./core/runs { Row, full }
 import ./core/shapes
+import ./core/views
 
 // How strongly a pixel is selected, from 0 (not at all) to 255 (fully).
 pub type Coverage = runs.Coverage
@@ -48,6 +49,16 @@ pub type Outline = outlines.Outline
 
 // The `x` and `y` of a place where an outline turns.
 pub type Corner = outlines.Corner
+
+// `screen` pixels on the screen show `photo` pixels of the photo, so 1 and 4 is 25%.
+pub type Zoom = views.Zoom
+
+// A place on the zoomed photo, in screen pixels, within 2^48 of its corner.
+pub type Scroll = views.Scroll
+
+// A window of `width` by `height` screen pixels, at a `zoom`, that's scrolled to `left` and `top`.
+// Its `column_at(x)` and `row_at(y)` say which pixel of the photo a screen pixel shows.
+pub type View = views.View
 
 // Something is selected, but no pixel is half selected, so there's no outline to show. An
 // adjustment would still change the photo.
