@@ -6,6 +6,7 @@
 pub module
 
 import parallel
+import ./core/ants
 import ./core/blending
 import ./core/feathering
 import ./core/growing
@@ -13,6 +14,7 @@ import ./core/outlines { half }
 import ./core/patches { Tiling }
 import ./core/runs { Row, full }
 import ./core/shapes
+import ./core/sizes { check_size }
 import ./core/views
 
 // How strongly a pixel is selected, from 0 (not at all) to 255 (fully).
@@ -40,9 +42,8 @@ pub type Radius = patches.Radius
 // What a photo's channels can be: u8, u16 or F32.
 pub trait Sample = blending.Sample
 
-// How many samples a photo has for each pixel, such as 3 for red, green and blue. With more, the
-// largest photo's samples couldn't be counted in an Int.
-pub type Channels = Int where 1 <= it <= 32_767
+// How many samples a photo has for each pixel, such as 3 for red, green and blue.
+pub type Channels = Int where 1 <= it <= sizes.max_channels
 
 // The boundary of a selection, as loops: `loop_count()` and `corners_of(index)`.
 pub type Outline = outlines.Outline
@@ -60,6 +61,16 @@ pub type Scroll = views.Scroll
 // Its `column_at(x)` and `row_at(y)` say which pixel of the photo a screen pixel shows.
 pub type View = views.View
 
+// How dashes look: a `light` and a `dark` pixel, as the screen stores them, and a `dash` length.
+pub type Style<T: Plain> = ants.Style<T>
+
+// The length of a dash, and of the gap after it, from 1 to 65,535 screen pixels.
+pub type DashLength = ants.DashLength
+
+// The dashes of one outline in one view, on a screen of Ts. Make them with `Ants.new(outline, view,
+// style)`, and then `show`, `advance` and `hide` them.
+pub type Ants<T: Plain> = ants.Ants<T>
+
 // Something is selected, but no pixel is half selected, so there's no outline to show. An
 // adjustment would still change the photo.
 pub data TooFaint { strongest: Coverage }
@@ -70,14 +81,8 @@ TooFaint is Shown {
   }
 }
 
-// A list of pixels didn't have the size that the call needs. Nothing has been changed.
-pub data WrongSize { expected: Int, found: Int }
-
-WrongSize is Shown {
-  fn text(self) -> Text {
-    "expected a buffer of {@expected} items, but it has {@found}"
-  }
-}
+// A buffer had `found` items, where the call needs `expected`. Nothing has been changed.
+pub type WrongSize = sizes.WrongSize
 
 // Two selections can't be combined, since their photos have these different widths and heights.
 pub data DifferentPhotos { first: (Side, Side), second: (Side, Side) }
@@ -229,7 +234,7 @@ pub fn Selection.adjust<S: Sample>(
   channels: Channels,
   change: pure fn(Int, Int, edit [S]),
 ) fails WrongSize {
-  @check_samples(photo.size, channels)
+  check_size(photo.size, @width * @height * channels)
   parallel.each_index(@height, y => {
     edit line = photo.chunk(y, @width * channels)
     blending.adjust_row(
@@ -244,16 +249,11 @@ pub fn Selection.adjust<S: Sample>(
 // Like `adjust`, for an adjustment that has already been made to a copy of the whole photo.
 pub fn Selection.blend<S: Sample>(self, edit photo: [S], channels: Channels, adjusted: [S])
     fails WrongSize {
-  @check_samples(adjusted.size, channels)
+  check_size(adjusted.size, @width * @height * channels)
   @adjust(edit photo, channels, (x, y, edit samples) => {
     start = (y * @width + x) * channels
     samples.copy_from(adjusted[start..start + samples.size])
   })
-}
-
-fn Selection.check_samples(self, found: Size, channels: Channels) {
-  expected = @width * @height * channels
-  if found != expected { fail WrongSize { expected, found } }
 }
 
 // Traces the boundary of the pixels that are at least half selected. If nothing at all is selected,

@@ -83,10 +83,11 @@ fn View.may_show(self, corners: [Corner]) -> Bool {
     most = Corner { x: max(most.x, corner.x), y: max(most.y, corner.y) }
   }
 
-  @zoom.before(most.x) >= @left
-    and @zoom.after(least.x) < @left + @width
-    and @zoom.before(most.y) >= @top
-    and @zoom.after(least.y) < @top + @height
+  // The dashes around a hole lie outside its corners.
+  @zoom.after(most.x) >= @left
+    and @zoom.before(least.x) < @left + @width
+    and @zoom.after(most.y) >= @top
+    and @zoom.before(least.y) < @top + @height
 }
 
 // Calls `visit(pixel, distance)` once for each screen pixel on the outline. Pixels are numbered in

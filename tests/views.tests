@@ -47,6 +47,12 @@ test "scrolling doesn't shift the dashes" (small: SmallView) {
   }
 }
 
+test "the dashes around a hole show when the hole is just out of view" {
+  ring = Selection.from_mask(5, 5, List.filled_by(25, i => if i == 12 { u8(0) } else { 255 }))
+  (left, top) = each((1, 2), (3, 2), (2, 1), (2, 3))
+  expect distances(ring, View { width: 1, height: 1, left, top }).size == 1
+}
+
 test "a selection smaller than a screen pixel still shows" {
   dot = Selection.rectangle(900, 900, Point { x: 701.0, y: 3.0 }, Point { x: 702.0, y: 4.0 })
   view = View { width: 9, height: 9, zoom: Zoom { screen: 1, photo: 100 } }

@@ -1,0 +1,104 @@
+import marquee { Ants, Selection, Style, View, WrongSize }
+import ./masks { Small, blotches }
+import ./screens { SmallView, plain_border }
+
+fn letters(dash: Small) -> Style<u8> { Style { light: ['o'], dark: ['#'], dash } }
+
+fn frame(width: Int, height: Int, dash: Small) -> Ants<u8> {
+  Ants.new(Selection.everything(width, height).outline(), View { width, height }, letters(dash))
+}
+
+fn picture(screen: [u8], width: Int) -> Text {
+  screen.chunks(width).map(line => line.utf8_lossy()).join(" ")
+}
+
+test "dashes march clockwise" {
+  var ants = frame(5, 3, 3), screen = List<u8>.filled(15, '.')
+  ants.show(edit screen)
+  expect picture(screen, 5) == "ooo## #...# ##ooo"
+  ants.advance(edit screen)
+  expect picture(screen, 5) == "#ooo# #...# #ooo#"
+  ants.advance(edit screen, -2)
+  expect picture(screen, 5) == "oo### o...o ###oo"
+  ants.hide(edit screen)
+  expect picture(screen, 5) == "..... ..... ....."
+}
+
+test "a step writes only the pixels that change color" {
+  var ants = frame(5, 3, 3), screen = List<u8>.filled(15, '.')
+  ants.show(edit screen)
+  screen.fill('.')
+  ants.advance(edit screen)
+  expect picture(screen, 5) == "#..o. ..... .o..#"
+}
+
+type Action = show | hide | advance(Int) | repaint(u8)
+type Actions = List<Action> where it.size <= 12
+
+// No pixel of a painting has the second value of these colors.
+fn two_channels(dash: Small) -> Style<u16> { Style { light: [1, 1000], dark: [2, 2000], dash } }
+
+fn painting(view: View, seed: u8) -> List<u16> {
+  List.filled_by(view.width * view.height * 2, i => u16((i * 7 + seed) % 1000))
+}
+
+test "dashes cover just the border, and leave no trace" (
+  width: Small,
+  height: Small,
+  seed: u32,
+  small: SmallView,
+  dash: Small,
+  actions: Actions,
+) {
+  var mask = blotches(width, height, seed)
+  mask.pixels[0] = 255  // So it isn't too faint.
+  (view, style, outline) = (small.view(), two_channels(dash), mask.selection().outline())
+  border = plain_border(mask, view)
+  var ants = Ants.new(outline, view, style), is_shown = false, moved = 0
+  var underneath = painting(view, 0), screen = copy underneath
+  expect ants.pixel_count() == border.size
+  for action in [Action.show].list() + actions + [Action.hide] {
+    match action {
+      :show => {
+        ants.show(edit screen)
+        is_shown = true
+      }
+      :hide => {
+        ants.hide(edit screen)
+        is_shown = false
+      }
+      :advance(pixels) => {
+        ants.advance(edit screen, pixels)
+        moved += pixels % (2 * dash)
+      }
+      :repaint(color) => if not is_shown {
+        underneath = painting(view, color)
+        screen = copy underneath
+      }
+    }
+
+    for pixel in 0..view.width * view.height {
+      color = screen.chunk(pixel, 2)
+      if is_shown and border.has(pixel) {
+        expect color == style.light or color == style.dark
+      } else {
+        expect color == underneath.chunk(pixel, 2)
+      }
+    }
+
+    // Moving the dashes gives the same picture as drawing them afresh.
+    var fresh = Ants.new(outline, view, style, moved), redrawn = copy underneath
+    if is_shown { fresh.show(edit redrawn) }
+    expect screen == redrawn and ants.step == fresh.step and ants.is_shown() == is_shown
+  }
+}
+
+test "a screen of the wrong size is refused, and the dashes can still be hidden" {
+  var ants = frame(2, 2, 1), screen: List<u8> = [1, 2, 3, 4], wrong: List<u8> = [1, 2, 3]
+  expect ants.show(edit wrong) fails WrongSize { expected: 4, found: 3 }
+  ants.show(edit screen)
+  expect ants.advance(edit wrong) fails WrongSize { .. }
+  expect ants.hide(edit wrong) fails WrongSize { .. }
+  ants.hide(edit screen)
+  expect screen == [1, 2, 3, 4] and wrong == [1, 2, 3] and ants.step == 0
+}
