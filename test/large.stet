@@ -1,0 +1,90 @@
+// Checks the rules on a photo of 96 megapixels, in a built program, where the work runs on several
+// cores with real vector instructions.
+import marquee { Ants, Point, Selection, Style, View }
+
+const width = 12_000
+const height = 8_000
+
+data Broken { rule: Text }
+
+fn verify(holds: Bool, rule: Str) {
+  if not holds { fail Broken { rule } }
+}
+
+fn point(x: F64, y: F64) -> Point { Point { x, y } }
+
+fn select() -> Selection {
+  path = [
+    point(-50.0, -50.0),
+    point(12_050.0, -50.0),
+    point(11_000.5, 4200.0),
+    point(300.0, 6100.0),
+  ]
+  sun = Selection.ellipse(width, height, point(7000.0, 900.0), point(9000.0, 2500.0))
+  Selection.lasso(width, height, path).minus(sun.grown(40)).feathered(60)
+}
+
+fn check_adjusting(selection: Selection, mask: [u8]) {
+  var photo = List<u8>.filled(width * height, 0)
+  selection.adjust(edit photo, 1, (_, _, edit samples) => samples.fill(255))
+  verify(photo == mask, "white is mixed into black by each pixel's coverage")
+}
+
+fn check_growing(selection: Selection, mask: [u8]) {
+  (grown, radius) = (selection.grown(70), 70)
+  for y in 0..height by 199 {
+    for x in 0..width by 61 {
+      var strongest: u8 = 0
+      for v in max(y - radius, 0)..min(y + radius + 1, height) {
+        reach = (radius * radius - (v - y) * (v - y)).isqrt()
+        for u in max(x - reach, 0)..min(x + reach + 1, width) {
+          strongest = max(strongest, mask[v * width + u])
+        }
+      }
+
+      verify(grown.coverage_at(x, y) == strongest, "a pixel grows to the strongest near it")
+    }
+  }
+}
+
+// Feathering treats rows and columns alike, though it works on them in different ways.
+fn check_feathering() {
+  across = Selection.rectangle(width, height, point(0.0, 0.0), point(4000.0, 8000.0)).feathered(900)
+  down = Selection.rectangle(width, height, point(0.0, 0.0), point(12_000.0, 4000.0)).feathered(900)
+  for at in 0..height {
+    coverage = across.coverage_at(at, at)
+    verify((Int(coverage) - down.coverage_at(at, at)).abs() <= 1, "both directions fade alike")
+    verify((coverage >= 128) == (at < 4000), "feathering doesn't move a straight edge")
+  }
+}
+
+fn check_ants(selection: Selection, mask: [u8]) {
+  var ants =
+    Ants.new(selection.outline(), View { width, height }, Style<u8> { light: [2], dark: [1] })
+  var screen = List<u8>.filled(width * height, 0)
+  ants.show(edit screen)
+  for _ in 0..1001 { ants.advance(edit screen) }
+  for y in 0..height {
+    for x in 0..width {
+      at = y * width + x
+      is_on_frame = x == 0 or y == 0 or x == width - 1 or y == height - 1
+      is_border = mask[at] >= 128
+        and (is_on_frame or [at - 1, at + 1, at - width, at + width].any(near => mask[near] < 128))
+      verify((screen[at] != 0) == is_border, "the dashes are on the border pixels")
+    }
+  }
+
+  ants.hide(edit screen)
+  verify(screen.all(pixel => pixel == 0), "hiding the dashes restores the picture")
+}
+
+fn main() {
+  selection = select()
+  mask = selection.to_mask()
+  verify(Selection.from_mask(width, height, mask) == selection, "a mask reads back")
+  verify(selection.inverted().inverted() == selection, "inverting twice restores the selection")
+  check_adjusting(selection, mask)
+  check_growing(selection, mask)
+  check_feathering()
+  check_ants(selection, mask)
+}
