@@ -11,7 +11,7 @@ import ./core/blending
 import ./core/feathering
 import ./core/growing
 import ./core/outlines { half }
-import ./core/patches { Tiling }
+import ./core/patches
 import ./core/runs { Row, full }
 import ./core/shapes
 import ./core/sizes { check_size }
@@ -164,7 +164,7 @@ pub fn Selection.row(self, y: Size) -> [Run] {
 pub fn Selection.strongest(self) -> Coverage {
   var strongest: Coverage = 0
   for row in @rows {
-    for run in row.runs { strongest = max(strongest, run.coverage()) }
+    strongest = max(strongest, row.extremes().1)
     if strongest == full { break }
   }
 
@@ -207,7 +207,7 @@ fn Selection.combined(
 // Gives each pixel the strongest coverage within `radius` of it. Corners become round, and a soft
 // edge stays soft.
 pub fn Selection.grown(self, radius: Radius) -> Selection {
-  rows = growing.grow(@rows, @width, radius, Tiling.best(@height, radius))
+  rows = growing.grow(@rows, @width, radius, growing.best_tiling(radius))
   Selection { width: @width, height: @height, rows }
 }
 
@@ -218,7 +218,7 @@ pub fn Selection.shrunk(self, radius: Radius) -> Selection { @inverted().grown(r
 // Softens each edge, so that it fades over `radius` pixels on both sides. The photo's own frame
 // isn't an edge, so a sky stays fully selected up to it.
 pub fn Selection.feathered(self, radius: Radius) -> Selection {
-  rows = feathering.feather(@rows, @width, radius, Tiling.best(@height, radius))
+  rows = feathering.feather(@rows, @width, radius, feathering.best_tiling(@height, radius))
   Selection { width: @width, height: @height, rows }
 }
 

@@ -5,7 +5,7 @@
 // running sums of a difference between eight, whatever the radius. The sums are exact, so a patch
 // gets the same answer wherever it starts. Pixels beyond the photo repeat its edge.
 import arrays
-import ./patches { Patch, Radius, Tiling }
+import ./patches { Flat, Patch, Radius, Tiling }
 import ./runs { Coverage, Row, Side }
 
 // Between the two directions, coverage is multiplied by this, to use all 16 bits.
@@ -41,18 +41,78 @@ inline fn Scale.apply(self, sum: Int) -> i32 {
   i32(scaled.to_int_clamped(0, 65_535))
 }
 
+// A patch reads a margin of one radius all around, so patches grow with the radius. There are still
+// enough bands to share among cores.
+pub fn best_tiling(height: Side, radius: Radius) -> Tiling {
+  Tiling {
+    band_height: max(128, min(2 * radius, height / 8)),
+    patch_width: max(2048, 8 * radius),
+    shortest_flat: 32,
+  }
+}
+
 pub fn feather(rows: [Row], width: Side, radius: Radius, tiling: Tiling) -> List<Row> {
-  kernel = Kernel(radius)
-  patches.filter(rows, width, radius, tiling, (patch, edit band) => {
-    first = max(patch.top - radius, 0)
-    nearby = rows[first..min(patch.bottom + radius, rows.size)]
-    var window = List<u16>.filled(nearby.size * patch.width(), 0), scratch = List<Int>()
-    for y, row in nearby {
-      blur_across(row, patch.left, kernel, edit scratch, edit window.chunk(y, patch.width()))
+  shortest = min(tiling.shortest_flat, width)
+  patches.filter(
+    width,
+    rows.size,
+    tiling,
+    (top, bottom) => {
+      flat_stretches(
+        rows[max(top - radius, 0)..min(bottom + radius, rows.size)],
+        width,
+        radius,
+        shortest,
+      )
+    },
+    (patch, edit band) => blur_patch(rows, patch, Kernel(radius), edit band),
+  )
+}
+
+// Leaves out the columns that are within the radius of a different coverage.
+fn inner(flat: Flat, width: Side, radius: Radius) -> Flat {
+  Flat {
+    start: if flat.start == 0 { 0 } else { flat.start + radius },
+    end: if flat.end == width { width } else { flat.end - radius },
+    coverage: flat.coverage,
+  }
+}
+
+// Finds stretches of at least `shortest` columns that have the same coverage in all of the rows,
+// and for a radius on each side.
+fn flat_stretches(rows: [Row], width: Side, radius: Radius, shortest: Side) -> List<Flat> {
+  var flats: List<Flat> = [Flat { start: 0, end: width, coverage: 0 }], narrowed = List<Flat>()
+  for y, row in rows {
+    for flat in flats {
+      var start = flat.start
+      for run in row.runs[row.index_at(start)..] {
+        part = Flat { start, end: min(run.end(), flat.end), coverage: run.coverage() }
+
+        // The first row sets each stretch's coverage, and the rest have to match it.
+        is_same = y == 0 or part.coverage == flat.coverage
+        unblurred = inner(part, width, radius)
+        if is_same and unblurred.end - unblurred.start >= shortest { narrowed.push(part) }
+        if part.end == flat.end { break }
+        start = part.end
+      }
     }
 
-    blur_down(window, patch.width(), patch.top - first, kernel, edit band)
-  })
+    swap(edit flats, edit narrowed)
+    narrowed.clear()
+  }
+
+  flats.map(flat => inner(flat, width, radius))
+}
+
+fn blur_patch(rows: [Row], patch: Patch, kernel: Kernel, edit band: [Row]) {
+  first = max(patch.top - kernel.radius, 0)
+  nearby = rows[first..min(patch.bottom + kernel.radius, rows.size)]
+  var window = List<u16>.filled(nearby.size * patch.width(), 0), scratch = List<Int>()
+  for y, row in nearby {
+    blur_across(row, patch.left, kernel, edit scratch, edit window.chunk(y, patch.width()))
+  }
+
+  blur_down(window, patch.width(), patch.top - first, kernel, edit band)
 }
 
 // Blurs the pixels from column `left` on, straight from the runs. A row only changes where a run

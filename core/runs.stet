@@ -101,6 +101,16 @@ pub fn Row.coverage_at(self, x: Position) -> Coverage {
   @runs[@index_at(x)].coverage()
 }
 
+// The weakest and the strongest coverage in the row.
+pub simd fn Row.extremes(self) -> (Coverage, Coverage) {
+  var weakest = full, strongest: Coverage = 0
+  for run in @runs {
+    (weakest, strongest) = (min(weakest, run.coverage()), max(strongest, run.coverage()))
+  }
+
+  (weakest, strongest)
+}
+
 // Writes the coverage of the pixels from column `left` on, until `pixels` is full.
 pub fn Row.unpack(self, left: Position, edit pixels: [Coverage]) {
   require left + pixels.size <= @width()
