@@ -95,7 +95,7 @@ DifferentPhotos is Shown {
 
 // Two selections are equal if they're the same size, and every pixel has the same coverage.
 pub type Selection { pub readonly width: Side, pub readonly height: Side, rows: List<Row> }
-  where rows.size == height
+  where rows.size == height and rows.all(row => row.width() == width)
 
 pub Selection is Equal
 
@@ -162,6 +162,14 @@ pub fn Selection.row(self, y: Size) -> [Run] {
 
 // The highest coverage of any pixel. It's 0 if nothing is selected.
 pub fn Selection.strongest(self) -> Coverage {
+  claim every y in 0..@height {
+    every x in 0..@width { @coverage_at(x, y) <= result }
+  }
+
+  claim result == 0 or any y in 0..@height {
+    any x in 0..@width { @coverage_at(x, y) == result }
+  }
+
   var strongest: Coverage = 0
   for row in @rows {
     strongest = max(strongest, row.extremes().1)
@@ -173,6 +181,11 @@ pub fn Selection.strongest(self) -> Coverage {
 
 // Selects each pixel as strongly as it was unselected.
 pub fn Selection.inverted(self) -> Selection {
+  claim result.width == @width and result.height == @height
+  claim every y in 0..@height {
+    every x in 0..@width { result.coverage_at(x, y) == 255 - @coverage_at(x, y) }
+  }
+
   Selection { width: @width, height: @height, rows: parallel.map(@rows, row => row.inverted()) }
 }
 
@@ -234,6 +247,13 @@ pub fn Selection.adjust<S: Sample>(
   channels: Channels,
   change: pure fn(Int, Int, edit [S]),
 ) fails WrongSize {
+  claim fails == (photo.size != @width * @height * channels)
+  claim if succeeds {
+    @spares_unselected(old photo, photo, channels)
+  } else {
+    identical(photo, old photo)
+  }
+
   check_size(photo.size, @width * @height * channels)
   parallel.each_index(@height, y => {
     edit line = photo.chunk(y, @width * channels)
@@ -249,6 +269,13 @@ pub fn Selection.adjust<S: Sample>(
 // Like `adjust`, for an adjustment that has already been made to a copy of the whole photo.
 pub fn Selection.blend<S: Sample>(self, edit photo: [S], channels: Channels, adjusted: [S])
     fails WrongSize {
+  claim fails == (photo.size != @width * @height * channels or adjusted.size != photo.size)
+  claim if succeeds {
+    @spares_unselected(old photo, photo, channels)
+  } else {
+    identical(photo, old photo)
+  }
+
   check_size(adjusted.size, @width * @height * channels)
   @adjust(edit photo, channels, (x, y, edit samples) => {
     start = (y * @width + x) * channels
@@ -259,7 +286,35 @@ pub fn Selection.blend<S: Sample>(self, edit photo: [S], channels: Channels, adj
 // Traces the boundary of the pixels that are at least half selected. If nothing at all is selected,
 // the outline has no loops.
 pub fn Selection.outline(self) -> Outline fails TooFaint {
+  claim fails == (@has_pixel_of_at_least(1) and not @has_pixel_of_at_least(128))
+
   strongest = @strongest()
   if 0 < strongest < half { fail TooFaint { strongest } }
   outlines.trace_rows(@rows)
+}
+
+// The claims above are written in terms of these definitions, which are never compiled.
+
+pub spec fn Selection.has_pixel_of_at_least(self, coverage: Int) -> Bool {
+  any y in 0..@height {
+    any x in 0..@width { @coverage_at(x, y) >= coverage }
+  }
+}
+
+// Whether each sample of each unselected pixel is the same in both photos.
+pub spec fn Selection.spares_unselected<S: Exact>(
+  self,
+  before: [S],
+  after: [S],
+  channels: Channels,
+) -> Bool {
+  before.size == @width * @height * channels
+    and after.size == before.size
+    and every y in 0..@height {
+      every i in 0..@width * channels {
+        if @coverage_at(i / channels, y) == 0 {
+          identical(after[y * (@width * channels) + i], before[y * (@width * channels) + i])
+        }
+      }
+    }
 }

@@ -34,11 +34,23 @@ pub fn adjust_row<S: Sample>(
   change: pure fn(Int, edit [S]),
 ) {
   require samples.size == row.width() * channels
+  claim every i in 0..samples.size {
+    if row.coverage_at(i / channels) == 0 { identical(samples[i], (old samples)[i]) }
+  }
 
   var adjusted = List<S>(), first: Size = 0
   while first < row.runs.size {
+    invariant every i in 0..samples.size {
+      if row.coverage_at(i / channels) == 0 { identical(samples[i], (old samples)[i]) }
+    }
+
     var end = first
-    while end < row.runs.size and row.runs[end].coverage() != 0 { end += 1 }
+    while end < row.runs.size and row.runs[end].coverage() != 0 {
+      invariant every k in first..end { row.runs[k].coverage() != 0 }
+
+      end += 1
+    }
+
     if end > first {
       (left, right) = (row.start_of(first), row.start_of(end))
       edit stretch = samples[left * channels..right * channels]

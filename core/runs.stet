@@ -93,7 +93,12 @@ pub simd fn Row.extend(edit self, pixels: [Coverage]) {
 }
 
 // The index of the run that has pixel x, or the number of runs if x is past the row's end.
-pub fn Row.index_at(self, x: Int) -> Size { @runs.partition_point(run => run.end() <= x) }
+pub fn Row.index_at(self, x: Int) -> Size {
+  claim result <= @runs.size
+  claim every i in 0..@runs.size { (@runs[i].end() <= x) == (i < result) }
+
+  @runs.partition_point(run => run.end() <= x)
+}
 
 pub fn Row.coverage_at(self, x: Position) -> Coverage {
   require x < @width()
@@ -103,6 +108,9 @@ pub fn Row.coverage_at(self, x: Position) -> Coverage {
 
 // The weakest and the strongest coverage in the row.
 pub simd fn Row.extremes(self) -> (Coverage, Coverage) {
+  claim every x in 0..@width() { result.0 <= @coverage_at(x) <= result.1 }
+  claim result.1 == 0 or any x in 0..@width() { @coverage_at(x) == result.1 }
+
   var weakest = full, strongest: Coverage = 0
   for run in @runs {
     (weakest, strongest) = (min(weakest, run.coverage()), max(strongest, run.coverage()))
@@ -125,6 +133,9 @@ pub fn Row.unpack(self, left: Position, edit pixels: [Coverage]) {
 }
 
 pub fn Row.inverted(self) -> Row {
+  claim result.width() == @width()
+  claim every x in 0..@width() { result.coverage_at(x) == 255 - @coverage_at(x) }
+
   Row { runs: @runs.map(run => Run(run.end(), full - run.coverage())) }
 }
 
