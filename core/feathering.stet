@@ -4,7 +4,6 @@
 // A box blur is a running sum of the difference between two pixels. So three of them are three
 // running sums of a difference between eight, whatever the radius. The sums are exact, so a patch
 // gets the same answer wherever it starts. Pixels beyond the photo repeat its edge.
-import arrays
 import ./patches { Flat, Patch, Radius, Tiling }
 import ./runs { Coverage, Row, Side }
 
@@ -160,15 +159,12 @@ simd fn blur_across(
 
 // Blurs the window's columns, and adds the lines from `top` on to the ends of the band's rows.
 fn blur_down(window: [u16], width: Size, top: Size, kernel: Kernel, edit band: [Row]) {
-  last = window.size / width - 1
   scale = Scale(kernel, 255 * fine_scale, 255)
   var first = List.filled(width, 0), second = List.filled(width, 0)
   var third = window[..width].map(value => kernel.weight() * value)
   var difference = List<i32>.filled(width, 0), pixels = List<Coverage>.filled(width, 0)
   for y in 0..top + band.size + kernel.radius {
-    added = arrays.map(kernel.added(), back => (y - back).clamp(0, last) * width)
-    subtracted = arrays.map(kernel.subtracted(), back => (y - back).clamp(0, last) * width)
-    subtract_lines(window, added, subtracted, edit difference)
+    subtract_lines(window, y, kernel, edit difference)
     add_to_sums(difference, edit first, edit second, edit third)
 
     // The sums are now the blur of the line one radius above.
@@ -179,18 +175,17 @@ fn blur_down(window: [u16], width: Size, top: Size, kernel: Kernel, edit band: [
   }
 }
 
-// `added` and `subtracted` are where the lines start in the window.
-simd fn subtract_lines(
-  window: [u16],
-  added: [Int; 4],
-  subtracted: [Int; 4],
-  edit difference: [i32],
-) {
-  n = difference.size
-  (a, b) = (window[added[0]..][..n], window[added[1]..][..n])
-  (c, d) = (window[added[2]..][..n], window[added[3]..][..n])
-  (e, f) = (window[subtracted[0]..][..n], window[subtracted[1]..][..n])
-  (g, h) = (window[subtracted[2]..][..n], window[subtracted[3]..][..n])
+// The lines above and below the window repeat its first and last.
+inline fn line_at(window: [u16], width: Size, y: Int) -> [u16] {
+  window[(y * width).clamp(0, window.size - width)..][..width]
+}
+
+simd fn subtract_lines(window: [u16], y: Size, kernel: Kernel, edit difference: [i32]) {
+  (n, added, subtracted) = (difference.size, kernel.added(), kernel.subtracted())
+  (a, b) = (line_at(window, n, y - added[0]), line_at(window, n, y - added[1]))
+  (c, d) = (line_at(window, n, y - added[2]), line_at(window, n, y - added[3]))
+  (e, f) = (line_at(window, n, y - subtracted[0]), line_at(window, n, y - subtracted[1]))
+  (g, h) = (line_at(window, n, y - subtracted[2]), line_at(window, n, y - subtracted[3]))
   for x in 0..n {
     difference[x] = i32(a[x]) + b[x] + c[x] + d[x] - e[x] - f[x] - g[x] - h[x]
   }
