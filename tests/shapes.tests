@@ -126,3 +126,15 @@ test "a point that can't be placed is refused" {
   expect Selection.ellipse(5, 5, wrong, good) fails BadPoint { .. }
   expect Selection.lasso(5, 5, [good, good, wrong]) fails BadPoint { .. }
 }
+
+test "any points are either drawn or refused" (width: Small, height: Small, points: List<Point>) {
+  if not points.all(p => p.x.abs() <= 1e12 and p.y.abs() <= 1e12) {
+    expect Selection.lasso(width, height, points) fails BadPoint { .. }
+    return
+  }
+
+  expect Selection.lasso(width, height, points) == Selection.lasso(width, height, points.reversed())
+  [a, b, ..] = points else return
+  expect Selection.ellipse(width, height, a, b) == Selection.ellipse(width, height, b, a)
+  expect Selection.rectangle(width, height, a, b) == Selection.rectangle(width, height, b, a)
+}
