@@ -11,3 +11,17 @@
 4. If my selection is too faint to have an outline, I'm told.
 5. The dashes touch only border pixels, and when they're erased my picture is exactly as it was.
 6. Drawing, adding, subtracting, growing and softening select what I asked for, and nothing far from it.
+
+## Other rules that a user would notice
+- A shape selects each pixel by the part of its area that's inside, and exactly half rounds up to 128. Ellipses and lassos are measured along 16 lines in each row, so a sliver thinner than a sixteenth of a pixel can be missed.
+- A lasso selects everything that it goes around, in either direction, so overlapping its own track leaves no hole. With fewer than three points it selects nothing.
+- A shape is cropped to the photo when it's made, so the part outside can't grow or feather back in.
+- Intersecting keeps the weaker coverage.
+- Growing and shrinking use a disc, and keep a soft edge soft.
+- Feathering by a radius fades an edge over that many pixels on each side, and no farther. It's close to a Gaussian blur whose deviation is a third of the radius.
+- The photo's frame isn't an edge for shrinking or feathering, but it is for the outline.
+- Every channel is mixed alike, by its stored value. To leave alpha alone, have the adjustment skip it.
+- An empty selection has an outline with no loops, and isn't reported as faint.
+- Pixels that only touch at a corner have separate loops.
+- Dashes are one screen pixel thick, lie just inside the selection, and keep their length at any zoom. They go clockwise around a shape, and the other way around a hole. Where a loop closes, one dash may be longer or shorter.
+- Below 100%, a screen pixel has a dash if the center of any border pixel falls in it, so a tiny selection never vanishes.
