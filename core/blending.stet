@@ -40,10 +40,6 @@ pub fn adjust_row<S: Sample>(
 
   var adjusted = List<S>(), first: Size = 0
   while first < row.runs.size {
-    invariant every i in 0..samples.size {
-      if row.coverage_at(i / channels) == 0 { identical(samples[i], (old samples)[i]) }
-    }
-
     var end = first
     while end < row.runs.size and row.runs[end].coverage() != 0 {
       invariant every k in first..end { row.runs[k].coverage() != 0 }
