@@ -10,8 +10,9 @@ import ./core/ants
 import ./core/blending
 import ./core/feathering
 import ./core/growing
-import ./core/outlines { half }
+import ./core/outlines
 import ./core/patches
+import ./core/paths { half }
 import ./core/runs { Row, full }
 import ./core/shapes
 import ./core/sizes { check_size }

@@ -1,133 +1,109 @@
 // Traces the boundary of the pixels that are at least half selected.
 //
-// Each place where a row goes in or out of those pixels is a wall, one pixel high. The boundary
-// runs clockwise, so it goes up a wall on the left of a selected stretch, and down one on its
-// right. Each wall is linked to the next on the boundary, and then the links are followed. No pixel
-// is visited.
+// Bands of rows are traced on several cores, and then their paths are joined into loops.
 import parallel
-import ./runs { Coverage, Row }
-
-// Half of 255 is 127.5.
-pub const half: Coverage = 128
+import ./paths { Band, BandHeight }
+import ./runs { Position, Row }
 
 // A place where four pixels meet. The photo's top left corner is (0, 0).
 pub data Corner { x: i32, y: i32 }
 
 // Closed loops along the lines between pixels. Pixels that only touch at a corner aren't joined.
-pub type Outline { corners: List<Corner>, loop_ends: List<Size> }
+pub type Outline { sections: List<Section> }
 
-pub fn Outline.loop_count(self) -> Size { @loop_ends.size }
+// The loops whose tops are in one band. `first_loop` is the number of loops in earlier sections.
+type Section { first_loop: Size, loop_ends: List<Size>, corners: List<Corner> }
+
+pub fn Outline.loop_count(self) -> Size {
+  last = @sections.last() else return 0
+  last.first_loop + last.loop_ends.size
+}
 
 // The corners at which a loop turns. The selected side is on its right, so it goes clockwise around
 // a shape and counterclockwise around a hole. The last corner leads back to the first.
 pub fn Outline.corners_of(self, index: Size) -> [Corner] {
   require index < @loop_count()
 
-  @corners[if index == 0 { 0 } else { @loop_ends[index - 1] }..@loop_ends[index]]
+  section = @sections[@sections.partition_point(each => each.first_loop <= index) - 1]
+  at = index - section.first_loop
+  section.corners[if at == 0 { 0 } else { section.loop_ends[at - 1] }..section.loop_ends[at]]
 }
 
-pub fn trace_rows(rows: [Row]) -> Outline {
-  walls = Walls.of(rows)
-  var next = walls.links(), outline = Outline { corners: [], loop_ends: [] }
-  for y in 0..rows.size {
-    for wall in walls.row_starts[y]..walls.row_starts[y + 1] {
-      if next[wall] == followed { continue }
-      follow(walls.columns, edit next, wall, y, edit outline.corners)
-      outline.loop_ends.push(outline.corners.size)
-    }
-  }
+// Some turns of one band, from `start` up to `end`.
+type Leg { band: u32, start: u32, end: u32 }
 
-  outline
+// The legs of a section's loops, in order.
+type Route { first_loop: Size, loop_ends: List<Size>, legs: List<Leg> }
+
+pub fn trace_rows(rows: [Row], band_height: BandHeight = 64) -> Outline {
+  lines = rows.size + 1
+  bands = parallel.filled_by(lines.ceil_div(band_height), index => {
+    paths.trace_band(rows, index * band_height, min((index + 1) * band_height, lines))
+  })
+
+  Outline { sections: parallel.map(find_routes(bands), route => join(bands, band_height, route)) }
 }
 
-// Replaces a wall's link once it's in a loop.
-const followed = -1
+fn find_routes(bands: [Band]) -> List<Route> {
+  var is_taken = bands.map(band => List.filled(band.paths.size, false))
+  var routes = List<Route>(), first_loop: Size = 0
+  for top, band in bands {
+    var legs = List<Leg>(), loop_ends = List<Size>(), corner_count: Size = 0
+    for opening in band.openings {
+      if opening.path is some(first) and is_taken[top][first] { continue }
+      first_leg = legs.size
+      legs.push(Leg { band: u32(top), start: opening.start, end: opening.end })
+      if opening.path is some(first) {
+        var index = top, wall = band.paths[first].exit
+        loop {
+          index += 2 * Int(paths.goes_down(wall)) - 1
+          if index == top and wall == first { break }
+          path = bands[index].paths[wall]
+          is_taken[index][wall] = true
+          legs.push(Leg { band: u32(index), start: path.start, end: path.end })
+          wall = path.exit
+        }
 
-// Walls are numbered in reading order. Each row has an even number of them, so the ones on the left
-// of a stretch have even numbers.
-type Walls { columns: List<i32>, row_starts: List<Int> }
-
-fn goes_down(wall: Int) -> Bool { (wall & 1) == 1 }
-
-fn Walls.of(rows: [Row]) -> Walls {
-  var walls = Walls { columns: [], row_starts: [0] }
-  for columns in parallel.map(rows, row => wall_columns(row)) {
-    walls.columns.extend(columns)
-    walls.row_starts.push(walls.columns.size)
-  }
-
-  walls
-}
-
-fn wall_columns(row: Row) -> List<i32> {
-  var columns = List<i32>(), start: i32 = 0, is_inside = false
-  for run in row.runs {
-    if (run.coverage() >= half) != is_inside {
-      columns.push(start)
-      is_inside = not is_inside
-    }
-
-    start = i32(run.end())
-  }
-
-  if is_inside { columns.push(start) }
-  columns
-}
-
-// Returns the wall that comes after each wall.
-fn Walls.links(self) -> List<Int> {
-  var next = List.filled(@columns.size, followed)
-  height = @row_starts.size - 1
-  for line in 0..=height {
-    (above, below) = (@row_starts[max(line - 1, 0)], @row_starts[line])
-    link_line(@columns, above, below, @row_starts[min(line + 1, height)], edit next)
-  }
-
-  next
-}
-
-// The walls from `first_above` and those from `first_below` up to `end` meet one line between rows.
-// From left to right they come in pairs, of one that arrives at the line and one that leaves it.
-fn link_line(columns: [i32], first_above: Size, first_below: Size, end: Size, edit next: [Int]) {
-  var above = first_above, below = first_below
-  while above < first_below or below < end {
-    var arriving = 0, leaving = 0
-    for _ in 0..2 {
-      if below == end or (above < first_below and order(columns, above) < order(columns, below)) {
-        if goes_down(above) { arriving = above } else { leaving = above }
-        above += 1
-      } else {
-        if goes_down(below) { leaving = below } else { arriving = below }
-        below += 1
+        legs.push(Leg { band: u32(top), start: band.paths[first].start, end: opening.start })
       }
+
+      for leg in legs[first_leg..] { corner_count += 2 * Int(leg.end - leg.start) }
+      loop_ends.push(corner_count)
     }
 
-    next[arriving] = leaving
+    if loop_ends.is_empty() { continue }
+    loop_count = loop_ends.size
+    routes.push(Route { first_loop, loop_ends, legs })
+    first_loop += loop_count
   }
+
+  routes
 }
 
-// Where two pixels touch at a corner, the wall of the one on the left comes first, which keeps
-// their boundaries apart.
-fn order(columns: [i32], wall: Size) -> Int { Int(columns[wall]) * 2 - Int(goes_down(wall)) }
-
-// Adds the corners of the loop that goes through the wall `first`, which is in row `first_row`.
-fn follow(
-  columns: [i32],
-  edit next: [Int],
-  first: Size,
-  first_row: Size,
-  edit corners: List<Corner>,
-) {
-  var wall = first, row = first_row
-  loop {
-    after = replace(edit next[wall], followed)
-    line = row + Int(goes_down(wall))
-    if columns[after] != columns[wall] {
-      corners.push(Corner { x: columns[wall], y: i32(line) })
-      corners.push(Corner { x: columns[after], y: i32(line) })
+fn join(bands: [Band], band_height: BandHeight, route: Route) -> Section {
+  var corners = List.filled(route.loop_ends.last() else 0, Corner { x: 0, y: 0 })
+  var at: Size = 0, x: i32 = 0
+  for i, leg in route.legs {
+    if route.legs.get(i + 8) is some(later) { bands[later.band].turns.prefetch(later.start) }
+    top = Position(leg.band * band_height)
+    turns = bands[leg.band].turns[leg.start..leg.end]
+    edit sides = corners[at..at + 2 * turns.size]
+    for k, turn in turns {
+      y = i32(top + turn.line())
+      sides[2 * k] = Corner { x, y }
+      x = i32(turn.column())
+      sides[2 * k + 1] = Corner { x, y }
     }
 
-    if after == first { return }
-    (wall, row) = (after, line - Int(not goes_down(after)))
+    at += sides.size
   }
+
+  // A loop's first side starts in the column of its last turn.
+  var start: Size = 0
+  for end in route.loop_ends {
+    corners[start].x = corners[end - 1].x
+    start = end
+  }
+
+  Section { first_loop: route.first_loop, loop_ends: route.loop_ends, corners }
 }

@@ -1,5 +1,7 @@
 import marquee { Outline, Point, Selection, TooFaint }
-import ./masks { Mask, Medium, blotches }
+import ../core/outlines
+import ./masks { Mask, Medium, Small, blotches }
+import ./plain_outlines { plain_loops }
 
 // One pixel's length of boundary, from (x, y) to (x + dx, y + dy).
 type Stroke = (Int, Int, Int, Int)
@@ -58,6 +60,18 @@ test "the outline is the boundary of half-selected pixels" (
   seed: u32,
 ) {
   expect_boundary_or_report(blotches(width, height, seed))
+}
+
+test "paths from any bands are joined into the plain tracer's loops" (
+  width: Medium,
+  height: Medium,
+  seed: u32,
+  band_height: Small,
+) {
+  rows = blotches(width, height, seed).rows()
+  outline = outlines.trace_rows(rows, band_height)
+  expect List.filled_by(outline.loop_count(), i => outline.corners_of(i).list())
+    == plain_loops(rows)
 }
 
 test "every pattern of four by three pixels is outlined" {

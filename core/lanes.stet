@@ -1,0 +1,24 @@
+// Keeps some of a vector's eight lanes, and moves them to its front without a branch.
+
+pub type Lane = Int where 0 <= it < 8
+
+// For each byte, the positions of its set bits, and then zeros.
+const set_bits: List<[u32; 8]> = List.filled_by(256, byte => {
+  var positions = [u32(0); 8], count = 0
+  for bit in 0..8 {
+    if ((byte >> bit) & 1) == 1 {
+      positions[count] = u32(bit)
+      count += 1
+    }
+  }
+
+  positions
+})
+
+// Returns the lanes whose bits are set in `kept`, in order. The lanes after them mean nothing.
+pub inline fn packed(lanes: [u32; 8], kept: u8) -> [u32; 8] {
+  positions = set_bits[kept]
+  var front = [u32(0); 8]
+  for k in 0..8 { front[k] = lanes[Int(positions[k] & 7)] }
+  front
+}

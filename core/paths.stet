@@ -1,0 +1,271 @@
+// Traces the part of a selection's boundary that's on one band of the lines between rows.
+//
+// Each place where a row goes in or out of the half-selected pixels is a wall, one pixel high. The
+// boundary runs clockwise, so it goes up a wall on the left of a selected stretch, and down one on
+// its right. A strand is a chain of walls that goes only down or only up, from a peak to a valley.
+//
+// One sweep down the band finds each turn and its strand. The strands are then put in order, which
+// gives each turn its place. Following the boundary wall by wall would wait for memory at each
+// step.
+import ./lanes
+import ./runs { Coverage, Position, Row, Run }
+
+// Half of 255 is 127.5.
+pub const half: Coverage = 128
+
+// How many lines a band has. With more, its turns couldn't be counted in a u32.
+pub type BandHeight = Int where 1 <= it <= 128
+
+// The corner at the end of a horizontal side. The side starts in the column of the turn before it.
+pub type Turn { bits: u32 }
+
+inline fn Turn.new(column: u32, line: u8) -> Turn { Turn { bits: column * 256 + line } }
+
+pub fn Turn.column(self) -> Position { Int(@bits / 256) }
+
+// This counts from the top of the band.
+pub fn Turn.line(self) -> u8 { u8(@bits % 256) }
+
+// A piece of a loop that comes into the band and leaves it again, by the wall `exit`. Its turns are
+// from `start` up to `end`.
+pub data Path { start: u32, end: u32, exit: u32 }
+
+// The first corner of a loop, if the loop has nothing higher or farther left. It's the whole loop,
+// or else the part of a path from its first peak in reading order.
+pub data Opening { start: u32, end: u32, path: u32? }
+
+pub data Band {
+  turns: List<Turn>,
+
+  // Each path is at the number of the wall that it comes in by, counting along that wall's row. So
+  // those with odd numbers come from above, and the others from below.
+  paths: List<Path>,
+
+  // These are in reading order.
+  openings: List<Opening>,
+}
+
+// A row has an even number of walls, so the ones on the left of a stretch have even numbers.
+pub inline fn goes_down(wall: Int) -> Bool { (wall & 1) == 1 }
+
+// Traces the lines from `top` up to `bottom`. Line y is just above row y.
+pub fn trace_band(rows: [Row], top: Size, bottom: Size) -> Band {
+  var above = Walls {}, below = Walls {}, sweep = Sweep {}
+  above.find(runs_at(rows, top - 1))
+  for wall in 0..above.count {
+    above.strands[wall] = u32(wall)
+    sweep.strands.push(Strand { next: u32(wall), leaves: not goes_down(wall) })
+  }
+
+  entering = above.count
+  for line in top..bottom {
+    below.find(runs_at(rows, line))
+    sweep.cross(above, edit below, u8(line - top), runs_at(rows, line + 1))
+    swap(edit above, edit below)
+  }
+
+  sweep.finish(entering, above.strands[..above.count])
+}
+
+// One row's walls, and the strand of each. The lists have room to spare.
+type Walls { count: Size = 0, columns: List<u32> = [], strands: List<u32> = [] }
+
+// A row's walls are followed by two in this column, so that a search needn't test for the end.
+const beyond: u32 = 1 << 30
+
+// A row that's off the photo has none.
+fn runs_at(rows: [Row], y: Int) -> [Run] {
+  if rows.get(y) is some(row) { row.runs[..] } else { [] }
+}
+
+fn Walls.find(edit self, runs: [Run]) {
+  @columns.grow_to(runs.size + 3, 0)
+  @count = find_walls(runs, edit @columns)
+  @columns[@count..@count + 2].fill(beyond)
+  @strands.grow_to(@count + 2, 0)
+}
+
+inline fn is_inside(run: Run) -> Bool { run.coverage() >= half }
+
+// Writes the columns of a row's walls, and returns how many there are.
+simd fn find_walls(runs: [Run], edit columns: [u32]) -> Size {
+  require columns.size > runs.size
+
+  last = runs.last() else return 0
+  columns[0] = 0
+  var count = Int(is_inside(runs[0])), at: Size = 0
+  while at + 9 <= runs.size {
+    runs.prefetch(at + 512)
+    var ends = [u32(0); 8], crossings: u32 = 0
+    for k in 0..8 {
+      ends[k] = u32(runs[at + k].end())
+      crossings |= if is_inside(runs[at + k]) != is_inside(runs[at + k + 1]) {
+        u32(1) << k
+      } else {
+        0
+      }
+    }
+
+    found = lanes.packed(ends, u8(crossings))
+    edit room = columns[count..count + 8]
+    for k in 0..8 { room[k] = found[k] }
+    count += crossings.count_ones()
+    at += 8
+  }
+
+  for i in at + 1..runs.size {
+    columns[count] = u32(runs[i - 1].end())
+    count += Int(is_inside(runs[i - 1]) != is_inside(runs[i]))
+  }
+
+  columns[count] = u32(last.end())
+  count + Int(is_inside(last))
+}
+
+// Strands are numbered like walls, so those with odd numbers go down. `next` is the strand that
+// follows, or the wall by which this one leaves the band.
+type Strand { next: u32, leaves: Bool = false, turn_count: u8 = 0 }
+
+type Found { strand: u32, turn: Turn }
+
+// The turns in reading order, with room to spare after the first `count`.
+type Sweep { strands: List<Strand> = [], found: List<Found> = [], count: Size = 0 }
+
+// Gives each wall below a line its strand, and records the turns on the line. Meanwhile it fetches
+// the `upcoming` runs from memory.
+fn Sweep.cross(edit self, above: Walls, edit below: Walls, line: u8, upcoming: [Run]) {
+  pairs = (above.count + below.count) / 2
+  first_peak = @strands.size
+  @strands.grow_by(below.count, Strand { next: 0 })
+  @found.grow_to(@count + pairs, Found { strand: 0, turn: Turn(0, 0) })
+  (turn_count, strand_count) = pair_walls(
+    above.columns[..above.count + 2],
+    above.strands[..above.count + 2],
+    below.columns[..below.count + 2],
+    edit below.strands[..below.count + 2],
+    line,
+    edit @strands,
+    first_peak,
+    edit @found[@count..@count + pairs],
+    upcoming,
+  )
+
+  @count += turn_count
+  @strands.truncate(strand_count)
+}
+
+// From left to right, the walls that meet a line come in pairs, of one that arrives at it and one
+// that leaves it. Returns the number of turns that it found, and the new number of strands.
+fn pair_walls(
+  above: [u32],
+  above_strands: [u32],
+  below: [u32],
+  edit below_strands: [u32],
+  line: u8,
+  edit strands: [Strand],
+  first_peak: Size,
+  edit found: [Found],
+  upcoming: [Run],
+) -> (Size, Size) {
+  require above_strands.size == above.size, below_strands.size == below.size
+
+  var i: Size = 0, j: Size = 0, count: Size = 0, peak = first_peak
+  for pair in 0..found.size {
+    upcoming.prefetch(8 * pair)
+
+    // Walls i and j go the same way. Where two pixels touch at a corner, the wall of the one on the
+    // left counts as coming first, which keeps their boundaries apart.
+    down = i & 1
+    (upper_next, lower_next, upper, lower) = (above[i + 1], below[j + 1], above[i], below[j])
+    if Int(upper_next) + down <= lower {
+      arriving = above_strands[i + 1 - down]
+      strands[arriving].next = above_strands[i + down]
+      found[count] = Found { strand: arriving, turn: Turn(above[i + down], line) }
+      (i, count) = (i + 2, count + 1)
+    } else if Int(lower_next) + down <= upper {
+      // The peak's turn goes to the strand on its right. A loop that has this as its first peak
+      // then starts with the strand that goes down.
+      (left, right) = (u32(peak + down), u32(peak + 1 - down))
+      (below_strands[j], below_strands[j + 1]) = (left, right)
+      strands[peak].next = u32(peak + 1)
+      found[count] = Found { strand: right, turn: Turn(below[j + 1 - down], line) }
+      (j, count, peak) = (j + 2, count + 1, peak + 2)
+    } else {
+      strand = above_strands[i]
+      below_strands[j] = strand
+      column = if down == 1 { lower } else { upper }
+      found[count] = Found { strand, turn: Turn(column, line) }
+      (i, j, count) = (i + 1, j + 1, count + Int(upper != lower))
+    }
+  }
+
+  (count, peak)
+}
+
+// `entering` walls were above the band, and the strands `last` are in its last row.
+fn Sweep.finish(edit self, entering: Size, last: [u32]) -> Band {
+  found = @found[..@count]
+  for each in found { @strands[each.strand].turn_count += 1 }
+  for wall in 1..last.size by 2 {
+    edit strand = @strands[last[wall]]
+    (strand.next, strand.leaves) = (u32(wall), true)
+  }
+
+  var places = List.filled(@strands.size, unplaced), end: u32 = 0
+  var paths = List.filled(max(entering, last.size), Path { start: 0, end: 0, exit: 0 })
+  var opened = List<(u32, Opening)>()
+  for wall in 0..paths.size {
+    if wall >= if goes_down(wall) { entering } else { last.size } { continue }
+    (start, first) = (end, if goes_down(wall) { u32(wall) } else { last[wall] })
+    (least, exit) = place_strands(@strands, first, edit places, edit end)
+    paths[wall] = Path { start, end, exit }
+    if not goes_down(wall) and goes_down(exit) {
+      opened.push((least, Opening { start: places[least], end, path: u32(wall) }))
+    }
+  }
+
+  opened.sort_by_int(each => each.0)
+  var openings = List<Opening>(), taken: Size = 0
+  for strand in entering + 1..@strands.size by 2 {
+    if places[strand] == unplaced {
+      start = end
+      _ = place_strands(@strands, u32(strand), edit places, edit end)
+      openings.push(Opening { start, end, path: none })
+    } else if opened.get(taken) is some((least, opening)) and least == strand {
+      openings.push(opening)
+      taken += 1
+    }
+  }
+
+  // The turns were found from the top down, so a strand that goes up is filled from its end.
+  var turns = List.filled(found.size, Turn(0, 0))
+  for each in found {
+    (place, down) = (Int(places[each.strand]), Int(each.strand & 1))
+    turns[place + down - 1] = each.turn
+    places[each.strand] = u32(place + 2 * down - 1)
+  }
+
+  Band { turns, paths, openings }
+}
+
+const unplaced = u32.max_value()
+
+// Makes room after `end` for the turns of each strand from `first` on, until they leave the band or
+// close a loop. A strand's place is the end of its room that's nearest the top. Returns the first
+// in reading order of those that go down, and the last one's `next`.
+inline fn place_strands(
+  strands: [Strand],
+  first: u32,
+  edit places: [u32],
+  edit end: u32,
+) -> (u32, u32) {
+  var at = first, least = u32.max_value()
+  loop {
+    strand = strands[at]
+    places[at] = end + u32(strand.turn_count) * (1 - (at & 1))
+    end += strand.turn_count
+    least = min(least, if goes_down(at) { at } else { least })
+    if strand.leaves or strand.next == first { return (least, strand.next) }
+    at = strand.next
+  }
+}
