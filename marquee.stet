@@ -8,6 +8,7 @@ pub module
 import parallel
 import ./core/ants
 import ./core/blending
+import ./core/borders
 import ./core/feathering
 import ./core/growing
 import ./core/outlines
@@ -66,7 +67,7 @@ pub type View = views.View
 pub type Style<T: Plain> = ants.Style<T>
 
 // The length of a dash, and of the gap after it, from 1 to 65,535 screen pixels.
-pub type DashLength = ants.DashLength
+pub type DashLength = borders.DashLength
 
 // The dashes of one outline in one view, on a screen of Ts. Make them with `Ants.new(outline, view,
 // style)`, and then `show`, `advance` and `hide` them.

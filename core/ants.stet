@@ -1,10 +1,9 @@
 // Draws an outline as dashes that crawl along it, and puts back what they covered.
+import parallel
+import ./borders { DashLength, Spot, Strip }
 import ./outlines { Outline }
 import ./sizes { WrongSize }
 import ./views { View }
-
-// The length of a dash, and of the gap after it, in screen pixels.
-pub type DashLength = Int where 1 <= it <= 65_535
 
 // Each color is one pixel as the screen stores it, such as `[255, 255, 255]` for a screen of bytes,
 // or `[0xffff_ffff]` for one of u32s.
@@ -17,12 +16,14 @@ pub unique type Ants<T: Plain> {
   style: Style<T>,
   screen_size: Size,
 
-  // Where each border pixel starts in the screen, grouped by its distance along the pattern of one
-  // dash and one gap. A group's pixels all change color together.
-  groups: List<List<Size>>,
+  strips: List<Strip>,
+  spot_count: Size,
 
-  // What the dashes cover, in the order of the groups, or none while they're hidden.
-  covered: List<T>?,
+  // Where each strip starts in the screen, and then the screen's end.
+  bounds: List<Int>,
+
+  // What each strip's spots cover, or none while the dashes are hidden.
+  covered: List<List<T>>?,
 
   // How many pixels the pattern has moved, from 0 up to two dashes.
   pub readonly step: Size,
@@ -31,18 +32,18 @@ pub unique type Ants<T: Plain> {
 // The dashes start out hidden. To keep them moving smoothly after a zoom or a scroll, pass the old
 // ones' step.
 pub fn Ants.new(outline: Outline, view: View, take style: Style<T>, step: Int = 0) -> Ants<T> {
-  (period, channels) = (2 * style.dash, style.light.size)
-  var groups = List.filled(period, List<Size>())
-  views.each_border_pixel(outline, view, period, (pixel, distance) => {
-    groups[distance].push(pixel * channels)
-  })
-
+  channels = style.light.size
+  strips = borders.find(outline, view, style.dash, borders.best_tiling(view))
   screen_size = view.width * view.height * channels
-  Ants { style, screen_size, groups, covered: none, step: step.floor_mod(period) }
+  var bounds = strips.map(strip => strip.start * channels)
+  bounds.push(screen_size)
+  spot_count = strips.sum(strip => strip.spots.size)
+  start = step.floor_mod(2 * style.dash)
+  Ants { style, screen_size, strips, spot_count, bounds, covered: none, step: start }
 }
 
 // How many screen pixels the dashes and their gaps take.
-pub fn Ants.pixel_count(self) -> Int { @groups.sum(group => group.size) }
+pub fn Ants.pixel_count(self) -> Int { @spot_count }
 
 pub fn Ants.is_shown(self) -> Bool { @covered is not none }
 
@@ -51,15 +52,12 @@ pub fn Ants.show(edit self, edit screen: [T]) fails WrongSize {
   sizes.check_size(screen.size, @screen_size)
   if @is_shown() { return }
 
-  channels = @style.light.size
-  var covered = List<T>()
-  covered.reserve(@pixel_count() * channels)
-  for distance, group in @groups {
-    for at in group { covered.extend(screen[at..at + channels]) }
-    paint(edit screen, group, @color(distance, @step))
-  }
-
-  @covered = covered
+  @covered = parallel.map_parts(edit screen, @bounds, (index, edit rows) => {
+    strip = @strips[index]
+    covered = save(edit rows, strip.spots, @style.light.size)
+    paint_strip(edit rows, strip, @style, @step, none)
+    covered
+  })
 }
 
 // Puts back what the dashes covered. Call it before you draw on the screen, or those pixels would
@@ -67,40 +65,113 @@ pub fn Ants.show(edit self, edit screen: [T]) fails WrongSize {
 pub fn Ants.hide(edit self, edit screen: [T]) fails WrongSize {
   sizes.check_size(screen.size, @screen_size)
   covered = @covered.take() else return
-  channels = @style.light.size
-  var from = 0
-  for group in @groups {
-    for at in group {
-      screen[at..at + channels].copy_from(covered[from..from + channels])
-      from += channels
-    }
-  }
+  parallel.parts(edit screen, @bounds, (index, edit rows) => {
+    restore(edit rows, @strips[index].spots, @style.light.size, covered[index])
+  })
 }
 
 // Moves the dashes along by some pixels, and writes only those that change color. Hidden dashes
 // move too, and write nothing.
 pub fn Ants.advance(edit self, edit screen: [T], pixels: Int = 1) fails WrongSize {
   sizes.check_size(screen.size, @screen_size)
-  before = @step
-  @step = (before + pixels.floor_mod(@groups.size)) % @groups.size
+  (before, period) = (@step, 2 * @style.dash)
+  @step = (before + pixels.floor_mod(period)) % period
   if not @is_shown() { return }
-  for distance, group in @groups {
-    if @is_light(distance, @step) != @is_light(distance, before) {
-      paint(edit screen, group, @color(distance, @step))
+  if @spot_count < many_spots {
+    for index, strip in @strips {
+      paint_strip(edit screen[@bounds[index]..], strip, @style, @step, before)
     }
+  } else {
+    parallel.parts(edit screen, @bounds, (index, edit rows) => {
+      paint_strip(edit rows, @strips[index], @style, @step, before)
+    })
   }
 }
 
-fn Ants.is_light(self, distance: Size, step: Size) -> Bool {
-  (distance - step).floor_mod(@groups.size) < @style.dash
+// Fewer spots than this stay in one core's cache, and are advanced faster by that core alone.
+const many_spots = 32_768
+
+// Paints the spots that had another color at the step `before`, or all of them if that's none.
+fn paint_strip<T: Plain>(edit rows: [T], strip: Strip, style: Style<T>, step: Size, before: Size?) {
+  var start: Size = 0
+  for group in strip.groups {
+    is_light = starts_light(group.phase, style.dash, step)
+    if before is not some(earlier) or starts_light(group.phase, style.dash, earlier) != is_light {
+      (early, late) = if is_light {
+        (style.light[..], style.dark[..])
+      } else {
+        (style.dark[..], style.light[..])
+      }
+
+      paint(edit rows, strip.spots[start..group.end], early, late)
+    }
+
+    start = group.end
+  }
 }
 
-fn Ants.color(self, distance: Size, step: Size) -> [T] {
-  if @is_light(distance, step) { @style.light } else { @style.dark }
+// Whether the spots of a phase that aren't late are on a dash.
+fn starts_light(phase: Size, dash: DashLength, step: Size) -> Bool {
+  phase < step - dash or step <= phase
 }
 
-fn paint<T: Plain>(edit screen: [T], group: [Size], color: [T]) {
-  for at in group {
-    for i, value in color { screen[at + i] = value }
+// Visits the spots in order. Their pixels are asked for well ahead, so that many are on their way
+// from memory at once.
+inline fn each_spot<T: Plain>(
+  edit rows: [T],
+  spots: [Spot],
+  channels: Size,
+  visit: fn(Size, Spot, edit [T]),
+) {
+  ahead = min(64, spots.size)
+  for spot in spots[..ahead] { rows.prefetch(spot.pixel() * channels) }
+  for i in 0..spots.size - ahead {
+    rows.prefetch(spots[i + ahead].pixel() * channels)
+    visit(i, spots[i], edit rows.chunk(spots[i].pixel(), channels))
+  }
+
+  for i in spots.size - ahead..spots.size {
+    visit(i, spots[i], edit rows.chunk(spots[i].pixel(), channels))
+  }
+}
+
+// Most screens have one item for each pixel, so these have a loop of their own for that.
+
+fn paint<T: Plain>(edit rows: [T], spots: [Spot], early: [T], late: [T]) {
+  if early.size == 1 {
+    colors = [early[0], late[0]]
+    each_spot(edit rows, spots, 1, (_, spot, edit pixel) => {
+      pixel[0] = colors[Int(spot.is_late())]
+    })
+  } else {
+    colors = [early, late]
+    each_spot(edit rows, spots, early.size, (_, spot, edit pixel) => {
+      for k, value in colors[Int(spot.is_late())] { pixel[k] = value }
+    })
+  }
+}
+
+fn save<T: Plain>(edit rows: [T], spots: [Spot], channels: Size) -> List<T> {
+  var covered = List.filled(spots.size * channels, rows[0])
+  if channels == 1 {
+    each_spot(edit rows, spots, 1, (i, _, edit pixel) => { covered[i] = pixel[0] })
+  } else {
+    each_spot(edit rows, spots, channels, (i, _, edit pixel) => {
+      for k, value in pixel { covered[i * channels + k] = value }
+    })
+  }
+
+  covered
+}
+
+fn restore<T: Plain>(edit rows: [T], spots: [Spot], channels: Size, covered: [T]) {
+  require covered.size == spots.size * channels
+
+  if channels == 1 {
+    each_spot(edit rows, spots, 1, (i, _, edit pixel) => { pixel[0] = covered[i] })
+  } else {
+    each_spot(edit rows, spots, channels, (i, _, edit pixel) => {
+      for k, value in covered.chunk(i, channels) { pixel[k] = value }
+    })
   }
 }

@@ -22,3 +22,18 @@ pub inline fn packed(lanes: [u32; 8], kept: u8) -> [u32; 8] {
   for k in 0..8 { front[k] = lanes[Int(positions[k] & 7)] }
   front
 }
+
+// Writes `first` plus the position of each set bit, and returns how many there are.
+pub inline fn write_set_bits(bits: u64, first: u32, edit out: [u32]) -> Size {
+  require out.size == 64, first < 1 << 31
+
+  var count: Size = 0
+  for byte in 0..8 {
+    kept = u8.wrap(bits >> (8 * byte))
+    positions = set_bits[kept]
+    for k in 0..8 { out[count + k] = first + u32(8 * byte) + (positions[k] & 7) }
+    count += kept.count_ones()
+  }
+
+  count
+}

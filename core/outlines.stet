@@ -11,8 +11,23 @@ pub data Corner { x: i32, y: i32 }
 // Closed loops along the lines between pixels. Pixels that only touch at a corner aren't joined.
 pub type Outline { sections: List<Section> }
 
+// This isn't a method, since the package's users would see one.
+pub fn sections_of(outline: Outline) -> [Section] { outline.sections }
+
 // The loops whose tops are in one band. `first_loop` is the number of loops in earlier sections.
-type Section { first_loop: Size, loop_ends: List<Size>, corners: List<Corner> }
+pub data Section {
+  first_loop: Size,
+  loop_ends: List<Size>,
+  corners: List<Corner>,
+
+  // Each loop is cut into pieces of `piece_size` corners, so that a view can skip most of them.
+  bounds: List<Bounds>,
+}
+
+pub const piece_size = 128
+
+// The smallest box around a piece's corners, and the corner that follows them.
+pub data Bounds { least: Corner, most: Corner }
 
 pub fn Outline.loop_count(self) -> Size {
   last = @sections.last() else return 0
@@ -98,12 +113,30 @@ fn join(bands: [Band], band_height: BandHeight, route: Route) -> Section {
     at += sides.size
   }
 
-  // A loop's first side starts in the column of its last turn.
-  var start: Size = 0
+  var bounds = List<Bounds>(), start: Size = 0
   for end in route.loop_ends {
+    // A loop's first side starts in the column of its last turn.
     corners[start].x = corners[end - 1].x
+    for first in start..end by piece_size {
+      after = corners[if first + piece_size < end { first + piece_size } else { start }]
+      bounds.push(bounds_of(corners[first..min(first + piece_size, end)], after))
+    }
+
     start = end
   }
 
-  Section { first_loop: route.first_loop, loop_ends: route.loop_ends, corners }
+  Section { first_loop: route.first_loop, loop_ends: route.loop_ends, corners, bounds }
+}
+
+inline fn bounds_of(corners: [Corner], after: Corner) -> Bounds {
+  var least = after, most = after
+
+  // The corners between these have nothing new.
+  for k in 0..corners.size / 2 {
+    corner = corners[2 * k]
+    least = Corner { x: min(least.x, corner.x), y: min(least.y, corner.y) }
+    most = Corner { x: max(most.x, corner.x), y: max(most.y, corner.y) }
+  }
+
+  Bounds { least, most }
 }

@@ -93,6 +93,22 @@ test "dashes cover just the border, and leave no trace" (
   }
 }
 
+test "many dashes advance as a few do" {
+  // Each row of these stripes is all border, and they fill several strips.
+  (width, height) = (600, 500)
+  mask = List.filled_by(width * height, i => if i / width % 4 == 0 { u8(255) } else { 0 })
+  (outline, view) = (Selection.from_mask(width, height, mask).outline(), View { width, height })
+  var ants = Ants.new(outline, view, letters(3)), screen = copy mask
+  var fresh = Ants.new(outline, view, letters(3), 2), redrawn = copy mask
+  ants.show(edit screen)
+  ants.advance(edit screen, 2)
+  fresh.show(edit redrawn)
+  expect ants.pixel_count() == 75_000 and screen == redrawn
+  expect screen[400 * width..][..8] == "##ooo###".bytes
+  ants.hide(edit screen)
+  expect screen == mask
+}
+
 test "a screen of the wrong size is refused, and the dashes can still be hidden" {
   var ants = frame(2, 2, 1), screen: List<u8> = [1, 2, 3, 4], wrong: List<u8> = [1, 2, 3]
   expect ants.show(edit wrong) fails WrongSize { expected: 4, found: 3 }

@@ -1,17 +1,77 @@
-import marquee { Point, Selection, View, Zoom }
-import ../core/views
-import ./masks { Medium, blotches }
+import marquee { Outline, Point, Selection, Side, View, Zoom }
+import random
+import ../core/borders { Tiling }
+import ./masks { Medium, Small, blotches }
+import ./plain_borders { each_border_pixel }
 import ./screens { SmallView, plain_border, scaled }
 
-// Each border pixel's distance along its loop.
-fn distances(selection: Selection, view: View) -> Map<Int, Int> {
+// Each border pixel's distance along its loop, modulo two dashes.
+fn tiled_distances(outline: Outline, view: View, dash: Int, tiling: Tiling) -> Map<Int, Int> {
   var found = Map<Int, Int>()
-  views.each_border_pixel(selection.outline(), view, 1000, (pixel, distance) => {
-    expect not found.has(pixel)
-    found[pixel] = distance
-  })
+  for strip in borders.find(outline, view, dash, tiling) {
+    var start = 0
+    for group in strip.groups {
+      for spot in strip.spots[start..group.end] {
+        expect not found.has(strip.start + spot.pixel())
+        found[strip.start + spot.pixel()] = group.phase + dash * Int(spot.is_late())
+      }
+
+      start = group.end
+    }
+  }
 
   found
+}
+
+fn distances(selection: Selection, view: View) -> Map<Int, Int> {
+  tiled_distances(selection.outline(), view, 500, borders.best_tiling(view))
+}
+
+fn expect_plain_distances(outline: Outline, view: View, dash: Int, tiling: Tiling) {
+  var expected = Map<Int, Int>()
+  each_border_pixel(outline, view, 2 * dash, (pixel, distance) => { expected[pixel] = distance })
+  expect tiled_distances(outline, view, dash, tiling) == expected
+}
+
+data FineTiling { strip_height: Small, strips_per_slab: Small, pieces_per_trail: Small }
+
+fn FineTiling.tiling(self) -> Tiling {
+  Tiling {
+    strip_height: @strip_height,
+    strips_per_slab: @strips_per_slab,
+    pieces_per_trail: @pieces_per_trail,
+  }
+}
+
+test "dashes fall where a plain walk puts them, with any tiling" (
+  width: Medium,
+  height: Medium,
+  seed: u32,
+  small: SmallView,
+  dash: u8,
+  fine: FineTiling,
+) {
+  var mask = blotches(width, height, seed)
+  mask.pixels[0] = 255  // So it isn't too faint.
+  expect_plain_distances(mask.selection().outline(), small.view(), 1 + Int(dash), fine.tiling())
+}
+
+test "a long loop keeps its distances as it goes in and out of view" (
+  seed: u32,
+  small: SmallView,
+  fine: FineTiling,
+) {
+  // Noise of this density has a loop of many pieces.
+  var rng = random.new(seed)
+  mask = List.filled_by(48 * 48, _ => if rng.chance(0.64) { u8(255) } else { 0 })
+  view = View { ..small.view(), width: 4 * small.width, height: 4 * small.height }
+  expect_plain_distances(Selection.from_mask(48, 48, mask).outline(), view, 5, fine.tiling())
+}
+
+test "any ratio places a far corner exactly" (screen: Side, photo: Side, x: Side) {
+  dot = Selection.rectangle(x, 1, Point { x: F64(x - 1), y: 0.0 }, Point { x: F64(x), y: 1.0 })
+  view = View { width: 9, height: 3, zoom: Zoom { screen, photo }, left: x * screen / photo - 4 }
+  expect_plain_distances(dot.outline(), view, 7, borders.best_tiling(view))
 }
 
 test "the border is found at any zoom and scroll" (
@@ -62,5 +122,5 @@ test "a selection smaller than a screen pixel still shows" {
 test "the deepest zoom on the widest photo visits only what's in view" {
   most = 16_777_215
   view = View { width: 3, height: 2, zoom: Zoom { screen: most, photo: 1 }, left: most * most - 2 }
-  expect distances(Selection.everything(most, 1), view).keys() == [0, 1, 4]
+  expect distances(Selection.everything(most, 1), view).keys().sorted() == [0, 1, 4]
 }
