@@ -14,7 +14,7 @@ import ./core/growing
 import ./core/outlines
 import ./core/patches
 import ./core/paths { half }
-import ./core/runs { Row, full }
+import ./core/runs { SharedRow, full }
 import ./core/shapes
 import ./core/sizes { check_size }
 import ./core/views
@@ -96,17 +96,17 @@ DifferentPhotos is Shown {
 }
 
 // Two selections are equal if they're the same size, and every pixel has the same coverage.
-pub type Selection { pub readonly width: Side, pub readonly height: Side, rows: List<Row> }
+pub type Selection { pub readonly width: Side, pub readonly height: Side, rows: List<SharedRow> }
   where rows.size == height and rows.all(row => row.width() == width)
 
 pub Selection is Equal
 
 pub fn Selection.nothing(width: Side, height: Side) -> Selection {
-  Selection { width, height, rows: List.filled(height, Row.uniform(width, 0)) }
+  Selection { width, height, rows: List.filled(height, runs.uniform(width, 0)) }
 }
 
 pub fn Selection.everything(width: Side, height: Side) -> Selection {
-  Selection { width, height, rows: List.filled(height, Row.uniform(width, full)) }
+  Selection { width, height, rows: List.filled(height, runs.uniform(width, full)) }
 }
 
 // Selects each pixel by how much of it is inside the rectangle. The corners can be in any order.
@@ -134,13 +134,7 @@ pub fn Selection.from_mask(width: Side, height: Side, mask: [Coverage]) -> Selec
     fail WrongSize { expected: width * height, found: mask.size }
   }
 
-  rows = parallel.filled_by(height, y => {
-    var row = Row()
-    row.extend(mask.chunk(y, width))
-    row
-  })
-
-  Selection { width, height, rows }
+  Selection { width, height, rows: runs.from_mask(mask, width) }
 }
 
 // Returns one byte for each pixel, a row at a time.
@@ -188,7 +182,11 @@ pub fn Selection.inverted(self) -> Selection {
     every x in 0..@width { result.coverage_at(x, y) == 255 - @coverage_at(x, y) }
   }
 
-  Selection { width: @width, height: @height, rows: parallel.map(@rows, row => row.inverted()) }
+  Selection {
+    width: @width,
+    height: @height,
+    rows: parallel.map(@rows, row => Frozen.of(row.inverted())),
+  }
 }
 
 // Adds the coverages, up to fully selected. Shapes that share an edge join with no seam.
@@ -215,7 +213,7 @@ fn Selection.combined(
     fail DifferentPhotos { first: (@width, @height), second: (other.width, other.height) }
   }
 
-  rows = parallel.filled_by(@height, y => @rows[y].combined(other.rows[y], rule))
+  rows = parallel.filled_by(@height, y => runs.combined(@rows[y], other.rows[y], rule))
   Selection { width: @width, height: @height, rows }
 }
 

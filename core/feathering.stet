@@ -5,7 +5,7 @@
 // running sums of a difference between eight, whatever the radius. The sums are exact, so a patch
 // gets the same answer wherever it starts. Pixels beyond the photo repeat its edge.
 import ./patches { Flat, Patch, Radius, Tiling }
-import ./runs { Coverage, Row, Side }
+import ./runs { Coverage, Row, Side, SharedRow }
 
 // Between the two directions, coverage is multiplied by this, to use all 16 bits.
 const fine_scale = 257
@@ -50,7 +50,7 @@ pub fn best_tiling(height: Side, radius: Radius) -> Tiling {
   }
 }
 
-pub fn feather(rows: [Row], width: Side, radius: Radius, tiling: Tiling) -> List<Row> {
+pub fn feather(rows: [SharedRow], width: Side, radius: Radius, tiling: Tiling) -> List<SharedRow> {
   shortest = min(tiling.shortest_flat, width)
   patches.filter(
     width,
@@ -79,7 +79,7 @@ fn inner(flat: Flat, width: Side, radius: Radius) -> Flat {
 
 // Finds stretches of at least `shortest` columns that have the same coverage in all of the rows,
 // and for a radius on each side.
-fn flat_stretches(rows: [Row], width: Side, radius: Radius, shortest: Side) -> List<Flat> {
+fn flat_stretches(rows: [SharedRow], width: Side, radius: Radius, shortest: Side) -> List<Flat> {
   var flats: List<Flat> = [Flat { start: 0, end: width, coverage: 0 }], narrowed = List<Flat>()
   for y, row in rows {
     for flat in flats {
@@ -103,7 +103,7 @@ fn flat_stretches(rows: [Row], width: Side, radius: Radius, shortest: Side) -> L
   flats.map(flat => inner(flat, width, radius))
 }
 
-fn blur_patch(rows: [Row], patch: Patch, kernel: Kernel, edit band: [Row]) {
+fn blur_patch(rows: [SharedRow], patch: Patch, kernel: Kernel, edit band: [Row]) {
   first = max(patch.top - kernel.radius, 0)
   nearby = rows[first..min(patch.bottom + kernel.radius, rows.size)]
   var window = List<u16>.filled(nearby.size * patch.width(), 0), scratch = List<Int>()
@@ -163,6 +163,7 @@ fn blur_down(window: [u16], width: Size, top: Size, kernel: Kernel, edit band: [
   var first = List.filled(width, 0), second = List.filled(width, 0)
   var third = window[..width].map(value => kernel.weight() * value)
   var difference = List<i32>.filled(width, 0), pixels = List<Coverage>.filled(width, 0)
+  var packer = runs.Packer()
   for y in 0..top + band.size + kernel.radius {
     subtract_lines(window, y, kernel, edit difference)
     add_to_sums(difference, edit first, edit second, edit third)
@@ -170,7 +171,7 @@ fn blur_down(window: [u16], width: Size, top: Size, kernel: Kernel, edit band: [
     // The sums are now the blur of the line one radius above.
     if edit band.get(y - kernel.radius - top) is some(row) {
       to_pixels(third, scale, edit pixels)
-      row.extend(pixels)
+      row.extend(packer.pack(row.width(), pixels))
     }
   }
 }

@@ -6,7 +6,7 @@
 // and not the disc's area.
 import parallel
 import ./patches { Flat, Patch, Radius, Tiling }
-import ./runs { Coverage, Row, Side, full }
+import ./runs { Coverage, Row, Side, full, SharedRow }
 
 // Lines are worked on in whole vectors of this many pixels, so each has that much room to spare.
 const block = 32
@@ -19,7 +19,7 @@ pub fn best_tiling(radius: Radius) -> Tiling {
   Tiling { band_height: 64, patch_width: max(2048, 8 * radius), shortest_flat: max(32, radius) }
 }
 
-pub fn grow(rows: [Row], width: Side, radius: Radius, tiling: Tiling) -> List<Row> {
+pub fn grow(rows: [SharedRow], width: Side, radius: Radius, tiling: Tiling) -> List<SharedRow> {
   steps = plan(radius, min(radius, width - 1), min(radius, rows.size - 1))
   shortest = min(tiling.shortest_flat, width)
   extremes = parallel.map(rows, row => row.extremes())
@@ -38,7 +38,7 @@ fn half_chord(radius: Radius, rise: Size) -> Size { (radius * radius - rise * ri
 // Of the coverages near a band, the strongest wins wherever it reaches all of the band's rows, and
 // the weakest stays wherever nothing else reaches any of them.
 fn flat_stretches(
-  rows: [Row],
+  rows: [SharedRow],
   extremes: [(Coverage, Coverage)],
   width: Side,
   radius: Radius,
@@ -92,7 +92,7 @@ fn mark(row: Row, least: Coverage, reach: Size, edit changes: [i32]) {
 }
 
 fn grow_patch(
-  rows: [Row],
+  rows: [SharedRow],
   width: Side,
   radius: Radius,
   steps: [Step],
@@ -105,6 +105,7 @@ fn grow_patch(
   stride = patch.width() + 2 * reach + block
   window = unpack(nearby, width, patch.left - reach, stride)
   var line = List<Coverage>.filled(stride, 0), next = List<Coverage>.filled(stride, 0)
+  var packer = runs.Packer()
   for i, edit row in band {
     y = patch.top + i - first
     line.copy_from(window.chunk(y, stride))
@@ -120,7 +121,7 @@ fn grow_patch(
       swap(edit line, edit next)
     }
 
-    row.extend(line[..patch.width()])
+    row.extend(packer.pack(patch.left, line[..patch.width()]))
   }
 }
 
@@ -151,7 +152,7 @@ fn add_steps(edit steps: List<Step>, spread: Size, rise: Size) {
 }
 
 // Returns `stride` pixels of each row, from column `left`. Those off the photo aren't selected.
-fn unpack(rows: [Row], width: Side, left: Int, stride: Size) -> List<Coverage> {
+fn unpack(rows: [SharedRow], width: Side, left: Int, stride: Size) -> List<Coverage> {
   var window = List<Coverage>.filled(rows.size * stride, 0)
   (start, end) = (max(left, 0), min(left + stride, width))
   for y, row in rows {

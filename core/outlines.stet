@@ -3,7 +3,7 @@
 // Bands of rows are traced on several cores, and then their paths are joined into loops.
 import parallel
 import ./paths { Band, BandHeight }
-import ./runs { Position, Row }
+import ./runs { Position, Row, SharedRow }
 
 // A place where four pixels meet. The photo's top left corner is (0, 0).
 pub data Corner { x: i32, y: i32 }
@@ -50,7 +50,7 @@ type Leg { band: u32, start: u32, end: u32 }
 // The legs of a section's loops, in order.
 type Route { first_loop: Size, loop_ends: List<Size>, legs: List<Leg> }
 
-pub fn trace_rows(rows: [Row], band_height: BandHeight = 64) -> Outline {
+pub fn trace_rows(rows: [SharedRow], band_height: BandHeight = 64) -> Outline {
   lines = rows.size + 1
   bands = parallel.filled_by(lines.ceil_div(band_height), index => {
     paths.trace_band(rows, index * band_height, min((index + 1) * band_height, lines))

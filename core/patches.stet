@@ -3,7 +3,7 @@
 // Most of a selection is far from any edge, where a filter's result is flat. So the photo is cut
 // into bands, the flat stretches of each are written as runs, and only the patches between them are
 // worked out pixel by pixel.
-import ./runs { Coverage, Row, Side }
+import ./runs { Coverage, Row, SharedRow, Side }
 
 // A distance in pixels.
 pub type Radius = Int where 0 <= it <= 65_535
@@ -28,7 +28,7 @@ pub fn filter(
   tiling: Tiling,
   find_flats: pure fn(Size, Size) -> List<Flat>,
   compute: pure fn(Patch, edit [Row]),
-) -> List<Row> {
+) -> List<SharedRow> {
   var filtered = List.filled(height, Row())
   filtered.parallel_chunks(tiling.band_height, (top, edit band) => {
     bottom = top + band.size
@@ -49,5 +49,7 @@ pub fn filter(
     }
   })
 
-  filtered
+  var rows = List<SharedRow>()
+  for row in take filtered { rows.push(Frozen.of(row)) }
+  rows
 }

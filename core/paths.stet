@@ -8,7 +8,7 @@
 // gives each turn its place. Following the boundary wall by wall would wait for memory at each
 // step.
 import ./lanes
-import ./runs { Coverage, Position, Row, Run }
+import ./runs { Coverage, Position, Row, Run, SharedRow }
 
 // Half of 255 is 127.5.
 pub const half: Coverage = 128
@@ -49,7 +49,7 @@ pub data Band {
 pub inline fn goes_down(wall: Int) -> Bool { (wall & 1) == 1 }
 
 // Traces the lines from `top` up to `bottom`. Line y is just above row y.
-pub fn trace_band(rows: [Row], top: Size, bottom: Size) -> Band {
+pub fn trace_band(rows: [SharedRow], top: Size, bottom: Size) -> Band {
   var above = Walls {}, below = Walls {}, sweep = Sweep {}
   above.find(runs_at(rows, top - 1))
   for wall in 0..above.count {
@@ -74,7 +74,7 @@ type Walls { count: Size = 0, columns: List<u32> = [], strands: List<u32> = [] }
 const beyond: u32 = 1 << 30
 
 // A row that's off the photo has none.
-fn runs_at(rows: [Row], y: Int) -> [Run] {
+fn runs_at(rows: [SharedRow], y: Int) -> [Run] {
   if rows.get(y) is some(row) { row.runs[..] } else { [] }
 }
 

@@ -1,4 +1,6 @@
 // One row of a selection, kept as runs of pixels that have the same coverage.
+import masks
+import ./lanes
 
 // How strongly a pixel is selected, from 0 (not at all) to `full`.
 pub type Coverage = u8
@@ -42,10 +44,15 @@ pub type Row { pub readonly runs: List<Run> }
 
 pub Row is Equal
 
+// An edit leaves most rows as they were, so selections share them.
+pub type SharedRow = Frozen<Row>
+
 // A row with no pixels yet, which is built from left to right.
 pub fn Row.new() -> Row { Row { runs: [] } }
 
-pub fn Row.uniform(width: Side, coverage: Coverage) -> Row { Row { runs: [Run(width, coverage)] } }
+pub fn uniform(width: Side, coverage: Coverage) -> SharedRow {
+  Frozen.of(Row { runs: [Run(width, coverage)] })
+}
 
 pub fn Row.width(self) -> Position { @runs.last()?.end() else 0 }
 
@@ -69,27 +76,81 @@ pub inline fn Row.fill_to(edit self, end: Position, coverage: Coverage) {
   }
 }
 
-// Adds a pixel for each byte.
-pub simd fn Row.extend(edit self, pixels: [Coverage]) {
-  start = @width()
-  var at: Size = 0
-  while at + 33 <= pixels.size {
-    // Bit k is set if a run ends with pixel `at + k`.
-    var ends: u32 = 0
-    for k in 0..32 {
-      ends |= if pixels[at + k] != pixels[at + k + 1] { u32(1) << k } else { 0 }
-    }
+// Adds runs that go on from the row's end. They have to be in order, and neighbors have to differ.
+pub fn Row.extend(edit self, more: [Run]) {
+  first = more.first() else return
+  @fill_to(first.end(), first.coverage())
+  @runs.extend(more[1..])
+}
 
-    while ends != 0 {
-      last = at + ends.trailing_zeros()
-      @fill_to(start + last + 1, pixels[last])
-      ends &= ends - 1
+pub fn Row.reserve(edit self, run_count: Size) { @runs.reserve_exact(run_count) }
+
+// Turns pixels into runs. It does that in room for the most that there could be, and then copies
+// them into a list of just the right size.
+pub type Packer { room: List<u32> = [] }
+
+pub fn Packer.new() -> Packer { Packer {} }
+
+// The pixels start at column `left`.
+pub simd fn Packer.pack(edit self, left: Position, pixels: [Coverage]) -> List<Run> {
+  @room.grow_to(pixels.size, 0)
+  count = pack_into(left, pixels, edit @room)
+  @room[..count].map(bits => Run { bits })
+}
+
+// Writes the bits of each run, since vectors can't store records.
+simd fn pack_into(left: Position, pixels: [Coverage], edit runs: [u32]) -> Size {
+  require runs.size >= pixels.size, 0 < pixels.size <= max_side - left
+
+  var count: Size = 0, at: Size = 0
+  while at + 33 <= pixels.size {
+    pixels.prefetch(at + 2048)
+
+    // Bit k is set if a run ends with pixel `at + k`.
+    ends = masks.bitmask_x32(k => pixels[at + k] != pixels[at + k + 1])
+    if ends != 0 {
+      start = Run(left + at, 0).bits
+      for group in 0..4 {
+        (first, kept) = (at + 8 * group, u8.wrap(ends >> (8 * group)))
+        var candidates = [u32(0); 8]
+        for k in 0..8 {
+          candidates[k] = start + u32((8 * group + k + 1) * 256) + pixels[first + k]
+        }
+
+        found = lanes.packed(candidates, kept)
+        for k in 0..8 { runs[count + k] = found[k] }
+        count += kept.count_ones()
+      }
     }
 
     at += 32
   }
 
-  for x in at..pixels.size { @fill_to(start + x + 1, pixels[x]) }
+  for x in at + 1..pixels.size {
+    runs[count] = Run(left + x, pixels[x - 1]).bits
+    count += Int(pixels[x - 1] != pixels[x])
+  }
+
+  runs[count] = Run(left + pixels.size, pixels[pixels.size - 1]).bits
+  count + 1
+}
+
+// Reads a mask that has one byte for each pixel, a row at a time.
+pub fn from_mask(mask: [Coverage], width: Side) -> List<SharedRow> {
+  var rows = List.filled(mask.size / width, uniform(width, 0))
+  rows.parallel_chunks(32, (top, edit band) => {
+    var packer = Packer()
+    for i in 0..band.size {
+      packed = packer.pack(0, mask.chunk(top + i, width))
+      band[i] = if i > 0 and band[i - 1].runs == packed {
+        band[i - 1]
+      } else {
+        Frozen.of(Row { runs: packed })
+      }
+    }
+  })
+
+  rows
 }
 
 // The index of the run that has pixel x, or the number of runs if x is past the row's end.
@@ -120,38 +181,94 @@ pub simd fn Row.extremes(self) -> (Coverage, Coverage) {
 }
 
 // Writes the coverage of the pixels from column `left` on, until `pixels` is full.
-pub fn Row.unpack(self, left: Position, edit pixels: [Coverage]) {
+pub simd fn Row.unpack(self, left: Position, edit pixels: [Coverage]) {
   require left + pixels.size <= @width()
 
+  spread(@runs[@index_at(left)..], left, 1, edit pixels)
+}
+
+// Writes each pixel's coverage `copies` times, from column `left`, which is in the first run, until
+// `out` is full.
+pub inline fn spread(runs: [Run], left: Position, copies: u16, edit out: [Coverage]) {
   var at = 0
-  for run in @runs[@index_at(left)..] {
-    if at == pixels.size { break }
-    end = min(run.end() - left, pixels.size)
-    if end == at + 1 { pixels[at] = run.coverage() } else { pixels[at..end].fill(run.coverage()) }
+  for i, run in runs {
+    runs.prefetch(i + 256)
+    end = (run.end() - left) * copies
+
+    // A short run takes one vector, whose extra bytes the next runs write over.
+    if end <= at + 16 and at + 16 <= out.size {
+      edit block = out[at..at + 16]
+      for k in 0..16 { block[k] = run.coverage() }
+    } else {
+      out[at..min(end, out.size)].fill(run.coverage())
+      if end >= out.size { return }
+    }
+
     at = end
   }
 }
 
-pub fn Row.inverted(self) -> Row {
+pub simd fn Row.inverted(self) -> Row {
   claim result.width() == @width()
   claim every x in 0..@width() { result.coverage_at(x) == 255 - @coverage_at(x) }
 
   Row { runs: @runs.map(run => Run(run.end(), full - run.coverage())) }
 }
 
-// Applies `rule` to each pair of pixels, in time that depends only on the number of runs.
-pub inline fn Row.combined(self, other: Row, rule: fn(Coverage, Coverage) -> Coverage) -> Row {
-  require @width() == other.width()
+// Applies `rule` to each pair of pixels, in time that depends only on the number of runs. Where one
+// side is flat, the rule has to leave the other as it is if it does so for both 0 and `full`, and
+// has to give one answer if it gives those the same.
+pub inline fn combined(
+  a: SharedRow,
+  b: SharedRow,
+  rule: fn(Coverage, Coverage) -> Coverage,
+) -> SharedRow {
+  require a.width() == b.width()
 
+  if b.runs.size == 1 and keeps(ours => rule(ours, b.runs[0].coverage())) { return a }
+  if a.runs.size == 1 and keeps(theirs => rule(a.runs[0].coverage(), theirs)) { return b }
   var row = Row(), i: Size = 0, j: Size = 0
-  row.runs.reserve(max(@runs.size, other.runs.size))
-  while i < @runs.size {
-    (ours, theirs) = (@runs[i], other.runs[j])
-    end = min(ours.end(), theirs.end())
-    row.fill_to(end, rule(ours.coverage(), theirs.coverage()))
-    i += Int(ours.end() == end)
-    j += Int(theirs.end() == end)
+  row.reserve(a.runs.size + b.runs.size)
+  while i < a.runs.size {
+    (ours, theirs) = (a.runs[i], b.runs[j])
+    if a.runs.get(i + many) is some(later) and later.end() < theirs.end() {
+      i += row.extend_until(theirs.end(), a.runs[i..], each => rule(each, theirs.coverage()))
+    } else if b.runs.get(j + many) is some(later) and later.end() < ours.end() {
+      j += row.extend_until(ours.end(), b.runs[j..], each => rule(ours.coverage(), each))
+    } else {
+      end = min(ours.end(), theirs.end())
+      row.fill_to(end, rule(ours.coverage(), theirs.coverage()))
+      i += Int(ours.end() == end)
+      j += Int(theirs.end() == end)
+    }
   }
 
-  row
+  if row.runs.size < (a.runs.size + b.runs.size) * 7 / 8 - many { row.runs.shrink_to_fit() }
+  Frozen.of(row)
+}
+
+// With more runs than this beside one of the other row's, they're worth taking together.
+const many = 8
+
+inline fn keeps(change: fn(Coverage) -> Coverage) -> Bool {
+  change(0) == 0 and change(full) == full
+}
+
+// Adds the runs that end before a column, with their coverage changed, and returns how many.
+inline fn Row.extend_until(
+  edit self,
+  column: Position,
+  runs: [Run],
+  change: fn(Coverage) -> Coverage,
+) -> Size {
+  taken = runs[..runs.partition_point(run => run.end() < column)]
+  if keeps(change) {
+    @extend(taken)
+  } else if change(0) == change(full) {
+    @fill_to(taken[taken.size - 1].end(), change(0))
+  } else {
+    for run in taken { @fill_to(run.end(), change(run.coverage())) }
+  }
+
+  taken.size
 }

@@ -1,6 +1,6 @@
 // Turns shapes into rows. A pixel's coverage is the part of its area that's inside the shape.
 import parallel
-import ./runs { Position, Row, Side, full }
+import ./runs { Row, SharedRow, Side, full }
 
 // A place on the photo, or off it, in pixels. The first pixel is the square from (0, 0) to (1, 1).
 pub data Point { x: F64, y: F64 }
@@ -26,12 +26,12 @@ const lines_per_row = 16
 // Each job of a parallel loop draws this many rows.
 const band_height = 64
 
-pub fn rectangle(width: Side, height: Side, corner: Point, opposite: Point) -> List<Row> {
+pub fn rectangle(width: Side, height: Side, corner: Point, opposite: Point) -> List<SharedRow> {
   check_points([corner, opposite])
   (left, right) = (min(corner.x, opposite.x), max(corner.x, opposite.x))
   top = to_steps(min(corner.y, opposite.y), height)
   bottom = to_steps(max(corner.y, opposite.y), height)
-  draw_bands(width, height, (start, end, edit painter) => {
+  draw_bands(width, height, top / steps, bottom.ceil_div(steps), (start, end, edit painter) => {
     for y in start..end {
       thickness = min(bottom, (y + 1) * steps) - max(top, y * steps)
       if thickness > 0 { painter.add_span(left, right, thickness) }
@@ -40,12 +40,16 @@ pub fn rectangle(width: Side, height: Side, corner: Point, opposite: Point) -> L
   })
 }
 
-pub fn ellipse(width: Side, height: Side, corner: Point, opposite: Point) -> List<Row> {
+pub fn ellipse(width: Side, height: Side, corner: Point, opposite: Point) -> List<SharedRow> {
   check_points([corner, opposite])
   center = Point { x: (corner.x + opposite.x) / 2.0, y: (corner.y + opposite.y) / 2.0 }
   radius_x = (corner.x - opposite.x).abs() / 2.0
   radius_y = (corner.y - opposite.y).abs() / 2.0
-  draw_bands(width, height, (start, end, edit painter) => {
+
+  // A row to spare on each side is more than any rounding.
+  top = (center.y - radius_y - 1.0).to_int_clamped(0, height)
+  bottom = (center.y + radius_y + 2.0).to_int_clamped(0, height)
+  draw_bands(width, height, top, bottom, (start, end, edit painter) => {
     for y in start..end {
       for line in y * lines_per_row..(y + 1) * lines_per_row {
         rise = (line_y(line) - center.y).abs()
@@ -61,10 +65,12 @@ pub fn ellipse(width: Side, height: Side, corner: Point, opposite: Point) -> Lis
 
 // The inside is wherever the path winds around, so a hand that overlaps its own track leaves no
 // hole.
-pub fn lasso(width: Side, height: Side, points: [Point]) -> List<Row> {
+pub fn lasso(width: Side, height: Side, points: [Point]) -> List<SharedRow> {
   check_points(points)
   edges = lasso_edges(points, height)
-  draw_bands(width, height, (start, end, edit painter) => {
+  top = (edges.first()?.start else 0) / lines_per_row
+  bottom = (edges.max_by(edge => edge.end)?.end else 0).ceil_div(lines_per_row)
+  draw_bands(width, height, top, bottom, (start, end, edit painter) => {
     var active = edges.filter(edge => edge.start < start * lines_per_row < edge.end)
     var next = edges.partition_point(edge => edge.start < start * lines_per_row)
     for y in start..end {
@@ -150,16 +156,27 @@ fn to_steps(coordinate: F64, side: Side) -> Int {
   (coordinate * F64(steps) + 0.5).to_int_clamped(0, side * steps)
 }
 
-// Has `draw` paint the rows from `start` up to `end`, for each band of the photo.
-fn draw_bands(width: Side, height: Side, draw: pure fn(Int, Int, edit Painter)) -> List<Row> {
-  bands = parallel.filled_by(height.ceil_div(band_height), band => {
+// Has `draw` paint the rows from `start` up to `end`, for each band from `top` up to `bottom`. The
+// other rows are blank.
+fn draw_bands(
+  width: Side,
+  height: Side,
+  top: Size,
+  bottom: Size,
+  draw: pure fn(Int, Int, edit Painter),
+) -> List<SharedRow> {
+  bands = parallel.filled_by((bottom - top).ceil_div(band_height), band => {
     var painter = Painter { width, changes: List.filled(width + 2, 0) }
-    draw(band * band_height, min((band + 1) * band_height, height), edit painter)
+    start = top + band * band_height
+    draw(start, min(start + band_height, bottom), edit painter)
     take painter.rows
   })
 
-  var rows = List<Row>()
+  blank = runs.uniform(width, 0)
+  var rows = List.filled(top, blank)
+  rows.reserve_exact(height - top)
   for band in take bands { rows.append(band) }
+  rows.grow_to(height, blank)
   rows
 }
 
@@ -169,7 +186,7 @@ type Painter {
   width: Side,
   changes: List<i32>,  // Each pixel's area minus that of the pixel on its left, in square steps.
   changed_columns: List<Int> = [],
-  rows: List<Row> = [],
+  rows: List<SharedRow> = [],
 }
 
 // Covers a strip that's `thickness` steps high. A row's strips mustn't overlap.
@@ -189,13 +206,16 @@ inline fn Painter.add_edge(edit self, x: Size, thickness: Int) {
 fn Painter.finish_row(edit self) {
   @changed_columns.sort()
   var row = Row(), area = 0
+  row.reserve(@changed_columns.size + 1)
   for column in @changed_columns {
     row.fill_to(min(column, @width), to_coverage(area))
     area += replace(edit @changes[column], 0)
   }
 
   row.fill_to(@width, 0)
-  @rows.push(row)
+  @rows.push(
+    if @rows.last() is some(above) and above.value == row { above } else { Frozen.of(row) }
+  )
   @changed_columns.clear()
 }
 

@@ -1,7 +1,7 @@
 import marquee { DifferentPhotos, Selection }
-import ./masks { Mask, Small, blotches }
+import ./masks { Mask, Small, Wide, blotches }
 
-test "selections combine pixel by pixel" (width: Small, height: Small, seed: u32, other_seed: u32) {
+test "selections combine pixel by pixel" (width: Wide, height: Small, seed: u32, other_seed: u32) {
   (a, b) = (blotches(width, height, seed), blotches(width, height, other_seed))
   sum = Mask.of(width, height, (x, y) => u8(min(Int(a.at(x, y)) + b.at(x, y), 255)))
   difference = Mask.of(width, height, (x, y) => u8(max(Int(a.at(x, y)) - b.at(x, y), 0)))

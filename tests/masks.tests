@@ -2,7 +2,7 @@
 import marquee { Selection }
 import random
 import ../core/patches { Tiling }
-import ../core/runs { Row }
+import ../core/runs { Row, SharedRow }
 
 pub data Mask { width: Int, height: Int, pixels: List<u8> }
 
@@ -20,11 +20,11 @@ pub fn Mask.is_half_selected(self, x: Int, y: Int) -> Bool { F64(@at(x, y)) / 25
 
 pub fn Mask.selection(self) -> Selection { Selection.from_mask(@width, @height, @pixels) }
 
-pub fn Mask.rows(self) -> List<Row> {
+pub fn Mask.rows(self) -> List<SharedRow> {
   @pixels.chunks(@width).map(pixels => {
     var row = Row()
-    row.extend(pixels)
-    row
+    for x, coverage in pixels { row.fill_to(x + 1, coverage) }
+    Frozen.of(row)
   })
 }
 

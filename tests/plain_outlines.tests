@@ -1,9 +1,9 @@
 // A plain tracer, which links all of a selection's walls at once and follows each loop to its end.
 // It's the model for the order of the loops, and for the corner that each starts at.
 import marquee { Corner }
-import ../core/runs { Row }
+import ../core/runs { Row, SharedRow }
 
-pub fn plain_loops(rows: [Row]) -> List<List<Corner>> {
+pub fn plain_loops(rows: [SharedRow]) -> List<List<Corner>> {
   walls = Walls.of(rows)
   var next = walls.links(), loops = List<List<Corner>>()
   for y in 0..rows.size {
@@ -27,7 +27,7 @@ type Walls { columns: List<i32>, row_starts: List<Int> }
 
 fn goes_down(wall: Int) -> Bool { (wall & 1) == 1 }
 
-fn Walls.of(rows: [Row]) -> Walls {
+fn Walls.of(rows: [SharedRow]) -> Walls {
   var walls = Walls { columns: [], row_starts: [0] }
   for columns in rows.map(row => wall_columns(row)) {
     walls.columns.extend(columns)

@@ -5,6 +5,7 @@ test "a mask reads back as it was given" (width: Wide, height: Small, seed: u32)
   mask = blotches(width, height, seed)
   selection = mask.selection()
   expect selection.to_mask() == mask.pixels
+  for y, row in mask.rows() { expect selection.row(y) == row.runs }
   for y in -1..=height {
     for x in -1..=width { expect selection.coverage_at(x, y) == mask.at(x, y) }
   }
