@@ -45,7 +45,7 @@ pub type Radius = patches.Radius
 pub trait Sample = blending.Sample
 
 // How many samples a photo has for each pixel, such as 3 for red, green and blue.
-pub type Channels = Int where 1 <= it <= sizes.max_channels
+pub type Channels = sizes.Channels
 
 // The boundary of a selection, as loops: `loop_count()` and `corners_of(index)`.
 pub type Outline = outlines.Outline
@@ -238,8 +238,8 @@ pub fn Selection.feathered(self, radius: Radius) -> Selection {
 // Adjusts the selected part of a photo in place. The photo has `channels` samples for each pixel,
 // a row at a time.
 //
-// `change(x, y, edit samples)` gets a copy of some selected pixels that lie side by side, starting
-// at (x, y), and adjusts them at full strength. They're then mixed into the photo by their
+// `change(x, y, edit samples)` gets some selected pixels that lie side by side, starting at (x, y),
+// and adjusts them at full strength. They're then mixed with what they were, by their
 // coverage. Rows are adjusted on several cores.
 pub fn Selection.adjust<S: Sample>(
   self,
@@ -259,6 +259,7 @@ pub fn Selection.adjust<S: Sample>(
     edit line = photo.chunk(y, @width * channels)
     blending.adjust_row(
       @rows[y],
+      @rows[min(y + 1, @height - 1)].runs,
       edit line,
       channels,
       (x, edit samples) => change(x, y, edit samples),

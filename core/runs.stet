@@ -184,27 +184,50 @@ pub simd fn Row.extremes(self) -> (Coverage, Coverage) {
 pub simd fn Row.unpack(self, left: Position, edit pixels: [Coverage]) {
   require left + pixels.size <= @width()
 
-  spread(@runs[@index_at(left)..], left, 1, edit pixels)
+  spread<16>(@runs[@index_at(left)..], left, 1, edit pixels)
 }
 
 // Writes each pixel's coverage `copies` times, from column `left`, which is in the first run, until
-// `out` is full.
-pub inline fn spread(runs: [Run], left: Position, copies: u16, edit out: [Coverage]) {
-  var at = 0
-  for i, run in runs {
-    runs.prefetch(i + 256)
-    end = (run.end() - left) * copies
+// `out` is full. It's fastest if most runs then have up to n bytes.
+pub inline fn spread<n>(runs: [Run], left: Position, copies: u16, edit out: [Coverage]) {
+  var next: Size = 0, at: Size = 0
+  while at < out.size {
+    end = min((runs[next].end() - left) * copies, out.size)
+    out[at..end].fill(runs[next].coverage())
+    (next, at) = (next + 1, end)
 
-    // A short run takes one vector, whose extra bytes the next runs write over.
-    if end <= at + 16 and at + 16 <= out.size {
-      edit block = out[at..at + 16]
-      for k in 0..16 { block[k] = run.coverage() }
-    } else {
-      out[at..min(end, out.size)].fill(run.coverage())
-      if end >= out.size { return }
+    // Each of 16 runs gets one vector, whose extra bytes the next runs write over. The few that are
+    // longer than that are finished afterward.
+    while next + 16 <= runs.size and (runs[next + 15].end() - left) * copies + n <= out.size {
+      runs.prefetch(next + 512)
+      (before, block) = (runs[next - 1..next + 15], runs[next..next + 16])
+      for i in 0..16 {
+        edit vector = out[(before[i].end() - left) * copies..][..n]
+        for k in 0..n { vector[k] = block[i].coverage() }
+      }
+
+      var long =
+        masks.bitmask_x16(i => i32(block[i].end()) - i32(before[i].end()) > i32(n / copies))
+      while long != 0 {
+        i = long.trailing_zeros()
+        finish<n>(
+          edit out[(before[i].end() - left) * copies..(block[i].end() - left) * copies],
+          block[i].coverage(),
+        )
+        long &= long - 1
+      }
+
+      (next, at) = (next + 16, (block[15].end() - left) * copies)
     }
+  }
+}
 
-    at = end
+// There are at least n pixels, and the first n are done.
+inline fn finish<n>(edit pixels: [Coverage], coverage: Coverage) {
+  if pixels.size > 4 * n { return pixels.fill(coverage) }
+  for k in 1..4 {
+    edit vector = pixels[min(n * k, pixels.size - n)..][..n]
+    for i in 0..n { vector[i] = coverage }
   }
 }
 

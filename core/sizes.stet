@@ -3,6 +3,8 @@
 // With more channels, the largest photo's samples couldn't be counted in an Int.
 pub const max_channels = 32_767
 
+pub type Channels = Int where 1 <= it <= max_channels
+
 // A buffer didn't have the number of items that the call needs. Nothing has been changed.
 pub data WrongSize { expected: Int, found: Int }
 

@@ -40,6 +40,42 @@ test "an adjustment alters only selected pixels" (
   }
 }
 
+type Long = Int where 1 <= it <= 400
+
+test "each whole stretch of selected pixels is adjusted at once" (
+  width: Long,
+  channels: FewChannels,
+  seed: u32,
+) {
+  mask = blotches(width, 2, seed)
+  original = List.filled_by(width * 2 * channels, i => u16.wrap(i * 40_503 + seed))
+  var photo = copy original, adjusted = copy original
+  mask.selection().adjust(edit photo, channels, (_, _, edit samples) => samples.reverse())
+  for y in 0..2 {
+    var start = y * width
+    for stretch in mask.pixels.chunk(y, width).chunks_by(coverage => coverage == 0) {
+      adjusted[start * channels..(start + stretch.size) * channels].reverse()
+      start += stretch.size
+    }
+  }
+
+  for i, sample in photo {
+    expect sample == plain_mix(original[i], adjusted[i], mask.pixels[i / channels])
+  }
+}
+
+test "samples are mixed to the nearest value at every coverage" (original: u16, adjusted: u16) {
+  ramp = Selection.from_mask(256, 1, List.filled_by(256, i => u8(i)))
+  (low, high) = (u8.wrap(original), u8.wrap(adjusted))
+  var words = List.filled(256, original), bytes = List.filled(256, low)
+  ramp.adjust(edit words, 1, (_, _, edit samples) => samples.fill(adjusted))
+  ramp.adjust(edit bytes, 1, (_, _, edit samples) => samples.fill(high))
+  for i in 0..256 {
+    expect words[i] == plain_mix(original, adjusted, u8(i))
+      and bytes[i] == plain_mix(low, high, u8(i))
+  }
+}
+
 test "an adjustment is given the photo's pixels and their place" {
   var photo: List<u8> = [1, 2, 3, 4, 5, 6, 7, 8]
   selection = Selection.from_mask(4, 2, [0, 255, 255, 0, 255, 0, 0, 255])
