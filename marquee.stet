@@ -220,13 +220,16 @@ fn Selection.combined(
 // Gives each pixel the strongest coverage within `radius` of it. Corners become round, and a soft
 // edge stays soft.
 pub fn Selection.grown(self, radius: Radius) -> Selection {
-  rows = growing.grow(@rows, @width, radius, growing.best_tiling(radius))
+  rows = growing.grow(@rows, @width, radius, :strongest, growing.best_tiling(radius))
   Selection { width: @width, height: @height, rows }
 }
 
 // Gives each pixel the weakest coverage within `radius` of it. Only pixels of the photo count, so a
 // sky doesn't pull away from the top of the frame.
-pub fn Selection.shrunk(self, radius: Radius) -> Selection { @inverted().grown(radius).inverted() }
+pub fn Selection.shrunk(self, radius: Radius) -> Selection {
+  rows = growing.grow(@rows, @width, radius, :weakest, growing.best_tiling(radius))
+  Selection { width: @width, height: @height, rows }
+}
 
 // Softens each edge, so that it fades over `radius` pixels on both sides. The photo's own frame
 // isn't an edge, so a sky stays fully selected up to it.

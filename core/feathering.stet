@@ -4,8 +4,8 @@
 // A box blur is a running sum of the difference between two pixels. So three of them are three
 // running sums of a difference between eight, whatever the radius. The sums are exact, so a patch
 // gets the same answer wherever it starts. Pixels beyond the photo repeat its edge.
-import ./patches { Flat, Patch, Radius, Tiling }
-import ./runs { Coverage, Row, Side, SharedRow }
+import ./patches { Candidates, Flat, Patch, Radius, Tiling }
+import ./runs { Coverage, Row, Run, Side, SharedRow }
 
 // Between the two directions, coverage is multiplied by this, to use all 16 bits.
 const fine_scale = 257
@@ -56,54 +56,30 @@ pub fn feather(rows: [SharedRow], width: Side, radius: Radius, tiling: Tiling) -
     width,
     rows.size,
     tiling,
-    (top, bottom) => {
-      flat_stretches(
-        rows[max(top - radius, 0)..min(bottom + radius, rows.size)],
-        width,
-        radius,
-        shortest,
-      )
-    },
-    (patch, edit band) => blur_patch(rows, patch, Kernel(radius), edit band),
+    (top, bottom) => flat_stretches(rows, width, radius, top, bottom, shortest),
+    patch => blur_patch(rows, patch, Kernel(radius)),
   )
 }
 
-// Leaves out the columns that are within the radius of a different coverage.
-fn inner(flat: Flat, width: Side, radius: Radius) -> Flat {
-  Flat {
-    start: if flat.start == 0 { 0 } else { flat.start + radius },
-    end: if flat.end == width { width } else { flat.end - radius },
-    coverage: flat.coverage,
-  }
-}
-
-// Finds stretches of at least `shortest` columns that have the same coverage in all of the rows,
-// and for a radius on each side.
-fn flat_stretches(rows: [SharedRow], width: Side, radius: Radius, shortest: Side) -> List<Flat> {
-  var flats: List<Flat> = [Flat { start: 0, end: width, coverage: 0 }], narrowed = List<Flat>()
-  for y, row in rows {
-    for flat in flats {
-      var start = flat.start
-      for run in row.runs[row.index_at(start)..] {
-        part = Flat { start, end: min(run.end(), flat.end), coverage: run.coverage() }
-
-        // The first row sets each stretch's coverage, and the rest have to match it.
-        is_same = y == 0 or part.coverage == flat.coverage
-        unblurred = inner(part, width, radius)
-        if is_same and unblurred.end - unblurred.start >= shortest { narrowed.push(part) }
-        if part.end == flat.end { break }
-        start = part.end
-      }
-    }
-
-    swap(edit flats, edit narrowed)
-    narrowed.clear()
+// Finds the columns that have one coverage within the radius of a band, in every direction.
+fn flat_stretches(
+  rows: [SharedRow],
+  width: Side,
+  radius: Radius,
+  top: Size,
+  bottom: Size,
+  shortest: Side,
+) -> List<Flat> {
+  var quiet = Candidates.runs_of(rows[top], Candidates.whole(width).flats, shortest)
+  for row in rows[max(top - radius, 0)..min(bottom + radius, rows.size)] {
+    if quiet.flats.is_empty() { break }
+    quiet.avoid(row, radius, (coverage, flat) => coverage != flat)
   }
 
-  flats.map(flat => inner(flat, width, radius))
+  quiet.flats
 }
 
-fn blur_patch(rows: [SharedRow], patch: Patch, kernel: Kernel, edit band: [Row]) {
+fn blur_patch(rows: [SharedRow], patch: Patch, kernel: Kernel) -> List<List<Run>> {
   first = max(patch.top - kernel.radius, 0)
   nearby = rows[first..min(patch.bottom + kernel.radius, rows.size)]
   var window = List<u16>.filled(nearby.size * patch.width(), 0), scratch = List<Int>()
@@ -111,7 +87,7 @@ fn blur_patch(rows: [SharedRow], patch: Patch, kernel: Kernel, edit band: [Row])
     blur_across(row, patch.left, kernel, edit scratch, edit window.chunk(y, patch.width()))
   }
 
-  blur_down(window, patch.width(), patch.top - first, kernel, edit band)
+  blur_down(window, patch, patch.top - first, kernel)
 }
 
 // Blurs the pixels from column `left` on, straight from the runs. A row only changes where a run
@@ -157,23 +133,26 @@ simd fn blur_across(
   for x in 0..blurred.size { blurred[x] = u16(scale.apply(wanted[x])) }
 }
 
-// Blurs the window's columns, and adds the lines from `top` on to the ends of the band's rows.
-fn blur_down(window: [u16], width: Size, top: Size, kernel: Kernel, edit band: [Row]) {
+// Blurs the window's columns, and returns the runs of the patch, which starts at the line `top`.
+fn blur_down(window: [u16], patch: Patch, top: Size, kernel: Kernel) -> List<List<Run>> {
+  width = patch.width()
   scale = Scale(kernel, 255 * fine_scale, 255)
   var first = List.filled(width, 0), second = List.filled(width, 0)
   var third = window[..width].map(value => kernel.weight() * value)
   var difference = List<i32>.filled(width, 0), pixels = List<Coverage>.filled(width, 0)
-  var packer = runs.Packer()
-  for y in 0..top + band.size + kernel.radius {
+  var packer = runs.Packer(), lines = List<List<Run>>()
+  for y in 0..top + patch.height() + kernel.radius {
     subtract_lines(window, y, kernel, edit difference)
     add_to_sums(difference, edit first, edit second, edit third)
 
     // The sums are now the blur of the line one radius above.
-    if edit band.get(y - kernel.radius - top) is some(row) {
+    if y >= top + kernel.radius {
       to_pixels(third, scale, edit pixels)
-      row.extend(packer.pack(row.width(), pixels))
+      lines.push(packer.pack(patch.left, pixels))
     }
   }
+
+  lines
 }
 
 // The lines above and below the window repeat its first and last.

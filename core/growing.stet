@@ -1,185 +1,240 @@
-// Grows a selection: each pixel takes the strongest coverage in the disc around it.
+// Grows a selection: each pixel takes the strongest coverage in the disc around it. Shrinking is
+// the same, on coverage that's inverted as it's read and again as it's written.
 //
-// A disc is a stack of chords. An output row starts as the source row, which has the longest chord.
-// It's then spread sideways a little at a time, and each pair of rows above and below joins in when
-// the spreading that's left is as much as their chord needs. So a pixel takes about `radius` steps,
-// and not the disc's area.
-import parallel
-import ./patches { Flat, Patch, Radius, Tiling }
-import ./runs { Coverage, Row, Side, full, SharedRow }
+// A disc is covered by boxes of one size. A few passes find the strongest coverage in every such
+// box of a patch, and then each pixel only looks at its disc's boxes.
+import masks
+import ./discs { Disc, half_chord }
+import ./patches { Candidates, Flat, Patch, Radius, Tiling }
+import ./runs { Coverage, Packer, Run, SharedRow, Side, full }
 
-// Lines are worked on in whole vectors of this many pixels, so each has that much room to spare.
-const block = 32
+// Which coverage in its disc a pixel takes.
+pub type Winner = strongest | weakest
 
-// Spreads a line by `spread` pixels each way, and then merges in the rows that are `rise` away.
-type Step { spread: Size, rise: Size }
-
-// Low bands leave narrow patches. Each patch costs as much as another radius of width would.
-pub fn best_tiling(radius: Radius) -> Tiling {
-  Tiling { band_height: 64, patch_width: max(2048, 8 * radius), shortest_flat: max(32, radius) }
+// XOR with this makes the winner the highest.
+fn Winner.flip(self) -> u8 {
+  if self is :strongest { 0 } else { full }
 }
 
-pub fn grow(rows: [SharedRow], width: Side, radius: Radius, tiling: Tiling) -> List<SharedRow> {
-  steps = plan(radius, min(radius, width - 1), min(radius, rows.size - 1))
-  shortest = min(tiling.shortest_flat, width)
-  extremes = parallel.map(rows, row => row.extremes())
+// A tile's pixels stay in registers while its boxes are read.
+const tile_width = 32
+const tile_height = 8
+
+// Low bands leave narrow patches, but a patch reads a margin of one radius all around. It's as wide
+// as a core's cache allows, since long stretches of runs are read from memory fastest.
+pub fn best_tiling(radius: Radius) -> Tiling {
+  band_height = max(min(6 * radius, 128), radius / 2 + 1).round_up(32)
+  Tiling {
+    band_height,
+    patch_width: max(1_300_000 / (band_height + 2 * radius), 4 * radius),
+    shortest_flat: max(128, radius),
+  }
+}
+
+pub fn grow(
+  rows: [SharedRow],
+  width: Side,
+  radius: Radius,
+  winner: Winner,
+  tiling: Tiling,
+) -> List<SharedRow> {
+  if radius == 0 { return rows }
+  (disc, flip, shortest) =
+    (Disc(radius, width, rows.size), winner.flip(), min(tiling.shortest_flat, width))
+  best = best_coverage(rows, winner)
   patches.filter(
     width,
     rows.size,
     tiling,
-    (top, bottom) => flat_stretches(rows, extremes, width, radius, top, bottom, shortest),
-    (patch, edit band) => grow_patch(rows, width, radius, steps, patch, edit band),
+    (top, bottom) => flat_stretches(
+      rows,
+      Patch { left: 0, top, right: width, bottom },
+      radius,
+      best,
+      flip,
+      shortest,
+    ),
+    patch => grow_patch(rows, width, disc, flip, patch),
   )
 }
 
-// How far a disc reaches to each side, in the row that's `rise` from its middle.
-fn half_chord(radius: Radius, rise: Size) -> Size { (radius * radius - rise * rise).isqrt() }
+// The coverage that wins wherever it reaches.
+fn best_coverage(rows: [SharedRow], winner: Winner) -> Coverage {
+  var best: u8 = 0
+  for row in rows {
+    (weakest, strongest) = row.extremes()
+    best = max(best, if winner is :strongest { strongest } else { full - weakest })
+    if best == full { break }
+  }
 
-// Of the coverages near a band, the strongest wins wherever it reaches all of the band's rows, and
-// the weakest stays wherever nothing else reaches any of them.
+  best ^ winner.flip()
+}
+
+// The best coverage wins wherever it reaches all of a band's rows. Any other stays where all of
+// them have it, and nothing better reaches any.
 fn flat_stretches(
   rows: [SharedRow],
-  extremes: [(Coverage, Coverage)],
-  width: Side,
+  band: Patch,
   radius: Radius,
-  top: Size,
-  bottom: Size,
+  best: Coverage,
+  flip: u8,
   shortest: Side,
 ) -> List<Flat> {
-  (first, end) = (max(top - radius, 0), min(bottom + radius, rows.size))
-  var weakest = full, strongest: Coverage = 0
-  for (least, most) in extremes[first..end] {
-    (weakest, strongest) = (min(weakest, least), max(strongest, most))
-  }
+  Patch { right: width, top, bottom, .. } = band
+  var open = Candidates.whole(width)
 
-  if weakest == strongest { return [Flat { start: 0, end: width, coverage: weakest }] }
-
-  var won = List<i32>.filled(width + 1, 0), reached = List<i32>.filled(width + 1, 0)
-  for y in first..end {
-    (nearest, farthest) = (max(max(top - y, y - (bottom - 1)), 0), max(y - top, bottom - 1 - y))
-    mark(rows[y], weakest + 1, half_chord(radius, nearest), edit reached)
-    if farthest <= radius {
-      mark(rows[y], strongest, half_chord(radius, farthest), edit won)
+  // Rows that are close together reach much the same columns, so only some are tried. Those that
+  // barely reach the band would leave many slivers.
+  for y in max(bottom - 1 - radius, 0)..min(top + radius + 1, rows.size) by radius / 16 + 1 {
+    reach = half_chord(radius, max(y - top, bottom - 1 - y))
+    if 4 * reach >= shortest {
+      open.avoid(rows[y], reach, (coverage, _) => coverage == best)
     }
   }
 
-  var flats = List<Flat>(), won_count = 0, reached_count = 0
-  for x in 0..width {
-    (won_count, reached_count) = (won_count + won[x], reached_count + reached[x])
-    if won_count == 0 and reached_count > 0 { continue }
-    coverage = if won_count > 0 { strongest } else { weakest }
-    if edit flats.last() is some(last) and last.end == x and last.coverage == coverage {
-      last.end += 1
-    } else {
-      flats.push(Flat { start: x, end: x + 1, coverage })
-    }
+  var quiet = Candidates.runs_of(rows[top], open.flats, shortest)
+  for row in rows[top + 1..bottom] { quiet.avoid(row, 0, (coverage, flat) => coverage != flat) }
+  for y in max(top - radius, 0)..min(bottom + radius, rows.size) {
+    if quiet.flats.all(flat => flat.coverage == best) { break }
+    reach = half_chord(radius, max(max(top - y, y - (bottom - 1)), 0))
+    quiet.avoid(rows[y], reach, (coverage, flat) => (coverage ^ flip) > (flat ^ flip))
   }
 
-  flats.filter(flat => flat.end - flat.start >= shortest)
+  var flats = copy quiet.flats
+  for i in 0..=open.flats.size {
+    (start, end) = (open.flats.get(i - 1)?.end else 0, open.flats.get(i)?.start else width)
+    if end - start >= shortest { flats.push(Flat { start, end, coverage: best }) }
+  }
+
+  flats.sorted_by(flat => flat.start)
 }
 
-// Marks the columns within `reach` of a pixel that has at least some coverage. Each stretch of them
-// adds 1 where it starts, and takes 1 away where it ends.
-fn mark(row: Row, least: Coverage, reach: Size, edit changes: [i32]) {
-  var next: Size = 0
-  while row.runs[next..].find_where(run => run.coverage() >= least) is some(skipped) {
-    first = next + skipped
-    next = first
-      + (row.runs[first..].find_where(run => run.coverage() < least) else { row.runs.size - first })
-    changes[max(row.start_of(first) - reach, 0)] += 1
-    changes[min(row.start_of(next) + reach, changes.size - 1)] -= 1
-  }
-}
+// Flipped pixels in lines of `stride`, the first of which is at (left, top). Those off the photo
+// are 0, so they never win.
+type Window { pixels: List<u8>, left: Int, top: Int, stride: Size }
 
 fn grow_patch(
   rows: [SharedRow],
   width: Side,
-  radius: Radius,
-  steps: [Step],
+  disc: Disc,
+  flip: u8,
   patch: Patch,
-  edit band: [Row],
-) {
-  reach = min(radius, width - 1)
-  first = max(patch.top - radius, 0)
-  nearby = rows[first..min(patch.bottom + radius, rows.size)]
-  stride = patch.width() + 2 * reach + block
-  window = unpack(nearby, width, patch.left - reach, stride)
-  var line = List<Coverage>.filled(stride, 0), next = List<Coverage>.filled(stride, 0)
-  var packer = runs.Packer()
-  for i, edit row in band {
-    y = patch.top + i - first
-    line.copy_from(window.chunk(y, stride))
+) -> List<List<Run>> {
+  tiles = Patch {
+    ..patch,
+    right: patch.left + patch.width().round_up(tile_width),
+    bottom: patch.top + patch.height().round_up(tile_height),
+  }
 
-    // Spreading drops pixels from both ends, so the line starts `spread` into the window.
-    var spread = 0
-    for step in steps {
-      spread += step.spread
-      size = (patch.width() + 2 * (reach - spread)).round_up(block)
-      above = window[max(y - step.rise, 0) * stride + spread..]
-      below = window[min(y + step.rise, nearby.size - 1) * stride + spread..]
-      take_step(line, step.spread, above, below, edit next[..size])
-      swap(edit line, edit next)
+  var window = Window.around(tiles, disc, rows, width, flip)
+  var grown = List<u8>.filled(tiles.width() * tiles.height(), 0)
+  window.merge_into(edit grown, tiles, disc.tips, false)
+  widen(edit window.pixels, disc.box_width, 1)
+  widen(edit window.pixels, disc.box_height, window.stride)
+  window.merge_into(edit grown, tiles, disc.boxes, disc.box_height >= tile_height - 1)
+  flip_all(edit grown, flip)
+  var packer = Packer()
+  List.filled_by(
+    patch.height(),
+    y => packer.pack(patch.left, grown.chunk(y, tiles.width())[..patch.width()]),
+  )
+}
+
+fn Window.around(tiles: Patch, disc: Disc, rows: [SharedRow], width: Side, flip: u8) -> Window {
+  // A tile whose boxes start farther off the photo than this has none that touch it.
+  margin = disc.box_height + tile_height
+  (top, bottom) =
+    (max(tiles.top - disc.rise, -margin), min(tiles.bottom + disc.rise, rows.size + margin))
+  (left, stride) = (tiles.left - disc.reach, (tiles.width() + 2 * disc.reach).round_up(block))
+  var pixels = List<u8>.filled((bottom - top) * stride + block, 0)
+  (start, end) = (max(left, 0), min(tiles.right + disc.reach, width))
+  for y in max(top, 0)..min(bottom, rows.size) {
+    edit line = pixels.chunk(y - top, stride)[start - left..end - left]
+    rows[y].unpack(start, edit line)
+    flip_all(edit line, flip)
+  }
+
+  Window { pixels, left, top, stride }
+}
+
+simd fn flip_all(edit pixels: [u8], flip: u8) {
+  if flip == 0 { return }
+  for edit pixel in pixels { pixel ^= flip }
+}
+
+// Widening works on this many pixels at a time, and may leave as many undone at the end.
+const block = 64
+
+// Gives each pixel the highest of `count` pixels, which start with it and are `step` apart. A pass
+// reads three, so it can triple the number that's covered.
+simd fn widen(edit pixels: [u8], count: Size, step: Size) {
+  var covered = 1
+  while covered < count {
+    jump = min(covered, (count - covered) / 2)
+    far: Size = jump * step
+    var at: Size = 0
+    while at + 2 * far + block <= pixels.size {
+      var highest = [u8(0); block]
+      for k in 0..block {
+        highest[k] = max(pixels[at + k], max(pixels[at + far + k], pixels[at + 2 * far + k]))
+      }
+
+      for k in 0..block { pixels[at + k] = highest[k] }
+      at += block
     }
 
-    row.extend(packer.pack(patch.left, line[..patch.width()]))
+    covered += 2 * jump
   }
 }
 
-// The steps for a disc that's cropped to `reach` pixels on each side and `rise` above and below.
-fn plan(radius: Radius, reach: Size, rise: Size) -> List<Step> {
-  var steps = List<Step>(), chord = reach
-  for dy in 1..=rise {
-    shorter = min(half_chord(radius, dy), reach)
-    add_steps(edit steps, chord - shorter, dy)
-    chord = shorter
-  }
-
-  add_steps(edit steps, chord, 0)
-  steps
-}
-
-// A step reads three pixels, so it would leave gaps if it went farther than the width that earlier
-// steps have filled. That triples each time. A rise of 0 merges the middle row, which adds nothing.
-fn add_steps(edit steps: List<Step>, spread: Size, rise: Size) {
-  var left = spread, filled = 1
-  while left > filled {
-    steps.push(Step { spread: filled, rise: 0 })
-    left -= filled
-    filled *= 3
-  }
-
-  steps.push(Step { spread: left, rise })
-}
-
-// Returns `stride` pixels of each row, from column `left`. Those off the photo aren't selected.
-fn unpack(rows: [SharedRow], width: Side, left: Int, stride: Size) -> List<Coverage> {
-  var window = List<Coverage>.filled(rows.size * stride, 0)
-  (start, end) = (max(left, 0), min(left + stride, width))
-  for y, row in rows {
-    row.unpack(start, edit window.chunk(y, stride)[start - left..end - left])
-  }
-
-  window
-}
-
-simd fn take_step(
-  line: [Coverage],
-  spread: Size,
-  above: [Coverage],
-  below: [Coverage],
-  edit next: [Coverage],
+// Raises each pixel of the tiles to the window's pixels at some places from it. If the window has
+// boxes that are as tall as a tile, those of its first and last rows cover all the rest, so two
+// rows tell whether a place can raise anything.
+simd fn Window.merge_into(
+  self,
+  edit grown: [u8],
+  tiles: Patch,
+  places: [(Int, Int)],
+  has_tall_boxes: Bool,
 ) {
-  require line.size >= next.size + 2 * spread, above.size >= next.size, below.size >= next.size
+  (stride, width) = (@stride, tiles.width())
+  offsets = places.map(((x, y)) => (tiles.top + y - @top) * stride + tiles.left + x - @left)
+  extent = (tile_height - 1) * stride + tile_width
+  for y in 0..tiles.height() by tile_height {
+    for x in 0..width by tile_width {
+      edit out = grown[y * width + x..][..(tile_height - 1) * width + tile_width]
+      var tile = [[u8(0); tile_width]; tile_height], lowest = [u8(0); tile_width]
+      for row in 0..tile_height {
+        for k in 0..tile_width { tile[row][k] = out[row * width + k] }
+      }
 
-  var at: Size = 0
-  while at + block <= next.size {
-    var strongest = [u8(0); block]
-    for k in 0..block {
-      sideways = max(line[at + k], max(line[at + k + spread], line[at + k + 2 * spread]))
-      strongest[k] = max(sideways, max(above[at + k], below[at + k]))
+      for offset in offsets {
+        // What the window doesn't have is off the photo.
+        at = y * stride + x + offset
+        source = @pixels.slice(at, at + extent) else continue
+        if has_tall_boxes {
+          raised =
+            masks.bitmask_x32(k => max(source[k], source[extent - tile_width + k]) > lowest[k])
+          if raised == 0 { continue }
+        }
+
+        for row in 0..tile_height {
+          for k in 0..tile_width { tile[row][k] = max(tile[row][k], source[row * stride + k]) }
+        }
+
+        if has_tall_boxes {
+          lowest = copy tile[0]
+          for row in 1..tile_height {
+            for k in 0..tile_width { lowest[k] = min(lowest[k], tile[row][k]) }
+          }
+
+          if masks.bitmask_x32(k => lowest[k] != full) == 0 { break }
+        }
+      }
+
+      for row in 0..tile_height {
+        for k in 0..tile_width { out[row * width + k] = tile[row][k] }
+      }
     }
-
-    for k in 0..block { next[at + k] = strongest[k] }
-    at += block
   }
 }

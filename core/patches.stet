@@ -3,7 +3,8 @@
 // Most of a selection is far from any edge, where a filter's result is flat. So the photo is cut
 // into bands, the flat stretches of each are written as runs, and only the patches between them are
 // worked out pixel by pixel.
-import ./runs { Coverage, Row, SharedRow, Side }
+import parallel
+import ./runs { Coverage, Row, Run, SharedRow, Side }
 
 // A distance in pixels.
 pub type Radius = Int where 0 <= it <= 65_535
@@ -13,6 +14,8 @@ pub data Patch { left: Size, top: Size, right: Size, bottom: Size }
 
 pub fn Patch.width(self) -> Size { @right - @left }
 
+pub fn Patch.height(self) -> Size { @bottom - @top }
+
 // Columns whose pixels all have one coverage.
 pub data Flat { start: Int, end: Int, coverage: Coverage }
 
@@ -21,35 +24,115 @@ pub data Flat { start: Int, end: Int, coverage: Coverage }
 pub data Tiling { band_height: Side, patch_width: Side, shortest_flat: Side }
 
 // `find_flats(top, bottom)` returns stretches where a band's result is known, from left to right.
-// `compute` adds a patch's pixels to the ends of the rows that it's given, which are its band's.
+// `compute` returns the runs of each of a patch's rows.
 pub fn filter(
   width: Side,
   height: Side,
   tiling: Tiling,
   find_flats: pure fn(Size, Size) -> List<Flat>,
-  compute: pure fn(Patch, edit [Row]),
+  compute: pure fn(Patch) -> List<List<Run>>,
 ) -> List<SharedRow> {
-  var filtered = List.filled(height, Row())
+  var filtered = List.filled(height, runs.uniform(width, 0))
   filtered.parallel_chunks(tiling.band_height, (top, edit band) => {
-    bottom = top + band.size
-    var flats = find_flats(top, bottom)
-
-    // This empty one makes the loop finish the rows.
-    flats.push(Flat { start: width, end: width, coverage: 0 })
-    var left = 0
-    for flat in flats {
-      while left < flat.start {
-        right = min(left + tiling.patch_width, flat.start)
-        compute(Patch { left, top, right, bottom }, edit band)
-        left = right
+    flats = find_flats(top, top + band.size)
+    patches = cut_gaps(flats, Patch { left: 0, top, right: width, bottom: top + band.size }, tiling)
+    computed = parallel.map(patches, patch => compute(patch))
+    for y in 0..band.size {
+      band[y] = if y > 0 and computed.all(lines => lines[y] == lines[y - 1]) {
+        band[y - 1]
+      } else {
+        Frozen.of(join_row(flats, patches, computed, y))
       }
-
-      for edit row in band { row.fill_to(flat.end, flat.coverage) }
-      left = flat.end
     }
   })
 
-  var rows = List<SharedRow>()
-  for row in take filtered { rows.push(Frozen.of(row)) }
-  rows
+  filtered
+}
+
+// Cuts what's between the flats of a band into patches of about equal width.
+fn cut_gaps(flats: [Flat], band: Patch, tiling: Tiling) -> List<Patch> {
+  var patches = List<Patch>()
+  for i in 0..=flats.size {
+    (left, right) = (flats.get(i - 1)?.end else 0, flats.get(i)?.start else band.right)
+    count = (right - left).ceil_div(tiling.patch_width)
+    for k in 0..count {
+      patches.push(Patch {
+        ..band,
+        left: left + (right - left) * k / count,
+        right: left + (right - left) * (k + 1) / count,
+      })
+    }
+  }
+
+  patches
+}
+
+fn join_row(flats: [Flat], patches: [Patch], computed: [List<List<Run>>], y: Size) -> Row {
+  var row = Row(), next: Size = 0
+  row.reserve(flats.size + computed.sum(lines => lines[y].size))
+  for i, patch in patches {
+    while flats.get(next) is some(flat) and flat.start < patch.left {
+      row.fill_to(flat.end, flat.coverage)
+      next += 1
+    }
+
+    row.extend(computed[i][y])
+  }
+
+  for flat in flats[next..] { row.fill_to(flat.end, flat.coverage) }
+  row
+}
+
+// Stretches of columns that might be flat, from left to right. Each has at least `shortest`.
+pub type Candidates { pub readonly flats: List<Flat>, shortest: Side, spare: List<Flat> = [] }
+
+pub fn Candidates.whole(width: Side) -> Candidates {
+  Candidates { flats: [Flat { start: 0, end: width, coverage: 0 }], shortest: 1 }
+}
+
+// The parts of a row's runs that lie in some stretches.
+pub fn Candidates.runs_of(row: Row, within: [Flat], shortest: Side) -> Candidates {
+  var flats = List<Flat>()
+  for stretch in within {
+    var start = stretch.start
+    for run in row.runs[row.index_at(start)..] {
+      end = min(run.end(), stretch.end)
+      if end - start >= shortest { flats.push(Flat { start, end, coverage: run.coverage() }) }
+      if end == stretch.end { break }
+      start = end
+    }
+  }
+
+  Candidates { flats, shortest }
+}
+
+// Leaves out the columns that are within `reach` of a pixel of the row that `spoils` them. It's
+// given the pixel's coverage, and then the stretch's.
+pub inline fn Candidates.avoid(
+  edit self,
+  row: Row,
+  reach: Size,
+  spoils: fn(Coverage, Coverage) -> Bool,
+) {
+  for flat in @flats {
+    var start = flat.start, index = row.index_at(flat.start - reach), left = row.start_of(index)
+    while left < flat.end + reach
+        and flat.end - start >= @shortest
+        and row.runs.get(index) is some(run) {
+      if spoils(run.coverage(), flat.coverage) {
+        if left - reach - start >= @shortest {
+          @spare.push(Flat { ..flat, start, end: left - reach })
+        }
+
+        start = run.end() + reach
+      }
+
+      (left, index) = (run.end(), index + 1)
+    }
+
+    if flat.end - start >= @shortest { @spare.push(Flat { ..flat, start }) }
+  }
+
+  swap(edit @flats, edit @spare)
+  @spare.clear()
 }

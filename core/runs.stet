@@ -184,7 +184,8 @@ pub simd fn Row.extremes(self) -> (Coverage, Coverage) {
 pub simd fn Row.unpack(self, left: Position, edit pixels: [Coverage]) {
   require left + pixels.size <= @width()
 
-  spread<16>(@runs[@index_at(left)..], left, 1, edit pixels)
+  // A search would wait for memory at each step.
+  spread<16>(@runs[if left == 0 { 0 } else { @index_at(left) }..], left, 1, edit pixels)
 }
 
 // Writes each pixel's coverage `copies` times, from column `left`, which is in the first run, until
@@ -202,7 +203,8 @@ pub inline fn spread<n>(runs: [Run], left: Position, copies: u16, edit out: [Cov
       runs.prefetch(next + 512)
       (before, block) = (runs[next - 1..next + 15], runs[next..next + 16])
       for i in 0..16 {
-        edit vector = out[(before[i].end() - left) * copies..][..n]
+        start = (before[i].end() - left) * copies
+        edit vector = out[start..start + n]
         for k in 0..n { vector[k] = block[i].coverage() }
       }
 

@@ -1,4 +1,5 @@
 import marquee { Point, Selection }
+import ../core/discs { Disc }
 import ../core/growing
 import ./masks { FineTiling, Mask, Medium, Small, blotches }
 
@@ -43,7 +44,28 @@ test "growing doesn't depend on the tiling" (
   fine: FineTiling,
 ) {
   mask = blotches(width, height, seed)
-  expect growing.grow(mask.rows(), width, radius, fine.tiling()) == plain_grow(mask, radius).rows()
+  (rows, tiling) = (mask.rows(), fine.tiling())
+  expect growing.grow(rows, width, radius, :strongest, tiling) == plain_grow(mask, radius).rows()
+  expect growing.grow(rows, width, radius, :weakest, tiling) == plain_shrink(mask, radius).rows()
+}
+
+type Extent = Int where 0 <= it <= 90
+
+test "a disc's boxes and tips cover just the disc" (less: Extent, reach: Extent, rise: Extent) {
+  radius = less + 1
+  cover = Disc.new(radius, reach + 1, rise + 1)
+  var covered = List.filled((2 * reach + 1) * (2 * rise + 1), false)
+  for (x, y) in cover.boxes {
+    for v in y..y + cover.box_height {
+      covered.chunk(v + rise, 2 * reach + 1)[x + reach..x + reach + cover.box_width].fill(true)
+    }
+  }
+
+  for (x, y) in cover.tips { covered.chunk(y + rise, 2 * reach + 1)[x + reach] = true }
+  for i, is_covered in covered {
+    (x, y) = (i % (2 * reach + 1) - reach, i / (2 * reach + 1) - rise)
+    expect is_covered == (x * x + y * y <= radius * radius)
+  }
 }
 
 test "a pixel grows into a disc, across bands" {
