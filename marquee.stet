@@ -140,7 +140,7 @@ pub fn Selection.from_mask(width: Side, height: Side, mask: [Coverage]) -> Selec
 // Returns one byte for each pixel, a row at a time.
 pub fn Selection.to_mask(self) -> List<Coverage> {
   var mask = List<Coverage>.filled(@width * @height, 0)
-  parallel.each_index(@height, y => @rows[y].unpack(0, edit mask.chunk(y, @width)))
+  parallel.each_index(@height, y => runs.unpack(@rows[y].runs, 0, edit mask.chunk(y, @width)))
   mask
 }
 
@@ -234,7 +234,7 @@ pub fn Selection.shrunk(self, radius: Radius) -> Selection {
 // Softens each edge, so that it fades over `radius` pixels on both sides. The photo's own frame
 // isn't an edge, so a sky stays fully selected up to it.
 pub fn Selection.feathered(self, radius: Radius) -> Selection {
-  rows = feathering.feather(@rows, @width, radius, feathering.best_tiling(@height, radius))
+  rows = feathering.feather(@rows, @width, radius, feathering.best_tiling(radius))
   Selection { width: @width, height: @height, rows }
 }
 

@@ -148,9 +148,11 @@ fn Window.around(tiles: Patch, disc: Disc, rows: [SharedRow], width: Side, flip:
   (left, stride) = (tiles.left - disc.reach, (tiles.width() + 2 * disc.reach).round_up(block))
   var pixels = List<u8>.filled((bottom - top) * stride + block, 0)
   (start, end) = (max(left, 0), min(tiles.right + disc.reach, width))
-  for y in max(top, 0)..min(bottom, rows.size) {
-    edit line = pixels.chunk(y - top, stride)[start - left..end - left]
-    rows[y].unpack(start, edit line)
+  sources = runs.tails(rows[max(top, 0)..min(bottom, rows.size)], start)
+  for i, source in sources {
+    if sources.get(i + 1) is some(next) { runs.fetch_start(next) }
+    edit line = pixels.chunk(i + max(-top, 0), stride)[start - left..end - left]
+    runs.unpack(source, start, edit line)
     flip_all(edit line, flip)
   }
 

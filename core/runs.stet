@@ -180,12 +180,38 @@ pub simd fn Row.extremes(self) -> (Coverage, Coverage) {
   (weakest, strongest)
 }
 
-// Writes the coverage of the pixels from column `left` on, until `pixels` is full.
-pub simd fn Row.unpack(self, left: Position, edit pixels: [Coverage]) {
-  require left + pixels.size <= @width()
+// Returns each row's runs, from the one that has pixel x. A search waits for memory at each step,
+// so this takes a step in each of many rows at once.
+pub fn tails(rows: [SharedRow], x: Position) -> List<[Run]> {
+  var found = rows.map(row => row.runs[..])
+  if x == 0 { return found }
+  for group in 0..found.size by 32 {
+    edit searches = found[group..min(group + 32, found.size)]
+    var counts = [0; 32], most = 0
+    for i, search in searches { (counts[i], most) = (search.size, max(most, search.size)) }
+    while most > 1 {
+      for i, edit search in searches {
+        step = counts[i] / 2
+        search = search[step * Int(search[max(step - 1, 0)].end() <= x)..]
+        counts[i] -= step
+      }
 
-  // A search would wait for memory at each step.
-  spread<16>(@runs[if left == 0 { 0 } else { @index_at(left) }..], left, 1, edit pixels)
+      most -= most / 2
+    }
+  }
+
+  found
+}
+
+// Asks for the first few runs from memory.
+pub inline fn fetch_start(runs: [Run]) {
+  for at in 0..min(runs.size, 256) by 16 { runs.prefetch(at) }
+}
+
+// Writes the coverage of the pixels from column `left`, which is in the first run, until `pixels`
+// is full.
+pub simd fn unpack(runs: [Run], left: Position, edit pixels: [Coverage]) {
+  spread<16>(runs, left, 1, edit pixels)
 }
 
 // Writes each pixel's coverage `copies` times, from column `left`, which is in the first run, until
@@ -200,7 +226,7 @@ pub inline fn spread<n>(runs: [Run], left: Position, copies: u16, edit out: [Cov
     // Each of 16 runs gets one vector, whose extra bytes the next runs write over. The few that are
     // longer than that are finished afterward.
     while next + 16 <= runs.size and (runs[next + 15].end() - left) * copies + n <= out.size {
-      runs.prefetch(next + 512)
+      runs.prefetch(next + 256)
       (before, block) = (runs[next - 1..next + 15], runs[next..next + 16])
       for i in 0..16 {
         start = (before[i].end() - left) * copies

@@ -60,6 +60,49 @@ test "a radius can be wider than the photo" (width: Small, height: Small, seed: 
   expect_plain_feather(blotches(width, height, seed), 200)
 }
 
+// Scales an exact sum of numbers that go up to `from`, with the rounding that feathering has always
+// had.
+fn rescale(sum: Int, weight: Int, from: Int, to: Int) -> Int {
+  shift = max((weight * from).bit_width() - 30, 0)
+  factor = F32(F64(to) * F64(1 << shift) / F64(weight * from))
+  (F32(sum >> shift) * factor + 0.5).to_int() else panic("it's finite")
+}
+
+// Blurs a line by one box at a time, in whole numbers.
+fn exact_blur(line: [Int], radius: Int, from: Int, to: Int) -> List<Int> {
+  var sums = List.filled_by(line.size + 2 * radius, i => line[(i - radius).clamp(0, line.size - 1)])
+  var weight = 1
+  for box in 0..3 {
+    size = (radius + box) / 3 * 2 + 1
+    var totals: List<i128> = [0]
+    for i, sum in sums { totals.push(totals[i] + sum) }
+    sums = List.filled_by(sums.size - size + 1, i => Int(totals[i + size] - totals[i]))
+    weight *= size
+  }
+
+  sums.map(sum => rescale(sum, weight, from, to))
+}
+
+fn exact_feather(mask: Mask, radius: Int) -> Selection {
+  rows = mask.pixels.chunks(mask.width)
+    .map(row => exact_blur(row.map(each => Int(each)), radius, 255, 65_535))
+  columns =
+    List.filled_by(mask.width, x => exact_blur(rows.map(row => row[x]), radius, 65_535, 255))
+  Mask.of(mask.width, mask.height, (x, y) => u8(columns[x][y])).selection()
+}
+
+type Long = Int where 1 <= it <= 150
+
+test "feathering rounds as the plain sums do" (width: Long, height: Medium, radius: u8, seed: u32) {
+  mask = blotches(width, height, seed)
+  expect mask.selection().feathered(radius % 64) == exact_feather(mask, radius % 64)
+}
+
+test "each kind of sum is exact up to its last radius" {
+  (mask, radius) = (blotches(5, 4, each(1, 2)), each(300, 7739, 7740))
+  expect mask.selection().feathered(radius) == exact_feather(mask, radius)
+}
+
 test "feathering doesn't depend on the tiling" (
   width: Medium,
   height: Medium,
