@@ -115,28 +115,28 @@ fn starts_light(phase: Size, dash: DashLength, step: Size) -> Bool {
   phase < step - dash or step <= phase
 }
 
-// Visits the spots in order. Their pixels are asked for well ahead, so that many are on their way
-// from memory at once.
+// Visits the spots in order. If there are many, their pixels are asked for well ahead, so that
+// several are on their way from memory at once.
 inline fn each_spot<T: Plain>(
   edit rows: [T],
   spots: [Spot],
   channels: Size,
   visit: fn(Size, Spot, edit [T]),
 ) {
-  ahead = min(64, spots.size)
-  for spot in spots[..ahead] { rows.prefetch(spot.pixel() * channels) }
-  for i in 0..spots.size - ahead {
+  ahead = 64
+  fetched = if spots.size < 4 * ahead { 0 } else { spots.size - ahead }
+  for spot in spots[..min(ahead, fetched)] { rows.prefetch(spot.pixel() * channels) }
+  for i in 0..fetched {
     rows.prefetch(spots[i + ahead].pixel() * channels)
     visit(i, spots[i], edit rows.chunk(spots[i].pixel(), channels))
   }
 
-  for i in spots.size - ahead..spots.size {
+  for i in fetched..spots.size {
     visit(i, spots[i], edit rows.chunk(spots[i].pixel(), channels))
   }
 }
 
-// Most screens have one item for each pixel, so these have a loop of their own for that.
-
+// Most screens have one item for each pixel, so this, `save` and `restore` have a loop for that.
 fn paint<T: Plain>(edit rows: [T], spots: [Spot], early: [T], late: [T]) {
   if early.size == 1 {
     colors = [early[0], late[0]]

@@ -13,8 +13,8 @@ import ./runs { Coverage, Packer, Run, SharedRow, Side }
 // allows for the lines that it keeps.
 pub fn best_tiling(radius: Radius) -> Tiling {
   Tiling {
-    band_height: max(32, 8 * radius),
-    patch_width: max(600_000 / (2 * radius + 24), 5 * radius),
+    band_height: max(32, 6 * radius),
+    patch_width: max(600_000 / (2 * radius + 24), 8 * radius),
     shortest_flat: max(128, 2 * radius),
   }
 }

@@ -27,7 +27,7 @@ pub fn best_tiling(radius: Radius) -> Tiling {
   Tiling {
     band_height,
     patch_width: max(1_300_000 / (band_height + 2 * radius), 4 * radius),
-    shortest_flat: max(128, radius),
+    shortest_flat: max(64, radius / 2),
   }
 }
 
@@ -83,9 +83,9 @@ fn flat_stretches(
   Patch { right: width, top, bottom, .. } = band
   var open = Candidates.whole(width)
 
-  // Rows that are close together reach much the same columns, so only some are tried. Those that
-  // barely reach the band would leave many slivers.
-  for y in max(bottom - 1 - radius, 0)..min(top + radius + 1, rows.size) by radius / 16 + 1 {
+  // Rows that barely reach the band would leave many slivers, so they're passed over.
+  for y in max(bottom - 1 - radius, 0)..min(top + radius + 1, rows.size) {
+    if open.flats.is_empty() { break }
     reach = half_chord(radius, max(y - top, bottom - 1 - y))
     if 4 * reach >= shortest {
       open.avoid(rows[y], reach, (coverage, _) => coverage == best)

@@ -50,7 +50,7 @@ type Leg { band: u32, start: u32, end: u32 }
 // The legs of a section's loops, in order.
 type Route { first_loop: Size, loop_ends: List<Size>, legs: List<Leg> }
 
-pub fn trace_rows(rows: [SharedRow], band_height: BandHeight = 64) -> Outline {
+pub fn trace_rows(rows: [SharedRow], band_height: BandHeight = 128) -> Outline {
   lines = rows.size + 1
   bands = parallel.filled_by(lines.ceil_div(band_height), index => {
     paths.trace_band(rows, index * band_height, min((index + 1) * band_height, lines))
