@@ -251,11 +251,8 @@ pub fn Selection.adjust<S: Sample>(
   change: pure fn(Int, Int, edit [S]),
 ) fails WrongSize {
   claim fails == (photo.size != @width * @height * channels)
-  claim if succeeds {
-    @spares_unselected(old photo, photo, channels)
-  } else {
-    identical(photo, old photo)
-  }
+  claim if fails { identical(photo, old photo) }
+  tested claim if succeeds { @spares_unselected(old photo, photo, channels) }
 
   check_size(photo.size, @width * @height * channels)
   parallel.each_index(@height, y => {
@@ -274,11 +271,8 @@ pub fn Selection.adjust<S: Sample>(
 pub fn Selection.blend<S: Sample>(self, edit photo: [S], channels: Channels, adjusted: [S])
     fails WrongSize {
   claim fails == (photo.size != @width * @height * channels or adjusted.size != photo.size)
-  claim if succeeds {
-    @spares_unselected(old photo, photo, channels)
-  } else {
-    identical(photo, old photo)
-  }
+  claim if fails { identical(photo, old photo) }
+  tested claim if succeeds { @spares_unselected(old photo, photo, channels) }
 
   check_size(adjusted.size, @width * @height * channels)
   @adjust(edit photo, channels, (x, y, edit samples) => {

@@ -67,6 +67,7 @@ pub fn Row.start_of(self, index: Size) -> Position {
 pub inline fn Row.fill_to(edit self, end: Position, coverage: Coverage) {
   require end >= @width()
   claim @width() == end
+  claim if end > old @width() { @runs[@runs.size - 1].coverage() == coverage }
 
   if end == @width() { return }
   if edit @runs.last() is some(last) and last.coverage() == coverage {
@@ -76,11 +77,56 @@ pub inline fn Row.fill_to(edit self, end: Position, coverage: Coverage) {
   }
 }
 
-// Adds runs that go on from the row's end. They have to be in order, and neighbors have to differ.
+// Adds runs that go on from the row's end.
 pub fn Row.extend(edit self, more: [Run]) {
-  first = more.first() else return
-  @fill_to(first.end(), first.coverage())
+  require more.size > 0, more[0].end() > @width()
+
+  if not can_follow(more) {
+    panic("each run ends after the last, and has another coverage")
+  }
+
+  @extend_unchecked(more)
+}
+
+inline fn Row.extend_unchecked(edit self, more: [Run]) {
+  require more.size > 0, more[0].end() > @width()
+  proved require every i in 1..more.size {
+    more[i - 1].end() < more[i].end() and more[i - 1].coverage() != more[i].coverage()
+  }
+
+  proof ends_rise(more)
+  @fill_to(more[0].end(), more[0].coverage())
   @runs.extend(more[1..])
+}
+
+// Whether each run ends after the one before it, and has another coverage.
+simd fn can_follow(runs: [Run]) -> Bool {
+  claim result == every i in 1..runs.size {
+    runs[i - 1].end() < runs[i].end() and runs[i - 1].coverage() != runs[i].coverage()
+  }
+
+  // It doesn't stop early, so that it's done in vectors.
+  var faults: u32 = 0
+  for i in 1..runs.size {
+    invariant (faults == 0) == every k in 1..i {
+      runs[k - 1].end() < runs[k].end() and runs[k - 1].coverage() != runs[k].coverage()
+    }
+
+    (before, run) = (runs[i - 1], runs[i])
+    is_fault = (before.bits / 256 >= run.bits / 256) | (before.bits % 256 == run.bits % 256)
+    faults = if is_fault { 1 } else { faults }
+  }
+
+  faults == 0
+}
+
+proof fn ends_rise(runs: [Run]) {
+  require every i in 1..runs.size { runs[i - 1].end() < runs[i].end() }
+  claim every i in 0..runs.size {
+    every j in 0..i { runs[j].end() < runs[i].end() }
+  }
+
+  if runs.size > 1 { ends_rise(runs[..runs.size - 1]) }
 }
 
 pub fn Row.reserve(edit self, run_count: Size) { @runs.reserve_exact(run_count) }
@@ -145,7 +191,10 @@ pub fn from_mask(mask: [Coverage], width: Side) -> List<SharedRow> {
       band[i] = if i > 0 and band[i - 1].runs == packed {
         band[i - 1]
       } else {
-        Frozen.of(Row { runs: packed })
+        var row = Row()
+        row.reserve(packed.size)
+        row.extend(packed)
+        Frozen.of(row)
       }
     }
   })
@@ -283,9 +332,9 @@ pub inline fn combined(
   while i < a.runs.size {
     (ours, theirs) = (a.runs[i], b.runs[j])
     if a.runs.get(i + many) is some(later) and later.end() < theirs.end() {
-      i += row.extend_until(theirs.end(), a.runs[i..], each => rule(each, theirs.coverage()))
+      i += row.extend_until(theirs.end(), a, i, each => rule(each, theirs.coverage()))
     } else if b.runs.get(j + many) is some(later) and later.end() < ours.end() {
-      j += row.extend_until(ours.end(), b.runs[j..], each => rule(ours.coverage(), each))
+      j += row.extend_until(ours.end(), b, j, each => rule(ours.coverage(), each))
     } else {
       end = min(ours.end(), theirs.end())
       row.fill_to(end, rule(ours.coverage(), theirs.coverage()))
@@ -305,16 +354,18 @@ inline fn keeps(change: fn(Coverage) -> Coverage) -> Bool {
   change(0) == 0 and change(full) == full
 }
 
-// Adds the runs that end before a column, with their coverage changed, and returns how many.
+// Adds another row's runs from `first` on that end before a column, with their coverage changed.
+// Returns how many there were.
 inline fn Row.extend_until(
   edit self,
   column: Position,
-  runs: [Run],
+  other: Row,
+  first: Size,
   change: fn(Coverage) -> Coverage,
 ) -> Size {
-  taken = runs[..runs.partition_point(run => run.end() < column)]
+  taken = other.runs[first..other.index_at(column - 1)]
   if keeps(change) {
-    @extend(taken)
+    @extend_unchecked(taken)
   } else if change(0) == change(full) {
     @fill_to(taken[taken.size - 1].end(), change(0))
   } else {

@@ -3,7 +3,6 @@
 // Each side has a stroke, which is a straight line of pixels. Two strokes share a pixel at an outer
 // corner, and are a step apart at an inner one. A shared pixel is left to the second stroke, so a
 // stroke's count of pixels is also the distance to the next, and may be 0.
-import hint
 import cpu/simd512
 import ./outlines { Corner, piece_size }
 import ./runs { Side }
@@ -155,8 +154,6 @@ inline fn Strokes.write(self, slot: Size, both: Ramps, edit pixels: [i32], at: S
 }
 
 pub simd fn write_line(first: i32, step: i32, edit pixels: [i32]) {
-  hint.no_inline()
-
   for k, edit pixel in pixels { pixel = first + i32(k) * step }
 }
 
