@@ -44,7 +44,7 @@ pub fn find(outline: Outline, view: View, dash: DashLength, tiling: Tiling) -> L
   slab_height = tiling.strip_height * tiling.strips_per_slab
   for top in 0..view.height by slab_height {
     projection = views.Projection(view, top, min(slab_height, view.height - top))
-    found = trails.find(outline, projection, tiling.pieces_per_trail)
+    found = trails.find(outline, projection, 2 * dash, tiling.pieces_per_trail)
     (start, size) = (top * view.width, projection.height * view.width)
     strip_size = tiling.strip_height * view.width
     strips.append(

@@ -1,6 +1,7 @@
 // Walks an outline's loops on the screen, and lists the screen pixels that they pass through.
 import parallel
 import ./outlines { Bounds, Corner, Outline, Section }
+import ./runs { Side }
 import ./strokes { Batch, Sides }
 import ./views { Projection }
 
@@ -35,17 +36,18 @@ type Piece {
   most: i32 = 0,
 }
 
-// Returns the trails in the order of the outline's loops. Each has at most `batch` pieces.
-pub fn find(outline: Outline, projection: Projection, batch: Size) -> List<Trail> {
+// Returns the trails in the order of the outline's loops. Each has at most `batch` pieces. Their
+// distances may be short by a multiple of `period`.
+pub fn find(outline: Outline, projection: Projection, period: Side, batch: Size) -> List<Trail> {
   require projection.width * projection.height <= strokes.reach, batch > 0
 
   sections = parallel.map(outlines.sections_of(outline), section => {
     pieces = needed_pieces(section, projection)
     walks = parallel.filled_by(pieces.size.ceil_div(batch), index => {
-      walk(section.corners, pieces.chunk_up_to(index, batch), projection)
+      walk(section.corners, pieces.chunk_up_to(index, batch), projection, period)
     })
 
-    joined(walks)
+    joined(walks, period)
   })
 
   var trails = List<Trail>()
@@ -101,7 +103,7 @@ inline fn to_pixel(place: F64) -> i32 {
 // unless it has started another loop.
 type Walk { trail: Trail = Trail {}, count: Size = 0, distance: Int = 0, unplaced: Size? = none }
 
-fn joined(take walks: List<Walk>) -> List<Trail> {
+fn joined(take walks: List<Walk>, period: Side) -> List<Trail> {
   var trails = List<Trail>(), distance = 0
   for each in take walks {
     var trail = take each.trail
@@ -109,14 +111,14 @@ fn joined(take walks: List<Walk>) -> List<Trail> {
       streak.distance += distance
     }
 
-    distance = each.distance + if each.unplaced is none { distance } else { 0 }
+    distance = (each.distance + if each.unplaced is none { distance } else { 0 }) % period
     if not trail.streaks.is_empty() { trails.push(trail) }
   }
 
   trails
 }
 
-simd fn walk(corners: [Corner], pieces: [Piece], projection: Projection) -> Walk {
+simd fn walk(corners: [Corner], pieces: [Piece], projection: Projection, period: Side) -> Walk {
   var walk = Walk {}, batch = Batch(projection.width), next: Size = 0
   while next < pieces.size {
     first = next
@@ -137,6 +139,9 @@ simd fn walk(corners: [Corner], pieces: [Piece], projection: Projection) -> Walk
 
       if piece.treatment is :clip {
         walk.clip(piece.sides(corners), projection)
+
+        // Only such pieces can be long enough to add up to more than an Int holds.
+        walk.distance %= period
         continue
       }
 

@@ -1,6 +1,7 @@
 // Checks the rules on a photo of 96 megapixels, in a built program, where the work runs on several
 // cores with real vector instructions.
-import marquee { Ants, Point, Selection, Style, View }
+import marquee { Ants, Point, Selection, Style, View, Zoom }
+import random
 
 const width = 12_000
 const height = 8_000
@@ -22,6 +23,16 @@ fn select() -> Selection {
   ]
   sun = Selection.ellipse(width, height, point(7000.0, 900.0), point(9000.0, 2500.0))
   Selection.lasso(width, height, path).minus(sun.grown(40)).feathered(60)
+}
+
+// Adds a band of soft specks, which has a run for most pixels and a great many loops.
+fn speckle(selection: Selection) -> Selection {
+  var mask = selection.to_mask(), rng = random.new(1)
+  for at in 3000 * width..3600 * width by 3 {
+    mask[at..at + 1 + rng.below(3)].fill(u8(rng.below(256)))
+  }
+
+  Selection.from_mask(width, height, mask)
 }
 
 fn check_adjusting(selection: Selection, mask: [u8]) {
@@ -78,13 +89,40 @@ fn check_ants(selection: Selection, mask: [u8]) {
   verify(screen.all(pixel => pixel == 0), "hiding the dashes restores the picture")
 }
 
-fn main() {
-  selection = select()
+// At the deepest zoom, the border of this comb has more screen pixels than an Int can count.
+fn check_longest_loop() {
+  (most, rows) = (16_777_215, 40_000)
+  var path: List<Point> = [point(0.0, F64(rows)), point(0.0, 0.0)]
+  for y in 0..rows {
+    x = if y % 2 == 0 { F64(most) } else { 1.0 }
+    path.extend([point(x, F64(y)), point(x, F64(y + 1))])
+  }
+
+  view = View { width: 1, height: 8, zoom: Zoom { screen: most, photo: 1 }, top: most }
+  outline = Selection.lasso(most, rows, path).outline()
+  var ants = Ants.new(outline, view, Style<u8> { light: [2], dark: [1] })
+  var screen = List<u8>.filled(8, 0)
+  ants.show(edit screen)
+  verify(screen.count(pixel => pixel == 2) == 4, "the end of the longest loop has its dashes")
+}
+
+fn check(selection: Selection) {
   mask = selection.to_mask()
   verify(Selection.from_mask(width, height, mask) == selection, "a mask reads back")
   verify(selection.inverted().inverted() == selection, "inverting twice restores the selection")
+  verify(
+    selection.shrunk(3) == selection.inverted().grown(3).inverted(),
+    "shrinking grows what isn't selected",
+  )
   check_adjusting(selection, mask)
   check_growing(selection, mask)
-  check_feathering()
   check_ants(selection, mask)
+}
+
+fn main() {
+  selection = select()
+  check(selection)
+  check(speckle(selection))
+  check_feathering()
+  check_longest_loop()
 }
