@@ -26,7 +26,7 @@ pub fn feather(rows: [SharedRow], width: Side, radius: Radius, tiling: Tiling) -
     rows.size,
     tiling,
     (top, bottom) => flat_stretches(rows, width, radius, top, bottom, shortest),
-    patch => if kernel.weight() < 1 << 37 {
+    patch => if kernel.fits_floats() {
       blur_patch<F64>(rows, patch, kernel)
     } else {
       blur_patch<Int>(rows, patch, kernel)
@@ -73,9 +73,9 @@ fn blur_patch<S: Sum>(rows: [SharedRow], patch: Patch, kernel: Kernel) -> List<L
     }
 
     // The lines above and below those that are nearby repeat the first and the last.
-    var starts = kernel.taps()
-    for edit start in starts { start = (y - start).clamp(0, nearby.size - 1) % kept * width }
-    columns.add_line(ring, starts, y, first_wanted)
+    var taps = kernel.taps()
+    for edit tap in taps { tap = (y - tap).clamp(0, nearby.size - 1) % kept }
+    columns.add_line(ring, taps, y, first_wanted)
     if y >= first_wanted {
       lines.push(packer.pack(patch.left, columns.pixels[..patch.width()]))
     }
@@ -121,24 +121,16 @@ simd fn Columns.note_changes(edit self, above: [u16], line: [u16], settled: Int)
   }
 }
 
-// Adds line y, whose taps start at these places in the ring. Pixels are made from the line
+// Adds line y, whose taps are these lines of the ring. Pixels are made from the line
 // `first_wanted` on.
-simd fn Columns.add_line(edit self, ring: [u16], starts: [Size; 8], y: Int, first_wanted: Int) {
+simd fn Columns.add_line(edit self, ring: [u16], taps: [Size; 8], y: Int, first_wanted: Int) {
   simd512.enable()
 
   (width, scale) = (@pixels.size, @scale)
-  (a, b, c, d) = (
-    ring[starts[0]..][..width],
-    ring[starts[1]..][..width],
-    ring[starts[2]..][..width],
-    ring[starts[3]..][..width],
-  )
-  (e, f, g, h) = (
-    ring[starts[4]..][..width],
-    ring[starts[5]..][..width],
-    ring[starts[6]..][..width],
-    ring[starts[7]..][..width],
-  )
+  (a, b) = (ring.chunk(taps[0], width), ring.chunk(taps[1], width))
+  (c, d) = (ring.chunk(taps[2], width), ring.chunk(taps[3], width))
+  (e, f) = (ring.chunk(taps[4], width), ring.chunk(taps[5], width))
+  (g, h) = (ring.chunk(taps[6], width), ring.chunk(taps[7], width))
   edit first = @first[..width]
   edit second = @second[..width]
   edit third = @third[..width]

@@ -22,6 +22,9 @@ fn box_width(thirds: Int) -> u16 { u16(thirds / 3 * 2 + 1) }
 
 pub fn Kernel.weight(self) -> Int { Int(@a) * @b * @c }
 
+// Whether an F64 holds every sum of 16-bit pixels exactly.
+pub fn Kernel.fits_floats(self) -> Bool { @weight() < 1 << (53 - 16) }
+
 // How far back the pixels are that the difference reads. It adds the first four, and subtracts the
 // rest. The sums are then the blur of the pixel that's one radius back.
 pub fn Kernel.taps(self) -> [Size; 8] {
