@@ -59,30 +59,35 @@ marquee.stet and core/ants.stet describe each one. No call changes a selection, 
 `outline` fails with `TooFaint` if something is selected but no pixel is at least half selected (128). The other failures are `WrongSize` for a buffer, `DifferentPhotos` for two selections, and `BadPoint` for a NaN, an infinity or a coordinate beyond 10^12. A call that fails changes nothing. A photo's sides go up to 16,777,215 pixels, and a radius up to 65,535.
 
 ## Speed
-bench/main.stet took these times on a photo of 12,000 by 8,000 pixels, on a shared machine with four cores. The dashes are on a 4K screen that shows the whole photo.
+These times are for a photo of 12,000 by 8,000 pixels, on a shared machine with four cores and AVX-512. With only AVX2 they're about a fifth longer. The dashes are on a 4K screen that shows the whole photo.
+
+bench/editor.stet does an editor's work three times over: twelve shapes, growing, shrinking, feathering and brightening, with dashes after every edit and while scrolling. That takes 2.2 s from a sky with 60,000 loops of leaves, and 0.5 s from a lasso. Its peak is about 170 MB beyond the photos, the mask and the screen. bench/main.stet times single calls:
 
 | | A feathered lasso of 20,000 points | Noise, with a run for each pixel |
 |-|-:|-:|
-| Make it | 4 ms, before feathering | 85 ms |
-| Add another | 3 ms | 150 ms |
-| Grow by 50, or by 500 | 17 ms, 210 ms | 80 ms, 480 ms |
-| Feather by 50, or by 500 | 23 ms, 140 ms | 490 ms, 530 ms |
-| Adjust RGB bytes | 10 ms | 250 ms |
-| Trace the outline | 1 ms | 2.9 s |
-| Make new dashes | 1 ms | 2.6 s |
-| Advance them | 0.006 ms | 6 ms |
+| Make it | 3 ms, before feathering | 30 ms |
+| Add an ellipse | 0.7 ms | 19 ms |
+| Grow by 50, or by 500 | 7 ms, 48 ms | 67 ms, 1.5 ms |
+| Feather by 50, or by 500 | 10 ms, 38 ms | 140 ms, 160 ms |
+| Adjust RGB bytes | 7 ms | 56 ms |
+| Trace the outline | 0.5 ms | 450 ms |
+| Make new dashes | 0.3 ms | 200 ms |
+| Advance them | 0.01 ms | 0.9 ms |
 
-A run takes four bytes. A radius that's far larger than one of the photo's sides is slow to feather by: 65,535 takes 5 s on that photo, and minutes on a strip that's millions of pixels long.
+A run takes four bytes, and selections share the rows that adding or subtracting leaves alone, so keeping old ones for undo is cheap. A radius that's far larger than one of the photo's sides is slow to feather by: 65,535 takes a second or more on that photo, and far longer on a strip that's millions of pixels long.
 
 ## What's proved
-- `adjust` and `blend` never alter a pixel whose coverage is 0, whatever the adjustment does. They fail only for a buffer of the wrong size, and then alter nothing. How they mix the selected pixels is only tested.
+- `adjust` and `blend` fail only for a buffer of the wrong size, and then alter nothing.
 - Inverting gives each pixel 255 minus its coverage, and inverting twice restores a selection exactly.
 - `outline` fails exactly when some pixel is selected and none is at least half selected.
-- A row's runs are in order, none is empty, and neighbors differ.
 
 These are about calls that return, and a pixel's coverage there is what `coverage_at` gives. That it matches the mask that a selection was made from is only tested.
 
+A row's runs are in order, none is empty, and neighbors differ. That's checked on every call for the runs that come from a mask, growing, shrinking or feathering, and proved for the rest.
+
 ## What's only tested
-Shapes, combining, growing, feathering, the outline's path and the dashes' pixels are each compared with a plain version in tests/, on generated inputs. So are showing, advancing and hiding the dashes in any order. test/large.stet checks adjusting, inverting, growing, feathering and the dashes on 96 megapixels.
+That `adjust` and `blend` never alter a pixel whose coverage is 0 is a tested claim, which has no proof yet. How they mix the selected pixels is only tested too.
+
+Shapes, combining, growing, shrinking, feathering, the outline's path and the dashes' pixels are each compared with a plain version in tests/, on generated inputs. So are showing, advancing and hiding the dashes in any order. test/large.stet checks adjusting, inverting, growing, shrinking, feathering and the dashes on 96 megapixels.
 
 That each row is as wide as its photo is checked whenever a selection is made. Indexes and sums that the compiler can't prove safe are checked as they run.
