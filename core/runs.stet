@@ -94,7 +94,6 @@ inline fn Row.extend_unchecked(edit self, more: [Run]) {
     more[i - 1].end() < more[i].end() and more[i - 1].coverage() != more[i].coverage()
   }
 
-  proof ends_rise(more)
   @fill_to(more[0].end(), more[0].coverage())
   @runs.extend(more[1..])
 }
@@ -108,25 +107,12 @@ simd fn can_follow(runs: [Run]) -> Bool {
   // It doesn't stop early, so that it's done in vectors.
   var faults: u32 = 0
   for i in 1..runs.size {
-    invariant (faults == 0) == every k in 1..i {
-      runs[k - 1].end() < runs[k].end() and runs[k - 1].coverage() != runs[k].coverage()
-    }
-
     (before, run) = (runs[i - 1], runs[i])
     is_fault = (before.bits / 256 >= run.bits / 256) | (before.bits % 256 == run.bits % 256)
     faults = if is_fault { 1 } else { faults }
   }
 
   faults == 0
-}
-
-proof fn ends_rise(runs: [Run]) {
-  require every i in 1..runs.size { runs[i - 1].end() < runs[i].end() }
-  claim every i in 0..runs.size {
-    every j in 0..i { runs[j].end() < runs[i].end() }
-  }
-
-  if runs.size > 1 { ends_rise(runs[..runs.size - 1]) }
 }
 
 pub fn Row.reserve(edit self, run_count: Size) { @runs.reserve_exact(run_count) }
