@@ -26,7 +26,15 @@ pub u16 is Sample {
 
 pub F32 is Sample {
   fn toward(self, adjusted: F32, coverage: Coverage) -> F32 {
-    self + (adjusted - self) * (F32(coverage) / 255.0)
+    (difference, share) = (adjusted - self, F32(coverage) / 255.0)
+
+    // The first form keeps a sample that wasn't changed. But it would turn an infinity into a NaN,
+    // and overflow between huge values of opposite signs.
+    if difference.abs() <= F32.max_value() {
+      self + difference * share
+    } else {
+      self * (1.0 - share) + adjusted * share
+    }
   }
 }
 

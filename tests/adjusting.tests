@@ -1,4 +1,5 @@
 import marquee { Selection, WrongSize }
+import random
 import ./masks { Small, blotches }
 
 type FewChannels = Int where 1 <= it <= 4
@@ -6,6 +7,16 @@ type FewChannels = Int where 1 <= it <= 4
 fn plain_mix(original: Int, adjusted: Int, coverage: u8) -> Int {
   exact = F64(original) + F64(adjusted - original) * F64(coverage) / 255.0
   exact.round().to_int() else panic("a mix of two samples is finite")
+}
+
+// The two ends are exact, down to the sign of a zero. Between them, each of four steps may round.
+fn is_float_mix(sample: F32, original: F32, adjusted: F32, coverage: u8) -> Bool {
+  if coverage == 0 { return sample.bits() == original.bits() }
+  if coverage == 255 { return sample.bits() == adjusted.bits() }
+  exact = (F64(original) * F64(255 - coverage) + F64(adjusted) * F64(coverage)) / 255.0
+  if not exact.is_finite() { return F64(sample).bits() == exact.bits() }
+  largest = F64(max(max(original.abs(), adjusted.abs()), 1e-38))
+  F64(sample).is_near(exact, 4.0 * F64(F32.epsilon()) * largest)
 }
 
 test "a blend mixes each pixel by its coverage" (
@@ -90,6 +101,43 @@ test "a NaN in an adjustment doesn't reach unselected pixels" {
   var photo: List<F32> = [0.25, 0.0, 0.5]
   Selection.from_mask(3, 1, [0, 51, 255]).blend(edit photo, 1, [F32.nan(), 5.0, 0.125])
   expect photo == [0.25, 1.0, 0.125]
+}
+
+test "floats are mixed by their coverage, in edges of any length" (
+  width: Long,
+  channels: FewChannels,
+  seed: u32,
+) {
+  mask = blotches(width, 2, seed)
+  var rng = random.new(seed)
+  original = List.filled_by(width * 2 * channels, _ => F32(4.0 * rng.float() - 1.0))
+  adjusted = List.filled_by(original.size, _ => F32(4.0 * rng.float() - 1.0))
+  var photo = copy original
+  mask.selection().blend(edit photo, channels, adjusted)
+  for i, sample in photo {
+    expect is_float_mix(sample, original[i], adjusted[i], mask.pixels[i / channels])
+  }
+}
+
+const odd_floats: List<F32> = [
+  0.0,
+  -0.0,
+  1e-45,
+  0.3,
+  -3e38,
+  F32.max_value(),
+  F32.infinity(),
+  -F32.infinity(),
+  F32.nan(),
+]
+
+test "floats that are huge, infinite or NaN are mixed too" {
+  // One soft edge has every coverage, and is long enough for the vector loop and the one after it.
+  ramp = Selection.from_mask(511, 1, List.filled_by(511, i => u8.wrap(i)))
+  (original, adjusted) = (each(odd_floats), each(odd_floats))
+  var photo = List.filled(511, original)
+  ramp.adjust(edit photo, 1, (_, _, edit samples) => samples.fill(adjusted))
+  for i, sample in photo { expect is_float_mix(sample, original, adjusted, u8.wrap(i)) }
 }
 
 test "a photo of the wrong size is refused, and left alone" {
