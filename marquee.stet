@@ -139,6 +139,8 @@ pub fn Selection.from_mask(width: Side, height: Side, mask: [Coverage]) -> Selec
 
 // Returns one byte for each pixel, a row at a time.
 pub fn Selection.to_mask(self) -> List<Coverage> {
+  claim @has_mask(result)
+
   var mask = List<Coverage>.filled(@width * @height, 0)
   parallel.each_index(@height, y => runs.unpack(@rows[y].runs, 0, edit mask.chunk(y, @width)))
   mask
@@ -292,6 +294,13 @@ pub fn Selection.outline(self) -> Outline fails TooFaint {
 }
 
 // The claims above are written in terms of these definitions, which are never compiled.
+
+// Whether a mask has each pixel's coverage, a row at a time.
+pub spec fn Selection.has_mask(self, mask: [Coverage]) -> Bool {
+  mask.size == @width * @height and every y in 0..@height {
+    every x in 0..@width { mask[y * @width + x] == @coverage_at(x, y) }
+  }
+}
 
 pub spec fn Selection.has_pixel_of_at_least(self, coverage: Int) -> Bool {
   any y in 0..@height {

@@ -80,7 +80,7 @@ pub simd fn adjust_row<S: Sample>(
   for edge in edges {
     size = (edge.right - edge.left) * channels
     coverages.grow_to(size, 0)
-    runs.spread<32>(row.runs[edge.first..], edge.left, u16(channels), edit coverages[..size])
+    runs.spread<32>(row.runs[edge.first..], edge.left, channels, edit coverages[..size])
     mix_back(
       edit samples[edge.left * channels..][..size],
       originals[done..done + size],
