@@ -254,7 +254,7 @@ pub fn Selection.adjust<S: Sample>(
 ) fails WrongSize {
   claim fails == (photo.size != @width * @height * channels)
   claim if fails { identical(photo, old photo) }
-  tested claim if succeeds { @spares_unselected(old photo, photo, channels) }
+  claim if succeeds { @spares_unselected(old photo, photo, channels) }
 
   check_size(photo.size, @width * @height * channels)
   parallel.each_index(@height, y => {
@@ -274,7 +274,7 @@ pub fn Selection.blend<S: Sample>(self, edit photo: [S], channels: Channels, adj
     fails WrongSize {
   claim fails == (photo.size != @width * @height * channels or adjusted.size != photo.size)
   claim if fails { identical(photo, old photo) }
-  tested claim if succeeds { @spares_unselected(old photo, photo, channels) }
+  claim if succeeds { @spares_unselected(old photo, photo, channels) }
 
   check_size(adjusted.size, @width * @height * channels)
   @adjust(edit photo, channels, (x, y, edit samples) => {

@@ -49,8 +49,10 @@ pub simd fn adjust_row<S: Sample>(
   change: pure fn(Int, edit [S]),
 ) {
   require samples.size == row.width() * channels
-  tested claim every i in 0..samples.size {
+  claim every i in 0..samples.size {
     if row.coverage_at(i / channels) == 0 { identical(samples[i], (old samples)[i]) }
+  } by {
+    prove runs.is_in_run(row.runs, row.index_at(i / channels), 0, channels, i)
   }
 
   edges = soft_edges(row)
@@ -60,27 +62,16 @@ pub simd fn adjust_row<S: Sample>(
     originals.extend(samples[edge.left * channels..edge.right * channels])
   }
 
-  var left: Size = 0
-  each_run_where(
-    row.runs,
-    (_, run) => run.coverage() == 0,
-    index => {
-      right = row.start_of(index)
-      if left < right {
-        change(left, edit samples[left * channels..right * channels])
-      }
-
-      left = row.runs[index].end()
-    },
-  )
-
-  if left < row.width() { change(left, edit samples[left * channels..]) }
+  change_selected(row, edit samples, channels, change)
 
   var coverages = List<Coverage>(), done: Size = 0
   for edge in edges {
+    invariant spares(row, channels, old samples, samples)
+
     size = (edge.right - edge.left) * channels
     coverages.grow_to(size, 0)
     runs.spread<32>(row.runs[edge.first..], edge.left, channels, edit coverages[..size])
+    proof unselected_are_zero(row, edge.first, channels, coverages[..size])
     mix_back(
       edit samples[edge.left * channels..][..size],
       originals[done..done + size],
@@ -92,6 +83,68 @@ pub simd fn adjust_row<S: Sample>(
   }
 }
 
+// Passes `change` what's between the unselected runs.
+inline fn change_selected<S: Sample>(
+  row: Row,
+  edit samples: [S],
+  channels: Channels,
+  change: pure fn(Int, edit [S]),
+) {
+  require samples.size == row.width() * channels
+  claim spares(row, channels, old samples, samples)
+
+  each_stretch(
+    row,
+    (_, run) => run.coverage() == 0,
+    (first, end) => {
+      invariant spares(row, channels, old samples, samples)
+
+      (left, right) = (row.start_of(first), row.start_of(end))
+      prove every r in first..end { row.runs[r].coverage() != 0 }
+      prove left * channels == runs.offset(row.runs, first, 0, channels)
+      prove right * channels == runs.offset(row.runs, end, 0, channels)
+      proof runs.offsets_rise(row.runs, 0, channels)
+      change(left, edit samples[left * channels..right * channels])
+    },
+  )
+}
+
+// Whether the samples of each unselected run are the same in both rows.
+spec fn spares<S: Exact>(row: Row, channels: Int, before: [S], after: [S]) -> Bool {
+  after.size == before.size and every r in 0..row.runs.size {
+    every i in 0..after.size {
+      if row.runs[r].coverage() == 0 and runs.is_in_run(row.runs, r, 0, channels, i) {
+        identical(after[i], before[i])
+      }
+    }
+  }
+}
+
+proof fn unselected_are_zero(row: Row, first: Size, channels: Channels, coverages: [Coverage]) {
+  require first < row.runs.size
+  require runs.is_spread(
+    row.runs[first..],
+    row.start_of(first),
+    channels,
+    coverages,
+    coverages.size,
+  )
+
+  spec start = row.start_of(first) * channels
+  claim every r in 0..row.runs.size {
+    every i in start..start + coverages.size {
+      if runs.is_in_run(row.runs, r, 0, channels, i) {
+        coverages[i - start] == row.runs[r].coverage()
+      }
+    }
+  } by {
+    runs.offsets_rise(row.runs, 0, channels)
+    prove start == runs.offset(row.runs, first, 0, channels)
+    prove r >= first
+    prove runs.is_in_run(row.runs[first..], r - first, row.start_of(first), channels, i - start)
+  }
+}
+
 // The pixels from `left` up to `right`, which start with the run `first`.
 type Edge { first: Size, left: Size, right: Size }
 
@@ -100,47 +153,66 @@ const shortest_flat = 48
 
 // Returns what's between the long runs that are fully selected or unselected.
 inline fn soft_edges(row: Row) -> List<Edge> {
-  var edges = List<Edge>(), first: Size = 0
-  each_run_where(
-    row.runs,
-    (start, run) => (run.end() - start >= shortest_flat) & is_hard(run.coverage()),
-    index => {
-      if first < index {
-        edges.push(Edge { first, left: row.start_of(first), right: row.start_of(index) })
-      }
-
-      first = index + 1
-    },
-  )
-
-  if first < row.runs.size {
-    edges.push(Edge { first, left: row.start_of(first), right: row.width() })
+  claim every edge in result {
+    edge.first < row.runs.size
+      and edge.left == row.start_of(edge.first)
+      and edge.left < edge.right <= row.width()
   }
+
+  var edges = List<Edge>()
+  each_stretch(
+    row,
+    (start, run) => (run.end() - start >= shortest_flat) & is_hard(run.coverage()),
+    (first, end) => edges.push(Edge { first, left: row.start_of(first), right: row.start_of(end) }),
+  )
 
   edges
 }
 
 inline fn is_hard(coverage: Coverage) -> Bool { (coverage == 0) | (coverage == full) }
 
-// Visits the index of each run that passes a test, which is also given the run's first column.
-inline fn each_run_where(all: [Run], test: fn(Position, Run) -> Bool, visit: fn(Size)) {
-  if test(0, all[0]) { visit(0) }
-  var at: Size = 1
+// Visits each stretch of runs that's between gaps, as the index of its first run and the one after
+// its last. `is_gap` is given a run's first column too.
+inline fn each_stretch(row: Row, is_gap: fn(Position, Run) -> Bool, visit: fn(Size, Size)) {
+  require row.runs.size > 0
+
+  all = row.runs[..]
+  var first: Size = Int(is_gap(0, all[0])), at: Size = 1
   while at + 32 <= all.size {
+    invariant first <= at <= all.size
+    invariant every r in first..at { not is_gap(row.start_of(r), all[r]) }
+
     all.prefetch(at + 512)
     all.prefetch(at + 528)
-    var passed = masks.bitmask_x32(k => test(all[at + k - 1].end(), all[at + k]))
-    while passed != 0 {
-      visit(at + passed.trailing_zeros())
-      passed &= passed - 1
+    var gaps: u64 = masks.bitmask_x32(k => is_gap(all[at + k - 1].end(), all[at + k]))
+    while gaps != 0 {
+      invariant first <= at + 32
+      invariant every k in 0..64 {
+        if has_bit(gaps, k) { k < 32 and first <= at + k }
+      }
+
+      invariant every r in first..at + 32 {
+        has_bit(gaps, r - at) or not is_gap(row.start_of(r), all[r])
+      }
+
+      gap = at + masks.first_set_bit(gaps)
+      if first < gap { visit(first, gap) }
+      (first, gaps) = (gap + 1, masks.clear_first_set_bit(gaps))
     }
 
     at += 32
   }
 
   for i in at..all.size {
-    if test(all[i - 1].end(), all[i]) { visit(i) }
+    invariant first <= i
+    invariant every r in first..i { not is_gap(row.start_of(r), all[r]) }
+
+    if not is_gap(all[i - 1].end(), all[i]) { continue }
+    if first < i { visit(first, i) }
+    first = i + 1
   }
+
+  if first < all.size { visit(first, all.size) }
 }
 
 // Mixing leaves memory idle, so meanwhile it fetches the next row's samples, which are `ahead` of
@@ -153,6 +225,9 @@ inline fn mix_back<S: Sample>(
   upcoming: [Run],
 ) {
   require originals.size == samples.size, coverages.size == samples.size
+  claim every i in 0..samples.size {
+    if coverages[i] == 0 { identical(samples[i], (old samples)[i]) }
+  }
 
   var at: Size = 0
   while at + 256 <= samples.size {

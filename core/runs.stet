@@ -387,7 +387,7 @@ pub spec fn is_spread(runs: [Run], left: Int, copies: Int, out: [Coverage], done
   }
 }
 
-proof fn offsets_rise(runs: [Run], left: Int, copies: Int) {
+pub proof fn offsets_rise(runs: [Run], left: Int, copies: Int) {
   require copies > 0
   claim if are_in_order(runs) {
     every i in 1..runs.size + 1 {
