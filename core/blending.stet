@@ -11,17 +11,26 @@ pub trait Sample: Plain {
 
 pub u8 is Sample {
   fn toward(self, adjusted: u8, coverage: Coverage) -> u8 {
+    claim is_nearest_mix(result, self, adjusted, coverage)
+
     u8((u16(self) * u16(full - coverage) + u16(adjusted) * u16(coverage) + 127) / 255)
   }
 }
 
 pub u16 is Sample {
   fn toward(self, adjusted: u16, coverage: Coverage) -> u16 {
+    claim is_nearest_mix(result, self, adjusted, coverage)
+
     // Vectors can't divide 32 bits cheaply. For sums this small, the shifts divide `sum - 1`
     // by 255.
     sum = i32(self) * 255 + (i32(adjusted) - i32(self)) * i32(coverage) + 128
     u16((sum + ((sum + (sum >> 8)) >> 8)) >> 8)
   }
+}
+
+// Whether a sample is less than half a step from the exact mix.
+spec fn is_nearest_mix(sample: Int, original: Int, adjusted: Int, coverage: Int) -> Bool {
+  -127 <= 255 * sample - (original * (255 - coverage) + adjusted * coverage) <= 127
 }
 
 pub F32 is Sample {
