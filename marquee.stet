@@ -130,11 +130,13 @@ pub fn Selection.lasso(width: Side, height: Side, points: [Point]) -> Selection 
 // Reads a mask that has one byte for each pixel, a row at a time.
 pub fn Selection.from_mask(width: Side, height: Side, mask: [Coverage]) -> Selection
     fails WrongSize {
-  if mask.size != width * height {
-    fail WrongSize { expected: width * height, found: mask.size }
+  claim fails == (mask.size != width * height)
+  claim if succeeds {
+    result.width == width and result.height == height and result.has_mask(mask)
   }
 
-  Selection { width, height, rows: runs.from_mask(mask, width) }
+  check_size(mask.size, width * height)
+  Selection { width, height, rows: runs.from_mask(mask, width, height) }
 }
 
 // Returns one byte for each pixel, a row at a time.

@@ -7,7 +7,7 @@ import cpu/simd512
 import ./across { Across }
 import ./kernels { Kernel, Scale, Sum, accumulate, block, fine_scale }
 import ./patches { Candidates, Flat, Patch, Radius, Tiling }
-import ./runs { Coverage, Packer, Run, SharedRow, Side }
+import ./runs { Coverage, Packer, Row, SharedRow, Side }
 
 // A patch reads a margin of one radius all around, so it's tall. It's as wide as a core's cache
 // allows for the lines that it keeps.
@@ -52,14 +52,14 @@ fn flat_stretches(
   quiet.flats
 }
 
-fn blur_patch<S: Sum>(rows: [SharedRow], patch: Patch, kernel: Kernel) -> List<List<Run>> {
+fn blur_patch<S: Sum>(rows: [SharedRow], patch: Patch, kernel: Kernel) -> List<Row> {
   first = max(patch.top - kernel.radius, 0)
   nearby = rows[first..min(patch.bottom + kernel.radius, rows.size)]
   (width, kept) = (patch.width().round_up(block), min(kernel.farthest_tap() + 1, nearby.size))
   var ring = List<u16>.filled(kept * width, 0), sideways = Across(kernel)
   sources = runs.tails(nearby, max(patch.left - kernel.radius, 0))
   sideways.blur<S>(sources[0], patch.left, edit ring[..width])
-  var columns = Columns<S>(ring[..width], kernel), packer = Packer(), lines = List<List<Run>>()
+  var columns = Columns<S>(ring[..width], kernel), packer = Packer(), lines = List<Row>()
   first_wanted = patch.top - first + kernel.radius
   for y in 0..first_wanted + patch.height() {
     if 0 < y < nearby.size {

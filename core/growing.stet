@@ -6,7 +6,7 @@
 import masks
 import ./discs { Disc, half_chord }
 import ./patches { Candidates, Flat, Patch, Radius, Tiling }
-import ./runs { Coverage, Packer, Run, SharedRow, Side, full }
+import ./runs { Coverage, Packer, Row, SharedRow, Side, full }
 
 // Which coverage in its disc a pixel takes.
 pub type Winner = strongest | weakest
@@ -113,13 +113,7 @@ fn flat_stretches(
 // are 0, so they never win.
 type Window { pixels: List<u8>, left: Int, top: Int, stride: Size }
 
-fn grow_patch(
-  rows: [SharedRow],
-  width: Side,
-  disc: Disc,
-  flip: u8,
-  patch: Patch,
-) -> List<List<Run>> {
+fn grow_patch(rows: [SharedRow], width: Side, disc: Disc, flip: u8, patch: Patch) -> List<Row> {
   tiles = Patch {
     ..patch,
     right: patch.left + patch.width().round_up(tile_width),

@@ -17,9 +17,19 @@ const set_bits: List<[u32; 8]> = List.filled_by(256, byte => {
 
 // Returns the lanes whose bits are set in `kept`, in order. The lanes after them mean nothing.
 pub inline fn packed(lanes: [u32; 8], kept: u8) -> [u32; 8] {
+  claim result[..kept.count_ones()] == kept_lanes(lanes, kept, 8)
+
   positions = set_bits[kept]
   var front = [u32(0); 8]
   for k in 0..8 { front[k] = lanes[Int(positions[k] & 7)] }
+  prove every k in 0..8 {
+    if has_bit(kept, k) { front[rank(kept, k)] == lanes[k] }
+  } by {
+    table_is_right(kept, k)
+  }
+
+  prove every k in 0..9 { front[..rank(kept, k)] == kept_lanes(lanes, kept, k) }
+  proof ones_are_ranked(kept)
   front
 }
 
@@ -36,4 +46,30 @@ pub inline fn write_set_bits(bits: u64, first: u32, edit out: [u32]) -> Size {
   }
 
   count
+}
+
+// Those of the first `count` lanes whose bits are set.
+pub spec fn kept_lanes(lanes: [u32], kept: u8, count: Int) -> [u32] {
+  if not (0 < count <= lanes.size) { return [] }
+  earlier = kept_lanes(lanes, kept, count - 1)
+  if has_bit(kept, count - 1) { earlier + [lanes[count - 1]] } else { earlier }
+}
+
+// How many of the bits below `position` are set. If that bit is set too, it's where its lane goes.
+spec fn rank(kept: u8, position: Int) -> Int {
+  claim 0 <= result <= max(position, 0)
+
+  if position <= 0 { 0 } else { rank(kept, position - 1) + Int(has_bit(kept, position - 1)) }
+}
+
+proof fn table_is_right(kept: u8, k: Lane) {
+  claim if has_bit(kept, k) { set_bits[kept][rank(kept, k)] == k }
+
+  cases kept, k
+}
+
+proof fn ones_are_ranked(kept: u8) {
+  claim kept.count_ones() == rank(kept, 8)
+
+  unfold rank(kept, 8) 9
 }

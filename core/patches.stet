@@ -4,7 +4,7 @@
 // into bands, the flat stretches of each are written as runs, and only the patches between them are
 // worked out pixel by pixel.
 import parallel
-import ./runs { Coverage, Row, Run, SharedRow, Side }
+import ./runs { Coverage, Row, SharedRow, Side }
 
 // A distance in pixels.
 pub type Radius = Int where 0 <= it <= 65_535
@@ -24,13 +24,13 @@ pub data Flat { start: Int, end: Int, coverage: Coverage }
 pub data Tiling { band_height: Side, patch_width: Side, shortest_flat: Side }
 
 // `find_flats(top, bottom)` returns stretches where a band's result is known, from left to right.
-// `compute` returns the runs of each of a patch's rows.
+// `compute` returns a patch's rows, each of which starts with the run at its left side.
 pub fn filter(
   width: Side,
   height: Side,
   tiling: Tiling,
   find_flats: pure fn(Size, Size) -> List<Flat>,
-  compute: pure fn(Patch) -> List<List<Run>>,
+  compute: pure fn(Patch) -> List<Row>,
 ) -> List<SharedRow> {
   var filtered = List.filled(height, runs.uniform(width, 0))
   filtered.parallel_chunks(tiling.band_height, (top, edit band) => {
@@ -67,16 +67,16 @@ fn cut_gaps(flats: [Flat], band: Patch, tiling: Tiling) -> List<Patch> {
   patches
 }
 
-fn join_row(flats: [Flat], patches: [Patch], computed: [List<List<Run>>], y: Size) -> Row {
+fn join_row(flats: [Flat], patches: [Patch], computed: [List<Row>], y: Size) -> Row {
   var row = Row(), next: Size = 0
-  row.reserve(flats.size + computed.sum(lines => lines[y].size))
+  row.reserve(flats.size + computed.sum(lines => lines[y].runs.size))
   for i, patch in patches {
     while flats.get(next) is some(flat) and flat.start < patch.left {
       row.fill_to(flat.end, flat.coverage)
       next += 1
     }
 
-    row.extend(computed[i][y])
+    row.extend(computed[i][y].runs)
   }
 
   for flat in flats[next..] { row.fill_to(flat.end, flat.coverage) }
