@@ -195,20 +195,35 @@ pub fn Selection.inverted(self) -> Selection {
 
 // Adds the coverages, up to fully selected. Shapes that share an edge join with no seam.
 pub fn Selection.plus(self, other: Selection) -> Selection fails DifferentPhotos {
+  claim fails == not @is_same_size_as(other)
+  claim if succeeds {
+    result.is_made_of(self, other, (ours, theirs) => min(ours + theirs, 255))
+  }
+
   @combined(other, (ours, theirs) => ours.saturating_add(theirs))
 }
 
 // Takes the other's coverage away, down to unselected.
 pub fn Selection.minus(self, other: Selection) -> Selection fails DifferentPhotos {
+  claim fails == not @is_same_size_as(other)
+  claim if succeeds {
+    result.is_made_of(self, other, (ours, theirs) => max(ours - theirs, 0))
+  }
+
   @combined(other, (ours, theirs) => ours.saturating_sub(theirs))
 }
 
 // Keeps the weaker coverage of each pixel.
 pub fn Selection.intersection(self, other: Selection) -> Selection fails DifferentPhotos {
+  claim fails == not @is_same_size_as(other)
+  claim if succeeds {
+    result.is_made_of(self, other, (ours, theirs) => min(ours, theirs))
+  }
+
   @combined(other, (ours, theirs) => min(ours, theirs))
 }
 
-fn Selection.combined(
+inline fn Selection.combined(
   self,
   other: Selection,
   rule: pure fn(Coverage, Coverage) -> Coverage,
@@ -301,6 +316,24 @@ pub fn Selection.outline(self) -> Outline fails TooFaint {
 pub spec fn Selection.has_mask(self, mask: [Coverage]) -> Bool {
   mask.size == @width * @height and every y in 0..@height {
     every x in 0..@width { mask[y * @width + x] == @coverage_at(x, y) }
+  }
+}
+
+pub spec fn Selection.is_same_size_as(self, other: Selection) -> Bool {
+  @width == other.width and @height == other.height
+}
+
+// Whether each pixel's coverage is what a rule makes of its coverages in two other selections.
+pub spec fn Selection.is_made_of(
+  self,
+  a: Selection,
+  b: Selection,
+  rule: fn(Int, Int) -> Int,
+) -> Bool {
+  @is_same_size_as(a) and every y in 0..@height {
+    every x in 0..@width {
+      @coverage_at(x, y) == rule(a.coverage_at(x, y), b.coverage_at(x, y))
+    }
   }
 }
 

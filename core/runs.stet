@@ -71,6 +71,9 @@ pub inline fn Row.fill_to(edit self, end: Position, coverage: Coverage) {
   require end >= @width()
   claim @width() == end
   claim if end > old @width() { @runs[@runs.size - 1].coverage() == coverage }
+  claim every x in 0..end {
+    @coverage_at(x) == if x < old @width() { (old self).coverage_at(x) } else { coverage }
+  }
 
   if end == @width() { return }
   if edit @runs.last() is some(last) and last.coverage() == coverage {
@@ -87,8 +90,21 @@ pub inline fn Row.extend(edit self, more: [Run]) {
     more[i - 1].end() < more[i].end() and more[i - 1].coverage() != more[i].coverage()
   }
 
+  claim @width() == more[more.size - 1].end()
+  claim every x in 0..old @width() { @coverage_at(x) == (old self).coverage_at(x) }
+  claim every r in 0..more.size {
+    every x in old @width()..@width() {
+      if x < more[r].end() and (r == 0 or more[r - 1].end() <= x) {
+        @coverage_at(x) == more[r].coverage()
+      }
+    }
+  }
+
   @fill_to(more[0].end(), more[0].coverage())
+  spec joined = self
   @runs.extend(more[1..])
+  prove every r in 0..more.size { @runs[joined.runs.size - 1 + r] == more[r] }
+  prove every x in 0..joined.width() { @coverage_at(x) == joined.coverage_at(x) }
 }
 
 pub fn Row.reserve(edit self, run_count: Size) { @runs.reserve_exact(run_count) }
