@@ -360,3 +360,20 @@ pub spec fn Selection.spares_unselected<S: Exact>(
       }
     }
 }
+
+pub proof fn pixels_decide_equality(a: Selection, b: Selection) {
+  require a.is_same_size_as(b)
+  require every y in 0..a.height {
+    every x in 0..a.width { a.coverage_at(x, y) == b.coverage_at(x, y) }
+  }
+
+  claim a == b
+
+  prove every y in 0..a.height { a.rows[y] == b.rows[y] } by {
+    prove every x in 0..a.width { a.rows[y].coverage_at(x) == b.rows[y].coverage_at(x) } by {
+      prove a.coverage_at(x, y) == b.coverage_at(x, y)
+    }
+
+    runs.pixels_decide_equality(a.rows[y], b.rows[y])
+  }
+}

@@ -1,6 +1,46 @@
 // Laws that are about several calls. This file is only here for its proofs.
-import ./marquee { Selection }
+import ./marquee { Coverage, Selection, Side }
 
 pub proof fn inverting_twice_restores(selection: Selection) {
   claim selection.inverted().inverted() == selection
+}
+
+pub fn a_mask_reads_back(width: Side, height: Side, mask: [Coverage]) -> List<Coverage> {
+  claim if succeeds { result == mask }
+
+  selection = Selection.from_mask(width, height, mask)
+  again = selection.to_mask()
+  prove every i in 0..mask.size { again[i] == mask[i] } by {
+    prove 0 <= i / width < height and i == i / width * width + i % width
+    prove mask[i] == selection.coverage_at(i % width, i / width)
+  }
+
+  again
+}
+
+pub fn a_selection_reads_back(selection: Selection) -> Selection {
+  claim succeeds and result == selection
+
+  again = Selection.from_mask(selection.width, selection.height, selection.to_mask())
+  proof marquee.pixels_decide_equality(again, selection)
+  again
+}
+
+// However soft its edge is, a selection leaves no seam with its inverse, and no ghost of itself.
+pub proof fn no_seam_and_no_ghost(selection: Selection, x: Size, y: Size) {
+  require x < selection.width, y < selection.height
+  claim selection.plus(selection.inverted()).coverage_at(x, y) == 255
+  claim selection.minus(selection).coverage_at(x, y) == 0
+}
+
+// Adding or subtracting a shape changes nothing outside it.
+pub proof fn a_shape_only_changes_its_own_pixels(
+  selection: Selection,
+  shape: Selection,
+  x: Int,
+  y: Int,
+) {
+  require selection.is_same_size_as(shape), shape.coverage_at(x, y) == 0
+  claim selection.plus(shape).coverage_at(x, y) == selection.coverage_at(x, y)
+  claim selection.minus(shape).coverage_at(x, y) == selection.coverage_at(x, y)
 }

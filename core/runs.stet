@@ -170,3 +170,27 @@ pub simd fn Row.inverted(self) -> Row {
 
   Row { runs: @runs.map(run => Run(run.end(), full - run.coverage())) }
 }
+
+pub proof fn pixels_decide_equality(a: Row, b: Row) {
+  require a.width() == b.width(), every x in 0..a.width() { a.coverage_at(x) == b.coverage_at(x) }
+  claim a == b
+
+  first_runs_agree(a, b, min(a.runs.size, b.runs.size))
+}
+
+proof fn first_runs_agree(a: Row, b: Row, count: Size) {
+  require a.width() == b.width(), every x in 0..a.width() { a.coverage_at(x) == b.coverage_at(x) }
+  require count <= a.runs.size, count <= b.runs.size
+  claim every i in 0..count { a.runs[i] == b.runs[i] }
+
+  if count > 0 {
+    first_runs_agree(a, b, count - 1)
+
+    // Where the shorter of the two runs ends, the coverage changes, so the other ends there too.
+    end = min(a.runs[count - 1].end(), b.runs[count - 1].end())
+    prove a.index_at(end - 1) == count - 1 and b.index_at(end - 1) == count - 1
+    prove a.coverage_at(end - 1) == b.coverage_at(end - 1)
+    prove end == a.width() or a.coverage_at(end) == b.coverage_at(end)
+    prove a.runs[count - 1].end() == b.runs[count - 1].end()
+  }
+}
