@@ -1,5 +1,5 @@
 // Laws that are about several calls. This file is only here for its proofs.
-import ./marquee { Coverage, Selection, Side }
+import ./marquee { Ants, Coverage, Selection, Side }
 
 pub proof fn inverting_twice_restores(selection: Selection) {
   claim selection.inverted().inverted() == selection
@@ -43,4 +43,21 @@ pub proof fn a_shape_only_changes_its_own_pixels(
   require selection.is_same_size_as(shape), shape.coverage_at(x, y) == 0
   claim selection.plus(shape).coverage_at(x, y) == selection.coverage_at(x, y)
   claim selection.minus(shape).coverage_at(x, y) == selection.coverage_at(x, y)
+}
+
+// However often the dashes are shown and advanced, hiding them leaves the screen as it began.
+pub fn dashes_leave_no_trace<T: Plain>(edit ants: Ants<T>, edit screen: [T], steps: [Int]) {
+  require not ants.is_shown()
+  claim identical(screen, old screen)
+
+  ants.show(edit screen)
+  for pixels in steps {
+    invariant ants.is_shown() and ants.fits(screen) and identical(ants.picture, old screen)
+    invariant ants.spares_the_rest(old screen, screen)
+
+    ants.advance(edit screen, pixels)
+    ants.show(edit screen)
+  }
+
+  ants.hide(edit screen)
 }

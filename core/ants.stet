@@ -2,7 +2,7 @@
 import parallel
 import ./borders { DashLength, Spot, Strip }
 import ./outlines { Outline }
-import ./sizes { WrongSize }
+import ./sizes { Channels, WrongSize }
 import ./views { View }
 
 // Each color is one pixel as the screen stores it, such as `[255, 255, 255]` for a screen of bytes,
@@ -25,9 +25,29 @@ pub unique type Ants<T: Plain> {
   // What each strip's spots cover, or none while the dashes are hidden.
   covered: List<List<T>>?,
 
+  // The whole screen, as it was just before the dashes were last shown.
+  pub readonly picture: ProofOnly<List<T>> = proof_only([]),
+
   // How many pixels the pattern has moved, from 0 up to two dashes.
   pub readonly step: Size,
 }
+  claim @bounds.size == @strips.size + 1
+  claim if @covered is some(saved) {
+    @picture.size == @screen_size and saved.size == @strips.size and every s in 0..@strips.size {
+      0 <= @bounds[s] <= @bounds[s + 1] <= @screen_size
+        and is_saved(
+          @picture[@bounds[s]..@bounds[s + 1]],
+          @strips[s].spots,
+          @style.light.size,
+          saved[s],
+        )
+    }
+  }
+
+  // The dashes stay on the same pixels.
+  claim every method {
+    every at: Int { @covers(at) == (old self).covers(at) }
+  }
 
 // The dashes start out hidden. To keep them moving smoothly after a zoom or a scroll, pass the old
 // ones' step.
@@ -49,9 +69,17 @@ pub fn Ants.is_shown(self) -> Bool { @covered is not none }
 
 // Draws the dashes, and remembers what they cover. If they're already shown, it does nothing.
 pub fn Ants.show(edit self, edit screen: [T]) fails WrongSize {
+  claim fails == not (old self).fits(screen)
+  claim if succeeds and not old @is_shown() {
+    @is_shown() and identical(@picture, old screen) and @spares_the_rest(old screen, screen)
+  } else {
+    identical(self, old self) and identical(screen, old screen)
+  }
+
   sizes.check_size(screen.size, @screen_size)
   if @is_shown() { return }
 
+  @picture = proof_only(screen)
   @covered = parallel.map_parts(edit screen, @bounds, (index, edit rows) => {
     strip = @strips[index]
     covered = save(edit rows, strip.spots, @style.light.size)
@@ -63,9 +91,29 @@ pub fn Ants.show(edit self, edit screen: [T]) fails WrongSize {
 // Puts back what the dashes covered. Call it before you draw on the screen, or those pixels would
 // go out of date. If the dashes are already hidden, it does nothing.
 pub fn Ants.hide(edit self, edit screen: [T]) fails WrongSize {
+  claim fails == not (old self).fits(screen)
+  claim if succeeds and old @is_shown() {
+    not @is_shown()
+      and @spares_the_rest(old screen, screen)
+      and (old @picture).size == screen.size
+      and every at in 0..screen.size {
+        if @covers(at) { identical(screen[at], (old @picture)[at]) }
+      }
+  } else {
+    identical(self, old self) and identical(screen, old screen)
+  }
+
   sizes.check_size(screen.size, @screen_size)
   covered = @covered.take() else return
   parallel.parts(edit screen, @bounds, (index, edit rows) => {
+    invariant every s in 0..index {
+      every at in @bounds[s]..@bounds[s + 1] {
+        if has_item(@strips[s].spots, @style.light.size, at - @bounds[s]) {
+          identical(screen[at], @picture[at])
+        }
+      }
+    }
+
     restore(edit rows, @strips[index].spots, @style.light.size, covered[index])
   })
 }
@@ -73,13 +121,22 @@ pub fn Ants.hide(edit self, edit screen: [T]) fails WrongSize {
 // Moves the dashes along by some pixels, and writes only those that change color. Hidden dashes
 // move too, and write nothing.
 pub fn Ants.advance(edit self, edit screen: [T], pixels: Int = 1) fails WrongSize {
+  claim fails == not (old self).fits(screen)
+  claim if fails { identical(self, old self) }
+  claim @is_shown() == old @is_shown() and identical(@picture, old @picture)
+  claim if succeeds and @is_shown() {
+    @spares_the_rest(old screen, screen)
+  } else {
+    identical(screen, old screen)
+  }
+
   sizes.check_size(screen.size, @screen_size)
   (before, period) = (@step, 2 * @style.dash)
   @step = (before + pixels.floor_mod(period)) % period
   if not @is_shown() { return }
   if @spot_count < many_spots {
     for index, strip in @strips {
-      paint_strip(edit screen[@bounds[index]..], strip, @style, @step, before)
+      paint_strip(edit screen[@bounds[index]..@bounds[index + 1]], strip, @style, @step, before)
     }
   } else {
     parallel.parts(edit screen, @bounds, (index, edit rows) => {
@@ -93,8 +150,12 @@ const many_spots = 32_768
 
 // Paints the spots that had another color at the step `before`, or all of them if that's none.
 fn paint_strip<T: Plain>(edit rows: [T], strip: Strip, style: Style<T>, step: Size, before: Size?) {
+  claim only_spots_differ(old rows, rows, strip.spots, style.light.size)
+
   var start: Size = 0
   for group in strip.groups {
+    invariant only_spots_differ(old rows, rows, strip.spots, style.light.size)
+
     is_light = starts_light(group.phase, style.dash, step)
     if before is not some(earlier) or starts_light(group.phase, style.dash, earlier) != is_light {
       (early, late) = if is_light {
@@ -120,8 +181,8 @@ fn starts_light(phase: Size, dash: DashLength, step: Size) -> Bool {
 inline fn each_spot<T: Plain>(
   edit rows: [T],
   spots: [Spot],
-  channels: Size,
-  visit: fn(Size, Spot, edit [T]),
+  channels: Channels,
+  visit: fn(Int, Spot, edit [T]),
 ) {
   ahead = 64
   fetched = if spots.size < 4 * ahead { 0 } else { spots.size - ahead }
@@ -138,6 +199,9 @@ inline fn each_spot<T: Plain>(
 
 // Most screens have one item for each pixel, so this, `save` and `restore` have a loop for that.
 fn paint<T: Plain>(edit rows: [T], spots: [Spot], early: [T], late: [T]) {
+  require 1 <= early.size <= sizes.max_channels, late.size == early.size
+  claim only_spots_differ(old rows, rows, spots, early.size)
+
   if early.size == 1 {
     colors = [early[0], late[0]]
     each_spot(edit rows, spots, 1, (_, spot, edit pixel) => {
@@ -151,7 +215,9 @@ fn paint<T: Plain>(edit rows: [T], spots: [Spot], early: [T], late: [T]) {
   }
 }
 
-fn save<T: Plain>(edit rows: [T], spots: [Spot], channels: Size) -> List<T> {
+fn save<T: Plain>(edit rows: [T], spots: [Spot], channels: Channels) -> List<T> {
+  claim identical(rows, old rows) and is_saved(rows, spots, channels, result)
+
   var covered = List.filled(spots.size * channels, rows[0])
   if channels == 1 {
     each_spot(edit rows, spots, 1, (i, _, edit pixel) => { covered[i] = pixel[0] })
@@ -164,14 +230,83 @@ fn save<T: Plain>(edit rows: [T], spots: [Spot], channels: Size) -> List<T> {
   covered
 }
 
-fn restore<T: Plain>(edit rows: [T], spots: [Spot], channels: Size, covered: [T]) {
+fn restore<T: Plain>(edit rows: [T], spots: [Spot], channels: Channels, covered: [T]) {
   require covered.size == spots.size * channels
+  claim only_spots_differ(old rows, rows, spots, channels)
+  claim is_restored(rows, spots, spots.size, channels, covered)
 
   if channels == 1 {
-    each_spot(edit rows, spots, 1, (i, _, edit pixel) => { pixel[0] = covered[i] })
+    each_spot(edit rows, spots, 1, (i, _, edit pixel) => {
+      invariant is_restored(rows, spots, i, channels, covered)
+
+      pixel[0] = covered[i]
+    })
   } else {
     each_spot(edit rows, spots, channels, (i, _, edit pixel) => {
+      invariant is_restored(rows, spots, i, channels, covered)
+
       for k, value in covered.chunk(i, channels) { pixel[k] = value }
     })
+  }
+}
+
+pub spec fn Ants.fits(self, screen: [T]) -> Bool { screen.size == @screen_size }
+
+// Whether an item of the screen belongs to a pixel of a dash, or of a gap between two.
+pub spec fn Ants.covers(self, at: Int) -> Bool {
+  any s in 0..@strips.size {
+    @bounds[s] <= at < @bounds[s + 1]
+      and has_item(@strips[s].spots, @style.light.size, at - @bounds[s])
+  }
+}
+
+// Whether two screens are the same wherever the dashes don't cover them.
+pub spec fn Ants.spares_the_rest(self, before: [T], after: [T]) -> Bool {
+  after.size == before.size
+    and every at in 0..after.size { @covers(at) or identical(after[at], before[at]) }
+}
+
+spec fn is_in_spot(spot: Spot, channels: Int, at: Int) -> Bool {
+  spot.pixel() * channels <= at < spot.pixel() * channels + channels
+}
+
+spec fn has_item(spots: [Spot], channels: Int, at: Int) -> Bool {
+  any i in 0..spots.size { is_in_spot(spots[i], channels, at) }
+}
+
+spec fn only_spots_differ<T: Exact>(before: [T], after: [T], spots: [Spot], channels: Int) -> Bool {
+  after.size == before.size and every at in 0..after.size {
+    has_item(spots, channels, at) or identical(after[at], before[at])
+  }
+}
+
+// Whether `saved` has each spot's pixel in turn.
+spec fn is_saved<T: Exact>(rows: [T], spots: [Spot], channels: Int, saved: [T]) -> Bool {
+  saved.size == spots.size * channels and every i in 0..spots.size {
+    every at in 0..rows.size {
+      if is_in_spot(spots[i], channels, at) {
+        identical(saved[i * channels + at - spots[i].pixel() * channels], rows[at])
+      }
+    }
+  }
+}
+
+// Whether each of the first `done` spots has a pixel that was saved for its place.
+spec fn is_restored<T: Exact>(
+  rows: [T],
+  spots: [Spot],
+  done: Int,
+  channels: Int,
+  saved: [T],
+) -> Bool {
+  saved.size == spots.size * channels and every i in 0..min(done, spots.size) {
+    every at in 0..rows.size {
+      if is_in_spot(spots[i], channels, at) {
+        any j in 0..spots.size {
+          is_in_spot(spots[j], channels, at)
+            and identical(saved[j * channels + at - spots[j].pixel() * channels], rows[at])
+        }
+      }
+    }
   }
 }
