@@ -6,7 +6,8 @@ pub proof fn inverting_twice_restores(selection: Selection) {
 }
 
 pub fn a_mask_reads_back(width: Side, height: Side, mask: [Coverage]) -> List<Coverage> {
-  claim if succeeds { result == mask }
+  require mask.size == width * height
+  claim succeeds and result == mask
 
   selection = Selection.from_mask(width, height, mask)
   again = selection.to_mask()
@@ -48,6 +49,7 @@ pub proof fn a_shape_only_changes_its_own_pixels(
 // However often the dashes are shown and advanced, hiding them leaves the screen as it began.
 pub fn dashes_leave_no_trace<T: Plain>(edit ants: Ants<T>, edit screen: [T], steps: [Int]) {
   require not ants.is_shown()
+  claim fails == not (old ants).fits(screen)
   claim identical(screen, old screen)
 
   ants.show(edit screen)
@@ -60,4 +62,22 @@ pub fn dashes_leave_no_trace<T: Plain>(edit ants: Ants<T>, edit screen: [T], ste
   }
 
   ants.hide(edit screen)
+}
+
+// Generic code is only proved for the types that it's given, so these name the usual screens.
+
+pub fn on_u8(edit ants: Ants<u8>, edit screen: [u8], steps: [Int]) {
+  if not ants.is_shown() { dashes_leave_no_trace(edit ants, edit screen, steps) }
+}
+
+pub fn on_u16(edit ants: Ants<u16>, edit screen: [u16], steps: [Int]) {
+  if not ants.is_shown() { dashes_leave_no_trace(edit ants, edit screen, steps) }
+}
+
+pub fn on_u32(edit ants: Ants<u32>, edit screen: [u32], steps: [Int]) {
+  if not ants.is_shown() { dashes_leave_no_trace(edit ants, edit screen, steps) }
+}
+
+pub fn on_f32(edit ants: Ants<F32>, edit screen: [F32], steps: [Int]) {
+  if not ants.is_shown() { dashes_leave_no_trace(edit ants, edit screen, steps) }
 }

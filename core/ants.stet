@@ -71,7 +71,10 @@ pub fn Ants.is_shown(self) -> Bool { @covered is not none }
 pub fn Ants.show(edit self, edit screen: [T]) fails WrongSize {
   claim fails == not (old self).fits(screen)
   claim if succeeds and not old @is_shown() {
-    @is_shown() and identical(@picture, old screen) and @spares_the_rest(old screen, screen)
+    @is_shown()
+      and identical(@picture, old screen)
+      and @spares_the_rest(old screen, screen)
+      and @is_drawn_on(screen)
   } else {
     identical(self, old self) and identical(screen, old screen)
   }
@@ -81,6 +84,8 @@ pub fn Ants.show(edit self, edit screen: [T]) fails WrongSize {
 
   @picture = proof_only(screen)
   @covered = parallel.map_parts(edit screen, @bounds, (index, edit rows) => {
+    invariant are_drawn(screen, @strips, @bounds, @style, index)
+
     strip = @strips[index]
     covered = save(edit rows, strip.spots, @style.light.size)
     paint_strip(edit rows, strip, @style, @step, none)
@@ -124,6 +129,7 @@ pub fn Ants.advance(edit self, edit screen: [T], pixels: Int = 1) fails WrongSiz
   claim fails == not (old self).fits(screen)
   claim if fails { identical(self, old self) }
   claim @is_shown() == old @is_shown() and identical(@picture, old @picture)
+  claim if (old self).is_drawn_on(old screen) { @is_drawn_on(screen) }
   claim if succeeds and @is_shown() {
     @spares_the_rest(old screen, screen)
   } else {
@@ -151,9 +157,24 @@ const many_spots = 32_768
 // Paints the spots that had another color at the step `before`, or all of them if that's none.
 fn paint_strip<T: Plain>(edit rows: [T], strip: Strip, style: Style<T>, step: Size, before: Size?) {
   claim only_spots_differ(old rows, rows, strip.spots, style.light.size)
+  claim every at in 0..rows.size {
+    if has_item(strip.spots, style.light.size, at)
+        and (before is none or style.has_color(old rows, at)) {
+      style.has_color(rows, at)
+    }
+  }
 
   var start: Size = 0
-  for group in strip.groups {
+  for _done, group in strip.groups {
+    invariant start == if _done == 0 { 0 } else { strip.groups[_done - 1].end }
+    invariant before is not none or start <= strip.spots.size
+    invariant every at in 0..rows.size {
+      if style.has_color(old rows, at)
+          or (before is none and has_item(strip.spots[..start], style.light.size, at)) {
+        style.has_color(rows, at)
+      }
+    }
+
     invariant only_spots_differ(old rows, rows, strip.spots, style.light.size)
 
     is_light = starts_light(group.phase, style.dash, step)
@@ -201,15 +222,20 @@ inline fn each_spot<T: Plain>(
 fn paint<T: Plain>(edit rows: [T], spots: [Spot], early: [T], late: [T]) {
   require 1 <= early.size <= sizes.max_channels, late.size == early.size
   claim only_spots_differ(old rows, rows, spots, early.size)
+  claim is_painted(rows, spots, spots.size, early, late)
 
   if early.size == 1 {
     colors = [early[0], late[0]]
-    each_spot(edit rows, spots, 1, (_, spot, edit pixel) => {
+    each_spot(edit rows, spots, 1, (_i, spot, edit pixel) => {
+      invariant is_painted(rows, spots, _i, early, late)
+
       pixel[0] = colors[Int(spot.is_late())]
     })
   } else {
     colors = [early, late]
-    each_spot(edit rows, spots, early.size, (_, spot, edit pixel) => {
+    each_spot(edit rows, spots, early.size, (_i, spot, edit pixel) => {
+      invariant is_painted(rows, spots, _i, early, late)
+
       for k, value in colors[Int(spot.is_late())] { pixel[k] = value }
     })
   }
@@ -257,6 +283,28 @@ pub spec fn Ants.covers(self, at: Int) -> Bool {
   any s in 0..@strips.size {
     @bounds[s] <= at < @bounds[s + 1]
       and has_item(@strips[s].spots, @style.light.size, at - @bounds[s])
+  }
+}
+
+// Whether each item that the dashes cover has its value from one of their two colors.
+pub spec fn Ants.is_drawn_on(self, screen: [T]) -> Bool {
+  are_drawn(screen, @strips, @bounds, @style, @strips.size)
+}
+
+spec fn are_drawn<T: Plain>(
+  screen: [T],
+  strips: [Strip],
+  bounds: [Int],
+  style: Style<T>,
+  done: Int,
+) -> Bool {
+  done <= strips.size < bounds.size and every s in 0..done {
+    every at in 0..screen.size {
+      if bounds[s] <= at < bounds[s + 1]
+          and has_item(strips[s].spots, style.light.size, at - bounds[s]) {
+        is_either(screen[at], style.light, style.dark, at - bounds[s])
+      }
+    }
   }
 }
 
@@ -309,4 +357,24 @@ spec fn is_restored<T: Exact>(
       }
     }
   }
+}
+
+spec fn is_painted<T: Exact>(rows: [T], spots: [Spot], done: Int, early: [T], late: [T]) -> Bool {
+  every i in 0..min(done, spots.size) {
+    every at in 0..rows.size {
+      if is_in_spot(spots[i], early.size, at) { is_either(rows[at], early, late, at) }
+    }
+  }
+}
+
+spec fn Style.has_color(self, rows: [T], at: Int) -> Bool {
+  0 <= at < rows.size and is_either(rows[at], @light, @dark, at)
+}
+
+// Whether an item, which is `at` from the start of a strip, has its value from one of two colors.
+spec fn is_either<T: Exact>(item: T, one: [T], other: [T], at: Int) -> Bool {
+  at >= 0
+    and one.size > 0
+    and other.size == one.size
+    and (identical(item, one[at % one.size]) or identical(item, other[at % one.size]))
 }

@@ -26,6 +26,7 @@ pub data Group { phase: Size, end: Size }
 
 // The spots in some rows of the screen, which begin with the pixel `start`.
 pub data Strip { start: Size, spots: List<Spot>, groups: List<Group> }
+  where (groups.last()?.end else 0) == spots.size
 
 // How the work is cut up. It changes the speed, and never the result.
 pub data Tiling { strip_height: Side, strips_per_slab: Side, pieces_per_trail: Side }
