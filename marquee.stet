@@ -9,6 +9,7 @@ import parallel
 import ./core/ants
 import ./core/blending
 import ./core/borders
+import ./core/boundaries
 import ./core/feathering
 import ./core/growing
 import ./core/outlines
@@ -304,6 +305,10 @@ pub fn Selection.blend<S: Sample>(self, edit photo: [S], channels: Channels, adj
 // the outline has no loops.
 pub fn Selection.outline(self) -> Outline fails TooFaint {
   claim fails == (@has_pixel_of_at_least(1) and not @has_pixel_of_at_least(128))
+
+  // The loops go along each edge between a half-selected pixel and another, once, and nowhere else.
+  tested claim if succeeds { result.edges().sorted() == boundaries.edges(@rows).sorted() }
+  tested claim if succeeds { result.is_well_formed() }
 
   strongest = @strongest()
   if 0 < strongest < half { fail TooFaint { strongest } }

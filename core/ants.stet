@@ -3,6 +3,7 @@ part ants/painting
 
 import parallel
 import ./borders { DashLength, Spot, Strip }
+import ./boundaries
 import ./outlines { Outline }
 import ./sizes { Channels, WrongSize }
 import ./views { View }
@@ -54,6 +55,15 @@ pub unique type Ants<T: Plain> {
 // The dashes start out hidden. To keep them moving smoothly after a zoom or a scroll, pass the old
 // ones' step.
 pub fn Ants.new(outline: Outline, view: View, take style: Style<T>, step: Int = 0) -> Ants<T> {
+  claim not result.is_shown()
+
+  // They cover the screen pixels that lie just inside the outline, and no others.
+  spec border = Set.of(outline.edges().flat_map(edge => boundaries.pixels_along(edge, view)))
+  tested claim if outline.is_well_formed() {
+    result.pixel_count() == border.size
+      and every pixel in border { result.covers(pixel * style.light.size) }
+  }
+
   channels = style.light.size
   strips = borders.find(outline, view, style.dash, borders.best_tiling(view))
   screen_size = view.width * view.height * channels

@@ -2,6 +2,7 @@
 //
 // Bands of rows are traced on several cores, and then their paths are joined into loops.
 import parallel
+import ./boundaries { Edge }
 import ./paths { Band, BandHeight }
 import ./runs { Position, Row, SharedRow }
 
@@ -42,6 +43,54 @@ pub fn Outline.corners_of(self, index: Size) -> [Corner] {
   section = @sections[@sections.partition_point(each => each.first_loop <= index) - 1]
   at = index - section.first_loop
   section.corners[if at == 0 { 0 } else { section.loop_ends[at - 1] }..section.loop_ends[at]]
+}
+
+// The edges that the loops go along, taking the pixels on their right to be the ones inside.
+pub spec fn Outline.edges(self) -> List<Edge> {
+  var found = List<Edge>()
+  for index in 0..@loop_count() {
+    corners = @corners_of(index)
+    for i, from in corners {
+      to = corners[(i + 1) % corners.size]
+      for x in from.x..to.x { found.push((x, from.y, 0, -1)) }
+      for y in from.y..to.y { found.push((from.x - 1, y, 1, 0)) }
+      for x in to.x..from.x { found.push((x, from.y - 1, 0, 1)) }
+      for y in to.y..from.y { found.push((from.x, y, -1, 0)) }
+    }
+  }
+
+  found
+}
+
+// What drawing relies on. The loops are numbered in order, each has sides that go across and then
+// up or down in turn, and each piece lies within its bounds.
+pub spec fn Outline.is_well_formed(self) -> Bool {
+  var loop_count = 0
+  for section in @sections {
+    if section.first_loop != loop_count { return false }
+    var start = 0, first_piece = 0
+    for end in section.loop_ends {
+      corners = section.corners.slice(start, end) else return false
+      if corners.size < 4 or corners.size % 2 == 1 { return false }
+      for i, from in corners {
+        to = corners[(i + 1) % corners.size]
+        bounds = section.bounds.get(first_piece + i / piece_size) else return false
+        if (from.x != to.x, from.y != to.y) != (i % 2 == 0, i % 2 == 1) { return false }
+        if not (bounds.has(from) and bounds.has(to)) { return false }
+      }
+
+      (start, first_piece) = (end, first_piece + corners.size.ceil_div(piece_size))
+    }
+
+    loop_count += section.loop_ends.size
+  }
+
+  true
+}
+
+spec fn Bounds.has(self, corner: Corner) -> Bool {
+  0 <= @least.x <= corner.x <= @most.x <= runs.max_side
+    and 0 <= @least.y <= corner.y <= @most.y <= runs.max_side
 }
 
 // Some turns of one band, from `start` up to `end`.

@@ -1,6 +1,7 @@
 import marquee { Outline, Point, Selection, Side, View, Zoom }
 import random
 import ../core/borders { Tiling }
+import ../core/views
 import ./masks { Medium, Small, blotches }
 import ./plain_borders { each_border_pixel }
 import ./screens { SmallView, plain_border, scaled }
@@ -72,6 +73,26 @@ test "any ratio places a far corner exactly" (screen: Side, photo: Side, x: Side
   dot = Selection.rectangle(x, 1, Point { x: F64(x - 1), y: 0.0 }, Point { x: F64(x), y: 1.0 })
   view = View { width: 9, height: 3, zoom: Zoom { screen, photo }, left: x * screen / photo - 4 }
   expect_plain_distances(dot.outline(), view, 7, borders.best_tiling(view))
+}
+
+test "the farthest lines are placed exactly at any zoom" (seed: u32) {
+  // The place is worked out in floats, whose rounding is worst for the largest numbers.
+  var rng = random.new(seed)
+  (large, line) = (16_777_215 - rng.below(9999), 16_777_215 - rng.below(9999))
+  other = 1 + rng.below(each(3, 40, 16_777_215))
+  zoom = each(Zoom { screen: large, photo: other }, Zoom { screen: other, photo: large })
+  axis = views.Projection(View { width: 1, height: 1, zoom }, 0, 1).x
+  for at in line - 80..=line {
+    (before, after) = axis.pixels_beside(i32(at))
+    if zoom.screen >= zoom.photo {
+      expect after == before + 1
+      expect scaled(before, zoom.screen, zoom.photo) == at - 1
+        and scaled(after, zoom.screen, zoom.photo) == at
+    } else {
+      expect before == scaled(at - 1, zoom.photo, zoom.screen)
+        and after == scaled(at, zoom.photo, zoom.screen)
+    }
+  }
 }
 
 test "the border is found at any zoom and scroll" (
