@@ -7,6 +7,9 @@
 // One sweep down the band finds each turn and its strand. The strands are then put in order, which
 // gives each turn its place. Following the boundary wall by wall would wait for memory at each
 // step.
+part paths/walls
+
+import ./boundaries { is_half_selected }
 import ./lanes
 import ./runs { Coverage, Position, Row, Run, SharedRow }
 
@@ -65,61 +68,6 @@ pub fn trace_band(rows: [SharedRow], top: Size, bottom: Size) -> Band {
   }
 
   sweep.finish(entering, above.strands[..above.count])
-}
-
-// One row's walls, and the strand of each. The lists have room to spare.
-type Walls { count: Size = 0, columns: List<u32> = [], strands: List<u32> = [] }
-
-// A row's walls are followed by two in this column, so that a search needn't test for the end.
-const beyond: u32 = 1 << 30
-
-// A row that's off the photo has none.
-fn runs_at(rows: [SharedRow], y: Int) -> [Run] {
-  if rows.get(y) is some(row) { row.runs[..] } else { [] }
-}
-
-fn Walls.find(edit self, runs: [Run]) {
-  @columns.grow_to(runs.size + 3, 0)
-  @count = find_walls(runs, edit @columns)
-  @columns[@count..@count + 2].fill(beyond)
-  @strands.grow_to(@count + 2, 0)
-}
-
-inline fn is_inside(run: Run) -> Bool { run.coverage() >= half }
-
-// Writes the columns of a row's walls, and returns how many there are.
-simd fn find_walls(runs: [Run], edit columns: [u32]) -> Size {
-  require columns.size > runs.size
-
-  last = runs.last() else return 0
-  columns[0] = 0
-  var count = Int(is_inside(runs[0])), at: Size = 0
-  while at + 9 <= runs.size {
-    runs.prefetch(at + 512)
-    var ends = [u32(0); 8], crossings: u32 = 0
-    for k in 0..8 {
-      ends[k] = u32(runs[at + k].end())
-      crossings |= if is_inside(runs[at + k]) != is_inside(runs[at + k + 1]) {
-        u32(1) << k
-      } else {
-        0
-      }
-    }
-
-    found = lanes.packed(ends, u8(crossings))
-    edit room = columns[count..count + 8]
-    for k in 0..8 { room[k] = found[k] }
-    count += crossings.count_ones()
-    at += 8
-  }
-
-  for i in at + 1..runs.size {
-    columns[count] = u32(runs[i - 1].end())
-    count += Int(is_inside(runs[i - 1]) != is_inside(runs[i]))
-  }
-
-  columns[count] = u32(last.end())
-  count + Int(is_inside(last))
 }
 
 // Strands are numbered like walls, so those with odd numbers go down. `next` is the strand that
