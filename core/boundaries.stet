@@ -53,3 +53,116 @@ spec fn span(zoom: Zoom, pixel: Int, side: Int) -> (Int, Int) {
   end = (2 * (pixel + 1) * zoom.screen - zoom.photo).ceil_div(2 * zoom.photo)
   (if side > 0 { end - 1 } else { start }, if side < 0 { start + 1 } else { end })
 }
+
+// A place where four pixels meet.
+pub spec data Place { x: Int, y: Int }
+
+// Whether a line goes straight across, up or down, with half-selected pixels all along its right,
+// and none along its left.
+pub spec fn is_side(rows: [SharedRow], from: Place, to: Place) -> Bool {
+  opaque
+
+  (x, y) = (from.x, from.y)
+  (to.x == x or to.y == y)
+    and (every u in x..to.x {
+      is_half_selected(rows, u, y) and not is_half_selected(rows, u, y - 1)
+    })
+    and (every u in to.x..x {
+      is_half_selected(rows, u, y - 1) and not is_half_selected(rows, u, y)
+    })
+    and (every v in y..to.y {
+      is_half_selected(rows, x - 1, v) and not is_half_selected(rows, x, v)
+    })
+    and (every v in to.y..y {
+      is_half_selected(rows, x, v) and not is_half_selected(rows, x - 1, v)
+    })
+}
+
+// Whether the boundary goes up or down from one place, and then across to the other.
+pub spec fn is_step(rows: [SharedRow], from: Place, to: Place) -> Bool {
+  corner = Place { x: from.x, y: to.y }
+  is_side(rows, from, corner) and is_side(rows, corner, to)
+}
+
+// Whether the boundary steps from one place to each of some turns, and then goes up or down to
+// another.
+pub spec fn is_route(rows: [SharedRow], from: Place, turns: [Place], to: Place) -> Bool {
+  opaque
+
+  last = reached(from, turns, turns.size)
+  last.x == to.x
+    and is_side(rows, last, to)
+    and every k in 0..turns.size { is_step(rows, reached(from, turns, k), turns[k]) }
+}
+
+// Where a route is after some of its turns.
+pub spec fn reached(from: Place, turns: [Place], count: Int) -> Place {
+  if 0 < count <= turns.size { turns[count - 1] } else { from }
+}
+
+// Whether the boundary steps from each turn to the next, and from the last to the first.
+pub spec fn is_loop(rows: [SharedRow], turns: [Place]) -> Bool {
+  opaque
+
+  every k in 0..turns.size {
+    is_step(rows, turns[if k == 0 { turns.size - 1 } else { k - 1 }], turns[k])
+  }
+}
+
+pub proof fn empty_route(rows: [SharedRow], at: Place) {
+  claim is_route(rows, at, [], at)
+
+  unfold is_route(rows, at, [], at)
+  unfold is_side(rows, at, at)
+}
+
+proof fn sides_join(rows: [SharedRow], a: Place, b: Place, c: Place) {
+  require a.x == b.x, b.x == c.x, is_side(rows, a, b), is_side(rows, b, c)
+  claim is_side(rows, a, c)
+
+  unfold is_side(rows, a, b)
+  unfold is_side(rows, b, c)
+  unfold is_side(rows, a, c)
+}
+
+pub proof fn routes_join(
+  rows: [SharedRow],
+  a: Place,
+  first: [Place],
+  b: Place,
+  second: [Place],
+  c: Place,
+) {
+  require is_route(rows, a, first, b), is_route(rows, b, second, c)
+  claim is_route(rows, a, first + second, c)
+
+  unfold is_route(rows, a, first, b)
+  unfold is_route(rows, b, second, c)
+  unfold is_route(rows, a, first + second, c)
+  prove second.size == 0 or is_step(rows, b, second[0])
+  sides_join(rows, reached(a, first, first.size), b, Place { x: b.x, y: (second.first() else c).y })
+}
+
+pub proof fn route_splits(rows: [SharedRow], from: Place, turns: [Place], to: Place, count: Int) {
+  require is_route(rows, from, turns, to), 0 <= count <= turns.size
+
+  spec middle = reached(from, turns, count)
+  claim is_route(rows, from, turns[..count], middle) and is_route(rows, middle, turns[count..], to)
+
+  unfold is_route(rows, from, turns, to)
+  unfold is_route(rows, from, turns[..count], middle)
+  unfold is_route(rows, middle, turns[count..], to)
+  unfold is_side(rows, middle, middle)
+}
+
+pub proof fn route_closes(rows: [SharedRow], at: Place, turns: [Place]) {
+  require is_route(rows, at, turns, at)
+  claim is_loop(rows, turns)
+
+  unfold is_route(rows, at, turns, at)
+  unfold is_loop(rows, turns)
+  if turns.size > 0 {
+    prove is_step(rows, at, turns[0])
+    sides_join(rows, turns[turns.size - 1], at, Place { x: at.x, y: turns[0].y })
+  }
+}

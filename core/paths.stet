@@ -7,9 +7,9 @@
 // One sweep down the band finds each turn and its strand. The strands are then put in order, which
 // gives each turn its place. Following the boundary wall by wall would wait for memory at each
 // step.
-part paths/walls
+part paths/plans, paths/walls
 
-import ./boundaries { is_half_selected }
+import ./boundaries { Place, is_half_selected, is_route, is_side }
 import ./lanes
 import ./runs { Coverage, Position, Row, Run, SharedRow }
 
@@ -17,7 +17,8 @@ import ./runs { Coverage, Position, Row, Run, SharedRow }
 pub const half: Coverage = 128
 
 // How many lines a band has. With more, its turns couldn't be counted in a u32.
-pub type BandHeight = Int where 1 <= it <= 128
+pub const max_band_height = 128
+pub type BandHeight = Int where 1 <= it <= max_band_height
 
 // The corner at the end of a horizontal side. The side starts in the column of the turn before it.
 pub type Turn { bits: u32 }
@@ -53,16 +54,30 @@ pub inline fn goes_down(wall: Int) -> Bool { (wall & 1) == 1 }
 
 // Traces the lines from `top` up to `bottom`. Line y is just above row y.
 pub fn trace_band(rows: [SharedRow], top: Size, bottom: Size) -> Band {
-  var above = Walls {}, below = Walls {}, sweep = Sweep {}
-  above.find(runs_at(rows, top - 1))
+  require top <= bottom <= top + max_band_height
+
+  var above = Walls {}, below = Walls {}, sweep = Sweep { plan: proof_only(Plan.start(rows, top)) }
+  above.find(rows, top - 1)
+  proof start_is_sound(rows, top)
   for wall in 0..above.count {
+    invariant sweep.strands.size == wall
+    invariant every w in 0..wall { above.strands[w] == w }
+    invariant every w in 0..wall {
+      sweep.strands[w].next == w
+        and sweep.strands[w].leaves == (w % 2 == 0)
+        and sweep.strands[w].turn_count == 0
+    }
+
     above.strands[wall] = u32(wall)
     sweep.strands.push(Strand { next: u32(wall), leaves: not goes_down(wall) })
   }
 
   entering = above.count
   for line in top..bottom {
-    below.find(runs_at(rows, line))
+    invariant sweep.plan.rows == rows and sweep.plan.top == top
+    invariant sweep.has_reached(line, above)
+
+    below.find(rows, line)
     sweep.cross(above, edit below, u8(line - top), runs_at(rows, line + 1))
     swap(edit above, edit below)
   }
@@ -77,11 +92,22 @@ type Strand { next: u32, leaves: Bool = false, turn_count: u8 = 0 }
 type Found { strand: u32, turn: Turn }
 
 // The turns in reading order, with room to spare after the first `count`.
-type Sweep { strands: List<Strand> = [], found: List<Found> = [], count: Size = 0 }
+type Sweep {
+  strands: List<Strand> = [],
+  found: List<Found> = [],
+  count: Size = 0,
+  plan: ProofOnly<Plan>,
+}
 
 // Gives each wall below a line its strand, and records the turns on the line. Meanwhile it fetches
 // the `upcoming` runs from memory.
 fn Sweep.cross(edit self, above: Walls, edit below: Walls, line: u8, upcoming: [Run]) {
+  spec y = old @plan.top + line
+  proved require @has_reached(y, above) and below.are(walls_at(@plan.rows, y))
+  claim @plan.rows == old @plan.rows and @plan.top == old @plan.top and @has_reached(y + 1, below)
+
+  proof walls_are_right(@plan.rows, y - 1)
+  proof walls_are_right(@plan.rows, y)
   pairs = (above.count + below.count) / 2
   first_peak = @strands.size
   @strands.grow_by(below.count, Strand { next: 0 })
@@ -96,6 +122,7 @@ fn Sweep.cross(edit self, above: Walls, edit below: Walls, line: u8, upcoming: [
     first_peak,
     edit @found[@count..@count + pairs],
     upcoming,
+    edit @plan,
   )
 
   @count += turn_count
@@ -114,21 +141,49 @@ fn pair_walls(
   first_peak: Size,
   edit found: [Found],
   upcoming: [Run],
+  edit plan: ProofOnly<Plan>,
 ) -> (Size, Size) {
+  spec y = old plan.top + line
+  spec upper_walls = walls_at(old plan.rows, y - 1)
+  spec lower_walls = walls_at(old plan.rows, y)
   require above_strands.size == above.size, below_strands.size == below.size
+  proved require above == upper_walls + [beyond, beyond] and below == lower_walls + [beyond, beyond]
+  proved require 2 * found.size == upper_walls.size + lower_walls.size
+  proved require first_peak == plan.courses.size and strands.size == first_peak + lower_walls.size
+  proved require plan.is_sound() and plan.has_links(strands) and plan.is_above(y, above_strands)
+  claim plan.rows == old plan.rows and plan.top == old plan.top
+  claim result.0 <= found.size and plan.found == old plan.found + found[..result.0]
+  claim result.1 == plan.courses.size
+  claim plan.is_sound() and plan.has_links(strands) and plan.is_above(y + 1, below_strands)
 
+  proof walls_are_right(plan.rows, y - 1)
+  proof walls_are_right(plan.rows, y)
   var i: Size = 0, j: Size = 0, count: Size = 0, peak = first_peak
   for pair in 0..found.size {
+    invariant plan.rows == old plan.rows and plan.top == old plan.top
+    invariant are_merged(upper_walls, i, lower_walls, j) and i + j == 2 * pair
+    invariant count <= pair and plan.found == old plan.found + found[..count]
+    invariant peak == plan.courses.size
+      and peak <= first_peak + j
+      and peak % 2 == 0
+      and peak >= plan.entering()
+    invariant plan.is_sound()
+    invariant plan.has_links(strands)
+    invariant plan.is_crossing(y, above_strands, i, below_strands, j)
+
     upcoming.prefetch(8 * pair)
 
     // Walls i and j go the same way. Where two pixels touch at a corner, the wall of the one on the
     // left counts as coming first, which keeps their boundaries apart.
     down = i & 1
+    prove down == i % 2
     (upper_next, lower_next, upper, lower) = (above[i + 1], below[j + 1], above[i], below[j])
     if Int(upper_next) + down <= lower {
       arriving = above_strands[i + 1 - down]
       strands[arriving].next = above_strands[i + down]
       found[count] = Found { strand: arriving, turn: Turn(above[i + down], line) }
+      proof valley_is_sound(plan, y, above_strands, i, j, found[count])
+      plan = proof_only(plan.with_valley(found[count], above_strands[i + down]))
       (i, count) = (i + 2, count + 1)
     } else if Int(lower_next) + down <= upper {
       // The peak's turn goes to the strand on its right. A loop that has this as its first peak
@@ -137,12 +192,16 @@ fn pair_walls(
       (below_strands[j], below_strands[j + 1]) = (left, right)
       strands[peak].next = u32(peak + 1)
       found[count] = Found { strand: right, turn: Turn(below[j + 1 - down], line) }
+      proof peak_is_sound(plan, y, i, j, found[count])
+      plan = proof_only(plan.with_peak(found[count], y, j))
       (j, count, peak) = (j + 2, count + 1, peak + 2)
     } else {
       strand = above_strands[i]
       below_strands[j] = strand
       column = if down == 1 { lower } else { upper }
       found[count] = Found { strand, turn: Turn(column, line) }
+      proof wall_is_sound(plan, y, above_strands, i, j, found[count])
+      plan = proof_only(plan.with_wall(found[count], y, j))
       (i, j, count) = (i + 1, j + 1, count + Int(upper != lower))
     }
   }

@@ -12,9 +12,10 @@ fn runs_at(rows: [SharedRow], y: Int) -> [Run] {
   if rows.get(y) is some(row) { row.runs[..] } else { [] }
 }
 
-fn Walls.find(edit self, runs: [Run]) {
-  claim @are(walls_before(runs, runs.size + 1))
+fn Walls.find(edit self, rows: [SharedRow], y: Int) {
+  claim @are(walls_at(rows, y))
 
+  runs = runs_at(rows, y)
   @columns.grow_to(runs.size + 3, 0)
   @count = find_walls(runs, edit @columns)
   @columns[@count..@count + 2].fill(beyond)
