@@ -7,7 +7,7 @@
 // One sweep down the band finds each turn and its strand. The strands are then put in order, which
 // gives each turn its place. Following the boundary wall by wall would wait for memory at each
 // step.
-part paths/plans, paths/walls
+part paths/placing, paths/plans, paths/walls
 
 import ./boundaries { Place, is_half_selected, is_route, is_side }
 import ./lanes
@@ -49,12 +49,63 @@ pub data Band {
   openings: List<Opening>,
 }
 
+// Whether all of a band's paths and loops follow the boundary.
+pub spec fn Band.follows(self, rows: [SharedRow], top: Int, bottom: Int) -> Bool {
+  turns = @turns.map(turn => turn.place(top))
+  @paths.size == max(walls_at(rows, top - 1).size, walls_at(rows, bottom - 1).size)
+    and (every wall in 0..@paths.size { is_path(rows, top, bottom, turns, wall, @paths[wall]) })
+    and every opening in @openings { is_opening(rows, bottom, turns, @paths, opening) }
+}
+
+// Whether a path goes from the wall that it comes in by, if there is one, to its exit.
+pub spec fn is_path(
+  rows: [SharedRow],
+  top: Int,
+  bottom: Int,
+  turns: [Place],
+  wall: Int,
+  path: Path,
+) -> Bool {
+  from = foot(rows, if wall % 2 == 1 { top } else { bottom }, wall) else return true
+  to = foot(rows, if path.exit % 2 == 1 { bottom } else { top }, path.exit) else return false
+  path.start <= path.end <= turns.size and is_route(rows, from, turns[path.start..path.end], to)
+}
+
+pub spec fn is_opening(
+  rows: [SharedRow],
+  bottom: Int,
+  turns: [Place],
+  paths: [Path],
+  opening: Opening,
+) -> Bool {
+  opening.start <= opening.end <= turns.size
+    and if opening.path is some(wall) {
+      wall % 2 == 0
+        and wall < paths.size
+        and foot(rows, bottom, wall) is not none
+        and paths[wall].start <= opening.start
+        and opening.end == paths[wall].end
+    } else {
+      boundaries.is_loop(rows, turns[opening.start..opening.end])
+    }
+}
+
+// Where one of the walls that are just above line y meets it.
+pub spec fn foot(rows: [SharedRow], y: Int, wall: Int) -> Place? {
+  if 0 <= wall < walls_at(rows, y - 1).size {
+    Place { x: walls_at(rows, y - 1)[wall], y }
+  } else {
+    none
+  }
+}
+
 // A row has an even number of walls, so the ones on the left of a stretch have even numbers.
 pub inline fn goes_down(wall: Int) -> Bool { (wall & 1) == 1 }
 
 // Traces the lines from `top` up to `bottom`. Line y is just above row y.
 pub fn trace_band(rows: [SharedRow], top: Size, bottom: Size) -> Band {
   require top <= bottom <= top + max_band_height
+  claim result.follows(rows, top, bottom)
 
   var above = Walls {}, below = Walls {}, sweep = Sweep { plan: proof_only(Plan.start(rows, top)) }
   above.find(rows, top - 1)
@@ -82,7 +133,8 @@ pub fn trace_band(rows: [SharedRow], top: Size, bottom: Size) -> Band {
     swap(edit above, edit below)
   }
 
-  sweep.finish(entering, above.strands[..above.count])
+  proof walls_are_right(rows, bottom - 1)
+  sweep.finish(entering, above.strands[..above.count], proof_only(bottom))
 }
 
 // Strands are numbered like walls, so those with odd numbers go down. `next` is the strand that
@@ -207,72 +259,4 @@ fn pair_walls(
   }
 
   (count, peak)
-}
-
-// `entering` walls were above the band, and the strands `last` are in its last row.
-fn Sweep.finish(edit self, entering: Size, last: [u32]) -> Band {
-  found = @found[..@count]
-  for each in found { @strands[each.strand].turn_count += 1 }
-  for wall in 1..last.size by 2 {
-    edit strand = @strands[last[wall]]
-    (strand.next, strand.leaves) = (u32(wall), true)
-  }
-
-  var places = List.filled(@strands.size, unplaced), end: u32 = 0
-  var paths = List.filled(max(entering, last.size), Path { start: 0, end: 0, exit: 0 })
-  var opened = List<(u32, Opening)>()
-  for wall in 0..paths.size {
-    if wall >= if goes_down(wall) { entering } else { last.size } { continue }
-    (start, first) = (end, if goes_down(wall) { u32(wall) } else { last[wall] })
-    (least, exit) = place_strands(@strands, first, edit places, edit end)
-    paths[wall] = Path { start, end, exit }
-    if not goes_down(wall) and goes_down(exit) {
-      opened.push((least, Opening { start: places[least], end, path: u32(wall) }))
-    }
-  }
-
-  opened.sort_by_int(each => each.0)
-  var openings = List<Opening>(), taken: Size = 0
-  for strand in entering + 1..@strands.size by 2 {
-    if places[strand] == unplaced {
-      start = end
-      _ = place_strands(@strands, u32(strand), edit places, edit end)
-      openings.push(Opening { start, end, path: none })
-    } else if opened.get(taken) is some((least, opening)) and least == strand {
-      openings.push(opening)
-      taken += 1
-    }
-  }
-
-  // The turns were found from the top down, so a strand that goes up is filled from its end.
-  var turns = List.filled(found.size, Turn(0, 0))
-  for each in found {
-    (place, down) = (Int(places[each.strand]), Int(each.strand & 1))
-    turns[place + down - 1] = each.turn
-    places[each.strand] = u32(place + 2 * down - 1)
-  }
-
-  Band { turns, paths, openings }
-}
-
-const unplaced = u32.max_value()
-
-// Makes room after `end` for the turns of each strand from `first` on, until they leave the band or
-// close a loop. A strand's place is the end of its room that's nearest the top. Returns the first
-// in reading order of those that go down, and the last one's `next`.
-inline fn place_strands(
-  strands: [Strand],
-  first: u32,
-  edit places: [u32],
-  edit end: u32,
-) -> (u32, u32) {
-  var at = first, least = u32.max_value()
-  loop {
-    strand = strands[at]
-    places[at] = end + u32(strand.turn_count) * (1 - (at & 1))
-    end += strand.turn_count
-    least = min(least, if goes_down(at) { at } else { least })
-    if strand.leaves or strand.next == first { return (least, strand.next) }
-    at = strand.next
-  }
 }
