@@ -306,7 +306,12 @@ pub fn Selection.blend<S: Sample>(self, edit photo: [S], channels: Channels, adj
 pub fn Selection.outline(self) -> Outline fails TooFaint {
   claim fails == (@has_pixel_of_at_least(1) and not @has_pixel_of_at_least(128))
 
-  // The loops go along each edge between a half-selected pixel and another, once, and nowhere else.
+  // Each side of each loop has half-selected pixels all along its right, and none along its left.
+  claim if succeeds {
+    every index in 0..result.loop_count() { outlines.goes_along(@rows, result.corners_of(index)) }
+  }
+
+  // No part of the boundary is left out, or is traced twice.
   tested claim if succeeds { result.edges().sorted() == boundaries.edges(@rows).sorted() }
   tested claim if succeeds { result.is_well_formed() }
 

@@ -1,9 +1,11 @@
 // Traces the boundary of the pixels that are at least half selected.
 //
 // Bands of rows are traced on several cores, and then their paths are joined into loops.
+part outlines/traces
+
 import parallel
-import ./boundaries { Edge }
-import ./paths { Band, BandHeight }
+import ./boundaries { Edge, Place, is_route, is_side }
+import ./paths { Band, BandHeight, Opening, Turn }
 import ./runs { Position, Row, SharedRow }
 
 // A place where four pixels meet. The photo's top left corner is (0, 0).
@@ -44,6 +46,18 @@ pub fn Outline.corners_of(self, index: Size) -> [Corner] {
   at = index - section.first_loop
   section.corners[if at == 0 { 0 } else { section.loop_ends[at - 1] }..section.loop_ends[at]]
 }
+
+// Whether there's a side of the boundary from each corner to the next, and from the last to the
+// first.
+pub spec fn goes_along(rows: [SharedRow], corners: [Corner]) -> Bool {
+  opaque
+
+  every i in 0..corners.size {
+    is_side(rows, corners[i].place(), corners[if i + 1 < corners.size { i + 1 } else { 0 }].place())
+  }
+}
+
+spec fn Corner.place(self) -> Place { Place { x: @x, y: @y } }
 
 // The edges that the loops go along, taking the pixels on their right to be the ones inside.
 pub spec fn Outline.edges(self) -> List<Edge> {
@@ -99,39 +113,41 @@ type Leg { band: u32, start: u32, end: u32 }
 // The legs of a section's loops, in order.
 type Route { first_loop: Size, loop_ends: List<Size>, legs: List<Leg> }
 
-pub fn trace_rows(rows: [SharedRow], band_height: BandHeight = 128) -> Outline {
+pub fn trace_rows(rows: [SharedRow], band_height: BandHeight = paths.max_band_height) -> Outline {
+  claim every index in 0..result.loop_count() { goes_along(rows, result.corners_of(index)) }
+
   lines = rows.size + 1
   bands = parallel.filled_by(lines.ceil_div(band_height), index => {
     paths.trace_band(rows, index * band_height, min((index + 1) * band_height, lines))
   })
 
-  Outline { sections: parallel.map(find_routes(bands), route => join(bands, band_height, route)) }
+  tracing: ProofOnly<Tracing> = proof_only(Tracing { rows, bands, band_height })
+  Outline {
+    sections: parallel.map(
+      find_routes(bands, tracing),
+      route => join(bands, band_height, route, tracing),
+    ),
+  }
 }
 
-fn find_routes(bands: [Band]) -> List<Route> {
+fn find_routes(bands: [Band], tracing: ProofOnly<Tracing>) -> List<Route> {
+  proved require tracing.bands == bands and tracing.is_sound()
+  claim every route in result { tracing.has_loops(route.legs, route.loop_ends) }
+
   var is_taken = bands.map(band => List.filled(band.paths.size, false))
   var routes = List<Route>(), first_loop: Size = 0
   for top, band in bands {
+    invariant every route in routes { tracing.has_loops(route.legs, route.loop_ends) }
+
     var legs = List<Leg>(), loop_ends = List<Size>(), corner_count: Size = 0
     for opening in band.openings {
+      invariant tracing.has_loops(legs, loop_ends) and corner_count == 2 * tracing.turns(legs).size
+
       if opening.path is some(first) and is_taken[top][first] { continue }
       first_leg = legs.size
-      legs.push(Leg { band: u32(top), start: opening.start, end: opening.end })
-      if opening.path is some(first) {
-        var index = top, wall = band.paths[first].exit
-        loop {
-          index += 2 * Int(paths.goes_down(wall)) - 1
-          if index == top and wall == first { break }
-          path = bands[index].paths[wall]
-          is_taken[index][wall] = true
-          legs.push(Leg { band: u32(index), start: path.start, end: path.end })
-          wall = path.exit
-        }
-
-        legs.push(Leg { band: u32(top), start: band.paths[first].start, end: opening.start })
-      }
-
-      for leg in legs[first_leg..] { corner_count += 2 * Int(leg.end - leg.start) }
+      add_loop(bands, top, opening, edit legs, edit is_taken, tracing)
+      corner_count += 2 * turn_count(legs[first_leg..], tracing)
+      proof one_more_loop(tracing, legs, first_leg, loop_ends)
       loop_ends.push(corner_count)
     }
 
@@ -144,37 +160,204 @@ fn find_routes(bands: [Band]) -> List<Route> {
   routes
 }
 
-fn join(bands: [Band], band_height: BandHeight, route: Route) -> Section {
-  var corners = List.filled(route.loop_ends.last() else 0, Corner { x: 0, y: 0 })
-  var at: Size = 0, x: i32 = 0
-  for i, leg in route.legs {
-    if route.legs.get(i + 8) is some(later) { bands[later.band].turns.prefetch(later.start) }
-    top = Position(leg.band * band_height)
-    turns = bands[leg.band].turns[leg.start..leg.end]
-    edit sides = corners[at..at + 2 * turns.size]
-    for k, turn in turns {
-      y = i32(top + turn.line())
-      sides[2 * k] = Corner { x, y }
-      x = i32(turn.column())
-      sides[2 * k + 1] = Corner { x, y }
-    }
+// Adds the legs of the loop that opens in the band `top`, and marks the paths that it takes.
+inline fn add_loop(
+  bands: [Band],
+  top: Size,
+  opening: Opening,
+  edit legs: List<Leg>,
+  edit is_taken: [List<Bool>],
+  tracing: ProofOnly<Tracing>,
+) {
+  proved require tracing.bands == bands
+    and tracing.is_sound()
+    and top < bands.size
+    and bands[top].openings.has(opening)
+  claim (old legs).is_prefix_of(legs)
+    and every leg in legs[old legs.size..] { tracing.has_leg(leg) }
+  claim boundaries.is_loop(tracing.rows, tracing.turns(legs[old legs.size..]))
 
-    at += sides.size
+  legs.push(Leg { band: u32(top), start: opening.start, end: opening.end })
+  spec turns = tracing.band_turns(top)
+  prove tracing.turns(legs[old legs.size..]) == turns[opening.start..opening.end]
+  first = opening.path else return
+  opened = bands[top].paths[first]
+  spec whole = turns[opened.start..opened.end]
+  spec peak = boundaries.reached(tracing.entry(top, first), whole, opening.start - opened.start)
+  proof boundaries.route_splits(
+    tracing.rows,
+    tracing.entry(top, first),
+    whole,
+    tracing.exit(top, opened.exit),
+    opening.start - opened.start,
+  )
+  var index = top, wall = opened.exit
+  loop {
+    invariant (old legs).is_prefix_of(legs)
+      and every leg in legs[old legs.size..] { tracing.has_leg(leg) }
+    invariant tracing.has_exit(index, wall)
+    invariant is_route(
+      tracing.rows,
+      peak,
+      tracing.turns(legs[old legs.size..]),
+      tracing.exit(index, wall),
+    )
+
+    proof exit_is_entry(tracing, index, wall)
+    index += 2 * Int(paths.goes_down(wall)) - 1
+    if index == top and wall == first { break }
+    path = bands[index].paths[wall]
+    is_taken[index][wall] = true
+    proof boundaries.routes_join(
+      tracing.rows,
+      peak,
+      tracing.turns(legs[old legs.size..]),
+      tracing.entry(index, wall),
+      tracing.band_turns(index)[path.start..path.end],
+      tracing.exit(index, path.exit),
+    )
+    legs.push(Leg { band: u32(index), start: path.start, end: path.end })
+    wall = path.exit
   }
 
+  proof boundaries.routes_join(
+    tracing.rows,
+    peak,
+    tracing.turns(legs[old legs.size..]),
+    tracing.entry(top, first),
+    turns[opened.start..opening.start],
+    peak,
+  )
+  legs.push(Leg { band: u32(top), start: opened.start, end: opening.start })
+  proof boundaries.route_closes(tracing.rows, peak, tracing.turns(legs[old legs.size..]))
+}
+
+inline fn turn_count(legs: [Leg], tracing: ProofOnly<Tracing>) -> Size {
+  proved require every leg in legs { tracing.has_leg(leg) }
+  claim result == tracing.turns(legs).size
+
+  var count: Size = 0
+  for _done, leg in legs {
+    invariant count == tracing.turns(legs[.._done]).size
+
+    count += leg.end - leg.start
+  }
+
+  count
+}
+
+fn join(
+  bands: [Band],
+  band_height: BandHeight,
+  route: Route,
+  tracing: ProofOnly<Tracing>,
+) -> Section {
+  proved require tracing.bands == bands and tracing.band_height == band_height
+  proved require tracing.has_loops(route.legs, route.loop_ends)
+  claim result.follows(tracing.rows)
+
+  spec turns = tracing.turns(route.legs)
+  var corners = List.filled(route.loop_ends.last() else 0, Corner { x: 0, y: 0 })
+  write_legs(bands, band_height, route.legs, edit corners, tracing)
   var bounds = List<Bounds>(), start: Size = 0
-  for end in route.loop_ends {
-    // A loop's first side starts in the column of its last turn.
-    corners[start].x = corners[end - 1].x
-    for first in start..end by piece_size {
-      after = corners[if first + piece_size < end { first + piece_size } else { start }]
-      bounds.push(bounds_of(corners[first..min(first + piece_size, end)], after))
+  for _done, end in route.loop_ends {
+    invariant start == loop_start(route.loop_ends, _done)
+      and start % 2 == 0
+      and corners.size == 2 * turns.size
+    invariant has_turns(corners, turns, start / 2)
+    invariant every k in 0.._done {
+      route.loop_ends[k] <= start
+        and goes_along(tracing.rows, corners[loop_start(route.loop_ends, k)..route.loop_ends[k]])
+    }
+
+    edit around = corners[start..end]
+    close_loop(edit around, proof_only(turns[start / 2..end / 2]), tracing)
+    for first in 0..around.size by piece_size {
+      after = around[if first + piece_size < around.size { first + piece_size } else { 0 }]
+      bounds.push(bounds_of(around[first..min(first + piece_size, around.size)], after))
     }
 
     start = end
   }
 
   Section { first_loop: route.first_loop, loop_ends: route.loop_ends, corners, bounds }
+}
+
+inline fn write_legs(
+  bands: [Band],
+  band_height: BandHeight,
+  legs: [Leg],
+  edit corners: [Corner],
+  tracing: ProofOnly<Tracing>,
+) {
+  proved require tracing.bands == bands and tracing.band_height == band_height
+  claim has_turns(corners, tracing.turns(legs), 0)
+
+  var at: Size = 0, x: i32 = 0
+  for i, leg in legs {
+    invariant at == 2 * tracing.turns(legs[..i]).size
+      and has_turns(corners, tracing.turns(legs[..i]), 0)
+    invariant at == 0 or x == corners[at - 1].x
+
+    if legs.get(i + 8) is some(later) { bands[later.band].turns.prefetch(later.start) }
+    turns = bands[leg.band].turns[leg.start..leg.end]
+    write_sides(turns, leg.band * band_height, edit x, edit corners[at..at + 2 * turns.size])
+    prove tracing.turns(legs[..i + 1])
+      == tracing.turns(legs[..i]) + turns.map(turn => turn.place(leg.band * band_height))
+    at += 2 * turns.size
+  }
+}
+
+// Writes both corners of the side that ends at each turn. The first starts in column x.
+inline fn write_sides(turns: [Turn], top: Position, edit x: i32, edit sides: [Corner]) {
+  require sides.size == 2 * turns.size
+  claim has_turns(sides, turns.map(turn => turn.place(top)), 0)
+  claim if turns.size == 0 {
+    x == old x
+  } else {
+    sides[0].x == old x and x == sides[sides.size - 1].x
+  }
+
+  for k, turn in turns {
+    invariant has_turns(sides, turns[..k].map(each => each.place(top)), 0)
+    invariant if k == 0 { x == old x } else { sides[0].x == old x and x == sides[2 * k - 1].x }
+
+    y = i32(top + turn.line())
+    sides[2 * k] = Corner { x, y }
+    x = i32(turn.column())
+    sides[2 * k + 1] = Corner { x, y }
+  }
+}
+
+// A loop's first side starts in the column of its last turn.
+inline fn close_loop(
+  edit corners: [Corner],
+  turns: ProofOnly<List<Place>>,
+  tracing: ProofOnly<Tracing>,
+) {
+  proved require corners.size == 2 * turns.size
+    and has_turns(corners, turns, 0)
+    and boundaries.is_loop(tracing.rows, turns)
+  claim goes_along(tracing.rows, corners)
+
+  corners[0].x = corners[corners.size - 1].x
+  proof unfold boundaries.is_loop(tracing.rows, turns)
+  prove every i in 0..corners.size {
+    is_side(
+      tracing.rows,
+      corners[i].place(),
+      corners[if i + 1 < corners.size { i + 1 } else { 0 }].place(),
+    )
+  } by {
+    k = if i + 1 < corners.size { (i + 1) / 2 } else { 0 }
+    prove boundaries.is_step(
+      tracing.rows,
+      turns[if k == 0 { turns.size - 1 } else { k - 1 }],
+      turns[k],
+    )
+  }
+
+  proof unfold goes_along(tracing.rows, corners)
 }
 
 inline fn bounds_of(corners: [Corner], after: Corner) -> Bounds {
