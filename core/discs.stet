@@ -9,16 +9,24 @@ import ./runs { Side }
 // Places are (x, y) from the disc's center, and a box's is its top left pixel. It reaches `reach`
 // pixels to each side and `rise` above and below.
 pub data Disc {
-  reach: Size,
-  rise: Size,
-  box_width: Size,
-  box_height: Size,
-  boxes: List<(Int, Int)>,
-  tips: List<(Int, Int)>,
+  reach: Radius,
+  rise: Radius,
+  box_width: BoxSide,
+  box_height: BoxSide,
+  boxes: List<(Offset, Offset)>,
+  tips: List<(Offset, Offset)>,
 }
 
+// A box has a pixel in its middle.
+pub type BoxSide = Int where 1 <= it < 1 << 17 and it % 2 == 1
+pub type Offset = Int where -(1 << 17) < it < 1 << 17
+
 // How far a disc reaches to each side, in the row that's `rise` from its middle.
-pub fn half_chord(radius: Radius, rise: Size) -> Size { (radius * radius - rise * rise).isqrt() }
+pub fn half_chord(radius: Radius, rise: Int) -> Radius {
+  require 0 <= rise <= radius
+
+  (radius * radius - rise * rise).isqrt()
+}
 
 // The disc is cropped to the distances that there are in a photo of some size.
 pub fn Disc.new(radius: Radius, width: Side, height: Side) -> Disc {
@@ -29,11 +37,11 @@ pub fn Disc.new(radius: Radius, width: Side, height: Side) -> Disc {
   (half_x, half_y) = (min(side, body_x), min(side, body_y))
 
   // How far to the side a box's center can go, in each row that it can be in.
-  slack =
+  slack: List<Radius> =
     List.filled_by(body_y - half_y + 1, y => min(half_chord(radius, y + half_y), body_x) - half_x)
 
   // The middle comes first, since it often settles a pixel by itself.
-  var centers = List<(Int, Int)>()
+  var centers = List<(Radius, Radius)>()
   for y in 0..slack.size by 2 * half_y + 1 {
     for x in 0..slack[y] by 2 * half_x + 1 { centers.push((x, y)) }
     centers.push((slack[y], y))
@@ -45,7 +53,7 @@ pub fn Disc.new(radius: Radius, width: Side, height: Side) -> Disc {
     if slack.get(y + 1) != x { centers.push((x, y)) }
   }
 
-  var boxes = List<(Int, Int)>()
+  var boxes = List<(Offset, Offset)>()
   for (x, y) in centers {
     boxes.push((x - half_x, y - half_y))
     if x > 0 { boxes.push((-x - half_x, y - half_y)) }
@@ -53,7 +61,7 @@ pub fn Disc.new(radius: Radius, width: Side, height: Side) -> Disc {
     if x > 0 and y > 0 { boxes.push((-x - half_x, -y - half_y)) }
   }
 
-  var tips = List<(Int, Int)>()
+  var tips = List<(Offset, Offset)>()
   if radius < width { tips.extend([(-radius, 0), (radius, 0)]) }
   if radius < height { tips.extend([(0, -radius), (0, radius)]) }
   Disc {

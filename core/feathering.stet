@@ -6,7 +6,7 @@ import masks
 import cpu/simd512
 import ./across { Across }
 import ./kernels { Kernel, Scale, Sum, accumulate, block, fine_scale }
-import ./patches { Candidates, Flat, Patch, Radius, Tiling }
+import ./patches { Candidates, Flat, Patch, Radius, Source, Tiling }
 import ./runs { Coverage, Packer, Row, SharedRow, Side }
 
 // A patch reads a margin of one radius all around, so it's tall. It's as wide as a core's cache
@@ -20,31 +20,29 @@ pub fn best_tiling(radius: Radius) -> Tiling {
 }
 
 pub fn feather(rows: [SharedRow], width: Side, radius: Radius, tiling: Tiling) -> List<SharedRow> {
-  (kernel, shortest) = (Kernel(radius), min(tiling.shortest_flat, width))
+  require 1 <= rows.size <= runs.max_side
+  proved require every row in rows { row.width() == width }
+
+  (source, kernel) = (Source(rows, width), Kernel(radius))
   patches.filter(
     width,
     rows.size,
     tiling,
-    (top, bottom) => flat_stretches(rows, width, radius, top, bottom, shortest),
+    band => flat_stretches(rows, band, radius, min(tiling.shortest_flat, width)),
     patch => if kernel.fits_floats() {
-      blur_patch<F64>(rows, patch, kernel)
+      blur_patch<F64>(source, patch, kernel)
     } else {
-      blur_patch<Int>(rows, patch, kernel)
+      blur_patch<Int>(source, patch, kernel)
     },
   )
 }
 
 // Finds the columns that have one coverage within the radius of a band, in every direction.
-fn flat_stretches(
-  rows: [SharedRow],
-  width: Side,
-  radius: Radius,
-  top: Size,
-  bottom: Size,
-  shortest: Side,
-) -> List<Flat> {
-  var quiet = Candidates.runs_of(rows[top], Candidates.whole(width).flats, shortest)
-  for row in rows[max(top - radius, 0)..min(bottom + radius, rows.size)] {
+fn flat_stretches(rows: [SharedRow], band: Patch, radius: Radius, shortest: Side) -> List<Flat> {
+  require band.bottom <= rows.size
+
+  var quiet = Candidates.runs_of(rows[band.top], Candidates.whole(band.right).flats, shortest)
+  for row in rows[max(band.top - radius, 0)..min(band.bottom + radius, rows.size)] {
     if quiet.flats.is_empty() { break }
     quiet.avoid(row, radius, (coverage, flat) => coverage != flat)
   }
@@ -52,19 +50,22 @@ fn flat_stretches(
   quiet.flats
 }
 
-fn blur_patch<S: Sum>(rows: [SharedRow], patch: Patch, kernel: Kernel) -> List<Row> {
+fn blur_patch<S: Sum>(source: Source, patch: Patch, kernel: Kernel) -> List<Row> {
+  require source.has(patch)
+  claim result.size == patch.height()
+
   first = max(patch.top - kernel.radius, 0)
-  nearby = rows[first..min(patch.bottom + kernel.radius, rows.size)]
+  nearby = source.rows[first..min(patch.bottom + kernel.radius, source.rows.size)]
   (width, kept) = (patch.width().round_up(block), min(kernel.farthest_tap() + 1, nearby.size))
   var ring = List<u16>.filled(kept * width, 0), sideways = Across(kernel)
-  sources = runs.tails(nearby, max(patch.left - kernel.radius, 0))
-  sideways.blur<S>(sources[0], patch.left, edit ring[..width])
+  tails = runs.tails(nearby, max(patch.left - kernel.radius, 0))
+  sideways.blur<S>(tails[0], patch.left, edit ring[..width])
   var columns = Columns<S>(ring[..width], kernel), packer = Packer(), lines = List<Row>()
   first_wanted = patch.top - first + kernel.radius
   for y in 0..first_wanted + patch.height() {
     if 0 < y < nearby.size {
-      if sources.get(y + 1) is some(next) { runs.fetch_start(next) }
-      sideways.blur<S>(sources[y], patch.left, edit ring.chunk(y % kept, width))
+      if tails.get(y + 1) is some(next) { runs.fetch_start(next) }
+      sideways.blur<S>(tails[y], patch.left, edit ring.chunk(y % kept, width))
       columns.note_changes(
         ring.chunk((y - 1) % kept, width),
         ring.chunk(y % kept, width),

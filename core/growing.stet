@@ -4,8 +4,8 @@
 // A disc is covered by boxes of one size. A few passes find the strongest coverage in every such
 // box of a patch, and then each pixel only looks at its disc's boxes.
 import masks
-import ./discs { Disc, half_chord }
-import ./patches { Candidates, Flat, Patch, Radius, Tiling }
+import ./discs { BoxSide, Disc, Offset, half_chord }
+import ./patches { Candidates, Flat, Patch, Radius, Source, Tiling }
 import ./runs { Coverage, Packer, Row, SharedRow, Side, full }
 
 // Which coverage in its disc a pixel takes.
@@ -38,23 +38,18 @@ pub fn grow(
   winner: Winner,
   tiling: Tiling,
 ) -> List<SharedRow> {
+  require 1 <= rows.size <= runs.max_side
+  proved require every row in rows { row.width() == width }
+
   if radius == 0 { return rows }
-  (disc, flip, shortest) =
-    (Disc(radius, width, rows.size), winner.flip(), min(tiling.shortest_flat, width))
-  best = best_coverage(rows, winner)
+  (source, disc, flip) = (Source(rows, width), Disc(radius, width, rows.size), winner.flip())
+  (best, shortest) = (best_coverage(rows, winner), min(tiling.shortest_flat, width))
   patches.filter(
     width,
     rows.size,
     tiling,
-    (top, bottom) => flat_stretches(
-      rows,
-      Patch { left: 0, top, right: width, bottom },
-      radius,
-      best,
-      flip,
-      shortest,
-    ),
-    patch => grow_patch(rows, width, disc, flip, patch),
+    band => flat_stretches(rows, band, radius, best, flip, shortest),
+    patch => grow_patch(source, disc, flip, patch),
   )
 }
 
@@ -80,6 +75,8 @@ fn flat_stretches(
   flip: u8,
   shortest: Side,
 ) -> List<Flat> {
+  require band.bottom <= rows.size
+
   Patch { right: width, top, bottom, .. } = band
   var open = Candidates.whole(width)
 
@@ -111,16 +108,27 @@ fn flat_stretches(
 
 // Flipped pixels in lines of `stride`, the first of which is at (left, top). Those off the photo
 // are 0, so they never win.
-type Window { pixels: List<u8>, left: Int, top: Int, stride: Size }
+type Window { pixels: List<u8>, left: Extent, top: Extent, stride: Length }
 
-fn grow_patch(rows: [SharedRow], width: Side, disc: Disc, flip: u8, patch: Patch) -> List<Row> {
-  tiles = Patch {
-    ..patch,
-    right: patch.left + patch.width().round_up(tile_width),
-    bottom: patch.top + patch.height().round_up(tile_height),
-  }
+// A place or a distance that can take in a photo, and a margin of any radius around it.
+type Extent = Int where -(1 << 25) <= it <= 1 << 25
+type Length = Int where 1 <= it <= 1 << 25
 
-  var window = Window.around(tiles, disc, rows, width, flip)
+// A patch that's rounded up to whole tiles, so it can stick out of the photo.
+type Tiles { patch: Patch }
+
+fn Tiles.width(self) -> Length { (@patch.width() + tile_width - 1) / tile_width * tile_width }
+
+fn Tiles.height(self) -> Length {
+  (@patch.height() + tile_height - 1) / tile_height * tile_height
+}
+
+fn grow_patch(source: Source, disc: Disc, flip: u8, patch: Patch) -> List<Row> {
+  require source.has(patch)
+  claim result.size == patch.height()
+
+  tiles = Tiles { patch }
+  var window = Window.around(tiles, disc, source, flip)
   var grown = List<u8>.filled(tiles.width() * tiles.height(), 0)
   window.merge_into(edit grown, tiles, disc.tips, false)
   widen(edit window.pixels, disc.box_width, 1)
@@ -134,19 +142,22 @@ fn grow_patch(rows: [SharedRow], width: Side, disc: Disc, flip: u8, patch: Patch
   )
 }
 
-fn Window.around(tiles: Patch, disc: Disc, rows: [SharedRow], width: Side, flip: u8) -> Window {
+fn Window.around(tiles: Tiles, disc: Disc, source: Source, flip: u8) -> Window {
+  require source.has(tiles.patch)
+
   // A tile whose boxes start farther off the photo than this has none that touch it.
   margin = disc.box_height + tile_height
-  (top, bottom) =
-    (max(tiles.top - disc.rise, -margin), min(tiles.bottom + disc.rise, rows.size + margin))
-  (left, stride) = (tiles.left - disc.reach, (tiles.width() + 2 * disc.reach).round_up(block))
+  (patch, rows) = (tiles.patch, source.rows)
+  top = max(patch.top - disc.rise, -margin)
+  bottom = min(patch.top + tiles.height() + disc.rise, rows.size + margin)
+  (left, stride) = (patch.left - disc.reach, (tiles.width() + 2 * disc.reach).round_up(block))
   var pixels = List<u8>.filled((bottom - top) * stride + block, 0)
-  (start, end) = (max(left, 0), min(tiles.right + disc.reach, width))
-  sources = runs.tails(rows[max(top, 0)..min(bottom, rows.size)], start)
-  for i, source in sources {
-    if sources.get(i + 1) is some(next) { runs.fetch_start(next) }
+  (start, end) = (max(left, 0), min(patch.left + tiles.width() + disc.reach, source.width))
+  tails = runs.tails(rows[max(top, 0)..min(bottom, rows.size)], start)
+  for i, tail in tails {
+    if tails.get(i + 1) is some(next) { runs.fetch_start(next) }
     edit line = pixels.chunk(i + max(-top, 0), stride)[start - left..end - left]
-    runs.unpack(source, start, edit line)
+    runs.unpack(tail, start, edit line)
     flip_all(edit line, flip)
   }
 
@@ -163,9 +174,12 @@ const block = 64
 
 // Gives each pixel the highest of `count` pixels, which start with it and are `step` apart. A pass
 // reads three, so it can triple the number that's covered.
-simd fn widen(edit pixels: [u8], count: Size, step: Size) {
+simd fn widen(edit pixels: [u8], count: BoxSide, step: Length) {
   var covered = 1
   while covered < count {
+    invariant covered > 0 and covered % 2 == 1
+    decreases count - covered
+
     jump = min(covered, (count - covered) / 2)
     far: Size = jump * step
     var at: Size = 0
@@ -189,12 +203,13 @@ simd fn widen(edit pixels: [u8], count: Size, step: Size) {
 simd fn Window.merge_into(
   self,
   edit grown: [u8],
-  tiles: Patch,
-  places: [(Int, Int)],
+  tiles: Tiles,
+  places: [(Offset, Offset)],
   has_tall_boxes: Bool,
 ) {
   (stride, width) = (@stride, tiles.width())
-  offsets = places.map(((x, y)) => (tiles.top + y - @top) * stride + tiles.left + x - @left)
+  offsets =
+    places.map(((x, y)) => (tiles.patch.top + y - @top) * stride + tiles.patch.left + x - @left)
   extent = (tile_height - 1) * stride + tile_width
   for y in 0..tiles.height() by tile_height {
     for x in 0..width by tile_width {

@@ -4,38 +4,56 @@
 // into bands, the flat stretches of each are written as runs, and only the patches between them are
 // worked out pixel by pixel.
 import parallel
-import ./runs { Coverage, Row, SharedRow, Side }
+import ./runs { Coverage, Position, Row, SharedRow, Side }
 
 // A distance in pixels.
 pub type Radius = Int where 0 <= it <= 65_535
 
+// The rows that a filter reads.
+pub type Source { pub readonly rows: [SharedRow], pub readonly width: Side }
+  where 1 <= rows.size <= runs.max_side
+  claim every row in @rows { row.width() == @width }
+
+pub fn Source.new(rows: [SharedRow], width: Side) -> Source {
+  require 1 <= rows.size <= runs.max_side
+  proved require every row in rows { row.width() == width }
+
+  Source { rows, width }
+}
+
+pub fn Source.has(self, patch: Patch) -> Bool {
+  patch.right <= @width and patch.bottom <= @rows.size
+}
+
 // The pixels from (left, top) up to (right, bottom), which aren't included.
-pub data Patch { left: Size, top: Size, right: Size, bottom: Size }
+pub data Patch { left: Position, top: Position, right: Position, bottom: Position }
+  where left < right and top < bottom
 
-pub fn Patch.width(self) -> Size { @right - @left }
+pub fn Patch.width(self) -> Side { @right - @left }
 
-pub fn Patch.height(self) -> Size { @bottom - @top }
+pub fn Patch.height(self) -> Side { @bottom - @top }
 
 // Columns whose pixels all have one coverage.
-pub data Flat { start: Int, end: Int, coverage: Coverage }
+pub data Flat { start: Position, end: Position, coverage: Coverage }
 
 // How the work is cut up. It changes the speed, and never the result. A flat stretch that's shorter
 // than `shortest_flat` isn't worth ending a patch for.
 pub data Tiling { band_height: Side, patch_width: Side, shortest_flat: Side }
 
-// `find_flats(top, bottom)` returns stretches where a band's result is known, from left to right.
+// `find_flats` returns stretches where a band's result is known, from left to right.
 // `compute` returns a patch's rows, each of which starts with the run at its left side.
-pub fn filter(
+pub inline fn filter(
   width: Side,
   height: Side,
   tiling: Tiling,
-  find_flats: pure fn(Size, Size) -> List<Flat>,
+  find_flats: pure fn(Patch) -> List<Flat>,
   compute: pure fn(Patch) -> List<Row>,
 ) -> List<SharedRow> {
   var filtered = List.filled(height, runs.uniform(width, 0))
   filtered.parallel_chunks(tiling.band_height, (top, edit band) => {
-    flats = find_flats(top, top + band.size)
-    patches = cut_gaps(flats, Patch { left: 0, top, right: width, bottom: top + band.size }, tiling)
+    whole = Patch { left: 0, top, right: width, bottom: top + band.size }
+    flats = find_flats(whole)
+    patches = cut_gaps(flats, whole, tiling)
     computed = parallel.map(patches, patch => compute(patch))
     for y in 0..band.size {
       band[y] = if y > 0 and computed.all(lines => lines[y] == lines[y - 1]) {
@@ -54,13 +72,10 @@ fn cut_gaps(flats: [Flat], band: Patch, tiling: Tiling) -> List<Patch> {
   var patches = List<Patch>()
   for i in 0..=flats.size {
     (left, right) = (flats.get(i - 1)?.end else 0, flats.get(i)?.start else band.right)
-    count = (right - left).ceil_div(tiling.patch_width)
-    for k in 0..count {
-      patches.push(Patch {
-        ..band,
-        left: left + (right - left) * k / count,
-        right: left + (right - left) * (k + 1) / count,
-      })
+    if left >= right { continue }
+    step = (right - left).ceil_div((right - left).ceil_div(tiling.patch_width))
+    for start in left..right by step {
+      patches.push(Patch { ..band, left: start, right: min(start + step, right) })
     }
   }
 
@@ -68,6 +83,8 @@ fn cut_gaps(flats: [Flat], band: Patch, tiling: Tiling) -> List<Patch> {
 }
 
 fn join_row(flats: [Flat], patches: [Patch], computed: [List<Row>], y: Size) -> Row {
+  require computed.size == patches.size, computed.all(lines => y < lines.size)
+
   var row = Row(), next: Size = 0
   row.reserve(flats.size + computed.sum(lines => lines[y].runs.size))
   for i, patch in patches {
@@ -94,7 +111,7 @@ pub fn Candidates.whole(width: Side) -> Candidates {
 pub fn Candidates.runs_of(row: Row, within: [Flat], shortest: Side) -> Candidates {
   var flats = List<Flat>()
   for stretch in within {
-    var start = stretch.start
+    var start: Position = stretch.start
     for run in row.runs[row.index_at(start)..] {
       end = min(run.end(), stretch.end)
       if end - start >= shortest { flats.push(Flat { start, end, coverage: run.coverage() }) }
@@ -111,7 +128,7 @@ pub fn Candidates.runs_of(row: Row, within: [Flat], shortest: Side) -> Candidate
 pub inline fn Candidates.avoid(
   edit self,
   row: Row,
-  reach: Size,
+  reach: Radius,
   spoils: fn(Coverage, Coverage) -> Bool,
 ) {
   for flat in @flats {

@@ -139,6 +139,8 @@ pub simd fn Row.extremes(self) -> (Coverage, Coverage) {
 // Returns each row's runs, from the one that has pixel x. A search waits for memory at each step,
 // so this takes a step in each of many rows at once.
 pub fn tails(rows: [SharedRow], x: Position) -> List<[Run]> {
+  claim result.size == rows.size
+
   var found = rows.map(row => row.runs[..])
   if x == 0 { return found }
   for group in 0..found.size by 32 {
