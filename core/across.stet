@@ -6,7 +6,7 @@
 import masks
 import cpu/simd512
 import ./kernels { Kernel, Scale, Sum, accumulate, block, fine_scale }
-import ./runs { Coverage, Run }
+import ./runs { Coverage, Position, Run }
 
 // A kernel, and room for each stage of a line.
 pub type Across {
@@ -23,17 +23,24 @@ type Twos = u16 where it <= 255 * 8
 type Fours = u16 where it <= 255 * 64
 type Eights = i32 where 0 <= it <= 255 * 512
 
+// The widest photo, in whole blocks.
+const max_line = runs.max_side.round_up(block)
+
 pub fn Across.new(kernel: Kernel) -> Across {
   Across { kernel, scale: Scale(kernel, 255, 255 * fine_scale) }
 }
 
 // Blurs whole blocks from column `left` on, given the row's runs from one radius before that.
-pub simd fn Across.blur<S: Sum>(edit self, source: [Run], left: Size, edit blurred: [u16]) {
+pub simd fn Across.blur<S: Sum>(edit self, source: [Run], left: Position, edit blurred: [u16]) {
+  require source.size > 0, blurred.size <= max_line, blurred.size % block == 0
+
   (radius, right) = (@kernel.radius, left + blurred.size)
 
   // The middle of a long run stays flat, and so do the row's first and last runs at their far ends.
   var done: Size = 0, first: Size = 0, index: Size = 0
   loop {
+    invariant first <= index < source.size
+
     run = source[index]
     is_last = index == source.size - 1 or run.end() >= right + radius
     start = if index == 0 {
@@ -80,6 +87,8 @@ inline fn next_long(all: [Run], from: Size, length: Size, column: Size) -> Size 
 
 // The same as `blur`, a pixel at a time.
 simd fn Across.blur_all<S: Sum>(edit self, source: [Run], left: Size, edit blurred: [u16]) {
+  require source.size > 0, left + blurred.size <= 2 * max_line
+
   simd512.enable()
 
   // The sums are the blur of the pixel one radius back. They can start anywhere in the first run,

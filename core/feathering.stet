@@ -75,7 +75,7 @@ fn blur_patch<S: Sum>(source: Source, patch: Patch, kernel: Kernel) -> List<Row>
 
     // The lines above and below those that are nearby repeat the first and the last.
     var taps = kernel.taps()
-    for edit tap in taps { tap = (y - tap).clamp(0, nearby.size - 1) % kept }
+    for k in 0..8 { taps[k] = (y - taps[k]).clamp(0, nearby.size - 1) % kept }
     columns.add_line(ring, taps, y, first_wanted)
     if y >= first_wanted {
       lines.push(packer.pack(patch.left, columns.pixels[..patch.width()]))
@@ -96,9 +96,15 @@ type Columns<S: Sum> {
   // For each block, the line from which its sums stay as they are.
   settled: List<Int>,
 }
+  where first.size == pixels.size
+    and second.size == pixels.size
+    and third.size == pixels.size
+    and settled.size == pixels.size / block
 
 // It starts as if the first line went on upward forever.
 fn Columns.new(line: [u16], kernel: Kernel) -> Columns<S> {
+  claim result.pixels.size == line.size
+
   Columns {
     scale: Scale(kernel, 255 * fine_scale, 255),
     first: List.filled(line.size, S.from_int(0)),
@@ -111,7 +117,7 @@ fn Columns.new(line: [u16], kernel: Kernel) -> Columns<S> {
 
 // A block that differs between two lines keeps changing its sums until the line `settled`.
 simd fn Columns.note_changes(edit self, above: [u16], line: [u16], settled: Int) {
-  require above.size == line.size
+  require above.size == line.size, line.size == @pixels.size
 
   simd512.enable()
 
@@ -125,6 +131,8 @@ simd fn Columns.note_changes(edit self, above: [u16], line: [u16], settled: Int)
 // Adds line y, whose taps are these lines of the ring. Pixels are made from the line
 // `first_wanted` on.
 simd fn Columns.add_line(edit self, ring: [u16], taps: [Size; 8], y: Int, first_wanted: Int) {
+  require every k in 0..8 { taps[k] * @pixels.size + @pixels.size <= ring.size }
+
   simd512.enable()
 
   (width, scale) = (@pixels.size, @scale)

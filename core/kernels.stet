@@ -12,15 +12,18 @@ pub const block = 32
 pub const fine_scale = 257
 
 // The widths of three boxes, which are odd, and together reach `radius` pixels each way.
-pub data Kernel { radius: Radius, a: u16, b: u16, c: u16 }
+pub data Kernel { radius: Radius, a: BoxWidth, b: BoxWidth, c: BoxWidth }
+
+// The limit is what the largest radius needs.
+pub type BoxWidth = u16 where 1 <= it <= 43_691
 
 pub fn Kernel.new(radius: Radius) -> Kernel {
   Kernel { radius, a: box_width(radius + 2), b: box_width(radius + 1), c: box_width(radius) }
 }
 
-fn box_width(thirds: Int) -> u16 { u16(thirds / 3 * 2 + 1) }
+inline fn box_width(thirds: Int) -> u16 { u16(thirds / 3 * 2 + 1) }
 
-pub fn Kernel.weight(self) -> Int { Int(@a) * @b * @c }
+pub fn Kernel.weight(self) -> Size { Int(@a) * @b * @c }
 
 // Whether an F64 holds every sum of 16-bit pixels exactly.
 pub fn Kernel.fits_floats(self) -> Bool { @weight() < 1 << (53 - 16) }
@@ -39,7 +42,7 @@ pub data Scale { shift: Shift, unit: F64, factor: F32 }
 pub type Shift = Int where 0 <= it < 63
 
 // Turns a blur of numbers that go up to `from` into one that goes up to `to`.
-pub fn Scale.new(kernel: Kernel, from: Int, to: Int) -> Scale {
+pub fn Scale.new(kernel: Kernel, from: u16, to: u16) -> Scale {
   largest = kernel.weight() * from
   shift = max(largest.bit_width() - 30, 0)
   Scale {
