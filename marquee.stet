@@ -143,6 +143,7 @@ pub fn Selection.from_mask(width: Side, height: Side, mask: [Coverage]) -> Selec
 // Returns one byte for each pixel, a row at a time.
 pub fn Selection.to_mask(self) -> List<Coverage> {
   claim @has_mask(result)
+  claim never panics
 
   var mask = List<Coverage>.filled(@width * @height, 0)
   parallel.each_index(@height, y => runs.unpack(@rows[y].runs, 0, edit mask.chunk(y, @width)))

@@ -1,5 +1,5 @@
 // Laws that are about several calls. This file is only here for its proofs.
-import ./marquee { Ants, Coverage, Selection, Side }
+import ./marquee { Ants, Channels, Coverage, Selection, Side }
 
 pub proof fn inverting_twice_restores(selection: Selection) {
   claim selection.inverted().inverted() == selection
@@ -80,4 +80,27 @@ pub fn on_u32(edit ants: Ants<u32>, edit screen: [u32], steps: [Int]) {
 
 pub fn on_f32(edit ants: Ants<F32>, edit screen: [F32], steps: [Int]) {
   if not ants.is_shown() { dashes_leave_no_trace(edit ants, edit screen, steps) }
+}
+
+// Blending always returns, for each kind of photo.
+
+pub fn blend_u8(selection: Selection, edit photo: [u8], channels: Channels, adjusted: [u8]) {
+  claim never panics
+  claim terminates
+
+  selection.blend(edit photo, channels, adjusted)
+}
+
+pub fn blend_u16(selection: Selection, edit photo: [u16], channels: Channels, adjusted: [u16]) {
+  claim never panics
+  claim terminates
+
+  selection.blend(edit photo, channels, adjusted)
+}
+
+pub fn blend_f32(selection: Selection, edit photo: [F32], channels: Channels, adjusted: [F32]) {
+  claim never panics
+  claim terminates
+
+  selection.blend(edit photo, channels, adjusted)
 }

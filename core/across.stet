@@ -33,6 +33,7 @@ pub fn Across.new(kernel: Kernel) -> Across {
 // Blurs whole blocks from column `left` on, given the row's runs from one radius before that.
 pub simd fn Across.blur<S: Sum>(edit self, source: [Run], left: Position, edit blurred: [u16]) {
   require source.size > 0, blurred.size <= max_line, blurred.size % block == 0
+  proved require runs.are_in_order(source)
 
   (radius, right) = (@kernel.radius, left + blurred.size)
 
@@ -88,6 +89,7 @@ inline fn next_long(all: [Run], from: Size, length: Size, column: Size) -> Size 
 // The same as `blur`, a pixel at a time.
 simd fn Across.blur_all<S: Sum>(edit self, source: [Run], left: Size, edit blurred: [u16]) {
   require source.size > 0, left + blurred.size <= 2 * max_line
+  proved require runs.are_in_order(source)
 
   simd512.enable()
 
@@ -138,6 +140,8 @@ simd fn Across.blur_all<S: Sum>(edit self, source: [Run], left: Size, edit blurr
 // Makes a line of `size` pixels, in which column `start` is at `first`. Pixels before that and
 // beyond the photo repeat the nearest one.
 inline fn Across.read(edit self, source: [Run], start: Size, first: Size, size: Size) {
+  proved require runs.are_in_order(source)
+
   end = min(first + source[source.size - 1].end() - start, size)
   @pixels.grow_to(size + spare, 0)
   @pixels[..first].fill(source[0].coverage())

@@ -57,7 +57,7 @@ pub simd fn adjust_row<S: Sample>(
   channels: Channels,
   change: pure fn(Int, edit [S]),
 ) {
-  require samples.size == row.width() * channels
+  require row.width() > 0, samples.size == row.width() * channels
   claim every i in 0..samples.size {
     if row.coverage_at(i / channels) == 0 { identical(samples[i], (old samples)[i]) }
   } by {
@@ -66,18 +66,23 @@ pub simd fn adjust_row<S: Sample>(
 
   edges = soft_edges(row)
   var originals = List<S>()
-  originals.reserve_exact(edges.sum(edge => edge.right - edge.left) * channels)
-  for edge in edges {
+  originals.reserve_exact(edges.sum(edge => edge.width()) * channels)
+  for _done, edge in edges {
+    invariant originals.size == edges[.._done].sum(each => each.width()) * channels
+
     originals.extend(samples[edge.left * channels..edge.right * channels])
   }
 
   change_selected(row, edit samples, channels, change)
 
   var coverages = List<Coverage>(), done: Size = 0
-  for edge in edges {
+  for _index, edge in edges {
+    invariant done == edges[.._index].sum(each => each.width()) * channels
     invariant spares(row, channels, old samples, samples)
 
-    size = (edge.right - edge.left) * channels
+    prove edges[.._index].sum(each => each.width()) + edge.width()
+      <= edges.sum(each => each.width())
+    size = edge.width() * channels
     coverages.grow_to(size, 0)
     runs.spread<32>(row.runs[edge.first..], edge.left, channels, edit coverages[..size])
     proof unselected_are_zero(row, edge.first, channels, coverages[..size])
@@ -99,7 +104,7 @@ inline fn change_selected<S: Sample>(
   channels: Channels,
   change: pure fn(Int, edit [S]),
 ) {
-  require samples.size == row.width() * channels
+  require row.width() > 0, samples.size == row.width() * channels
   claim spares(row, channels, old samples, samples)
 
   each_stretch(
@@ -155,13 +160,17 @@ proof fn unselected_are_zero(row: Row, first: Size, channels: Channels, coverage
 }
 
 // The pixels from `left` up to `right`, which start with the run `first`.
-type Edge { first: Size, left: Size, right: Size }
+type Edge { first: Size, left: Position, right: Position } where left < right
+
+fn Edge.width(self) -> Size { @right - @left }
 
 // A run that's shorter than this isn't worth ending an edge for.
 const shortest_flat = 48
 
 // Returns what's between the long runs that are fully selected or unselected.
 inline fn soft_edges(row: Row) -> List<Edge> {
+  require row.width() > 0
+  claim result.sum(edge => edge.width()) <= row.width()
   claim every edge in result {
     edge.first < row.runs.size
       and edge.left == row.start_of(edge.first)
@@ -172,7 +181,12 @@ inline fn soft_edges(row: Row) -> List<Edge> {
   each_stretch(
     row,
     (start, run) => (run.end() - start >= shortest_flat) & is_hard(run.coverage()),
-    (first, end) => edges.push(Edge { first, left: row.start_of(first), right: row.start_of(end) }),
+    (first, end) => {
+      invariant 0 <= first <= row.runs.size
+        and edges.sum(edge => edge.width()) <= row.start_of(first)
+
+      edges.push(Edge { first, left: row.start_of(first), right: row.start_of(end) })
+    },
   )
 
   edges
@@ -182,7 +196,7 @@ inline fn is_hard(coverage: Coverage) -> Bool { (coverage == 0) | (coverage == f
 
 // Visits each stretch of runs that's between gaps, as the index of its first run and the one after
 // its last. `is_gap` is given a run's first column too.
-inline fn each_stretch(row: Row, is_gap: fn(Position, Run) -> Bool, visit: fn(Size, Size)) {
+inline fn each_stretch(row: Row, is_gap: fn(Position, Run) -> Bool, visit: fn(Int, Int)) {
   require row.runs.size > 0
 
   all = row.runs[..]

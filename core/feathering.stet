@@ -63,6 +63,8 @@ fn blur_patch<S: Sum>(source: Source, patch: Patch, kernel: Kernel) -> List<Row>
   var columns = Columns<S>(ring[..width], kernel), packer = Packer(), lines = List<Row>()
   first_wanted = patch.top - first + kernel.radius
   for y in 0..first_wanted + patch.height() {
+    invariant lines.size == max(y - first_wanted, 0)
+
     if 0 < y < nearby.size {
       if tails.get(y + 1) is some(next) { runs.fetch_start(next) }
       sideways.blur<S>(tails[y], patch.left, edit ring.chunk(y % kept, width))

@@ -1,6 +1,8 @@
 // One row of a selection, kept as runs of pixels that have the same coverage.
 part runs/combining, runs/packing, runs/spreading
 
+must only panic explicitly
+
 import masks
 import ./lanes
 import ./sizes { Channels }
@@ -139,16 +141,36 @@ pub simd fn Row.extremes(self) -> (Coverage, Coverage) {
 // Returns each row's runs, from the one that has pixel x. A search waits for memory at each step,
 // so this takes a step in each of many rows at once.
 pub fn tails(rows: [SharedRow], x: Position) -> List<[Run]> {
+  proved require every row in rows { x < row.width() }
   claim result.size == rows.size
+  claim every y, row in rows { result[y] == row.runs[row.index_at(x)..] }
 
-  var found = rows.map(row => row.runs[..])
+  var found = rows.map(row => row.runs[..]), first: Size = 0
   if x == 0 { return found }
-  for group in 0..found.size by 32 {
-    edit searches = found[group..min(group + 32, found.size)]
+  while first < found.size {
+    invariant found.size == rows.size
+    invariant every y, row in rows {
+      found[y] == row.runs[if y < first { row.index_at(x) } else { 0 }..]
+    }
+
+    edit searches = found[first..min(first + 32, found.size)]
     var counts = [0; 32], most = 0
     for i, search in searches { (counts[i], most) = (search.size, max(most, search.size)) }
     while most > 1 {
+      invariant every k, search in searches {
+        rows[first + k].is_narrowed(x, search, counts[k], most)
+      }
+
       for i, edit search in searches {
+        invariant every k in 0..searches.size {
+          rows[first + k].is_narrowed(
+            x,
+            searches[k],
+            counts[k],
+            if k < i { most - most / 2 } else { most },
+          )
+        }
+
         step = counts[i] / 2
         search = search[step * Int(search[max(step - 1, 0)].end() <= x)..]
         counts[i] -= step
@@ -156,9 +178,19 @@ pub fn tails(rows: [SharedRow], x: Position) -> List<[Run]> {
 
       most -= most / 2
     }
+
+    first += 32
   }
 
   found
+}
+
+// Whether these are the row's last runs, and pixel x is in the first `count` of them.
+spec fn Row.is_narrowed(self, x: Position, tail: [Run], count: Int, most: Int) -> Bool {
+  skipped = @runs.size - tail.size
+  0 <= skipped <= @index_at(x) < skipped + count
+    and count <= min(tail.size, most)
+    and tail == @runs[skipped..]
 }
 
 // Asks for the first few runs from memory.

@@ -4,7 +4,9 @@ part of runs
 // Writes the coverage of the pixels from column `left`, which is in the first run, until `pixels`
 // is full.
 pub simd fn unpack(runs: [Run], left: Position, edit pixels: [Coverage]) {
-  claim if are_in_order(runs) { is_spread(runs, left, 1, pixels, pixels.size) }
+  require runs.size > 0, left < runs[0].end(), left + pixels.size <= runs[runs.size - 1].end()
+  proved require are_in_order(runs)
+  claim is_spread(runs, left, 1, pixels, pixels.size)
 
   spread<16>(runs, left, 1, edit pixels)
 }
@@ -12,20 +14,22 @@ pub simd fn unpack(runs: [Run], left: Position, edit pixels: [Coverage]) {
 // Writes each pixel's coverage `copies` times, from column `left`, which is in the first run, until
 // `out` is full. It's fastest if most runs then have up to n bytes.
 pub inline fn spread<n>(runs: [Run], left: Position, copies: Channels, edit out: [Coverage]) {
-  claim if are_in_order(runs) { is_spread(runs, left, copies, out, out.size) }
+  proved require are_in_order(runs) and runs.size > 0 and left < runs[0].end()
+  proved require out.size <= offset(runs, runs.size, left, copies)
+  claim is_spread(runs, left, copies, out, out.size)
 
   proof offsets_rise(runs, left, copies)
   var next: Size = 0, at: Size = 0
   while at < out.size {
     invariant next <= runs.size and at == min(offset(runs, next, left, copies), out.size)
-    invariant if are_in_order(runs) { is_spread(runs, left, copies, out, at) }
+    invariant is_spread(runs, left, copies, out, at)
 
     end = min((runs[next].end() - left) * copies, out.size)
     out[at..end].fill(runs[next].coverage())
     (next, at) = (next + 1, end)
     while next + 16 <= runs.size and (runs[next + 15].end() - left) * copies + n <= out.size {
       invariant 0 < next <= runs.size and at == min(offset(runs, next, left, copies), out.size)
-      invariant if are_in_order(runs) { is_spread(runs, left, copies, out, at) }
+      invariant is_spread(runs, left, copies, out, at)
 
       runs.prefetch(next + 256)
       spread_16<n>(runs, next, left, copies, edit out)
@@ -44,22 +48,19 @@ inline fn spread_16<n>(
   edit out: [Coverage],
 ) {
   require 0 < next <= runs.size - 16
-  spec goes_on =
-    are_in_order(runs) and is_spread(runs, left, copies, old out, offset(runs, next, left, copies))
-  claim if goes_on {
-    is_spread(runs, left, copies, out, offset(runs, next + 16, left, copies))
-  }
+  proved require are_in_order(runs) and left < runs[0].end()
+  proved require offset(runs, next + 16, left, copies) + n <= out.size
+  proved require is_spread(runs, left, copies, out, offset(runs, next, left, copies))
+  claim is_spread(runs, left, copies, out, offset(runs, next + 16, left, copies))
 
   proof offsets_rise(runs, left, copies)
   (before, block) = (runs[next - 1..next + 15], runs[next..next + 16])
   for i in 0..16 {
-    invariant if goes_on {
-      every r in 0..next + i {
-        every at in 0..out.size {
-          if is_in_run(runs, r, left, copies, at)
-              and (r < next or at < offset(runs, r, left, copies) + n) {
-            out[at] == runs[r].coverage()
-          }
+    invariant every r in 0..next + i {
+      every at in 0..out.size {
+        if is_in_run(runs, r, left, copies, at)
+            and (r < next or at < offset(runs, r, left, copies) + n) {
+          out[at] == runs[r].coverage()
         }
       }
     }
@@ -80,13 +81,17 @@ inline fn spread_16<n>(
 
   while long != 0 {
     invariant long < 1 << 16
-    invariant if goes_on {
-      every r in 0..next + 16 {
-        every at in 0..out.size {
-          if is_in_run(runs, r, left, copies, at)
-              and (not has_bit(long, r - next) or at < offset(runs, r, left, copies) + n) {
-            out[at] == runs[r].coverage()
-          }
+    invariant every r in next..next + 16 {
+      if has_bit(long, r - next) {
+        offset(runs, r + 1, left, copies) > offset(runs, r, left, copies) + n
+      }
+    }
+
+    invariant every r in 0..next + 16 {
+      every at in 0..out.size {
+        if is_in_run(runs, r, left, copies, at)
+            and (not has_bit(long, r - next) or at < offset(runs, r, left, copies) + n) {
+          out[at] == runs[r].coverage()
         }
       }
     }
