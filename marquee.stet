@@ -103,10 +103,20 @@ pub type Selection { pub readonly width: Side, pub readonly height: Side, rows: 
 pub Selection is Equal
 
 pub fn Selection.nothing(width: Side, height: Side) -> Selection {
+  claim result.width == width and result.height == height
+  claim every y in 0..height {
+    every x in 0..width { result.coverage_at(x, y) == 0 }
+  }
+
   Selection { width, height, rows: List.filled(height, runs.uniform(width, 0)) }
 }
 
 pub fn Selection.everything(width: Side, height: Side) -> Selection {
+  claim result.width == width and result.height == height
+  claim every y in 0..height {
+    every x in 0..width { result.coverage_at(x, y) == 255 }
+  }
+
   Selection { width, height, rows: List.filled(height, runs.uniform(width, full)) }
 }
 

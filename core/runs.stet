@@ -56,6 +56,8 @@ pub type SharedRow = Frozen<Row>
 pub fn Row.new() -> Row { Row { runs: [] } }
 
 pub fn uniform(width: Side, coverage: Coverage) -> SharedRow {
+  claim result.width() == width
+
   Frozen.of(Row { runs: [Run(width, coverage)] })
 }
 

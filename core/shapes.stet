@@ -1,6 +1,6 @@
 // Turns shapes into rows. A pixel's coverage is the part of its area that's inside the shape.
 import parallel
-import ./runs { Row, SharedRow, Side, full }
+import ./runs { Position, Row, SharedRow, Side, full }
 
 // A place on the photo, or off it, in pixels. The first pixel is the square from (0, 0) to (1, 1).
 pub data Point { x: F64, y: F64 }
@@ -91,20 +91,22 @@ pub fn lasso(width: Side, height: Side, points: [Point]) -> List<SharedRow> {
 
 // A straight piece of a lasso, which crosses the measuring lines from `start` up to `end`.
 type Edge {
-  start: Int,
-  end: Int,
+  start: Line,
+  end: Line,
   top: Point,
   slope: F64,    // How far it moves right for each pixel down.
-  winding: Int,  // 1 if the path runs down it, and -1 if it runs up.
+  winding: i8,   // 1 if the path runs down it, and -1 if it runs up.
   x: F64 = 0.0,  // Where it crosses the current line.
 }
+
+type Line = Int where 0 <= it <= runs.max_side * lines_per_row
 
 // Returns the edges that cross a measuring line of the photo, from the top down.
 fn lasso_edges(points: [Point], height: Side) -> List<Edge> {
   var edges = List<Edge>()
   for i, from in points {
     to = points[(i + 1) % points.size]
-    (top, bottom, winding) = if from.y < to.y { (from, to, 1) } else { (to, from, -1) }
+    (top, bottom, winding) = if from.y < to.y { (from, to, i8(1)) } else { (to, from, i8(-1)) }
     (start, end) = (first_line_from(top.y, height), first_line_from(bottom.y, height))
     if start == end { continue }
     edges.push(Edge { start, end, top, slope: (bottom.x - top.x) / (bottom.y - top.y), winding })
@@ -146,26 +148,30 @@ fn check_points(points: [Point]) {
 fn line_y(line: Int) -> F64 { (F64(line) + 0.5) / F64(lines_per_row) }
 
 // The first of the photo's measuring lines that isn't above y.
-fn first_line_from(y: F64, height: Side) -> Int {
+fn first_line_from(y: F64, height: Side) -> Line {
   (y * F64(lines_per_row) - 0.5).ceil().to_int_clamped(0, height * lines_per_row)
 }
 
 // Rounds a coordinate to the nearest step. One that's off the photo moves to its edge, which is how
 // shapes are cropped.
-fn to_steps(coordinate: F64, side: Side) -> Int {
+fn to_steps(coordinate: F64, side: Side) -> Size {
+  claim result <= side * steps
+
   (coordinate * F64(steps) + 0.5).to_int_clamped(0, side * steps)
 }
 
 // Has `draw` paint the rows from `start` up to `end`, for each band from `top` up to `bottom`. The
 // other rows are blank.
-fn draw_bands(
+inline fn draw_bands(
   width: Side,
   height: Side,
-  top: Size,
-  bottom: Size,
-  draw: pure fn(Int, Int, edit Painter),
+  top: Position,
+  bottom: Position,
+  draw: pure fn(Position, Position, edit Painter),
 ) -> List<SharedRow> {
-  bands = parallel.filled_by((bottom - top).ceil_div(band_height), band => {
+  require top <= bottom <= height
+
+  bands = parallel.filled_by((bottom - top + band_height - 1) / band_height, band => {
     var painter = Painter { width, changes: List.filled(width + 2, 0) }
     start = top + band * band_height
     draw(start, min(start + band_height, bottom), edit painter)
@@ -185,17 +191,23 @@ fn draw_bands(
 type Painter {
   width: Side,
   changes: List<i32>,  // Each pixel's area minus that of the pixel on its left, in square steps.
-  changed_columns: List<Int> = [],
+  changed_columns: List<Column> = [],
   rows: List<SharedRow> = [],
-}
+} where changes.size == width + 2
+
+// An edge on the photo's right side also changes the column after that.
+type Column = Int where 0 <= it <= runs.max_side + 1
+
+// The height of a strip in steps, which is negative at its right end.
+type Thickness = Int where -steps <= it <= steps
 
 // Covers a strip that's `thickness` steps high. A row's strips mustn't overlap.
-fn Painter.add_span(edit self, left: F64, right: F64, thickness: Int) {
+fn Painter.add_span(edit self, left: F64, right: F64, thickness: Thickness) {
   @add_edge(to_steps(left, @width), thickness)
   @add_edge(to_steps(right, @width), -thickness)
 }
 
-inline fn Painter.add_edge(edit self, x: Size, thickness: Int) {
+inline fn Painter.add_edge(edit self, x: Size, thickness: Thickness) {
   (column, part) = (x / steps, x % steps)
   if @changes[column] == 0 { @changed_columns.push(column) }
   if @changes[column + 1] == 0 { @changed_columns.push(column + 1) }
