@@ -17,10 +17,10 @@ pub data Style<T: Plain> { light: List<T>, dark: List<T>, dash: DashLength = 4 }
 // screen no longer has.
 pub unique type Ants<T: Plain> {
   style: Style<T>,
-  screen_size: Size,
+  screen_size: Int,
 
   strips: List<Strip>,
-  spot_count: Size,
+  spot_count: Int,
 
   // Where each strip starts in the screen, and then the screen's end.
   bounds: List<Int>,
@@ -34,7 +34,8 @@ pub unique type Ants<T: Plain> {
   // How many pixels the pattern has moved, from 0 up to two dashes.
   pub readonly step: Size,
 }
-  claim @bounds.size == @strips.size + 1
+  where bounds.size == strips.size + 1
+    and every k in 1..bounds.size { 0 <= bounds[k - 1] <= bounds[k] <= screen_size }
   claim if @covered is some(saved) {
     @picture.size == @screen_size and saved.size == @strips.size and every s in 0..@strips.size {
       0 <= @bounds[s] <= @bounds[s + 1] <= @screen_size

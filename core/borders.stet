@@ -78,7 +78,7 @@ u32 is Mark {
   fn number(self) -> u32 { self }
 }
 
-fn sort_slab<M: Mark>(
+inline fn sort_slab<M: Mark>(
   found: [Trail],
   start: Size,
   size: Size,
@@ -102,6 +102,9 @@ fn sort_slab<M: Mark>(
 // Returns the marks of `size` pixels from `first` on, padded with zeros to whole blocks of 64. If
 // no streak comes near, it returns none at all.
 fn mark_strip<M: Mark>(found: [Trail], first: Size, size: Size, cycle: [M]) -> List<M> {
+  require cycle.size > max_streak
+  claim result.size <= size + 64
+
   var marks = List<M>()
 
   // Going backward leaves each pixel with the mark of its first visit.

@@ -6,7 +6,7 @@
 import cpu/simd512
 import ./outlines { Corner, piece_size }
 import ./runs { Side }
-import ./views { Projection }
+import ./views { Far, Projection }
 
 // Vectors hold places that are at most this far from the view's corner. It's also the most pixels
 // that a projection can have.
@@ -14,6 +14,7 @@ pub const reach = 1 << 28
 
 // The corners of a piece, and the two that follow them.
 pub data Sides { corners: [Corner], after: Corner, next: Corner }
+  where 2 <= corners.size <= piece_size
 
 // A horizontal side and the vertical one after it are a pair. A batch has this many slots, one for
 // each pair and two more for each piece.
@@ -61,7 +62,7 @@ pub fn Batch.new(width: Side) -> Batch {
   Batch { across_ramps: ramps(1), down_ramps: ramps(width) }
 }
 
-pub fn Batch.clear(edit self) { @used = 0 }
+pub inline fn Batch.clear(edit self) { @used = 0 }
 
 pub fn Batch.is_full(self) -> Bool { @used > slots - slots_for(piece_size) }
 
@@ -69,6 +70,8 @@ pub fn slots_for(corner_count: Size) -> Size { corner_count / 2 + 2 }
 
 // Adds a piece that's within `reach`.
 pub inline fn Batch.add(edit self, sides: Sides) {
+  require not @is_full()
+
   pairs = sides.corners.size / 2
   edit xs = @lines_x[@used..@used + pairs + 2]
   edit ys = @lines_y[@used..@used + pairs + 2]
@@ -181,7 +184,9 @@ pub fn clip(sides: Sides, projection: Projection, visit: fn(i32, i32, Size, Int)
 }
 
 // It goes from (x, y), and then `length` more in the direction (dx, dy).
-type Stroke { x: Int, y: Int, dx: Int, dy: Int, length: Int }
+type Stroke { x: Far, y: Far, dx: Direction, dy: Direction, length: Length }
+type Length = Int where -(1 << 57) <= it <= 1 << 57
+type Direction = Int where -1 <= it <= 1
 
 inline fn Stroke.of(from: Corner, to: Corner, projection: Projection) -> Stroke {
   (x, y) = (projection.x.pixels_beside(from.x), projection.y.pixels_beside(from.y))

@@ -11,6 +11,7 @@ pub const max_streak = 128
 // from `least` to `most`. The distance is how many screen pixels of the loop come before the first.
 // That counts those outside the view, so scrolling doesn't shift the dashes.
 pub data Streak { start: Size, end: Size, least: i32, most: i32, distance: Int }
+  where start <= end <= start + max_streak
 
 // The pixels of some pieces of an outline, in order. A pixel can come more than once.
 pub data Trail {
@@ -34,7 +35,7 @@ type Piece {
   treatment: Treatment = :measure,
   least: i32 = 0,
   most: i32 = 0,
-}
+} where start < end <= start + outlines.piece_size
 
 // Returns the trails in the order of the outline's loops. Each has at most `batch` pieces. Their
 // distances may be short by a multiple of `period`.
@@ -57,17 +58,19 @@ pub fn find(outline: Outline, projection: Projection, period: Side, batch: Size)
 
 // Returns each loop's pieces, up to the last that's in view.
 fn needed_pieces(section: Section, projection: Projection) -> List<Piece> {
+  require projection.width * projection.height <= strokes.reach
+
   var pieces = List<Piece>(), loop_start: Size = 0, index: Size = 0
-  (width, height, reach) = (F64(projection.width), F64(projection.height), F64(strokes.reach))
+  (width, height, reach) = (projection.width, projection.height, strokes.reach)
   pieces.reserve(section.bounds.size)
   for loop_end in section.loop_ends {
     var needed = pieces.size
     for start in loop_start..loop_end by outlines.piece_size {
       // The dashes around a hole lie outside its corners.
       Bounds { least, most } = section.bounds[index]
-      (left, right) = (projection.x.beside(least.x).0, projection.x.beside(most.x).1)
-      (top, bottom) = (projection.y.beside(least.y).0, projection.y.beside(most.y).1)
-      is_hidden = right < 0.0 or left >= width or bottom < 0.0 or top >= height
+      (left, right) = (projection.x.pixels_beside(least.x).0, projection.x.pixels_beside(most.x).1)
+      (top, bottom) = (projection.y.pixels_beside(least.y).0, projection.y.pixels_beside(most.y).1)
+      is_hidden = right < 0 or left >= width or bottom < 0 or top >= height
       var piece = Piece {
         loop_start,
         start,
@@ -75,9 +78,9 @@ fn needed_pieces(section: Section, projection: Projection) -> List<Piece> {
         loop_end,
       }
 
-      if left >= 0.0 and right < width and top >= 0.0 and bottom < height {
+      if not is_hidden and left >= 0 and right < width and top >= 0 and bottom < height {
         piece.treatment = :copy_whole
-        (piece.least, piece.most) = (to_pixel(top * width + left), to_pixel(bottom * width + right))
+        (piece.least, piece.most) = (i32(top * width + left), i32(bottom * width + right))
       } else if not is_hidden or left < -reach or right > reach or top < -reach or bottom > reach {
         piece.treatment = :clip
       }
@@ -92,10 +95,6 @@ fn needed_pieces(section: Section, projection: Projection) -> List<Piece> {
   }
 
   pieces
-}
-
-inline fn to_pixel(place: F64) -> i32 {
-  i32(place.to_int(0, strokes.reach) else panic("the piece is in view"))
 }
 
 // A walk may start partway around a loop. Its first `unplaced` streaks are then on that loop, and
@@ -121,9 +120,13 @@ fn joined(take walks: List<Walk>, period: Side) -> List<Trail> {
 simd fn walk(corners: [Corner], pieces: [Piece], projection: Projection, period: Side) -> Walk {
   var walk = Walk {}, batch = Batch(projection.width), next: Size = 0
   while next < pieces.size {
+    decreases pieces.size - next
+
     first = next
     batch.clear()
     while not batch.is_full() and pieces.get(next) is some(piece) {
+      invariant first <= next <= pieces.size and (next > first or not batch.is_full())
+
       for at in piece.start..piece.end by 8 { corners.prefetch(at + 512) }
       if piece.treatment is not :clip { batch.add(piece.sides(corners)) }
       next += 1

@@ -1,4 +1,6 @@
 // Relates the pixels of a photo to those of a screen, at any zoom.
+must not panic
+
 import ./runs { Position, Side }
 
 // `screen` pixels on the screen show `photo` pixels of the photo, so 1 and 4 is 25%. A ratio is
@@ -26,7 +28,7 @@ pub fn View.column_at(self, x: Position) -> Position? { @zoom.pixel_under(@left 
 // The same as `column_at`, for a row.
 pub fn View.row_at(self, y: Position) -> Position? { @zoom.pixel_under(@top + y) }
 
-fn Zoom.pixel_under(self, screen_pixel: Int) -> Position? {
+inline fn Zoom.pixel_under(self, screen_pixel: Int) -> Position? {
   Position.of(try (2 * screen_pixel + 1).mul_div(@photo, 2 * @screen, :floor))
 }
 
@@ -46,8 +48,12 @@ pub fn Projection.new(view: View, top: Position, height: Side) -> Projection {
 // This multiplies where the ratio would divide. Each offset has half of the ratio's smallest step
 // to spare, which is more than rounding can take from any line, so the pixels are exact.
 pub type Axis { scale: F64, before: F64, after: F64, scroll: F64 }
+  claim 0.0 <= @scale <= 2e7 and @before.abs() <= 2e7 and @after.abs() <= 2e7
+  claim @scroll.abs() <= 1e15
 
 fn Axis.new(zoom: Zoom, scroll: Int) -> Axis {
+  require -(1 << 49) <= scroll <= 1 << 49
+
   Zoom { screen, photo } = zoom
 
   // When zoomed out, a pixel's place is the screen pixel that has its center, so a pixel that's too
@@ -64,15 +70,24 @@ fn Axis.new(zoom: Zoom, scroll: Int) -> Axis {
 // The last screen pixel of the photo's pixel that comes just before a line, and the first of the
 // one that comes just after it. They're whole numbers.
 pub inline fn Axis.beside(self, line: i32) -> (F64, F64) {
+  claim result.0.abs() <= 5e16
+  claim result.1.abs() <= 5e16
+
   scaled = F64(line) * @scale
   ((scaled + @before).floor() - @scroll, (scaled + @after).floor() - @scroll)
 }
 
-pub inline fn Axis.pixels_beside(self, line: i32) -> (Int, Int) {
+// A screen pixel, in view or not. No line is placed farther off than this.
+pub type Far = Int where -farthest <= it <= farthest
+const farthest = 1 << 56
+
+pub inline fn Axis.pixels_beside(self, line: i32) -> (Far, Far) {
   (before, after) = @beside(line)
   (to_pixel(before), to_pixel(after))
 }
 
-inline fn to_pixel(place: F64) -> Int {
-  place.to_int(-(1 << 50), 1 << 50) else panic("no zoomed photo is this large")
+inline fn to_pixel(place: F64) -> Far {
+  proved require place.abs() <= 5e16
+
+  place.to_int(-farthest, farthest) else never
 }

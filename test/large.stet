@@ -106,6 +106,14 @@ fn check_longest_loop() {
   verify(screen.count(pixel => pixel == 2) == 4, "the end of the longest loop has its dashes")
 }
 
+// A screen of this view would have more items than a Size can count.
+fn check_huge_view() {
+  (view, color) = (View { width: 16_777_215, height: 140_000 }, List<u8>.filled(32_767, 0))
+  outline = Selection.nothing(1, 1).outline()
+  ants = Ants.new(outline, view, Style<u8> { light: color, dark: color })
+  verify(ants.pixel_count() == 0, "dashes can be made for a huge view")
+}
+
 fn check(selection: Selection) {
   mask = selection.to_mask()
   verify(Selection.from_mask(width, height, mask) == selection, "a mask reads back")
@@ -125,4 +133,5 @@ fn main() {
   check(speckle(selection))
   check_feathering()
   check_longest_loop()
+  check_huge_view()
 }
