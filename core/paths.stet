@@ -9,6 +9,8 @@
 // step.
 part paths/placing, paths/plans, paths/walls
 
+must only panic explicitly
+
 import ./boundaries { Place, is_half_selected, is_route, is_side }
 import ./lanes
 import ./runs { Coverage, Position, Row, Run, SharedRow }
@@ -106,9 +108,11 @@ pub inline fn goes_down(wall: Int) -> Bool { (wall & 1) == 1 }
 pub fn trace_band(rows: [SharedRow], top: Size, bottom: Size) -> Band {
   require top <= bottom <= top + max_band_height
   claim result.follows(rows, top, bottom)
+  claim terminates
 
   var above = Walls {}, below = Walls {}, sweep = Sweep { plan: proof_only(Plan.start(rows, top)) }
   above.find(rows, top - 1)
+  proof walls_are_right(rows, top - 1)
   proof start_is_sound(rows, top)
   for wall in 0..above.count {
     invariant sweep.strands.size == wall
@@ -155,6 +159,7 @@ type Sweep {
 // the `upcoming` runs from memory.
 fn Sweep.cross(edit self, above: Walls, edit below: Walls, line: u8, upcoming: [Run]) {
   spec y = old @plan.top + line
+  proved require line < max_band_height
   proved require @has_reached(y, above) and below.are(walls_at(@plan.rows, y))
   claim @plan.rows == old @plan.rows and @plan.top == old @plan.top and @has_reached(y + 1, below)
 
@@ -200,12 +205,13 @@ fn pair_walls(
   spec lower_walls = walls_at(old plan.rows, y)
   require above_strands.size == above.size, below_strands.size == below.size
   proved require above == upper_walls + [beyond, beyond] and below == lower_walls + [beyond, beyond]
+  proved require strands.size <= u32.max_value() and plan.has_few_turns(y + 1)
   proved require 2 * found.size == upper_walls.size + lower_walls.size
   proved require first_peak == plan.courses.size and strands.size == first_peak + lower_walls.size
   proved require plan.is_sound() and plan.has_links(strands) and plan.is_above(y, above_strands)
   claim plan.rows == old plan.rows and plan.top == old plan.top
   claim result.0 <= found.size and plan.found == old plan.found + found[..result.0]
-  claim result.1 == plan.courses.size
+  claim result.1 == plan.courses.size and plan.has_few_turns(y + 1)
   claim plan.is_sound() and plan.has_links(strands) and plan.is_above(y + 1, below_strands)
 
   proof walls_are_right(plan.rows, y - 1)
@@ -221,6 +227,7 @@ fn pair_walls(
       and peak >= plan.entering()
     invariant plan.is_sound()
     invariant plan.has_links(strands)
+    invariant plan.has_few_turns(y + 1)
     invariant plan.is_crossing(y, above_strands, i, below_strands, j)
 
     upcoming.prefetch(8 * pair)

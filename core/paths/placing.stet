@@ -8,11 +8,14 @@ fn Sweep.finish(edit self, entering: Size, last: [u32], bottom: ProofOnly<Int>) 
   proved require plan.is_sound() and plan.has_links(@strands) and plan.courses.size == @strands.size
   proved require @count <= @found.size and plan.found == @found[..@count]
   proved require entering == plan.entering() and plan.has_last(last, bottom)
+  proved require bottom <= plan.top + max_band_height and plan.has_few_turns(bottom)
+  proved require max(@count, max(@strands.size, last.size)) < unplaced
   claim result.follows(plan.rows, plan.top, bottom)
 
   found = @found[..@count]
   link_strands(edit @strands, found, last, @plan, bottom)
   var layout = Layout { places: List.filled(@strands.size, unplaced) }
+  prove every n in 0..found.size + 1 { placed_count(found[..n], layout.places) == 0 }
   var paths = List.filled(max(entering, last.size), Path { start: 0, end: 0, exit: 0 })
   var opened = List<(u32, Opening)>()
   for wall in 0..paths.size {
@@ -91,7 +94,8 @@ inline fn link_strands(
   bottom: ProofOnly<Int>,
 ) {
   proved require plan.is_sound() and plan.has_links(strands) and plan.courses.size == strands.size
-  proved require plan.found == found and plan.has_last(last, bottom)
+  proved require plan.found == found and plan.has_last(last, bottom) and last.size < unplaced
+  proved require bottom <= plan.top + max_band_height and plan.has_few_turns(bottom)
   claim plan.has_chains(strands, bottom)
 
   for _done, each in found {
@@ -101,6 +105,7 @@ inline fn link_strands(
         and strands[s].turn_count == turns_of(found[.._done], plan.top, s).size
     }
 
+    proof turn_is_in_its_strand(found, plan.top, _done)
     strands[each.strand].turn_count += 1
   }
 
@@ -206,6 +211,13 @@ inline fn Layout.add_room(edit self, strand: u32, turn_count: u8, plan: ProofOnl
   claim old @end <= @places[strand] <= @end
     and @places == (old @places).with_item_at(strand, @places[strand])
 
+  proof placing_adds_turns(
+    plan.found,
+    plan.top,
+    @places,
+    strand,
+    u32(min(@end + if strand % 2 == 1 { 0 } else { turn_count }, unplaced - 1)),
+  )
   @places[strand] = @end + if goes_down(strand) { 0 } else { turn_count }
   @end += turn_count
   @turns = proof_only(@turns + plan.turns(strand))
@@ -214,6 +226,7 @@ inline fn Layout.add_room(edit self, strand: u32, turn_count: u8, plan: ProofOnl
 
 // The turns were found from the top down, so a strand that goes up is filled from its end.
 inline fn Layout.fill(take self, found: [Found], plan: ProofOnly<Plan>) -> List<Turn> {
+  proved require every each in found { each.strand < @places.size }
   proved require plan.found == found
     and @has_rooms(plan)
     and every place in @places { place != unplaced }
@@ -249,6 +262,8 @@ spec fn Layout.has_rooms(self, plan: Plan) -> Bool {
   @places.size == plan.courses.size
     and @turns.size == @end
     and @owners.size == @end
+    and @end == placed_count(plan.found, @places)
+    and plan.found.size < unplaced
     and (every s in 0..@places.size {
       (start, end) = @room(plan, s)
       @places[s] == unplaced
@@ -371,4 +386,19 @@ proof fn turn_is_in_its_strand(found: [Found], top: Int, index: Int) {
     == found[index].turn.place(top)
 
   if index < found.size - 1 { turn_is_in_its_strand(found[..found.size - 1], top, index) }
+}
+
+// How many turns belong to the strands that are placed.
+spec fn placed_count(found: [Found], places: [u32]) -> Int {
+  claim result <= found.size
+
+  last = found.last() else return 0
+  placed_count(found[..found.size - 1], places)
+    + Int((places.get(last.strand) else unplaced) != unplaced)
+}
+
+proof fn placing_adds_turns(found: [Found], top: Int, places: [u32], strand: u32, place: u32) {
+  require places.get(strand) == unplaced, place != unplaced
+  claim placed_count(found, places.with_item_at(strand, place))
+    == placed_count(found, places) + turns_of(found, top, strand).size
 }

@@ -79,6 +79,13 @@ spec fn Plan.is_sound(self) -> Bool {
     }
 }
 
+// Whether no strand goes past line y, or turns more than once on a line.
+spec fn Plan.has_few_turns(self, y: Int) -> Bool {
+  every s, course in @courses {
+    course.tip.y <= y and @turns(s).size <= course.tip.y - @top + Int(course.mate != -1)
+  }
+}
+
 // Whether the strands are linked as their courses are.
 spec fn Plan.has_links(self, strands: [Strand]) -> Bool {
   @courses.size <= strands.size and every s in 0..strands.size {
@@ -112,6 +119,8 @@ spec fn Sweep.has_reached(self, y: Int, above: Walls) -> Bool {
   @plan.is_sound()
     and @plan.has_links(@strands)
     and @plan.courses.size == @strands.size
+    and @plan.has_few_turns(y)
+    and max(@count, @strands.size) <= (y - @plan.top + 1) * (runs.max_side + 1)
     and @count <= @found.size
     and @plan.found == @found[..@count]
     and above.are(walls_at(@plan.rows, y - 1))
@@ -211,6 +220,7 @@ proof fn valley_is_sound(plan: Plan, y: Int, strands: [u32], i: Int, j: Int, eac
 
   spec after = plan.with_valley(each, strands[i + i % 2])
   claim after.is_sound()
+  claim if plan.has_few_turns(y + 1) and y >= plan.top { after.has_few_turns(y + 1) }
 
   (s, turn) = (Int(each.strand), each.turn.place(plan.top))
   course = plan.courses[s]
@@ -250,6 +260,7 @@ proof fn peak_is_sound(plan: Plan, y: Int, i: Int, j: Int, each: Found) {
 
   spec after = plan.with_peak(each, y, j)
   claim after.is_sound()
+  claim if plan.has_few_turns(y + 1) and y >= plan.top { after.has_few_turns(y + 1) }
 
   (rows, turn) = (plan.rows, each.turn.place(plan.top))
   (up, down) = (after.courses[peak], after.courses[peak + 1])
@@ -299,6 +310,7 @@ proof fn wall_is_sound(plan: Plan, y: Int, strands: [u32], i: Int, j: Int, each:
 
   spec after = plan.with_wall(each, y, j)
   claim after.is_sound()
+  claim if plan.has_few_turns(y + 1) and y >= plan.top { after.has_few_turns(y + 1) }
 
   (rows, s, turn) = (plan.rows, Int(each.strand), each.turn.place(plan.top))
   (head, upper, lower) = (plan.courses[s].head, plan.courses[s].tip, after.courses[s].tip)

@@ -106,6 +106,7 @@ spec fn Walls.are(self, walls: [Int]) -> Bool {
 // of them.
 spec fn are_walls_of(rows: [SharedRow], y: Int, walls: [Int]) -> Bool {
   walls.size % 2 == 0
+    and walls.size <= runs.max_side + 1
     and (every w in 0..walls.size { 0 <= walls[w] <= runs.max_side })
     and (every w in 0..walls.size {
       every v in 0..w { walls[v] < walls[w] }
@@ -136,6 +137,7 @@ proof fn first_walls_are_right(row: Row, count: Int) {
 
   spec walls = walls_before(row.runs, count)
   spec reached = row.start_of(count - 1)
+  claim walls.size <= reached + 1
   claim (walls.size % 2 == 1) == is_inside_at(row.runs, count - 1)
   claim every w in 0..walls.size { 0 <= walls[w] <= reached }
   claim every w in 0..walls.size {
