@@ -5,6 +5,8 @@
 
 pub module
 
+must terminate
+
 import parallel
 import ./core/ants
 import ./core/blending
@@ -141,6 +143,7 @@ pub fn Selection.lasso(width: Side, height: Side, points: [Point]) -> Selection 
 // Reads a mask that has one byte for each pixel, a row at a time.
 pub fn Selection.from_mask(width: Side, height: Side, mask: [Coverage]) -> Selection
     fails WrongSize {
+  claim never panics
   claim fails == (mask.size != width * height)
   claim if succeeds {
     result.width == width and result.height == height and result.has_mask(mask)
@@ -152,8 +155,8 @@ pub fn Selection.from_mask(width: Side, height: Side, mask: [Coverage]) -> Selec
 
 // Returns one byte for each pixel, a row at a time.
 pub fn Selection.to_mask(self) -> List<Coverage> {
-  claim @has_mask(result)
   claim never panics
+  claim @has_mask(result)
 
   var mask = List<Coverage>.filled(@width * @height, 0)
   parallel.each_index(@height, y => runs.unpack(@rows[y].runs, 0, edit mask.chunk(y, @width)))
@@ -193,6 +196,7 @@ pub fn Selection.strongest(self) -> Coverage {
 
 // Selects each pixel as strongly as it was unselected.
 pub fn Selection.inverted(self) -> Selection {
+  claim never panics
   claim result.width == @width and result.height == @height
   claim every y in 0..@height {
     every x in 0..@width { result.coverage_at(x, y) == 255 - @coverage_at(x, y) }
@@ -207,6 +211,7 @@ pub fn Selection.inverted(self) -> Selection {
 
 // Adds the coverages, up to fully selected. Shapes that share an edge join with no seam.
 pub fn Selection.plus(self, other: Selection) -> Selection fails DifferentPhotos {
+  claim never panics
   claim fails == not @is_same_size_as(other)
   claim if succeeds {
     result.is_made_of(self, other, (ours, theirs) => min(ours + theirs, 255))
@@ -217,6 +222,7 @@ pub fn Selection.plus(self, other: Selection) -> Selection fails DifferentPhotos
 
 // Takes the other's coverage away, down to unselected.
 pub fn Selection.minus(self, other: Selection) -> Selection fails DifferentPhotos {
+  claim never panics
   claim fails == not @is_same_size_as(other)
   claim if succeeds {
     result.is_made_of(self, other, (ours, theirs) => max(ours - theirs, 0))
@@ -227,6 +233,7 @@ pub fn Selection.minus(self, other: Selection) -> Selection fails DifferentPhoto
 
 // Keeps the weaker coverage of each pixel.
 pub fn Selection.intersection(self, other: Selection) -> Selection fails DifferentPhotos {
+  claim never panics
   claim fails == not @is_same_size_as(other)
   claim if succeeds {
     result.is_made_of(self, other, (ours, theirs) => min(ours, theirs))

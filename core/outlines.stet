@@ -108,7 +108,7 @@ spec fn Bounds.has(self, corner: Corner) -> Bool {
 }
 
 // Some turns of one band, from `start` up to `end`.
-type Leg { band: u32, start: u32, end: u32 }
+type Leg { band: u32, start: u32, end: u32 } where start <= end
 
 // The legs of a section's loops, in order.
 type Route { first_loop: Size, loop_ends: List<Size>, legs: List<Leg> }
@@ -202,12 +202,13 @@ inline fn add_loop(
       tracing.turns(legs[old legs.size..]),
       tracing.exit(index, wall),
     )
+    decreases is_taken.sum(band => band.count(taken => not taken))
 
     proof exit_is_entry(tracing, index, wall)
     index += 2 * Int(paths.goes_down(wall)) - 1
     if index == top and wall == first { break }
     path = bands[index].paths[wall]
-    is_taken[index][wall] = true
+    take_path(edit is_taken[index], wall)
     proof boundaries.routes_join(
       tracing.rows,
       peak,
@@ -230,6 +231,13 @@ inline fn add_loop(
   )
   legs.push(Leg { band: u32(top), start: opened.start, end: opening.start })
   proof boundaries.route_closes(tracing.rows, peak, tracing.turns(legs[old legs.size..]))
+}
+
+// No proof says that the paths close into loops, so this checks that none is taken twice.
+inline fn take_path(edit is_taken: List<Bool>, wall: u32) {
+  require wall < is_taken.size and not is_taken[wall]
+
+  is_taken[wall] = true
 }
 
 inline fn turn_count(legs: [Leg], tracing: ProofOnly<Tracing>) -> Size {

@@ -205,7 +205,8 @@ inline fn Layout.add_chain(
 }
 
 inline fn Layout.add_room(edit self, strand: u32, turn_count: u8, plan: ProofOnly<Plan>) {
-  proved require @has_rooms(plan) and strand < @places.size and @places[strand] == unplaced
+  require strand < @places.size and @places[strand] == unplaced
+  proved require @has_rooms(plan)
   proved require turn_count == plan.turns(strand).size
   claim @has_rooms(plan) and @turns == old @turns + plan.turns(strand)
   claim old @end <= @places[strand] <= @end

@@ -29,7 +29,7 @@ pub inline fn combined(
       row.coverage_at(x) == rule(a.coverage_at(x), b.coverage_at(x))
     }
 
-    decreases a.width() - row.width()
+    decreases (a.runs.size - i, b.runs.size - j)
 
     (ours, theirs) = (a.runs[i], b.runs[j])
     if a.runs.get(i + many) is some(later) and later.end() < theirs.end() {
