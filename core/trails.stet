@@ -58,19 +58,17 @@ pub fn find(outline: Outline, projection: Projection, period: Side, batch: Size)
 
 // Returns each loop's pieces, up to the last that's in view.
 fn needed_pieces(section: Section, projection: Projection) -> List<Piece> {
-  require projection.width * projection.height <= strokes.reach
-
   var pieces = List<Piece>(), loop_start: Size = 0, index: Size = 0
-  (width, height, reach) = (projection.width, projection.height, strokes.reach)
+  (width, height, reach) = (F64(projection.width), F64(projection.height), F64(strokes.reach))
   pieces.reserve(section.bounds.size)
   for loop_end in section.loop_ends {
     var needed = pieces.size
     for start in loop_start..loop_end by outlines.piece_size {
       // The dashes around a hole lie outside its corners.
       Bounds { least, most } = section.bounds[index]
-      (left, right) = (projection.x.pixels_beside(least.x).0, projection.x.pixels_beside(most.x).1)
-      (top, bottom) = (projection.y.pixels_beside(least.y).0, projection.y.pixels_beside(most.y).1)
-      is_hidden = right < 0 or left >= width or bottom < 0 or top >= height
+      (left, right) = (projection.x.beside(least.x).0, projection.x.beside(most.x).1)
+      (top, bottom) = (projection.y.beside(least.y).0, projection.y.beside(most.y).1)
+      is_hidden = right < 0.0 or left >= width or bottom < 0.0 or top >= height
       var piece = Piece {
         loop_start,
         start,
@@ -78,9 +76,10 @@ fn needed_pieces(section: Section, projection: Projection) -> List<Piece> {
         loop_end,
       }
 
-      if not is_hidden and left >= 0 and right < width and top >= 0 and bottom < height {
+      if not is_hidden and left >= 0.0 and right < width and top >= 0.0 and bottom < height {
         piece.treatment = :copy_whole
-        (piece.least, piece.most) = (i32(top * width + left), i32(bottom * width + right))
+        piece.least = i32(views.to_pixel(top * width + left))
+        piece.most = i32(views.to_pixel(bottom * width + right))
       } else if not is_hidden or left < -reach or right > reach or top < -reach or bottom > reach {
         piece.treatment = :clip
       }
