@@ -159,7 +159,7 @@ pub fn Selection.to_mask(self) -> List<Coverage> {
   claim @has_mask(result)
 
   var mask = List<Coverage>.filled(@width * @height, 0)
-  parallel.each_index(@height, y => runs.unpack(@rows[y].runs, 0, edit mask.chunk(y, @width)))
+  parallel.each_index(@height, y => @rows[y].write_pixels(edit mask.chunk(y, @width)))
   mask
 }
 

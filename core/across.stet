@@ -31,7 +31,12 @@ pub fn Across.new(kernel: Kernel) -> Across {
 }
 
 // Blurs whole blocks from column `left` on, given the row's runs from one radius before that.
-pub simd fn Across.blur<S: Sum>(edit self, source: [Run], left: Position, edit blurred: [u16]) {
+internal simd fn Across.blur<S: Sum>(
+  edit self,
+  source: [Run],
+  left: Position,
+  edit blurred: [u16],
+) {
   require source.size > 0, blurred.size <= max_line, blurred.size % block == 0
   proved require runs.are_in_order(source)
 

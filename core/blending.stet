@@ -84,8 +84,8 @@ pub simd fn adjust_row<S: Sample>(
       <= edges.sum(each => each.width())
     size = edge.width() * channels
     coverages.grow_to(size, 0)
-    runs.spread<32>(row.runs[edge.first..], edge.left, channels, edit coverages[..size])
-    proof unselected_are_zero(row, edge.first, channels, coverages[..size])
+    runs.unpack_channels(row.runs[edge.first..], edge.left, channels, edit coverages[..size])
+    proof coverages_line_up(row, edge.first, channels, coverages[..size])
     mix_back(
       edit samples[edge.left * channels..][..size],
       originals[done..done + size],
@@ -115,9 +115,7 @@ inline fn change_selected<S: Sample>(
 
       (left, right) = (row.start_of(first), row.start_of(end))
       prove every r in first..end { row.runs[r].coverage() != 0 }
-      prove left * channels == runs.offset(row.runs, first, 0, channels)
-      prove right * channels == runs.offset(row.runs, end, 0, channels)
-      proof runs.offsets_rise(row.runs, 0, channels)
+      proof stretch_is_apart(row, first, end, channels)
       change(left, edit samples[left * channels..right * channels])
     },
   )
@@ -134,7 +132,22 @@ spec fn spares<S: Exact>(row: Row, channels: Int, before: [S], after: [S]) -> Bo
   }
 }
 
-proof fn unselected_are_zero(row: Row, first: Size, channels: Channels, coverages: [Coverage]) {
+// The samples of some runs belong to no other run.
+proof fn stretch_is_apart(row: Row, first: Size, end: Size, channels: Channels) {
+  require first < end <= row.runs.size
+  claim every r in 0..row.runs.size {
+    every i in row.start_of(first) * channels..row.start_of(end) * channels {
+      if runs.is_in_run(row.runs, r, 0, channels, i) { first <= r < end }
+    }
+  }
+
+  runs.offsets_rise(row.runs, 0, channels)
+  prove row.start_of(first) * channels == runs.offset(row.runs, first, 0, channels)
+  prove row.start_of(end) * channels == runs.offset(row.runs, end, 0, channels)
+}
+
+// Coverages that are spread from any run on line up with the whole row's samples.
+proof fn coverages_line_up(row: Row, first: Size, channels: Channels, coverages: [Coverage]) {
   require first < row.runs.size
   require runs.is_spread(
     row.runs[first..],

@@ -20,8 +20,7 @@ pub fn best_tiling(radius: Radius) -> Tiling {
 }
 
 pub fn feather(rows: [SharedRow], width: Side, radius: Radius, tiling: Tiling) -> List<SharedRow> {
-  require 1 <= rows.size <= runs.max_side
-  proved require every row in rows { row.width() == width }
+  require 1 <= rows.size <= runs.max_side, rows.all(row => row.width() == width)
 
   (source, kernel) = (Source(rows, width), Kernel(radius))
   patches.filter(

@@ -38,8 +38,7 @@ pub fn grow(
   winner: Winner,
   tiling: Tiling,
 ) -> List<SharedRow> {
-  require 1 <= rows.size <= runs.max_side
-  proved require every row in rows { row.width() == width }
+  require 1 <= rows.size <= runs.max_side, rows.all(row => row.width() == width)
 
   if radius == 0 { return rows }
   (source, disc, flip) = (Source(rows, width), Disc(radius, width, rows.size), winner.flip())

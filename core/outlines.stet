@@ -122,12 +122,11 @@ pub fn trace_rows(rows: [SharedRow], band_height: BandHeight = paths.max_band_he
   })
 
   tracing: ProofOnly<Tracing> = proof_only(Tracing { rows, bands, band_height })
-  Outline {
-    sections: parallel.map(
-      find_routes(bands, tracing),
-      route => join(bands, band_height, route, tracing),
-    ),
-  }
+  routes = find_routes(bands, tracing)
+
+  // With `parallel.map` here, an importer couldn't prove any claim that relies on this package's.
+  sections = parallel.filled_by(routes.size, i => join(bands, band_height, routes[i], tracing))
+  Outline { sections }
 }
 
 fn find_routes(bands: [Band], tracing: ProofOnly<Tracing>) -> List<Route> {

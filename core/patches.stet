@@ -15,8 +15,7 @@ pub type Source { pub readonly rows: [SharedRow], pub readonly width: Side }
   claim every row in @rows { row.width() == @width }
 
 pub fn Source.new(rows: [SharedRow], width: Side) -> Source {
-  require 1 <= rows.size <= runs.max_side
-  proved require every row in rows { row.width() == width }
+  require 1 <= rows.size <= runs.max_side, rows.all(row => row.width() == width)
 
   Source { rows, width }
 }

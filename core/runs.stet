@@ -88,7 +88,7 @@ pub inline fn Row.fill_to(edit self, end: Position, coverage: Coverage) {
 }
 
 // Adds runs that go on from the row's end.
-pub inline fn Row.extend(edit self, more: [Run]) {
+internal inline fn Row.extend(edit self, more: [Run]) {
   require more.size > 0, more[0].end() > @width()
   proved require every i in 1..more.size {
     more[i - 1].end() < more[i].end() and more[i - 1].coverage() != more[i].coverage()
@@ -142,7 +142,7 @@ pub simd fn Row.extremes(self) -> (Coverage, Coverage) {
 
 // Returns each row's runs, from the one that has pixel x. A search waits for memory at each step,
 // so this takes a step in each of many rows at once.
-pub fn tails(rows: [SharedRow], x: Position) -> List<[Run]> {
+internal fn tails(rows: [SharedRow], x: Position) -> List<[Run]> {
   proved require every row in rows { x < row.width() }
   claim result.size == rows.size
   claim every y, row in rows { result[y] == row.runs[row.index_at(x)..] }

@@ -86,7 +86,7 @@ pub inline fn Axis.pixels_beside(self, line: i32) -> (Far, Far) {
   (to_pixel(before), to_pixel(after))
 }
 
-pub inline fn to_pixel(place: F64) -> Far {
+internal inline fn to_pixel(place: F64) -> Far {
   proved require place.abs() <= 5e16
 
   place.to_int(-farthest, farthest) else never

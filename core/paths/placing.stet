@@ -205,8 +205,7 @@ inline fn Layout.add_chain(
 }
 
 inline fn Layout.add_room(edit self, strand: u32, turn_count: u8, plan: ProofOnly<Plan>) {
-  require strand < @places.size and @places[strand] == unplaced
-  proved require @has_rooms(plan)
+  proved require @has_rooms(plan) and strand < @places.size and @places[strand] == unplaced
   proved require turn_count == plan.turns(strand).size
   claim @has_rooms(plan) and @turns == old @turns + plan.turns(strand)
   claim old @end <= @places[strand] <= @end

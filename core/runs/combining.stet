@@ -8,14 +8,16 @@ pub inline fn combined(
   rule: fn(Coverage, Coverage) -> Coverage,
 ) -> SharedRow {
   require a.width() == b.width()
-  proved require every flat: Coverage {
+  spec suits_shortcuts = every flat: Coverage {
     is_known_by_its_ends(ours => rule(ours, flat))
       and is_known_by_its_ends(theirs => rule(flat, theirs))
   }
 
   claim result.width() == a.width()
-  claim every x in 0..a.width() {
-    result.coverage_at(x) == rule(a.coverage_at(x), b.coverage_at(x))
+  claim if suits_shortcuts {
+    every x in 0..a.width() {
+      result.coverage_at(x) == rule(a.coverage_at(x), b.coverage_at(x))
+    }
   }
 
   if b.runs.size == 1 and keeps(ours => rule(ours, b.runs[0].coverage())) { return a }
@@ -25,11 +27,13 @@ pub inline fn combined(
   while i < a.runs.size {
     invariant row.width() <= a.width()
     invariant i == a.index_at(row.width()) and j == b.index_at(row.width())
-    invariant every x in 0..row.width() {
-      row.coverage_at(x) == rule(a.coverage_at(x), b.coverage_at(x))
+    invariant if suits_shortcuts {
+      every x in 0..row.width() {
+        row.coverage_at(x) == rule(a.coverage_at(x), b.coverage_at(x))
+      }
     }
 
-    decreases (a.runs.size - i, b.runs.size - j)
+    decreases a.width() - row.width()
 
     (ours, theirs) = (a.runs[i], b.runs[j])
     if a.runs.get(i + many) is some(later) and later.end() < theirs.end() {
@@ -73,13 +77,14 @@ inline fn Row.extend_until(
   first: Size,
   change: fn(Coverage) -> Coverage,
 ) -> Size {
-  proved require is_known_by_its_ends(change)
   proved require first == other.index_at(@width()) and first < other.index_at(column - 1)
   claim old @width() < @width() < column and @width() <= other.width()
   claim first + result == other.index_at(@width())
-  claim every x in 0..@width() {
-    @coverage_at(x)
-      == if x < old @width() { (old self).coverage_at(x) } else { change(other.coverage_at(x)) }
+  claim if is_known_by_its_ends(change) {
+    every x in 0..@width() {
+      @coverage_at(x)
+        == if x < old @width() { (old self).coverage_at(x) } else { change(other.coverage_at(x)) }
+    }
   }
 
   taken = other.runs[first..other.index_at(column - 1)]

@@ -1,9 +1,16 @@
 // Turns runs into pixels.
 part of runs
 
+pub fn Row.write_pixels(self, edit pixels: [Coverage]) {
+  require 0 < pixels.size and pixels.size == @width()
+  claim every x in 0..pixels.size { pixels[x] == @coverage_at(x) }
+
+  unpack(@runs, 0, edit pixels)
+}
+
 // Writes the coverage of the pixels from column `left`, which is in the first run, until `pixels`
 // is full.
-pub simd fn unpack(runs: [Run], left: Position, edit pixels: [Coverage]) {
+internal simd fn unpack(runs: [Run], left: Position, edit pixels: [Coverage]) {
   require runs.size > 0, left < runs[0].end(), left + pixels.size <= runs[runs.size - 1].end()
   proved require are_in_order(runs)
   claim is_spread(runs, left, 1, pixels, pixels.size)
@@ -11,9 +18,24 @@ pub simd fn unpack(runs: [Run], left: Position, edit pixels: [Coverage]) {
   spread<16>(runs, left, 1, edit pixels)
 }
 
+// Like `unpack`, with a byte for each channel. This isn't inline, since its guards would then be
+// part of generic code, which each importer has to prove again.
+internal simd fn unpack_channels(
+  runs: [Run],
+  left: Position,
+  channels: Channels,
+  edit out: [Coverage],
+) {
+  proved require are_in_order(runs) and runs.size > 0 and left < runs[0].end()
+  proved require out.size <= offset(runs, runs.size, left, channels)
+  claim is_spread(runs, left, channels, out, out.size)
+
+  spread<32>(runs, left, channels, edit out)
+}
+
 // Writes each pixel's coverage `copies` times, from column `left`, which is in the first run, until
 // `out` is full. It's fastest if most runs then have up to n bytes.
-pub inline fn spread<n>(runs: [Run], left: Position, copies: Channels, edit out: [Coverage]) {
+inline fn spread<n>(runs: [Run], left: Position, copies: Channels, edit out: [Coverage]) {
   proved require are_in_order(runs) and runs.size > 0 and left < runs[0].end()
   proved require out.size <= offset(runs, runs.size, left, copies)
   claim is_spread(runs, left, copies, out, out.size)
