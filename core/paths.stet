@@ -7,7 +7,7 @@
 // One sweep down the band finds each turn and its strand. The strands are then put in order, which
 // gives each turn its place. Following the boundary wall by wall would wait for memory at each
 // step.
-part paths/placing, paths/plans, paths/walls
+part paths/chains, paths/placing, paths/plans, paths/walls
 
 must only panic explicitly
 
