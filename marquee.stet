@@ -398,10 +398,6 @@ pub proof fn pixels_decide_equality(a: Selection, b: Selection) {
   claim a == b
 
   prove every y in 0..a.height { a.rows[y] == b.rows[y] } by {
-    prove every x in 0..a.width { a.rows[y].coverage_at(x) == b.rows[y].coverage_at(x) } by {
-      prove a.coverage_at(x, y) == b.coverage_at(x, y)
-    }
-
     runs.pixels_decide_equality(a.rows[y], b.rows[y])
   }
 }

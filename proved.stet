@@ -12,7 +12,6 @@ pub fn a_mask_reads_back(width: Side, height: Side, mask: [Coverage]) -> List<Co
   selection = Selection.from_mask(width, height, mask)
   again = selection.to_mask()
   prove every i in 0..mask.size { again[i] == mask[i] } by {
-    prove 0 <= i / width < height and i == i / width * width + i % width
     prove mask[i] == selection.coverage_at(i % width, i / width)
   }
 
@@ -54,8 +53,8 @@ pub fn dashes_leave_no_trace<T: Plain>(edit ants: Ants<T>, edit screen: [T], ste
 
   ants.show(edit screen)
   for pixels in steps {
-    invariant ants.is_shown() and ants.fits(screen) and identical(ants.picture, old screen)
-    invariant ants.spares_the_rest(old screen, screen)
+    // The dashes remember the first screen, and it has only changed under them.
+    invariant identical(ants.picture, old screen) and ants.spares_the_rest(old screen, screen)
 
     ants.advance(edit screen, pixels)
     ants.show(edit screen)

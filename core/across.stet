@@ -45,8 +45,6 @@ internal simd fn Across.blur<S: Sum>(
   // The middle of a long run stays flat, and so do the row's first and last runs at their far ends.
   var done: Size = 0, first: Size = 0, index: Size = 0
   loop {
-    invariant first <= index < source.size
-
     run = source[index]
     is_last = index == source.size - 1 or run.end() >= right + radius
     start = if index == 0 {

@@ -155,14 +155,12 @@ pub fn Ants.advance(edit self, edit screen: [T], pixels: Int = 1) fails WrongSiz
   if not @is_shown() { return }
   if @spot_count < many_spots {
     for index, strip in @strips {
-      invariant @spares_the_rest(old screen, screen)
       invariant if @is_drawn_on(old screen) { @is_drawn_on(screen) }
 
       paint_strip(edit screen[@bounds[index]..@bounds[index + 1]], strip, @style, @step, before)
     }
   } else {
     parallel.parts(edit screen, @bounds, (index, edit rows) => {
-      invariant @spares_the_rest(old screen, screen)
       invariant if @is_drawn_on(old screen) { @is_drawn_on(screen) }
 
       paint_strip(edit rows, @strips[index], @style, @step, before)

@@ -111,8 +111,6 @@ inline fn change_selected<S: Sample>(
     row,
     (_, run) => run.coverage() == 0,
     (first, end) => {
-      invariant spares(row, channels, old samples, samples)
-
       (left, right) = (row.start_of(first), row.start_of(end))
       prove every r in first..end { row.runs[r].coverage() != 0 }
       proof stretch_is_apart(row, first, end, channels)
@@ -140,10 +138,6 @@ proof fn stretch_is_apart(row: Row, first: Size, end: Size, channels: Channels) 
       if runs.is_in_run(row.runs, r, 0, channels, i) { first <= r < end }
     }
   }
-
-  runs.offsets_rise(row.runs, 0, channels)
-  prove row.start_of(first) * channels == runs.offset(row.runs, first, 0, channels)
-  prove row.start_of(end) * channels == runs.offset(row.runs, end, 0, channels)
 }
 
 // Coverages that are spread from any run on line up with the whole row's samples.
@@ -164,11 +158,6 @@ proof fn coverages_line_up(row: Row, first: Size, channels: Channels, coverages:
         coverages[i - start] == row.runs[r].coverage()
       }
     }
-  } by {
-    runs.offsets_rise(row.runs, 0, channels)
-    prove start == runs.offset(row.runs, first, 0, channels)
-    prove r >= first
-    prove runs.is_in_run(row.runs[first..], r - first, row.start_of(first), channels, i - start)
   }
 }
 

@@ -109,22 +109,6 @@ pub spec fn is_loop(rows: [SharedRow], turns: [Place]) -> Bool {
   }
 }
 
-pub proof fn empty_route(rows: [SharedRow], at: Place) {
-  claim is_route(rows, at, [], at)
-
-  unfold is_route(rows, at, [], at)
-  unfold is_side(rows, at, at)
-}
-
-proof fn sides_join(rows: [SharedRow], a: Place, b: Place, c: Place) {
-  require a.x == b.x, b.x == c.x, is_side(rows, a, b), is_side(rows, b, c)
-  claim is_side(rows, a, c)
-
-  unfold is_side(rows, a, b)
-  unfold is_side(rows, b, c)
-  unfold is_side(rows, a, c)
-}
-
 pub proof fn routes_join(
   rows: [SharedRow],
   a: Place,
@@ -135,12 +119,6 @@ pub proof fn routes_join(
 ) {
   require is_route(rows, a, first, b), is_route(rows, b, second, c)
   claim is_route(rows, a, first + second, c)
-
-  unfold is_route(rows, a, first, b)
-  unfold is_route(rows, b, second, c)
-  unfold is_route(rows, a, first + second, c)
-  prove second.size == 0 or is_step(rows, b, second[0])
-  sides_join(rows, reached(a, first, first.size), b, Place { x: b.x, y: (second.first() else c).y })
 }
 
 pub proof fn route_splits(rows: [SharedRow], from: Place, turns: [Place], to: Place, count: Int) {
@@ -148,21 +126,9 @@ pub proof fn route_splits(rows: [SharedRow], from: Place, turns: [Place], to: Pl
 
   spec middle = reached(from, turns, count)
   claim is_route(rows, from, turns[..count], middle) and is_route(rows, middle, turns[count..], to)
-
-  unfold is_route(rows, from, turns, to)
-  unfold is_route(rows, from, turns[..count], middle)
-  unfold is_route(rows, middle, turns[count..], to)
-  unfold is_side(rows, middle, middle)
 }
 
 pub proof fn route_closes(rows: [SharedRow], at: Place, turns: [Place]) {
   require is_route(rows, at, turns, at)
   claim is_loop(rows, turns)
-
-  unfold is_route(rows, at, turns, at)
-  unfold is_loop(rows, turns)
-  if turns.size > 0 {
-    prove is_step(rows, at, turns[0])
-    sides_join(rows, turns[turns.size - 1], at, Place { x: at.x, y: turns[0].y })
-  }
 }

@@ -29,7 +29,6 @@ pub inline fn packed(lanes: [u32; 8], kept: u8) -> [u32; 8] {
   }
 
   prove every k in 0..9 { front[..rank(kept, k)] == kept_lanes(lanes, kept, k) }
-  proof ones_are_ranked(kept)
   front
 }
 
@@ -66,10 +65,4 @@ proof fn table_is_right(kept: u8, k: Lane) {
   claim if has_bit(kept, k) { set_bits[kept][rank(kept, k)] == k }
 
   cases kept, k
-}
-
-proof fn ones_are_ranked(kept: u8) {
-  claim kept.count_ones() == rank(kept, 8)
-
-  unfold rank(kept, 8) 9
 }

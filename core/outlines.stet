@@ -136,8 +136,6 @@ fn find_routes(bands: [Band], tracing: ProofOnly<Tracing>) -> List<Route> {
   var is_taken = bands.map(band => List.filled(band.paths.size, false))
   var routes = List<Route>(), first_loop: Size = 0
   for top, band in bands {
-    invariant every route in routes { tracing.has_loops(route.legs, route.loop_ends) }
-
     var legs = List<Leg>(), loop_ends = List<Size>(), corner_count: Size = 0
     for opening in band.openings {
       invariant tracing.has_loops(legs, loop_ends) and corner_count == 2 * tracing.turns(legs).size
@@ -244,11 +242,7 @@ inline fn turn_count(legs: [Leg], tracing: ProofOnly<Tracing>) -> Size {
   claim result == tracing.turns(legs).size
 
   var count: Size = 0
-  for _done, leg in legs {
-    invariant count == tracing.turns(legs[.._done]).size
-
-    count += leg.end - leg.start
-  }
+  for leg in legs { count += leg.end - leg.start }
 
   count
 }
@@ -326,7 +320,6 @@ inline fn write_sides(turns: [Turn], top: Position, edit x: i32, edit sides: [Co
   }
 
   for k, turn in turns {
-    invariant has_turns(sides, turns[..k].map(each => each.place(top)), 0)
     invariant if k == 0 { x == old x } else { sides[0].x == old x and x == sides[2 * k - 1].x }
 
     y = i32(top + turn.line())
@@ -348,23 +341,6 @@ inline fn close_loop(
   claim goes_along(tracing.rows, corners)
 
   corners[0].x = corners[corners.size - 1].x
-  proof unfold boundaries.is_loop(tracing.rows, turns)
-  prove every i in 0..corners.size {
-    is_side(
-      tracing.rows,
-      corners[i].place(),
-      corners[if i + 1 < corners.size { i + 1 } else { 0 }].place(),
-    )
-  } by {
-    k = if i + 1 < corners.size { (i + 1) / 2 } else { 0 }
-    prove boundaries.is_step(
-      tracing.rows,
-      turns[if k == 0 { turns.size - 1 } else { k - 1 }],
-      turns[k],
-    )
-  }
-
-  proof unfold goes_along(tracing.rows, corners)
 }
 
 inline fn bounds_of(corners: [Corner], after: Corner) -> Bounds {

@@ -116,7 +116,6 @@ pub fn trace_band(rows: [SharedRow], top: Size, bottom: Size) -> Band {
   proof start_is_sound(rows, top)
   for wall in 0..above.count {
     invariant sweep.strands.size == wall
-    invariant every w in 0..wall { above.strands[w] == w }
     invariant every w in 0..wall {
       sweep.strands[w].next == w
         and sweep.strands[w].leaves == (w % 2 == 0)
@@ -137,7 +136,6 @@ pub fn trace_band(rows: [SharedRow], top: Size, bottom: Size) -> Band {
     swap(edit above, edit below)
   }
 
-  proof walls_are_right(rows, bottom - 1)
   sweep.finish(entering, above.strands[..above.count], proof_only(bottom))
 }
 
@@ -163,7 +161,6 @@ fn Sweep.cross(edit self, above: Walls, edit below: Walls, line: u8, upcoming: [
   proved require @has_reached(y, above) and below.are(walls_at(@plan.rows, y))
   claim @plan.rows == old @plan.rows and @plan.top == old @plan.top and @has_reached(y + 1, below)
 
-  proof walls_are_right(@plan.rows, y - 1)
   proof walls_are_right(@plan.rows, y)
   pairs = (above.count + below.count) / 2
   first_peak = @strands.size
@@ -220,14 +217,11 @@ fn pair_walls(
   for pair in 0..found.size {
     invariant plan.rows == old plan.rows and plan.top == old plan.top
     invariant are_merged(upper_walls, i, lower_walls, j) and i + j == 2 * pair
-    invariant count <= pair and plan.found == old plan.found + found[..count]
     invariant peak == plan.courses.size
       and peak <= first_peak + j
       and peak % 2 == 0
       and peak >= plan.entering()
     invariant plan.is_sound()
-    invariant plan.has_links(strands)
-    invariant plan.has_few_turns(y + 1)
     invariant plan.is_crossing(y, above_strands, i, below_strands, j)
 
     upcoming.prefetch(8 * pair)

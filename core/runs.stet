@@ -105,10 +105,7 @@ internal inline fn Row.extend(edit self, more: [Run]) {
   }
 
   @fill_to(more[0].end(), more[0].coverage())
-  spec joined = self
   @runs.extend(more[1..])
-  prove every r in 0..more.size { @runs[joined.runs.size - 1 + r] == more[r] }
-  prove every x in 0..joined.width() { @coverage_at(x) == joined.coverage_at(x) }
 }
 
 pub fn Row.reserve(edit self, run_count: Size) { @runs.reserve_exact(run_count) }
@@ -164,15 +161,6 @@ internal fn tails(rows: [SharedRow], x: Position) -> List<[Run]> {
       }
 
       for i, edit search in searches {
-        invariant every k in 0..searches.size {
-          rows[first + k].is_narrowed(
-            x,
-            searches[k],
-            counts[k],
-            if k < i { most - most / 2 } else { most },
-          )
-        }
-
         step = counts[i] / 2
         search = search[step * Int(search[max(step - 1, 0)].end() <= x)..]
         counts[i] -= step
@@ -225,8 +213,6 @@ proof fn first_runs_agree(a: Row, b: Row, count: Size) {
     // Where the shorter of the two runs ends, the coverage changes, so the other ends there too.
     end = min(a.runs[count - 1].end(), b.runs[count - 1].end())
     prove a.index_at(end - 1) == count - 1 and b.index_at(end - 1) == count - 1
-    prove a.coverage_at(end - 1) == b.coverage_at(end - 1)
     prove end == a.width() or a.coverage_at(end) == b.coverage_at(end)
-    prove a.runs[count - 1].end() == b.runs[count - 1].end()
   }
 }

@@ -124,6 +124,7 @@ simd fn walk(corners: [Corner], pieces: [Piece], projection: Projection, period:
     first = next
     batch.clear()
     while not batch.is_full() and pieces.get(next) is some(piece) {
+      // An empty batch has room for any piece, so each takes at least one.
       invariant first <= next <= pieces.size and (next > first or not batch.is_full())
 
       for at in piece.start..piece.end by 8 { corners.prefetch(at + 512) }

@@ -12,9 +12,7 @@ fn paint_strip<T: Plain>(edit rows: [T], strip: Strip, style: Style<T>, step: Si
   }
 
   var start: Size = 0
-  for _done, group in strip.groups {
-    invariant start == if _done == 0 { 0 } else { strip.groups[_done - 1].end }
-    invariant before is not none or start <= strip.spots.size
+  for group in strip.groups {
     invariant every at in 0..rows.size {
       if style.has_color(old rows, at)
           or (before is none and has_item(strip.spots[..start], style.light.size, at)) {
@@ -80,9 +78,7 @@ fn paint<T: Plain>(edit rows: [T], spots: [Spot], early: [T], late: [T]) {
     })
   } else {
     colors = [early, late]
-    each_spot(edit rows, spots, early.size, (_i, spot, edit pixel) => {
-      invariant is_painted(rows, spots, _i, early, late)
-
+    each_spot(edit rows, spots, early.size, (_, spot, edit pixel) => {
       for k, value in colors[Int(spot.is_late())] { pixel[k] = value }
     })
   }
@@ -116,8 +112,6 @@ fn restore<T: Plain>(edit rows: [T], spots: [Spot], channels: Channels, covered:
     })
   } else {
     each_spot(edit rows, spots, channels, (i, _, edit pixel) => {
-      invariant is_restored(rows, spots, i, channels, covered)
-
       for k, value in covered.chunk(i, channels) { pixel[k] = value }
     })
   }

@@ -42,9 +42,6 @@ proof fn exit_is_entry(tracing: Tracing, index: Int, wall: u32) {
     if wall % 2 == 1 { tracing.top(next) } else { tracing.bottom(next) },
     wall,
   ) == tracing.exit(index, wall)
-
-  unfold paths.walls_at(tracing.rows, -1)
-  unfold paths.walls_at(tracing.rows, tracing.rows.size)
 }
 
 spec fn Tracing.band_turns(self, index: Int) -> [Place] {

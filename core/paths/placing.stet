@@ -165,19 +165,18 @@ inline fn Layout.add_chain(
     boundaries.is_loop(plan.rows, @turns[old @end..])
   }
 
-  proof boundaries.empty_route(plan.rows, plan.from(first))
   var at = first, least = u32.max_value()
   loop {
     invariant @has_rooms(plan) and @extends(old self, plan, first)
-    invariant at < strands.size and @places[at] == unplaced
     invariant at == first
       or (@places[first] != unplaced
         and plan.previous(at) != -1
         and @places[plan.previous(at)] != unplaced)
-    invariant plan.previous(first) == -1 or @places[plan.previous(first)] == unplaced
     invariant every s in 0..strands.size { s == at or s == first or @is_like_previous(plan, s) }
     invariant least == u32.max_value()
       or (least < strands.size and old @end <= @places[least] <= @end)
+
+    // The turns that have been added so far lead from the first strand to this one.
     invariant is_route(plan.rows, plan.from(first), @turns[old @end..], plan.from(at))
     decreases @places.count(place => place == unplaced)
 
@@ -235,7 +234,6 @@ inline fn Layout.fill(take self, found: [Found], plan: ProofOnly<Plan>) -> List<
   spec layout = self
   var turns = List.filled(@end, Turn(0, 0)), places = take @places
   for _done, each in found {
-    invariant places.size == layout.places.size
     invariant every s in 0..places.size {
       count = turns_of(found[.._done], plan.top, s).size
       places[s] == if s % 2 == 1 { layout.places[s] + count } else { layout.places[s] - count }
@@ -248,8 +246,6 @@ inline fn Layout.fill(take self, found: [Found], plan: ProofOnly<Plan>) -> List<
 
     proof turn_is_in_its_strand(found, plan.top, _done)
     (place, down) = (Int(places[each.strand]), Int(each.strand & 1))
-    prove down == each.strand % 2
-    prove 0 <= place + down - 1 < turns.size and layout.owners[place + down - 1] == each.strand
     turns[place + down - 1] = each.turn
     places[each.strand] = u32(place + 2 * down - 1)
   }

@@ -149,23 +149,7 @@ spec fn are_merged(above: [Int], i: Int, below: [Int], j: Int) -> Bool {
     and (j == 0 or i == above.size or below[j - 1] <= above[i])
 }
 
-// A wall is a side.
-proof fn wall_is_side(rows: [SharedRow], y: Int, wall: Int) {
-  require 0 <= wall < walls_at(rows, y).size
-
-  spec x = walls_at(rows, y)[wall]
-  spec upper = Place { x, y }
-  spec lower = Place { x, y: y + 1 }
-  claim if wall % 2 == 1 { is_side(rows, upper, lower) } else { is_side(rows, lower, upper) }
-
-  walls_are_right(rows, y)
-  prove is_just_before(walls_at(rows, y), wall, x - 1)
-    and is_just_before(walls_at(rows, y), wall + 1, x)
-  unfold is_side(rows, upper, lower)
-  unfold is_side(rows, lower, upper)
-}
-
-// So is a stretch of line y that's past an odd number of walls on just one of its sides.
+// A stretch of line y is a side if it's past an odd number of walls in just one of its two rows.
 proof fn level_is_side(rows: [SharedRow], y: Int, i: Int, j: Int, from: Int, to: Int) {
   require i % 2 != j % 2, if j % 2 == 1 { from <= to } else { to <= from }
   require 0 <= from <= runs.max_side, 0 <= to <= runs.max_side
@@ -176,27 +160,6 @@ proof fn level_is_side(rows: [SharedRow], y: Int, i: Int, j: Int, from: Int, to:
   claim is_side(rows, Place { x: from, y }, Place { x: to, y })
 
   walls_are_right(rows, y - 1)
-  walls_are_right(rows, y)
-  prove every x in min(from, to)..max(from, to) {
-    is_half_selected(rows, x, y - 1) == (i % 2 == 1)
-      and is_half_selected(rows, x, y) == (j % 2 == 1)
-  }
-
-  unfold is_side(rows, Place { x: from, y }, Place { x: to, y })
-}
-
-// A route with one turn, whose vertical sides may be empty.
-proof fn short_route(rows: [SharedRow], from: Place, turn: Place, to: Place) {
-  spec corner = Place { x: from.x, y: turn.y }
-
-  require from == corner or is_side(rows, from, corner), is_side(rows, corner, turn)
-  require turn.x == to.x, turn == to or is_side(rows, turn, to)
-
-  claim is_route(rows, from, [turn], to)
-
-  unfold is_route(rows, from, [turn], to)
-  unfold is_side(rows, from, from)
-  unfold is_side(rows, to, to)
 }
 
 // A strand turns to meet its mate.
@@ -226,14 +189,7 @@ proof fn valley_is_sound(plan: Plan, y: Int, strands: [u32], i: Int, j: Int, eac
   course = plan.courses[s]
   walls_are_right(plan.rows, y - 1)
   level_is_side(plan.rows, y, i + 1, j, course.tip.x, turn.x)
-  short_route(plan.rows, course.tip, turn, turn)
-  unfold plan.is_sound()
   boundaries.routes_join(plan.rows, course.head, plan.turns(s), course.tip, [turn], turn)
-  prove every t in 0..plan.courses.size {
-    after.turns(t) == if t == s { plan.turns(t) + [turn] } else { plan.turns(t) }
-  }
-
-  unfold after.is_sound()
 }
 
 // Two strands start, at the walls j and j + 1 below line y.
@@ -263,27 +219,9 @@ proof fn peak_is_sound(plan: Plan, y: Int, i: Int, j: Int, each: Found) {
   claim if plan.has_few_turns(y + 1) and y >= plan.top { after.has_few_turns(y + 1) }
 
   (rows, turn) = (plan.rows, each.turn.place(plan.top))
-  (up, down) = (after.courses[peak], after.courses[peak + 1])
   walls_are_right(rows, y)
-  wall_is_side(rows, y, j)
-  wall_is_side(rows, y, j + 1)
   level_is_side(rows, y, i, j + 1, below[j + j % 2], turn.x)
-  unfold plan.is_sound()
   new_strands_have_no_turns(plan.found, plan.top, peak)
-  new_strands_have_no_turns(plan.found, plan.top, peak + 1)
-  prove after.turns(each.strand) == [turn] and after.turns(peak + j % 2) == []
-  if j % 2 == 0 {
-    short_route(rows, down.head, turn, down.tip)
-    unfold is_route(rows, up.tip, [], up.head)
-  } else {
-    short_route(rows, up.tip, turn, up.head)
-    unfold is_route(rows, down.head, [], down.tip)
-  }
-
-  prove is_route(rows, up.tip, after.turns(peak), up.head)
-  prove is_route(rows, down.head, after.turns(peak + 1), down.tip)
-  prove every t in 0..peak { after.turns(t) == plan.turns(t) }
-  unfold after.is_sound()
 }
 
 // A strand goes on to the wall j below line y, and turns if that's in another column.
@@ -317,31 +255,11 @@ proof fn wall_is_sound(plan: Plan, y: Int, strands: [u32], i: Int, j: Int, each:
   added = [turn][..Int(upper.x != lower.x)]
   walls_are_right(rows, y - 1)
   walls_are_right(rows, y)
-  wall_is_side(rows, y, j)
-  level_is_side(
-    rows,
-    y,
-    i + Int(upper.x < lower.x),
-    j + Int(upper.x >= lower.x),
-    upper.x + lower.x - turn.x,
-    turn.x,
-  )
-  unfold plan.is_sound()
   if i % 2 == 1 {
-    short_route(rows, upper, turn, lower)
-    unfold is_route(rows, upper, [], lower)
     boundaries.routes_join(rows, head, plan.turns(s), upper, added, lower)
-    prove after.turns(s) == plan.turns(s) + added
   } else {
-    short_route(rows, lower, turn, upper)
-    unfold is_route(rows, lower, [], upper)
     boundaries.routes_join(rows, lower, added, upper, plan.turns(s), head)
-    prove after.turns(s) == added + plan.turns(s)
   }
-
-  prove is_route_of(rows, s, head, after.turns(s), lower)
-  prove every t in 0..plan.courses.size { t == s or after.turns(t) == plan.turns(t) }
-  unfold after.is_sound()
 }
 
 proof fn start_is_sound(rows: [SharedRow], top: Int) {
@@ -349,11 +267,4 @@ proof fn start_is_sound(rows: [SharedRow], top: Int) {
   claim plan.is_sound()
 
   walls_are_right(rows, top - 1)
-  prove every s in 0..plan.courses.size {
-    is_route_of(rows, s, plan.courses[s].head, plan.turns(s), plan.courses[s].tip)
-  } by {
-    boundaries.empty_route(rows, plan.courses[s].head)
-  }
-
-  unfold plan.is_sound()
 }

@@ -65,7 +65,6 @@ simd fn find_walls(runs: [Run], edit columns: [u32]) -> Size {
   }
 
   for i in at + 1..runs.size {
-    invariant 0 <= count <= i
     invariant columns[..count] == walls_before(runs, i)
 
     columns[count] = u32(runs[i - 1].end())
@@ -128,7 +127,6 @@ spec fn is_just_before(walls: [Int], wall: Int, x: Int) -> Bool {
 proof fn walls_are_right(rows: [SharedRow], y: Int) {
   claim are_walls_of(rows, y, walls_at(rows, y))
 
-  unfold walls_at(rows, y)
   if 0 <= y < rows.size { first_walls_are_right(rows[y], rows[y].runs.size + 1) }
 }
 
@@ -150,8 +148,5 @@ proof fn first_walls_are_right(row: Row, count: Int) {
     }
   }
 
-  if count > 1 {
-    first_walls_are_right(row, count - 1)
-    prove every x in row.start_of(count - 2)..reached { row.index_at(x) == count - 2 }
-  }
+  if count > 1 { first_walls_are_right(row, count - 1) }
 }

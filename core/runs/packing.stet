@@ -27,6 +27,7 @@ simd fn pack_into(left: Position, pixels: [Coverage], edit runs: [u32]) -> Size 
 
   var count: Size = 0, at: Size = 0
   while at + 33 <= pixels.size {
+    // It has written the runs that end before pixel `at`.
     invariant count <= at < pixels.size
     invariant runs[..count] == packed_bits(left, pixels, at)
 
@@ -34,7 +35,6 @@ simd fn pack_into(left: Position, pixels: [Coverage], edit runs: [u32]) -> Size 
 
     // Bit k is set if a run ends with pixel `at + k`.
     ends = masks.bitmask_x32(k => pixels[at + k] != pixels[at + k + 1])
-    prove every x in at..at + 32 { has_bit(ends, x - at) == (pixels[x] != pixels[x + 1]) }
     if ends != 0 {
       start = Run(left + at, 0).bits
       for group in 0..4 {
@@ -47,7 +47,6 @@ simd fn pack_into(left: Position, pixels: [Coverage], edit runs: [u32]) -> Size 
           candidates[k] = start + u32((8 * group + k + 1) * 256) + pixels[first + k]
         }
 
-        prove every k in 0..8 { has_bit(kept, k) == has_bit(ends, 8 * group + k) }
         prove every k in 0..9 {
           packed_bits(left, pixels, first + k)
             == packed_bits(left, pixels, first) + lanes.kept_lanes(candidates, kept, k)
@@ -67,7 +66,6 @@ simd fn pack_into(left: Position, pixels: [Coverage], edit runs: [u32]) -> Size 
   }
 
   for x in at + 1..pixels.size {
-    invariant count < x
     invariant runs[..count] == packed_bits(left, pixels, x - 1)
 
     runs[count] = Run(left + x, pixels[x - 1]).bits
@@ -127,14 +125,11 @@ pub fn from_mask(mask: [Coverage], width: Side, height: Side) -> List<SharedRow>
 
   var rows = List.filled(height, uniform(width, 0))
   rows.parallel_chunks(32, (top, edit band) => {
-    invariant every y in 0..min(top, height) { rows[y].is_line_of(mask, width, y) }
-
     var packer = Packer()
     for i in 0..band.size {
       invariant every k in 0..i { band[k].is_line_of(mask, width, top + k) }
 
       row = packer.pack(0, mask.chunk(top + i, width))
-      prove row.is_line_of(mask, width, top + i)
       band[i] = if i > 0 and band[i - 1].value == row { band[i - 1] } else { Frozen.of(row) }
     }
   })

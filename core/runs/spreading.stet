@@ -51,7 +51,6 @@ inline fn spread<n>(runs: [Run], left: Position, copies: Channels, edit out: [Co
     (next, at) = (next + 1, end)
     while next + 16 <= runs.size and (runs[next + 15].end() - left) * copies + n <= out.size {
       invariant 0 < next <= runs.size and at == min(offset(runs, next, left, copies), out.size)
-      invariant is_spread(runs, left, copies, out, at)
 
       runs.prefetch(next + 256)
       spread_16<n>(runs, next, left, copies, edit out)
@@ -88,7 +87,6 @@ inline fn spread_16<n>(
     }
 
     start = (before[i].end() - left) * copies
-    prove start == offset(runs, next + i, left, copies)
     write_vector<n>(edit out[start..start + n], block[i].coverage())
   }
 
