@@ -41,6 +41,24 @@ fn check_adjusting(selection: Selection, mask: [u8]) {
   verify(photo == mask, "white is mixed into black by each pixel's coverage")
 }
 
+// Tests run vector code a lane at a time, so this mixes the wider samples with real instructions.
+fn check_wide_samples() {
+  mask = List.filled_by(width, x => u8.wrap(x))
+  ramps = Selection.from_mask(width, 1, mask)
+  var words = List<u16>.filled(width * 3, 0)
+  var floats = List.filled_by(width * 3, i => if i % 3 == 2 { F32.infinity() } else { 0.0 })
+  ramps.adjust(edit words, 3, (_, _, edit samples) => samples.fill(65_535))
+  ramps.adjust(edit floats, 3, (_, _, edit samples) => {
+    for edit sample in samples { sample += 1.0 }
+  })
+
+  for i in 0..width * 3 {
+    verify(words[i] == 257 * u16(mask[i / 3]), "words are mixed by their coverage")
+    expected = if i % 3 == 2 { F32.infinity() } else { F32(mask[i / 3]) / 255.0 }
+    verify(floats[i] == expected, "floats are mixed by their coverage")
+  }
+}
+
 fn check_growing(selection: Selection, mask: [u8]) {
   (grown, radius) = (selection.grown(70), 70)
   for y in 0..height by 199 {
@@ -131,6 +149,7 @@ fn main() {
   selection = select()
   check(selection)
   check(speckle(selection))
+  check_wide_samples()
   check_feathering()
   check_longest_loop()
   check_huge_view()
