@@ -21,6 +21,7 @@
 - Feathering by a radius fades an edge over that many pixels on each side, and no farther. It's close to a Gaussian blur whose deviation is a third of the radius.
 - The photo's frame isn't an edge for shrinking or feathering, but it is for the outline.
 - Every channel is mixed alike, by its stored value. To leave alpha alone, have the adjustment skip it.
+- In an F32 photo, a partly selected sample is infinite if its original or adjusted value is. It's NaN only if one of those is, or if they're opposite infinities.
 - An empty selection has an outline with no loops, and isn't reported as faint.
 - Pixels that only touch at a corner have separate loops.
 - Dashes are one screen pixel thick, lie just inside the selection, and keep their length at any zoom. They go clockwise around a shape, and the other way around a hole. Where a loop closes, one dash may be longer or shorter.

@@ -77,17 +77,27 @@ bench/editor.stet does an editor's work three times over: twelve shapes, growing
 A run takes four bytes, and selections share the rows that adding or subtracting leaves alone, so keeping old ones for undo is cheap. A radius that's far larger than one of the photo's sides is slow to feather by: 65,535 takes a second or more on that photo, and far longer on a strip that's millions of pixels long.
 
 ## What's proved
-- `adjust` and `blend` fail only for a buffer of the wrong size, and then alter nothing.
-- Inverting gives each pixel 255 minus its coverage, and inverting twice restores a selection exactly.
-- `outline` fails exactly when some pixel is selected and none is at least half selected.
+These hold for every input, of the code that really runs, whenever a call returns.
 
-These are about calls that return, and a pixel's coverage there is what `coverage_at` gives. That it matches the mask that a selection was made from is only tested.
+- **Masks.** `from_mask` gives each pixel the mask's coverage, and `to_mask` writes what `coverage_at` gives, so each undoes the other. Selections of one size are equal if all their pixels are. A row's runs are in order, none is empty, and neighbors differ.
+- **Adjusting.** `adjust` and `blend` never alter a pixel whose coverage is 0, whatever the adjustment and the type of sample. They fail only for a buffer of the wrong size, and then alter nothing. The formulas that mix u8 and u16 samples give the nearest value. That each selected pixel is adjusted, and mixed with its own original, is only tested.
+- **Combining.** `plus` gives each pixel the sum of its two coverages, up to 255. `minus` gives their difference, down to 0, and `intersection` the weaker. They fail only if the sizes differ.
+- **Inverting** gives each pixel 255 minus its coverage, and inverting twice restores a selection exactly.
+- **Outlines.** `outline` fails exactly when some pixel is selected and none is at least half selected. Every side of every loop has pixels that are at least half selected all along its right, and none along its left. That no part of the boundary is left out, or traced twice, is only tested.
+- **Dashes.** `show`, `advance` and `hide` change only the dashes' own pixels, which stay the same ones. `show` sets each of their channels from the light or the dark color. However often they're shown and advanced, hiding them puts the screen back exactly. These calls fail only for a screen of the wrong size, and then change nothing. That's proved for screens of u8, u16, u32 and F32. That their own pixels are the ones just inside the outline is only tested, and so is the pattern of light and dark.
 
-A row's runs are in order, none is empty, and neighbors differ. That's checked on every call for the runs that come from a mask, growing, shrinking or feathering, and proved for the rest.
+Every loop in the package is proved to end. `from_mask`, `to_mask`, `inverted`, `plus`, `minus`, `intersection` and `blend` are proved never to panic.
+
+The claims are in marquee.stet, core/ants.stet and proved.stet, and `stet prove --list-claims` lists them. They assume the claims of Stet's standard library, and that a parallel loop gives a plain loop's result. They don't cover running out of memory.
 
 ## What's only tested
-That `adjust` and `blend` never alter a pixel whose coverage is 0 is a tested claim, which has no proof yet. How they mix the selected pixels is only tested too.
+Three claims are tested and not proved: that an outline has each edge of the boundary just once, that it's in the form that drawing relies on, and that the dashes cover just the screen pixels inside it, at any zoom. They're checked on the calls that the tests make, apart from the largest.
 
-Shapes, combining, growing, shrinking, feathering, the outline's path and the dashes' pixels are each compared with a plain version in tests/, on generated inputs. So are showing, advancing and hiding the dashes in any order. test/large.stet checks adjusting, inverting, growing, shrinking, feathering and the dashes on 96 megapixels.
+Shapes, growing, shrinking, feathering, the mixing of selected pixels, the order of an outline's loops and the dashes' pattern are each compared with a plain version in tests/, on generated inputs. F32 photos are also tried with huge, infinite and NaN samples. test/large.stet checks adjusting, inverting, growing, shrinking, feathering and the dashes on 96 megapixels, and the mixing of each type of sample in real vector code.
 
-That each row is as wide as its photo is checked whenever a selection is made. Indexes and sums that the compiler can't prove safe are checked as they run.
+slow/importing.sh runs the example above from a new project, and proves claims there that rely on this package's.
+
+## What's checked as it runs
+That each row is as wide as its photo is checked whenever a selection is made. Tracing checks that it doesn't take a path across a band twice, and that check is why it's proved to end.
+
+`stet add` reports 126 unproved guards, which are the indexes, sums and conditions that are checked as they run. Most are in joining an outline's loops, finding its screen pixels and drawing shapes. There are no calls of `panic`. It also reports 2 loops that may not end, since their proofs rest on claims, which it leaves out of that count.
