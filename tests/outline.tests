@@ -97,6 +97,11 @@ test "a selection that's feathered until it's faint is reported" {
   expect spot.feathered(15).outline() fails TooFaint { .. }
 }
 
+test "a selection that's feathered until it would round to nothing is reported" {
+  dot = Selection.rectangle(9, 9, Point { x: 4.0, y: 4.0 }, Point { x: 5.0, y: 5.0 })
+  expect dot.feathered(30).outline() fails TooFaint { strongest: 1 }
+}
+
 test "faint means from 1 to 127" {
   expect Selection.from_mask(1, 1, [0]).outline().loop_count() == 0
   expect Selection.from_mask(1, 1, [1]).outline() fails TooFaint { strongest: 1 }
