@@ -272,6 +272,9 @@ pub fn Selection.shrunk(self, radius: Radius) -> Selection {
 // Softens each edge, so that it fades over `radius` pixels on both sides. The photo's own frame
 // isn't an edge, so a sky stays fully selected up to it.
 pub fn Selection.feathered(self, radius: Radius) -> Selection {
+  // Softening never loses a selection, so it has an outline afterward, or is reported as too faint.
+  claim if @has_pixel_of_at_least(1) { result.has_pixel_of_at_least(1) }
+
   rows = feathering.feather(@rows, @width, radius, feathering.best_tiling(radius))
   Selection { width: @width, height: @height, rows }
 }
