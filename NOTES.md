@@ -19,6 +19,7 @@
 - Intersecting keeps the weaker coverage.
 - Growing and shrinking use a disc, and keep a soft edge soft.
 - Feathering by a radius fades an edge over that many pixels on each side, and no farther. It's close to a Gaussian blur whose deviation is a third of the radius.
+- If feathering would round every pixel to 0, the pixels that were selected keep a coverage of 1. So the selection is reported as too faint, and doesn't silently vanish.
 - The photo's frame isn't an edge for shrinking or feathering, but it is for the outline.
 - Every channel is mixed alike, by its stored value. To leave alpha alone, have the adjustment skip it.
 - In an F32 photo, a partly selected sample is infinite if its original or adjusted value is. It's NaN only if one of those is, or if they're opposite infinities.

@@ -271,11 +271,32 @@ pub fn Selection.shrunk(self, radius: Radius) -> Selection {
 
 // Softens each edge, so that it fades over `radius` pixels on both sides. The photo's own frame
 // isn't an edge, so a sky stays fully selected up to it.
+//
+// If every pixel would round to 0, the selected ones keep a coverage of 1, so that `outline` still
+// reports the selection as too faint.
 pub fn Selection.feathered(self, radius: Radius) -> Selection {
   // Softening never loses a selection, so it has an outline afterward, or is reported as too faint.
   claim if @has_pixel_of_at_least(1) { result.has_pixel_of_at_least(1) }
 
   rows = feathering.feather(@rows, @width, radius, feathering.best_tiling(radius))
+  soft = Selection { width: @width, height: @height, rows }
+  if soft.is_empty() { @barely_selected() } else { soft }
+}
+
+fn Selection.is_empty(self) -> Bool {
+  claim result == not @has_pixel_of_at_least(1)
+
+  @rows.all(row => row.extremes().1 == 0)
+}
+
+fn Selection.barely_selected(self) -> Selection {
+  claim result.is_same_size_as(self)
+  claim every y in 0..@height {
+    every x in 0..@width { result.coverage_at(x, y) == min(@coverage_at(x, y), 1) }
+  }
+
+  faintest = runs.uniform(@width, 1)
+  rows = @rows.map(row => runs.combined(row, faintest, (ours, theirs) => min(ours, theirs)))
   Selection { width: @width, height: @height, rows }
 }
 

@@ -40,7 +40,12 @@ fn plain_feather(mask: Mask, radius: Int) -> List<F64> {
 }
 
 fn expect_plain_feather(mask: Mask, radius: Int) {
-  exact = plain_feather(mask, radius)
+  exact = if rounded_blur(mask, radius).strongest() == 0 {
+    mask.pixels.map(coverage => F64(min(coverage, 1)))
+  } else {
+    plain_feather(mask, radius)
+  }
+
   for i, coverage in mask.selection().feathered(radius).to_mask() {
     // It's rounded to a 257th between the two directions, and to a whole number at the end.
     expect F64(coverage).is_near(exact[i], 0.503)
@@ -83,12 +88,18 @@ fn exact_blur(line: [Int], radius: Int, from: Int, to: Int) -> List<Int> {
   sums.map(sum => rescale(sum, weight, from, to))
 }
 
-fn exact_feather(mask: Mask, radius: Int) -> Selection {
+fn rounded_blur(mask: Mask, radius: Int) -> Selection {
   rows = mask.pixels.chunks(mask.width)
     .map(row => exact_blur(row.map(each => Int(each)), radius, 255, 65_535))
   columns =
     List.filled_by(mask.width, x => exact_blur(rows.map(row => row[x]), radius, 65_535, 255))
   Mask.of(mask.width, mask.height, (x, y) => u8(columns[x][y])).selection()
+}
+
+fn exact_feather(mask: Mask, radius: Int) -> Selection {
+  blurred = rounded_blur(mask, radius)
+  if blurred.strongest() > 0 { return blurred }
+  Mask.of(mask.width, mask.height, (x, y) => min(mask.at(x, y), 1)).selection()
 }
 
 type Long = Int where 1 <= it <= 150
