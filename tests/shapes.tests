@@ -107,6 +107,13 @@ test "lassos that share an edge join with no seam" (top: Eighths, bottom: Eighth
   expect left.plus(right) == Selection.everything(12, 12)
 }
 
+test "a rectangle joins a lasso below it with no seam" {
+  sky = Selection.rectangle(2, 3, point(0.0, 0.0), point(2.0, 1.22))
+  ground =
+    Selection.lasso(2, 3, [point(0.0, 1.22), point(2.0, 1.22), point(2.0, 3.0), point(0.0, 3.0)])
+  expect sky.plus(ground).to_mask() == [255, 255, 255, 255, 255, 255]
+}
+
 test "a lasso with no area selects nothing" {
   line = [point(1.0, 1.0), point(4.0, 3.0)].list()
   expect Selection.lasso(5, 5, line[..each(0..3)]) == Selection.nothing(5, 5)
