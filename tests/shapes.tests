@@ -1,5 +1,6 @@
 import marquee { BadPoint, Point, Selection }
 import math { pi }
+import random
 import ./masks { Mask, Small }
 
 // In eighths of a pixel, on a small photo or a little way off it.
@@ -112,6 +113,53 @@ test "a rectangle joins a lasso below it with no seam" {
   ground =
     Selection.lasso(2, 3, [point(0.0, 1.22), point(2.0, 1.22), point(2.0, 3.0), point(0.0, 3.0)])
   expect sky.plus(ground).to_mask() == [255, 255, 255, 255, 255, 255]
+}
+
+// Any fraction of a pixel, on the photo or a little way off it.
+fn anywhere(width: Int, height: Int, edit rng: random.Rng) -> Point {
+  x = F64(width + 2) * rng.float() - 1.0
+  point(x, F64(height + 2) * rng.float() - 1.0)
+}
+
+type Tool = rectangle | lasso
+
+fn Tool.box(self, width: Int, height: Int, a: Point, b: Point) -> Selection {
+  match self {
+    :rectangle => Selection.rectangle(width, height, a, b)
+    :lasso => Selection.lasso(width, height, [a, point(b.x, a.y), b, point(a.x, b.y)])
+  }
+}
+
+// Enough rows for several bands.
+type Tall = Int where 1 <= it <= 150
+
+test "boxes that share an edge join with no seam, whichever tools drew them" (
+  width: Small,
+  height: Tall,
+  first: Tool,
+  second: Tool,
+  seed: u32,
+) {
+  var rng = random.new(seed)
+  (start, cut, end) = (point(-2.0, -2.0), anywhere(width, height, edit rng), point(200.0, 200.0))
+  (first_end, second_start) =
+    each((point(end.x, cut.y), point(start.x, cut.y)), (point(cut.x, end.y), point(cut.x, start.y)))
+  one = first.box(width, height, start, first_end)
+  other = second.box(width, height, second_start, end)
+  expect one.plus(other) == Selection.everything(width, height)
+}
+
+test "subtracting a box leaves no ghost of a shape that fits in it" (
+  width: Small,
+  height: Tall,
+  tool: Tool,
+  seed: u32,
+) {
+  var rng = random.new(seed)
+  a = anywhere(width, height, edit rng)
+  b = anywhere(width, height, edit rng)
+  shape = each(Selection.ellipse(width, height, a, b), Tool.lasso.box(width, height, a, b))
+  expect shape.minus(tool.box(width, height, a, b)).strongest() == 0
 }
 
 test "a lasso with no area selects nothing" {
