@@ -20,8 +20,10 @@ BadPoint is Shown {
 // Lengths are measured in these steps of a pixel.
 const steps = 256
 
-// Curved and slanted edges are measured along this many horizontal lines in each row.
+// Shapes are measured along this many horizontal lines in each row. They all use the same lines, or
+// two that share an edge would leave a seam.
 const lines_per_row = 16
+const steps_per_line = steps / lines_per_row
 
 // Each job of a parallel loop draws this many rows.
 const band_height = 64
@@ -29,8 +31,7 @@ const band_height = 64
 pub fn rectangle(width: Side, height: Side, corner: Point, opposite: Point) -> List<SharedRow> {
   check_points([corner, opposite])
   (left, right) = (min(corner.x, opposite.x), max(corner.x, opposite.x))
-  top = to_steps(min(corner.y, opposite.y), height)
-  bottom = to_steps(max(corner.y, opposite.y), height)
+  (top, bottom) = top_and_bottom(min(corner.y, opposite.y), max(corner.y, opposite.y), height)
   draw_bands(width, height, top / steps, bottom.ceil_div(steps), (start, end, edit painter) => {
     for y in start..end {
       thickness = min(bottom, (y + 1) * steps) - max(top, y * steps)
@@ -38,6 +39,14 @@ pub fn rectangle(width: Side, height: Side, corner: Point, opposite: Point) -> L
       painter.finish_row()
     }
   })
+}
+
+// Returns a rectangle's top and bottom in steps, by the measuring lines that cross it. A sliver
+// that none crosses keeps its own height, so that it's faint and isn't lost.
+fn top_and_bottom(top: F64, bottom: F64, height: Side) -> (Size, Size) {
+  (start, end) = (first_line_from(top, height), first_line_from(bottom, height))
+  if start == end { return (to_steps(top, height), to_steps(bottom, height)) }
+  (start * steps_per_line, end * steps_per_line)
 }
 
 pub fn ellipse(width: Side, height: Side, corner: Point, opposite: Point) -> List<SharedRow> {
@@ -55,7 +64,7 @@ pub fn ellipse(width: Side, height: Side, corner: Point, opposite: Point) -> Lis
         rise = (line_y(line) - center.y).abs()
         if rise >= radius_y { continue }
         half = radius_x * ((radius_y - rise) * (radius_y + rise)).sqrt() / radius_y
-        painter.add_span(center.x - half, center.x + half, steps / lines_per_row)
+        painter.add_span(center.x - half, center.x + half, steps_per_line)
       }
 
       painter.finish_row()
@@ -131,7 +140,7 @@ fn paint_inside(edges: [Edge], edit painter: Painter) {
   for edge in edges {
     if winding == 0 { left = edge.x }
     winding += edge.winding
-    if winding == 0 { painter.add_span(left, edge.x, steps / lines_per_row) }
+    if winding == 0 { painter.add_span(left, edge.x, steps_per_line) }
   }
 }
 

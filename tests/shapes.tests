@@ -49,6 +49,10 @@ test "a pixel that's half inside is half selected" {
   expect selection.to_mask() == [128, 255, 64, 0]
 }
 
+test "a rectangle that's between two measuring lines is faint, and isn't lost" {
+  expect Selection.rectangle(1, 2, point(0.0, 1.04), point(1.0, 1.09)).to_mask() == [0, 13]
+}
+
 test "an ellipse selects pixels by their area" (width: Small, height: Small, a: Spot, b: Spot) {
   (p, q) = (a.point(), b.point())
   model = sampled(width, height, 32, (x, y) => {
