@@ -53,10 +53,17 @@ pub unique type Ants<T: Plain> {
     every at: Int { @covers(at) == (old self).covers(at) }
   }
 
+  // They keep their colors, and fit the same screen.
+  claim every method {
+    identical(@style, old @style) and @screen_size == old @screen_size
+  }
+
 // The dashes start out hidden. To keep them moving smoothly after a zoom or a scroll, pass the old
 // ones' step.
 pub fn Ants.new(outline: Outline, view: View, take style: Style<T>, step: Int = 0) -> Ants<T> {
   claim not result.is_shown()
+  claim identical(result.style, style) and result.step == step.floor_mod(2 * style.dash)
+  claim result.screen_size == view.width * view.height * style.light.size
 
   // They cover the screen pixels that lie just inside the outline, and no others.
   spec border = Set.of(outline.edges().flat_map(edge => boundaries.pixels_along(edge, view)))
@@ -141,6 +148,7 @@ pub fn Ants.hide(edit self, edit screen: [T]) fails WrongSize {
 pub fn Ants.advance(edit self, edit screen: [T], pixels: Int = 1) fails WrongSize {
   claim fails == not (old self).fits(screen)
   claim if fails { identical(self, old self) }
+  claim if succeeds { @step == (old @step + pixels).floor_mod(2 * @style.dash) }
   claim @is_shown() == old @is_shown() and identical(@picture, old @picture)
   claim if (old self).is_drawn_on(old screen) { @is_drawn_on(screen) }
   claim if succeeds and @is_shown() {
