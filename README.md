@@ -79,13 +79,14 @@ A run takes four bytes, and selections share the rows that adding or subtracting
 ## What's proved
 These hold for every input, of the code that really runs, whenever a call returns.
 
-- **Masks.** `from_mask` gives each pixel the mask's coverage, and `to_mask` writes what `coverage_at` gives, so each undoes the other. Selections of one size are equal if all their pixels are. A row's runs are in order, none is empty, and neighbors differ.
+- **Masks.** `from_mask` gives each pixel the mask's coverage, and `to_mask` writes what `coverage_at` gives, so each undoes the other. Selections of one size are equal if all their pixels are. `row` gives runs that cover the whole row with those coverages, in order. None is empty, and neighbors differ.
+- **Shapes** fail exactly when a coordinate is NaN or beyond 10^12. They have the width and height that were asked for, and growing, shrinking and feathering keep those. Which pixels they all select is only tested.
 - **Adjusting.** `adjust` and `blend` never alter a pixel whose coverage is 0, whatever the adjustment and the type of sample. They fail only for a buffer of the wrong size, and then alter nothing. The formulas that mix u8 and u16 samples give the nearest value. That each selected pixel is adjusted, and mixed with its own original, is only tested.
 - **Combining.** `plus` gives each pixel the sum of its two coverages, up to 255. `minus` gives their difference, down to 0, and `intersection` the weaker. They fail only if the sizes differ.
 - **Inverting** gives each pixel 255 minus its coverage, and inverting twice restores a selection exactly.
 - **Feathering** never loses a selection: if some pixel was selected, one still is. That holds because it checks the blur on every call, and otherwise keeps the old pixels at a coverage of 1. The blur itself is only tested.
 - **Outlines.** `outline` fails exactly when some pixel is selected and none is at least half selected. Every side of every loop has pixels that are at least half selected all along its right, and none along its left. That no part of the boundary is left out, or traced twice, is only tested.
-- **Dashes.** `show`, `advance` and `hide` change only the dashes' own pixels, which stay the same ones. `show` sets each of their channels from the light or the dark color. However often they're shown and advanced, hiding them puts the screen back exactly. These calls fail only for a screen of the wrong size, and then change nothing. That's proved for screens of u8, u16, u32 and F32. That their own pixels are the ones just inside the outline is only tested, and so is the pattern of light and dark.
+- **Dashes.** `show`, `advance` and `hide` change only the dashes' own pixels, which stay the same ones. `show` sets each of their channels from the style's light or dark color, and `advance` adds its pixels to `step`. However often they're shown and advanced, hiding them puts the screen back exactly. These calls fail only for a screen that isn't the view's size, and then change nothing. That's proved for screens of u8, u16, u32 and F32. That their own pixels are the ones just inside the outline is only tested, and so is the pattern of light and dark.
 
 Every loop in the package is proved to end. `from_mask`, `to_mask`, `inverted`, `plus`, `minus`, `intersection` and `blend` are proved never to panic.
 

@@ -125,18 +125,27 @@ pub fn Selection.everything(width: Side, height: Side) -> Selection {
 // Selects each pixel by how much of it is inside the rectangle. The corners can be in any order.
 pub fn Selection.rectangle(width: Side, height: Side, corner: Point, opposite: Point) -> Selection
     fails BadPoint {
+  claim fails == not (is_in_range(corner) and is_in_range(opposite))
+  claim if succeeds { result.width == width and result.height == height }
+
   Selection { width, height, rows: shapes.rectangle(width, height, corner, opposite) }
 }
 
 // Selects the ellipse that just fits in a rectangle with those corners.
 pub fn Selection.ellipse(width: Side, height: Side, corner: Point, opposite: Point) -> Selection
     fails BadPoint {
+  claim fails == not (is_in_range(corner) and is_in_range(opposite))
+  claim if succeeds { result.width == width and result.height == height }
+
   Selection { width, height, rows: shapes.ellipse(width, height, corner, opposite) }
 }
 
 // Selects everything that a path goes around, however many times and in either direction. The last
 // point is joined to the first.
 pub fn Selection.lasso(width: Side, height: Side, points: [Point]) -> Selection fails BadPoint {
+  claim fails == not points.all(point => is_in_range(point))
+  claim if succeeds { result.width == width and result.height == height }
+
   Selection { width, height, rows: shapes.lasso(width, height, points) }
 }
 
@@ -171,6 +180,13 @@ pub fn Selection.coverage_at(self, x: Int, y: Int) -> Coverage {
 // The runs of one row, from left to right. They cover its whole width, and neighbors differ.
 pub fn Selection.row(self, y: Size) -> [Run] {
   require y < @height
+  claim result.last()?.end() == @width
+  claim every i, run in result {
+    start = if i == 0 { 0 } else { result[i - 1].end() }
+    start < run.end()
+      and (i == 0 or result[i - 1].coverage() != run.coverage())
+      and every x in start..run.end() { @coverage_at(x, y) == run.coverage() }
+  }
 
   @rows[y].runs
 }
@@ -258,6 +274,8 @@ inline fn Selection.combined(
 // Gives each pixel the strongest coverage within `radius` of it. Corners become round, and a soft
 // edge stays soft.
 pub fn Selection.grown(self, radius: Radius) -> Selection {
+  claim result.is_same_size_as(self)
+
   rows = growing.grow(@rows, @width, radius, :strongest, growing.best_tiling(radius))
   Selection { width: @width, height: @height, rows }
 }
@@ -265,6 +283,8 @@ pub fn Selection.grown(self, radius: Radius) -> Selection {
 // Gives each pixel the weakest coverage within `radius` of it. Only pixels of the photo count, so a
 // sky doesn't pull away from the top of the frame.
 pub fn Selection.shrunk(self, radius: Radius) -> Selection {
+  claim result.is_same_size_as(self)
+
   rows = growing.grow(@rows, @width, radius, :weakest, growing.best_tiling(radius))
   Selection { width: @width, height: @height, rows }
 }
@@ -275,6 +295,8 @@ pub fn Selection.shrunk(self, radius: Radius) -> Selection {
 // If every pixel would round to 0, the selected ones keep a coverage of 1, so that `outline` still
 // reports the selection as too faint.
 pub fn Selection.feathered(self, radius: Radius) -> Selection {
+  claim result.is_same_size_as(self)
+
   // Softening never loses a selection, so it has an outline afterward, or is reported as too faint.
   claim if @has_pixel_of_at_least(1) { result.has_pixel_of_at_least(1) }
 
@@ -363,6 +385,10 @@ pub fn Selection.outline(self) -> Outline fails TooFaint {
 }
 
 // The claims above are written in terms of these definitions, which are never compiled.
+
+pub spec fn is_in_range(point: Point) -> Bool {
+  -1e12 <= point.x <= 1e12 and -1e12 <= point.y <= 1e12
+}
 
 // Whether a mask has each pixel's coverage, a row at a time.
 pub spec fn Selection.has_mask(self, mask: [Coverage]) -> Bool {
