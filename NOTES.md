@@ -15,7 +15,7 @@
 ## Other rules that a user would notice
 - A shape selects each pixel by the part of its area that's inside, and exactly half rounds up to 128. All shapes are measured along the same 16 lines in each row, so an edge can move up or down by a 32nd of a pixel. An ellipse or a lasso that's between two lines is missed, but such a rectangle is measured in 256ths.
 - Two shapes that share an edge add up with no seam, whichever tools drew them. Each shape is rounded by itself, so a pixel where three or more meet can be a little short, such as 254.
-- A lasso selects everything that it goes around, in either direction, so overlapping its own track leaves no hole. With fewer than three points it selects nothing.
+- A lasso selects what it goes around more often one way than the other. So going on past its start leaves no hole, but a loop inside it that goes the other way does. With fewer than three points it selects nothing.
 - A shape is cropped to the photo when it's made, so the part outside can't grow or feather back in.
 - Intersecting keeps the weaker coverage.
 - Growing and shrinking use a disc, and keep a soft edge soft.

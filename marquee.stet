@@ -140,8 +140,8 @@ pub fn Selection.ellipse(width: Side, height: Side, corner: Point, opposite: Poi
   Selection { width, height, rows: shapes.ellipse(width, height, corner, opposite) }
 }
 
-// Selects everything that a path goes around, however many times and in either direction. The last
-// point is joined to the first.
+// Selects what a path goes around, however many times and in either direction, but turns in
+// opposite directions cancel. The last point is joined to the first.
 pub fn Selection.lasso(width: Side, height: Side, points: [Point]) -> Selection fails BadPoint {
   claim fails == not points.all(point => is_in_range(point))
   claim if succeeds { result.width == width and result.height == height }

@@ -72,8 +72,8 @@ pub fn ellipse(width: Side, height: Side, corner: Point, opposite: Point) -> Lis
   })
 }
 
-// The inside is wherever the path winds around, so a hand that overlaps its own track leaves no
-// hole.
+// The inside is wherever the path winds more one way than the other, so a hand that goes on past
+// its start leaves no hole.
 pub fn lasso(width: Side, height: Side, points: [Point]) -> List<SharedRow> {
   check_points(points)
   edges = lasso_edges(points, height)

@@ -105,6 +105,14 @@ test "both halves of a figure of eight are selected" {
   expect selection.coverage_at(100, 10) == 0 and area(selection).is_near(20_000.0, 1.0)
 }
 
+test "a loop inside a lasso is a hole only if it goes the other way" {
+  outer = [point(0.0, 0.0), point(3.0, 0.0), point(3.0, 3.0), point(0.0, 3.0), point(0.0, 0.0)]
+  inner = [point(1.0, 1.0), point(2.0, 1.0), point(2.0, 2.0), point(1.0, 2.0), point(1.0, 1.0)]
+  expect Selection.lasso(3, 3, outer.list() + inner.list()) == Selection.everything(3, 3)
+  expect Selection.lasso(3, 3, outer.list() + inner.reversed()).to_mask()
+    == [255, 255, 255, 255, 0, 255, 255, 255, 255]
+}
+
 test "lassos that share an edge join with no seam" (top: Eighths, bottom: Eighths) {
   (a, b) = (point(F64(top) / 7.0, 0.0), point(F64(bottom) / 7.0, 12.0))
   left = Selection.lasso(12, 12, [a, b, point(-9.0, 12.0), point(-9.0, 0.0)])
