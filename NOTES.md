@@ -1,8 +1,12 @@
 # Notes
 
 ## Open questions about the spec
-- **How do two partly selected pixels combine?** The spec doesn't say. Here adding sums their coverage, up to fully selected, and subtracting takes the difference, down to unselected. So shapes that share an edge join with no seam, and a selection minus itself is empty. The price is that adding a soft selection to itself makes it stronger.
-- **Is a selection reported if only a part of it is too faint?** Here it's reported only when something is selected and no pixel is at least half selected. A faint patch beside a strong one has no dashes and no report.
+- **How do two partly selected pixels combine?** The spec doesn't say. Here adding sums their coverage, up to fully selected, and subtracting takes the difference, down to unselected. So shapes that share an edge join with no seam, and a selection minus itself is empty. The price is that adding a soft selection to itself makes it stronger: an edge that's feathered by 100 has its outline moved out by 24 pixels. Keeping the stronger coverage would avoid that, and leave seams.
+- **Is a selection reported if only a part of it is too faint?** Here it's reported only when something is selected and no pixel is at least half selected. A faint patch beside a strong one has no dashes and no report, even if the strong one is a single pixel, and an adjustment still changes it.
+- **Should a selection that rounds to nothing be reported?** Here one that's feathered that far is, by keeping a coverage of 1. The price is that an adjustment changes those pixels by a 255th. The alternative is for `feathered` to fail. A shape that's too thin or small to cover any pixel is just empty, like a click, and isn't reported.
+- **Should a lasso ever have a hole?** Here an inner loop that goes the other way cuts one, as in most drawing programs. The alternative is to fill all that the path encloses.
+- **Below 100%, should the dashes follow the photo's pixels, or the shrunken picture?** Here they follow the photo's, so no selection is too small to show. The price is that they can lie a screen pixel outside the picture's edge, and break into specks along a ragged one. Tracing the shrunken picture would mend the first and lessen the second, but would lose small selections.
+- **Is a radius over 1,000 needed?** Here it goes up to 65,535, but the large ones can take half a minute or use up memory, as README.md says under Speed. A lower limit would rule that out. Making them fast would take other algorithms.
 
 ## Rules that must always hold
 1. An adjustment never alters a pixel that I didn't select.
@@ -26,5 +30,5 @@
 - In an F32 photo, a partly selected sample is infinite if its original or adjusted value is. It's NaN only if one of those is, or if they're opposite infinities.
 - An empty selection has an outline with no loops, and isn't reported as faint.
 - Pixels that only touch at a corner have separate loops.
-- Dashes are one screen pixel thick, lie just inside the selection, and keep their length at any zoom. They go clockwise around a shape, and the other way around a hole. Where a loop closes, one dash may be longer or shorter.
-- Below 100%, a screen pixel has a dash if the center of any border pixel falls in it, so a tiny selection never vanishes.
+- Dashes are one screen pixel thick, lie just inside the selection, and have their length in screen pixels at any zoom. They go clockwise around a shape, and the other way around a hole. Where a loop closes, one dash may be longer or shorter.
+- Below 100%, a screen pixel has a dash if the center of any border pixel falls in it, so a tiny selection never vanishes. That screen pixel may itself show an unselected pixel, or be just off the photo, so round up the size of a view that's fitted to the photo. Where a ragged edge goes back over the same screen pixels, its dashes are shorter.

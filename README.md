@@ -56,7 +56,7 @@ marquee.stet and core/ants.stet describe each one. No call changes a selection, 
 
 **Hide the dashes before you draw on the screen,** and show them again afterward. They remember what they cover, and would put back old pixels. After a zoom, a scroll or a new selection, hide them and make new ones, passing the old ones' `step` to keep their pace. If two sets share a screen, hide the later one first.
 
-`outline` fails with `TooFaint` if something is selected but no pixel is at least half selected (128). The other failures are `WrongSize` for a buffer, `DifferentPhotos` for two selections, and `BadPoint` for a NaN, an infinity or a coordinate beyond 10^12. A call that fails changes nothing. A photo's sides go up to 16,777,215 pixels, and a radius up to 65,535.
+`outline` fails with `TooFaint` if something is selected but no pixel is at least half selected (128). The other failures are `WrongSize` for a buffer, `DifferentPhotos` for two selections, and `BadPoint` for a NaN, an infinity or a coordinate beyond 10^12. A call that fails changes nothing. It's a panic to ask for a `row` or a loop that isn't there, or to make a `Style` whose colors are empty or differ in size. A photo's sides go up to 16,777,215 pixels, and a radius up to 65,535.
 
 ## Speed
 These times are for a photo of 12,000 by 8,000 pixels, on a shared machine with four cores and AVX-512. With only AVX2 they're about a fifth longer. The dashes are on a 4K screen that shows the whole photo.
@@ -74,14 +74,16 @@ bench/editor.stet does an editor's work three times over: twelve shapes, growing
 | Make new dashes | 0.3 ms | 200 ms |
 | Advance them | 0.01 ms | 0.9 ms |
 
-A run takes four bytes, and selections share the rows that adding or subtracting leaves alone, so keeping old ones for undo is cheap. A radius that's far larger than one of the photo's sides is slow to feather by: 65,535 takes a second or more on that photo, and far longer on a strip that's millions of pixels long.
+A run takes four bytes, and selections share the rows that adding or subtracting leaves alone, so keeping old ones for undo is cheap.
+
+A radius of thousands can be slow. On that photo, a smooth gradient takes about a second to grow or shrink by 1,000, and from 16 s to over 25 s by 5,000. Feathering by 65,535 takes up to 2 s, but over 25 s on a strip of noise that's a million pixels by two, either way up. Memory goes with the square of the radius, as far as the photo allows: growing by 30,000 on a photo that's 100,000 pixels square takes over 9 GB.
 
 ## What's proved
 These hold for every input, of the code that really runs, whenever a call returns.
 
 - **Masks.** `from_mask` gives each pixel the mask's coverage, and `to_mask` writes what `coverage_at` gives, so each undoes the other. Selections of one size are equal if all their pixels are. `row` gives runs that cover the whole row with those coverages, in order. None is empty, and neighbors differ.
 - **Shapes** fail exactly when a coordinate is NaN or beyond 10^12. They have the width and height that were asked for, and growing, shrinking and feathering keep those. Which pixels they all select is only tested.
-- **Adjusting.** `adjust` and `blend` never alter a pixel whose coverage is 0, whatever the adjustment and the type of sample. They fail only for a buffer of the wrong size, and then alter nothing. The formulas that mix u8 and u16 samples give the nearest value. That each selected pixel is adjusted, and mixed with its own original, is only tested.
+- **Adjusting.** `adjust` and `blend` never alter a pixel whose coverage is 0, whatever the adjustment. That's proved for photos of u8, u16 and F32. They fail only for a buffer of the wrong size, and then alter nothing. The formulas that mix u8 and u16 samples give the nearest value. That each selected pixel is adjusted, and mixed with its own original, is only tested.
 - **Combining.** `plus` gives each pixel the sum of its two coverages, up to 255. `minus` gives their difference, down to 0, and `intersection` the weaker. They fail only if the sizes differ.
 - **Inverting** gives each pixel 255 minus its coverage, and inverting twice restores a selection exactly.
 - **Feathering** never loses a selection: if some pixel was selected, one still is. That holds because it checks the blur on every call, and otherwise keeps the old pixels at a coverage of 1. The blur itself is only tested.
