@@ -122,8 +122,13 @@ test "feathering doesn't depend on the tiling" (
   fine: FineTiling,
 ) {
   mask = blotches(width, height, seed)
-  whole = Mask { width, height, pixels: mask.selection().feathered(radius).to_mask() }
+  whole = Mask { width, height, pixels: rounded_blur(mask, radius).to_mask() }
   expect feathering.feather(mask.rows(), width, radius, fine.tiling()) == whole.rows()
+}
+
+test "a selection that would round to nothing keeps just its own pixels" {
+  expect Selection.from_mask(2, 2, [0, 0, 0, 1]).feathered(1).to_mask() == [0, 0, 0, 1]
+  expect Selection.from_mask(4, 1, [0, 255, 9, 0]).feathered(900).to_mask() == [0, 1, 1, 0]
 }
 
 test "a feathered edge fades evenly, and only within the radius" {
