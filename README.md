@@ -104,4 +104,4 @@ slow/importing.sh runs the example above from a new project, and proves claims t
 ## What's checked as it runs
 That each row is as wide as its photo is checked whenever a selection is made. Tracing checks that it doesn't take a path across a band twice, and that check is why it's proved to end.
 
-`stet add` reports 129 unproved guards, which are the indexes, sums and conditions that are checked as they run. Most are in joining an outline's loops, finding its screen pixels and drawing shapes. There are no calls of `panic`. It also reports 2 loops that may not end, since their proofs rest on claims, which it leaves out of that count.
+`stet add` reports 127 unproved guards, which are the indexes, sums and conditions that are checked as they run. Most are in joining an outline's loops, finding its screen pixels and drawing shapes. There are no calls of `panic`. It also reports 2 loops that may not end, since their proofs rest on claims, which it leaves out of that count.

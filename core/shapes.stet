@@ -20,6 +20,8 @@ BadPoint is Shown {
 // Lengths are measured in these steps of a pixel.
 const steps = 256
 
+type Steps = Int where 0 <= it <= runs.max_side * steps
+
 // Shapes are measured along this many horizontal lines in each row. They all use the same lines, or
 // two that share an edge would leave a seam.
 const lines_per_row = 16
@@ -43,7 +45,7 @@ pub fn rectangle(width: Side, height: Side, corner: Point, opposite: Point) -> L
 
 // Returns a rectangle's top and bottom in steps, by the measuring lines that cross it. A sliver
 // that none crosses keeps its own height, so that it's faint and isn't lost.
-fn top_and_bottom(top: F64, bottom: F64, height: Side) -> (Size, Size) {
+fn top_and_bottom(top: F64, bottom: F64, height: Side) -> (Steps, Steps) {
   (start, end) = (first_line_from(top, height), first_line_from(bottom, height))
   if start == end { return (to_steps(top, height), to_steps(bottom, height)) }
   (start * steps_per_line, end * steps_per_line)
