@@ -15,7 +15,6 @@ import ./core/boundaries
 import ./core/feathering
 import ./core/growing
 import ./core/outlines
-import ./core/patches
 import ./core/paths { half }
 import ./core/runs { SharedRow, full }
 import ./core/shapes
@@ -41,8 +40,8 @@ pub type Point = shapes.Point
 // A shape's `point` was NaN, infinite, or more than 10^12 pixels from the photo's corner.
 pub type BadPoint = shapes.BadPoint
 
-// A distance to grow, shrink or feather by, from 0 to 65,535 pixels.
-pub type Radius = patches.Radius
+// A `radius` to grow, shrink or feather by was negative, or over the `largest` that its call takes.
+pub data BadRadius { radius: Int, largest: Int }
 
 // What a photo's channels can be: u8, u16 or F32.
 pub trait Sample = blending.Sample
@@ -273,8 +272,10 @@ inline fn Selection.combined(
 
 // Gives each pixel the strongest coverage within `radius` of it. Corners become round, and a soft
 // edge stays soft.
-pub fn Selection.grown(self, radius: Radius) -> Selection {
-  claim result.is_same_size_as(self)
+pub fn Selection.grown(self, radius: Int) -> Selection fails BadRadius {
+  claim fails == not (0 <= radius <= 1_000)
+  claim if fails BadRadius(bad) { bad.radius == radius and bad.largest == 1_000 }
+  claim if succeeds { result.is_same_size_as(self) }
 
   rows = growing.grow(@rows, @width, radius, :strongest, growing.best_tiling(radius))
   Selection { width: @width, height: @height, rows }
@@ -282,8 +283,10 @@ pub fn Selection.grown(self, radius: Radius) -> Selection {
 
 // Gives each pixel the weakest coverage within `radius` of it. Only pixels of the photo count, so a
 // sky doesn't pull away from the top of the frame.
-pub fn Selection.shrunk(self, radius: Radius) -> Selection {
-  claim result.is_same_size_as(self)
+pub fn Selection.shrunk(self, radius: Int) -> Selection fails BadRadius {
+  claim fails == not (0 <= radius <= 1_000)
+  claim if fails BadRadius(bad) { bad.radius == radius and bad.largest == 1_000 }
+  claim if succeeds { result.is_same_size_as(self) }
 
   rows = growing.grow(@rows, @width, radius, :weakest, growing.best_tiling(radius))
   Selection { width: @width, height: @height, rows }
@@ -294,11 +297,13 @@ pub fn Selection.shrunk(self, radius: Radius) -> Selection {
 //
 // If every pixel would round to 0, the selected ones keep a coverage of 1, so that `outline` still
 // reports the selection as too faint.
-pub fn Selection.feathered(self, radius: Radius) -> Selection {
-  claim result.is_same_size_as(self)
+pub fn Selection.feathered(self, radius: Int) -> Selection fails BadRadius {
+  claim fails == not (0 <= radius <= 5_000)
+  claim if fails BadRadius(bad) { bad.radius == radius and bad.largest == 5_000 }
+  claim if succeeds { result.is_same_size_as(self) }
 
   // Softening never loses a selection, so it has an outline afterward, or is reported as too faint.
-  claim if @has_pixel_of_at_least(1) { result.has_pixel_of_at_least(1) }
+  claim if succeeds and @has_pixel_of_at_least(1) { result.has_pixel_of_at_least(1) }
 
   rows = feathering.feather(@rows, @width, radius, feathering.best_tiling(radius))
   soft = Selection { width: @width, height: @height, rows }

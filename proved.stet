@@ -1,4 +1,6 @@
 // Laws that are about several calls. This file is only here for its proofs.
+import ./core/feathering
+import ./core/growing
 import ./marquee { Ants, Channels, Coverage, Selection, Side }
 
 pub proof fn inverting_twice_restores(selection: Selection) {
@@ -43,6 +45,23 @@ pub proof fn a_shape_only_changes_its_own_pixels(
   require selection.is_same_size_as(shape), shape.coverage_at(x, y) == 0
   claim selection.plus(shape).coverage_at(x, y) == selection.coverage_at(x, y)
   claim selection.minus(shape).coverage_at(x, y) == selection.coverage_at(x, y)
+}
+
+// A mistyped radius can't freeze the editor, since the work is never started.
+
+pub fn a_bad_radius_starts_no_growing(selection: Selection, radius: Int) {
+  require radius < 0 or radius > 1_000
+  claim growing.grow never called
+
+  _ = selection.grown(radius) catch _ {}
+  _ = selection.shrunk(radius) catch _ {}
+}
+
+pub fn a_bad_radius_starts_no_feathering(selection: Selection, radius: Int) {
+  require radius < 0 or radius > 5_000
+  claim feathering.feather never called
+
+  _ = selection.feathered(radius) catch _ {}
 }
 
 // However often the dashes are shown and advanced, hiding them leaves the screen as it began.
