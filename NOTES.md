@@ -6,7 +6,6 @@
 - **Should a selection that rounds to nothing be reported?** Here one that's feathered that far is, by keeping a coverage of 1. The price is that an adjustment changes those pixels by a 255th. The alternative is for `feathered` to fail. A shape that's too thin or small to cover any pixel is just empty, like a click, and isn't reported.
 - **Should a lasso ever have a hole?** Here an inner loop that goes the other way cuts one, as in most drawing programs. The alternative is to fill all that the path encloses.
 - **Below 100%, should the dashes follow the photo's pixels, or the shrunken picture?** Here they follow the photo's, so no selection is too small to show. The price is that they can lie a screen pixel outside the picture's edge, and break into specks along a ragged one. Tracing the shrunken picture would mend the first and lessen the second, but would lose small selections.
-- **Is a radius over 1,000 needed?** Here it goes up to 65,535, but the large ones can take half a minute or use up memory, as README.md says under Speed. A lower limit would rule that out. Making them fast would take other algorithms.
 
 ## Rules that must always hold
 1. An adjustment never alters a pixel that I didn't select.
@@ -15,6 +14,8 @@
 4. If my selection is too faint to have an outline, I'm told.
 5. The dashes touch only border pixels, and when they're erased my picture is exactly as it was.
 6. Drawing, adding, subtracting, growing and softening select what I asked for, and nothing far from it.
+7. Growing, shrinking and feathering refuse my radius exactly when it's out of range, and no number that I type stops the program.
+8. The limits never change what a radius in range selects, and my radius is never quietly cut down to one.
 
 ## Other rules that a user would notice
 - A shape selects each pixel by the part of its area that's inside, and exactly half rounds up to 128. All shapes are measured along the same 16 lines in each row, so an edge can move up or down by a 32nd of a pixel. An ellipse or a lasso that's between two lines is missed, but such a rectangle is measured in 256ths.

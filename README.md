@@ -56,7 +56,9 @@ marquee.stet and core/ants.stet describe each one. No call changes a selection, 
 
 **Hide the dashes before you draw on the screen,** and show them again afterward. They remember what they cover, and would put back old pixels. After a zoom, a scroll or a new selection, hide them and make new ones, passing the old ones' `step` to keep their pace. If two sets share a screen, hide the later one first.
 
-`outline` fails with `TooFaint` if something is selected but no pixel is at least half selected (128). The other failures are `WrongSize` for a buffer, `DifferentPhotos` for two selections, and `BadPoint` for a NaN, an infinity or a coordinate beyond 10^12. A call that fails changes nothing. It's a panic to ask for a `row` or a loop that isn't there, or to make a `Style` whose colors are empty or differ in size. A photo's sides go up to 16,777,215 pixels, and a radius up to 65,535.
+`outline` fails with `TooFaint` if something is selected but no pixel is at least half selected (128). The other failures are `WrongSize` for a buffer, `DifferentPhotos` for two selections, `BadRadius` for a radius that's out of range, and `BadPoint` for a NaN, an infinity or a coordinate beyond 10^12. A call that fails changes nothing. It's a panic to ask for a `row` or a loop that isn't there, or to make a `Style` whose colors are empty or differ in size. A photo's sides go up to 16,777,215 pixels.
+
+**`grown` and `shrunk` take a radius from 0 to 1,000, and `feathered` from 0 to 5,000.** You can pass on any Int that the user typed. One that's out of range fails at once with `BadRadius`, whatever the photo's size and whatever is selected. That holds the `radius` that was given and the `largest` that the call takes, and you can show its text to the user: "the radius must be from 0 to 1,000 pixels, but it's 70,000".
 
 ## Speed
 These times are for a photo of 12,000 by 8,000 pixels, on a shared machine with four cores and AVX-512. With only AVX2 they're about a fifth longer. The dashes are on a 4K screen that shows the whole photo.

@@ -43,6 +43,14 @@ pub type BadPoint = shapes.BadPoint
 // A `radius` to grow, shrink or feather by was negative, or over the `largest` that its call takes.
 pub data BadRadius { radius: Int, largest: Int }
 
+BadRadius is Shown {
+  fn text(self) -> Text {
+    claim never panics
+
+    "the radius must be from 0 to {@largest.with_commas()} pixels, but it's {@radius.with_commas()}"
+  }
+}
+
 // What a photo's channels can be: u8, u16 or F32.
 pub trait Sample = blending.Sample
 
@@ -271,29 +279,32 @@ inline fn Selection.combined(
 }
 
 // Gives each pixel the strongest coverage within `radius` of it. Corners become round, and a soft
-// edge stays soft.
+// edge stays soft. It fails unless the radius is from 0 to 1,000.
 pub fn Selection.grown(self, radius: Int) -> Selection fails BadRadius {
   claim fails == not (0 <= radius <= 1_000)
   claim if fails BadRadius(bad) { bad.radius == radius and bad.largest == 1_000 }
   claim if succeeds { result.is_same_size_as(self) }
 
+  check_radius(radius, growing.max_radius)
   rows = growing.grow(@rows, @width, radius, :strongest, growing.best_tiling(radius))
   Selection { width: @width, height: @height, rows }
 }
 
 // Gives each pixel the weakest coverage within `radius` of it. Only pixels of the photo count, so a
-// sky doesn't pull away from the top of the frame.
+// sky doesn't pull away from the top of the frame. It fails unless the radius is from 0 to 1,000.
 pub fn Selection.shrunk(self, radius: Int) -> Selection fails BadRadius {
   claim fails == not (0 <= radius <= 1_000)
   claim if fails BadRadius(bad) { bad.radius == radius and bad.largest == 1_000 }
   claim if succeeds { result.is_same_size_as(self) }
 
+  check_radius(radius, growing.max_radius)
   rows = growing.grow(@rows, @width, radius, :weakest, growing.best_tiling(radius))
   Selection { width: @width, height: @height, rows }
 }
 
 // Softens each edge, so that it fades over `radius` pixels on both sides. The photo's own frame
-// isn't an edge, so a sky stays fully selected up to it.
+// isn't an edge, so a sky stays fully selected up to it. It fails unless the radius is from 0 to
+// 5,000.
 //
 // If every pixel would round to 0, the selected ones keep a coverage of 1, so that `outline` still
 // reports the selection as too faint.
@@ -305,9 +316,14 @@ pub fn Selection.feathered(self, radius: Int) -> Selection fails BadRadius {
   // Softening never loses a selection, so it has an outline afterward, or is reported as too faint.
   claim if succeeds and @has_pixel_of_at_least(1) { result.has_pixel_of_at_least(1) }
 
+  check_radius(radius, feathering.max_radius)
   rows = feathering.feather(@rows, @width, radius, feathering.best_tiling(radius))
   soft = Selection { width: @width, height: @height, rows }
   if soft.is_empty() { @barely_selected() } else { soft }
+}
+
+fn check_radius(radius: Int, largest: Int) fails BadRadius {
+  if radius < 0 or radius > largest { fail BadRadius { radius, largest } }
 }
 
 fn Selection.is_empty(self) -> Bool {

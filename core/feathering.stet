@@ -9,6 +9,9 @@ import ./kernels { Kernel, Scale, Sum, accumulate, block, fine_scale }
 import ./patches { Candidates, Flat, Patch, Radius, Source, Tiling }
 import ./runs { Coverage, Packer, Row, SharedRow, Side }
 
+// A vignette needs this much, and a much larger radius would freeze an editor.
+pub const max_radius = 5_000
+
 // A patch reads a margin of one radius all around, so it's tall. It's as wide as a core's cache
 // allows for the lines that it keeps.
 pub fn best_tiling(radius: Radius) -> Tiling {

@@ -8,6 +8,9 @@ import ./discs { BoxSide, Disc, Offset, half_chord }
 import ./patches { Candidates, Flat, Patch, Radius, Source, Tiling }
 import ./runs { Coverage, Packer, Row, SharedRow, Side, full }
 
+// Time and memory go up with the radius, and a much larger one would freeze an editor.
+pub const max_radius = 1_000
+
 // Which coverage in its disc a pixel takes.
 pub type Winner = strongest | weakest
 

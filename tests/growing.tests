@@ -80,6 +80,6 @@ test "a pixel grows into a disc, across bands" {
 
 test "the largest radius reaches the whole photo" {
   selection = Selection.from_mask(3, 2, [9, 5, 5, 5, 5, 2])
-  expect selection.grown(65_535).to_mask() == [9, 9, 9, 9, 9, 9]
-  expect selection.shrunk(65_535).to_mask() == [2, 2, 2, 2, 2, 2]
+  expect selection.grown(1_000).to_mask() == [9, 9, 9, 9, 9, 9]
+  expect selection.shrunk(1_000).to_mask() == [2, 2, 2, 2, 2, 2]
 }
