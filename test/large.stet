@@ -1,6 +1,6 @@
 // Checks the rules on a photo of 96 megapixels, in a built program, where the work runs on several
 // cores with real vector instructions.
-import marquee { Ants, Point, Selection, Style, View, Zoom }
+import marquee { Ants, BadRadius, Point, Selection, Style, View, Zoom }
 import random
 
 const width = 12_000
@@ -77,14 +77,68 @@ fn check_growing(selection: Selection, mask: [u8]) {
 }
 
 // Feathering treats rows and columns alike, though it works on them in different ways.
-fn check_feathering() {
-  across = Selection.rectangle(width, height, point(0.0, 0.0), point(4000.0, 8000.0)).feathered(900)
-  down = Selection.rectangle(width, height, point(0.0, 0.0), point(12_000.0, 4000.0)).feathered(900)
+fn check_feathering(radius: Int) {
+  across =
+    Selection.rectangle(width, height, point(0.0, 0.0), point(4000.0, 8000.0)).feathered(radius)
+  down =
+    Selection.rectangle(width, height, point(0.0, 0.0), point(12_000.0, 4000.0)).feathered(radius)
   for at in 0..height {
     coverage = across.coverage_at(at, at)
     verify((Int(coverage) - down.coverage_at(at, at)).abs() <= 1, "both directions fade alike")
     verify((coverage >= 128) == (at < 4000), "feathering doesn't move a straight edge")
   }
+}
+
+// A gradient has no flat stretch to skip, so it's the slowest to grow and shrink. Scripts aren't
+// optimized, so this one is just tall enough for the disc.
+fn check_largest_disc() {
+  mask = List.filled_by(2_400 * 2_001, i => ramp(i % 2_400 + i / 2_400))
+  gradient = Selection.from_mask(2_400, 2_001, mask)
+  (grown, shrunk) = (gradient.grown(1_000), gradient.shrunk(1_000))
+
+  // The disc reaches farthest along the gradient at (707, 707).
+  for x in 1_000..1_400 {
+    verify(grown.coverage_at(x, 1_000) == ramp(x + 1_000 + 1_414), "a gradient grows by 1,000")
+    verify(shrunk.coverage_at(x, 1_000) == ramp(x + 1_000 - 1_414), "a gradient shrinks by 1,000")
+  }
+}
+
+fn ramp(distance: Int) -> u8 { u8(distance * 255 / 20_000) }
+
+fn check_every_radius() {
+  dot = Selection.rectangle(2_003, 3, point(1001.0, 1.0), point(1002.0, 2.0))
+  for radius in 0..=1_000 {
+    ends: List<Int> = [1_001 - radius, 1_002 + radius, 2_003]
+    for changed in [dot.grown(radius), dot.inverted().shrunk(radius)] {
+      verify(changed.row(1).map(run => Int(run.end())) == ends, "an edge moves by just the radius")
+    }
+  }
+
+  left = Selection.from_mask(2, 1, [255, 0])
+  for radius in 0..=5_000 {
+    soft = left.feathered(radius)
+    verify(soft.coverage_at(1, 0) < 128 <= soft.coverage_at(0, 0), "a feathered edge stays put")
+  }
+}
+
+// Growing this ellipse by 30,000 would take over 9 GB.
+fn check_typed_radii() {
+  oval = Selection.ellipse(100_000, 100_000, point(30_000.0, 30_000.0), point(70_000.0, 70_000.0))
+  for typed in "-1 30000 65535 70000 9223372036854775807 -9223372036854775808".words() {
+    radius = typed.to_int() else panic("it's an Int")
+    verify_refusal(BadRadius { radius, largest: 1_000 }, () => oval.grown(radius))
+    verify_refusal(BadRadius { radius, largest: 1_000 }, () => oval.shrunk(radius))
+    verify_refusal(BadRadius { radius, largest: 5_000 }, () => oval.feathered(radius))
+  }
+}
+
+fn verify_refusal(expected: BadRadius, call: fn() -> Selection fails BadRadius) {
+  _ = call() catch bad {
+    verify(bad == expected, "a refusal gives the radius and the limit")
+    return
+  }
+
+  fail Broken { rule: "{expected}" }
 }
 
 fn check_ants(selection: Selection, mask: [u8]) {
@@ -150,7 +204,11 @@ fn main() {
   check(selection)
   check(speckle(selection))
   check_wide_samples()
-  check_feathering()
+  check_feathering(900)
+  check_feathering(5_000)
+  check_largest_disc()
+  check_every_radius()
+  check_typed_radii()
   check_longest_loop()
   check_huge_view()
 }
