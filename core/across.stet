@@ -5,7 +5,7 @@
 // then eight running sums go side by side in one vector.
 import masks
 import cpu/simd512
-import ./kernels { Kernel, Scale, Sum, accumulate, block, fine_scale }
+import ./kernels { Kernel, Scale, accumulate, block, fine_scale }
 import ./runs { Coverage, Position, Run }
 
 // A kernel, and room for each stage of a line.
@@ -31,12 +31,7 @@ pub fn Across.new(kernel: Kernel) -> Across {
 }
 
 // Blurs whole blocks from column `left` on, given the row's runs from one radius before that.
-internal simd fn Across.blur<S: Sum>(
-  edit self,
-  source: [Run],
-  left: Position,
-  edit blurred: [u16],
-) {
+internal simd fn Across.blur(edit self, source: [Run], left: Position, edit blurred: [u16]) {
   require source.size > 0, blurred.size <= max_line, blurred.size % block == 0
   proved require runs.are_in_order(source)
 
@@ -56,7 +51,7 @@ internal simd fn Across.blur<S: Sum>(
     end = if is_last { blurred.size } else { (run.end() - radius - left).round_down(block) }
     if start < end or is_last {
       if done < start {
-        @blur_all<S>(source[first..], left + done, edit blurred[done..start])
+        @blur_all(source[first..], left + done, edit blurred[done..start])
       }
 
       blurred[start..end].fill(u16(run.coverage()) * fine_scale)
@@ -90,7 +85,7 @@ inline fn next_long(all: [Run], from: Size, length: Size, column: Size) -> Size 
 }
 
 // The same as `blur`, a pixel at a time.
-simd fn Across.blur_all<S: Sum>(edit self, source: [Run], left: Size, edit blurred: [u16]) {
+simd fn Across.blur_all(edit self, source: [Run], left: Size, edit blurred: [u16]) {
   require source.size > 0, left + blurred.size <= 2 * max_line
   proved require runs.are_in_order(source)
 
@@ -111,18 +106,18 @@ simd fn Across.blur_all<S: Sum>(edit self, source: [Run], left: Size, edit blurr
   (c, d) = (@eights[back - taps[2]..][..count], @eights[back - taps[3]..][..count])
   (e, f) = (@eights[back - taps[4]..][..count], @eights[back - taps[5]..][..count])
   (g, h) = (@eights[back - taps[6]..][..count], @eights[back - taps[7]..][..count])
-  var first = [S.from_int(0); 8], second = [S.from_int(0); 8]
-  var third = [S.from_int(@kernel.weight() * source[0].coverage()); 8], at: Size = 0
+  var first = [0.0; 8], second = [0.0; 8]
+  var third = [F64(@kernel.weight() * source[0].coverage()); 8], at: Size = 0
   while at + block <= count {
-    var differences = [i32(0); block], thirds = [S.from_int(0); block]
+    var differences = [i32(0); block], thirds = [0.0; block]
     for k in 0..block {
       x = at + k
       differences[k] = a[x] + b[x] + c[x] + d[x] - e[x] - f[x] - g[x] - h[x]
     }
 
     for group in 0..block / 8 {
-      var sums = [S.from_int(0); 8]
-      for k in 0..8 { sums[k] = S.from_difference(differences[8 * group + k]) }
+      var sums = [0.0; 8]
+      for k in 0..8 { sums[k] = F64(differences[8 * group + k]) }
       accumulate(edit first, edit sums)
       accumulate(edit second, edit sums)
       accumulate(edit third, edit sums)

@@ -5,7 +5,7 @@
 import masks
 import cpu/simd512
 import ./across { Across }
-import ./kernels { Kernel, Scale, Sum, accumulate, block, fine_scale }
+import ./kernels { Kernel, Scale, accumulate, block, fine_scale }
 import ./patches { Candidates, Flat, Patch, Radius, Source, Tiling }
 import ./runs { Coverage, Packer, Row, SharedRow, Side }
 
@@ -31,11 +31,7 @@ pub fn feather(rows: [SharedRow], width: Side, radius: Radius, tiling: Tiling) -
     rows.size,
     tiling,
     band => flat_stretches(rows, band, radius, min(tiling.shortest_flat, width)),
-    patch => if kernel.fits_floats() {
-      blur_patch<F64>(source, patch, kernel)
-    } else {
-      blur_patch<Int>(source, patch, kernel)
-    },
+    patch => blur_patch(source, patch, kernel),
   )
 }
 
@@ -52,7 +48,7 @@ fn flat_stretches(rows: [SharedRow], band: Patch, radius: Radius, shortest: Side
   quiet.flats
 }
 
-fn blur_patch<S: Sum>(source: Source, patch: Patch, kernel: Kernel) -> List<Row> {
+fn blur_patch(source: Source, patch: Patch, kernel: Kernel) -> List<Row> {
   require source.has(patch)
   claim result.size == patch.height()
 
@@ -61,15 +57,15 @@ fn blur_patch<S: Sum>(source: Source, patch: Patch, kernel: Kernel) -> List<Row>
   (width, kept) = (patch.width().round_up(block), min(kernel.farthest_tap() + 1, nearby.size))
   var ring = List<u16>.filled(kept * width, 0), sideways = Across(kernel)
   tails = runs.tails(nearby, max(patch.left - kernel.radius, 0))
-  sideways.blur<S>(tails[0], patch.left, edit ring[..width])
-  var columns = Columns<S>(ring[..width], kernel), packer = Packer(), lines = List<Row>()
+  sideways.blur(tails[0], patch.left, edit ring[..width])
+  var columns = Columns(ring[..width], kernel), packer = Packer(), lines = List<Row>()
   first_wanted = patch.top - first + kernel.radius
   for y in 0..first_wanted + patch.height() {
     invariant lines.size == max(y - first_wanted, 0)
 
     if 0 < y < nearby.size {
       if tails.get(y + 1) is some(next) { runs.fetch_start(next) }
-      sideways.blur<S>(tails[y], patch.left, edit ring.chunk(y % kept, width))
+      sideways.blur(tails[y], patch.left, edit ring.chunk(y % kept, width))
       columns.note_changes(
         ring.chunk((y - 1) % kept, width),
         ring.chunk(y % kept, width),
@@ -90,11 +86,11 @@ fn blur_patch<S: Sum>(source: Source, patch: Patch, kernel: Kernel) -> List<Row>
 }
 
 // The running sums down each column of a patch, and the pixels that they make.
-type Columns<S: Sum> {
+type Columns {
   scale: Scale,
-  first: List<S>,
-  second: List<S>,
-  third: List<S>,
+  first: List<F64>,
+  second: List<F64>,
+  third: List<F64>,
   pixels: List<Coverage>,
 
   // For each block, the line from which its sums stay as they are.
@@ -106,14 +102,14 @@ type Columns<S: Sum> {
     and settled.size == pixels.size / block
 
 // It starts as if the first line went on upward forever.
-fn Columns.new(line: [u16], kernel: Kernel) -> Columns<S> {
+fn Columns.new(line: [u16], kernel: Kernel) -> Columns {
   claim result.pixels.size == line.size
 
   Columns {
     scale: Scale(kernel, 255 * fine_scale, 255),
-    first: List.filled(line.size, S.from_int(0)),
-    second: List.filled(line.size, S.from_int(0)),
-    third: line.map(value => S.from_int(kernel.weight() * value)),
+    first: List.filled(line.size, 0.0),
+    second: List.filled(line.size, 0.0),
+    third: line.map(value => F64(kernel.weight() * value)),
     pixels: List.filled(line.size, 0),
     settled: List.filled(line.size / block, 0),
   }
@@ -158,8 +154,8 @@ simd fn Columns.add_line(edit self, ring: [u16], taps: [Size; 8], y: Int, first_
         differences[k] = i32(a[x]) + b[x] + c[x] + d[x] - e[x] - f[x] - g[x] - h[x]
       }
 
-      var sums = [S.from_difference(0); block]
-      for k in 0..block { sums[k] = S.from_difference(differences[k]) }
+      var sums = [0.0; block]
+      for k in 0..block { sums[k] = F64(differences[k]) }
       accumulate(edit first[at..at + block], edit sums)
       accumulate(edit second[at..at + block], edit sums)
       accumulate(edit third[at..at + block], edit sums)

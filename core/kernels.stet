@@ -15,7 +15,7 @@ pub const fine_scale = 257
 pub data Kernel { radius: Radius, a: BoxWidth, b: BoxWidth, c: BoxWidth }
 
 // The limit is what the largest radius needs.
-pub type BoxWidth = u16 where 1 <= it <= 43_691
+pub type BoxWidth = u16 where 1 <= it <= 3_335
 
 pub fn Kernel.new(radius: Radius) -> Kernel {
   Kernel { radius, a: box_width(radius + 2), b: box_width(radius + 1), c: box_width(radius) }
@@ -23,10 +23,12 @@ pub fn Kernel.new(radius: Radius) -> Kernel {
 
 inline fn box_width(thirds: Int) -> u16 { u16(thirds / 3 * 2 + 1) }
 
-pub fn Kernel.weight(self) -> Size { Int(@a) * @b * @c }
+pub fn Kernel.weight(self) -> Size {
+  // An F64 holds every sum of 16-bit pixels exactly, and vectors add it with no test for overflow.
+  claim result < 1 << (53 - 16)
 
-// Whether an F64 holds every sum of 16-bit pixels exactly.
-pub fn Kernel.fits_floats(self) -> Bool { @weight() < 1 << (53 - 16) }
+  Int(@a) * @b * @c
+}
 
 // How far back the pixels are that the difference reads. It adds the first four, and subtracts the
 // rest. The sums are then the blur of the pixel that's one radius back.
@@ -38,50 +40,22 @@ pub fn Kernel.taps(self) -> [Size; 8] {
 pub fn Kernel.farthest_tap(self) -> Size { Int(@a) + @b + @c }
 
 // Scales a blur's sum back to a coverage. The sum first drops all but its top 30 bits.
-pub data Scale { shift: Shift, unit: F64, factor: F32 }
-pub type Shift = Int where 0 <= it < 63
+pub data Scale { unit: F64, factor: F32 }
 
 // Turns a blur of numbers that go up to `from` into one that goes up to `to`.
 pub fn Scale.new(kernel: Kernel, from: u16, to: u16) -> Scale {
   largest = kernel.weight() * from
   shift = max(largest.bit_width() - 30, 0)
-  Scale {
-    shift,
-    unit: 1.0 / F64(1 << shift),
-    factor: F32(F64(to) * F64(1 << shift) / F64(largest)),
-  }
+  Scale { unit: 1.0 / F64(1 << shift), factor: F32(F64(to) * F64(1 << shift) / F64(largest)) }
 }
 
 // Rounding this down gives the whole number that's nearest to the scaled sum.
-pub inline fn Scale.apply<S: Sum>(self, sum: S) -> F32 { sum.top_bits(self) * @factor + 0.5 }
-
-// A number that holds a running sum exactly.
-pub trait Sum: Plain {
-  from_int(number: Int) -> Self uses nothing
-  from_difference(difference: i32) -> Self uses nothing
-  plus(self, other: Self) -> Self uses nothing
-  top_bits(self, scale: Scale) -> F32 uses nothing
-}
-
-pub Int is Sum {
-  fn from_int(number: Int) -> Int { number }
-  fn from_difference(difference: i32) -> Int { difference }
-  fn plus(self, other: Int) -> Int { self + other }
-  fn top_bits(self, scale: Scale) -> F32 { F32(i32(self >> scale.shift)) }
-}
-
-// It's exact below 2^53, and vectors add it with no test for overflow.
-pub F64 is Sum {
-  fn from_int(number: Int) -> F64 { F64(number) }
-  fn from_difference(difference: i32) -> F64 { F64(difference) }
-  fn plus(self, other: F64) -> F64 { self + other }
-  fn top_bits(self, scale: Scale) -> F32 { F32((self * scale.unit).floor()) }
-}
+pub inline fn Scale.apply(self, sum: F64) -> F32 { F32((sum * @unit).floor()) * @factor + 0.5 }
 
 // Adds some numbers to as many running sums, and replaces them with the sums.
-pub inline fn accumulate<S: Sum, n>(edit totals: [S], edit added: [S; n]) {
+pub inline fn accumulate<n>(edit totals: [F64], edit added: [F64; n]) {
   require totals.size == n
 
-  for k in 0..n { added[k] = totals[k].plus(added[k]) }
+  for k in 0..n { added[k] += totals[k] }
   for k in 0..n { totals[k] = added[k] }
 }

@@ -6,8 +6,8 @@
 import parallel
 import ./runs { Coverage, Position, Row, SharedRow, Side }
 
-// A distance in pixels.
-pub type Radius = Int where 0 <= it <= 65_535
+// A distance in pixels, up to the largest that any filter takes.
+pub type Radius = Int where 0 <= it <= 5_000
 
 // The rows that a filter reads.
 pub type Source { pub readonly rows: [SharedRow], pub readonly width: Side }

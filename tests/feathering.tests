@@ -109,10 +109,9 @@ test "feathering rounds as the plain sums do" (width: Long, height: Medium, radi
   expect mask.selection().feathered(radius % 64) == exact_feather(mask, radius % 64)
 }
 
-test "each kind of sum is exact up to its last radius" {
-  (mask, radius) = (blotches(5, 4, each(1, 2)), each(300, 7739, 7740))
-  exact = Mask { ..mask, pixels: rounded_blur(mask, radius).to_mask() }
-  expect feathering.feather(mask.rows(), 5, radius, feathering.best_tiling(radius)) == exact.rows()
+test "the sums are exact up to the largest radius" {
+  (mask, radius) = (blotches(5, 4, each(1, 2)), each(300, 4_999, 5_000))
+  expect mask.selection().feathered(radius) == exact_feather(mask, radius)
 }
 
 test "feathering doesn't depend on the tiling" (
