@@ -78,13 +78,24 @@ bench/editor.stet does an editor's work three times over: twelve shapes, growing
 
 A run takes four bytes, and selections share the rows that adding or subtracting leaves alone, so keeping old ones for undo is cheap.
 
-A radius of thousands can be slow. On that photo, a smooth gradient takes about a second to grow or shrink by 1,000, and from 16 s to over 25 s by 5,000. Feathering by 65,535 takes up to 2 s, but over 25 s on a strip of noise that's a million pixels by two, either way up. Memory goes with the square of the radius, as far as the photo allows: growing by 30,000 on a photo that's 100,000 pixels square takes over 9 GB.
+The largest radii cost this much. The memory is the whole program's peak, with the selection and any mask that it came from.
+
+| | Grow or shrink by 1,000 | Feather by 5,000 |
+|-|-:|-:|
+| A smooth gradient on that photo | 0.6 s, 100 MB | 0.3 s, 200 MB |
+| Noise on that photo | under 0.01 s, 470 MB | 0.3 s, 560 MB |
+| Noise, 1,000,000 wide and 2 high | under 0.01 s, 15 MB | 0.4 s, 20 MB |
+| Noise, 2 wide and 1,000,000 high | 0.05 s, 70 MB | 1.7 s, 80 MB |
+| An ellipse 40,000 across, on a photo 100,000 square | 0.2 s, 60 MB | 1.6 s, 2.2 GB |
+
+The cost still goes up with the photo. With that ellipse and its photo scaled up to the largest size, 16,777,215 square, growing or shrinking takes 29 s and 1.4 GB, and feathering over a minute and 11 GB.
 
 ## What's proved
 These hold for every input, of the code that really runs, whenever a call returns.
 
 - **Masks.** `from_mask` gives each pixel the mask's coverage, and `to_mask` writes what `coverage_at` gives, so each undoes the other. Selections of one size are equal if all their pixels are. `row` gives runs that cover the whole row with those coverages, in order. None is empty, and neighbors differ.
 - **Shapes** fail exactly when a coordinate is NaN or beyond 10^12. They have the width and height that were asked for, and growing, shrinking and feathering keep those. Which pixels they all select is only tested.
+- **Radii.** For any Int, `grown` and `shrunk` fail exactly when it's outside 0 to 1,000, and `feathered` when it's outside 0 to 5,000. The failure holds that radius and that limit, and the growing or blurring is never started. That these calls never panic, and use the whole radius that they take, is only tested.
 - **Adjusting.** `adjust` and `blend` never alter a pixel whose coverage is 0, whatever the adjustment. That's proved for photos of u8, u16 and F32. They fail only for a buffer of the wrong size, and then alter nothing. The formulas that mix u8 and u16 samples give the nearest value. That each selected pixel is adjusted, and mixed with its own original, is only tested.
 - **Combining.** `plus` gives each pixel the sum of its two coverages, up to 255. `minus` gives their difference, down to 0, and `intersection` the weaker. They fail only if the sizes differ.
 - **Inverting** gives each pixel 255 minus its coverage, and inverting twice restores a selection exactly.
@@ -92,18 +103,18 @@ These hold for every input, of the code that really runs, whenever a call return
 - **Outlines.** `outline` fails exactly when some pixel is selected and none is at least half selected. Every side of every loop has pixels that are at least half selected all along its right, and none along its left. That no part of the boundary is left out, or traced twice, is only tested.
 - **Dashes.** `show`, `advance` and `hide` change only the dashes' own pixels, which stay the same ones. `show` sets each of their channels from the style's light or dark color, and `advance` adds its pixels to `step`. However often they're shown and advanced, hiding them puts the screen back exactly. These calls fail only for a screen that isn't the view's size, and then change nothing. That's proved for screens of u8, u16, u32 and F32. That their own pixels are the ones just inside the outline is only tested, and so is the pattern of light and dark.
 
-Every loop in the package is proved to end. `from_mask`, `to_mask`, `inverted`, `plus`, `minus`, `intersection` and `blend` are proved never to panic.
+Every loop in the package is proved to end. `from_mask`, `to_mask`, `inverted`, `plus`, `minus`, `intersection`, `blend` and the text of a `BadRadius` are proved never to panic.
 
 The claims are in marquee.stet, core/ants.stet and proved.stet, and `stet prove --list-claims` lists them. They assume the claims of Stet's standard library, and that a parallel loop gives a plain loop's result. They don't cover running out of memory.
 
 ## What's only tested
 Three claims are tested and not proved: that an outline has each edge of the boundary just once, that it's in the form that drawing relies on, and that the dashes cover just the screen pixels inside it, at any zoom. They're checked on the calls that the tests make, apart from the largest.
 
-Shapes, growing, shrinking, feathering, the mixing of selected pixels, the order of an outline's loops and the dashes' pattern are each compared with a plain version in tests/, on generated inputs. F32 photos are also tried with huge, infinite and NaN samples. test/large.stet checks adjusting, inverting, growing, shrinking, feathering and the dashes on 96 megapixels, and the mixing of each type of sample in real vector code.
+Shapes, growing, shrinking, feathering, the mixing of selected pixels, the order of an outline's loops and the dashes' pattern are each compared with a plain version in tests/, on generated inputs. F32 photos are also tried with huge, infinite and NaN samples. test/large.stet checks adjusting, inverting, growing, shrinking, feathering and the dashes on 96 megapixels, and the mixing of each type of sample in real vector code. It also tries every radius in range on a small selection, and mistyped ones on a photo that's 100,000 pixels square.
 
-slow/importing.sh runs the example above from a new project, and proves claims there that rely on this package's.
+slow/importing.sh runs the example above from a new project, proves claims there that rely on this package's, and catches mistyped radii from its command line.
 
 ## What's checked as it runs
 That each row is as wide as its photo is checked whenever a selection is made. Tracing checks that it doesn't take a path across a band twice, and that check is why it's proved to end.
 
-`stet add` reports 127 unproved guards, which are the indexes, sums and conditions that are checked as they run. Most are in joining an outline's loops, finding its screen pixels and drawing shapes. There are no calls of `panic`. It also reports 2 loops that may not end, since their proofs rest on claims, which it leaves out of that count.
+`stet add` reports 124 unproved guards, which are the indexes, sums and conditions that are checked as they run. Most are in joining an outline's loops, finding its screen pixels and drawing shapes. There are no calls of `panic`. It also reports 2 loops that may not end, since their proofs rest on claims, which it leaves out of that count.
