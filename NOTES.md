@@ -1,7 +1,7 @@
 # Notes
 
 ## Open questions about the spec
-- **Should a photo's sides have a lower limit?** A radius in range is never refused, so on a vast photo it can still be slow or use up memory, which would break rule 7. Feathering a large ellipse by 5,000 takes 2 GB on a photo that's 100,000 pixels square, and over a minute and 11 GB on the largest, at 16,777,215. README.md has more under Speed. A lower limit on the sides would rule that out.
+None.
 
 ## Rules that must always hold
 1. An adjustment never alters a pixel that I didn't select.
@@ -10,8 +10,11 @@
 4. If my selection is too faint to have an outline, I'm told.
 5. The dashes touch only border pixels, and when they're erased my picture is exactly as it was.
 6. Drawing, adding, subtracting, growing and softening select what I asked for, and nothing far from it.
-7. Growing, shrinking and feathering refuse my radius exactly when it's out of range, and no number that I type stops the program.
+7. Growing, shrinking and feathering refuse my radius exactly when it's out of range, and no number that I type stops the program. This doesn't cover the time and memory that a vast photo needs.
 8. The limits never change what a radius in range selects, and my radius is never quietly cut down to one.
+9. The wand never leaks and never stops short: it selects each pixel exactly as strongly as its best path from my clicks.
+10. Raising the tolerance, or adding a click, never weakens any pixel.
+11. Neither the color range nor the wand selects a pixel more strongly than the selection that I told it to stay within.
 
 ## Other rules that a user would notice
 - A shape selects each pixel by the part of its area that's inside, and exactly half rounds up to 128. All shapes are measured along the same 16 lines in each row, so an edge can move up or down by a 32nd of a pixel. An ellipse or a lasso that's between two lines is missed, but such a rectangle is measured in 256ths.
@@ -19,6 +22,10 @@
 - Two shapes that share an edge add up with no seam, whichever tools drew them. Each shape is rounded by itself, so a pixel where three or more meet can be a little short, such as 254.
 - A lasso selects what it goes around more often one way than the other. So going on past its start leaves no hole, but an inner loop that goes the other way cuts one, and what's in it isn't selected. With fewer than three points it selects nothing.
 - A shape is cropped to the photo when it's made, so the part outside can't grow or feather back in.
+- A pixel's distance is its largest difference in any compared channel from the closest clicked color. Its match is 255 up to the tolerance, and falls evenly to 0 over the softness, with a half rounding up. The color range selects each pixel by its match.
+- A pixel with a NaN or an infinity in a compared channel has a match of 0, and clicking it adds no color.
+- The wand's paths go between pixels that share a side, and are as strong as their weakest match. A click outside the selection to stay within gives its color, but nothing spreads from it.
+- A repeated click changes nothing, but counts toward the limit of 64.
 - Adding sums the coverages, up to fully selected, and subtracting takes the difference, down to unselected. So a selection minus itself is empty. The price is that adding a soft selection to itself makes it stronger: an edge that's feathered by 100 has its outline moved out by 24 pixels.
 - Intersecting keeps the weaker coverage.
 - Growing and shrinking use a disc, and keep a soft edge soft.
