@@ -12,6 +12,9 @@ import ./core/ants
 import ./core/blending
 import ./core/borders
 import ./core/boundaries
+import ./core/clicks as clicking
+import ./core/colors { Palette }
+import ./core/fades { Fade }
 import ./core/feathering
 import ./core/growing
 import ./core/outlines
@@ -54,8 +57,29 @@ BadRadius is Shown {
 // What a photo's channels can be: u8, u16 or F32.
 pub trait Sample = blending.Sample
 
+// What a photo's channels can be for selecting by color: u8, u16 or F32 again.
+pub trait Measurable = colors.Measurable
+
 // How many samples a photo has for each pixel, such as 3 for red, green and blue.
 pub type Channels = sizes.Channels
+
+// The `x` and `y` of a pixel that was clicked.
+pub type Click = clicking.Click
+
+// A `click` was off a photo of this `width` and `height`.
+pub type BadClick = clicking.BadClick
+
+// There were `count` clicks, which is over the `most` that a call takes.
+pub type TooManyClicks = clicking.TooManyClicks
+
+// A `tolerance` was negative, NaN or infinite.
+pub type BadTolerance = clicking.BadTolerance
+
+// A `softness` was negative, NaN or infinite.
+pub type BadSoftness = clicking.BadSoftness
+
+// The number of channels to be `compared` was under 1, or over the photo's `channels`.
+pub type BadChannels = clicking.BadChannels
 
 // The boundary of a selection, as loops: `loop_count()` and `corners_of(index)`.
 pub type Outline = outlines.Outline
@@ -167,6 +191,61 @@ pub fn Selection.from_mask(width: Side, height: Side, mask: [Coverage]) -> Selec
 
   check_size(mask.size, width * height)
   Selection { width, height, rows: runs.from_mask(mask, width, height) }
+}
+
+// Selects every pixel by its match with the colors at up to 64 clicks.
+//
+// The photo has `channels` samples for each pixel, a row at a time. Two colors differ by their
+// largest difference in the first `compared` channels, which is all of them by default. A pixel's
+// match is 255 if it's within `tolerance` of a clicked color, and falls evenly to 0 over a further
+// `softness`. Both are in the samples' own units. No match is higher than its coverage in `within`.
+pub fn Selection.color_range<S: Measurable>(
+  width: Side,
+  height: Side,
+  photo: [S],
+  channels: Channels,
+  clicks: [Click],
+  tolerance: F64,
+  softness: F64,
+  compared: Int? = none,
+  within: read Selection? = none,
+) -> Selection
+    fails BadClick | TooManyClicks | BadTolerance | BadSoftness | BadChannels | WrongSize | DifferentPhotos {
+  mask = matches(
+    width,
+    height,
+    photo,
+    channels,
+    clicks,
+    Fade { tolerance, softness },
+    compared else channels,
+    within,
+  )
+  Selection.from_mask(width, height, mask)
+}
+
+// Returns each pixel's match, a row at a time.
+fn matches<S: Measurable>(
+  width: Side,
+  height: Side,
+  photo: [S],
+  channels: Channels,
+  clicks: [Click],
+  fade: Fade,
+  compared: Int,
+  within: read Selection?,
+) -> List<Coverage> {
+  clicking.check_clicks(clicks, width, height)
+  clicking.check_settings(fade.tolerance, fade.softness, compared, channels)
+  check_size(photo.size, width * height * channels)
+  if within is some(limit) and (limit.width != width or limit.height != height) {
+    fail DifferentPhotos { first: (width, height), second: (limit.width, limit.height) }
+  }
+
+  palette = Palette.new(photo, channels, compared, clicks.map(click => click.y * width + click.x))
+  var mask = within?.to_mask() else Selection.everything(width, height).to_mask()
+  palette.cut_down(edit mask, photo, fade)
+  mask
 }
 
 // Returns one byte for each pixel, a row at a time.

@@ -1,5 +1,8 @@
 // The model for selecting by color. It's written plainly, in numbers that are never rounded.
 import big { Integer }
+import marquee { Click, Measurable, Selection }
+import random
+import ./masks { Mask, blotches }
 
 // A finite number, in units that are small enough for any F64 to be whole.
 pub fn exactly(number: F64) -> Integer {
@@ -14,4 +17,84 @@ pub fn plain_match(distance: Integer, tolerance: Integer, softness: Integer) -> 
   if left.sign() <= 0 { return 0 }
   nearest = left.mul_int(255).div_rounded(softness, :half_up)?.to_int() else panic("it's a byte")
   u8(nearest)
+}
+
+// The arguments of a call.
+pub data Pick<S: Measurable> {
+  width: Int,
+  height: Int = 1,
+  photo: List<S>,
+  channels: Int = 1,
+  clicks: List<Click> = [Click { x: 0, y: 0 }],
+  tolerance: F64 = 0.0,
+  softness: F64 = 0.0,
+  compared: Int? = none,
+  within: Selection? = none,
+}
+
+pub fn Pick.range(self) -> Selection {
+  Selection.color_range(
+    @width, @height, @photo, @channels, @clicks, @tolerance, @softness, @compared, @within,
+  )
+}
+
+pub fn Pick.plain_range(self, value: fn(S) -> F64) -> Mask {
+  pixels =
+    @photo.chunks(@channels).map(pixel => exact_color(pixel[..@compared else @channels].map(value)))
+  clicked = @clicks.filter_map(click => pixels[click.y * @width + click.x])
+  (tolerance, softness) = (exactly(@tolerance), exactly(@softness))
+  Mask.of(@width, @height, (x, y) => {
+    color = pixels[y * @width + x] else return 0
+    var distances = clicked.map(other => difference(color, other))
+    distances.sort_with((a, b) => a.compare(b) < 0)
+    closest = distances.first() else return 0
+    min(plain_match(closest, tolerance, softness), @within?.coverage_at(x, y) else 255)
+  })
+}
+
+fn exact_color(values: [F64]) -> List<Integer>? {
+  if values.all(value => value.is_finite()) { values.map(exactly) } else { none }
+}
+
+fn difference(a: [Integer], b: [Integer]) -> Integer {
+  var largest = Integer.from_int(0)
+  for channel in 0..a.size {
+    gap = a[channel].sub(b[channel]).abs()
+    if gap.compare(largest) > 0 { largest = gap }
+  }
+
+  largest
+}
+
+pub fn some_click(width: Int, height: Int, edit rng: random.Rng) -> Click {
+  Click { x: rng.below(width), y: rng.below(height) }
+}
+
+// A noisy photo, whose samples are made from bytes, and settings that are multiples of `step`.
+pub fn some_pick<S: Measurable>(
+  width: Int,
+  height: Int,
+  seed: u32,
+  step: F64,
+  sample: fn(u8) -> S,
+) -> Pick<S> {
+  var rng = random.new(seed)
+  channels = rng.between(1, 5)
+  Pick {
+    width,
+    height,
+    photo: List.filled_by(width * height * channels, _ => sample(u8(rng.below(256)))),
+    channels,
+    clicks: List.filled_by(rng.below(4), _ => some_click(width, height, edit rng)),
+    tolerance: step * F64(rng.below(100)),
+    softness: step * F64(max(rng.between(-30, 150), 0)),
+    compared: if rng.chance(0.7) { rng.between(1, channels) } else { none },
+    within: if rng.chance(0.4) { blotches(width, height, seed).selection() } else { none },
+  }
+}
+
+// Mostly sevenths, with a few values that are tiny, huge or not finite.
+pub fn odd_float(byte: u8) -> F32 {
+  odd = [F32.nan(), F32.infinity(), -F32.infinity(), F32.max_value(), -F32.max_value(), -1e-30]
+  odd.get(byte) else F32(byte) / 7.0
 }

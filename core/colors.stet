@@ -1,0 +1,145 @@
+// Matches each pixel of a photo against the colors that were clicked.
+import ./fades { Distance, Fade }
+import ./runs { Coverage }
+import ./sizes { Channels }
+
+// A sample that can be compared with a clicked color. This isn't part of Sample, so that an
+// importer's own kind of sample needs nothing more to be adjusted.
+pub trait Measurable: Plain {
+  // Whether every value is a whole number from 0 to 2^24. Such samples are quicker to match.
+  const is_whole: Bool
+
+  // The sample's value, in the units of a tolerance.
+  level(self) -> F32 uses nothing
+}
+
+pub u8 is Measurable {
+  is_whole = true
+
+  fn level(self) -> F32 { F32(self) }
+}
+
+pub u16 is Measurable {
+  is_whole = true
+
+  fn level(self) -> F32 { F32(self) }
+}
+
+pub F32 is Measurable {
+  is_whole = false
+
+  fn level(self) -> F32 { self }
+}
+
+// The clicked colors, which each have the first `compared` of a pixel's `channels`.
+pub type Palette { channels: Channels, compared: Channels, colors: List<List<F32>> }
+  where compared <= channels
+
+// The `clicked` pixels are counted a row at a time.
+pub fn Palette.new<S: Measurable>(
+  photo: [S],
+  channels: Channels,
+  compared: Channels,
+  clicked: [Int],
+) -> Palette {
+  var colors = List<List<F32>>()
+  for pixel in clicked {
+    color = photo.chunk(pixel, channels)[..compared].map(sample => sample.level())
+    if color.all(level => level.is_finite()) { colors.push_unique(color) }
+  }
+
+  Palette { channels, compared, colors }
+}
+
+// Cuts each coverage of the mask down to its pixel's match, if that's lower.
+pub fn Palette.cut_down<S: Measurable>(self, edit mask: [Coverage], photo: [S], fade: Fade) {
+  require photo.size == mask.size * @channels
+
+  mask.parallel_chunks(1_024 * block, (first, edit part) => {
+    @cut_part_down(edit part, photo[first * @channels..][..part.size * @channels], fade)
+  })
+}
+
+// This many pixels are matched side by side.
+const block = 32
+
+simd fn Palette.cut_part_down<S: Measurable>(self, edit mask: [Coverage], photo: [S], fade: Fade) {
+  require photo.size == mask.size * @channels
+
+  var planes = List.filled(@compared, [F32(0); block])
+  for first in 0..mask.size by block {
+    edit coverages = mask[first..min(first + block, mask.size)]
+    samples = photo[first * @channels..][..coverages.size * @channels]
+    for channel, edit plane in planes {
+      for k in 0..coverages.size { plane[k] = samples[k * @channels + channel].level() }
+      for k in 0..block {
+        plane[k] = if plane[k].is_nan() { F32.infinity() } else { plane[k] }
+      }
+    }
+
+    matches = @matches(samples, @rounded_distances(planes), fade)
+    for k, edit coverage in coverages { coverage = min(coverage, matches[k]) }
+  }
+}
+
+// Each plane has one channel of a block of pixels, with an infinity in place of any NaN.
+inline fn Palette.rounded_distances(self, planes: [[F32; block]]) -> [F32; block] {
+  var closest = [F32.infinity(); block]
+  for color in @colors {
+    var largest = [F32(0); block]
+    for channel, plane in planes {
+      level = color[channel]
+      for k in 0..block {
+        difference = (plane[k] - level).abs()
+        largest[k] = if difference > largest[k] { difference } else { largest[k] }
+      }
+    }
+
+    for k in 0..block {
+      closest[k] = if largest[k] < closest[k] { largest[k] } else { closest[k] }
+    }
+  }
+
+  closest
+}
+
+// The matches of a block of pixels. Any that are past the end of its samples mean nothing.
+inline fn Palette.matches<S: Measurable>(
+  self,
+  samples: [S],
+  distances: [F32; block],
+  fade: Fade,
+) -> [Coverage; block] {
+  var matches = [Coverage(0); block], strongest = [Coverage(0); block]
+  if S.is_whole {
+    for k in 0..block { matches[k] = fade.whole_match(distances[k]) }
+    return matches
+  }
+
+  // A rounded distance settles all but a few matches.
+  for k in 0..block { (matches[k], strongest[k]) = fade.bounds(distances[k]) }
+  if matches == strongest { return matches }
+  for k in 0..samples.size / @channels {
+    if matches[k] != strongest[k] {
+      matches[k] = @exact_match(samples.chunk(k, @channels)[..@compared], fade)
+    }
+  }
+
+  matches
+}
+
+fn Palette.exact_match<S: Measurable>(self, pixel: [S], fade: Fade) -> Coverage {
+  if @colors.is_empty() or pixel.any(sample => not sample.level().is_finite()) { return 0 }
+  var closest: Distance = (F64.infinity(), 0.0)
+  for color in @colors {
+    var largest: Distance = (0.0, 0.0)
+    for channel, sample in pixel {
+      difference = fades.distance_between(sample.level(), color[channel])
+      if difference > largest { largest = difference }
+    }
+
+    if largest < closest { closest = largest }
+  }
+
+  fade.exact_match(closest)
+}

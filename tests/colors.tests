@@ -1,0 +1,206 @@
+import marquee {
+  BadChannels, BadClick, BadSoftness, BadTolerance, Click, DifferentPhotos, Measurable, Selection,
+  TooManyClicks, WrongSize,
+}
+import random
+import ./masks { Small }
+import ./plain_colors { Pick, odd_float, some_click, some_pick }
+
+fn at(x: Int, y: Int) -> Click { Click { x, y } }
+
+test "a match falls off over the softness" {
+  pick = Pick<u8> {
+    width: 8,
+    photo: [100, 110, 111, 120, 100, 129, 130, 100],
+    tolerance: 10.0,
+    softness: 20.0,
+  }
+
+  expect pick.range().to_mask() == [255, 255, 242, 128, 255, 13, 0, 255]
+
+  hard = Pick { ..pick, softness: 0.0 }
+  expect hard.range().to_mask() == [255, 255, 0, 0, 255, 0, 0, 255]
+}
+
+fn checkers() -> Pick<u8> { Pick { width: 2, height: 2, photo: [9, 200, 200, 9] } }
+
+test "pixels that only touch at a corner" {
+  expect checkers().range().to_mask() == [255, 0, 0, 255]
+}
+
+test "with no clicks, nothing is selected" {
+  pick = Pick { ..checkers(), clicks: [], tolerance: each(0.0, F64.max_value()) }
+  expect pick.range() == Selection.nothing(2, 2)
+}
+
+fn two_ways() -> Pick<u8> {
+  Pick {
+    width: 3,
+    height: 2,
+    photo: [100, 125, 100, 100, 115, 100],
+    tolerance: 10.0,
+    softness: 20.0,
+  }
+}
+
+test "a short weak way, and a longer stronger one" {
+  expect two_ways().range().to_mask() == [255, 64, 255, 255, 191, 255]
+}
+
+test "staying within a selection" {
+  pick = Pick { ..two_ways(), within: Selection.from_mask(3, 2, [255, 255, 255, 200, 0, 255]) }
+  expect pick.range().to_mask() == [255, 64, 255, 200, 0, 255]
+
+  outside = Pick { ..pick, clicks: [at(1, 1)] }
+  expect outside.range().to_mask() == [191, 255, 191, 191, 0, 191]
+}
+
+test "alpha can be left out" {
+  all = Pick<u16> {
+    width: 4,
+    photo: [
+      1000, 2000, 3000, 65535, 1300, 1600, 3100, 0, 9000, 9000, 9000, 65535, 1000, 9000, 3000,
+      65535,
+    ],
+    channels: 4,
+    clicks: [at(0, 0), at(2, 0)],
+    tolerance: 100.0,
+    softness: 400.0,
+  }
+
+  expect all.range().to_mask() == [255, 0, 255, 0]
+
+  three = Pick { ..all, compared: 3 }
+  expect three.range().to_mask() == [255, 64, 255, 0]
+}
+
+test "a NaN or an infinity matches nothing" {
+  pick = Pick<F32> {
+    width: 5,
+    photo: [0.5, 0.875, F32.nan(), 0.5, F32.infinity()],
+    tolerance: 0.25,
+    softness: 0.5,
+  }
+
+  expect pick.range().to_mask() == [255, 191, 0, 255, 0]
+
+  widest = Pick { ..pick, tolerance: F64.max_value(), softness: F64.max_value() }
+  expect widest.range().to_mask() == [255, 255, 0, 255, 0]
+
+  colorless = Pick { ..each(pick, widest), clicks: [at(4, 0)] }
+  expect colorless.range() == Selection.nothing(5, 1)
+}
+
+test "a float that's just past the tolerance isn't rounded into it" {
+  pick = Pick<F32> { width: 4, photo: [0.25, 1e-30, 0.0, -1e-30], tolerance: 0.25 }
+  expect pick.range().to_mask() == [255, 255, 255, 0]
+}
+
+fn select(pick: Pick<u8>) -> Selection { pick.range() }
+
+fn refusal(pick: Pick<u8>) -> Text {
+  _ = select(pick) catch e { return "{e}" }
+  "taken"
+}
+
+test "bad clicks, settings and sizes are refused" {
+  good = checkers()
+  expect select(Pick { ..good, clicks: [at(2, 0)] }) fails BadClick {
+    click: Click { x: 2, y: 0 },
+    width: 2,
+    height: 2,
+  }
+
+  expect select(Pick { ..good, clicks: [at(0, 0), at(0, -1)] }) fails BadClick {
+    click: Click { x: 0, y: -1 },
+    ..,
+  }
+
+  expect select(Pick { ..good, clicks: [at(0, Int.max_value())] }) fails BadClick { .. }
+  expect select(Pick { ..good, clicks: List.filled(65, at(0, 0)) }) fails TooManyClicks {
+    count: 65,
+    most: 64,
+  }
+
+  expect select(Pick { ..good, tolerance: -1.0 }) fails BadTolerance { .. }
+  expect select(Pick { ..good, tolerance: -1.0, clicks: [] }) fails BadTolerance { .. }
+  expect select(Pick { ..good, softness: -0.5 }) fails BadSoftness { .. }
+  for bad in [F64.nan(), F64.infinity()] {
+    expect select(Pick { ..good, tolerance: bad }) fails BadTolerance { .. }
+    expect select(Pick { ..good, softness: bad }) fails BadSoftness { .. }
+  }
+
+  expect select(Pick { ..good, compared: 0 }) fails BadChannels { compared: 0, channels: 1 }
+  expect select(Pick { ..good, compared: 2 }) fails BadChannels { compared: 2, channels: 1 }
+  expect select(Pick { ..good, photo: [9, 200, 200] }) fails WrongSize { expected: 4, found: 3 }
+  expect select(Pick { ..good, within: Selection.everything(3, 2) }) fails DifferentPhotos {
+    first: (2, 2),
+    second: (3, 2),
+  }
+}
+
+test "64 clicks are taken, and so is a tolerance beyond any sample" {
+  many = Pick { ..checkers(), clicks: List.filled(64, at(0, 0)) }
+  expect many.range() == checkers().range()
+
+  wide = Pick { ..checkers(), tolerance: 1_000.0 }
+  expect wide.range() == Selection.everything(2, 2)
+}
+
+test "a refusal tells the editor what was wrong" {
+  expect "{BadClick { click: at(0, -1), width: 12_000, height: 8_000 }}"
+    == "the click at (0, -1) is off the photo, which is 12,000 by 8,000 pixels"
+  expect "{TooManyClicks { count: 65, most: 64 }}"
+    == "there can be up to 64 clicks, but there are 65"
+  expect refusal(Pick { ..checkers(), tolerance: -1.5 })
+    == "the tolerance must be a finite number, 0 or more, but it's -1.5"
+  expect refusal(Pick { ..checkers(), softness: F64.nan() })
+    == "the softness must be a finite number, 0 or more, but it's NaN"
+  expect "{BadChannels { compared: 4, channels: 3 }}"
+    == "the number of channels to compare must be from 1 to 3, but it's 4"
+}
+
+test "the color range of bytes is the plain one" (width: Small, height: Small, seed: u32) {
+  pick = some_pick(width, height, seed, 1.0, byte => byte)
+  expect pick.range() == pick.plain_range(sample => F64(sample)).selection()
+}
+
+test "the color range of words is the plain one" (width: Small, height: Small, seed: u32) {
+  pick = some_pick(width, height, seed, 250.25, byte => u16(byte) * 257)
+  expect pick.range() == pick.plain_range(sample => F64(sample)).selection()
+}
+
+test "the color range of floats is the plain one" (width: Small, height: Small, seed: u32) {
+  pick = some_pick(width, height, seed, 1.0 / 7.0, odd_float)
+  expect pick.range() == pick.plain_range(sample => F64(sample)).selection()
+}
+
+test "more tolerance or another click never weakens a pixel" (
+  width: Small,
+  height: Small,
+  seed: u32,
+) {
+  expect_never_weaker(some_pick(width, height, seed, 0.7, byte => byte), seed)
+  expect_never_weaker(some_pick(width, height, seed, 1.0 / 7.0, odd_float), seed)
+}
+
+fn expect_never_weaker<S: Measurable>(pick: Pick<S>, seed: u32) {
+  var rng = random.new(~seed)
+  for wider in [
+    Pick { ..pick, tolerance: pick.tolerance.nextafter(F64.infinity()) },
+    Pick { ..pick, tolerance: pick.tolerance + 5.0 * rng.float() },
+    Pick { ..pick, clicks: pick.clicks + [some_click(pick.width, pick.height, edit rng)] },
+  ] {
+    expect pick.range().minus(wider.range()).strongest() == 0
+  }
+}
+
+test "the order of the clicks and their repeats don't matter" (
+  width: Small,
+  height: Small,
+  seed: u32,
+) {
+  pick = some_pick(width, height, seed, 1.0, byte => byte)
+  again = Pick { ..pick, clicks: pick.clicks.reversed() + pick.clicks }
+  expect again.range() == pick.range()
+}
