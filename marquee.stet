@@ -16,6 +16,7 @@ import ./core/clicks as clicking
 import ./core/colors { Palette }
 import ./core/fades { Fade }
 import ./core/feathering
+import ./core/flooding { Grid }
 import ./core/growing
 import ./core/outlines
 import ./core/paths { half }
@@ -222,6 +223,35 @@ pub fn Selection.color_range<S: Measurable>(
     within,
   )
   Selection.from_mask(width, height, mask)
+}
+
+// Like `color_range`, but it spreads from the clicks, between pixels that share a side. A path is
+// as strong as the weakest match on it, and each pixel is selected as strongly as its strongest
+// path from any click.
+pub fn Selection.wand<S: Measurable>(
+  width: Side,
+  height: Side,
+  photo: [S],
+  channels: Channels,
+  clicks: [Click],
+  tolerance: F64,
+  softness: F64,
+  compared: Int? = none,
+  within: read Selection? = none,
+) -> Selection
+    fails BadClick | TooManyClicks | BadTolerance | BadSoftness | BadChannels | WrongSize | DifferentPhotos {
+  mask = matches(
+    width,
+    height,
+    photo,
+    channels,
+    clicks,
+    Fade { tolerance, softness },
+    compared else channels,
+    within,
+  )
+  reached = flooding.flood(Grid { width, height, mask }, clicks)
+  Selection.from_mask(width, height, reached.mask)
 }
 
 // Returns each pixel's match, a row at a time.

@@ -38,6 +38,12 @@ pub fn Pick.range(self) -> Selection {
   )
 }
 
+pub fn Pick.wand(self) -> Selection {
+  Selection.wand(
+    @width, @height, @photo, @channels, @clicks, @tolerance, @softness, @compared, @within,
+  )
+}
+
 pub fn Pick.plain_range(self, value: fn(S) -> F64) -> Mask {
   pixels =
     @photo.chunks(@channels).map(pixel => exact_color(pixel[..@compared else @channels].map(value)))
@@ -50,6 +56,23 @@ pub fn Pick.plain_range(self, value: fn(S) -> F64) -> Mask {
     closest = distances.first() else return 0
     min(plain_match(closest, tolerance, softness), @within?.coverage_at(x, y) else 255)
   })
+}
+
+// A pixel has a path of some strength if it's joined to a click by matches that are all that
+// strong.
+pub fn plain_wand(matches: Mask, clicks: [Click]) -> Mask {
+  var best = Mask.of(matches.width, matches.height, (_, _) => 0)
+  for strength in Set.of(matches.pixels).keys().sorted() {
+    var next = clicks.map(click => (click.x, click.y))
+    while next.pop() is some((x, y)) {
+      if matches.at(x, y) >= strength and best.at(x, y) < strength {
+        best.pixels[y * best.width + x] = strength
+        next.extend([(x - 1, y), (x + 1, y), (x, y - 1), (x, y + 1)])
+      }
+    }
+  }
+
+  best
 }
 
 fn exact_color(values: [F64]) -> List<Integer>? {
