@@ -77,12 +77,35 @@ simd fn Palette.cut_part_down<S: Measurable>(self, edit mask: [Coverage], photo:
       }
     }
 
-    matches = @matches(samples, @rounded_distances(planes), fade)
+    matches = if S.is_whole { @whole_matches(planes, fade) } else { @exact_matches(planes, fade) }
     for k, edit coverage in coverages { coverage = min(coverage, matches[k]) }
   }
 }
 
 // Each plane has one channel of a block of pixels, with an infinity in place of any NaN.
+inline fn Palette.whole_matches(self, planes: [[F32; block]], fade: Fade) -> [Coverage; block] {
+  distances = @rounded_distances(planes)
+  var matches = [Coverage(0); block]
+  for k in 0..block { matches[k] = fade.whole_match(distances[k]) }
+  matches
+}
+
+// Rounded distances settle nearly every block of a real photo.
+inline fn Palette.exact_matches(self, planes: [[F32; block]], fade: Fade) -> [Coverage; block] {
+  distances = @rounded_distances(planes)
+  var matches = [Coverage(0); block], strongest = [Coverage(0); block]
+  for k in 0..block { (matches[k], strongest[k]) = fade.bounds(distances[k]) }
+  if matches == strongest { return matches }
+
+  (nearest, rest) = @exact_distances(planes)
+  for k in 0..block {
+    if matches[k] != strongest[k] { matches[k] = fade.exact_match((nearest[k], rest[k])) }
+  }
+
+  matches
+}
+
+// Each pixel's distance from the closest color, to the nearest F32.
 inline fn Palette.rounded_distances(self, planes: [[F32; block]]) -> [F32; block] {
   var closest = [F32.infinity(); block]
   for color in @colors {
@@ -103,43 +126,27 @@ inline fn Palette.rounded_distances(self, planes: [[F32; block]]) -> [F32; block
   closest
 }
 
-// The matches of a block of pixels. Any that are past the end of its samples mean nothing.
-inline fn Palette.matches<S: Measurable>(
-  self,
-  samples: [S],
-  distances: [F32; block],
-  fade: Fade,
-) -> [Coverage; block] {
-  var matches = [Coverage(0); block], strongest = [Coverage(0); block]
-  if S.is_whole {
-    for k in 0..block { matches[k] = fade.whole_match(distances[k]) }
-    return matches
-  }
-
-  // A rounded distance settles all but a few matches.
-  for k in 0..block { (matches[k], strongest[k]) = fade.bounds(distances[k]) }
-  if matches == strongest { return matches }
-  for k in 0..samples.size / @channels {
-    if matches[k] != strongest[k] {
-      matches[k] = @exact_match(samples.chunk(k, @channels)[..@compared], fade)
-    }
-  }
-
-  matches
-}
-
-fn Palette.exact_match<S: Measurable>(self, pixel: [S], fade: Fade) -> Coverage {
-  if @colors.is_empty() or pixel.any(sample => not sample.level().is_finite()) { return 0 }
-  var closest: Distance = (F64.infinity(), 0.0)
+// Like `rounded_distances`, with both parts of each Distance.
+simd fn Palette.exact_distances(self, planes: [[F32; block]]) -> ([F64; block], [F64; block]) {
+  var closest = [F64.infinity(); block], closest_rest = [0.0; block]
   for color in @colors {
-    var largest: Distance = (0.0, 0.0)
-    for channel, sample in pixel {
-      difference = fades.distance_between(sample.level(), color[channel])
-      if difference > largest { largest = difference }
+    var largest = [0.0; block], largest_rest = [0.0; block]
+    for channel, plane in planes {
+      level = color[channel]
+      for k in 0..block {
+        (difference, rest) = fades.distance_between(plane[k], level)
+        is_larger = fades.is_less((largest[k], largest_rest[k]), (difference, rest))
+        largest[k] = if is_larger { difference } else { largest[k] }
+        largest_rest[k] = if is_larger { rest } else { largest_rest[k] }
+      }
     }
 
-    if largest < closest { closest = largest }
+    for k in 0..block {
+      is_closer = fades.is_less((largest[k], largest_rest[k]), (closest[k], closest_rest[k]))
+      closest[k] = if is_closer { largest[k] } else { closest[k] }
+      closest_rest[k] = if is_closer { largest_rest[k] } else { closest_rest[k] }
+    }
   }
 
-  fade.exact_match(closest)
+  (closest, closest_rest)
 }

@@ -7,10 +7,14 @@ import ./runs { Coverage, full }
 pub data Fade { tolerance: F64, softness: F64 }
 
 // The difference of two F32s needn't fit even in an F64, so it's kept as the nearest F64 and what
-// that leaves out. Such pairs are in the same order as their sums.
+// that leaves out.
 pub type Distance = (F64, F64)
 
-// The samples have to be finite.
+pub inline fn is_less(a: Distance, b: Distance) -> Bool {
+  (a.0 < b.0) | ((a.0 == b.0) & (a.1 < b.1))
+}
+
+// If one sample is infinite, so is the first part, and the second means nothing.
 pub inline fn distance_between(a: F32, b: F32) -> Distance {
   (high, low) = if a > b { (F64(a), F64(b)) } else { (F64(b), F64(a)) }
   nearest = high - low
