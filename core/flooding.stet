@@ -1,4 +1,6 @@
 // Spreads the wand from its clicks, so that each pixel gets the strength of its strongest path.
+part flooding/best_paths
+
 import ./clicks { Click }
 import ./runs { Coverage, Side, full }
 
@@ -9,23 +11,53 @@ pub data Grid { width: Side, height: Side, mask: List<Coverage> } where mask.siz
 type Pixel { x: u32, y: u32 }
 
 // `waiting` lists, for each strength, the pixels that were reached and have yet to pass it on.
-type Flood { reached: Grid, waiting: List<List<Pixel>> } where waiting.size == 256
+type Flood { reached: Grid, waiting: List<List<Pixel>>, clicks: ProofOnly<List<Click>> }
+  where waiting.size == 256
 
 // The strongest pixels spread first. So the first path to reach a pixel is its best, and no pixel
 // waits twice, whatever the picture.
 pub fn flood(matches: Grid, clicks: [Click]) -> Grid {
+  claim result.width == matches.width and result.height == matches.height
+  claim every y in 0..matches.height {
+    every x in 0..matches.width {
+      every strength in 1..256 {
+        (result.at(x, y) >= strength) == matches.has_path(clicks, x, y, strength)
+      }
+    }
+  } by {
+    never_stops_short(result, matches, clicks, x, y, strength)
+    a_path_is_also_weaker(matches, clicks, x, y, result.at(x, y), strength)
+  }
+
   reached = Grid {
     width: matches.width,
     height: matches.height,
     mask: List.filled(matches.mask.size, 0),
   }
 
-  var state = Flood { reached, waiting: List.filled(256, []) }
-  for click in clicks { state.reach(matches, click.x, click.y, full) }
+  var state = Flood { reached, waiting: List.filled(256, []), clicks: proof_only(clicks) }
+  for _done, click in clicks {
+    invariant state.clicks == clicks and state.is_sound(matches)
+    invariant state.has_spread_from(matches, 256)
+    invariant state.reached.has_started(matches, clicks[.._done])
+
+    proof a_click_starts_a_path(matches, clicks, click)
+    state.reach(matches, click.x, click.y, full)
+  }
 
   var wave = List<Pixel>()
   for strength in reverse 1..256 {
+    invariant state.clicks == clicks and state.is_sound(matches)
+    invariant state.has_spread_from(matches, strength)
+    invariant state.reached.has_started(matches, clicks)
+
     while not state.waiting[strength].is_empty() {
+      invariant state.clicks == clicks and state.is_sound(matches)
+      invariant state.has_spread_from(matches, strength + 1)
+      invariant state.reached.has_started(matches, clicks)
+
+      decreases state.work_left(u8(strength))
+
       wave.clear()
       swap(edit wave, edit state.waiting[strength])
       state.spread(matches, wave, u8(strength))
@@ -36,13 +68,27 @@ pub fn flood(matches: Grid, clicks: [Click]) -> Grid {
 }
 
 fn Flood.spread(edit self, matches: Grid, wave: [Pixel], strength: Coverage) {
+  proved require @is_sound(matches)
+  proved require every pixel in wave { matches.has_path(@clicks, pixel.x, pixel.y, strength) }
+  claim @is_sound(matches) and @follows(old self, strength)
+  claim every pixel in wave { @reached.has_spread(matches, pixel.x, pixel.y, strength) }
+  claim @work_left(strength) <= (old self).work_left(strength)
+
   for i, pixel in wave {
+    invariant @is_sound(matches) and @follows(old self, strength)
+    invariant every done in wave[..i] { @reached.has_spread(matches, done.x, done.y, strength) }
+    invariant @work_left(strength) <= (old self).work_left(strength)
+
     if wave.get(i + 16) is some(later) {
       matches.fetch_around(later)
       @reached.fetch_around(later)
     }
 
     (x, y) = (Int(pixel.x), Int(pixel.y))
+    proof a_path_goes_on(matches, @clicks, x, y, x, y - 1, strength)
+    proof a_path_goes_on(matches, @clicks, x, y, x - 1, y, strength)
+    proof a_path_goes_on(matches, @clicks, x, y, x + 1, y, strength)
+    proof a_path_goes_on(matches, @clicks, x, y, x, y + 1, strength)
     @reach(matches, x, y - 1, strength)
     @reach(matches, x - 1, y, strength)
     @reach(matches, x + 1, y, strength)
@@ -52,6 +98,12 @@ fn Flood.spread(edit self, matches: Grid, wave: [Pixel], strength: Coverage) {
 
 // Takes a path of some strength on to a pixel, which may be off the photo.
 inline fn Flood.reach(edit self, matches: Grid, x: Int, y: Int, strength: Coverage) {
+  proved require @is_sound(matches)
+  proved require matches.has_path(@clicks, x, y, min(matches.at(x, y), strength))
+  claim @is_sound(matches) and @follows(old self, strength)
+  claim @reached.at(x, y) >= min(matches.at(x, y), strength)
+  claim @work_left(strength) <= (old self).work_left(strength)
+
   if not (0 <= x < matches.width and 0 <= y < matches.height) { return }
   at = y * matches.width + x
   weakest = min(matches.mask[at], strength)
