@@ -16,7 +16,7 @@ import ./core/clicks as clicking
 import ./core/colors { Palette }
 import ./core/fades { Fade }
 import ./core/feathering
-import ./core/flooding { Grid }
+import ./core/flooding { Grid, Route }
 import ./core/growing
 import ./core/outlines
 import ./core/paths { half }
@@ -212,6 +212,11 @@ pub fn Selection.color_range<S: Measurable>(
   within: read Selection? = none,
 ) -> Selection
     fails BadClick | TooManyClicks | BadTolerance | BadSoftness | BadChannels | WrongSize | DifferentPhotos {
+  claim succeeds
+    == can_match(width, height, photo.size, channels, clicks, tolerance, softness, compared, within)
+  claim if succeeds { result.width == width and result.height == height }
+  claim if succeeds and within is some(limit) { result.is_within(limit) }
+
   mask = matches(
     width,
     height,
@@ -240,6 +245,17 @@ pub fn Selection.wand<S: Measurable>(
   within: read Selection? = none,
 ) -> Selection
     fails BadClick | TooManyClicks | BadTolerance | BadSoftness | BadChannels | WrongSize | DifferentPhotos {
+  claim succeeds
+    == can_match(width, height, photo.size, channels, clicks, tolerance, softness, compared, within)
+  claim if succeeds { result.width == width and result.height == height }
+  claim if succeeds and within is some(limit) { result.is_within(limit) }
+  claim if succeeds {
+    range = Selection.color_range(
+      width, height, photo, channels, clicks, tolerance, softness, compared, within,
+    )
+    result.has_best_paths(range, clicks) and result.is_within(range)
+  }
+
   mask = matches(
     width,
     height,
@@ -250,8 +266,12 @@ pub fn Selection.wand<S: Measurable>(
     compared else channels,
     within,
   )
-  reached = flooding.flood(Grid { width, height, mask }, clicks)
-  Selection.from_mask(width, height, reached.mask)
+  grid = Grid { width, height, mask }
+  selection = Selection.from_mask(width, height, flooding.flood(grid, clicks).mask)
+  spec range = Selection.from_mask(width, height, grid.mask)
+  proof paths_agree(range, grid, clicks)
+  proof best_paths_stay_within(selection, range, clicks)
+  selection
 }
 
 // Returns each pixel's match, a row at a time.
@@ -265,6 +285,13 @@ fn matches<S: Measurable>(
   compared: Int,
   within: read Selection?,
 ) -> List<Coverage> {
+  claim if succeeds { result.size == width * height }
+  claim if succeeds and within is some(limit) {
+    every y in 0..height {
+      every x in 0..width { result[y * width + x] <= limit.coverage_at(x, y) }
+    }
+  }
+
   clicking.check_clicks(clicks, width, height)
   clicking.check_settings(fade.tolerance, fade.softness, compared, channels)
   check_size(photo.size, width * height * channels)
@@ -567,6 +594,80 @@ pub spec fn Selection.spares_unselected<S: Exact>(
         }
       }
     }
+}
+
+// Whether `color_range` and `wand` take these arguments, for a photo of `size` samples.
+pub spec fn can_match(
+  width: Int,
+  height: Int,
+  size: Int,
+  channels: Int,
+  clicks: [Click],
+  tolerance: F64,
+  softness: F64,
+  compared: Int?,
+  within: read Selection?,
+) -> Bool {
+  size == width * height * channels
+    and clicks.size <= 64
+    and (every click in clicks { 0 <= click.x < width and 0 <= click.y < height })
+    and 0.0 <= tolerance < F64.infinity()
+    and 0.0 <= softness < F64.infinity()
+    and (if compared is some(count) { 1 <= count <= channels })
+    and (if within is some(limit) { limit.width == width and limit.height == height })
+}
+
+// Whether no pixel is selected more strongly than in the other selection.
+pub spec fn Selection.is_within(self, other: Selection) -> Bool {
+  every y in 0..@height {
+    every x in 0..@width { @coverage_at(x, y) <= other.coverage_at(x, y) }
+  }
+}
+
+// Whether each pixel is exactly as strong as its best path through `range` from any click.
+pub spec fn Selection.has_best_paths(self, range: Selection, clicks: [Click]) -> Bool {
+  @is_same_size_as(range) and every y in 0..@height {
+    every x in 0..@width {
+      every strength in 1..256 {
+        (@coverage_at(x, y) >= strength) == range.has_path(clicks, x, y, strength)
+      }
+    }
+  }
+}
+
+// Whether some path from a click to (x, y) has no pixel that's weaker than `strength`.
+pub spec fn Selection.has_path(self, clicks: [Click], x: Int, y: Int, strength: Int) -> Bool {
+  any route: Route {
+    route.leads(clicks, x, y)
+      and every pixel in route.pixels { @coverage_at(pixel.x, pixel.y) >= strength }
+  }
+}
+
+proof fn paths_agree(range: Selection, grid: Grid, clicks: [Click]) {
+  require range.width == grid.width, range.height == grid.height, range.has_mask(grid.mask)
+  claim every y in 0..range.height {
+    every x in 0..range.width {
+      every strength in 1..256 {
+        range.has_path(clicks, x, y, strength) == grid.has_path(clicks, x, y, strength)
+      }
+    }
+  }
+
+  prove every x: Int {
+    every y: Int { range.coverage_at(x, y) == grid.at(x, y) }
+  }
+}
+
+proof fn best_paths_stay_within(selection: Selection, range: Selection, clicks: [Click]) {
+  require selection.has_best_paths(range, clicks)
+  claim selection.is_within(range)
+
+  prove every y in 0..range.height {
+    every x in 0..range.width { selection.coverage_at(x, y) <= range.coverage_at(x, y) }
+  } by {
+    strength = selection.coverage_at(x, y)
+    prove strength == 0 or range.has_path(clicks, x, y, strength)
+  }
 }
 
 pub proof fn pixels_decide_equality(a: Selection, b: Selection) {

@@ -1,7 +1,7 @@
 // Laws that are about several calls. This file is only here for its proofs.
 import ./core/feathering
 import ./core/growing
-import ./marquee { Ants, Channels, Coverage, Selection, Side }
+import ./marquee { Ants, Channels, Click, Coverage, Measurable, Selection, Side }
 
 pub proof fn inverting_twice_restores(selection: Selection) {
   claim selection.inverted().inverted() == selection
@@ -121,4 +121,56 @@ pub fn blend_f32(selection: Selection, edit photo: [F32], channels: Channels, ad
   claim terminates
 
   selection.blend(edit photo, channels, adjusted)
+}
+
+// A stronger color range, or another click to spread from, never weakens a pixel of the wand's.
+pub proof fn the_wand_grows_with_its_range(
+  wand: Selection,
+  range: Selection,
+  clicks: [Click],
+  wider_wand: Selection,
+  wider_range: Selection,
+  more_clicks: [Click],
+) {
+  require wand.has_best_paths(range, clicks), wider_wand.has_best_paths(wider_range, more_clicks)
+  require range.is_same_size_as(wider_range), range.is_within(wider_range)
+  require every click in clicks { more_clicks.has(click) }
+  claim wand.is_within(wider_wand)
+
+  prove every y in 0..range.height {
+    every x in 0..range.width { wand.coverage_at(x, y) <= wider_wand.coverage_at(x, y) }
+  } by {
+    strength = wand.coverage_at(x, y)
+    prove strength == 0 or range.has_path(clicks, x, y, strength)
+    prove strength == 0 or wider_range.has_path(more_clicks, x, y, strength)
+  }
+}
+
+// The arguments for selecting by color.
+pub data Pick<S: Measurable> {
+  width: Side,
+  height: Side,
+  photo: List<S>,
+  channels: Channels,
+  clicks: List<Click>,
+  tolerance: F64,
+  softness: F64,
+  compared: Int?,
+  within: Selection?,
+}
+
+fn Pick.select(self) {
+  _ = Selection.color_range(
+    @width, @height, @photo, @channels, @clicks, @tolerance, @softness, @compared, @within,
+  ) catch _ {}
+  _ = Selection.wand(
+    @width, @height, @photo, @channels, @clicks, @tolerance, @softness, @compared, @within,
+  ) catch _ {}
+}
+
+// This has the claims of `color_range` and `wand` proved for each kind of photo.
+pub fn select_by_color(bytes: Pick<u8>, words: Pick<u16>, floats: Pick<F32>) {
+  bytes.select()
+  words.select()
+  floats.select()
 }

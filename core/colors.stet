@@ -54,6 +54,7 @@ pub fn Palette.new<S: Measurable>(
 // Cuts each coverage of the mask down to its pixel's match, if that's lower.
 pub fn Palette.cut_down<S: Measurable>(self, edit mask: [Coverage], photo: [S], fade: Fade) {
   require photo.size == mask.size * @channels
+  claim every i in 0..mask.size { mask[i] <= (old mask)[i] }
 
   mask.parallel_chunks(1_024 * block, (first, edit part) => {
     @cut_part_down(edit part, photo[first * @channels..][..part.size * @channels], fade)
@@ -65,6 +66,7 @@ const block = 32
 
 simd fn Palette.cut_part_down<S: Measurable>(self, edit mask: [Coverage], photo: [S], fade: Fade) {
   require photo.size == mask.size * @channels
+  claim every i in 0..mask.size { mask[i] <= (old mask)[i] }
 
   var planes = List.filled(@compared, [F32(0); block])
   for first in 0..mask.size by block {

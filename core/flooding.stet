@@ -85,10 +85,10 @@ fn Flood.spread(edit self, matches: Grid, wave: [Pixel], strength: Coverage) {
     }
 
     (x, y) = (Int(pixel.x), Int(pixel.y))
-    proof a_path_goes_on(matches, @clicks, x, y, x, y - 1, strength)
-    proof a_path_goes_on(matches, @clicks, x, y, x - 1, y, strength)
-    proof a_path_goes_on(matches, @clicks, x, y, x + 1, y, strength)
-    proof a_path_goes_on(matches, @clicks, x, y, x, y + 1, strength)
+    proof a_path_goes_on(matches, @clicks, pixel, x, y - 1, strength)
+    proof a_path_goes_on(matches, @clicks, pixel, x - 1, y, strength)
+    proof a_path_goes_on(matches, @clicks, pixel, x + 1, y, strength)
+    proof a_path_goes_on(matches, @clicks, pixel, x, y + 1, strength)
     @reach(matches, x, y - 1, strength)
     @reach(matches, x - 1, y, strength)
     @reach(matches, x + 1, y, strength)

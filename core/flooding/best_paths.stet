@@ -6,15 +6,14 @@ pub spec fn Grid.at(self, x: Int, y: Int) -> Int {
   if 0 <= x < @width and 0 <= y < @height { @mask[y * @width + x] } else { 0 }
 }
 
-pub spec data Place { x: Int, y: Int }
-
-pub spec data Route { pixels: List<Place> }
+pub spec data Route { pixels: List<Click> }
 
 // Whether it goes from a click to (x, y), between pixels that share a side.
 pub spec fn Route.leads(self, clicks: [Click], x: Int, y: Int) -> Bool {
   @pixels.size > 0
-    and (any click in clicks { click.x == @pixels[0].x and click.y == @pixels[0].y })
-    and @pixels[@pixels.size - 1] == Place { x, y }
+    and clicks.has(@pixels[0])
+    and @pixels[@pixels.size - 1].x == x
+    and @pixels[@pixels.size - 1].y == y
     and every i in 1..@pixels.size {
       share_a_side(@pixels[i - 1].x, @pixels[i - 1].y, @pixels[i].x, @pixels[i].y)
     }
@@ -67,28 +66,22 @@ proof fn a_click_starts_a_path(matches: Grid, clicks: [Click], click: Click) {
   require clicks.has(click)
   claim matches.has_path(clicks, click.x, click.y, matches.at(click.x, click.y))
 
-  route = Route { pixels: [Place { x: click.x, y: click.y }] }
+  route = Route { pixels: [click] }
   prove matches.is_path(route, clicks, click.x, click.y, matches.at(click.x, click.y))
 }
 
-proof fn a_path_goes_on(
-  matches: Grid,
-  clicks: [Click],
-  x: Int,
-  y: Int,
-  u: Int,
-  v: Int,
-  strength: Int,
-) {
-  require matches.has_path(clicks, x, y, strength), share_a_side(x, y, u, v)
-  claim matches.has_path(clicks, u, v, min(matches.at(u, v), strength))
+proof fn a_path_goes_on(matches: Grid, clicks: [Click], end: Pixel, x: Int, y: Int, strength: Int) {
+  require matches.has_path(clicks, end.x, end.y, strength), share_a_side(end.x, end.y, x, y)
+  claim matches.has_path(clicks, x, y, min(matches.at(x, y), strength))
 
-  weakest = min(matches.at(u, v), strength)
+  weakest = min(matches.at(x, y), strength)
   prove every route: Route {
-    if matches.is_path(route, clicks, x, y, strength) { matches.has_path(clicks, u, v, weakest) }
+    if matches.is_path(route, clicks, end.x, end.y, strength) {
+      matches.has_path(clicks, x, y, weakest)
+    }
   } by {
-    longer = Route { pixels: route.pixels + [Place { x: u, y: v }] }
-    prove matches.is_path(longer, clicks, u, v, weakest)
+    longer = Route { pixels: route.pixels + [Click { x, y }] }
+    prove matches.is_path(longer, clicks, x, y, weakest)
   }
 }
 
@@ -106,9 +99,29 @@ proof fn never_stops_short(
   prove every route: Route {
     if matches.is_path(route, clicks, x, y, strength) { reached.at(x, y) >= strength }
   } by {
-    prove every i in 0..route.pixels.size {
-      reached.at(route.pixels[i].x, route.pixels[i].y) >= strength
-    }
+    reaches_along(reached, matches, clicks, route, strength, route.pixels.size - 1)
+  }
+}
+
+proof fn reaches_along(
+  reached: Grid,
+  matches: Grid,
+  clicks: [Click],
+  route: Route,
+  strength: Int,
+  i: Int,
+) {
+  require reached.is_settled(matches, clicks), strength > 0, 0 <= i < route.pixels.size
+  require route.pixels.last() is some(end)
+    and matches.is_path(route, clicks, end.x, end.y, strength)
+  claim reached.at(route.pixels[i].x, route.pixels[i].y) >= strength
+
+  if i > 0 {
+    reaches_along(reached, matches, clicks, route, strength, i - 1)
+
+    // The pixel before this one is strong enough, and has spread.
+    before = route.pixels[i - 1]
+    prove reached.has_spread(matches, before.x, before.y, reached.at(before.x, before.y))
   }
 }
 
