@@ -1,4 +1,6 @@
 // Laws that are about several calls. This file is only here for its proofs.
+import ./core/colors { Palette }
+import ./core/fades { Fade }
 import ./core/feathering
 import ./core/growing
 import ./marquee { Ants, Channels, Click, Coverage, Measurable, Selection, Side }
@@ -159,18 +161,78 @@ pub data Pick<S: Measurable> {
   within: Selection?,
 }
 
-fn Pick.select(self) {
-  _ = Selection.color_range(
-    @width, @height, @photo, @channels, @clicks, @tolerance, @softness, @compared, @within,
-  ) catch _ {}
-  _ = Selection.wand(
-    @width, @height, @photo, @channels, @clicks, @tolerance, @softness, @compared, @within,
-  ) catch _ {}
+fn Pick.range(self, clicks: [Click], tolerance: F64) -> Selection {
+  Selection.color_range(
+    @width, @height, @photo, @channels, clicks, tolerance, @softness, @compared, @within,
+  )
 }
 
-// This has the claims of `color_range` and `wand` proved for each kind of photo.
-pub fn select_by_color(bytes: Pick<u8>, words: Pick<u16>, floats: Pick<F32>) {
-  bytes.select()
-  words.select()
-  floats.select()
+fn Pick.wand(self, clicks: [Click], tolerance: F64) -> Selection {
+  Selection.wand(
+    @width, @height, @photo, @channels, clicks, tolerance, @softness, @compared, @within,
+  )
+}
+
+pub fn Pick.is_widened_by(self, clicks: [Click], tolerance: F64) -> Bool {
+  @tolerance <= tolerance and @clicks.all(click => clicks.has(click))
+}
+
+// More clicks or a higher tolerance never weaken a pixel, if the samples are whole.
+fn Pick.widen(self, clicks: [Click], tolerance: F64) -> ProofOnly<Bool> {
+  require @is_widened_by(clicks, tolerance)
+  claim if succeeds and S.is_whole { result }
+
+  (range, wider_range) = (@range(@clicks, @tolerance), @range(clicks, tolerance))
+  (wand, wider_wand) = (@wand(@clicks, @tolerance), @wand(clicks, tolerance))
+  if S.is_whole {
+    proof the_range_grows(self, clicks, tolerance, range, wider_range)
+    proof the_wand_grows_with_its_range(wand, range, @clicks, wider_wand, wider_range, clicks)
+  }
+
+  proof_only(range.is_within(wider_range) and wand.is_within(wider_wand))
+}
+
+proof fn the_range_grows<S: Measurable>(
+  pick: Pick<S>,
+  clicks: [Click],
+  tolerance: F64,
+  range: Selection,
+  wider_range: Selection,
+) {
+  require S.is_whole, pick.is_widened_by(clicks, tolerance)
+  require pick.range(pick.clicks, pick.tolerance) returns a and identical(a, range)
+  require pick.range(clicks, tolerance) returns b and identical(b, wider_range)
+  claim range.is_within(wider_range)
+
+  clicked = pick.clicks.map(click => click.y * pick.width + click.x)
+  more_clicked = clicks.map(click => click.y * pick.width + click.x)
+  compared = pick.compared else pick.channels
+  colors.more_never_matches_less(
+    pick.photo,
+    Palette.new(pick.photo, pick.channels, compared, clicked),
+    clicked,
+    Palette.new(pick.photo, pick.channels, compared, more_clicked),
+    more_clicked,
+    Fade { tolerance: pick.tolerance, softness: pick.softness },
+    Fade { tolerance, softness: pick.softness },
+  )
+}
+
+pub fn widen_u8(pick: Pick<u8>, clicks: [Click], tolerance: F64) -> ProofOnly<Bool> {
+  require pick.is_widened_by(clicks, tolerance)
+  claim if succeeds { result }
+
+  pick.widen(clicks, tolerance)
+}
+
+pub fn widen_u16(pick: Pick<u16>, clicks: [Click], tolerance: F64) -> ProofOnly<Bool> {
+  require pick.is_widened_by(clicks, tolerance)
+  claim if succeeds { result }
+
+  pick.widen(clicks, tolerance)
+}
+
+// For F32, this only has the two calls' own claims proved.
+pub fn select_f32(pick: Pick<F32>) -> (Selection, Selection) {
+  (pick.range(pick.clicks, pick.tolerance), pick.wand(pick.clicks, pick.tolerance))
 }

@@ -1,4 +1,6 @@
 // Matches each pixel of a photo against the colors that were clicked.
+part colors/distances
+
 import ./fades { Distance, Fade }
 import ./runs { Coverage }
 import ./sizes { Channels }
@@ -42,10 +44,19 @@ pub fn Palette.new<S: Measurable>(
   compared: Channels,
   clicked: [Int],
 ) -> Palette {
+  claim result.channels == channels and result.compared == compared
+  claim if S.is_whole {
+    are_colors_of(result.colors, photo, channels, compared, clicked)
+  }
+
   var colors = List<List<F32>>()
-  for pixel in clicked {
+  for _done, pixel in clicked {
+    invariant if S.is_whole {
+      are_colors_of(colors, photo, channels, compared, clicked[.._done])
+    }
+
     color = photo.chunk(pixel, channels)[..compared].map(sample => sample.level())
-    if color.all(level => level.is_finite()) { colors.push_unique(color) }
+    if color.all(level => level.is_finite()) { colors.push(color) }
   }
 
   Palette { channels, compared, colors }
@@ -55,37 +66,90 @@ pub fn Palette.new<S: Measurable>(
 pub fn Palette.cut_down<S: Measurable>(self, edit mask: [Coverage], photo: [S], fade: Fade) {
   require photo.size == mask.size * @channels
   claim every i in 0..mask.size { mask[i] <= (old mask)[i] }
+  claim if S.is_whole {
+    every i in 0..mask.size { mask[i] == min((old mask)[i], @match_at(photo, i, fade)) }
+  }
 
-  mask.parallel_chunks(1_024 * block, (first, edit part) => {
-    @cut_part_down(edit part, photo[first * @channels..][..part.size * @channels], fade)
+  mask.parallel_chunks(1_024 * block, (start, edit part) => {
+    @cut_part_down(edit part, start, photo, fade)
   })
 }
 
 // This many pixels are matched side by side.
 const block = 32
 
-simd fn Palette.cut_part_down<S: Measurable>(self, edit mask: [Coverage], photo: [S], fade: Fade) {
-  require photo.size == mask.size * @channels
+// This mask is for the pixels from `start` on.
+simd fn Palette.cut_part_down<S: Measurable>(
+  self,
+  edit mask: [Coverage],
+  start: Size,
+  photo: [S],
+  fade: Fade,
+) {
   claim every i in 0..mask.size { mask[i] <= (old mask)[i] }
+  claim if S.is_whole {
+    every i in 0..mask.size {
+      mask[i] == min((old mask)[i], @match_at(photo, start + i, fade))
+    }
+  }
 
   var planes = List.filled(@compared, [F32(0); block])
   for first in 0..mask.size by block {
-    edit coverages = mask[first..min(first + block, mask.size)]
-    samples = photo[first * @channels..][..coverages.size * @channels]
-    for channel, edit plane in planes {
-      for k in 0..coverages.size { plane[k] = samples[k * @channels + channel].level() }
-      for k in 0..block {
-        plane[k] = if plane[k].is_nan() { F32.infinity() } else { plane[k] }
+    invariant planes.size == @compared
+    invariant every i in 0..mask.size {
+      if i >= first {
+        mask[i] == (old mask)[i]
+      } else if S.is_whole {
+        mask[i] == min((old mask)[i], @match_at(photo, start + i, fade))
+      } else {
+        mask[i] <= (old mask)[i]
       }
     }
 
+    edit coverages = mask[first..min(first + block, mask.size)]
+    load(edit planes, photo, @channels, start + first, coverages.size)
     matches = if S.is_whole { @whole_matches(planes, fade) } else { @exact_matches(planes, fade) }
     for k, edit coverage in coverages { coverage = min(coverage, matches[k]) }
   }
 }
 
-// Each plane has one channel of a block of pixels, with an infinity in place of any NaN.
+// Gives each plane one channel of `count` pixels, with an infinity in place of any NaN.
+inline fn load<S: Measurable>(
+  edit planes: [[F32; block]],
+  photo: [S],
+  channels: Channels,
+  first: Size,
+  count: Size,
+) {
+  require count <= block
+  claim if S.is_whole {
+    every k in 0..count {
+      identical(lane(planes, k), color_at(photo, (first + k) * channels, planes.size))
+    }
+  }
+
+  samples = photo[first * channels..][..count * channels]
+  for channel in 0..planes.size {
+    invariant if S.is_whole {
+      every c in 0..channel {
+        every k in 0..count {
+          identical(planes[c][k], level_at(photo, (first + k) * channels + c))
+        }
+      }
+    }
+
+    edit plane = planes[channel]
+    for k in 0..count { plane[k] = samples[k * channels + channel].level() }
+    if S.is_whole { continue }
+    for k in 0..block {
+      plane[k] = if plane[k].is_nan() { F32.infinity() } else { plane[k] }
+    }
+  }
+}
+
 inline fn Palette.whole_matches(self, planes: [[F32; block]], fade: Fade) -> [Coverage; block] {
+  claim every k in 0..block { result[k] == @match_of(lane(planes, k), fade) }
+
   distances = @rounded_distances(planes)
   var matches = [Coverage(0); block]
   for k in 0..block { matches[k] = fade.whole_match(distances[k]) }
@@ -109,10 +173,22 @@ inline fn Palette.exact_matches(self, planes: [[F32; block]], fade: Fade) -> [Co
 
 // Each pixel's distance from the closest color, to the nearest F32.
 inline fn Palette.rounded_distances(self, planes: [[F32; block]]) -> [F32; block] {
+  claim every k in 0..block {
+    identical(result[k], distance_from(lane(planes, k), @colors, @colors.size))
+  }
+
   var closest = [F32.infinity(); block]
-  for color in @colors {
+  for _done, color in @colors {
+    invariant every k in 0..block {
+      identical(closest[k], distance_from(lane(planes, k), @colors, _done))
+    }
+
     var largest = [F32(0); block]
     for channel, plane in planes {
+      invariant every k in 0..block {
+        identical(largest[k], difference_in(lane(planes, k), color, channel))
+      }
+
       level = color[channel]
       for k in 0..block {
         difference = (plane[k] - level).abs()

@@ -59,3 +59,28 @@ inline fn Fade.match_beyond(self, excess: F64) -> Coverage {
   lost = u8((255.0 * excess / @softness - 0.5).ceil().to_int_clamped(0, 255))
   if excess <= 0.0 { full } else if excess >= @softness { 0 } else { full - lost }
 }
+
+pub spec fn Fade.is_as_tolerant_as(self, other: Fade) -> Bool {
+  0.0 <= other.tolerance <= @tolerance < F64.infinity()
+    and 0.0 <= @softness < F64.infinity()
+    and identical(@softness, other.softness)
+}
+
+// Rounding never swaps two numbers, at any step of the formula.
+pub proof fn closer_matches_better(fade: Fade, far: F32, wider: Fade, near: F32) {
+  require wider.is_as_tolerant_as(fade), 0.0 <= near <= far
+  claim fade.whole_match(far) <= wider.whole_match(near)
+
+  prove F64(near) <= F64(far) by { cases far <= F32.max_value() }
+
+  (less, more, softness) = (F64(near) - wider.tolerance, F64(far) - fade.tolerance, fade.softness)
+  prove less <= F64(near) - fade.tolerance <= more
+  if 0.0 < less and more < softness {
+    prove 255.0 * less <= 255.0 * more
+    (low, high) = (255.0 * less / softness, 255.0 * more / softness)
+    prove low <= high
+    prove low - 0.5 <= high - 0.5
+    prove (low - 0.5).ceil() <= (high - 0.5).ceil()
+    prove (low - 0.5).ceil().to_int_clamped(0, 255) <= (high - 0.5).ceil().to_int_clamped(0, 255)
+  }
+}
