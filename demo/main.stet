@@ -1,14 +1,13 @@
-// Darkens the sky of a made-up photo, but not its sun, and saves what an editor would show as BMP
-// files in the folder that it's given.
+// Darkens the sky of a made-up photo, but not its sun or its tree, and saves what an editor would
+// show as BMP files in the folder that it's given.
 import io
-import marquee { Ants, Point, Selection, Style, View, Zoom }
-import ./scenery { height, horizon, width }
+import marquee { Ants, Click, Point, Selection, Style, View, Zoom }
+import ./scenery { height, width }
 
-// A lasso along the hills and around the top of the frame, less an ellipse around the sun.
-fn select_sky() -> Selection {
-  var path = List.filled_by(width / 8 + 1, i => Point { x: F64(i * 8), y: horizon(F64(i * 8)) })
-  path.extend([Point { x: F64(width), y: 0.0 }, Point { x: 0.0, y: 0.0 }])
-  sky = Selection.lasso(width, height, path).feathered(2)
+// Four clicks of the wand, from the top of the sky to the hills, less an ellipse around the sun.
+fn select_sky(photo: [u8]) -> Selection {
+  clicks = [40, 200, 350, 500].map(y => Click { x: 850, y })
+  sky = Selection.wand(width, height, photo, 3, clicks, tolerance: 24.0, softness: 30.0)
   sun = Selection.ellipse(
     width,
     height,
@@ -46,7 +45,7 @@ fn main() -> u8 {
   whole = View { width: 840, height: 540, zoom: Zoom { screen: 1, photo: 2 }, left: -20, top: -20 }
   io.save("{folder}/before.bmp", scenery.bmp(render(photo, whole), whole.width))
 
-  sky = select_sky()
+  sky = select_sky(photo)
   sky.adjust(edit photo, 3, (_, _, edit samples) => {
     for edit sample in samples { sample = u8(Int(sample) * sample / 290) }
   })
@@ -57,8 +56,8 @@ fn main() -> u8 {
     width: 480,
     height: 300,
     zoom: Zoom { screen: 8, photo: 1 },
-    left: 4000,
-    top: 4800,
+    left: 3800,
+    top: 2200,
   }
 
   for (name, view) in [("after", whole), ("close", close)] {

@@ -1,4 +1,6 @@
 // A made-up photo for the demo, with red, green and blue bytes, and a way to save one.
+import math { tau }
+import random
 
 pub const width = 1600
 pub const height = 1000
@@ -40,7 +42,31 @@ pub fn photo() -> List<u8> {
     }
   }
 
+  add_tree(edit samples)
   samples
+}
+
+// A trunk that stands in the hills, and a crown of leaves with sky between them.
+fn add_tree(edit samples: [u8]) {
+  for y in 300..760 by 2 { paint_disc(edit samples, 325, y, y / 60, [70, 50, 35]) }
+
+  var rng = random.new(1)
+  for _ in 0..900 {
+    (angle, reach) = (tau * rng.float(), rng.float().pow(0.65))
+    x = (325.0 + 220.0 * reach * angle.cos()).to_int_clamped()
+    y = (300.0 + 160.0 * reach * angle.sin()).to_int_clamped()
+    paint_disc(edit samples, x, y, rng.between(3, 7), [45, u8(rng.between(80, 130)), 50])
+  }
+}
+
+fn paint_disc(edit samples: [u8], x: Int, y: Int, radius: Int, color: [u8; 3]) {
+  for v in -radius..=radius {
+    for u in -radius..=radius {
+      if u * u + v * v < radius * radius {
+        samples.chunk((y + v) * width + x + u, 3).copy_from(color)
+      }
+    }
+  }
 }
 
 // A BMP file has its rows from the bottom up, with blue first, each padded to four bytes.
