@@ -652,10 +652,6 @@ proof fn paths_agree(range: Selection, grid: Grid, clicks: [Click]) {
       }
     }
   }
-
-  prove every x: Int {
-    every y: Int { range.coverage_at(x, y) == grid.at(x, y) }
-  }
 }
 
 proof fn best_paths_stay_within(selection: Selection, range: Selection, clicks: [Click]) {

@@ -50,11 +50,7 @@ pub fn Palette.new<S: Measurable>(
   }
 
   var colors = List<List<F32>>()
-  for _done, pixel in clicked {
-    invariant if S.is_whole {
-      are_colors_of(colors, photo, channels, compared, clicked[.._done])
-    }
-
+  for pixel in clicked {
     color = photo.chunk(pixel, channels)[..compared].map(sample => sample.level())
     if color.all(level => level.is_finite()) { colors.push(color) }
   }
@@ -95,7 +91,6 @@ simd fn Palette.cut_part_down<S: Measurable>(
 
   var planes = List.filled(@compared, [F32(0); block])
   for first in 0..mask.size by block {
-    invariant planes.size == @compared
     invariant every i in 0..mask.size {
       if i >= first {
         mask[i] == (old mask)[i]
@@ -178,11 +173,7 @@ inline fn Palette.rounded_distances(self, planes: [[F32; block]]) -> [F32; block
   }
 
   var closest = [F32.infinity(); block]
-  for _done, color in @colors {
-    invariant every k in 0..block {
-      identical(closest[k], distance_from(lane(planes, k), @colors, _done))
-    }
-
+  for color in @colors {
     var largest = [F32(0); block]
     for channel, plane in planes {
       invariant every k in 0..block {

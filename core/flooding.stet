@@ -47,15 +47,13 @@ pub fn flood(matches: Grid, clicks: [Click]) -> Grid {
 
   var wave = List<Pixel>()
   for strength in reverse 1..256 {
+    // Nothing has leaked, and only pixels of the strengths that are left have yet to spread.
     invariant state.clicks == clicks and state.is_sound(matches)
     invariant state.has_spread_from(matches, strength)
     invariant state.reached.has_started(matches, clicks)
 
     while not state.waiting[strength].is_empty() {
-      invariant state.clicks == clicks and state.is_sound(matches)
       invariant state.has_spread_from(matches, strength + 1)
-      invariant state.reached.has_started(matches, clicks)
-
       decreases state.work_left(u8(strength))
 
       wave.clear()
@@ -75,9 +73,9 @@ fn Flood.spread(edit self, matches: Grid, wave: [Pixel], strength: Coverage) {
   claim @work_left(strength) <= (old self).work_left(strength)
 
   for i, pixel in wave {
+    // Each pixel that's raised has a path, and waits for its own turn.
     invariant @is_sound(matches) and @follows(old self, strength)
     invariant every done in wave[..i] { @reached.has_spread(matches, done.x, done.y, strength) }
-    invariant @work_left(strength) <= (old self).work_left(strength)
 
     if wave.get(i + 16) is some(later) {
       matches.fetch_around(later)

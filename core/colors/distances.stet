@@ -82,17 +82,12 @@ pub proof fn more_never_matches_less<S: Measurable>(
     more_colors_are_closer(pixel, few.colors, many.colors)
     fades.closer_matches_better(fade, far, wider, near)
   }
-
-  prove every i in 0..few.colors.size { has_color(many.colors, few.colors[i]) } by {
-    if more_clicked.find(clicked[i]) is some(j) { prove identical(many.colors[j], few.colors[i]) }
-  }
-}
-
-spec fn has_color(colors: [List<F32>], color: [F32]) -> Bool {
-  any each in colors { identical(each, color) }
 }
 
 proof fn more_colors_are_closer(pixel: [F32], few: [List<F32>], many: [List<F32>]) {
-  require every color in few { has_color(many, color) }
+  require every color in few {
+    any other in many { identical(other, color) }
+  }
+
   claim distance_from(pixel, many, many.size) <= distance_from(pixel, few, few.size)
 }

@@ -136,12 +136,6 @@ proof fn a_path_is_also_weaker(
   claim if matches.has_path(clicks, x, y, strength) and weaker <= strength {
     matches.has_path(clicks, x, y, weaker)
   }
-
-  prove every route: Route {
-    if matches.is_path(route, clicks, x, y, strength) and weaker <= strength {
-      matches.is_path(route, clicks, x, y, weaker)
-    }
-  }
 }
 
 // Each pixel that's waiting, or was reached at all, has a path of its strength.
