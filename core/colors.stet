@@ -52,7 +52,7 @@ pub fn Palette.new<S: Measurable>(
   var colors = List<List<F32>>()
   for pixel in clicked {
     color = photo.chunk(pixel, channels)[..compared].map(sample => sample.level())
-    if color.all(level => level.is_finite()) { colors.push(color) }
+    if S.is_whole or color.all(level => level.is_finite()) { colors.push(color) }
   }
 
   Palette { channels, compared, colors }
