@@ -1,7 +1,7 @@
 # marquee
 Soft selections and marching ants for photo editors, as a Stet package.
 
-A selection records how strongly each pixel is selected, from 0 to 255, as rows of runs. You can draw one, combine it with others, grow and soften it, and blend an adjustment through it. Its outline is drawn as dashes that crawl along it at any zoom, and leave no trace.
+A selection records how strongly each pixel is selected, from 0 to 255, as rows of runs. You can draw one or pick it by color, combine it with others, grow and soften it, and blend an adjustment through it. Its outline is drawn as dashes that crawl along it at any zoom, and leave no trace.
 
 Add it to your project with `stet add DIR photo/marquee`, where DIR is this folder.
 
@@ -37,7 +37,7 @@ fn main() {
 }
 ```
 
-The demo darkens the sky of a made-up landscape, and saves frames of its dashes as BMP files:
+The demo picks the sky of a made-up landscape with the wand, darkens it around a tree, and saves frames of its dashes as BMP files:
 
     stet build demo/main.stet -o tmp/demo && tmp/demo tmp/pictures
 
@@ -47,6 +47,7 @@ marquee.stet and core/ants.stet describe each one. No call changes a selection, 
 | To | Call |
 |-|-|
 | Make a selection | `Selection.rectangle`, `ellipse`, `lasso`, `from_mask`, `nothing`, `everything` |
+| Select by color | `Selection.color_range`, `wand` |
 | Combine two | `plus`, `minus`, `intersection` |
 | Reshape one | `inverted`, `grown`, `shrunk`, `feathered` |
 | Read one | `coverage_at`, `row`, `to_mask`, `strongest`, `==` |
@@ -56,9 +57,47 @@ marquee.stet and core/ants.stet describe each one. No call changes a selection, 
 
 **Hide the dashes before you draw on the screen,** and show them again afterward. They remember what they cover, and would put back old pixels. After a zoom, a scroll or a new selection, hide them and make new ones, passing the old ones' `step` to keep their pace. If two sets share a screen, hide the later one first.
 
-`outline` fails with `TooFaint` if something is selected but no pixel is at least half selected (128). The other failures are `WrongSize` for a buffer, `DifferentPhotos` for two selections, `BadRadius` for a radius that's out of range, and `BadPoint` for a NaN, an infinity or a coordinate beyond 10^12. A call that fails changes nothing. It's a panic to ask for a `row` or a loop that isn't there, or to make a `Style` whose colors are empty or differ in size. A photo's sides go up to 16,777,215 pixels.
+`outline` fails with `TooFaint` if something is selected but no pixel is at least half selected (128). Selecting by color has its own failures, below. The others are `WrongSize` for a buffer, `DifferentPhotos` for two selections, `BadRadius` for a radius that's out of range, and `BadPoint` for a NaN, an infinity or a coordinate beyond 10^12. A call that fails changes nothing. It's a panic to ask for a `row` or a loop that isn't there, or to make a `Style` whose colors are empty or differ in size. A photo's sides go up to 16,777,215 pixels.
 
 **`grown` and `shrunk` take a radius from 0 to 1,000, and `feathered` from 0 to 5,000.** You can pass on any Int that the user typed. One that's out of range fails at once with `BadRadius`, whatever the photo's size and whatever is selected. That holds the `radius` that was given and the `largest` that the call takes, and you can show its text to the user: "the radius must be from 0 to 1,000 pixels, but it's 70,000".
+
+## Selecting by color
+`color_range` selects every pixel that's like a clicked one. `wand` takes the same arguments, and selects only what it can spread to from the clicks.
+
+```stet
+import photo/marquee { Click, Point, Selection }
+
+fn main() {
+  // A gray sky, a black shore and a lake that reflects the sky, in red, green, blue and alpha.
+  var photo = List<u8>.filled(600 * 400 * 4, 200)
+  photo[600 * 200 * 4..600 * 250 * 4].fill(0)
+  clicks = [Click { x: 300, y: 20 }, Click { x: 100, y: 150 }]
+
+  sky = Selection.wand(600, 400, photo, 4, clicks, tolerance: 12.0, softness: 30.0, compared: 3)
+
+  left = Selection.rectangle(600, 400, Point { x: 0.0, y: 0.0 }, Point { x: 300.0, y: 400.0 })
+  grays = Selection.color_range(600, 400, photo, 4, clicks, 12.0, 30.0, within: left) catch bad {
+    Console.print("{bad}")  // Tell the user what was wrong.
+    return
+  }
+
+  Console.print("the lake has {sky.coverage_at(9, 300)} and {grays.coverage_at(9, 300)}")
+}
+```
+
+- **Distance.** Two colors differ by their largest difference in the first `compared` channels, which is all of them by default. A pixel's distance is how much it differs from the closest of up to 64 clicked colors.
+- **Match.** It's 255 up to the `tolerance`, and falls evenly to 0 over a further `softness`, to the nearest whole number. Both are in the samples' own units, and needn't be whole. A match can only be off by one, and only in a u8 or u16 photo with a setting that isn't whole. A pixel with a NaN or an infinity in a compared channel has a match of 0, and clicking it adds no color.
+- **`within`** cuts each match down to that selection's coverage.
+- **The wand** spreads between pixels that share a side. A path is as strong as its weakest match, and each pixel gets its strongest path from any click. So it misses sky that leaves close in on every side. Click that too, or take the color range within the wand's selection after growing it.
+
+The samples can be u8, u16 or F32. Code that's generic in them needs the trait `Measurable`, which a `Sample` of your own can also meet.
+
+| Both calls fail with | For |
+|-|-|
+| `BadClick`, `TooManyClicks` | A click off the photo, or more than 64 with their repeats |
+| `BadTolerance`, `BadSoftness` | One that's negative, NaN or infinite |
+| `BadChannels` | Comparing fewer than one channel, or more than the photo has |
+| `WrongSize`, `DifferentPhotos` | A photo, or a selection to stay within, of the wrong size |
 
 ## Speed
 These times are for a photo of 12,000 by 8,000 pixels, on a shared machine with four cores and AVX-512. With only AVX2 they're about a fifth longer. The dashes are on a 4K screen that shows the whole photo.
@@ -90,12 +129,27 @@ The largest radii cost this much. The memory is the whole program's peak, with t
 
 The cost still goes up with the photo. With that ellipse and its photo scaled up to the largest size, 16,777,215 square, growing or shrinking takes 29 s and 1.4 GB, and feathering over a minute and 11 GB.
 
+bench/colors.stet times selecting by color, at 12,000 by 8,000. The memory is the program's peak beyond the photo itself, and includes the selection.
+
+| | Clicks | Color range | Wand |
+|-|-:|-:|-:|
+| A graded, grainy sky with trees, in RGB of u8 or u16 | 5 | 0.05 s, 180 MB | 0.5 s, 210 MB |
+| That sky in u8, with no tolerance and twice the softness | 5 | 0.05 s, 270 MB | 0.6 s, 240 MB |
+| That sky in F32 | 5 | 0.16 s, 180 MB | 0.6 s, 210 MB |
+| A gray maze, one pixel wide | 1 | 0.03 s, 110 MB | 0.3 s, 190 MB |
+| RGB noise | 64 | 0.2 s, 490 MB | 2.0 s, 510 MB |
+| The most memory found: gray noise, with every third row clear | 1 | 0.05 s, 360 MB | 2.0 s, 730 MB |
+| The slowest found: RGB noise in F32, whose matches all end in a half | 64 | 3.1 s, 490 MB | 4.9 s, 540 MB |
+
+Matching uses every core, and its time goes up with the clicks times the compared channels. The wand then spreads on one core, from each selected pixel just once.
+
 ## What's proved
 These hold for every input, of the code that really runs, whenever a call returns.
 
 - **Masks.** `from_mask` gives each pixel the mask's coverage, and `to_mask` writes what `coverage_at` gives, so each undoes the other. Selections of one size are equal if all their pixels are. `row` gives runs that cover the whole row with those coverages, in order. None is empty, and neighbors differ.
 - **Shapes** fail exactly when a coordinate is NaN or beyond 10^12. They have the width and height that were asked for, and growing, shrinking and feathering keep those. Which pixels they all select is only tested.
 - **Radii.** For any Int, `grown` and `shrunk` fail exactly when it's outside 0 to 1,000, and `feathered` when it's outside 0 to 5,000. The failure holds that radius and that limit, and the growing or blurring is never started. That these calls never panic, and use the whole radius that they take, is only tested.
+- **Selecting by color.** For photos of u8, u16 and F32, `color_range` and `wand` fail exactly for the arguments that are listed above, and otherwise have the size that was asked for. Neither selects a pixel more strongly than `within` does. The wand gives each pixel exactly the strength of its best path from the clicks, through the color range of the same arguments. For u8 and u16, raising the tolerance or adding clicks never weakens a pixel of either. For F32 that's only tested. So are the matches' own values for every kind of photo, and what each failure holds.
 - **Adjusting.** `adjust` and `blend` never alter a pixel whose coverage is 0, whatever the adjustment. That's proved for photos of u8, u16 and F32. They fail only for a buffer of the wrong size, and then alter nothing. The formulas that mix u8 and u16 samples give the nearest value. That each selected pixel is adjusted, and mixed with its own original, is only tested.
 - **Combining.** `plus` gives each pixel the sum of its two coverages, up to 255. `minus` gives their difference, down to 0, and `intersection` the weaker. They fail only if the sizes differ.
 - **Inverting** gives each pixel 255 minus its coverage, and inverting twice restores a selection exactly.
@@ -112,9 +166,11 @@ Three claims are tested and not proved: that an outline has each edge of the bou
 
 Shapes, growing, shrinking, feathering, the mixing of selected pixels, the order of an outline's loops and the dashes' pattern are each compared with a plain version in tests/, on generated inputs. F32 photos are also tried with huge, infinite and NaN samples. test/large.stet checks adjusting, inverting, growing, shrinking, feathering and the dashes on 96 megapixels, and the mixing of each type of sample in real vector code. It also tries every radius in range on a small selection, and mistyped ones on a photo that's 100,000 pixels square.
 
-slow/importing.sh runs the example above from a new project, proves claims there that rely on this package's, and catches mistyped radii from its command line.
+The color range is compared with its formula in big integers, and the wand with a plain search. test/large_colors.stet checks both in real vector code, on a maze of 96 megapixels and on noise of each type of sample, and the wand on the longest sides and the most channels. That they never panic is only tested.
+
+slow/importing.sh runs the examples above from a new project, proves claims there that rely on this package's, tries samples of its own, and catches mistyped radii from its command line.
 
 ## What's checked as it runs
 That each row is as wide as its photo is checked whenever a selection is made. Tracing checks that it doesn't take a path across a band twice, and that check is why it's proved to end.
 
-`stet add` reports 124 unproved guards, which are the indexes, sums and conditions that are checked as they run. Most are in joining an outline's loops, finding its screen pixels and drawing shapes. There are no calls of `panic`. It also reports 2 loops that may not end, since their proofs rest on claims, which it leaves out of that count.
+`stet add` reports 134 unproved guards, which are the indexes, sums and conditions that are checked as they run. Most are in joining an outline's loops, finding its screen pixels and drawing shapes. There are no calls of `panic`. It also reports 3 loops that may not end, since their proofs rest on claims, which it leaves out of that count.

@@ -1,8 +1,8 @@
 #!/bin/sh
-# Adds the package to a new project, runs the README's example there, proves a claim that relies on
-# the package's, and catches mistyped radii. An importer's proofs can fail where ours pass, so run
-# this after changing a `must` line or a `proved require`. With nothing cached, it takes over a
-# minute.
+# Adds the package to a new project, runs the README's examples there, proves claims that rely on
+# the package's, tries its own samples, and catches mistyped radii. An importer's proofs can fail
+# where ours pass, so run this after changing a `must` line or a `proved require`. With nothing
+# cached, it takes over a minute.
 set -eu
 
 package=$(cd "$(dirname "$0")/.." && pwd)
@@ -10,10 +10,15 @@ project=$(mktemp -d)
 trap 'rm -rf "$project"' EXIT
 cd "$project"
 
+# Makes the README's nth example the project's program.
+use_example() {
+  awk -v n="$1" '/^```/ { fences++; next } fences == 2 * n - 1' "$package/README.md" > src/main.stet
+}
+
 stet new . tool empty
 stet add "$package" photo/marquee
 rm -f src/*.tests
-sed -n '/^```stet/,/^```$/p' "$package/README.md" | grep -v '^```' > src/main.stet
+use_example 1
 stet run | grep 'the dashes took 366 pixels'
 stet prove
 
@@ -33,6 +38,48 @@ pub fn blink(edit ants: Ants<u32>, edit screen: [u32]) {
   ants.hide(edit screen)
 }
 END
+stet prove
+
+use_example 2
+stet run | grep 'the lake has 0 and 255'
+cat >> src/main.stet <<'END'
+
+pub fn pick(photo: [u8], clicks: [Click], limit: Selection) -> Selection {
+  claim if succeeds { result.is_within(limit) }
+
+  Selection.wand(limit.width, limit.height, photo, 3, clicks, 12.0, 30.0, within: limit)
+}
+END
+stet prove
+
+cat > src/main.stet <<'END'
+import photo/marquee { Click, Coverage, Measurable, Sample, Selection }
+
+data Label { id: u8 }
+
+Label is Sample {
+  fn toward(self, adjusted: Label, coverage: Coverage) -> Label {
+    if coverage >= 128 { adjusted } else { self }
+  }
+}
+
+data Height { meters: i16 }
+
+Height is Measurable {
+  is_whole = false
+
+  fn level(self) -> F32 { F32(@meters) }
+}
+
+fn main() {
+  heights = [Height { meters: -5 }, Height { meters: 5 }, Height { meters: 90 }]
+  low = Selection.wand(3, 1, heights, 1, [Click { x: 0, y: 0 }], 10.0, 0.0)
+  var labels = List.filled(3, Label { id: 0 })
+  low.adjust(edit labels, 1, (_, _, edit samples) => samples.fill(Label { id: 7 }))
+  Console.print("{labels.map(label => Int(label.id))}")
+}
+END
+stet run | grep -F '[7, 7, 0]'
 stet prove
 
 cat > src/main.stet <<'END'
