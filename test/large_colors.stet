@@ -73,6 +73,18 @@ fn best_paths(range: Selection, clicks: [Click]) -> List<u8> {
 
 fn is_stronger(a: (u8, Int, Int), b: (u8, Int, Int)) -> Bool { a.0 > b.0 }
 
+fn check_odd_floats() {
+  odd: [F32; 7] = [0.25, F32.nan(), F32.infinity(), -F32.infinity(), -F32.max_value(), -1e-30, 0.0]
+  (photo, clicks) =
+    (List.filled_by(700, at => odd[at % 7]), [Click { x: 0, y: 0 }, Click { x: 1, y: 0 }])
+  narrow = Selection.color_range(7, 100, photo, 1, clicks, 0.25, 0.0).to_mask()
+  wide = Selection.color_range(7, 100, photo, 1, clicks, 1e308, 1e308).to_mask()
+  for y in 0..100 {
+    verify(narrow.chunk(y, 7) == [255, 0, 0, 0, 0, 0, 255], "no distance is rounded")
+    verify(wide.chunk(y, 7) == [255, 0, 0, 0, 255, 255, 255], "only finite samples match")
+  }
+}
+
 fn check_limits() {
   (most, clicks) = (16_777_215, [Click { x: 0, y: 0 }])
   flat = List<u8>.filled(most, 7)
@@ -92,5 +104,6 @@ fn main() {
   check_noise(701, 301, 1.0, byte => byte)
   check_noise(301, 701, 257.0, byte => u16(byte) * 257)
   check_noise(3, 70_001, 0.125, byte => F32(byte) / 8.0)
+  check_odd_floats()
   check_limits()
 }
