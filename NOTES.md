@@ -22,10 +22,8 @@ None.
 - Two shapes that share an edge add up with no seam, whichever tools drew them. Each shape is rounded by itself, so a pixel where three or more meet can be a little short, such as 254.
 - A lasso selects what it goes around more often one way than the other. So going on past its start leaves no hole, but an inner loop that goes the other way cuts one, and what's in it isn't selected. With fewer than three points it selects nothing.
 - A shape is cropped to the photo when it's made, so the part outside can't grow or feather back in.
-- A pixel's distance is its largest difference in any compared channel from the closest clicked color. Its match is 255 up to the tolerance, and falls evenly to 0 over the softness, with a half rounding up. The color range selects each pixel by its match.
-- A pixel with a NaN or an infinity in a compared channel has a match of 0, and clicking it adds no color.
-- The wand's paths go between pixels that share a side, and are as strong as their weakest match. A click outside the selection to stay within gives its color, but nothing spreads from it.
-- A repeated click changes nothing, but counts toward the limit of 64.
+- A click outside the selection to stay within still gives its color, but the wand doesn't spread from it. A path counts the matches at both of its ends, so a click where that selection is faint spreads faintly.
+- The order of the clicks doesn't matter, and a repeat selects nothing more. With no clicks, nothing is selected, but a bad setting is still refused.
 - Adding sums the coverages, up to fully selected, and subtracting takes the difference, down to unselected. So a selection minus itself is empty. The price is that adding a soft selection to itself makes it stronger: an edge that's feathered by 100 has its outline moved out by 24 pixels.
 - Intersecting keeps the weaker coverage.
 - Growing and shrinking use a disc, and keep a soft edge soft.

@@ -86,7 +86,7 @@ fn main() {
 ```
 
 - **Distance.** Two colors differ by their largest difference in the first `compared` channels, which is all of them by default. A pixel's distance is how much it differs from the closest of up to 64 clicked colors.
-- **Match.** It's 255 up to the `tolerance`, and falls evenly to 0 over a further `softness`, to the nearest whole number. Both are in the samples' own units, and needn't be whole. A match can only be off by one, and only in a u8 or u16 photo with a setting that isn't whole. A pixel with a NaN or an infinity in a compared channel has a match of 0, and clicking it adds no color.
+- **Match.** It's 255 up to the `tolerance`, and falls evenly to 0 over a further `softness`, to the nearest whole number, with a half rounding up. Both are in the samples' own units, and needn't be whole. If one isn't, a match in a u8 or u16 photo may be off by one. All other matches are exact. A pixel with a NaN or an infinity in a compared channel has a match of 0, and clicking it adds no color.
 - **`within`** cuts each match down to that selection's coverage.
 - **The wand** spreads between pixels that share a side. A path is as strong as its weakest match, and each pixel gets its strongest path from any click. So it misses sky that leaves close in on every side. Click that too, or take the color range within the wand's selection after growing it.
 
