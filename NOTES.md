@@ -1,7 +1,7 @@
 # Notes
 
 ## Open questions about the spec
-None.
+- When I ignore grain and stay within a selection, should that selection cut the nine matches down before their median too? For now it only cuts the median. Cutting only before would fill that selection's own pinholes, against rule 11. Cutting both times would lose its corners and thin lines, and leave some grain along its edge, against rule 13.
 
 ## Rules that must always hold
 1. An adjustment never alters a pixel that I didn't select.
@@ -15,6 +15,8 @@ None.
 9. The wand never leaks and never stops short: it selects each pixel exactly as strongly as its best path from my clicks.
 10. Raising the tolerance, or adding a click, never weakens any pixel.
 11. Neither the color range nor the wand selects a pixel more strongly than the selection that I told it to stay within.
+12. Unless I ask them to ignore grain, both calls give exactly what they gave before they had that setting, as quickly, and my programs need no change.
+13. When they ignore grain, one odd pixel whose eight neighbors all have one color is matched just as that color is.
 
 ## Other rules that a user would notice
 - A shape selects each pixel by the part of its area that's inside, and exactly half rounds up to 128. All shapes are measured along the same 16 lines in each row, so an edge can move up or down by a 32nd of a pixel. An ellipse or a lasso that's between two lines is missed, but such a rectangle is measured in 256ths.
@@ -23,6 +25,7 @@ None.
 - A lasso selects what it goes around more often one way than the other. So going on past its start leaves no hole, but an inner loop that goes the other way cuts one, and what's in it isn't selected. With fewer than three points it selects nothing.
 - A shape is cropped to the photo when it's made, so the part outside can't grow or feather back in.
 - A click outside the selection to stay within still gives its color, but the wand doesn't spread from it. A path counts the matches at both of its ends, so a click where that selection is faint spreads faintly.
+- When grain is ignored, a pixel's match is the median of nine: its own and its eight neighbors', each as it was before any median. Beyond the frame the nearest pixel stands in, and a NaN or an infinity counts as 0. A click still takes the color of just its own pixel.
 - The order of the clicks doesn't matter, and a repeat selects nothing more. With no clicks, nothing is selected, but a bad setting is still refused.
 - Adding sums the coverages, up to fully selected, and subtracting takes the difference, down to unselected. So a selection minus itself is empty. The price is that adding a soft selection to itself makes it stronger: an edge that's feathered by 100 has its outline moved out by 24 pixels.
 - Intersecting keeps the weaker coverage.
