@@ -17,6 +17,7 @@ import ./core/colors { Palette }
 import ./core/fades { Fade }
 import ./core/feathering
 import ./core/flooding { Grid, Route }
+import ./core/grain
 import ./core/growing
 import ./core/outlines
 import ./core/paths { half }
@@ -200,6 +201,10 @@ pub fn Selection.from_mask(width: Side, height: Side, mask: [Coverage]) -> Selec
 // largest difference in the first `compared` channels, which is all of them by default. A pixel's
 // match is 255 if it's within `tolerance` of a clicked color, and falls evenly to 0 over a further
 // `softness`. Both are in the samples' own units. No match is higher than its coverage in `within`.
+//
+// With `ignore_grain`, each match is the median of the pixel's own and its eight neighbors', before
+// `within` cuts it down. Beyond the photo's frame, the nearest pixel stands in. A lone speck or a
+// line one pixel wide is then taken for grain, even if it was clicked.
 pub fn Selection.color_range<S: Measurable>(
   width: Side,
   height: Side,
@@ -210,6 +215,7 @@ pub fn Selection.color_range<S: Measurable>(
   softness: F64,
   compared: Int? = none,
   within: read Selection? = none,
+  ignore_grain: Bool = false,
 ) -> Selection
     fails BadClick | TooManyClicks | BadTolerance | BadSoftness | BadChannels | WrongSize | DifferentPhotos {
   claim succeeds
@@ -226,6 +232,7 @@ pub fn Selection.color_range<S: Measurable>(
     Fade { tolerance, softness },
     compared else channels,
     within,
+    ignore_grain,
   )
   Selection.from_mask(width, height, mask)
 }
@@ -243,6 +250,7 @@ pub fn Selection.wand<S: Measurable>(
   softness: F64,
   compared: Int? = none,
   within: read Selection? = none,
+  ignore_grain: Bool = false,
 ) -> Selection
     fails BadClick | TooManyClicks | BadTolerance | BadSoftness | BadChannels | WrongSize | DifferentPhotos {
   claim succeeds
@@ -251,7 +259,7 @@ pub fn Selection.wand<S: Measurable>(
   claim if succeeds and within is some(limit) { result.is_within(limit) }
   claim if succeeds {
     range = Selection.color_range(
-      width, height, photo, channels, clicks, tolerance, softness, compared, within,
+      width, height, photo, channels, clicks, tolerance, softness, compared, within, ignore_grain,
     )
     result.has_best_paths(range, clicks) and result.is_within(range)
   }
@@ -265,6 +273,7 @@ pub fn Selection.wand<S: Measurable>(
     Fade { tolerance, softness },
     compared else channels,
     within,
+    ignore_grain,
   )
   grid = Grid { width, height, mask }
   selection = Selection.from_mask(width, height, flooding.flood(grid, clicks).mask)
@@ -284,6 +293,7 @@ fn matches<S: Measurable>(
   fade: Fade,
   compared: Int,
   within: read Selection?,
+  ignore_grain: Bool,
 ) -> List<Coverage> {
   claim if succeeds { result.size == width * height }
   claim if succeeds and within is some(limit) {
@@ -301,7 +311,15 @@ fn matches<S: Measurable>(
 
   palette = Palette.new(photo, channels, compared, clicks.map(click => click.y * width + click.x))
   var mask = within?.to_mask() else Selection.everything(width, height).to_mask()
-  palette.cut_down(edit mask, photo, fade)
+  if ignore_grain {
+    // The medians are taken before `within` cuts them down, so that its own shape isn't smoothed.
+    var grainy = Selection.everything(width, height).to_mask()
+    palette.cut_down(edit grainy, photo, fade)
+    grain.cut_down(edit mask, grainy, width, height)
+  } else {
+    palette.cut_down(edit mask, photo, fade)
+  }
+
   mask
 }
 

@@ -138,7 +138,7 @@ fn Tool.refusal(self, pick: Pick<u8>) -> Text {
 }
 
 test "bad clicks, settings and sizes are refused" {
-  (tool, good) = (each(Tool.all), checkers())
+  (tool, good) = (each(Tool.all), Pick { ..checkers(), ignore_grain: each(false, true) })
   expect tool.select(Pick { ..good, clicks: [at(2, 0)] }) fails BadClick {
     click: Click { x: 2, y: 0 },
     width: 2,
@@ -249,6 +249,17 @@ test "more tolerance or another click never weakens a pixel" (
 ) {
   expect_never_weaker(some_pick(width, height, seed, 0.7, byte => byte), seed)
   expect_never_weaker(some_pick(width, height, seed, 1.0 / 7.0, odd_float), seed)
+}
+
+test "more tolerance or another click never weakens a median" (
+  width: Small,
+  height: Small,
+  seed: u32,
+) {
+  bytes = some_pick(width, height, seed, 0.7, byte => byte)
+  floats = some_pick(width, height, seed, 1.0 / 7.0, odd_float)
+  expect_never_weaker(Pick { ..bytes, ignore_grain: true }, seed)
+  expect_never_weaker(Pick { ..floats, ignore_grain: true }, seed)
 }
 
 fn expect_never_weaker<S: Measurable>(pick: Pick<S>, seed: u32) {

@@ -30,17 +30,20 @@ pub data Pick<S: Measurable> {
   softness: F64 = 0.0,
   compared: Int? = none,
   within: Selection? = none,
+  ignore_grain: Bool = false,
 }
 
 pub fn Pick.range(self) -> Selection {
   Selection.color_range(
     @width, @height, @photo, @channels, @clicks, @tolerance, @softness, @compared, @within,
+    @ignore_grain,
   )
 }
 
 pub fn Pick.wand(self) -> Selection {
   Selection.wand(
     @width, @height, @photo, @channels, @clicks, @tolerance, @softness, @compared, @within,
+    @ignore_grain,
   )
 }
 
@@ -49,12 +52,28 @@ pub fn Pick.plain_range(self, value: fn(S) -> F64) -> Mask {
     @photo.chunks(@channels).map(pixel => exact_color(pixel[..@compared else @channels].map(value)))
   clicked = @clicks.filter_map(click => pixels[click.y * @width + click.x])
   (tolerance, softness) = (exactly(@tolerance), exactly(@softness))
-  Mask.of(@width, @height, (x, y) => {
+  own = Mask.of(@width, @height, (x, y) => {
     color = pixels[y * @width + x] else return 0
     var distances = clicked.map(other => difference(color, other))
     distances.sort_with((a, b) => a.compare(b) < 0)
     closest = distances.first() else return 0
-    min(plain_match(closest, tolerance, softness), @within?.coverage_at(x, y) else 255)
+    plain_match(closest, tolerance, softness)
+  })
+
+  matches = if @ignore_grain { plain_medians(own) } else { own }
+  Mask.of(@width, @height, (x, y) => min(matches.at(x, y), @within?.coverage_at(x, y) else 255))
+}
+
+fn plain_medians(matches: Mask) -> Mask {
+  Mask.of(matches.width, matches.height, (x, y) => {
+    var nine = List<u8>()
+    for v in y - 1..=y + 1 {
+      for u in x - 1..=x + 1 {
+        nine.push(matches.at(u.clamp(0, matches.width - 1), v.clamp(0, matches.height - 1)))
+      }
+    }
+
+    nine.sorted()[4]
   })
 }
 
