@@ -4,12 +4,32 @@ import marquee { Click, Measurable, Selection }
 import random
 import ./scenes { height, width }
 
-fn time<S: Measurable>(call: Str, photo: [S], clicks: [Click], tolerance: F64, softness: F64) {
+type Call { is_wand: Bool, ignore_grain: Bool }
+
+fn time<S: Measurable>(call: Call, photo: [S], clicks: [Click], tolerance: F64, softness: F64) {
   (channels, start) = (photo.size / (width * height), Clock.monotonic())
-  selection = if call == "wand" {
-    Selection.wand(width, height, photo, channels, clicks, tolerance, softness)
+  selection = if call.is_wand {
+    Selection.wand(
+      width,
+      height,
+      photo,
+      channels,
+      clicks,
+      tolerance,
+      softness,
+      ignore_grain: call.ignore_grain,
+    )
   } else {
-    Selection.color_range(width, height, photo, channels, clicks, tolerance, softness)
+    Selection.color_range(
+      width,
+      height,
+      photo,
+      channels,
+      clicks,
+      tolerance,
+      softness,
+      ignore_grain: call.ignore_grain,
+    )
   }
 
   took = Clock.monotonic() - start
@@ -63,8 +83,11 @@ fn halves() -> List<F32> {
 }
 
 fn main() -> u8 {
-  [call, picture] = Env.args().map(arg => "{arg}") else return usage()
-  if call != "range" and call != "wand" { return usage() }
+  args = Env.args().map(arg => "{arg}")
+  ignore_grain = args.last() == "ignore-grain"
+  [tool, picture] = args[..args.size - Int(ignore_grain)] else return usage()
+  if tool != "range" and tool != "wand" { return usage() }
+  call = Call { is_wand: tool == "wand", ignore_grain }
   five = List.filled_by(5, i => Click { x: 1_000 + 2_400 * i, y: 400 + 800 * i })
   most = List.filled_by(64, x => Click { x, y: 0 })
   match picture {
@@ -83,6 +106,7 @@ fn main() -> u8 {
 }
 
 fn usage() -> u8 {
-  Log.line("usage: colors range|wand sky|sky-u16|sky-f32|soft-sky|noise|maze|comb|halves")
+  Log.line("usage: colors range|wand PICTURE [ignore-grain]")
+  Log.line("pictures: sky sky-u16 sky-f32 soft-sky noise maze comb halves")
   2
 }

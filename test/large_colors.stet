@@ -25,6 +25,28 @@ fn check_maze() {
   verify(cut.count(coverage => coverage > 0) == 24_007_000, "the wand stops at the wall")
 }
 
+// The top half is sky. Each pixel whose x and y both end in 5 has the other half's color.
+fn check_specks() {
+  (width, height, clicks) = (12_000, 8_000, [Click { x: 0, y: 0 }])
+  photo = List.filled_by(width * height, at => {
+    (x, y) = (at % width, at / width)
+    if (y < 4_000) != (x % 10 == 5 and y % 10 == 5) { u8(100) } else { 0 }
+  })
+
+  sky = List.filled_by(width * height, at => if at < 48_000_000 { u8(255) } else { 0 })
+  for selection in [
+    Selection.color_range(width, height, photo, 1, clicks, 0.0, 0.0, ignore_grain: true),
+    Selection.wand(width, height, photo, 1, clicks, 0.0, 0.0, ignore_grain: true),
+  ] {
+    verify(selection.to_mask() == sky, "the specks are ignored")
+    verify(selection.outline().loop_count() == 1, "the sky has one loop")
+  }
+
+  grainy = Selection.wand(width, height, photo, 1, clicks, 0.0, 0.0)
+  verify(grainy.to_mask().count(coverage => coverage > 0) == 47_520_000, "specks are left out")
+  verify(grainy.outline().loop_count() == 480_001, "each speck has a loop")
+}
+
 // The noise has four channels, of which three are compared. `sample` multiplies a byte by `unit`.
 fn check_noise<S: Measurable>(width: Int, height: Int, unit: F64, sample: fn(u8) -> S) {
   var rng = random.new(1)
@@ -51,6 +73,27 @@ fn check_noise<S: Measurable>(width: Int, height: Int, unit: F64, sample: fn(u8)
 
   wand = Selection.wand(width, height, photo, 4, clicks, tolerance, softness, 3, within)
   verify(wand.to_mask() == best_paths(range, clicks), "the wand has each pixel's best path")
+}
+
+// A click on black, with a softness of 255, gives each pixel a match of 255 less its byte.
+fn check_medians(width: Int, height: Int) {
+  var rng = random.new(1), photo = rng.bytes(width * height)
+  photo[0] = 0
+  (clicks, limit) = ([Click { x: 0, y: 0 }], rng.bytes(width * height))
+  within = Selection.from_mask(width, height, limit)
+
+  range = Selection.color_range(width, height, photo, 1, clicks, 0.0, 255.0, 1, within, true)
+  for at, coverage in range.to_mask() {
+    nine = List.filled_by(9, k => {
+      (x, y) = (at % width + k % 3 - 1, at / width + k / 3 - 1)
+      255 - photo[y.clamp(0, height - 1) * width + x.clamp(0, width - 1)]
+    })
+
+    verify(coverage == min(nine.sorted()[4], limit[at]), "the range has each pixel's median")
+  }
+
+  wand = Selection.wand(width, height, photo, 1, clicks, 0.0, 255.0, 1, within, true)
+  verify(wand.to_mask() == best_paths(range, clicks), "the wand spreads through the medians")
 }
 
 // This is Dijkstra's search.
@@ -89,8 +132,10 @@ fn check_limits() {
   (most, clicks) = (16_777_215, [Click { x: 0, y: 0 }])
   flat = List<u8>.filled(most, 7)
   for (width, height) in [(most, 1), (1, most)] {
-    wand = Selection.wand(width, height, flat, 1, clicks, 0.0, 0.0)
-    verify(wand == Selection.everything(width, height), "the wand goes along the longest side")
+    for ignore_grain in [false, true] {
+      wand = Selection.wand(width, height, flat, 1, clicks, 0.0, 0.0, ignore_grain: ignore_grain)
+      verify(wand == Selection.everything(width, height), "the wand goes along the longest side")
+    }
   }
 
   var deep = List<u16>.filled(2 * 32_767, 0)
@@ -101,9 +146,12 @@ fn check_limits() {
 
 fn main() {
   check_maze()
+  check_specks()
   check_noise(701, 301, 1.0, byte => byte)
   check_noise(301, 701, 257.0, byte => u16(byte) * 257)
   check_noise(3, 70_001, 0.125, byte => F32(byte) / 8.0)
+  for width in 1..=200 { check_medians(width, 4) }
+  check_medians(701, 301)
   check_odd_floats()
   check_limits()
 }
