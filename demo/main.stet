@@ -7,7 +7,13 @@ import ./scenery { height, width }
 // Four clicks of the wand, from the top of the sky to the hills, less an ellipse around the sun.
 fn select_sky(photo: [u8]) -> Selection {
   clicks = [40, 200, 350, 500].map(y => Click { x: 850, y })
-  sky = Selection.wand(width, height, photo, 3, clicks, tolerance: 24.0, softness: 30.0)
+  (tolerance, softness) = (24.0, 30.0)
+  open_sky = Selection.wand(width, height, photo, 3, clicks, tolerance, softness)
+
+  // The wand misses sky that leaves close in, so this takes the same colors anywhere near it. The
+  // photo has no grain, and ignoring grain would select the corners of leaves.
+  near = open_sky.grown(50)
+  sky = Selection.color_range(width, height, photo, 3, clicks, tolerance, softness, within: near)
   sun = Selection.ellipse(
     width,
     height,

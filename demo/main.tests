@@ -26,6 +26,17 @@ test "the sky is selected between the leaves, and no leaf is" {
   expect leaves > 100 and gaps > 100
 }
 
+test "all of the sky in the crown is selected, even where leaves close it in" {
+  photo = scenery.photo()
+  sky = select_sky(photo)
+  for y in 130..470 {
+    for x in 95..555 {
+      is_tree = photo.chunk(y * width + x, 3)[2] < 100
+      expect sky.coverage_at(x, y) == if is_tree { 0 } else { 255 }
+    }
+  }
+}
+
 test "a BMP file has padded rows, from the bottom up" {
   expect scenery.bmp([1, 2, 3, 4, 5, 6], 1)[54..] == [6, 5, 4, 0, 3, 2, 1, 0]
 }
