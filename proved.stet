@@ -2,6 +2,7 @@
 import ./core/colors { Palette }
 import ./core/fades { Fade }
 import ./core/feathering
+import ./core/grain { Nine }
 import ./core/growing
 import ./marquee { Ants, Channels, Click, Coverage, Measurable, Selection, Side }
 
@@ -159,18 +160,72 @@ pub data Pick<S: Measurable> {
   softness: F64,
   compared: Int?,
   within: Selection?,
+  ignore_grain: Bool,
 }
 
 fn Pick.range(self, clicks: [Click], tolerance: F64) -> Selection {
   Selection.color_range(
     @width, @height, @photo, @channels, clicks, tolerance, @softness, @compared, @within,
+    @ignore_grain,
   )
 }
 
 fn Pick.wand(self, clicks: [Click], tolerance: F64) -> Selection {
   Selection.wand(
     @width, @height, @photo, @channels, clicks, tolerance, @softness, @compared, @within,
+    @ignore_grain,
   )
+}
+
+// The same arguments, for each pixel's own match.
+fn Pick.grainy(self) -> Pick<S> { Pick { ..self, within: none, ignore_grain: false } }
+
+// Whether each pixel has the median of the nine around it in `grainy`, cut down by `within`.
+spec fn has_medians(range: Selection, grainy: Selection, within: Selection?) -> Bool {
+  range.is_same_size_as(grainy) and every y in 0..range.height {
+    every x in 0..range.width {
+      limit = within?.coverage_at(x, y) else 255
+      grain.is_cut_median(range.coverage_at(x, y), limit, nine_around(grainy, x, y))
+    }
+  }
+}
+
+spec fn nine_around(selection: Selection, x: Int, y: Int) -> Nine {
+  Nine {
+    above: three_around(selection, x, max(y - 1, 0)),
+    row: three_around(selection, x, y),
+    below: three_around(selection, x, min(y + 1, selection.height - 1)),
+  }
+}
+
+spec fn three_around(selection: Selection, x: Int, y: Int) -> [Coverage; 3] {
+  (left, right) = (max(x - 1, 0), min(x + 1, selection.width - 1))
+  [selection.coverage_at(left, y), selection.coverage_at(x, y), selection.coverage_at(right, y)]
+}
+
+proof fn ignoring_grain_takes_medians<S: Measurable>(
+  pick: Pick<S>,
+  clicks: [Click],
+  tolerance: F64,
+  range: Selection,
+  grainy: Selection,
+) {
+  require pick.ignore_grain
+  require pick.range(clicks, tolerance) returns a and identical(a, range)
+  require pick.grainy().range(clicks, tolerance) returns b and identical(b, grainy)
+  claim has_medians(range, grainy, pick.within)
+}
+
+proof fn medians_grow(
+  range: Selection,
+  grainy: Selection,
+  wider_range: Selection,
+  wider_grainy: Selection,
+  within: Selection?,
+) {
+  require has_medians(range, grainy, within), has_medians(wider_range, wider_grainy, within)
+  require grainy.is_same_size_as(wider_grainy), grainy.is_within(wider_grainy)
+  claim range.is_within(wider_range)
 }
 
 pub fn Pick.is_widened_by(self, clicks: [Click], tolerance: F64) -> Bool {
@@ -185,7 +240,17 @@ fn Pick.widen(self, clicks: [Click], tolerance: F64) -> ProofOnly<Bool> {
   (range, wider_range) = (@range(@clicks, @tolerance), @range(clicks, tolerance))
   (wand, wider_wand) = (@wand(@clicks, @tolerance), @wand(clicks, tolerance))
   if S.is_whole {
-    proof the_range_grows(self, clicks, tolerance, range, wider_range)
+    if @ignore_grain {
+      grainy = @grainy().range(@clicks, @tolerance)
+      wider_grainy = @grainy().range(clicks, tolerance)
+      proof the_range_grows(@grainy(), clicks, tolerance, grainy, wider_grainy)
+      proof ignoring_grain_takes_medians(self, @clicks, @tolerance, range, grainy)
+      proof ignoring_grain_takes_medians(self, clicks, tolerance, wider_range, wider_grainy)
+      proof medians_grow(range, grainy, wider_range, wider_grainy, @within)
+    } else {
+      proof the_range_grows(self, clicks, tolerance, range, wider_range)
+    }
+
     proof the_wand_grows_with_its_range(wand, range, @clicks, wider_wand, wider_range, clicks)
   }
 
@@ -199,7 +264,7 @@ proof fn the_range_grows<S: Measurable>(
   range: Selection,
   wider_range: Selection,
 ) {
-  require S.is_whole, pick.is_widened_by(clicks, tolerance)
+  require S.is_whole, not pick.ignore_grain, pick.is_widened_by(clicks, tolerance)
   require pick.range(pick.clicks, pick.tolerance) returns a and identical(a, range)
   require pick.range(clicks, tolerance) returns b and identical(b, wider_range)
   claim range.is_within(wider_range)
