@@ -181,7 +181,7 @@ fn Pick.wand(self, clicks: [Click], tolerance: F64) -> Selection {
 fn Pick.grainy(self) -> Pick<S> { Pick { ..self, within: none, ignore_grain: false } }
 
 // Whether each pixel has the median of the nine around it in `grainy`, cut down by `within`.
-spec fn has_medians(range: Selection, grainy: Selection, within: Selection?) -> Bool {
+pub spec fn has_medians(range: Selection, grainy: Selection, within: Selection?) -> Bool {
   range.is_same_size_as(grainy) and every y in 0..range.height {
     every x in 0..range.width {
       limit = within?.coverage_at(x, y) else 255
@@ -300,4 +300,48 @@ pub fn widen_u16(pick: Pick<u16>, clicks: [Click], tolerance: F64) -> ProofOnly<
 // For F32, this only has the two calls' own claims proved.
 pub fn select_f32(pick: Pick<F32>) -> (Selection, Selection) {
   (pick.range(pick.clicks, pick.tolerance), pick.wand(pick.clicks, pick.tolerance))
+}
+
+// Ignoring grain gives each pixel the median of the nine matches that it and its neighbors had.
+// This is only tested for F32, since no claim says what such a photo's matches are.
+fn Pick.takes_medians(self) -> ProofOnly<Bool> {
+  require @ignore_grain
+  claim if succeeds { result }
+
+  (range, grainy) = (@range(@clicks, @tolerance), @grainy().range(@clicks, @tolerance))
+  proof ignoring_grain_takes_medians(self, @clicks, @tolerance, range, grainy)
+  proof_only(has_medians(range, grainy, @within))
+}
+
+pub fn medians_of_u8(pick: Pick<u8>) -> ProofOnly<Bool> {
+  require pick.ignore_grain
+  claim if succeeds { result }
+
+  pick.takes_medians()
+}
+
+pub fn medians_of_u16(pick: Pick<u16>) -> ProofOnly<Bool> {
+  require pick.ignore_grain
+  claim if succeeds { result }
+
+  pick.takes_medians()
+}
+
+// Whatever its own match was, a pixel is left with the one that its eight neighbors share.
+pub proof fn a_speck_leaves_no_pinhole(
+  range: Selection,
+  grainy: Selection,
+  within: Selection?,
+  x: Int,
+  y: Int,
+  shared_match: Coverage,
+) {
+  require has_medians(range, grainy, within), 0 < x < range.width - 1, 0 < y < range.height - 1
+  require every v in y - 1..y + 2 {
+    every u in x - 1..x + 2 {
+      (u == x and v == y) or grainy.coverage_at(u, v) == shared_match
+    }
+  }
+
+  claim range.coverage_at(x, y) == min(shared_match, within?.coverage_at(x, y) else 255)
 }
