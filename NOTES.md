@@ -25,7 +25,6 @@
 - A lasso selects what it goes around more often one way than the other. So going on past its start leaves no hole, but an inner loop that goes the other way cuts one, and what's in it isn't selected. With fewer than three points it selects nothing.
 - A shape is cropped to the photo when it's made, so the part outside can't grow or feather back in.
 - A click outside the selection to stay within still gives its color, but the wand doesn't spread from it. A path counts the matches at both of its ends, so a click where that selection is faint spreads faintly.
-- When grain is ignored, a pixel's match is the median of nine: its own and its eight neighbors', each as it was before any median. Beyond the frame the nearest pixel stands in, and a NaN or an infinity counts as 0. A click still takes the color of just its own pixel.
 - The order of the clicks doesn't matter, and a repeat selects nothing more. With no clicks, nothing is selected, but a bad setting is still refused.
 - Adding sums the coverages, up to fully selected, and subtracting takes the difference, down to unselected. So a selection minus itself is empty. The price is that adding a soft selection to itself makes it stronger: an edge that's feathered by 100 has its outline moved out by 24 pixels.
 - Intersecting keeps the weaker coverage.

@@ -37,7 +37,7 @@ fn main() {
 }
 ```
 
-The demo picks the sky of a made-up landscape with the wand, darkens it around a tree, and saves frames of its dashes as BMP files:
+The demo picks the sky of a made-up landscape with the wand, adds the gaps in a tree with the color range, darkens it, and saves frames of its dashes as BMP files:
 
     stet build demo/main.stet -o tmp/demo && tmp/demo tmp/pictures
 
@@ -88,7 +88,7 @@ fn main() {
 - **Distance.** Two colors differ by their largest difference in the first `compared` channels, which is all of them by default. A pixel's distance is how much it differs from the closest of up to 64 clicked colors.
 - **Match.** It's 255 up to the `tolerance`, and falls evenly to 0 over a further `softness`, to the nearest whole number, with a half rounding up. Both are in the samples' own units, and needn't be whole. If one isn't, a match in a u8 or u16 photo may be off by one. All other matches are exact. A pixel with a NaN or an infinity in a compared channel has a match of 0, and clicking it adds no color.
 - **`within`** cuts each match down to that selection's coverage.
-- **The wand** spreads between pixels that share a side. A path is as strong as its weakest match, and each pixel gets its strongest path from any click. So it misses sky that leaves close in on every side. Click that too, or take the color range within the wand's selection after growing it.
+- **The wand** spreads between pixels that share a side. A path is as strong as its weakest match, and each pixel gets its strongest path from any click. So it misses sky that leaves close in on every side. Click that too, or take the color range within the wand's selection after growing it, as the demo does.
 
 The samples can be u8, u16 or F32. Code that's generic in them needs the trait `Measurable`, which a `Sample` of your own can also meet.
 
@@ -98,6 +98,29 @@ The samples can be u8, u16 or F32. Code that's generic in them needs the trait `
 | `BadTolerance`, `BadSoftness` | One that's negative, NaN or infinite |
 | `BadChannels` | Comparing fewer than one channel, or more than the photo has |
 | `WrongSize`, `DifferentPhotos` | A photo, or a selection to stay within, of the wrong size |
+
+### Ignoring grain
+A grainy sky's selection is full of pinholes. To close them, pass `ignore_grain: true` to either call. It's off unless you ask for it.
+
+```stet
+import photo/marquee { Click, Selection }
+
+fn main() {
+  // A gray sky, with one bright speck.
+  var photo = List<u8>.filled(600 * 400, 100)
+  photo[200 * 600 + 300] = 250
+  clicks = [Click { x: 0, y: 0 }]
+
+  grainy = Selection.wand(600, 400, photo, 1, clicks, 10.0, 20.0)
+  clean = Selection.wand(600, 400, photo, 1, clicks, 10.0, 20.0, ignore_grain: true)
+  Console.print("the speck has {grainy.coverage_at(300, 200)} and {clean.coverage_at(300, 200)}")
+}
+```
+
+Each pixel's match is then the median of nine: its own and its eight neighbors', as they were before any median. Beyond the photo's frame, the nearest pixel stands in. A pixel with a NaN or an infinity counts as 0 among the nine, and gets its median like any other. `within` cuts the medians down afterward, so its own holes, corners and thin lines are kept.
+
+- **Clicking a lone speck may select nothing,** since a click still takes the color of just its own pixel.
+- **A twig one pixel wide is taken for grain.** It's selected with the sky, and the wand can cross it. The sharp corner of a leaf is selected too, and a sliver of sky one pixel wide is left out.
 
 ## Speed
 These times are for a photo of 12,000 by 8,000 pixels, on a shared machine with four cores and AVX-512. With only AVX2 they're about a fifth longer. The dashes are on a 4K screen that shows the whole photo.
@@ -143,13 +166,26 @@ bench/colors.stet times selecting by color, at 12,000 by 8,000. The memory is th
 
 Matching uses every core, and its time goes up with the clicks times the compared channels. The wand then spreads on one core, from each selected pixel just once.
 
+These are with `ignore_grain`. The machine was slower that day, and its times varied by half, so the same day's with the setting off are in brackets.
+
+| | Color range | Wand |
+|-|-:|-:|
+| That sky in u8 or u16, with five clicks | 0.14 s (0.11 s), 190 MB | 0.7 s (0.8 s), 190 MB |
+| That sky in F32 | 0.3 s (0.3 s), 190 MB | 0.8 s (1.0 s), 190 MB |
+| The maze | 0.08 s (0.05 s), 190 MB | 1.2 s (1.3 s), 190 MB |
+| RGB noise | 0.4 s (0.3 s), 390 MB | 3.5 s (3.5 s), 520 MB |
+| The slowest found, and the most memory: that noise in F32 | 4.8 s (4.6 s), 420 MB | 8.3 s (8.4 s), 570 MB |
+
+The medians use every core, and a second byte for each pixel while they're taken.
+
 ## What's proved
 These hold for every input, of the code that really runs, whenever a call returns.
 
 - **Masks.** `from_mask` gives each pixel the mask's coverage, and `to_mask` writes what `coverage_at` gives, so each undoes the other. Selections of one size are equal if all their pixels are. `row` gives runs that cover the whole row with those coverages, in order. None is empty, and neighbors differ.
 - **Shapes** fail exactly when a coordinate is NaN or beyond 10^12. They have the width and height that were asked for, and growing, shrinking and feathering keep those. Which pixels they all select is only tested.
 - **Radii.** For any Int, `grown` and `shrunk` fail exactly when it's outside 0 to 1,000, and `feathered` when it's outside 0 to 5,000. The failure holds that radius and that limit, and the growing or blurring is never started. That these calls never panic, and use the whole radius that they take, is only tested.
-- **Selecting by color.** For photos of u8, u16 and F32, `color_range` and `wand` fail exactly for the arguments that are listed above, and otherwise have the size that was asked for. Neither selects a pixel more strongly than `within` does. The wand gives each pixel exactly the strength of its best path from the clicks, through the color range of the same arguments. For u8 and u16, raising the tolerance or adding clicks never weakens a pixel of either. For F32 that's only tested. So are the matches' own values for every kind of photo, and what each failure holds.
+- **Selecting by color.** For photos of u8, u16 and F32, `color_range` and `wand` fail exactly for the arguments that are listed above, and otherwise have the size that was asked for. Neither selects a pixel more strongly than `within` does. The wand gives each pixel exactly the strength of its best path from the clicks, through the color range of the same arguments. For u8 and u16, raising the tolerance or adding clicks never weakens a pixel of either. For F32 that's only tested. So are the matches' own values for every kind of photo, and what each failure holds. All of this goes for `ignore_grain` on or off.
+- **Ignoring grain.** For u8 and u16, the color range gives each pixel the median of the nine matches around it with the setting off, cut down by `within`. So a pixel whose eight neighbors share one match gets that match, whatever its own was. For F32, taking medians is proved, but that they're of the same matches as with the setting off is only tested.
 - **Adjusting.** `adjust` and `blend` never alter a pixel whose coverage is 0, whatever the adjustment. That's proved for photos of u8, u16 and F32. They fail only for a buffer of the wrong size, and then alter nothing. The formulas that mix u8 and u16 samples give the nearest value. That each selected pixel is adjusted, and mixed with its own original, is only tested.
 - **Combining.** `plus` gives each pixel the sum of its two coverages, up to 255. `minus` gives their difference, down to 0, and `intersection` the weaker. They fail only if the sizes differ.
 - **Inverting** gives each pixel 255 minus its coverage, and inverting twice restores a selection exactly.
@@ -166,11 +202,11 @@ Three claims are tested and not proved: that an outline has each edge of the bou
 
 Shapes, growing, shrinking, feathering, the mixing of selected pixels, the order of an outline's loops and the dashes' pattern are each compared with a plain version in tests/, on generated inputs. F32 photos are also tried with huge, infinite and NaN samples. test/large.stet checks adjusting, inverting, growing, shrinking, feathering and the dashes on 96 megapixels, and the mixing of each type of sample in real vector code. It also tries every radius in range on a small selection, and mistyped ones on a photo that's 100,000 pixels square.
 
-The color range is compared with its formula in big integers, and the wand with a plain search. test/large_colors.stet checks both in real vector code, on a maze of 96 megapixels and on noise of each type of sample, and the wand on the longest sides and the most channels. That they never panic is only tested.
+The color range is compared with its formula in big integers, its medians with sorting, and the wand with a plain search. test/large_colors.stet checks both calls in real vector code, on a maze and a speckled sky of 96 megapixels and on noise of each type of sample, and the wand on the longest sides and the most channels. That they never panic is only tested.
 
 slow/importing.sh runs the examples above from a new project, proves claims there that rely on this package's, tries samples of its own, and catches mistyped radii from its command line.
 
 ## What's checked as it runs
 That each row is as wide as its photo is checked whenever a selection is made. Tracing checks that it doesn't take a path across a band twice, and that check is why it's proved to end.
 
-`stet add` reports 134 unproved guards, which are the indexes, sums and conditions that are checked as they run. Most are in joining an outline's loops, finding its screen pixels and drawing shapes. There are no calls of `panic`. It also reports 3 loops that may not end, since their proofs rest on claims, which it leaves out of that count.
+`stet add` reports 136 unproved guards, which are the indexes, sums and conditions that are checked as they run. Most are in joining an outline's loops, finding its screen pixels and drawing shapes. There are no calls of `panic`. It also reports 3 loops that may not end, since their proofs rest on claims, which it leaves out of that count.

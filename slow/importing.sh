@@ -52,6 +52,9 @@ pub fn pick(photo: [u8], clicks: [Click], limit: Selection) -> Selection {
 END
 stet prove
 
+use_example 3
+stet run | grep 'the speck has 0 and 255'
+
 cat > src/main.stet <<'END'
 import photo/marquee { Click, Coverage, Measurable, Sample, Selection }
 
