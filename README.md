@@ -179,19 +179,22 @@ These are with `ignore_grain`. The machine was slower that day, and its times va
 The medians use every core, and a second byte for each pixel while they're taken.
 
 ## What's proved
-These hold for every input, of the code that really runs, whenever a call returns.
+Unless a rule says otherwise, it's proved of the code that really runs, for every call that returns. That covers photos of u8, u16 and F32, screens of those and of u32, and `ignore_grain` on or off.
 
 - **Masks.** `from_mask` gives each pixel the mask's coverage, and `to_mask` writes what `coverage_at` gives, so each undoes the other. Selections of one size are equal if all their pixels are. `row` gives runs that cover the whole row with those coverages, in order. None is empty, and neighbors differ.
-- **Shapes** fail exactly when a coordinate is NaN or beyond 10^12. They have the width and height that were asked for, and growing, shrinking and feathering keep those. Which pixels they all select is only tested.
+- **Shapes** fail exactly when a coordinate is NaN or beyond 10^12. Their selections have the photo's width and height, and growing, shrinking and feathering keep those. Which pixels are selected by a shape, or after growing or shrinking, is only tested.
 - **Radii.** For any Int, `grown` and `shrunk` fail exactly when it's outside 0 to 1,000, and `feathered` when it's outside 0 to 5,000. The failure holds that radius and that limit, and the growing or blurring is never started. That these calls never panic, and use the whole radius that they take, is only tested.
-- **Selecting by color.** For photos of u8, u16 and F32, `color_range` and `wand` fail exactly for the arguments that are listed above, and otherwise have the size that was asked for. Neither selects a pixel more strongly than `within` does. The wand gives each pixel exactly the strength of its best path from the clicks, through the color range of the same arguments. For u8 and u16, raising the tolerance or adding clicks never weakens a pixel of either. For F32 that's only tested. So are the matches' own values for every kind of photo, and what each failure holds. All of this goes for `ignore_grain` on or off.
-- **Ignoring grain.** For u8 and u16, the color range gives each pixel the median of the nine matches around it with the setting off, cut down by `within`. So a pixel whose eight neighbors share one match gets that match, whatever its own was. For F32, taking medians is proved, but that they're of the same matches as with the setting off is only tested.
-- **Adjusting.** `adjust` and `blend` never alter a pixel whose coverage is 0, whatever the adjustment. That's proved for photos of u8, u16 and F32. They fail only for a buffer of the wrong size, and then alter nothing. The formulas that mix u8 and u16 samples give the nearest value. That each selected pixel is adjusted, and mixed with its own original, is only tested.
+- **Selecting by color.** `color_range` and `wand` fail exactly for the arguments that are listed above, and otherwise have the photo's size. Neither selects a pixel more strongly than `within` does. How well a pixel matches the clicked colors is only tested, and so is which failure you get.
+- **The wand** gives each pixel exactly the strength of its best path from the clicks, through the color range of the same arguments.
+- **Raising the tolerance or adding clicks** never weakens a pixel, with either call. That's proved for u8 and u16, and only tested for F32.
+- **Ignoring grain** gives each pixel the median of the nine matches that it and its neighbors have with the setting off, and `within` then cuts that down. So if its eight neighbors share one match, that's its median, whatever its own match was. This too is proved for u8 and u16, and only tested for F32.
+- **Adjusting.** `adjust` and `blend` never alter a pixel whose coverage is 0. They fail only for a buffer of the wrong size, and then alter nothing. For `blend`, that's proved whatever the adjustment. For `adjust`, it's proved only with the functions that this project passes to it. To prove it with yours, put a claim on your own call, as `darken` does in slow/importing.sh.
+- **Mixing.** The formulas that mix u8 and u16 samples give the nearest value. That each selected pixel is adjusted, and mixed with its own original, is only tested, and so is mixing F32 samples.
 - **Combining.** `plus` gives each pixel the sum of its two coverages, up to 255. `minus` gives their difference, down to 0, and `intersection` the weaker. They fail only if the sizes differ.
 - **Inverting** gives each pixel 255 minus its coverage, and inverting twice restores a selection exactly.
 - **Feathering** never loses a selection: if some pixel was selected, one still is. That holds because it checks the blur on every call, and otherwise keeps the old pixels at a coverage of 1. The blur itself is only tested.
 - **Outlines.** `outline` fails exactly when some pixel is selected and none is at least half selected. Every side of every loop has pixels that are at least half selected all along its right, and none along its left. That no part of the boundary is left out, or traced twice, is only tested.
-- **Dashes.** `show`, `advance` and `hide` change only the dashes' own pixels, which stay the same ones. `show` sets each of their channels from the style's light or dark color, and `advance` adds its pixels to `step`. However often they're shown and advanced, hiding them puts the screen back exactly. These calls fail only for a screen that isn't the view's size, and then change nothing. That's proved for screens of u8, u16, u32 and F32. That their own pixels are the ones just inside the outline is only tested, and so is the pattern of light and dark.
+- **Dashes.** `show`, `advance` and `hide` change only the dashes' own pixels, which stay the same ones. `show` sets each of their channels from the style's light or dark color. However often they're shown and advanced, hiding them puts the screen back exactly, if nothing else has drawn on it meanwhile. These calls fail only for a screen that isn't the view's size, and then change nothing. That their own pixels are the ones just inside the outline is only tested, and so are the pattern of light and dark, and how it moves.
 
 Every loop in the package is proved to end. `from_mask`, `to_mask`, `inverted`, `plus`, `minus`, `intersection`, `blend` and the text of a `BadRadius` are proved never to panic.
 
