@@ -1,6 +1,6 @@
 import marquee { BadClick, Click, Measurable, Selection }
 import random
-import ./masks { Small }
+import ./masks { Mask, Small }
 import ./plain_colors { Pick, odd_float, plain_wand, some_pick }
 
 fn speck() -> Pick<u8> {
@@ -113,6 +113,41 @@ test "a thin gap in the selection to stay within isn't taken for grain" {
 test "neighbors outside the selection to stay within still count" {
   within = Selection.from_mask(3, 3, [0, 0, 0, 0, 200, 0, 0, 0, 0])
   expect Pick { ..speck(), within }.range() == within
+}
+
+fn gray(photo: Mask, click: Click) -> Pick<u8> {
+  Pick { ..speck(), width: photo.width, height: photo.height, photo: photo.pixels, clicks: [click] }
+}
+
+test "a click beside grain doesn't weaken the whole sky" {
+  grain = [(49, 49), (50, 49), (51, 49), (49, 50), (51, 50)]
+  photo = Mask.of(100, 100, (x, y) => if grain.has((x, y)) { 120 } else { 100 })
+  sky = gray(photo, Click { x: 50, y: 50 }).wand()
+  expect sky.coverage_at(0, 0) == 255
+  expect sky
+    == Mask.of(100, 100, (x, y) => if x == 50 and 49 <= y <= 50 { 128 } else { 255 }).selection()
+}
+
+test "a click on a square's corner selects all but its corners" {
+  photo = Mask.of(100, 100, (x, y) => if 20 <= x <= 79 and 20 <= y <= 79 { 200 } else { 0 })
+  square = gray(photo, Click { x: 20, y: 20 }).wand()
+  expect square.to_mask().count(coverage => coverage == 255) == 3_596
+  expected = Mask.of(100, 100, (x, y) => {
+    is_corner = (x == 20 or x == 79) and (y == 20 or y == 79)
+    if photo.at(x, y) == 200 and not is_corner { 255 } else { 0 }
+  })
+
+  expect square == expected.selection()
+}
+
+test "the wand passes through a sliver, as far as the selection to stay within lets it" {
+  wall: List<u8> = [100, 100, 0, 0, 0, 100, 100]
+  pick = Pick { ..speck(), width: 7, photo: wall + [100, 100, 100, 115, 100, 100, 100] + wall }
+  within = Mask.of(7, 3, (x, _) => if x == 3 { 40 } else { 255 }).selection()
+  y = each(0..3)
+  expect pick.range().to_mask().chunk(y, 7) == [255, 255, 191, 0, 191, 255, 255]
+  expect pick.wand().to_mask().chunk(y, 7) == [255, 255, 191, 0, 191, 191, 191]
+  expect Pick { ..pick, within }.wand().to_mask().chunk(y, 7) == [255, 255, 191, 0, 40, 40, 40]
 }
 
 test "both calls give what the plain ones do" (width: Small, height: Small, seed: u32) {
