@@ -345,3 +345,30 @@ pub proof fn a_speck_leaves_no_pinhole(
 
   claim range.coverage_at(x, y) == min(shared_match, within?.coverage_at(x, y) else 255)
 }
+
+// With grain ignored, the wand gives each pixel at most what the color range does, and at least the
+// weaker of that and what it gives with the setting off. This too is only tested for F32.
+fn Pick.keeps_the_wand_strong(self) -> ProofOnly<Bool> {
+  require @ignore_grain
+  claim if succeeds { result }
+
+  off = Pick { ..self, ignore_grain: false }
+  (range, wand) = (@range(@clicks, @tolerance), @wand(@clicks, @tolerance))
+  grainy_wand = off.wand(@clicks, @tolerance)
+  least = range.intersection(grainy_wand)
+  proof_only(least.is_within(wand) and wand.is_within(range))
+}
+
+pub fn a_strong_wand_for_u8(pick: Pick<u8>) -> ProofOnly<Bool> {
+  require pick.ignore_grain
+  claim if succeeds { result }
+
+  pick.keeps_the_wand_strong()
+}
+
+pub fn a_strong_wand_for_u16(pick: Pick<u16>) -> ProofOnly<Bool> {
+  require pick.ignore_grain
+  claim if succeeds { result }
+
+  pick.keeps_the_wand_strong()
+}

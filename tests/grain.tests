@@ -163,6 +163,21 @@ fn expect_plain<S: Measurable>(off: Pick<S>) {
   expect pick.wand() == plain_wand(matches, pick.clicks).selection()
 }
 
+test "ignoring grain costs the wand no more than it costs the range" (
+  width: Small,
+  height: Small,
+  seed: u32,
+) {
+  expect_no_loss(some_pick(width, height, seed, 1.0, byte => byte))
+  expect_no_loss(some_pick(width, height, seed, 1.0 / 7.0, odd_float))
+}
+
+fn expect_no_loss<S: Measurable>(off: Pick<S>) {
+  pick = Pick { ..off, ignore_grain: true }
+  expect pick.wand().minus(pick.range()).strongest() == 0
+  expect pick.range().intersection(off.wand()).minus(pick.wand()).strongest() == 0
+}
+
 test "an odd pixel is matched just as the color around it is" (seed: u32) {
   off = some_pick(5, 5, seed, 1.0 / 7.0, odd_float)
   var photo = copy off.photo
