@@ -1,8 +1,5 @@
 # Notes
 
-## Open questions about the spec
-- When I ignore grain and stay within a selection, should that selection cut the nine matches down before their median too? For now it only cuts the median. Cutting only before would fill that selection's own pinholes, against rule 11. Cutting both times would lose its corners and thin lines, and leave some grain along its edge, against rule 13.
-
 ## Rules that must always hold
 1. An adjustment never alters a pixel that I didn't select.
 2. Inverting a selection twice gives me back exactly what I had.
@@ -12,11 +9,12 @@
 6. Drawing, adding, subtracting, growing and softening select what I asked for, and nothing far from it.
 7. Growing, shrinking and feathering refuse my radius exactly when it's out of range, and no number that I type stops the program. This doesn't cover the time and memory that a vast photo needs.
 8. The limits never change what a radius in range selects, and my radius is never quietly cut down to one.
-9. The wand never leaks and never stops short: it selects each pixel exactly as strongly as its best path from my clicks.
+9. The wand never leaks and never stops short: it selects each pixel exactly as strongly as its best path from my clicks, but with grain ignored, never more than its median.
 10. Raising the tolerance, or adding a click, never weakens any pixel.
 11. Neither the color range nor the wand selects a pixel more strongly than the selection that I told it to stay within.
 12. Unless I ask them to ignore grain, both calls give exactly what they gave before they had that setting, as quickly, and my programs need no change.
 13. When they ignore grain, one odd pixel whose eight neighbors all have one color is matched just as that color is.
+14. With grain ignored, the wand gives each pixel at most what the color range does, and at least the weaker of that and what the wand gives with the setting off.
 
 ## Other rules that a user would notice
 - A shape selects each pixel by the part of its area that's inside, and exactly half rounds up to 128. All shapes are measured along the same 16 lines in each row, so an edge can move up or down by a 32nd of a pixel. An ellipse or a lasso that's between two lines is missed, but such a rectangle is measured in 256ths.

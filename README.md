@@ -117,10 +117,14 @@ fn main() {
 }
 ```
 
-Each pixel's match is then the median of nine: its own and its eight neighbors', as they were before any median. Beyond the photo's frame, the nearest pixel stands in. A pixel with a NaN or an infinity counts as 0 among the nine, and gets its median like any other. `within` cuts the medians down afterward, so its own holes, corners and thin lines are kept.
+Each pixel's match is then the median of nine: its own and its eight neighbors', as they were before any median. Beyond the photo's frame, the nearest pixel stands in. A pixel with a NaN or an infinity counts as 0 among the nine, and gets its median like any other. `within` never cuts the nine, but cuts their median down afterward, so its own holes, corners and thin lines are kept.
+
+The wand's paths then count each pixel, their ends included, at the stronger of its own match and its median. `within` cuts down both, so it still blocks a path. Each pixel gets its best path, but never more than its median.
 
 - **Clicking a lone speck may select nothing,** since a click still takes the color of just its own pixel.
-- **A twig one pixel wide is taken for grain.** It's selected with the sky, and the wand can cross it. The sharp corner of a leaf is selected too, and a sliver of sky one pixel wide is left out.
+- **Very heavy grain can still need several clicks.**
+- **A twig one pixel wide is taken for grain.** It's selected with the sky, and the wand can cross it. The sharp corner of a leaf is selected too.
+- **A sliver of sky one pixel wide is left out,** but the wand passes through it to the sky beyond, as it does with the setting off.
 
 ## Speed
 These times are for a photo of 12,000 by 8,000 pixels, on a shared machine with four cores and AVX-512. With only AVX2 they're about a fifth longer. The dashes are on a 4K screen that shows the whole photo.
@@ -185,9 +189,9 @@ Unless a rule says otherwise, it's proved of the code that really runs, for ever
 - **Shapes** fail exactly when a coordinate is NaN or beyond 10^12. Their selections have the photo's width and height, and growing, shrinking and feathering keep those. Which pixels are selected by a shape, or after growing or shrinking, is only tested.
 - **Radii.** For any Int, `grown` and `shrunk` fail exactly when it's outside 0 to 1,000, and `feathered` when it's outside 0 to 5,000. The failure holds that radius and that limit, and the growing or blurring is never started. That these calls never panic, and use the whole radius that they take, is only tested.
 - **Selecting by color.** `color_range` and `wand` fail exactly for the arguments that are listed above, and otherwise have the photo's size. Neither selects a pixel more strongly than `within` does. How well a pixel matches the clicked colors is only tested, and so is which failure you get.
-- **The wand** gives each pixel exactly the strength of its best path from the clicks, through the color range of the same arguments.
+- **The wand** gives each pixel exactly the strength of its best path from the clicks, through the color range of the same arguments. With grain ignored, a path counts each pixel at the stronger of that and its own match, which `within` cuts down too, and no pixel gets more than the color range gives it.
 - **Raising the tolerance or adding clicks** never weakens a pixel, with either call. That's proved for u8 and u16, and only tested for F32.
-- **Ignoring grain** gives each pixel the median of the nine matches that it and its neighbors have with the setting off, and `within` then cuts that down. So if its eight neighbors share one match, that's its median, whatever its own match was. This too is proved for u8 and u16, and only tested for F32.
+- **Ignoring grain** gives each pixel the median of the nine matches that it and its neighbors have with the setting off, and `within` then cuts that down. So if its eight neighbors share one match, that's its median, whatever its own match was. The wand gives each pixel at least the weaker of that color range and what the wand gives with the setting off. All of this is proved for u8 and u16, and only tested for F32.
 - **Adjusting.** `adjust` and `blend` never alter a pixel whose coverage is 0. They fail only for a buffer of the wrong size, and then alter nothing. For `blend`, that's proved whatever the adjustment. For `adjust`, it's proved only with the functions that this project passes to it. To prove it with yours, put a claim on your own call, as `darken` does in slow/importing.sh.
 - **Mixing.** The formulas that mix u8 and u16 samples give the nearest value. That each selected pixel is adjusted, and mixed with its own original, is only tested, and so is mixing F32 samples.
 - **Combining.** `plus` gives each pixel the sum of its two coverages, up to 255. `minus` gives their difference, down to 0, and `intersection` the weaker. They fail only if the sizes differ.

@@ -223,7 +223,7 @@ pub fn Selection.color_range<S: Measurable>(
   claim if succeeds { result.width == width and result.height == height }
   claim if succeeds and within is some(limit) { result.is_within(limit) }
 
-  mask = matches(
+  (mask, _) = matches(
     width,
     height,
     photo,
@@ -240,6 +240,9 @@ pub fn Selection.color_range<S: Measurable>(
 // Like `color_range`, but it spreads from the clicks, between pixels that share a side. A path is
 // as strong as the weakest match on it, and each pixel is selected as strongly as its strongest
 // path from any click.
+//
+// With `ignore_grain`, a path counts each pixel at the stronger of its own match and its median,
+// and `within` cuts down both. No pixel is selected more strongly than its median.
 pub fn Selection.wand<S: Measurable>(
   width: Side,
   height: Side,
@@ -261,10 +264,18 @@ pub fn Selection.wand<S: Measurable>(
     range = Selection.color_range(
       width, height, photo, channels, clicks, tolerance, softness, compared, within, ignore_grain,
     )
-    result.has_best_paths(range, clicks) and result.is_within(range)
+    result.is_within(range)
+      and if ignore_grain {
+        grainy = Selection.color_range(
+          width, height, photo, channels, clicks, tolerance, softness, compared,
+        )
+        result.has_best_paths_through(GrainyRange { range, grainy, within }, clicks)
+      } else {
+        result.has_best_paths(range, clicks)
+      }
   }
 
-  mask = matches(
+  (mask, own) = matches(
     width,
     height,
     photo,
@@ -276,6 +287,7 @@ pub fn Selection.wand<S: Measurable>(
     ignore_grain,
   )
   grid = Grid { width, height, mask }
+  if take own is some(grainy) { return spread_through_grain(grid, grainy, within, clicks) }
   selection = Selection.from_mask(width, height, flooding.flood(grid, clicks).mask)
   spec range = Selection.from_mask(width, height, grid.mask)
   proof paths_agree(range, grid, clicks)
@@ -283,7 +295,42 @@ pub fn Selection.wand<S: Measurable>(
   selection
 }
 
-// Returns each pixel's match, a row at a time.
+// It takes both masks, so that they're freed before the selection's runs need the memory.
+fn spread_through_grain(
+  take medians: Grid,
+  take grainy: List<Coverage>,
+  within: read Selection?,
+  clicks: [Click],
+) -> Selection {
+  require grainy.size == medians.mask.size
+  require if within is some(limit) {
+    limit.width == medians.width and limit.height == medians.height
+  }
+
+  spec found = GrainyRange {
+    range: Selection.from_mask(old medians.width, old medians.height, old medians.mask),
+    grainy: Selection.from_mask(old medians.width, old medians.height, old grainy),
+    within,
+  }
+
+  claim succeeds and result.has_best_paths_through(found, clicks) and result.is_within(found.range)
+
+  (width, height) = (medians.width, medians.height)
+  var stronger = grainy
+  if within is some(limit) {
+    grain.combine(edit stronger, limit.to_mask(), (own, most) => min(own, most))
+  }
+
+  grain.combine(edit stronger, medians.mask, (own, median) => max(own, median))
+  grid = Grid { width, height, mask: stronger }
+  proof grainy_paths_agree(found, grid, clicks)
+  var reached = flooding.flood(grid, clicks).mask
+  grain.combine(edit reached, medians.mask, (path, median) => min(path, median))
+  Selection.from_mask(width, height, reached)
+}
+
+// Returns each pixel's match, a row at a time. If those are medians, it also returns the matches
+// that they were taken from, which `within` hasn't cut down.
 fn matches<S: Measurable>(
   width: Side,
   height: Side,
@@ -294,11 +341,11 @@ fn matches<S: Measurable>(
   compared: Int,
   within: read Selection?,
   ignore_grain: Bool,
-) -> List<Coverage> {
-  claim if succeeds { result.size == width * height }
+) -> (List<Coverage>, List<Coverage>?) {
+  claim if succeeds { result.0.size == width * height }
   claim if succeeds and within is some(limit) {
     every y in 0..height {
-      every x in 0..width { result[y * width + x] <= limit.coverage_at(x, y) }
+      every x in 0..width { result.0[y * width + x] <= limit.coverage_at(x, y) }
     }
   }
 
@@ -311,16 +358,16 @@ fn matches<S: Measurable>(
 
   palette = Palette.new(photo, channels, compared, clicks.map(click => click.y * width + click.x))
   var mask = within?.to_mask() else Selection.everything(width, height).to_mask()
-  if ignore_grain {
-    // The medians are taken before `within` cuts them down, so that its own shape isn't smoothed.
-    var grainy = Selection.everything(width, height).to_mask()
-    palette.cut_down(edit grainy, photo, fade)
-    grain.cut_down(edit mask, grainy, width, height)
-  } else {
+  if not ignore_grain {
     palette.cut_down(edit mask, photo, fade)
+    return (mask, none)
   }
 
-  mask
+  // The medians are taken before `within` cuts them down, so that its own shape isn't smoothed.
+  var grainy = Selection.everything(width, height).to_mask()
+  palette.cut_down(edit grainy, photo, fade)
+  grain.cut_down(edit mask, grainy, width, height)
+  (mask, grainy)
 }
 
 // Returns one byte for each pixel, a row at a time.
@@ -661,12 +708,54 @@ pub spec fn Selection.has_path(self, clicks: [Click], x: Int, y: Int, strength: 
   }
 }
 
+// A color `range` that ignores grain, the `grainy` matches that its medians were taken from, and
+// the selection that it stays `within`.
+pub spec data GrainyRange { range: Selection, grainy: Selection, within: Selection? }
+
+// What a pixel counts for on a path, which is the stronger of its median and its own match.
+pub spec fn GrainyRange.at(self, x: Int, y: Int) -> Int {
+  own = min(@grainy.coverage_at(x, y), @within?.coverage_at(x, y) else 255)
+  max(@range.coverage_at(x, y), own)
+}
+
+pub spec fn GrainyRange.has_path(self, clicks: [Click], x: Int, y: Int, strength: Int) -> Bool {
+  any route: Route {
+    route.leads(clicks, x, y) and every pixel in route.pixels { @at(pixel.x, pixel.y) >= strength }
+  }
+}
+
+// Whether each pixel is exactly as strong as the weaker of its best path and its median.
+pub spec fn Selection.has_best_paths_through(self, found: GrainyRange, clicks: [Click]) -> Bool {
+  @is_same_size_as(found.range) and every y in 0..@height {
+    every x in 0..@width {
+      every strength in 1..256 {
+        (@coverage_at(x, y) >= strength)
+          == (found.range.coverage_at(x, y) >= strength and found.has_path(clicks, x, y, strength))
+      }
+    }
+  }
+}
+
 proof fn paths_agree(range: Selection, grid: Grid, clicks: [Click]) {
   require range.width == grid.width, range.height == grid.height, range.has_mask(grid.mask)
   claim every y in 0..range.height {
     every x in 0..range.width {
       every strength in 1..256 {
         range.has_path(clicks, x, y, strength) == grid.has_path(clicks, x, y, strength)
+      }
+    }
+  }
+}
+
+proof fn grainy_paths_agree(found: GrainyRange, grid: Grid, clicks: [Click]) {
+  require every x: Int {
+    every y: Int { found.at(x, y) == grid.at(x, y) }
+  }
+
+  claim every y in 0..grid.height {
+    every x in 0..grid.width {
+      every strength in 1..256 {
+        found.has_path(clicks, x, y, strength) == grid.has_path(clicks, x, y, strength)
       }
     }
   }

@@ -4,7 +4,7 @@ import ./core/fades { Fade }
 import ./core/feathering
 import ./core/grain { Nine }
 import ./core/growing
-import ./marquee { Ants, Channels, Click, Coverage, Measurable, Selection, Side }
+import ./marquee { Ants, Channels, Click, Coverage, GrainyRange, Measurable, Selection, Side }
 
 pub proof fn inverting_twice_restores(selection: Selection) {
   claim selection.inverted().inverted() == selection
@@ -149,6 +149,34 @@ pub proof fn the_wand_grows_with_its_range(
   }
 }
 
+// The same holds when grain is ignored.
+proof fn the_wand_grows_through_grain(
+  wand: Selection,
+  found: GrainyRange,
+  clicks: [Click],
+  wider_wand: Selection,
+  wider: GrainyRange,
+  more_clicks: [Click],
+) {
+  require wand.has_best_paths_through(found, clicks)
+  require wider_wand.has_best_paths_through(wider, more_clicks)
+  require found.range.is_same_size_as(wider.range), found.range.is_within(wider.range)
+  require every x: Int {
+    every y: Int { found.at(x, y) <= wider.at(x, y) }
+  }
+
+  require every click in clicks { more_clicks.has(click) }
+  claim wand.is_within(wider_wand)
+
+  prove every y in 0..wand.height {
+    every x in 0..wand.width { wand.coverage_at(x, y) <= wider_wand.coverage_at(x, y) }
+  } by {
+    strength = wand.coverage_at(x, y)
+    prove strength == 0 or found.has_path(clicks, x, y, strength)
+    prove strength == 0 or wider.has_path(more_clicks, x, y, strength)
+  }
+}
+
 // The arguments for selecting by color.
 pub data Pick<S: Measurable> {
   width: Side,
@@ -247,11 +275,13 @@ fn Pick.widen(self, clicks: [Click], tolerance: F64) -> ProofOnly<Bool> {
       proof ignoring_grain_takes_medians(self, @clicks, @tolerance, range, grainy)
       proof ignoring_grain_takes_medians(self, clicks, tolerance, wider_range, wider_grainy)
       proof medians_grow(range, grainy, wider_range, wider_grainy, @within)
+      spec found = GrainyRange { range, grainy, within: @within }
+      spec wider = GrainyRange { range: wider_range, grainy: wider_grainy, within: @within }
+      proof the_wand_grows_through_grain(wand, found, @clicks, wider_wand, wider, clicks)
     } else {
       proof the_range_grows(self, clicks, tolerance, range, wider_range)
+      proof the_wand_grows_with_its_range(wand, range, @clicks, wider_wand, wider_range, clicks)
     }
-
-    proof the_wand_grows_with_its_range(wand, range, @clicks, wider_wand, wider_range, clicks)
   }
 
   proof_only(range.is_within(wider_range) and wand.is_within(wider_wand))
@@ -356,7 +386,54 @@ fn Pick.keeps_the_wand_strong(self) -> ProofOnly<Bool> {
   (range, wand) = (@range(@clicks, @tolerance), @wand(@clicks, @tolerance))
   grainy_wand = off.wand(@clicks, @tolerance)
   least = range.intersection(grainy_wand)
+  (own, grainy) = (off.range(@clicks, @tolerance), @grainy().range(@clicks, @tolerance))
+  spec found = GrainyRange { range, grainy, within: @within }
+  proof within_only_cuts_down(off, own, grainy)
+  proof paths_survive_the_medians(wand, found, grainy_wand, own, @clicks)
   proof_only(least.is_within(wand) and wand.is_within(range))
+}
+
+proof fn within_only_cuts_down<S: Measurable>(pick: Pick<S>, range: Selection, grainy: Selection) {
+  require S.is_whole, not pick.ignore_grain
+  require pick.range(pick.clicks, pick.tolerance) returns a and identical(a, range)
+  require pick.grainy().range(pick.clicks, pick.tolerance) returns b and identical(b, grainy)
+  claim range.is_within(grainy)
+
+  clicked = pick.clicks.map(click => click.y * pick.width + click.x)
+  palette = Palette.new(pick.photo, pick.channels, pick.compared else pick.channels, clicked)
+  fade = Fade { tolerance: pick.tolerance, softness: pick.softness }
+  prove every y in 0..pick.height {
+    every x in 0..pick.width { range.coverage_at(x, y) <= grainy.coverage_at(x, y) }
+  } by {
+    own = palette.match_at(pick.photo, y * pick.width + x, fade)
+    prove range.coverage_at(x, y) <= own
+    prove grainy.coverage_at(x, y) == own
+  }
+}
+
+// A path through the pixels' own matches is at least as strong when grain is ignored.
+proof fn paths_survive_the_medians(
+  wand: Selection,
+  found: GrainyRange,
+  grainy_wand: Selection,
+  own: Selection,
+  clicks: [Click],
+) {
+  require wand.has_best_paths_through(found, clicks), grainy_wand.has_best_paths(own, clicks)
+  require own.is_same_size_as(wand)
+  require every x: Int {
+    every y: Int { own.coverage_at(x, y) <= found.at(x, y) }
+  }
+
+  claim every y in 0..wand.height {
+    every x in 0..wand.width {
+      wand.coverage_at(x, y) >= min(found.range.coverage_at(x, y), grainy_wand.coverage_at(x, y))
+    }
+  } by {
+    strength = min(found.range.coverage_at(x, y), grainy_wand.coverage_at(x, y))
+    prove strength == 0 or own.has_path(clicks, x, y, strength)
+    prove strength == 0 or found.has_path(clicks, x, y, strength)
+  }
 }
 
 pub fn a_strong_wand_for_u8(pick: Pick<u8>) -> ProofOnly<Bool> {

@@ -66,6 +66,21 @@ inline fn in_order(a: Coverage, b: Coverage, c: Coverage) -> Three {
   Three { low: min(low, c), middle: max(low, min(high, c)), high: max(high, c) }
 }
 
+// Replaces each coverage of the mask with what a rule makes of it and the other mask's.
+pub inline fn combine(
+  edit mask: [Coverage],
+  other: [Coverage],
+  rule: pure fn(Coverage, Coverage) -> Coverage,
+) {
+  require other.size == mask.size
+  claim every i in 0..mask.size { mask[i] == rule((old mask)[i], other[i]) }
+
+  mask.parallel_chunks(1 << 16, (start, edit part) => {
+    theirs = other[start..][..part.size]
+    for i, edit coverage in part { coverage = rule(coverage, theirs[i]) }
+  })
+}
+
 // The claims above are written in terms of these definitions, which are never compiled.
 
 // The matches of a pixel and its eight neighbors.

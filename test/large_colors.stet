@@ -93,7 +93,12 @@ fn check_medians(width: Int, height: Int) {
   }
 
   wand = Selection.wand(width, height, photo, 1, clicks, 0.0, 255.0, 1, within, true)
-  verify(wand.to_mask() == best_paths(range, clicks), "the wand spreads through the medians")
+  medians = range.to_mask()
+  stronger = List.filled_by(photo.size, at => max(min(255 - photo[at], limit[at]), medians[at]))
+  best = best_paths(Selection.from_mask(width, height, stronger), clicks)
+  for at, coverage in wand.to_mask() {
+    verify(coverage == min(best[at], medians[at]), "the wand has each best path, up to its median")
+  }
 }
 
 // This is Dijkstra's search.

@@ -1,7 +1,6 @@
 import marquee { BadClick, Click, Measurable, Selection }
-import random
 import ./masks { Mask, Small }
-import ./plain_colors { Pick, odd_float, plain_wand, some_pick }
+import ./plain_colors { Pick, odd_float, plain_wand_ignoring_grain, some_pick }
 
 fn speck() -> Pick<u8> {
   Pick {
@@ -158,9 +157,10 @@ test "both calls give what the plain ones do" (width: Small, height: Small, seed
 
 fn expect_plain<S: Measurable>(off: Pick<S>) {
   pick = Pick { ..off, ignore_grain: true }
-  matches = pick.plain_range(sample => F64(sample.level()))
-  expect pick.range() == matches.selection()
-  expect pick.wand() == plain_wand(matches, pick.clicks).selection()
+  matches = off.plain_range(sample => F64(sample.level()))
+  medians = pick.plain_range(sample => F64(sample.level()))
+  expect pick.range() == medians.selection()
+  expect pick.wand() == plain_wand_ignoring_grain(matches, medians, pick.clicks).selection()
 }
 
 test "ignoring grain costs the wand no more than it costs the range" (

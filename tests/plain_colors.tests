@@ -94,6 +94,15 @@ pub fn plain_wand(matches: Mask, clicks: [Click]) -> Mask {
   best
 }
 
+// A path counts each pixel at the stronger of its match and its median, and no pixel gets more than
+// its median.
+pub fn plain_wand_ignoring_grain(matches: Mask, medians: Mask, clicks: [Click]) -> Mask {
+  (width, height) = (matches.width, matches.height)
+  stronger = Mask.of(width, height, (x, y) => max(matches.at(x, y), medians.at(x, y)))
+  best = plain_wand(stronger, clicks)
+  Mask.of(width, height, (x, y) => min(best.at(x, y), medians.at(x, y)))
+}
+
 fn exact_color(values: [F64]) -> List<Integer>? {
   if values.all(value => value.is_finite()) { values.map(exactly) } else { none }
 }
