@@ -1,6 +1,6 @@
 import marquee { Ants, Selection, Style, View, Zoom }
 import random
-import ./masks { Mask }
+import ./masks { Mask, Small }
 
 // Returns how many screen pixels the dashes take.
 fn expect_half_light(selection: Selection, zoom: Zoom, dash: Int = 4) -> Int {
@@ -36,4 +36,23 @@ test "so does one whose pinholes are two dashes apart, or random" {
   pinholes = each(sky((x, y) => x % 8 == 5 and y % 8 == 5), sky((_, _) => rng.chance(0.01)))
   zoom = Zoom { screen: 1, photo: each(10, 4, 2, 1) }
   _ = expect_half_light(each(pinholes, pinholes.inverted()), zoom)
+}
+
+type Spacing = Int where 2 <= it <= 16
+
+// The field has 1,600 specks, each in a screen pixel of its own. So if their starts are scattered,
+// 40% is eight standard deviations from a half.
+test "any regular field of specks stays about half light" (
+  across: Spacing,
+  down: Spacing,
+  slant: u8,
+  shrink: Small,
+  dash: Small,
+) {
+  specks = Mask.of(40 * across, 40 * down, (x, y) => {
+    if y % down == 0 and (x + y / down * slant) % across == 0 { 255 } else { 0 }
+  })
+
+  zoom = Zoom { screen: 1, photo: min(shrink, min(across, down)) }
+  _ = expect_half_light(specks.selection(), zoom, dash)
 }
