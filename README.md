@@ -57,6 +57,8 @@ marquee.stet and core/ants.stet describe each one. No call changes a selection, 
 
 **Hide the dashes before you draw on the screen,** and show them again afterward. They remember what they cover, and would put back old pixels. After a zoom, a scroll or a new selection, hide them and make new ones, passing the old ones' `step` to keep their pace. If two sets share a screen, hide the later one first.
 
+Where each loop's pattern starts is scattered, so that a field of pinholes or specks stays about half light at every step, and doesn't flash. That's a scatter, and no promise for every selection. The same outline, view, style and step always give the same picture, and scrolling doesn't shift the dashes.
+
 `outline` fails with `TooFaint` if something is selected but no pixel is at least half selected (128). Selecting by color has its own failures, below. The others are `WrongSize` for a buffer, `DifferentPhotos` for two selections, `BadRadius` for a radius that's out of range, and `BadPoint` for a NaN, an infinity or a coordinate beyond 10^12. A call that fails changes nothing. It's a panic to ask for a `row` or a loop that isn't there, or to make a `Style` whose colors are empty or differ in size. A photo's sides go up to 16,777,215 pixels.
 
 **`grown` and `shrunk` take a radius from 0 to 1,000, and `feathered` from 0 to 5,000.** You can pass on any Int that the user typed. One that's out of range fails at once with `BadRadius`, whatever the photo's size and whatever is selected. That holds the `radius` that was given and the `largest` that the call takes, and you can show its text to the user: "the radius must be from 0 to 1,000 pixels, but it's 70,000".
@@ -207,7 +209,7 @@ The claims are in marquee.stet, core/ants.stet and proved.stet, and `stet prove 
 ## What's only tested
 Three claims are tested and not proved: that an outline has each edge of the boundary just once, that it's in the form that drawing relies on, and that the dashes cover just the screen pixels inside it, at any zoom. They're checked on the calls that the tests make, apart from the largest.
 
-Shapes, growing, shrinking, feathering, the mixing of selected pixels, the order of an outline's loops and the dashes' pattern are each compared with a plain version in tests/, on generated inputs. F32 photos are also tried with huge, infinite and NaN samples. test/large.stet checks adjusting, inverting, growing, shrinking, feathering and the dashes on 96 megapixels, and the mixing of each type of sample in real vector code. It also tries every radius in range on a small selection, and mistyped ones on a photo that's 100,000 pixels square.
+Shapes, growing, shrinking, feathering, the mixing of selected pixels, the order of an outline's loops and the dashes' pattern are each compared with a plain version in tests/, on generated inputs. That the dashes stay about half light is tested on regular and random fields of pinholes and specks. F32 photos are also tried with huge, infinite and NaN samples. test/large.stet checks adjusting, inverting, growing, shrinking, feathering and the dashes on 96 megapixels, and the mixing of each type of sample in real vector code. It also tries every radius in range on a small selection, and mistyped ones on a photo that's 100,000 pixels square.
 
 The color range is compared with its formula in big integers, its medians with sorting, and the wand with a plain search. test/large_colors.stet checks both calls in real vector code, on a maze and a speckled sky of 96 megapixels and on noise of each type of sample, and the wand on the longest sides and the most channels. That they never panic is only tested.
 

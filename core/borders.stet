@@ -11,8 +11,8 @@ import ./views { View }
 // The length of a dash, and of the gap after it, in screen pixels.
 pub type DashLength = Int where 1 <= it <= 65_535
 
-// A pixel on the outline. Its distance along its loop, modulo two dashes, is its group's `phase`,
-// plus one dash if it's late.
+// A pixel on the outline. Its distance into its loop's pattern, modulo two dashes, is its group's
+// `phase`, plus one dash if it's late.
 pub type Spot { bits: u32 }
 
 // This counts from the start of the strip.

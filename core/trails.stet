@@ -1,5 +1,6 @@
 // Walks an outline's loops on the screen, and lists the screen pixels that they pass through.
 import parallel
+import splitmix
 import ./outlines { Bounds, Corner, Outline, Section }
 import ./runs { Side }
 import ./strokes { Batch, Sides }
@@ -8,8 +9,8 @@ import ./views { Projection }
 pub const max_streak = 128
 
 // Pixels that follow each other along a loop. They're a trail's from `start` up to `end`, and lie
-// from `least` to `most`. The distance is how many screen pixels of the loop come before the first.
-// That counts those outside the view, so scrolling doesn't shift the dashes.
+// from `least` to `most`. The distance is the loop's head start, plus how many of its screen pixels
+// come before the first. That counts those outside the view, so scrolling doesn't shift the dashes.
 pub data Streak { start: Size, end: Size, least: i32, most: i32, distance: Int }
   where start <= end <= start + max_streak
 
@@ -137,7 +138,7 @@ simd fn walk(corners: [Corner], pieces: [Piece], projection: Projection, period:
     for piece in pieces[first..next] {
       if piece.start == piece.loop_start {
         walk.unplaced = walk.unplaced else walk.trail.streaks.size
-        walk.distance = 0
+        walk.distance = head_start(corners[piece.loop_start])
       }
 
       if piece.treatment is :clip {
@@ -162,6 +163,12 @@ simd fn walk(corners: [Corner], pieces: [Piece], projection: Projection, period:
 
   walk.trail.pixels.truncate(walk.count)
   walk
+}
+
+// How far into the pattern a loop begins. It's scattered, or small loops would all change color
+// together. It depends only on the first corner, so no scroll or edit to another loop shifts it.
+pub inline fn head_start(first: Corner) -> u32 {
+  u32(splitmix.mix((u64(first.y) << 32) | u64(first.x)) >> 32)
 }
 
 inline fn Piece.sides(self, corners: [Corner]) -> Sides {

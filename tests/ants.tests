@@ -104,7 +104,7 @@ test "many dashes advance as a few do" {
   ants.advance(edit screen, 2)
   fresh.show(edit redrawn)
   expect ants.pixel_count() == 75_000 and screen == redrawn
-  expect screen[400 * width..][..8] == "##ooo###".bytes
+  expect screen[400 * width..][..8] == "oo###ooo".bytes
   ants.hide(edit screen)
   expect screen == mask
 }

@@ -1,6 +1,7 @@
 // A plain walk around an outline on the screen, one stroke at a time. It's the model for where each
 // dash falls.
 import marquee { Corner, Outline, View, Zoom }
+import ../core/trails { head_start }
 
 // The first screen pixel of the photo's pixel that comes just after a line. When zoomed out, that's
 // the one that has its center, so a pixel that's too small to be displayed still has a place.
@@ -48,13 +49,14 @@ fn visible_steps(start: Int, direction: Int, size: Int, count: Int) -> (Int, Int
 }
 
 // Calls `visit(pixel, distance)` once for each screen pixel on the outline. Pixels are numbered in
-// reading order. The distance is how many screen pixels of its loop come before it, modulo
-// `period`. That counts those outside the view, so scrolling doesn't shift the dashes.
+// reading order. The distance is its loop's head start, plus how many of the loop's screen pixels
+// come before it, modulo `period`. That counts those outside the view, so scrolling doesn't shift
+// the dashes. Any head start will do here, and flashing.tests checks that they're scattered.
 pub fn each_border_pixel(outline: Outline, view: View, period: Int, visit: fn(Size, Size)) {
   var seen = List<u64>.filled((view.width * view.height).ceil_div(64), 0)
   for index in 0..outline.loop_count() {
     corners = outline.corners_of(index)
-    var distance = 0, stroke = stroke_of(view, corners[0], corners[1])
+    var distance = Int(head_start(corners[0])), stroke = stroke_of(view, corners[0], corners[1])
     for i in 0..corners.size {
       if i > 0 {
         // Two strokes share a pixel at an outer corner, and are a step apart at an inner one.
