@@ -149,3 +149,19 @@ test "the largest radius doesn't overflow the sums" {
     == Selection.everything(2, 2)
   expect Selection.from_mask(2, 2, [255, 0, 0, 0]).feathered(5_000).to_mask() == [64, 64, 64, 64]
 }
+
+test "a sky that misses the top by one pixel stays strong there" {
+  sky = Selection.rectangle(1_000, 1_000, Point { x: 0.0, y: 1.0 }, Point { x: 1000.0, y: 500.0 })
+  soft = sky.feathered(100)
+  for (y, coverage) in [(0, 249), (10, 250), (30, 251), (60, 254), (499, 129), (500, 126)] {
+    expect soft.row(y).map(run => Int(run.coverage())) == [coverage]
+  }
+}
+
+test "beyond the frame, the selection is mirrored as often as the radius needs" {
+  corner = Selection.from_mask(3, 3, [255, 0, 0, 0, 0, 0, 0, 0, 0])
+  expect corner.feathered(2).to_mask() == [79, 47, 16, 47, 28, 9, 16, 9, 3]
+
+  (width, height) = each((3, 1), (1, 3))
+  expect Selection.from_mask(width, height, [255, 0, 0]).feathered(5_000).to_mask() == [85, 85, 85]
+}
