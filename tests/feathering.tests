@@ -165,3 +165,15 @@ test "beyond the frame, the selection is mirrored as often as the radius needs" 
   (width, height) = each((3, 1), (1, 3))
   expect Selection.from_mask(width, height, [255, 0, 0]).feathered(5_000).to_mask() == [85, 85, 85]
 }
+
+// Whatever a pixel loses, the others gain, so the total only changes by rounding.
+test "a pixel counts for as much as any other, wherever it is" (
+  length: Medium,
+  place: u8,
+  radius: u8,
+) {
+  (width, height) = each((length, 1), (1, length))
+  dot = Mask.of(width, height, (x, y) => if x + y == place % length { 255 } else { 0 })
+  total = dot.selection().feathered(radius).to_mask().sum(coverage => Int(coverage))
+  expect F64(total).is_near(255.0, 0.503 * F64(length))
+}
