@@ -63,6 +63,8 @@ Where each loop's pattern starts is scattered, so that a field of pinholes or sp
 
 **`grown` and `shrunk` take a radius from 0 to 1,000, and `feathered` from 0 to 5,000.** You can pass on any Int that the user typed. One that's out of range fails at once with `BadRadius`, whatever the photo's size and whatever is selected. That holds the `radius` that was given and the `largest` that the call takes, and you can show its text to the user: "the radius must be from 0 to 1,000 pixels, but it's 70,000".
 
+Beyond each side of the frame, `feathered` sees the selection mirrored, as often as the radius needs. So a row a, b, c goes on c, b, a, a, b, c, and a pixel at the frame counts no more than any other.
+
 ## Selecting by color
 `color_range` selects every pixel that's like a clicked one. `wand` takes the same arguments, and selects only what it can spread to from the clicks.
 

@@ -503,9 +503,9 @@ pub fn Selection.shrunk(self, radius: Int) -> Selection fails BadRadius {
   Selection { width: @width, height: @height, rows }
 }
 
-// Softens each edge, so that it fades over `radius` pixels on both sides. The photo's own frame
-// isn't an edge, so a sky stays fully selected up to it. It fails unless the radius is from 0 to
-// 5,000.
+// Softens each edge, so that it fades over `radius` pixels on both sides. The selection is
+// mirrored beyond the photo's frame, so a sky stays fully selected up to it. It fails unless the
+// radius is from 0 to 5,000.
 //
 // If every pixel would round to 0, the selected ones keep a coverage of 1, so that `outline` still
 // reports the selection as too faint.

@@ -92,9 +92,14 @@ simd fn Across.blur_all(edit self, source: [Run], left: Size, edit blurred: [u16
   simd512.enable()
 
   // The sums are the blur of the pixel one radius back. They can start anywhere in the first run,
-  // as if it went on to the left forever.
+  // as if it went on to the left forever, unless the radius reaches past its mirror image.
   radius = @kernel.radius
-  start = min(source[0].end() - 1, left + radius)
+  start = if radius - left > source[0].end() {
+    left - radius
+  } else {
+    min(source[0].end() - 1, left + radius)
+  }
+
   lead = (left + radius - start).round_up(block)
   history = @kernel.farthest_tap() + reach_of_totals
   @read(source, start, history + lead - (left + radius - start), history + lead + blurred.size)
@@ -135,16 +140,34 @@ simd fn Across.blur_all(edit self, source: [Run], left: Size, edit blurred: [u16
   }
 }
 
-// Makes a line of `size` pixels, in which column `start` is at `first`. Pixels before that and
-// beyond the photo repeat the nearest one.
-inline fn Across.read(edit self, source: [Run], start: Size, first: Size, size: Size) {
+// Makes a line of `size` pixels, in which column `start` is at `first`. Pixels before that have the
+// first run's coverage. The others that are beyond the frame are mirrored.
+inline fn Across.read(edit self, source: [Run], start: Int, first: Size, size: Size) {
   proved require runs.are_in_order(source)
 
-  end = min(first + source[source.size - 1].end() - start, size)
+  (frame, column) = (first - start, max(start, 0))
+  var end = min(frame + source[source.size - 1].end(), size)
   @pixels.grow_to(size + spare, 0)
-  @pixels[..first].fill(source[0].coverage())
-  if first < end { runs.unpack(source, start, edit @pixels[first..end]) }
-  @pixels[end..size].fill(source[source.size - 1].coverage())
+  @pixels[..frame + column].fill(source[0].coverage())
+  if frame + column < end {
+    runs.unpack(source, column, edit @pixels[frame + column..end])
+  }
+
+  while end < size {
+    count = min(end - max(frame, 0), size - end)
+    reflect(@pixels[end - count..end], edit @pixels[end..end + count])
+    end += count
+  }
+
+  if start < 0 {
+    reflect(@pixels[frame..frame - start], edit @pixels[first..frame])
+  }
+}
+
+inline fn reflect(pixels: [Coverage], edit image: [Coverage]) {
+  require 0 < pixels.size and image.size == pixels.size
+
+  for k in 0..image.size { image[k] = pixels[pixels.size - 1 - k] }
 }
 
 // Each of the eights reads this many pixels after its own.

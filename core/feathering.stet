@@ -1,4 +1,5 @@
-// Softens a selection by blurring it across and then down. Pixels beyond the photo repeat its edge.
+// Softens a selection by blurring it across and then down. Beyond each side of the frame, the
+// selection is mirrored, as often as the radius needs.
 //
 // A patch is blurred a line at a time, and only keeps the lines that the kernel can still reach.
 // Both directions skip the blocks of a line where nothing changes.
@@ -13,11 +14,11 @@ import ./runs { Coverage, Packer, Row, SharedRow, Side }
 pub const max_radius = 5_000
 
 // A patch reads a margin of one radius all around, so it's tall. It's as wide as a core's cache
-// allows for the lines that it keeps.
+// allows for the lines that it keeps. Even with the largest radius, a wide photo takes two cores.
 pub fn best_tiling(radius: Radius) -> Tiling {
   Tiling {
     band_height: max(32, 6 * radius),
-    patch_width: max(600_000 / (2 * radius + 24), 8 * radius),
+    patch_width: max(600_000 / (2 * radius + 24), min(8 * radius, 8_000)),
     shortest_flat: max(128, 2 * radius),
   }
 }
@@ -57,25 +58,42 @@ fn blur_patch(source: Source, patch: Patch, kernel: Kernel) -> List<Row> {
   (width, kept) = (patch.width().round_up(block), min(kernel.farthest_tap() + 1, nearby.size))
   var ring = List<u16>.filled(kept * width, 0), sideways = Across(kernel)
   tails = runs.tails(nearby, max(patch.left - kernel.radius, 0))
-  sideways.blur(tails[0], patch.left, edit ring[..width])
-  var columns = Columns(ring[..width], kernel), packer = Packer(), lines = List<Row>()
-  first_wanted = patch.top - first + kernel.radius
+
+  // The sums start one radius above the patch. That may be the mirror image of a line far down.
+  (start, height) = (patch.top - kernel.radius, source.rows.size)
+  var blurred = mirrored(start, height) - first + 1
+  for y in 0..blurred {
+    sideways.blur(tails[y], patch.left, edit ring.chunk(y, width))
+  }
+
+  var columns = Columns(ring.chunk(blurred - 1, width), kernel)
+  var packer = Packer()
+  var lines = List<Row>()
+  first_wanted = 2 * kernel.radius
   for y in 0..first_wanted + patch.height() {
     invariant lines.size == max(y - first_wanted, 0)
 
-    if 0 < y < nearby.size {
-      if tails.get(y + 1) is some(next) { runs.fetch_start(next) }
-      sideways.blur(tails[y], patch.left, edit ring.chunk(y % kept, width))
+    line = mirrored(start + y, height) - first
+    if line == blurred {
+      if tails.get(line + 1) is some(next) { runs.fetch_start(next) }
+      sideways.blur(tails[line], patch.left, edit ring.chunk(line % kept, width))
+      blurred += 1
+    }
+
+    above = mirrored(start + max(y - 1, 0), height) - first
+    if above != line {
       columns.note_changes(
-        ring.chunk((y - 1) % kept, width),
-        ring.chunk(y % kept, width),
+        ring.chunk(above % kept, width),
+        ring.chunk(line % kept, width),
         y + kernel.farthest_tap(),
       )
     }
 
-    // The lines above and below those that are nearby repeat the first and the last.
     var taps = kernel.taps()
-    for k in 0..8 { taps[k] = (y - taps[k]).clamp(0, nearby.size - 1) % kept }
+    for k in 0..8 {
+      taps[k] = (mirrored(start + max(y - taps[k], 0), height) - first) % kept
+    }
+
     columns.add_line(ring, taps, y, first_wanted)
     if y >= first_wanted {
       lines.push(packer.pack(patch.left, columns.pixels[..patch.width()]))
@@ -83,6 +101,12 @@ fn blur_patch(source: Source, patch: Patch, kernel: Kernel) -> List<Row> {
   }
 
   lines
+}
+
+// The row of the photo that's seen at y, which may be beyond the frame.
+fn mirrored(y: Int, height: Side) -> Size {
+  at = y.floor_mod(2 * height)
+  min(at, 2 * height - 1 - at)
 }
 
 // The running sums down each column of a patch, and the pixels that they make.

@@ -89,6 +89,20 @@ fn check_feathering(radius: Int) {
   }
 }
 
+// The middle of nine mirrored copies is at least a radius from their frame, so it shows what
+// feathering should see beyond the frame of one.
+fn check_mirroring(side: Int, radius: Int) {
+  var rng = random.new(1)
+  mask =
+    List.filled_by(side * side, i => u8(rng.below(1 + 256 * (i % side + i / side) / (2 * side))))
+  folded = List.filled_by(3 * side, i => if i / side == 1 { i % side } else { side - 1 - i % side })
+  nine = folded.flat_map(y => folded.map(x => mask[y * side + x]))
+  wide = Selection.from_mask(3 * side, 3 * side, nine).feathered(radius)
+  for i, coverage in Selection.from_mask(side, side, mask).feathered(radius).to_mask() {
+    verify(coverage == wide.coverage_at(side + i % side, side + i / side), "the frame is a mirror")
+  }
+}
+
 // A gradient has no flat stretch to skip, so it's the slowest to grow and shrink. Scripts aren't
 // optimized, so this one is just tall enough for the disc.
 fn check_largest_disc() {
@@ -114,10 +128,18 @@ fn check_every_radius() {
     }
   }
 
-  left = Selection.from_mask(2, 1, [255, 0])
+  pair = Selection.from_mask(2, 1, [254, 0])
   for radius in 0..=5_000 {
-    soft = left.feathered(radius)
-    verify(soft.coverage_at(1, 0) < 128 <= soft.coverage_at(0, 0), "a feathered edge stays put")
+    // On a much narrower photo, the edge would be blurred away among its mirror images.
+    edge = radius / 4 + 1
+    soft =
+      Selection.rectangle(2 * edge, 1, point(0.0, 0.0), point(F64(edge), 1.0)).feathered(radius)
+    verify(
+      soft.coverage_at(edge, 0) < 128 <= soft.coverage_at(edge - 1, 0),
+      "a soft edge stays put",
+    )
+    total = pair.feathered(radius).to_mask().sum(coverage => Int(coverage))
+    verify(total == 254, "what one pixel of a pair loses, the other gains")
   }
 }
 
@@ -206,6 +228,7 @@ fn main() {
   check_wide_samples()
   check_feathering(900)
   check_feathering(5_000)
+  for radius in [1, 7, 60, 701] { check_mirroring(701, radius) }
   check_largest_disc()
   check_every_radius()
   check_typed_radii()

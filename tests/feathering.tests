@@ -20,19 +20,24 @@ fn weights(radius: Int) -> List<F64> {
   spread
 }
 
+// A line a, b, c goes on c, b, a, a, b, c, and likewise to its left.
+fn mirrored(at: Int, size: Int) -> Int {
+  if at.floor_div(size) % 2 == 0 { at.floor_mod(size) } else { size - 1 - at.floor_mod(size) }
+}
+
 // The blurred coverages before they're rounded.
 fn plain_feather(mask: Mask, radius: Int) -> List<F64> {
   (kernel, width) = (weights(radius), mask.width)
   var across = List.filled(mask.pixels.size, 0.0), down = List.filled(mask.pixels.size, 0.0)
   for i, edit sum in across {
     for k, weight in kernel {
-      sum += weight * F64(mask.at((i % width + k - radius).clamp(0, width - 1), i / width))
+      sum += weight * F64(mask.at(mirrored(i % width + k - radius, width), i / width))
     }
   }
 
   for i, edit sum in down {
     for k, weight in kernel {
-      sum += weight * across[(i / width + k - radius).clamp(0, mask.height - 1) * width + i % width]
+      sum += weight * across[mirrored(i / width + k - radius, mask.height) * width + i % width]
     }
   }
 
@@ -75,7 +80,7 @@ fn rescale(sum: Int, weight: Int, from: Int, to: Int) -> Int {
 
 // Blurs a line by one box at a time, in whole numbers.
 fn exact_blur(line: [Int], radius: Int, from: Int, to: Int) -> List<Int> {
-  var sums = List.filled_by(line.size + 2 * radius, i => line[(i - radius).clamp(0, line.size - 1)])
+  var sums = List.filled_by(line.size + 2 * radius, i => line[mirrored(i - radius, line.size)])
   var weight = 1
   for box in 0..3 {
     size = (radius + box) / 3 * 2 + 1
@@ -128,7 +133,10 @@ test "feathering doesn't depend on the tiling" (
 
 test "a selection that would round to nothing keeps just its own pixels" {
   expect Selection.from_mask(2, 2, [0, 0, 0, 1]).feathered(1).to_mask() == [0, 0, 0, 1]
-  expect Selection.from_mask(4, 1, [0, 255, 9, 0]).feathered(900).to_mask() == [0, 1, 1, 0]
+
+  rest = List<u8>.filled(2_000, 0)
+  expect Selection.from_mask(4_002, 1, rest + [255, 9] + rest).feathered(900).to_mask()
+    == rest + [1, 1] + rest
 }
 
 test "a feathered edge fades evenly, and only within the radius" {
