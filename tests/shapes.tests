@@ -120,6 +120,17 @@ test "lassos that share an edge join with no seam" (top: Eighths, bottom: Eighth
   expect left.plus(right) == Selection.everything(12, 12)
 }
 
+test "an extra point on the edge that two lassos share leaves no seam" {
+  (top, middle, bottom) = (point(378.0, 0.0), point(253.0, 240.0), point(128.0, 480.0))
+  left = Selection.lasso(640, 480, [point(0.0, 0.0), top, bottom, point(0.0, 480.0)])
+  right = Selection.lasso(640, 480, [point(640.0, 0.0), top, middle, bottom, point(640.0, 480.0)])
+  whole = Selection.everything(640, 480)
+  expect left.plus(right).coverage_at(177, 384) == 255
+  expect left.plus(right) == whole
+  expect whole.minus(left).minus(right).outline().loop_count() == 0
+  expect right == Selection.lasso(640, 480, [point(640.0, 0.0), top, bottom, point(640.0, 480.0)])
+}
+
 test "a rectangle joins a lasso below it with no seam" {
   sky = Selection.rectangle(2, 3, point(0.0, 0.0), point(2.0, 1.22))
   ground =
