@@ -98,7 +98,7 @@ test "a selection that's feathered until it's faint is reported" {
 }
 
 test "a selection that's feathered until it would round to nothing is reported" {
-  dot = Selection.rectangle(9, 9, Point { x: 4.0, y: 4.0 }, Point { x: 5.0, y: 5.0 })
+  dot = Selection.rectangle(61, 61, Point { x: 30.0, y: 30.0 }, Point { x: 31.0, y: 31.0 })
   expect dot.feathered(30).outline() fails TooFaint { strongest: 1 }
 }
 
