@@ -1,3 +1,4 @@
+import arrays
 import marquee { BadPoint, Point, Selection }
 import math { pi }
 import random
@@ -129,6 +130,34 @@ test "an extra point on the edge that two lassos share leaves no seam" {
   expect left.plus(right) == whole
   expect whole.minus(left).minus(right).outline().loop_count() == 0
   expect right == Selection.lasso(640, 480, [point(640.0, 0.0), top, bottom, point(640.0, 480.0)])
+}
+
+// Four points that lie exactly on one line, from the top down. The first is above a photo of 80 by
+// 80 and the last is below it, by up to nearly the most that's allowed. The line crosses many
+// measuring lines just halfway between two 256ths of a pixel, where any error tips the rounding.
+fn points_in_line(seed: u32) -> [Point; 4] {
+  var rng = random.new(seed)
+  (x, dx, dy) = (rng.below(5_120), 2 * rng.between(-99, 99) + 1, 16 * (2 * rng.below(12) + 1))
+  far = 1 << rng.below(38)
+  (before, after) = (8 + rng.below(far), 320 + rng.below(far))
+  arrays.map([-before, rng.between(-3, 3), rng.between(4, 9), after], k => {
+    point(F64(x + k * dx) / 64.0, F64(k * dy) / 64.0)
+  })
+}
+
+test "an extra point on an edge never changes a lasso" (others: Spots, seed: u32) {
+  [a, b, c, d] = points_in_line(seed)
+  rest = others.map(spot => spot.point())
+  edge = each([a, b, d].list(), [a, c, d].list(), [a, b, c, d].list())
+  expect Selection.lasso(80, 80, rest + edge) == Selection.lasso(80, 80, rest + [a, d])
+}
+
+test "lassos that share just part of an edge join with no seam" (seed: u32) {
+  [a, b, _, d] = points_in_line(seed)
+  left = Selection.lasso(80, 80, [a, d, point(-1e12, d.y), point(-1e12, a.y)])
+  right = Selection.lasso(80, 80, [b, d, point(1e12, d.y), point(1e12, b.y)])
+  below = Selection.rectangle(80, 80, point(0.0, b.y.ceil()), point(80.0, 80.0))
+  expect below.minus(left).minus(right).strongest() == 0
 }
 
 test "a rectangle joins a lasso below it with no seam" {
