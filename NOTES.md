@@ -16,6 +16,7 @@
 13. When they ignore grain, one odd pixel whose eight neighbors all have one color is matched just as that color is.
 14. With grain ignored, the wand gives each pixel at most what the color range does, and at least the weaker of that and what the wand gives with the setting off.
 15. Feathering counts a pixel at the frame no more than any other.
+16. An extra point that lies exactly on a lasso's edge, between its ends, never changes what it selects.
 
 ## Other rules that a user would notice
 - A shape selects each pixel by the part of its area that's inside, and exactly half rounds up to 128. All shapes are measured along the same 16 lines in each row, so an edge can move up or down by a 32nd of a pixel. An ellipse or a lasso that's between two lines is missed, but such a rectangle is measured in 256ths.

@@ -1,4 +1,5 @@
 // Turns shapes into rows. A pixel's coverage is the part of its area that's inside the shape.
+import math
 import parallel
 import ./runs { Position, Row, SharedRow, Side, full }
 
@@ -91,7 +92,7 @@ pub fn lasso(width: Side, height: Side, points: [Point]) -> List<SharedRow> {
           next += 1
         }
 
-        move_to_line(edit active, line)
+        move_to_line(edit active, line, width)
         paint_inside(active, edit painter)
       }
 
@@ -105,9 +106,10 @@ type Edge {
   start: Line,
   end: Line,
   top: Point,
+  bottom: Point,
   slope: F64,    // How far it moves right for each pixel down.
   winding: i8,   // 1 if the path runs down it, and -1 if it runs up.
-  x: F64 = 0.0,  // Where it crosses the current line.
+  x: Steps = 0,  // Where it crosses the current line.
 }
 
 type Line = Int where 0 <= it <= runs.max_side * lines_per_row
@@ -120,7 +122,8 @@ fn lasso_edges(points: [Point], height: Side) -> List<Edge> {
     (top, bottom, winding) = if from.y < to.y { (from, to, i8(1)) } else { (to, from, i8(-1)) }
     (start, end) = (first_line_from(top.y, height), first_line_from(bottom.y, height))
     if start == end { continue }
-    edges.push(Edge { start, end, top, slope: (bottom.x - top.x) / (bottom.y - top.y), winding })
+    slope = (bottom.x - top.x) / (bottom.y - top.y)
+    edges.push(Edge { start, end, top, bottom, slope, winding })
   }
 
   edges.sort_by_int(edge => edge.start)
@@ -128,21 +131,41 @@ fn lasso_edges(points: [Point], height: Side) -> List<Edge> {
 }
 
 // Drops the edges that have ended, and orders the rest by where they cross the line.
-fn move_to_line(edit edges: List<Edge>, line: Int) {
+fn move_to_line(edit edges: List<Edge>, line: Int, width: Side) {
   edges.retain(edge => edge.end > line)
-  for edit edge in edges {
-    edge.x = edge.top.x + (line_y(line) - edge.top.y) * edge.slope
-  }
+  for edit edge in edges { edge.x = edge.crossing(line_y(line), width) }
 
   if not edges.is_sorted_by(edge => edge.x) { edges.sort_by(edge => edge.x) }
 }
 
+// The step that's nearest to where the edge is at y. It's exact, so all edges along one line give
+// the same step, wherever their ends are. Otherwise two lassos could leave a seam there.
+inline fn Edge.crossing(self, y: F64, width: Side) -> Steps {
+  x = (@top.x + (y - @top.y) * @slope) * F64(steps)
+  halfway = x.floor() + 0.5
+
+  // This is more than x's roundings can add up to, and less than half a step.
+  doubt = (@top.x.abs() + @bottom.x.abs()) * (F64(steps) * 9e-16)
+  if (x - halfway).abs() > doubt { return (x + 0.5).to_int_clamped(0, width * steps) }
+  @step_beside(halfway / F64(steps), y, width)
+}
+
+// Of the two steps that x is halfway between, returns the one that's nearer to the edge at y.
+fn Edge.step_beside(self, x: F64, y: F64, width: Side) -> Steps {
+  (a, b) = (@top, @bottom)
+  if a.x == b.x { return to_steps(a.x, width) }  // This is just how a rectangle's side is rounded.
+
+  // This is a cross product, multiplied out so that no difference is rounded.
+  is_left = math.exact_dot([a.x, -a.x, b.x, -b.x, x, -x], [b.y, y, y, a.y, a.y, b.y]) < 0.0
+  to_steps(if is_left { x - 0.5 / F64(steps) } else { x }, width)
+}
+
 fn paint_inside(edges: [Edge], edit painter: Painter) {
-  var winding = 0, left = 0.0
+  var winding = 0
   for edge in edges {
-    if winding == 0 { left = edge.x }
+    if winding == 0 { painter.add_edge(edge.x, steps_per_line) }
     winding += edge.winding
-    if winding == 0 { painter.add_span(left, edge.x, steps_per_line) }
+    if winding == 0 { painter.add_edge(edge.x, -steps_per_line) }
   }
 }
 
