@@ -1,5 +1,8 @@
 # Notes
 
+## Open questions about the spec
+- Should a rectangle that lies between two measuring lines keep to the limit of one on a seam? It's under a 16th of a pixel high, and is measured in 256ths so that it isn't lost. So the one from y = 1.04 to 1.09, added to the one from 1.09 to 3, gives row 1 a coverage of 252, where the whole rectangle has 239. For now it keeps that answer.
+
 ## Rules that must always hold
 1. An adjustment never alters a pixel that I didn't select.
 2. Inverting a selection twice gives me back exactly what I had.
@@ -21,7 +24,7 @@
 ## Other rules that a user would notice
 - A shape selects each pixel by the part of its area that's inside, and exactly half rounds up to 128. All shapes are measured along the same 16 lines in each row, so an edge can move up or down by a 32nd of a pixel. An ellipse or a lasso that's between two lines is missed, but such a rectangle is measured in 256ths.
 - A shape that's too thin or small to cover any pixel is just empty, like a click, and isn't reported.
-- Two shapes that share an edge add up with no seam, whichever tools drew them. Each shape is rounded by itself, so a pixel where three or more meet can be a little short, such as 254.
+- Two shapes that share an edge add up with no seam, whichever tools drew them. Each shape is rounded by itself, so a pixel that the two together cover only in part can be off by one, and one where three or more meet can be a little short, such as 254.
 - A lasso selects what it goes around more often one way than the other. So going on past its start leaves no hole, but an inner loop that goes the other way cuts one, and what's in it isn't selected. With fewer than three points it selects nothing.
 - A shape is cropped to the photo when it's made, so the part outside can't grow or feather back in.
 - A click outside the selection to stay within still gives its color, but the wand doesn't spread from it. A path counts the matches at both of its ends, so a click where that selection is faint spreads faintly.

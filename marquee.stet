@@ -433,7 +433,8 @@ pub fn Selection.inverted(self) -> Selection {
   }
 }
 
-// Adds the coverages, up to fully selected. Shapes that share an edge join with no seam.
+// Adds the coverages, up to fully selected. Two shapes that share an edge join with no seam, but a
+// pixel that they together cover only in part can be off by one.
 pub fn Selection.plus(self, other: Selection) -> Selection fails DifferentPhotos {
   claim never panics
   claim fails == not @is_same_size_as(other)

@@ -54,6 +54,13 @@ test "a rectangle that's between two measuring lines is faint, and isn't lost" {
   expect Selection.rectangle(1, 2, point(0.0, 1.04), point(1.0, 1.09)).to_mask() == [0, 13]
 }
 
+test "such a sliver adds to the rectangle below it, though the two as one wouldn't count it" {
+  sliver = Selection.rectangle(1, 2, point(0.0, 1.04), point(1.0, 1.09))
+  below = Selection.rectangle(1, 2, point(0.0, 1.09), point(1.0, 3.0))
+  expect sliver.plus(below).to_mask() == [0, 252]
+  expect Selection.rectangle(1, 2, point(0.0, 1.04), point(1.0, 3.0)).to_mask() == [0, 239]
+}
+
 test "an ellipse selects pixels by their area" (width: Small, height: Small, a: Spot, b: Spot) {
   (p, q) = (a.point(), b.point())
   model = sampled(width, height, 32, (x, y) => {
@@ -199,6 +206,34 @@ test "boxes that share an edge join with no seam, whichever tools drew them" (
   one = first.box(width, height, start, first_end)
   other = second.box(width, height, second_start, end)
   expect one.plus(other) == Selection.everything(width, height)
+}
+
+test "two rectangles can leave a notch where their shared edge ends" {
+  left = Selection.rectangle(640, 480, point(100.0, 100.5), point(200.3, 300.0))
+  right = Selection.rectangle(640, 480, point(200.3, 100.5), point(300.0, 300.0))
+  expect left.plus(right).coverage_at(200, 100) == 127
+  outline = left.plus(right).outline()
+  expect outline.loop_count() == 1 and outline.corners_of(0).size == 8
+}
+
+test "two parts of a box are off by one at most, and only where it covers a pixel in part" (
+  first: Tool,
+  second: Tool,
+  seed: u32,
+) {
+  // Each part is high enough for a measuring line to cross it.
+  var rng = random.new(seed)
+  start = anywhere(3, 3, edit rng)
+  [a, b, c, d] = arrays.map([0, 1, 2, 3], _ => 0.07 + 4.0 * rng.float())
+  (cut, end) = (point(start.x + a, start.y + b), point(start.x + a + c, start.y + b + d))
+  (first_end, second_start) =
+    each((point(end.x, cut.y), point(start.x, cut.y)), (point(cut.x, end.y), point(cut.x, start.y)))
+  joined = first.box(12, 12, start, first_end).plus(second.box(12, 12, second_start, end)).to_mask()
+  for i, whole in Selection.rectangle(12, 12, start, end).to_mask() {
+    (x, y) = (F64(i % 12), F64(i / 12))
+    is_covered = start.x <= x and x + 1.0 <= end.x and start.y <= y and y + 1.0 <= end.y
+    expect (Int(joined[i]) - whole).abs() <= if is_covered { 0 } else { 1 }
+  }
 }
 
 test "subtracting a box leaves no ghost of a shape that fits in it" (
