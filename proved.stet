@@ -405,6 +405,7 @@ proof fn within_only_cuts_down<S: Measurable>(pick: Pick<S>, range: Selection, g
   prove every y in 0..pick.height {
     every x in 0..pick.width { range.coverage_at(x, y) <= grainy.coverage_at(x, y) }
   } by {
+    // Both calls start from the same match, and only one cuts it down.
     own = palette.match_at(pick.photo, y * pick.width + x, fade)
     prove range.coverage_at(x, y) <= own
     prove grainy.coverage_at(x, y) == own
