@@ -155,12 +155,12 @@ The largest radii cost this much. The memory is the whole program's peak, with t
 | | Grow or shrink by 1,000 | Feather by 5,000 |
 |-|-:|-:|
 | A smooth gradient on that photo | 0.6 s, 100 MB | 0.3 s, 200 MB |
-| Noise on that photo | under 0.01 s, 470 MB | 0.3 s, 560 MB |
-| Noise, 1,000,000 wide and 2 high | under 0.01 s, 15 MB | 0.4 s, 20 MB |
-| Noise, 2 wide and 1,000,000 high | 0.05 s, 70 MB | 1.7 s, 80 MB |
-| An ellipse 40,000 across, on a photo 100,000 square | 0.2 s, 60 MB | 1.6 s, 2.2 GB |
+| Noise on that photo | under 0.01 s, 470 MB | 0.4 s, 590 MB |
+| Noise, 1,000,000 wide and 2 high | under 0.01 s, 15 MB | 1.5 s, 20 MB |
+| Noise, 2 wide and 1,000,000 high | 0.05 s, 70 MB | 3.3 s, 80 MB |
+| An ellipse 40,000 across, on a photo 100,000 square | 0.2 s, 60 MB | 1.7 s, 670 MB |
 
-The cost still goes up with the photo. With that ellipse and its photo scaled up to the largest size, 16,777,215 square, growing or shrinking takes 29 s and 1.4 GB, and feathering over a minute and 11 GB.
+The cost still goes up with the photo. With that ellipse and its photo scaled up to the largest size, 16,777,215 square, growing or shrinking takes 29 s and 1.4 GB, and feathering by just 1,000 takes 40 s and 19 GB.
 
 bench/colors.stet times selecting by color, at 12,000 by 8,000. The memory is the program's peak beyond the photo itself, and includes the selection.
 
@@ -180,13 +180,14 @@ These are with `ignore_grain`. The machine was slower that day, and its times va
 
 | | Color range | Wand |
 |-|-:|-:|
-| That sky in u8 or u16, with five clicks | 0.14 s (0.11 s), 190 MB | 0.7 s (0.8 s), 190 MB |
-| That sky in F32 | 0.3 s (0.3 s), 190 MB | 0.8 s (1.0 s), 190 MB |
-| The maze | 0.08 s (0.05 s), 190 MB | 1.2 s (1.3 s), 190 MB |
-| RGB noise | 0.4 s (0.3 s), 390 MB | 3.5 s (3.5 s), 520 MB |
-| The slowest found, and the most memory: that noise in F32 | 4.8 s (4.6 s), 420 MB | 8.3 s (8.4 s), 570 MB |
+| That sky in u8 or u16, with five clicks | 0.15 s (0.11 s), 190 MB | 0.7 s (0.7 s), 280 MB |
+| That sky in F32 | 0.3 s (0.3 s), 190 MB | 0.9 s (0.9 s), 280 MB |
+| The maze | 0.06 s (0.04 s), 190 MB | 1.2 s (1.2 s), 290 MB |
+| RGB noise | 0.4 s (0.4 s), 390 MB | 2.8 s (3.0 s), 560 MB |
+| The most memory found: that gray noise | 0.09 s (0.07 s), 290 MB | 3.3 s (4.8 s), 840 MB |
+| The slowest found: that noise in F32 | 4.4 s (5.1 s), 420 MB | 8.2 s (9.1 s), 610 MB |
 
-The medians use every core, and a second byte for each pixel while they're taken.
+The medians use every core, and a second byte for each pixel while they're taken. The wand keeps that byte while it spreads.
 
 ## What's proved
 Unless a rule says otherwise, it's proved of the code that really runs, for every call that returns. That covers photos of u8, u16 and F32, screens of those and of u32, and `ignore_grain` on or off.
@@ -215,6 +216,8 @@ Three claims are tested and not proved: that an outline has each edge of the bou
 
 Shapes, growing, shrinking, feathering, the mixing of selected pixels, the order of an outline's loops and the dashes' pattern are each compared with a plain version in tests/, on generated inputs. That the dashes stay about half light is tested on regular and random fields of pinholes and specks. F32 photos are also tried with huge, infinite and NaN samples. test/large.stet checks adjusting, inverting, growing, shrinking, feathering and the dashes on 96 megapixels, and the mixing of each type of sample in real vector code. It also tries every radius in range on a small selection, and mistyped ones on a photo that's 100,000 pixels square.
 
+That feathering counts every pixel alike is tested by adding up what one pixel becomes, and its frame is compared with the middle of nine mirrored copies. That an extra point never changes a lasso is tested on edges that are drawn to tie in the rounding, with ends out to nearly 10^12. The limit on a seam is tested with rectangles and lassos.
+
 The color range is compared with its formula in big integers, its medians with sorting, and the wand with a plain search. test/large_colors.stet checks both calls in real vector code, on a maze and a speckled sky of 96 megapixels and on noise of each type of sample, and the wand on the longest sides and the most channels. That they never panic is only tested.
 
 slow/importing.sh runs the examples above from a new project, proves claims there that rely on this package's, tries samples of its own, and catches mistyped radii from its command line.
@@ -222,4 +225,4 @@ slow/importing.sh runs the examples above from a new project, proves claims ther
 ## What's checked as it runs
 That each row is as wide as its photo is checked whenever a selection is made. Tracing checks that it doesn't take a path across a band twice, and that check is why it's proved to end.
 
-`stet add` reports 136 unproved guards, which are the indexes, sums and conditions that are checked as they run. Most are in joining an outline's loops, finding its screen pixels and drawing shapes. There are no calls of `panic`. It also reports 3 loops that may not end, since their proofs rest on claims, which it leaves out of that count.
+`stet add` reports 147 unproved guards, which are the indexes, sums and conditions that are checked as they run. Most are in joining an outline's loops, finding its screen pixels and drawing shapes. There are no calls of `panic`. It also reports 3 loops that may not end, since their proofs rest on claims, which it leaves out of that count.
