@@ -1,7 +1,7 @@
 # Notes
 
 ## Open questions about the spec
-- Should a rectangle that lies between two measuring lines keep to the limit of one on a seam? It's under a 16th of a pixel high, and is measured in 256ths so that it isn't lost. So the one from y = 1.04 to 1.09, added to the one from 1.09 to 3, gives row 1 a coverage of 252, where the whole rectangle has 239. For now it keeps that answer.
+- Should a rectangle that lies between two measuring lines keep to the limit of one on a seam? Its part on the photo is under a 16th of a pixel high, and is measured in 256ths so that it isn't lost. So the one from y = 1.04 to 1.09, added to the one from 1.09 to 3, gives row 1 a coverage of 252, where the whole rectangle has 239. For now it keeps that answer.
 
 ## Rules that must always hold
 1. An adjustment never alters a pixel that I didn't select.

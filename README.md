@@ -55,7 +55,7 @@ marquee.stet and core/ants.stet describe each one. No call changes a selection, 
 | Trace its border | `outline`, which has `loop_count` and `corners_of` |
 | Draw dashes | `Ants.new`, `show`, `advance`, `hide` |
 
-Two shapes that share an edge add up with no seam, even if a lasso has extra points on that edge. But each is rounded by itself, so **a pixel that the two together cover only in part can be off by one.** That can leave a notch of one pixel in the outline, where the edge ends. Only a rectangle that's under a 16th of a pixel high can be off by more.
+Two shapes that share an edge add up with no seam, even if a lasso has extra points on that edge. But each is rounded by itself, so **a pixel that the two together cover only in part can be off by one.** That can leave a notch of one pixel in the outline, where the edge ends. It can only be off by more if one is a rectangle whose part on the photo is under a 16th of a pixel high.
 
 **Hide the dashes before you draw on the screen,** and show them again afterward. They remember what they cover, and would put back old pixels. After a zoom, a scroll or a new selection, hide them and make new ones, passing the old ones' `step` to keep their pace. If two sets share a screen, hide the later one first.
 

@@ -1,4 +1,3 @@
-import arrays
 import marquee { BadPoint, Point, Selection }
 import math { pi }
 import random
@@ -147,9 +146,9 @@ fn points_in_line(seed: u32) -> [Point; 4] {
   (x, dx, dy) = (rng.below(5_120), 2 * rng.between(-99, 99) + 1, 16 * (2 * rng.below(12) + 1))
   far = 1 << rng.below(38)
   (before, after) = (8 + rng.below(far), 320 + rng.below(far))
-  arrays.map([-before, rng.between(-3, 3), rng.between(4, 9), after], k => {
-    point(F64(x + k * dx) / 64.0, F64(k * dy) / 64.0)
-  })
+  places = [-before, rng.between(-3, 3), rng.between(4, 9), after]
+  points = places.map(k => point(F64(x + k * dx) / 64.0, F64(k * dy) / 64.0))
+  [points[0], points[1], points[2], points[3]]
 }
 
 test "an extra point on an edge never changes a lasso" (others: Spots, seed: u32) {
@@ -221,18 +220,36 @@ test "two parts of a box are off by one at most, and only where it covers a pixe
   second: Tool,
   seed: u32,
 ) {
-  // Each part is high enough for a measuring line to cross it.
+  expect_parts_add_up(first, second, seed)
+}
+
+test "the frame can crop one of those parts to a sliver" {
+  expect_parts_add_up(:rectangle, :rectangle, 91_337)
+}
+
+fn expect_parts_add_up(first: Tool, second: Tool, seed: u32) {
   var rng = random.new(seed)
   start = anywhere(3, 3, edit rng)
-  [a, b, c, d] = arrays.map([0, 1, 2, 3], _ => 0.07 + 4.0 * rng.float())
-  (cut, end) = (point(start.x + a, start.y + b), point(start.x + a + c, start.y + b + d))
+  sides = List.filled_by(4, _ => 0.07 + 4.0 * rng.float())
+  cut = point(start.x + sides[0], start.y + sides[1])
+  end = point(cut.x + sides[2], cut.y + sides[3])
   (first_end, second_start) =
     each((point(end.x, cut.y), point(start.x, cut.y)), (point(cut.x, end.y), point(cut.x, start.y)))
-  joined = first.box(12, 12, start, first_end).plus(second.box(12, 12, second_start, end)).to_mask()
-  for i, whole in Selection.rectangle(12, 12, start, end).to_mask() {
+  lines = List.filled_by(12 * 16, line => (F64(line) + 0.5) / 16.0)
+  var joined = Selection.nothing(12, 12), expected = Tool.lasso.box(12, 12, start, end)
+  for (tool, a, b) in [(first, start, first_end), (second, second_start, end)] {
+    part = tool.box(12, 12, a, b)
+    joined = joined.plus(part)
+
+    // A rectangle keeps a sliver that no measuring line crosses, which the whole box leaves out.
+    is_crossed = lines.any(y => a.y <= y < b.y)
+    if not is_crossed { expected = expected.plus(part) }
+  }
+
+  for i, whole in expected.to_mask() {
     (x, y) = (F64(i % 12), F64(i / 12))
     is_covered = start.x <= x and x + 1.0 <= end.x and start.y <= y and y + 1.0 <= end.y
-    expect (Int(joined[i]) - whole).abs() <= if is_covered { 0 } else { 1 }
+    expect (Int(joined.coverage_at(i % 12, i / 12)) - whole).abs() <= if is_covered { 0 } else { 1 }
   }
 }
 
