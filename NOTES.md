@@ -1,8 +1,5 @@
 # Notes
 
-## Open questions about the spec
-- Should a rectangle that lies between two measuring lines keep to the limit of one on a seam? Its part on the photo is under a 16th of a pixel high, and is measured in 256ths so that it isn't lost. So the one from y = 1.04 to 1.09, added to the one from 1.09 to 3, gives row 1 a coverage of 252, where the whole rectangle has 239. For now it keeps that answer.
-
 ## Rules that must always hold
 1. An adjustment never alters a pixel that I didn't select.
 2. Inverting a selection twice gives me back exactly what I had.
@@ -10,29 +7,25 @@
 4. If my selection is too faint to have an outline, I'm told.
 5. The dashes touch only border pixels, and when they're erased my picture is exactly as it was.
 6. Drawing, adding, subtracting, growing and softening select what I asked for, and nothing far from it.
-7. Growing, shrinking and feathering refuse my radius exactly when it's out of range, and no number that I type stops the program. This doesn't cover the time and memory that a vast photo needs.
-8. The limits never change what a radius in range selects, and my radius is never quietly cut down to one.
-9. The wand never leaks and never stops short: it selects each pixel exactly as strongly as its best path from my clicks, but with grain ignored, never more than its median.
-10. Raising the tolerance, or adding a click, never weakens any pixel.
-11. Neither the color range nor the wand selects a pixel more strongly than the selection that I told it to stay within.
-12. Unless I ask them to ignore grain, both calls give exactly what they gave before they had that setting, as quickly, and my programs need no change.
+7. Growing, shrinking and feathering use my whole radius if it's in range, and refuse it if it isn't. No number that I type stops the program, apart from the time and memory that a vast photo needs.
+8. Feathering counts a pixel at the frame no more than any other.
+9. An extra point that lies exactly on a lasso's edge, between its ends, never changes what it selects.
+10. The wand never leaks and never stops short: it selects each pixel exactly as strongly as its best path from my clicks, but never more than the color range does. Ignoring grain weakens no path, so a pixel then gets at least the weaker of its color range and what the wand gives with the setting off.
+11. Raising the tolerance, or adding a click, never weakens any pixel.
+12. Neither the color range nor the wand selects a pixel more strongly than the selection that I told it to stay within.
 13. When they ignore grain, one odd pixel whose eight neighbors all have one color is matched just as that color is.
-14. With grain ignored, the wand gives each pixel at most what the color range does, and at least the weaker of that and what the wand gives with the setting off.
-15. Feathering counts a pixel at the frame no more than any other.
-16. An extra point that lies exactly on a lasso's edge, between its ends, never changes what it selects.
 
 ## Other rules that a user would notice
 - A shape selects each pixel by the part of its area that's inside, and exactly half rounds up to 128. All shapes are measured along the same 16 lines in each row, so an edge can move up or down by a 32nd of a pixel. An ellipse or a lasso that's between two lines is missed, but such a rectangle is measured in 256ths.
 - A shape that's too thin or small to cover any pixel is just empty, like a click, and isn't reported.
-- Two shapes that share an edge add up with no seam, whichever tools drew them. Each shape is rounded by itself, so a pixel that the two together cover only in part can be off by one, and one where three or more meet can be a little short, such as 254.
+- Where three or more shapes meet in one pixel, their sum can be a little short, such as 254.
 - A lasso selects what it goes around more often one way than the other. So going on past its start leaves no hole, but an inner loop that goes the other way cuts one, and what's in it isn't selected. With fewer than three points it selects nothing.
 - A shape is cropped to the photo when it's made, so the part outside can't grow or feather back in.
 - A click outside the selection to stay within still gives its color, but the wand doesn't spread from it. A path counts the matches at both of its ends, so a click where that selection is faint spreads faintly.
 - The order of the clicks doesn't matter, and a repeat selects nothing more. With no clicks, nothing is selected, but a bad setting is still refused.
-- Adding sums the coverages, up to fully selected, and subtracting takes the difference, down to unselected. So a selection minus itself is empty. The price is that adding a soft selection to itself makes it stronger: an edge that's feathered by 100 has its outline moved out by 24 pixels.
-- Intersecting keeps the weaker coverage.
+- Adding a soft selection to itself makes it stronger: an edge that's feathered by 100 has its outline moved out by 24 pixels.
 - Growing and shrinking use a disc, and keep a soft edge soft.
-- Feathering by a radius fades an edge over that many pixels on each side, and no farther. It's close to a Gaussian blur whose deviation is a third of the radius.
+- Feathering by a radius fades an edge over that many pixels on each side, and no farther. It's close to a Gaussian blur whose deviation is about a third of the radius plus half a pixel. The half matters for small radii: 1, 2 and 3 give 0.82, 1.15 and 1.41.
 - If feathering would round every pixel to 0, the pixels that were selected keep a coverage of 1. So the selection is reported as too faint, and doesn't silently vanish. The price is that an adjustment changes those pixels by a 255th.
 - The photo's frame isn't an edge for shrinking or feathering, but it is for the outline.
 - Every channel is mixed alike, by its stored value. To leave alpha alone, have the adjustment skip it.
