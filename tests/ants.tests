@@ -1,4 +1,4 @@
-import marquee { Ants, Selection, Style, View, WrongSize }
+import marquee { Ants, Point, Selection, Style, View, WrongSize }
 import ./masks { Small, blotches }
 import ./screens { SmallView, plain_border }
 
@@ -107,6 +107,30 @@ test "many dashes advance as a few do" {
   expect screen[400 * width..][..8] == "oo###ooo".bytes
   ants.hide(edit screen)
   expect screen == mask
+}
+
+fn square_of_dashes(from: F64, to: F64) -> Ants<u8> {
+  square = Selection.rectangle(6, 6, Point { x: from, y: from }, Point { x: to, y: to })
+  style = Style<u8> { light: [255, 255, 255], dark: [0, 0, 0] }
+  Ants.new(square.outline(), View { width: 6, height: 6 }, style)
+}
+
+test "two sets of dashes that cross leave no trace, if the later is hidden first" {
+  numbered = List.filled_by(108, i => u8(i + 1))
+  var first = square_of_dashes(0.0, 4.0), second = square_of_dashes(2.0, 6.0)
+  var screen = copy numbered
+  first.show(edit screen)
+  with_first = copy screen
+  second.show(edit screen)
+  expect first.pixel_count() == 12 and second.pixel_count() == 12
+  is_changed = List.filled_by(36, pixel => screen.chunk(pixel, 3) != numbered.chunk(pixel, 3))
+  expect is_changed.count(each => each) == 22
+
+  second.advance(edit screen, 3)
+  second.hide(edit screen)
+  expect screen == with_first
+  first.hide(edit screen)
+  expect screen == numbered
 }
 
 test "a screen of the wrong size is refused, and the dashes can still be hidden" {

@@ -177,6 +177,37 @@ test "bad clicks, settings and sizes are refused" {
   }
 }
 
+test "several mistakes are reported one at a time, in a fixed order" {
+  tool = each(Tool.all)
+  var pick = Pick<u8> {
+    width: 2,
+    height: 2,
+    photo: [9, 9, 9],
+    clicks: List.filled(65, at(2, 0)),
+    tolerance: -1.0,
+    softness: -1.0,
+    compared: 2,
+    within: Selection.everything(3, 2),
+    ignore_grain: each(false, true),
+  }
+
+  expect tool.select(pick) fails TooManyClicks { .. }
+  pick.clicks = [at(2, 0)]
+  expect tool.select(pick) fails BadClick { .. }
+  pick.clicks = [at(0, 0)]
+  expect tool.select(pick) fails BadTolerance { .. }
+  pick.tolerance = 0.0
+  expect tool.select(pick) fails BadSoftness { .. }
+  pick.softness = 0.0
+  expect tool.select(pick) fails BadChannels { .. }
+  pick.compared = 1
+  expect tool.select(pick) fails WrongSize { .. }
+  pick.photo.push(9)
+  expect tool.select(pick) fails DifferentPhotos { .. }
+  pick.within = Selection.everything(2, 2)
+  expect tool.select(pick) == Selection.everything(2, 2)
+}
+
 test "64 clicks are taken, and so is a tolerance beyond any sample" {
   many = Pick { ..checkers(), clicks: List.filled(64, at(0, 0)) }
   expect many.range() == checkers().range()

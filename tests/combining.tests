@@ -24,3 +24,9 @@ test "selections of different photos aren't combined" {
   expect ours.minus(theirs) fails DifferentPhotos { .. }
   expect ours.intersection(theirs) fails DifferentPhotos { .. }
 }
+
+test "a refusal tells the editor both sizes" {
+  var refusal = ""
+  _ = Selection.everything(2, 2).plus(Selection.everything(3, 2)) catch bad { refusal = "{bad}" }
+  expect refusal == "can't combine a selection of 2x2 with one of 3x2"
+}

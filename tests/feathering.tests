@@ -152,6 +152,13 @@ test "a feathered edge fades evenly, and only within the radius" {
   }
 }
 
+test "the smallest radii each spread a pixel that far" {
+  dot = Selection.from_mask(7, 1, [0, 0, 0, 255, 0, 0, 0])
+  expect dot.feathered(1).to_mask() == [0, 0, 85, 85, 85, 0, 0]
+  expect dot.feathered(2).to_mask() == [0, 28, 57, 85, 57, 28, 0]
+  expect dot.feathered(3).to_mask() == [9, 28, 57, 66, 57, 28, 9]
+}
+
 test "the largest radius doesn't overflow the sums" {
   expect Selection.from_mask(2, 2, [255, 255, 255, 254]).feathered(5_000)
     == Selection.everything(2, 2)

@@ -78,6 +78,14 @@ test "a pixel grows into a disc, across bands" {
   expect dot.grown(radius) == expected.selection()
 }
 
+test "many small grows make a diamond, and not a disc" {
+  dot = Mask.of(9, 9, (x, y) => if x == 4 and y == 4 { 255 } else { 0 }).selection()
+  diamond = Mask.of(9, 9, (x, y) => if (x - 4).abs() + (y - 4).abs() <= 3 { 255 } else { 0 })
+  expect dot.grown(3).to_mask().count(coverage => coverage > 0) == 29
+  expect dot.grown(1).grown(1).grown(1) == diamond.selection()
+  expect diamond.pixels.count(coverage => coverage > 0) == 25
+}
+
 test "the largest radius reaches the whole photo" {
   selection = Selection.from_mask(3, 2, [9, 5, 5, 5, 5, 2])
   expect selection.grown(1_000).to_mask() == [9, 9, 9, 9, 9, 9]

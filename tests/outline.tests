@@ -108,3 +108,16 @@ test "faint means from 1 to 127" {
   expect Selection.from_mask(1, 1, [127]).outline() fails TooFaint { strongest: 127 }
   expect Selection.from_mask(1, 1, [128]).outline().loop_count() == 1
 }
+
+test "a faint patch beside a strong pixel has no loop and no report, but is still adjusted" {
+  selection = Selection.from_mask(4, 1, [255, 0, 100, 100])
+  expect selection.outline().loop_count() == 1
+
+  var photo = List<u8>.filled(4, 0)
+  selection.blend(edit photo, 1, [255, 255, 255, 255])
+  expect photo == [255, 0, 100, 100]
+
+  doubled = selection.plus(selection)
+  expect doubled.to_mask() == [255, 0, 200, 200]
+  expect doubled.outline().loop_count() == 2
+}

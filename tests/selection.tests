@@ -19,6 +19,7 @@ test "a row has one run for each stretch of equal coverage" {
 
 test "a mask of the wrong size is refused" {
   expect Selection.from_mask(2, 2, [1, 2, 3]) fails WrongSize { expected: 4, found: 3 }
+  expect "{WrongSize { expected: 4, found: 3 }}" == "expected a buffer of 4 items, but it has 3"
 }
 
 test "inverting flips each pixel, and twice restores it" (width: Wide, height: Small, seed: u32) {

@@ -1,4 +1,4 @@
-import marquee { BadPoint, Point, Selection }
+import marquee { BadPoint, Point, Selection, TooFaint }
 import math { pi }
 import random
 import ./masks { Mask, Small }
@@ -51,6 +51,15 @@ test "a pixel that's half inside is half selected" {
 
 test "a rectangle that's between two measuring lines is faint, and isn't lost" {
   expect Selection.rectangle(1, 2, point(0.0, 1.04), point(1.0, 1.09)).to_mask() == [0, 13]
+}
+
+test "of the shapes that are between two measuring lines, only the rectangle is reported" {
+  (a, b) = (point(0.0, 1.04), point(1.0, 1.09))
+  expect Selection.ellipse(1, 2, a, b).outline().loop_count() == 0
+  expect Tool.lasso.box(1, 2, a, b).outline().loop_count() == 0
+  expect Selection.rectangle(1, 2, a, b).outline() fails TooFaint { strongest: 13 }
+  expect "{TooFaint { strongest: 13 }}"
+    == "the selection is too faint to have an outline: its strongest pixel is 13 out of 255"
 }
 
 test "such a sliver adds to the rectangle below it, though the two as one wouldn't count it" {
@@ -278,12 +287,26 @@ test "a shape can be far larger than the photo" {
   expect Selection.lasso(2, 2, [a, b, point(1e12, -1e12)]).to_mask() == [128, 255, 0, 128]
 }
 
+test "the part of a shape that's off the photo can't grow or feather back in" {
+  outside = Selection.rectangle(4, 1, point(-3.0, 0.0), point(0.0, 1.0))
+  expect each(outside, outside.grown(5), outside.feathered(5)) == Selection.nothing(4, 1)
+}
+
 test "a point that can't be placed is refused" {
   bad = each(F64.nan(), F64.infinity(), -1e13)
   (good, wrong) = (point(1.0, 1.0), each(point(bad, 0.0), point(0.0, bad)))
   expect Selection.rectangle(5, 5, good, wrong) fails BadPoint { .. }
   expect Selection.ellipse(5, 5, wrong, good) fails BadPoint { .. }
   expect Selection.lasso(5, 5, [good, good, wrong]) fails BadPoint { .. }
+}
+
+test "a refusal tells the editor which point was wrong" {
+  var refusal = ""
+  _ = Selection.rectangle(2, 2, point(F64.nan(), 1.5), point(1.0, 1.0)) catch bad {
+    refusal = "{bad}"
+  }
+
+  expect refusal == "(NaN, 1.5) isn't a point within 10^12 pixels of the photo"
 }
 
 test "any points are either drawn or refused" (width: Small, height: Small, points: List<Point>) {
