@@ -13,14 +13,13 @@ import ./core/blending
 import ./core/borders
 import ./core/boundaries
 import ./core/clicks as clicking
-import ./core/colors { Palette }
-import ./core/fades { Fade }
+import ./core/colors
 import ./core/feathering
 import ./core/flooding { Grid, Route }
-import ./core/grain
 import ./core/growing
 import ./core/outlines
 import ./core/paths { half }
+import ./core/picking { Query }
 import ./core/runs { SharedRow, full }
 import ./core/shapes
 import ./core/sizes { check_size }
@@ -223,17 +222,10 @@ pub fn Selection.color_range<S: Measurable>(
   claim if succeeds { result.width == width and result.height == height }
   claim if succeeds and within is some(limit) { result.is_within(limit) }
 
-  (mask, _) = matches(
-    width,
-    height,
-    photo,
-    channels,
-    clicks,
-    Fade { tolerance, softness },
-    compared else channels,
-    within,
-    ignore_grain,
-  )
+  query = Query { width, height, photo, channels, clicks, tolerance, softness, compared }
+  query.check()
+  if within is some(limit) { check_photo(width, height, limit) }
+  mask = picking.range(query.own_matches(), within?.rows[..], ignore_grain)
   Selection.from_mask(width, height, mask)
 }
 
@@ -275,99 +267,11 @@ pub fn Selection.wand<S: Measurable>(
       }
   }
 
-  (mask, own) = matches(
-    width,
-    height,
-    photo,
-    channels,
-    clicks,
-    Fade { tolerance, softness },
-    compared else channels,
-    within,
-    ignore_grain,
-  )
-  grid = Grid { width, height, mask }
-  if take own is some(grainy) { return spread_through_grain(grid, grainy, within, clicks) }
-  selection = Selection.from_mask(width, height, flooding.flood(grid, clicks).mask)
-  spec range = Selection.from_mask(width, height, grid.mask)
-  proof paths_agree(range, grid, clicks)
-  proof best_paths_stay_within(selection, range, clicks)
-  selection
-}
-
-// It takes both masks, so that they're freed before the selection's runs need the memory.
-fn spread_through_grain(
-  take medians: Grid,
-  take grainy: List<Coverage>,
-  within: read Selection?,
-  clicks: [Click],
-) -> Selection {
-  require grainy.size == medians.mask.size
-  require if within is some(limit) {
-    limit.width == medians.width and limit.height == medians.height
-  }
-
-  spec found = GrainyRange {
-    range: Selection.from_mask(old medians.width, old medians.height, old medians.mask),
-    grainy: Selection.from_mask(old medians.width, old medians.height, old grainy),
-    within,
-  }
-
-  claim succeeds and result.has_best_paths_through(found, clicks) and result.is_within(found.range)
-
-  (width, height) = (medians.width, medians.height)
-  var stronger = grainy
-  if within is some(limit) {
-    grain.combine(edit stronger, limit.to_mask(), (own, most) => min(own, most))
-  }
-
-  grain.combine(edit stronger, medians.mask, (own, median) => max(own, median))
-  grid = Grid { width, height, mask: stronger }
-  proof grainy_paths_agree(found, grid, clicks)
-  var reached = flooding.flood(grid, clicks).mask
-  grain.combine(edit reached, medians.mask, (path, median) => min(path, median))
-  Selection.from_mask(width, height, reached)
-}
-
-// Returns each pixel's match, a row at a time. If those are medians, it also returns the matches
-// that they were taken from, which `within` hasn't cut down.
-fn matches<S: Measurable>(
-  width: Side,
-  height: Side,
-  photo: [S],
-  channels: Channels,
-  clicks: [Click],
-  fade: Fade,
-  compared: Int,
-  within: read Selection?,
-  ignore_grain: Bool,
-) -> (List<Coverage>, List<Coverage>?) {
-  claim if succeeds { result.0.size == width * height }
-  claim if succeeds and within is some(limit) {
-    every y in 0..height {
-      every x in 0..width { result.0[y * width + x] <= limit.coverage_at(x, y) }
-    }
-  }
-
-  clicking.check_clicks(clicks, width, height)
-  clicking.check_settings(fade.tolerance, fade.softness, compared, channels)
-  check_size(photo.size, width * height * channels)
-  if within is some(limit) and (limit.width != width or limit.height != height) {
-    fail DifferentPhotos { first: (width, height), second: (limit.width, limit.height) }
-  }
-
-  palette = Palette.new(photo, channels, compared, clicks.map(click => click.y * width + click.x))
-  var mask = within?.to_mask() else Selection.everything(width, height).to_mask()
-  if not ignore_grain {
-    palette.cut_down(edit mask, photo, fade)
-    return (mask, none)
-  }
-
-  // The medians are taken before `within` cuts them down, so that its own shape isn't smoothed.
-  var grainy = Selection.everything(width, height).to_mask()
-  palette.cut_down(edit grainy, photo, fade)
-  grain.cut_down(edit mask, grainy, width, height)
-  (mask, grainy)
+  query = Query { width, height, photo, channels, clicks, tolerance, softness, compared }
+  query.check()
+  if within is some(limit) { check_photo(width, height, limit) }
+  mask = picking.wand(query.own_matches(), within?.rows[..], ignore_grain, clicks)
+  Selection.from_mask(width, height, mask)
 }
 
 // Returns one byte for each pixel, a row at a time.
@@ -472,12 +376,15 @@ inline fn Selection.combined(
   other: Selection,
   rule: pure fn(Coverage, Coverage) -> Coverage,
 ) -> Selection {
-  if @width != other.width or @height != other.height {
-    fail DifferentPhotos { first: (@width, @height), second: (other.width, other.height) }
-  }
-
+  check_photo(@width, @height, other)
   rows = parallel.filled_by(@height, y => runs.combined(@rows[y], other.rows[y], rule))
   Selection { width: @width, height: @height, rows }
+}
+
+fn check_photo(width: Side, height: Side, other: Selection) fails DifferentPhotos {
+  if width != other.width or height != other.height {
+    fail DifferentPhotos { first: (width, height), second: (other.width, other.height) }
+  }
 }
 
 // Gives each pixel the strongest coverage within `radius` of it. Corners become round, and a soft
