@@ -5,6 +5,8 @@
 
 pub module
 
+part core/picking
+
 must terminate
 
 import parallel
@@ -19,7 +21,6 @@ import ./core/flooding { Grid, Route }
 import ./core/growing
 import ./core/outlines
 import ./core/paths { half }
-import ./core/picking { Query }
 import ./core/runs { SharedRow, full }
 import ./core/shapes
 import ./core/sizes { check_size }
@@ -223,10 +224,8 @@ pub fn Selection.color_range<S: Measurable>(
   claim if succeeds and within is some(limit) { result.is_within(limit) }
 
   query = Query { width, height, photo, channels, clicks, tolerance, softness, compared }
-  query.check()
-  if within is some(limit) { check_photo(width, height, limit) }
-  mask = picking.range(query.own_matches(), within?.rows[..], ignore_grain)
-  Selection.from_mask(width, height, mask)
+  query.check(within)
+  range_from(query.own_matches(), within, ignore_grain)
 }
 
 // Like `color_range`, but it spreads from the clicks, between pixels that share a side. A path is
@@ -252,26 +251,21 @@ pub fn Selection.wand<S: Measurable>(
     == can_match(width, height, photo.size, channels, clicks, tolerance, softness, compared, within)
   claim if succeeds { result.width == width and result.height == height }
   claim if succeeds and within is some(limit) { result.is_within(limit) }
-  claim if succeeds {
-    range = Selection.color_range(
-      width, height, photo, channels, clicks, tolerance, softness, compared, within, ignore_grain,
-    )
-    result.is_within(range)
-      and if ignore_grain {
-        grainy = Selection.color_range(
-          width, height, photo, channels, clicks, tolerance, softness, compared,
-        )
-        result.has_best_paths_through(GrainyRange { range, grainy, within }, clicks)
-      } else {
-        result.has_best_paths(range, clicks)
-      }
+
+  // It never leaks and never stops short. With the setting off, these two ranges are the same.
+  claim if succeeds
+      and Selection.color_range(
+        width, height, photo, channels, clicks, tolerance, softness, compared, within, ignore_grain,
+      ) returns range
+      and Selection.color_range(
+        width, height, photo, channels, clicks, tolerance, softness, compared, within,
+      ) returns own {
+    result.is_within(range) and result.has_best_paths(range, own, clicks)
   }
 
   query = Query { width, height, photo, channels, clicks, tolerance, softness, compared }
-  query.check()
-  if within is some(limit) { check_photo(width, height, limit) }
-  mask = picking.wand(query.own_matches(), within?.rows[..], ignore_grain, clicks)
-  Selection.from_mask(width, height, mask)
+  query.check(within)
+  wand_from(query.own_matches(), within, ignore_grain, clicks)
 }
 
 // Returns one byte for each pixel, a row at a time.
@@ -597,88 +591,42 @@ pub spec fn Selection.is_within(self, other: Selection) -> Bool {
   }
 }
 
-// Whether each pixel is exactly as strong as its best path through `range` from any click.
-pub spec fn Selection.has_best_paths(self, range: Selection, clicks: [Click]) -> Bool {
+// Whether each pixel is exactly as strong as the weaker of `range` and its best path from a click.
+pub spec fn Selection.has_best_paths(
+  self,
+  range: Selection,
+  own: Selection,
+  clicks: [Click],
+) -> Bool {
   @is_same_size_as(range) and every y in 0..@height {
     every x in 0..@width {
       every strength in 1..256 {
-        (@coverage_at(x, y) >= strength) == range.has_path(clicks, x, y, strength)
+        (@coverage_at(x, y) >= strength)
+          == (range.coverage_at(x, y) >= strength and has_path(range, own, clicks, x, y, strength))
       }
     }
   }
 }
 
-// Whether some path from a click to (x, y) has no pixel that's weaker than `strength`.
-pub spec fn Selection.has_path(self, clicks: [Click], x: Int, y: Int, strength: Int) -> Bool {
+// Whether some path from a click to (x, y) has no pixel that counts for less than `strength`.
+pub spec fn has_path(
+  range: Selection,
+  own: Selection,
+  clicks: [Click],
+  x: Int,
+  y: Int,
+  strength: Int,
+) -> Bool {
   any route: Route {
     route.leads(clicks, x, y)
-      and every pixel in route.pixels { @coverage_at(pixel.x, pixel.y) >= strength }
+      and every pixel in route.pixels { stronger_at(range, own, pixel.x, pixel.y) >= strength }
   }
 }
 
-// A color `range` that ignores grain, the `grainy` matches that its medians were taken from, and
-// the selection that it stays `within`.
-pub spec data GrainyRange { range: Selection, grainy: Selection, within: Selection? }
-
-// What a pixel counts for on a path, which is the stronger of its median and its own match.
-pub spec fn GrainyRange.at(self, x: Int, y: Int) -> Int {
-  own = min(@grainy.coverage_at(x, y), @within?.coverage_at(x, y) else 255)
-  max(@range.coverage_at(x, y), own)
-}
-
-pub spec fn GrainyRange.has_path(self, clicks: [Click], x: Int, y: Int, strength: Int) -> Bool {
-  any route: Route {
-    route.leads(clicks, x, y) and every pixel in route.pixels { @at(pixel.x, pixel.y) >= strength }
-  }
-}
-
-// Whether each pixel is exactly as strong as the weaker of its best path and its median.
-pub spec fn Selection.has_best_paths_through(self, found: GrainyRange, clicks: [Click]) -> Bool {
-  @is_same_size_as(found.range) and every y in 0..@height {
-    every x in 0..@width {
-      every strength in 1..256 {
-        (@coverage_at(x, y) >= strength)
-          == (found.range.coverage_at(x, y) >= strength and found.has_path(clicks, x, y, strength))
-      }
-    }
-  }
-}
-
-proof fn paths_agree(range: Selection, grid: Grid, clicks: [Click]) {
-  require range.width == grid.width, range.height == grid.height, range.has_mask(grid.mask)
-  claim every y in 0..range.height {
-    every x in 0..range.width {
-      every strength in 1..256 {
-        range.has_path(clicks, x, y, strength) == grid.has_path(clicks, x, y, strength)
-      }
-    }
-  }
-}
-
-proof fn grainy_paths_agree(found: GrainyRange, grid: Grid, clicks: [Click]) {
-  require every x: Int {
-    every y: Int { found.at(x, y) == grid.at(x, y) }
-  }
-
-  claim every y in 0..grid.height {
-    every x in 0..grid.width {
-      every strength in 1..256 {
-        found.has_path(clicks, x, y, strength) == grid.has_path(clicks, x, y, strength)
-      }
-    }
-  }
-}
-
-proof fn best_paths_stay_within(selection: Selection, range: Selection, clicks: [Click]) {
-  require selection.has_best_paths(range, clicks)
-  claim selection.is_within(range)
-
-  prove every y in 0..range.height {
-    every x in 0..range.width { selection.coverage_at(x, y) <= range.coverage_at(x, y) }
-  } by {
-    strength = selection.coverage_at(x, y)
-    prove strength == 0 or range.has_path(clicks, x, y, strength)
-  }
+// On a path, a pixel counts for the stronger of its color range and its own match. Those only
+// differ if grain is ignored.
+pub spec fn stronger_at(range: Selection, own: Selection, x: Int, y: Int) -> Int {
+  max(range.coverage_at(x, y), own.coverage_at(x, y))
 }
 
 pub proof fn pixels_decide_equality(a: Selection, b: Selection) {

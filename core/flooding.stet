@@ -29,6 +29,13 @@ pub fn flood(matches: Grid, clicks: [Click]) -> Grid {
     a_path_is_also_weaker(matches, clicks, x, y, result.at(x, y), strength)
   }
 
+  // A path counts both of its ends.
+  claim every y in 0..matches.height {
+    every x in 0..matches.width { result.at(x, y) <= matches.at(x, y) }
+  } by {
+    prove result.at(x, y) == 0 or matches.has_path(clicks, x, y, result.at(x, y))
+  }
+
   reached = Grid {
     width: matches.width,
     height: matches.height,

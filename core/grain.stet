@@ -70,12 +70,12 @@ inline fn in_order(a: Coverage, b: Coverage, c: Coverage) -> Three {
   Three { low: min(low, c), middle: max(low, min(high, c)), high: max(high, c) }
 }
 
-// The claims above are written in terms of these definitions, which are never compiled.
+// The claims above, and those in proved.stet, use these definitions, which are never compiled.
 
 // The matches of a pixel and its eight neighbors.
 pub spec data Nine { above: [Coverage; 3], row: [Coverage; 3], below: [Coverage; 3] }
 
-pub spec fn Nine.has_median(self, median: Int) -> Bool {
+spec fn Nine.has_median(self, median: Int) -> Bool {
   @count_in(median, 255) >= 5 and @count_in(0, median) >= 5
 }
 

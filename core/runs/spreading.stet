@@ -12,13 +12,19 @@ pub fn Row.write_pixels(self, edit pixels: [Coverage]) {
 pub fn cut_down(edit mask: [Coverage], rows: [SharedRow], width: Side) {
   require mask.size == rows.size * width
   proved require every row in rows { row.width() == width }
-  claim every i in 0..mask.size {
-    mask[i] == min((old mask)[i], rows[i / width].coverage_at(i % width))
+  claim every y, row in rows {
+    every x in 0..width {
+      mask[y * width + x] == min((old mask)[y * width + x], row.coverage_at(x))
+    }
   }
 
   mask.parallel_chunks(32 * width, (start, edit band) => {
     cut_band_down(edit band, rows[start / width..][..band.size / width], width)
   })
+
+  prove every i in 0..mask.size {
+    mask[i] == min((old mask)[i], rows[i / width].coverage_at(i % width))
+  }
 }
 
 simd fn cut_band_down(edit mask: [Coverage], rows: [SharedRow], width: Side) {
