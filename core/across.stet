@@ -6,6 +6,7 @@
 import masks
 import cpu/simd512
 import ./kernels { Kernel, Scale, accumulate, block, fine_scale }
+import ./mirrors
 import ./runs { Coverage, Position, Run }
 
 // A kernel, and room for each stage of a line.
@@ -48,7 +49,8 @@ internal simd fn Across.blur(edit self, source: [Run], left: Position, edit blur
       min(source[index - 1].end() + radius - left, blurred.size).round_up(block)
     }
 
-    end = if is_last { blurred.size } else { (run.end() - radius - left).round_down(block) }
+    // Even with no radius, a pixel is left over, so that the next stretch starts in this run.
+    end = if is_last { blurred.size } else { (run.end() - max(radius, 1) - left).round_down(block) }
     if start < end or is_last {
       if done < start {
         @blur_all(source[first..], left + done, edit blurred[done..start])
@@ -84,26 +86,23 @@ inline fn next_long(all: [Run], from: Size, length: Size, column: Size) -> Size 
   at
 }
 
-// The same as `blur`, a pixel at a time.
+// The same as `blur`, but it skips no flat stretch. This is the vector loop, which takes a block at
+// a time.
 simd fn Across.blur_all(edit self, source: [Run], left: Size, edit blurred: [u16]) {
   require source.size > 0, left + blurred.size <= 2 * max_line
   proved require runs.are_in_order(source)
 
   simd512.enable()
 
-  // The sums are the blur of the pixel one radius back. They can start anywhere in the first run,
-  // as if it went on to the left forever, unless the radius reaches past its mirror image.
-  radius = @kernel.radius
-  start = if radius - left > source[0].end() {
-    left - radius
-  } else {
-    min(source[0].end() - 1, left + radius)
-  }
-
-  lead = (left + radius - start).round_up(block)
-  history = @kernel.farthest_tap() + reach_of_totals
-  @read(source, start, history + lead - (left + radius - start), history + lead + blurred.size)
-  @total_in_eights(history + lead + blurred.size)
+  // The line ends with the pixels that the blur depends on. Those before them only start the sums,
+  // so they can all have the first run's coverage, whatever the row has there (see kernels.stet).
+  (radius, lead) = (@kernel.radius, lead_in(source[0], left, @kernel.radius))
+  size = @kernel.farthest_tap() + reach_of_totals + lead + blurred.size
+  flat = size - (blurred.size + 2 * radius)
+  @pixels.grow_to(size + spare, 0)
+  @pixels[..flat].fill(source[0].coverage())
+  mirrors.unpack(source, left - radius, edit @pixels[flat..size])
+  @total_in_eights(size)
 
   (taps, count, scale) = (@kernel.taps(), lead + blurred.size, @scale)
   back = @kernel.farthest_tap()
@@ -140,34 +139,13 @@ simd fn Across.blur_all(edit self, source: [Run], left: Size, edit blurred: [u16
   }
 }
 
-// Makes a line of `size` pixels, in which column `start` is at `first`. Pixels before that have the
-// first run's coverage. The others that are beyond the frame are mirrored.
-inline fn Across.read(edit self, source: [Run], start: Int, first: Size, size: Size) {
-  proved require runs.are_in_order(source)
-
-  (frame, column) = (first - start, max(start, 0))
-  var end = min(frame + source[source.size - 1].end(), size)
-  @pixels.grow_to(size + spare, 0)
-  @pixels[..frame + column].fill(source[0].coverage())
-  if frame + column < end {
-    runs.unpack(source, column, edit @pixels[frame + column..end])
-  }
-
-  while end < size {
-    count = min(end - max(frame, 0), size - end)
-    reflect(@pixels[end - count..end], edit @pixels[end..end + count])
-    end += count
-  }
-
-  if start < 0 {
-    reflect(@pixels[frame..frame - start], edit @pixels[first..frame])
-  }
-}
-
-inline fn reflect(pixels: [Coverage], edit image: [Coverage]) {
-  require 0 < pixels.size and image.size == pixels.size
-
-  for k in 0..image.size { image[k] = pixels[pixels.size - 1 - k] }
+// How many pixels the sums take in, in whole blocks, before they give the blur at column `left`.
+// That's two radii, less any that begin the line in the first run or its mirror image, since those
+// would leave the sums as they start.
+inline fn lead_in(first: Run, left: Size, radius: Size) -> Size {
+  start = left - radius
+  flat = if start >= -first.end() { first.end() - start } else { 0 }
+  max(2 * radius - flat, 0).round_up(block)
 }
 
 // Each of the eights reads this many pixels after its own.

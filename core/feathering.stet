@@ -7,6 +7,7 @@ import masks
 import cpu/simd512
 import ./across { Across }
 import ./kernels { Kernel, Scale, accumulate, block, fine_scale }
+import ./mirrors
 import ./patches { Candidates, Flat, Patch, Radius, Source, Tiling }
 import ./runs { Coverage, Packer, Row, SharedRow, Side }
 
@@ -61,7 +62,7 @@ fn blur_patch(source: Source, patch: Patch, kernel: Kernel) -> List<Row> {
 
   // The sums start one radius above the patch. That may be the mirror image of a line far down.
   (start, height) = (patch.top - kernel.radius, source.rows.size)
-  var blurred = mirrored(start, height) - first + 1
+  var blurred = mirrors.row_at(start, height) - first + 1
   for y in 0..blurred {
     sideways.blur(tails[y], patch.left, edit ring.chunk(y, width))
   }
@@ -73,14 +74,14 @@ fn blur_patch(source: Source, patch: Patch, kernel: Kernel) -> List<Row> {
   for y in 0..first_wanted + patch.height() {
     invariant lines.size == max(y - first_wanted, 0)
 
-    line = mirrored(start + y, height) - first
+    line = mirrors.row_at(start + y, height) - first
     if line == blurred {
       if tails.get(line + 1) is some(next) { runs.fetch_start(next) }
       sideways.blur(tails[line], patch.left, edit ring.chunk(line % kept, width))
       blurred += 1
     }
 
-    above = mirrored(start + max(y - 1, 0), height) - first
+    above = mirrors.row_at(start + max(y - 1, 0), height) - first
     if above != line {
       columns.note_changes(
         ring.chunk(above % kept, width),
@@ -91,7 +92,7 @@ fn blur_patch(source: Source, patch: Patch, kernel: Kernel) -> List<Row> {
 
     var taps = kernel.taps()
     for k in 0..8 {
-      taps[k] = (mirrored(start + max(y - taps[k], 0), height) - first) % kept
+      taps[k] = (mirrors.row_at(start + max(y - taps[k], 0), height) - first) % kept
     }
 
     columns.add_line(ring, taps, y, first_wanted)
@@ -101,12 +102,6 @@ fn blur_patch(source: Source, patch: Patch, kernel: Kernel) -> List<Row> {
   }
 
   lines
-}
-
-// The row of the photo that's seen at y, which may be beyond the frame.
-fn mirrored(y: Int, height: Side) -> Size {
-  at = y.floor_mod(2 * height)
-  min(at, 2 * height - 1 - at)
 }
 
 // The running sums down each column of a patch, and the pixels that they make.

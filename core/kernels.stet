@@ -1,8 +1,12 @@
 // A blur that's close to a Gaussian: three box blurs, one after another.
 //
 // A box blur is a running sum of the difference between two pixels. So three of them are three
-// running sums of a difference between eight, whatever the radius. The sums are exact, so a pixel
-// gets the same answer wherever they start.
+// running sums of a difference between eight, whatever the radius.
+//
+// The sums are exact, so they depend only on the pixels within a radius of the one that's blurred,
+// and keep no trace of any before those. A line can therefore start as if one coverage had gone on
+// forever before it, whatever is really there, mirrored or not. For such a line, the first two sums
+// are 0, and the third is that coverage times the kernel's weight.
 import ./patches { Radius }
 
 // Lines are worked on in whole blocks of this many pixels.
