@@ -9,7 +9,7 @@ import ./across { Across }
 import ./kernels { Kernel, Scale, accumulate, block, fine_scale }
 import ./mirrors
 import ./patches { Candidates, Flat, Patch, Radius, Source, Tiling }
-import ./runs { Coverage, Packer, Row, SharedRow, Side }
+import ./runs { Coverage, Packer, Position, Row, Run, SharedRow, Side }
 
 // A vignette needs this much, and a much larger radius would freeze an editor.
 pub const max_radius = 5_000
@@ -54,55 +54,85 @@ fn blur_patch(source: Source, patch: Patch, kernel: Kernel) -> List<Row> {
   require source.has(patch)
   claim result.size == patch.height()
 
-  first = max(patch.top - kernel.radius, 0)
-  nearby = source.rows[first..min(patch.bottom + kernel.radius, source.rows.size)]
-  (width, kept) = (patch.width().round_up(block), min(kernel.farthest_tap() + 1, nearby.size))
-  var ring = List<u16>.filled(kept * width, 0), sideways = Across(kernel)
-  tails = runs.tails(nearby, max(patch.left - kernel.radius, 0))
+  var ring = Ring(source, patch, kernel)
+  ring.advance_to(0)
+  var columns = Columns(ring.line(0), kernel), packer = Packer(), rows = List<Row>()
 
-  // The sums start one radius above the patch. That may be the mirror image of a line far down.
-  (start, height) = (patch.top - kernel.radius, source.rows.size)
-  var blurred = mirrors.row_at(start, height) - first + 1
-  for y in 0..blurred {
-    sideways.blur(tails[y], patch.left, edit ring.chunk(y, width))
-  }
-
-  var columns = Columns(ring.chunk(blurred - 1, width), kernel)
-  var packer = Packer()
-  var lines = List<Row>()
+  // The sums start one radius above the patch, and give the blur of the line one radius back.
   first_wanted = 2 * kernel.radius
   for y in 0..first_wanted + patch.height() {
-    invariant lines.size == max(y - first_wanted, 0)
+    invariant rows.size == max(y - first_wanted, 0)
 
-    line = mirrors.row_at(start + y, height) - first
-    if line == blurred {
-      if tails.get(line + 1) is some(next) { runs.fetch_start(next) }
-      sideways.blur(tails[line], patch.left, edit ring.chunk(line % kept, width))
-      blurred += 1
-    }
-
-    above = mirrors.row_at(start + max(y - 1, 0), height) - first
-    if above != line {
-      columns.note_changes(
-        ring.chunk(above % kept, width),
-        ring.chunk(line % kept, width),
-        y + kernel.farthest_tap(),
-      )
+    ring.advance_to(y)
+    if ring.slot(y - 1) != ring.slot(y) {
+      columns.note_changes(ring.line(y - 1), ring.line(y), y + kernel.farthest_tap())
     }
 
     var taps = kernel.taps()
-    for k in 0..8 {
-      taps[k] = (mirrors.row_at(start + max(y - taps[k], 0), height) - first) % kept
-    }
-
-    columns.add_line(ring, taps, y, first_wanted)
+    for edit tap in taps { tap = ring.slot(y - tap) }
+    columns.add_line(ring.pixels, taps, y, first_wanted)
     if y >= first_wanted {
-      lines.push(packer.pack(patch.left, columns.pixels[..patch.width()]))
+      rows.push(packer.pack(patch.left, columns.pixels[..patch.width()]))
     }
   }
 
-  lines
+  rows
 }
+
+// The lines that a patch's sums take in, each blurred across. Line 0 is one radius above the patch.
+// Beyond the frame, a line is the mirror image of a row, and shares that row's slot.
+type Ring {
+  sideways: Across,
+  left: Position,
+  width: Size,
+
+  // The runs of each row within a radius of the patch, and which of those rows each line shows.
+  tails: List<[Run]>,
+  shown: List<Size>,
+
+  // The first `blurred` of those rows have been blurred, and the slots hold the latest ones.
+  blurred: Size = 0,
+  slot_count: Side,
+  pixels: List<u16>,
+}
+  claim every tail in @tails { runs.are_in_order(tail) }
+
+fn Ring.new(source: Source, patch: Patch, kernel: Kernel) -> Ring {
+  require source.has(patch)
+
+  (top, bottom, height) =
+    (patch.top - kernel.radius, patch.bottom + kernel.radius, source.rows.size)
+  first = max(top, 0)
+  nearby = source.rows[first..min(bottom, height)]
+
+  // Neighboring lines show neighboring rows, or the same one. So those that the taps span never
+  // show two rows that share a slot.
+  slot_count = min(kernel.farthest_tap() + 1, nearby.size)
+  width = patch.width().round_up(block)
+  Ring {
+    sideways: Across(kernel),
+    left: patch.left,
+    width,
+    tails: runs.tails(nearby, max(patch.left - kernel.radius, 0)),
+    shown: List.filled_by(bottom - top, y => mirrors.row_at(top + y, height) - first),
+    slot_count,
+    pixels: List.filled(slot_count * width, 0),
+  }
+}
+
+// Blurs the rows down to the one that line y shows. For line 0, that may be many.
+fn Ring.advance_to(edit self, y: Size) {
+  for row in @blurred..@shown[y] + 1 {
+    if @tails.get(row + 1) is some(next) { runs.fetch_start(next) }
+    @sideways.blur(@tails[row], @left, edit @pixels.chunk(row % @slot_count, @width))
+    @blurred = row + 1
+  }
+}
+
+// Line 0 stands in for those above it, since that's how the sums start.
+inline fn Ring.slot(self, y: Int) -> Size { @shown[max(y, 0)] % @slot_count }
+
+inline fn Ring.line(self, y: Int) -> [u16] { @pixels.chunk(@slot(y), @width) }
 
 // The running sums down each column of a patch, and the pixels that they make.
 type Columns {
@@ -120,7 +150,8 @@ type Columns {
     and third.size == pixels.size
     and settled.size == pixels.size / block
 
-// It starts as if the first line went on upward forever.
+// The sums start as if the first line went on upward forever. It doesn't, but the lines above it
+// are more than a radius from the patch, so they make no difference there (see kernels.stet).
 fn Columns.new(line: [u16], kernel: Kernel) -> Columns {
   claim result.pixels.size == line.size
 
