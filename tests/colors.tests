@@ -4,7 +4,9 @@ import marquee {
 }
 import random
 import ./masks { Mask, Medium, Small, blotches }
-import ./plain_colors { Pick, odd_float, plain_wand, some_click, some_pick }
+import ./plain_colors {
+  Pick, plain_wand, some_click, some_f32_pick, some_inexact_u8_pick, some_u16_pick, some_u8_pick,
+}
 
 fn at(x: Int, y: Int) -> Click { Click { x, y } }
 
@@ -233,22 +235,22 @@ test "a refusal tells the editor what was wrong" {
 }
 
 test "the color range of bytes is the plain one" (width: Small, height: Small, seed: u32) {
-  pick = some_pick(width, height, seed, 1.0, byte => byte)
+  pick = some_u8_pick(width, height, seed)
   expect pick.range() == pick.plain_range(sample => F64(sample)).selection()
 }
 
 test "the color range of words is the plain one" (width: Small, height: Small, seed: u32) {
-  pick = some_pick(width, height, seed, 250.25, byte => u16(byte) * 257)
+  pick = some_u16_pick(width, height, seed)
   expect pick.range() == pick.plain_range(sample => F64(sample)).selection()
 }
 
 test "the color range of floats is the plain one" (width: Small, height: Small, seed: u32) {
-  pick = some_pick(width, height, seed, 1.0 / 7.0, odd_float)
+  pick = some_f32_pick(width, height, seed)
   expect pick.range() == pick.plain_range(sample => F64(sample)).selection()
 }
 
 test "the wand gives each pixel its best path" (width: Medium, height: Small, seed: u32) {
-  pick = some_pick(width, height, seed, 1.0, byte => byte)
+  pick = some_u8_pick(width, height, seed)
   matches = Mask { width, height, pixels: pick.range().to_mask() }
   expect pick.wand() == plain_wand(matches, pick.clicks).selection()
 }
@@ -278,8 +280,8 @@ test "more tolerance or another click never weakens a pixel" (
   height: Small,
   seed: u32,
 ) {
-  expect_never_weaker(some_pick(width, height, seed, 0.7, byte => byte), seed)
-  expect_never_weaker(some_pick(width, height, seed, 1.0 / 7.0, odd_float), seed)
+  expect_never_weaker(some_inexact_u8_pick(width, height, seed), seed)
+  expect_never_weaker(some_f32_pick(width, height, seed), seed)
 }
 
 test "more tolerance or another click never weakens a median" (
@@ -287,8 +289,8 @@ test "more tolerance or another click never weakens a median" (
   height: Small,
   seed: u32,
 ) {
-  bytes = some_pick(width, height, seed, 0.7, byte => byte)
-  floats = some_pick(width, height, seed, 1.0 / 7.0, odd_float)
+  bytes = some_inexact_u8_pick(width, height, seed)
+  floats = some_f32_pick(width, height, seed)
   expect_never_weaker(Pick { ..bytes, ignore_grain: true }, seed)
   expect_never_weaker(Pick { ..floats, ignore_grain: true }, seed)
 }
@@ -310,7 +312,7 @@ test "the order of the clicks and their repeats don't matter" (
   height: Small,
   seed: u32,
 ) {
-  pick = some_pick(width, height, seed, 1.0, byte => byte)
+  pick = some_u8_pick(width, height, seed)
   again = Pick { ..pick, clicks: pick.clicks.reversed() + pick.clicks }
   expect again.range() == pick.range()
   expect again.wand() == pick.wand()

@@ -1,6 +1,8 @@
 import marquee { BadClick, Click, Measurable, Selection }
 import ./masks { Mask, Small }
-import ./plain_colors { Pick, odd_float, plain_wand_ignoring_grain, some_pick }
+import ./plain_colors {
+  Pick, plain_wand_ignoring_grain, some_f32_pick, some_u16_pick, some_u8_pick,
+}
 
 fn speck() -> Pick<u8> {
   Pick {
@@ -150,9 +152,9 @@ test "the wand passes through a sliver, as far as the selection to stay within l
 }
 
 test "both calls give what the plain ones do" (width: Small, height: Small, seed: u32) {
-  expect_plain(some_pick(width, height, seed, 1.0, byte => byte))
-  expect_plain(some_pick(width, height, seed, 250.25, byte => u16(byte) * 257))
-  expect_plain(some_pick(width, height, seed, 1.0 / 7.0, odd_float))
+  expect_plain(some_u8_pick(width, height, seed))
+  expect_plain(some_u16_pick(width, height, seed))
+  expect_plain(some_f32_pick(width, height, seed))
 }
 
 fn expect_plain<S: Measurable>(off: Pick<S>) {
@@ -168,8 +170,8 @@ test "ignoring grain costs the wand no more than it costs the range" (
   height: Small,
   seed: u32,
 ) {
-  expect_no_loss(some_pick(width, height, seed, 1.0, byte => byte))
-  expect_no_loss(some_pick(width, height, seed, 1.0 / 7.0, odd_float))
+  expect_no_loss(some_u8_pick(width, height, seed))
+  expect_no_loss(some_f32_pick(width, height, seed))
 }
 
 fn expect_no_loss<S: Measurable>(off: Pick<S>) {
@@ -179,7 +181,7 @@ fn expect_no_loss<S: Measurable>(off: Pick<S>) {
 }
 
 test "an odd pixel is matched just as the color around it is" (seed: u32) {
-  off = some_pick(5, 5, seed, 1.0 / 7.0, odd_float)
+  off = some_f32_pick(5, 5, seed)
   var photo = copy off.photo
   for at in [7, 8, 11, 13, 16, 17, 18] {
     photo.chunk(at, off.channels).copy_from(off.photo.chunk(6, off.channels))

@@ -121,8 +121,30 @@ pub fn some_click(width: Int, height: Int, edit rng: random.Rng) -> Click {
   Click { x: rng.below(width), y: rng.below(height) }
 }
 
+// The settings are whole, so every match is exact.
+pub fn some_u8_pick(width: Int, height: Int, seed: u32) -> Pick<u8> {
+  some_pick(width, height, seed, 1.0, byte => byte)
+}
+
+// The settings are in tenths, which an F64 rounds. So a match may be off by one from the model's.
+pub fn some_inexact_u8_pick(width: Int, height: Int, seed: u32) -> Pick<u8> {
+  some_pick(width, height, seed, 0.7, byte => byte)
+}
+
+// The samples are 257 apart, to span a u16. The settings' step is near that, so they fall at many
+// places between two samples. Its quarter makes them fractions that an F64 holds exactly.
+pub fn some_u16_pick(width: Int, height: Int, seed: u32) -> Pick<u16> {
+  some_pick(width, height, seed, 250.25, byte => u16(byte) * 257)
+}
+
+// Samples and settings are both in sevenths, which an F32 and an F64 round differently. So many
+// distances are within a hair of the tolerance, or of a match that ends in a half.
+pub fn some_f32_pick(width: Int, height: Int, seed: u32) -> Pick<F32> {
+  some_pick(width, height, seed, 1.0 / 7.0, odd_float)
+}
+
 // A noisy photo, whose samples are made from bytes, and settings that are multiples of `step`.
-pub fn some_pick<S: Measurable>(
+fn some_pick<S: Measurable>(
   width: Int,
   height: Int,
   seed: u32,
@@ -145,7 +167,7 @@ pub fn some_pick<S: Measurable>(
 }
 
 // Mostly sevenths, with a few values that are tiny, huge or not finite.
-pub fn odd_float(byte: u8) -> F32 {
+fn odd_float(byte: u8) -> F32 {
   odd = [F32.nan(), F32.infinity(), -F32.infinity(), F32.max_value(), -F32.max_value(), -1e-30]
   odd.get(byte) else F32(byte) / 7.0
 }
