@@ -2,15 +2,10 @@
 // cores with real vector instructions.
 import marquee { Ants, BadRadius, Point, Selection, Style, View, Zoom }
 import random
+import ./verifying { Broken, verify }
 
 const width = 12_000
 const height = 8_000
-
-data Broken { rule: Text }
-
-fn verify(holds: Bool, rule: Str) {
-  if not holds { fail Broken { rule } }
-}
 
 fn point(x: F64, y: F64) -> Point { Point { x, y } }
 
@@ -119,7 +114,7 @@ fn check_largest_disc() {
 
 fn ramp(distance: Int) -> u8 { u8(distance * 255 / 20_000) }
 
-fn check_every_radius() {
+fn check_growing_by_every_radius() {
   dot = Selection.rectangle(2_003, 3, point(1001.0, 1.0), point(1002.0, 2.0))
   for radius in 0..=1_000 {
     ends: List<Int> = [1_001 - radius, 1_002 + radius, 2_003]
@@ -127,8 +122,9 @@ fn check_every_radius() {
       verify(changed.row(1).map(run => Int(run.end())) == ends, "an edge moves by just the radius")
     }
   }
+}
 
-  pair = Selection.from_mask(2, 1, [254, 0])
+fn check_soft_edge_at_every_radius() {
   for radius in 0..=5_000 {
     // On a much narrower photo, the edge would be blurred away among its mirror images.
     edge = radius / 4 + 1
@@ -138,6 +134,12 @@ fn check_every_radius() {
       soft.coverage_at(edge, 0) < 128 <= soft.coverage_at(edge - 1, 0),
       "a soft edge stays put",
     )
+  }
+}
+
+fn check_total_at_every_radius() {
+  pair = Selection.from_mask(2, 1, [254, 0])
+  for radius in 0..=5_000 {
     total = pair.feathered(radius).to_mask().sum(coverage => Int(coverage))
     verify(total == 254, "what one pixel of a pair loses, the other gains")
   }
@@ -230,7 +232,9 @@ fn main() {
   check_feathering(5_000)
   for radius in [1, 7, 60, 701] { check_mirroring(701, radius) }
   check_largest_disc()
-  check_every_radius()
+  check_growing_by_every_radius()
+  check_soft_edge_at_every_radius()
+  check_total_at_every_radius()
   check_typed_radii()
   check_longest_loop()
   check_huge_view()

@@ -2,12 +2,7 @@
 // several cores with real vector instructions.
 import marquee { Click, Measurable, Selection }
 import random
-
-data Broken { rule: Text }
-
-fn verify(holds: Bool, rule: Str) {
-  if not holds { fail Broken { rule } }
-}
+import ./verifying { verify }
 
 // Its one path is a pixel wide, and goes down and up every other column.
 fn check_maze() {
