@@ -1,10 +1,7 @@
 // Times each operation on a photo of 12,000 by 8,000 pixels, with a drawn selection and with noise.
 import marquee { Ants, Point, Selection, Style, View, Zoom }
-import math { tau }
 import random
-
-const width = 12_000
-const height = 8_000
+import ./scenes { height, width }
 
 // Prints the best of three runs.
 fn timed<T: Owned, E>(name: Str, work: fn() -> T fails E) -> T fails E {
@@ -18,15 +15,6 @@ fn timed<T: Owned, E>(name: Str, work: fn() -> T fails E) -> T fails E {
 
   Console.print("{name.pad_end(32)}{(best.float_seconds() * 1000.0).to_fixed(3).pad_start(10)} ms")
   answer else panic("it ran three times")
-}
-
-// A shaky path of 20,000 points around about half of the photo.
-fn shaky_path() -> List<Point> {
-  List.filled_by(20_000, i => {
-    angle = tau * F64(i) / 20_000.0
-    radius = 1.0 + 0.1 * (9.0 * angle).sin() + 0.01 * (211.0 * angle).sin()
-    Point { x: 6000.0 + 5000.0 * radius * angle.cos(), y: 4000.0 + 3300.0 * radius * angle.sin() }
-  })
 }
 
 fn time_ants(selection: Selection) {
@@ -67,7 +55,8 @@ fn time_changes(selection: Selection, other: Selection, edit photo: [u8]) {
 
 fn main() {
   var photo = List<u8>.filled(width * height * 3, 90)
-  (corner, opposite, path) = (Point { x: 900.5, y: 300.5 }, Point { x: 9e3, y: 7e3 }, shaky_path())
+  (corner, opposite) = (Point { x: 900.5, y: 300.5 }, Point { x: 9e3, y: 7e3 })
+  path = scenes.smooth_path()
   _ = timed("rectangle", () => Selection.rectangle(width, height, corner, opposite))
   oval = timed("ellipse", () => Selection.ellipse(width, height, corner, opposite))
   lasso = timed("lasso", () => Selection.lasso(width, height, path))

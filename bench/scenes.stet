@@ -1,4 +1,4 @@
-// The two selections that the editor's benchmark starts from, on a photo of 12,000 by 8,000 pixels.
+// The selections that the benchmarks start from, on a photo of 12,000 by 8,000 pixels.
 import marquee { Point }
 import math { tau }
 import random
@@ -51,13 +51,19 @@ fn darken(edit mask: [u8], center: Point, radius_x: F64, radius_y: F64) {
   }
 }
 
-// A shaky path of 20,000 points around about half of the photo.
-pub fn shaky_path() -> List<Point> {
+// A lasso from a steady hand.
+pub fn smooth_path() -> List<Point> { wavy_oval(5000.0, 3300.0, tremor: 0.0) }
+
+// A lasso from a hand that trembles, so its outline is ragged.
+pub fn shaky_path() -> List<Point> { wavy_oval(4800.0, 3200.0, tremor: 3.0) }
+
+// 20,000 points around about half of the photo, each of them off by up to `tremor` pixels.
+fn wavy_oval(radius_x: F64, radius_y: F64, tremor: F64) -> List<Point> {
   var rng = random.new(2)
   List.filled_by(20_000, i => {
     angle = tau * F64(i) / 20_000.0
-    radius = 1.0 + 0.1 * (9.0 * angle).sin() + 0.01 * (211.0 * angle).sin()
-    x = 6000.0 + 4800.0 * radius * angle.cos() + 3.0 * rng.float()
-    Point { x, y: 4000.0 + 3200.0 * radius * angle.sin() + 3.0 * rng.float() }
+    wave = 1.0 + 0.1 * (9.0 * angle).sin() + 0.01 * (211.0 * angle).sin()
+    x = 6000.0 + radius_x * wave * angle.cos() + tremor * rng.float()
+    Point { x, y: 4000.0 + radius_y * wave * angle.sin() + tremor * rng.float() }
   })
 }
