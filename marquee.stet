@@ -17,7 +17,7 @@ import ./core/boundaries
 import ./core/clicks as clicking
 import ./core/colors
 import ./core/feathering
-import ./core/flooding { Grid, Route }
+import ./core/flooding { Grid, Path }
 import ./core/growing
 import ./core/outlines
 import ./core/paths { half }
@@ -617,9 +617,9 @@ pub spec fn has_path(
   y: Int,
   strength: Int,
 ) -> Bool {
-  any route: Route {
-    route.leads(clicks, x, y)
-      and every pixel in route.pixels { stronger_at(range, own, pixel.x, pixel.y) >= strength }
+  any path: Path {
+    path.leads(clicks, x, y)
+      and every pixel in path.pixels { stronger_at(range, own, pixel.x, pixel.y) >= strength }
   }
 }
 

@@ -162,15 +162,15 @@ proof fn coverages_line_up(row: Row, first: Size, channels: Channels, coverages:
 }
 
 // The pixels from `left` up to `right`, which start with the run `first`.
-type Edge { first: Size, left: Position, right: Position } where left < right
+type SoftEdge { first: Size, left: Position, right: Position } where left < right
 
-fn Edge.width(self) -> Size { @right - @left }
+fn SoftEdge.width(self) -> Size { @right - @left }
 
 // A run that's shorter than this isn't worth ending an edge for.
 const shortest_flat = 48
 
 // Returns what's between the long runs that are fully selected or unselected.
-inline fn soft_edges(row: Row) -> List<Edge> {
+inline fn soft_edges(row: Row) -> List<SoftEdge> {
   require row.width() > 0
   claim result.sum(edge => edge.width()) <= row.width()
   claim every edge in result {
@@ -179,7 +179,7 @@ inline fn soft_edges(row: Row) -> List<Edge> {
       and edge.left < edge.right <= row.width()
   }
 
-  var edges = List<Edge>()
+  var edges = List<SoftEdge>()
   each_stretch(
     row,
     (start, run) => (run.end() - start >= shortest_flat) & is_hard(run.coverage()),
@@ -187,7 +187,7 @@ inline fn soft_edges(row: Row) -> List<Edge> {
       invariant 0 <= first <= row.runs.size
         and edges.sum(edge => edge.width()) <= row.start_of(first)
 
-      edges.push(Edge { first, left: row.start_of(first), right: row.start_of(end) })
+      edges.push(SoftEdge { first, left: row.start_of(first), right: row.start_of(end) })
     },
   )
 

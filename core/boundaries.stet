@@ -10,10 +10,10 @@ pub spec fn is_half_selected(rows: [SharedRow], x: Int, y: Int) -> Bool {
 
 // One pixel's length of boundary: the x and y of the pixel inside it, and the step across and down
 // to the one outside.
-pub type Edge = (Int, Int, Int, Int)
+pub type PixelEdge = (Int, Int, Int, Int)
 
-pub spec fn edges(rows: [SharedRow]) -> List<Edge> {
-  var found = List<Edge>()
+pub spec fn edges(rows: [SharedRow]) -> List<PixelEdge> {
+  var found = List<PixelEdge>()
   for y, row in rows {
     for x in 0..row.width() {
       if not is_half_selected(rows, x, y) { continue }
@@ -27,7 +27,7 @@ pub spec fn edges(rows: [SharedRow]) -> List<Edge> {
 }
 
 // The screen pixels that lie just inside an edge, numbered in reading order.
-pub spec fn pixels_along(edge: Edge, view: View) -> List<Int> {
+pub spec fn pixels_along(edge: PixelEdge, view: View) -> List<Int> {
   (x, y, across, down) = edge
   (left, right) = span(view.zoom, x, across)
   (top, bottom) = span(view.zoom, y, down)
@@ -54,12 +54,12 @@ spec fn span(zoom: Zoom, pixel: Int, side: Int) -> (Int, Int) {
   (if side > 0 { end - 1 } else { start }, if side < 0 { start + 1 } else { end })
 }
 
-// A place where four pixels meet.
-pub spec data Place { x: Int, y: Int }
+// A point where four pixels meet. An outline's Corner is one at which it turns.
+pub spec data Vertex { x: Int, y: Int }
 
 // Whether a line goes straight across, up or down, with half-selected pixels all along its right,
 // and none along its left.
-pub spec fn is_side(rows: [SharedRow], from: Place, to: Place) -> Bool {
+pub spec fn is_side(rows: [SharedRow], from: Vertex, to: Vertex) -> Bool {
   opaque
 
   (x, y) = (from.x, from.y)
@@ -79,14 +79,14 @@ pub spec fn is_side(rows: [SharedRow], from: Place, to: Place) -> Bool {
 }
 
 // Whether the boundary goes up or down from one place, and then across to the other.
-pub spec fn is_step(rows: [SharedRow], from: Place, to: Place) -> Bool {
-  corner = Place { x: from.x, y: to.y }
+pub spec fn is_step(rows: [SharedRow], from: Vertex, to: Vertex) -> Bool {
+  corner = Vertex { x: from.x, y: to.y }
   is_side(rows, from, corner) and is_side(rows, corner, to)
 }
 
 // Whether the boundary steps from one place to each of some turns, and then goes up or down to
 // another.
-pub spec fn is_route(rows: [SharedRow], from: Place, turns: [Place], to: Place) -> Bool {
+pub spec fn is_route(rows: [SharedRow], from: Vertex, turns: [Vertex], to: Vertex) -> Bool {
   opaque
 
   last = reached(from, turns, turns.size)
@@ -96,12 +96,12 @@ pub spec fn is_route(rows: [SharedRow], from: Place, turns: [Place], to: Place) 
 }
 
 // Where a route is after some of its turns.
-pub spec fn reached(from: Place, turns: [Place], count: Int) -> Place {
+pub spec fn reached(from: Vertex, turns: [Vertex], count: Int) -> Vertex {
   if 0 < count <= turns.size { turns[count - 1] } else { from }
 }
 
 // Whether the boundary steps from each turn to the next, and from the last to the first.
-pub spec fn is_loop(rows: [SharedRow], turns: [Place]) -> Bool {
+pub spec fn is_loop(rows: [SharedRow], turns: [Vertex]) -> Bool {
   opaque
 
   every k in 0..turns.size {
@@ -111,24 +111,30 @@ pub spec fn is_loop(rows: [SharedRow], turns: [Place]) -> Bool {
 
 pub proof fn routes_join(
   rows: [SharedRow],
-  a: Place,
-  first: [Place],
-  b: Place,
-  second: [Place],
-  c: Place,
+  a: Vertex,
+  first: [Vertex],
+  b: Vertex,
+  second: [Vertex],
+  c: Vertex,
 ) {
   require is_route(rows, a, first, b), is_route(rows, b, second, c)
   claim is_route(rows, a, first + second, c)
 }
 
-pub proof fn route_splits(rows: [SharedRow], from: Place, turns: [Place], to: Place, count: Int) {
+pub proof fn route_splits(
+  rows: [SharedRow],
+  from: Vertex,
+  turns: [Vertex],
+  to: Vertex,
+  count: Int,
+) {
   require is_route(rows, from, turns, to), 0 <= count <= turns.size
 
   spec middle = reached(from, turns, count)
   claim is_route(rows, from, turns[..count], middle) and is_route(rows, middle, turns[count..], to)
 }
 
-pub proof fn route_closes(rows: [SharedRow], at: Place, turns: [Place]) {
+pub proof fn route_closes(rows: [SharedRow], at: Vertex, turns: [Vertex]) {
   require is_route(rows, at, turns, at)
   claim is_loop(rows, turns)
 }

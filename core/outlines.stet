@@ -1,10 +1,10 @@
 // Traces the boundary of the pixels that are at least half selected.
 //
-// Bands of rows are traced on several cores, and then their paths are joined into loops.
+// Bands of rows are traced on several cores, and then their passages are joined into loops.
 part outlines/traces
 
 import parallel
-import ./boundaries { Edge, Place, is_route, is_side }
+import ./boundaries { PixelEdge, Vertex, is_route, is_side }
 import ./paths { Band, BandHeight, Opening, Turn }
 import ./runs { Position, Row, SharedRow }
 
@@ -53,15 +53,19 @@ pub spec fn goes_along(rows: [SharedRow], corners: [Corner]) -> Bool {
   opaque
 
   every i in 0..corners.size {
-    is_side(rows, corners[i].place(), corners[if i + 1 < corners.size { i + 1 } else { 0 }].place())
+    is_side(
+      rows,
+      corners[i].vertex(),
+      corners[if i + 1 < corners.size { i + 1 } else { 0 }].vertex(),
+    )
   }
 }
 
-spec fn Corner.place(self) -> Place { Place { x: @x, y: @y } }
+spec fn Corner.vertex(self) -> Vertex { Vertex { x: @x, y: @y } }
 
 // The edges that the loops go along, taking the pixels on their right to be the ones inside.
-pub spec fn Outline.edges(self) -> List<Edge> {
-  var found = List<Edge>()
+pub spec fn Outline.edges(self) -> List<PixelEdge> {
+  var found = List<PixelEdge>()
   for index in 0..@loop_count() {
     corners = @corners_of(index)
     for i, from in corners {
@@ -111,7 +115,7 @@ spec fn Bounds.has(self, corner: Corner) -> Bool {
 type Leg { band: u32, start: u32, end: u32 } where start <= end
 
 // The legs of a section's loops, in order.
-type Route { first_loop: Size, loop_ends: List<Size>, legs: List<Leg> }
+type Itinerary { first_loop: Size, loop_ends: List<Size>, legs: List<Leg> }
 
 pub fn trace_rows(rows: [SharedRow], band_height: BandHeight = paths.max_band_height) -> Outline {
   claim every index in 0..result.loop_count() { goes_along(rows, result.corners_of(index)) }
@@ -122,25 +126,26 @@ pub fn trace_rows(rows: [SharedRow], band_height: BandHeight = paths.max_band_he
   })
 
   tracing: ProofOnly<Tracing> = proof_only(Tracing { rows, bands, band_height })
-  routes = find_routes(bands, tracing)
+  itineraries = find_itineraries(bands, tracing)
 
   // With `parallel.map` here, an importer couldn't prove any claim that relies on this package's.
-  sections = parallel.filled_by(routes.size, i => join(bands, band_height, routes[i], tracing))
+  sections =
+    parallel.filled_by(itineraries.size, i => join(bands, band_height, itineraries[i], tracing))
   Outline { sections }
 }
 
-fn find_routes(bands: [Band], tracing: ProofOnly<Tracing>) -> List<Route> {
+fn find_itineraries(bands: [Band], tracing: ProofOnly<Tracing>) -> List<Itinerary> {
   proved require tracing.bands == bands and tracing.is_sound()
-  claim every route in result { tracing.has_loops(route.legs, route.loop_ends) }
+  claim every itinerary in result { tracing.has_loops(itinerary.legs, itinerary.loop_ends) }
 
-  var is_taken = bands.map(band => List.filled(band.paths.size, false))
-  var routes = List<Route>(), first_loop: Size = 0
+  var is_taken = bands.map(band => List.filled(band.passages.size, false))
+  var itineraries = List<Itinerary>(), first_loop: Size = 0
   for top, band in bands {
     var legs = List<Leg>(), loop_ends = List<Size>(), corner_count: Size = 0
     for opening in band.openings {
       invariant tracing.has_loops(legs, loop_ends) and corner_count == 2 * tracing.turns(legs).size
 
-      if opening.path is some(first) and is_taken[top][first] { continue }
+      if opening.passage is some(first) and is_taken[top][first] { continue }
       first_leg = legs.size
       add_loop(bands, top, opening, edit legs, edit is_taken, tracing)
       corner_count += 2 * turn_count(legs[first_leg..], tracing)
@@ -150,14 +155,14 @@ fn find_routes(bands: [Band], tracing: ProofOnly<Tracing>) -> List<Route> {
 
     if loop_ends.is_empty() { continue }
     loop_count = loop_ends.size
-    routes.push(Route { first_loop, loop_ends, legs })
+    itineraries.push(Itinerary { first_loop, loop_ends, legs })
     first_loop += loop_count
   }
 
-  routes
+  itineraries
 }
 
-// Adds the legs of the loop that opens in the band `top`, and marks the paths that it takes.
+// Adds the legs of the loop that opens in the band `top`, and marks the passages that it takes.
 inline fn add_loop(
   bands: [Band],
   top: Size,
@@ -177,8 +182,8 @@ inline fn add_loop(
   legs.push(Leg { band: u32(top), start: opening.start, end: opening.end })
   spec turns = tracing.band_turns(top)
   prove tracing.turns(legs[old legs.size..]) == turns[opening.start..opening.end]
-  first = opening.path else return
-  opened = bands[top].paths[first]
+  first = opening.passage else return
+  opened = bands[top].passages[first]
   spec whole = turns[opened.start..opened.end]
   spec peak = boundaries.reached(tracing.entry(top, first), whole, opening.start - opened.start)
   proof boundaries.route_splits(
@@ -204,18 +209,18 @@ inline fn add_loop(
     proof exit_is_entry(tracing, index, wall)
     index += 2 * Int(paths.goes_down(wall)) - 1
     if index == top and wall == first { break }
-    path = bands[index].paths[wall]
-    take_path(edit is_taken[index], wall)
+    passage = bands[index].passages[wall]
+    take_passage(edit is_taken[index], wall)
     proof boundaries.routes_join(
       tracing.rows,
       peak,
       tracing.turns(legs[old legs.size..]),
       tracing.entry(index, wall),
-      tracing.band_turns(index)[path.start..path.end],
-      tracing.exit(index, path.exit),
+      tracing.band_turns(index)[passage.start..passage.end],
+      tracing.exit(index, passage.exit),
     )
-    legs.push(Leg { band: u32(index), start: path.start, end: path.end })
-    wall = path.exit
+    legs.push(Leg { band: u32(index), start: passage.start, end: passage.end })
+    wall = passage.exit
   }
 
   proof boundaries.routes_join(
@@ -230,8 +235,8 @@ inline fn add_loop(
   proof boundaries.route_closes(tracing.rows, peak, tracing.turns(legs[old legs.size..]))
 }
 
-// No proof says that the paths close into loops, so this checks that none is taken twice.
-inline fn take_path(edit is_taken: List<Bool>, wall: u32) {
+// No proof says that the passages close into loops, so this checks that none is taken twice.
+inline fn take_passage(edit is_taken: List<Bool>, wall: u32) {
   require wall < is_taken.size and not is_taken[wall]
 
   is_taken[wall] = true
@@ -250,25 +255,28 @@ inline fn turn_count(legs: [Leg], tracing: ProofOnly<Tracing>) -> Size {
 fn join(
   bands: [Band],
   band_height: BandHeight,
-  route: Route,
+  itinerary: Itinerary,
   tracing: ProofOnly<Tracing>,
 ) -> Section {
   proved require tracing.bands == bands and tracing.band_height == band_height
-  proved require tracing.has_loops(route.legs, route.loop_ends)
+  proved require tracing.has_loops(itinerary.legs, itinerary.loop_ends)
   claim result.follows(tracing.rows)
 
-  spec turns = tracing.turns(route.legs)
-  var corners = List.filled(route.loop_ends.last() else 0, Corner { x: 0, y: 0 })
-  write_legs(bands, band_height, route.legs, edit corners, tracing)
+  spec turns = tracing.turns(itinerary.legs)
+  var corners = List.filled(itinerary.loop_ends.last() else 0, Corner { x: 0, y: 0 })
+  write_legs(bands, band_height, itinerary.legs, edit corners, tracing)
   var bounds = List<Bounds>(), start: Size = 0
-  for _done, end in route.loop_ends {
-    invariant start == loop_start(route.loop_ends, _done)
+  for _done, end in itinerary.loop_ends {
+    invariant start == loop_start(itinerary.loop_ends, _done)
       and start % 2 == 0
       and corners.size == 2 * turns.size
     invariant has_turns(corners, turns, start / 2)
     invariant every k in 0.._done {
-      route.loop_ends[k] <= start
-        and goes_along(tracing.rows, corners[loop_start(route.loop_ends, k)..route.loop_ends[k]])
+      itinerary.loop_ends[k] <= start
+        and goes_along(
+          tracing.rows,
+          corners[loop_start(itinerary.loop_ends, k)..itinerary.loop_ends[k]],
+        )
     }
 
     edit around = corners[start..end]
@@ -281,7 +289,7 @@ fn join(
     start = end
   }
 
-  Section { first_loop: route.first_loop, loop_ends: route.loop_ends, corners, bounds }
+  Section { first_loop: itinerary.first_loop, loop_ends: itinerary.loop_ends, corners, bounds }
 }
 
 inline fn write_legs(
@@ -304,7 +312,7 @@ inline fn write_legs(
     turns = bands[leg.band].turns[leg.start..leg.end]
     write_sides(turns, leg.band * band_height, edit x, edit corners[at..at + 2 * turns.size])
     prove tracing.turns(legs[..i + 1])
-      == tracing.turns(legs[..i]) + turns.map(turn => turn.place(leg.band * band_height))
+      == tracing.turns(legs[..i]) + turns.map(turn => turn.vertex(leg.band * band_height))
     at += 2 * turns.size
   }
 }
@@ -312,7 +320,7 @@ inline fn write_legs(
 // Writes both corners of the side that ends at each turn. The first starts in column x.
 inline fn write_sides(turns: [Turn], top: Position, edit x: i32, edit sides: [Corner]) {
   require sides.size == 2 * turns.size
-  claim has_turns(sides, turns.map(turn => turn.place(top)), 0)
+  claim has_turns(sides, turns.map(turn => turn.vertex(top)), 0)
   claim if turns.size == 0 {
     x == old x
   } else {
@@ -332,7 +340,7 @@ inline fn write_sides(turns: [Turn], top: Position, edit x: i32, edit sides: [Co
 // A loop's first side starts in the column of its last turn.
 inline fn close_loop(
   edit corners: [Corner],
-  turns: ProofOnly<List<Place>>,
+  turns: ProofOnly<List<Vertex>>,
   tracing: ProofOnly<Tracing>,
 ) {
   proved require corners.size == 2 * turns.size

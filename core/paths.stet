@@ -11,7 +11,7 @@ part paths/chains, paths/placing, paths/plans, paths/walls
 
 must only panic explicitly
 
-import ./boundaries { Place, is_half_selected, is_route, is_side }
+import ./boundaries { Vertex, is_half_selected, is_route, is_side }
 import ./lanes
 import ./runs { Coverage, Position, Row, Run, SharedRow }
 
@@ -34,68 +34,71 @@ pub fn Turn.line(self) -> u8 { u8(@bits % 256) }
 
 // A piece of a loop that comes into the band and leaves it again, by the wall `exit`. Its turns are
 // from `start` up to `end`.
-pub data Path { start: u32, end: u32, exit: u32 }
+pub data Passage { start: u32, end: u32, exit: u32 }
 
 // The first corner of a loop, if the loop has nothing higher or farther left. It's the whole loop,
-// or else the part of a path from its first peak in reading order.
-pub data Opening { start: u32, end: u32, path: u32? }
+// or else the part of a passage from its first peak in reading order.
+pub data Opening { start: u32, end: u32, passage: u32? }
 
 pub data Band {
   turns: List<Turn>,
 
-  // Each path is at the number of the wall that it comes in by, counting along that wall's row. So
-  // those with odd numbers come from above, and the others from below.
-  paths: List<Path>,
+  // Each passage is at the number of the wall that it comes in by, counting along that wall's row.
+  // So those with odd numbers come from above, and the others from below.
+  passages: List<Passage>,
 
   // These are in reading order.
   openings: List<Opening>,
 }
 
-// Whether all of a band's paths and loops follow the boundary.
+// Whether all of a band's passages and loops follow the boundary.
 pub spec fn Band.follows(self, rows: [SharedRow], top: Int, bottom: Int) -> Bool {
-  turns = @turns.map(turn => turn.place(top))
-  @paths.size == max(walls_at(rows, top - 1).size, walls_at(rows, bottom - 1).size)
-    and (every wall in 0..@paths.size { is_path(rows, top, bottom, turns, wall, @paths[wall]) })
-    and every opening in @openings { is_opening(rows, bottom, turns, @paths, opening) }
+  turns = @turns.map(turn => turn.vertex(top))
+  @passages.size == max(walls_at(rows, top - 1).size, walls_at(rows, bottom - 1).size)
+    and (every wall in 0..@passages.size {
+      is_passage(rows, top, bottom, turns, wall, @passages[wall])
+    })
+    and every opening in @openings { is_opening(rows, bottom, turns, @passages, opening) }
 }
 
-// Whether a path goes from the wall that it comes in by, if there is one, to its exit.
-pub spec fn is_path(
+// Whether a passage goes from the wall that it comes in by, if there is one, to its exit.
+pub spec fn is_passage(
   rows: [SharedRow],
   top: Int,
   bottom: Int,
-  turns: [Place],
+  turns: [Vertex],
   wall: Int,
-  path: Path,
+  passage: Passage,
 ) -> Bool {
   from = foot(rows, if wall % 2 == 1 { top } else { bottom }, wall) else return true
-  to = foot(rows, if path.exit % 2 == 1 { bottom } else { top }, path.exit) else return false
-  path.start <= path.end <= turns.size and is_route(rows, from, turns[path.start..path.end], to)
+  to = foot(rows, if passage.exit % 2 == 1 { bottom } else { top }, passage.exit) else return false
+  passage.start <= passage.end <= turns.size
+    and is_route(rows, from, turns[passage.start..passage.end], to)
 }
 
 pub spec fn is_opening(
   rows: [SharedRow],
   bottom: Int,
-  turns: [Place],
-  paths: [Path],
+  turns: [Vertex],
+  passages: [Passage],
   opening: Opening,
 ) -> Bool {
   opening.start <= opening.end <= turns.size
-    and if opening.path is some(wall) {
+    and if opening.passage is some(wall) {
       wall % 2 == 0
-        and wall < paths.size
+        and wall < passages.size
         and foot(rows, bottom, wall) is not none
-        and paths[wall].start <= opening.start
-        and opening.end == paths[wall].end
+        and passages[wall].start <= opening.start
+        and opening.end == passages[wall].end
     } else {
       boundaries.is_loop(rows, turns[opening.start..opening.end])
     }
 }
 
 // Where one of the walls that are just above line y meets it.
-pub spec fn foot(rows: [SharedRow], y: Int, wall: Int) -> Place? {
+pub spec fn foot(rows: [SharedRow], y: Int, wall: Int) -> Vertex? {
   if 0 <= wall < walls_at(rows, y - 1).size {
-    Place { x: walls_at(rows, y - 1)[wall], y }
+    Vertex { x: walls_at(rows, y - 1)[wall], y }
   } else {
     none
   }

@@ -102,7 +102,7 @@ pub fn lasso(width: Side, height: Side, points: [Point]) -> List<SharedRow> {
 }
 
 // A straight piece of a lasso, which crosses the measuring lines from `start` up to `end`.
-type Edge {
+type LassoEdge {
   start: Line,
   end: Line,
   top: Point,
@@ -115,15 +115,15 @@ type Edge {
 type Line = Int where 0 <= it <= runs.max_side * lines_per_row
 
 // Returns the edges that cross a measuring line of the photo, from the top down.
-fn lasso_edges(points: [Point], height: Side) -> List<Edge> {
-  var edges = List<Edge>()
+fn lasso_edges(points: [Point], height: Side) -> List<LassoEdge> {
+  var edges = List<LassoEdge>()
   for i, from in points {
     to = points[(i + 1) % points.size]
     (top, bottom, winding) = if from.y < to.y { (from, to, i8(1)) } else { (to, from, i8(-1)) }
     (start, end) = (first_line_from(top.y, height), first_line_from(bottom.y, height))
     if start == end { continue }
     slope = (bottom.x - top.x) / (bottom.y - top.y)
-    edges.push(Edge { start, end, top, bottom, slope, winding })
+    edges.push(LassoEdge { start, end, top, bottom, slope, winding })
   }
 
   edges.sort_by_int(edge => edge.start)
@@ -131,7 +131,7 @@ fn lasso_edges(points: [Point], height: Side) -> List<Edge> {
 }
 
 // Drops the edges that have ended, and orders the rest by where they cross the line.
-fn move_to_line(edit edges: List<Edge>, line: Int, width: Side) {
+fn move_to_line(edit edges: List<LassoEdge>, line: Int, width: Side) {
   edges.retain(edge => edge.end > line)
   for edit edge in edges { edge.x = edge.crossing(line_y(line), width) }
 
@@ -140,7 +140,7 @@ fn move_to_line(edit edges: List<Edge>, line: Int, width: Side) {
 
 // The step that's nearest to where the edge is at y. It's exact, so all edges along one line give
 // the same step, wherever their ends are. Otherwise two lassos could leave a seam there.
-inline fn Edge.crossing(self, y: F64, width: Side) -> Steps {
+inline fn LassoEdge.crossing(self, y: F64, width: Side) -> Steps {
   x = (@top.x + (y - @top.y) * @slope) * F64(steps)
   halfway = x.floor() + 0.5
 
@@ -151,7 +151,7 @@ inline fn Edge.crossing(self, y: F64, width: Side) -> Steps {
 }
 
 // Of the two steps that x is halfway between, returns the one that's nearer to the edge at y.
-fn Edge.step_beside(self, x: F64, y: F64, width: Side) -> Steps {
+fn LassoEdge.step_beside(self, x: F64, y: F64, width: Side) -> Steps {
   (a, b) = (@top, @bottom)
   if a.x == b.x { return to_steps(a.x, width) }  // This is just how a rectangle's side is rounded.
 
@@ -160,7 +160,7 @@ fn Edge.step_beside(self, x: F64, y: F64, width: Side) -> Steps {
   to_steps(if is_left { x - 0.5 / F64(steps) } else { x }, width)
 }
 
-fn paint_inside(edges: [Edge], edit painter: Painter) {
+fn paint_inside(edges: [LassoEdge], edit painter: Painter) {
   var winding = 0
   for edge in edges {
     if winding == 0 { painter.add_edge(edge.x, steps_per_line) }

@@ -8,8 +8,8 @@ import ./outlines { Corner, piece_size }
 import ./runs { Side }
 import ./views { Far, Projection }
 
-// Vectors hold places that are at most this far from the view's corner. It's also the most pixels
-// that a projection can have.
+// Vectors hold coordinates that are at most this far from the view's corner. It's also the most
+// pixels that a projection can have.
 pub const reach = 1 << 28
 
 // The corners of a piece, and the two that follow them.
@@ -21,10 +21,10 @@ pub data Sides { corners: [Corner], after: Corner, next: Corner }
 const slots = 512
 
 type Slot = Int where 0 <= it <= slots
-type Place = i32 where -reach <= it <= reach
+type Coordinate = i32 where -reach <= it <= reach
 
-// For each slot, the places on each side of the line that its pair starts on.
-type Places { before: [Place; slots], after: [Place; slots] }
+// For each slot, the coordinates on each side of the line that its pair starts on.
+type Coordinates { before: [Coordinate; slots], after: [Coordinate; slots] }
 
 // For each slot, a stroke's first pixel, whether it goes right or down, and its count of pixels.
 type Strokes { firsts: [Pixel; slots], is_forward: [Flag; slots], counts: [Count; slots] }
@@ -39,18 +39,18 @@ pub type Batch {
   used: Slot = 0,
   lines_x: [i32; slots] = [0; slots],
   lines_y: [i32; slots] = [0; slots],
-  x: Places = no_places,
-  y: Places = no_places,
-  row_starts: Places = no_places,
+  x: Coordinates = no_coordinates,
+  y: Coordinates = no_coordinates,
+  row_starts: Coordinates = no_coordinates,
   across: Strokes = no_strokes,
   down: Strokes = no_strokes,
 }
 
-const no_places = Places { before: [0; slots], after: [0; slots] }
+const no_coordinates = Coordinates { before: [0; slots], after: [0; slots] }
 const no_strokes = Strokes { firsts: [0; slots], is_forward: [0; slots], counts: [0; slots] }
 
 // How far a stroke's first eight pixels are from its start, going backward and going forward.
-type Ramps = [[Place; 8]; 2]
+type Ramps = [[Coordinate; 8]; 2]
 
 fn ramps(step: Side) -> Ramps {
   var both: Ramps = [[0; 8]; 2]
@@ -89,14 +89,14 @@ pub simd fn Batch.prepare(edit self, projection: Projection) {
   (x_axis, y_axis, width) = (projection.x, projection.y, i32(projection.width))
   for i in 0..@used {
     (left, right) = x_axis.beside(@lines_x[i])
-    (@x.before[i], @x.after[i]) = (to_place(left), to_place(right))
+    (@x.before[i], @x.after[i]) = (to_coordinate(left), to_coordinate(right))
   }
 
   for i in 0..@used {
     (above, below) = y_axis.beside(@lines_y[i])
-    (@y.before[i], @y.after[i]) = (to_place(above), to_place(below))
-    @row_starts.before[i] = to_place(above * F64(width))
-    @row_starts.after[i] = to_place(below * F64(width))
+    (@y.before[i], @y.after[i]) = (to_coordinate(above), to_coordinate(below))
+    @row_starts.before[i] = to_coordinate(above * F64(width))
+    @row_starts.after[i] = to_coordinate(below * F64(width))
   }
 
   for i in 0..@used - 2 {
@@ -117,14 +117,14 @@ pub simd fn Batch.prepare(edit self, projection: Projection) {
 
 // Nothing that's used is ever clamped. The start of a row that's out of view can be, and so can the
 // spare slots.
-inline fn to_place(place: F64) -> Place { i32(place.to_int_clamped(-reach, reach)) }
+inline fn to_coordinate(at: F64) -> Coordinate { i32(at.to_int_clamped(-reach, reach)) }
 
-inline fn Places.pick(self, slot: Size, is_after: Bool) -> Place {
+inline fn Coordinates.pick(self, slot: Size, is_after: Bool) -> Coordinate {
   (before, after) = (@before[slot], @after[slot])
   if is_after { after } else { before }
 }
 
-inline fn count_of(start: Place, end: Place, keeps_end: Bool) -> Count {
+inline fn count_of(start: Coordinate, end: Coordinate, keeps_end: Bool) -> Count {
   max(end - start, start - end) + if keeps_end { 1 } else { 0 }
 }
 

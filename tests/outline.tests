@@ -62,7 +62,7 @@ test "the outline is the boundary of half-selected pixels" (
   expect_boundary_or_report(blotches(width, height, seed))
 }
 
-test "paths from any bands are joined into the plain tracer's loops" (
+test "passages from any bands are joined into the plain tracer's loops" (
   width: Medium,
   height: Medium,
   seed: u32,

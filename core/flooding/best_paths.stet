@@ -6,10 +6,10 @@ pub spec fn Grid.at(self, x: Int, y: Int) -> Int {
   if 0 <= x < @width and 0 <= y < @height { @mask[y * @width + x] } else { 0 }
 }
 
-pub spec data Route { pixels: List<Click> }
+pub spec data Path { pixels: List<Click> }
 
 // Whether it goes from a click to (x, y), between pixels that share a side.
-pub spec fn Route.leads(self, clicks: [Click], x: Int, y: Int) -> Bool {
+pub spec fn Path.leads(self, clicks: [Click], x: Int, y: Int) -> Bool {
   @pixels.size > 0
     and clicks.has(@pixels[0])
     and @pixels[@pixels.size - 1].x == x
@@ -26,18 +26,11 @@ pub spec fn share_a_side(x: Int, y: Int, u: Int, v: Int) -> Bool {
 // Whether some path from a click to (x, y) has no match that's weaker than `strength`.
 pub spec fn Grid.has_path(self, clicks: [Click], x: Int, y: Int, strength: Int) -> Bool {
   opaque
-  any route: Route { @is_path(route, clicks, x, y, strength) }
+  any path: Path { @is_path(path, clicks, x, y, strength) }
 }
 
-pub spec fn Grid.is_path(
-  self,
-  route: Route,
-  clicks: [Click],
-  x: Int,
-  y: Int,
-  strength: Int,
-) -> Bool {
-  route.leads(clicks, x, y) and every pixel in route.pixels { @at(pixel.x, pixel.y) >= strength }
+pub spec fn Grid.is_path(self, path: Path, clicks: [Click], x: Int, y: Int, strength: Int) -> Bool {
+  path.leads(clicks, x, y) and every pixel in path.pixels { @at(pixel.x, pixel.y) >= strength }
 }
 
 spec fn Grid.is_same_size_as(self, other: Grid) -> Bool {
@@ -66,8 +59,8 @@ proof fn a_click_starts_a_path(matches: Grid, clicks: [Click], click: Click) {
   require clicks.has(click)
   claim matches.has_path(clicks, click.x, click.y, matches.at(click.x, click.y))
 
-  route = Route { pixels: [click] }
-  prove matches.is_path(route, clicks, click.x, click.y, matches.at(click.x, click.y))
+  path = Path { pixels: [click] }
+  prove matches.is_path(path, clicks, click.x, click.y, matches.at(click.x, click.y))
 }
 
 proof fn a_path_goes_on(matches: Grid, clicks: [Click], end: Pixel, x: Int, y: Int, strength: Int) {
@@ -75,12 +68,12 @@ proof fn a_path_goes_on(matches: Grid, clicks: [Click], end: Pixel, x: Int, y: I
   claim matches.has_path(clicks, x, y, min(matches.at(x, y), strength))
 
   weakest = min(matches.at(x, y), strength)
-  prove every route: Route {
-    if matches.is_path(route, clicks, end.x, end.y, strength) {
+  prove every path: Path {
+    if matches.is_path(path, clicks, end.x, end.y, strength) {
       matches.has_path(clicks, x, y, weakest)
     }
   } by {
-    longer = Route { pixels: route.pixels + [Click { x, y }] }
+    longer = Path { pixels: path.pixels + [Click { x, y }] }
     prove matches.is_path(longer, clicks, x, y, weakest)
   }
 }
@@ -96,10 +89,10 @@ proof fn never_stops_short(
   require reached.is_settled(matches, clicks), strength > 0
   claim if matches.has_path(clicks, x, y, strength) { reached.at(x, y) >= strength }
 
-  prove every route: Route {
-    if matches.is_path(route, clicks, x, y, strength) { reached.at(x, y) >= strength }
+  prove every path: Path {
+    if matches.is_path(path, clicks, x, y, strength) { reached.at(x, y) >= strength }
   } by {
-    reaches_along(reached, matches, clicks, route, strength, route.pixels.size - 1)
+    reaches_along(reached, matches, clicks, path, strength, path.pixels.size - 1)
   }
 }
 
@@ -107,20 +100,19 @@ proof fn reaches_along(
   reached: Grid,
   matches: Grid,
   clicks: [Click],
-  route: Route,
+  path: Path,
   strength: Int,
   i: Int,
 ) {
-  require reached.is_settled(matches, clicks), strength > 0, 0 <= i < route.pixels.size
-  require route.pixels.last() is some(end)
-    and matches.is_path(route, clicks, end.x, end.y, strength)
-  claim reached.at(route.pixels[i].x, route.pixels[i].y) >= strength
+  require reached.is_settled(matches, clicks), strength > 0, 0 <= i < path.pixels.size
+  require path.pixels.last() is some(end) and matches.is_path(path, clicks, end.x, end.y, strength)
+  claim reached.at(path.pixels[i].x, path.pixels[i].y) >= strength
 
   if i > 0 {
-    reaches_along(reached, matches, clicks, route, strength, i - 1)
+    reaches_along(reached, matches, clicks, path, strength, i - 1)
 
     // The pixel before this one is strong enough, and has spread.
-    before = route.pixels[i - 1]
+    before = path.pixels[i - 1]
     prove reached.has_spread(matches, before.x, before.y, reached.at(before.x, before.y))
   }
 }

@@ -14,15 +14,15 @@ spec fn Tracing.is_sound(self) -> Bool {
     and every index, band in @bands { band.follows(@rows, @top(index), @bottom(index)) }
 }
 
-// Where a path comes into a band by a wall.
-spec fn Tracing.entry(self, index: Int, wall: Int) -> Place {
+// Where a passage comes into a band by a wall.
+spec fn Tracing.entry(self, index: Int, wall: Int) -> Vertex {
   paths.foot(@rows, if wall % 2 == 1 { @top(index) } else { @bottom(index) }, wall)
-    else Place { x: 0, y: 0 }
+    else Vertex { x: 0, y: 0 }
 }
 
-spec fn Tracing.exit(self, index: Int, wall: Int) -> Place {
+spec fn Tracing.exit(self, index: Int, wall: Int) -> Vertex {
   paths.foot(@rows, if wall % 2 == 1 { @bottom(index) } else { @top(index) }, wall)
-    else Place { x: 0, y: 0 }
+    else Vertex { x: 0, y: 0 }
 }
 
 spec fn Tracing.has_exit(self, index: Int, wall: Int) -> Bool {
@@ -31,12 +31,12 @@ spec fn Tracing.has_exit(self, index: Int, wall: Int) -> Bool {
       is not none
 }
 
-// A path goes on in the next band from where another left off.
+// A passage goes on in the next band from where another left off.
 proof fn exit_is_entry(tracing: Tracing, index: Int, wall: u32) {
   require tracing.is_sound(), tracing.has_exit(index, wall)
 
   spec next = if wall % 2 == 1 { index + 1 } else { index - 1 }
-  claim 0 <= next < tracing.bands.size and wall < tracing.bands[next].paths.size
+  claim 0 <= next < tracing.bands.size and wall < tracing.bands[next].passages.size
   claim paths.foot(
     tracing.rows,
     if wall % 2 == 1 { tracing.top(next) } else { tracing.bottom(next) },
@@ -44,9 +44,9 @@ proof fn exit_is_entry(tracing: Tracing, index: Int, wall: u32) {
   ) == tracing.exit(index, wall)
 }
 
-spec fn Tracing.band_turns(self, index: Int) -> [Place] {
+spec fn Tracing.band_turns(self, index: Int) -> [Vertex] {
   band = @bands.get(index) else return []
-  band.turns.map(turn => turn.place(@top(index)))
+  band.turns.map(turn => turn.vertex(@top(index)))
 }
 
 spec fn Tracing.has_leg(self, leg: Leg) -> Bool {
@@ -54,7 +54,7 @@ spec fn Tracing.has_leg(self, leg: Leg) -> Bool {
 }
 
 // The turns of each leg, one after another.
-spec fn Tracing.turns(self, legs: [Leg]) -> [Place] {
+spec fn Tracing.turns(self, legs: [Leg]) -> [Vertex] {
   last = legs.last() else return []
   earlier = @turns(legs[..legs.size - 1])
   if @has_leg(last) { earlier + @band_turns(last.band)[last.start..last.end] } else { earlier }
@@ -90,9 +90,9 @@ proof fn turns_split(tracing: Tracing, legs: [Leg], first: Int) {
 }
 
 // Whether each turn from `first` on has two corners, which start in the column of the turn before.
-spec fn has_turns(corners: [Corner], turns: [Place], first: Int) -> Bool {
+spec fn has_turns(corners: [Corner], turns: [Vertex], first: Int) -> Bool {
   0 <= first and 2 * turns.size <= corners.size and every k in first..turns.size {
-    corners[2 * k + 1].place() == turns[k]
+    corners[2 * k + 1].vertex() == turns[k]
       and corners[2 * k].y == turns[k].y
       and (k == first or corners[2 * k].x == turns[k - 1].x)
   }

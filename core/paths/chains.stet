@@ -58,13 +58,13 @@ spec fn Plan.has_last(self, last: [u32], bottom: Int) -> Bool {
 }
 
 // Where a strand starts, going the way that the boundary does.
-spec fn Plan.from(self, strand: Int) -> Place {
+spec fn Plan.from(self, strand: Int) -> Vertex {
   require 0 <= strand < @courses.size
 
   if strand % 2 == 1 { @courses[strand].head } else { @courses[strand].tip }
 }
 
-spec fn Plan.to(self, strand: Int) -> Place {
+spec fn Plan.to(self, strand: Int) -> Vertex {
   require 0 <= strand < @courses.size
 
   if strand % 2 == 1 { @courses[strand].tip } else { @courses[strand].head }
@@ -127,7 +127,7 @@ proof fn turn_is_in_its_strand(found: [Found], top: Int, index: Int) {
   spec earlier = turns_of(found[..index], top, strand).size
   claim earlier < turns.size
   claim turns[if strand % 2 == 1 { earlier } else { turns.size - 1 - earlier }]
-    == found[index].turn.place(top)
+    == found[index].turn.vertex(top)
 
   if index < found.size - 1 { turn_is_in_its_strand(found[..found.size - 1], top, index) }
 }

@@ -16,9 +16,9 @@ fn Sweep.finish(edit self, entering: Size, last: [u32], bottom: ProofOnly<Int>) 
   link_strands(edit @strands, found, last, @plan, bottom)
   var layout = Layout { places: List.filled(@strands.size, unplaced) }
   prove every n in 0..found.size + 1 { placed_count(found[..n], layout.places) == 0 }
-  var paths = List.filled(max(entering, last.size), Path { start: 0, end: 0, exit: 0 })
+  var passages = List.filled(max(entering, last.size), Passage { start: 0, end: 0, exit: 0 })
   var opened = List<(u32, Opening)>()
-  for wall in 0..paths.size {
+  for wall in 0..passages.size {
     invariant layout.has_rooms(plan) and layout.has_whole_chains(plan)
     invariant every w in wall..entering { w % 2 == 0 or layout.places[w] == unplaced }
     invariant every w in wall..last.size { w % 2 == 1 or layout.places[last[w]] == unplaced }
@@ -28,22 +28,22 @@ fn Sweep.finish(edit self, entering: Size, last: [u32], bottom: ProofOnly<Int>) 
     }
 
     invariant every w in 0..wall {
-      is_path(plan.rows, plan.top, bottom, layout.turns, w, paths[w])
+      is_passage(plan.rows, plan.top, bottom, layout.turns, w, passages[w])
     }
 
     invariant every each in opened {
-      each.1.path is some(w)
+      each.1.passage is some(w)
         and w < wall
-        and is_opening(plan.rows, bottom, layout.turns, paths, each.1)
+        and is_opening(plan.rows, bottom, layout.turns, passages, each.1)
     }
 
     if wall >= if goes_down(wall) { entering } else { last.size } { continue }
     (start, first) = (layout.end, if goes_down(wall) { u32(wall) } else { last[wall] })
     (least, exit) = layout.add_chain(@strands, first, @plan, bottom)
-    paths[wall] = Path { start, end: layout.end, exit }
+    passages[wall] = Passage { start, end: layout.end, exit }
     if not goes_down(wall) and goes_down(exit) {
       opened.push(
-        (least, Opening { start: layout.places[least], end: layout.end, path: u32(wall) })
+        (least, Opening { start: layout.places[least], end: layout.end, passage: u32(wall) })
       )
     }
   }
@@ -59,30 +59,30 @@ fn Sweep.finish(edit self, entering: Size, last: [u32], bottom: ProofOnly<Int>) 
       }
     }
 
-    invariant every w in 0..paths.size {
-      is_path(plan.rows, plan.top, bottom, layout.turns, w, paths[w])
+    invariant every w in 0..passages.size {
+      is_passage(plan.rows, plan.top, bottom, layout.turns, w, passages[w])
     }
 
     invariant every each in opened {
-      each.1.path is not none and is_opening(plan.rows, bottom, layout.turns, paths, each.1)
+      each.1.passage is not none and is_opening(plan.rows, bottom, layout.turns, passages, each.1)
     }
 
     invariant every opening in openings {
-      is_opening(plan.rows, bottom, layout.turns, paths, opening)
+      is_opening(plan.rows, bottom, layout.turns, passages, opening)
     }
 
     strand = 2 * pair + 1
     if layout.places[strand] == unplaced {
       start = layout.end
       _ = layout.add_chain(@strands, u32(strand), @plan, bottom)
-      openings.push(Opening { start, end: layout.end, path: none })
+      openings.push(Opening { start, end: layout.end, passage: none })
     } else if opened.get(taken) is some((least, opening)) and least == strand {
       openings.push(opening)
       taken += 1
     }
   }
 
-  Band { turns: layout.fill(found, @plan), paths, openings }
+  Band { turns: layout.fill(found, @plan), passages, openings }
 }
 
 // Counts each strand's turns, and has those that go down from the last row leave the band.
@@ -136,7 +136,7 @@ type Layout {
   end: Offset = 0,
 
   // The turn that belongs at each index, and its strand.
-  turns: ProofOnly<List<Place>> = proof_only([]),
+  turns: ProofOnly<List<Vertex>> = proof_only([]),
   owners: ProofOnly<List<Int>> = proof_only([]),
 }
 
@@ -229,7 +229,7 @@ inline fn Layout.fill(take self, found: [Found], plan: ProofOnly<Plan>) -> List<
   proved require plan.found == found
     and @has_rooms(plan)
     and every place in @places { place != unplaced }
-  claim result.map(turn => turn.place(plan.top)) == @turns
+  claim result.map(turn => turn.vertex(plan.top)) == @turns
 
   spec layout = self
   var turns = List.filled(@end, Turn(0, 0)), places = take @places
@@ -241,7 +241,7 @@ inline fn Layout.fill(take self, found: [Found], plan: ProofOnly<Plan>) -> List<
 
     invariant every at in 0..turns.size {
       s = layout.owners[at]
-      if (s % 2 == 1) == (at < places[s]) { turns[at].place(plan.top) == layout.turns[at] }
+      if (s % 2 == 1) == (at < places[s]) { turns[at].vertex(plan.top) == layout.turns[at] }
     }
 
     proof turn_is_in_its_strand(found, plan.top, _done)

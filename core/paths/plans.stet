@@ -3,7 +3,7 @@ part of paths
 
 // Where a strand's top and bottom are. Until it meets its `mate` in a valley, that's -1, and its
 // lowest wall has the number `wall`.
-spec data Course { head: Place, tip: Place, wall: Int, mate: Int = -1 }
+spec data Course { head: Vertex, tip: Vertex, wall: Int, mate: Int = -1 }
 
 // The turns that have been found in the band from line `top`, and the course of each strand.
 spec data Plan { rows: List<SharedRow>, top: Int, found: List<Found>, courses: List<Course> }
@@ -11,7 +11,7 @@ spec data Plan { rows: List<SharedRow>, top: Int, found: List<Found>, courses: L
 spec fn Plan.start(rows: [SharedRow], top: Int) -> Plan {
   walls = walls_at(rows, top - 1)
   courses = range_list(0, walls.size).map(wall => {
-    Course { head: Place { x: walls[wall], y: top }, tip: Place { x: walls[wall], y: top }, wall }
+    Course { head: Vertex { x: walls[wall], y: top }, tip: Vertex { x: walls[wall], y: top }, wall }
   })
 
   Plan { rows, top, found: [], courses }
@@ -20,14 +20,18 @@ spec fn Plan.start(rows: [SharedRow], top: Int) -> Plan {
 // The first strands come in from above, and the rest start in pairs, at peaks.
 spec fn Plan.entering(self) -> Int { walls_at(@rows, @top - 1).size }
 
-pub spec fn Turn.place(self, top: Int) -> Place { Place { x: @column(), y: top + @line() } }
+pub spec fn Turn.vertex(self, top: Int) -> Vertex { Vertex { x: @column(), y: top + @line() } }
 
 // A strand's turns, in the order that the boundary takes them.
-spec fn turns_of(found: [Found], top: Int, strand: Int) -> [Place] {
+spec fn turns_of(found: [Found], top: Int, strand: Int) -> [Vertex] {
   last = found.last() else return []
   earlier = turns_of(found[..found.size - 1], top, strand)
   if last.strand != strand { return earlier }
-  if strand % 2 == 1 { earlier + [last.turn.place(top)] } else { [last.turn.place(top)] + earlier }
+  if strand % 2 == 1 {
+    earlier + [last.turn.vertex(top)]
+  } else {
+    [last.turn.vertex(top)] + earlier
+  }
 }
 
 proof fn new_strands_have_no_turns(found: [Found], top: Int, strand: Int) {
@@ -35,15 +39,15 @@ proof fn new_strands_have_no_turns(found: [Found], top: Int, strand: Int) {
   claim turns_of(found, top, strand).size == 0
 }
 
-spec fn Plan.turns(self, strand: Int) -> [Place] { turns_of(@found, @top, strand) }
+spec fn Plan.turns(self, strand: Int) -> [Vertex] { turns_of(@found, @top, strand) }
 
 // Whether some turns are a route between two places, in the direction of a strand or a wall.
 spec fn is_route_of(
   rows: [SharedRow],
   number: Int,
-  upper: Place,
-  turns: [Place],
-  lower: Place,
+  upper: Vertex,
+  turns: [Vertex],
+  lower: Vertex,
 ) -> Bool {
   if number % 2 == 1 {
     is_route(rows, upper, turns, lower)
@@ -64,7 +68,7 @@ spec fn Plan.is_sound(self) -> Bool {
       is_route_of(@rows, s, @courses[s].head, @turns(s), @courses[s].tip)
     })
     and (every s in 0..@entering() {
-      @courses[s].head == Place { x: walls_at(@rows, @top - 1)[s], y: @top }
+      @courses[s].head == Vertex { x: walls_at(@rows, @top - 1)[s], y: @top }
     })
     and (every s in @entering()..@courses.size {
       s % 2 == 0 or @courses[s].head == @courses[s - 1].head
@@ -108,7 +112,7 @@ spec fn Plan.has_tips(self, strands: [u32], first: Int, end: Int, y: Int) -> Boo
         and strands[w] % 2 == w % 2
         and @courses[strands[w]].mate == -1
         and @courses[strands[w]].wall == w
-        and @courses[strands[w]].tip == Place { x: walls_at(@rows, y - 1)[w], y }
+        and @courses[strands[w]].tip == Vertex { x: walls_at(@rows, y - 1)[w], y }
     }
 }
 
@@ -157,7 +161,7 @@ proof fn level_is_side(rows: [SharedRow], y: Int, i: Int, j: Int, from: Int, to:
     is_just_before(walls_at(rows, y - 1), i, x) and is_just_before(walls_at(rows, y), j, x)
   }
 
-  claim is_side(rows, Place { x: from, y }, Place { x: to, y })
+  claim is_side(rows, Vertex { x: from, y }, Vertex { x: to, y })
 
   walls_are_right(rows, y - 1)
 }
@@ -179,13 +183,13 @@ proof fn valley_is_sound(plan: Plan, y: Int, strands: [u32], i: Int, j: Int, eac
   require plan.is_sound(), are_merged(above, i, below, j), plan.has_tips(strands, i, i + 2, y)
   require j == below.size or above[i + 1] <= below[j]
   require each.strand == strands[i + 1 - i % 2],
-    each.turn.place(plan.top) == Place { x: above[i + i % 2], y }
+    each.turn.vertex(plan.top) == Vertex { x: above[i + i % 2], y }
 
   spec after = plan.with_valley(each, strands[i + i % 2])
   claim after.is_sound()
   claim if plan.has_few_turns(y + 1) and y >= plan.top { after.has_few_turns(y + 1) }
 
-  (s, turn) = (Int(each.strand), each.turn.place(plan.top))
+  (s, turn) = (Int(each.strand), each.turn.vertex(plan.top))
   course = plan.courses[s]
   walls_are_right(plan.rows, y - 1)
   level_is_side(plan.rows, y, i + 1, j, course.tip.x, turn.x)
@@ -196,10 +200,10 @@ proof fn valley_is_sound(plan: Plan, y: Int, strands: [u32], i: Int, j: Int, eac
 spec fn Plan.with_peak(self, each: Found, y: Int, j: Int) -> Plan {
   below = walls_at(@rows, y)
   if not (0 <= j < below.size - 1) { return self }
-  (head, up, down) = (Place { x: below[j], y }, j + j % 2, j + 1 - j % 2)
+  (head, up, down) = (Vertex { x: below[j], y }, j + j % 2, j + 1 - j % 2)
   courses = @courses + [
-    Course { head, tip: Place { x: below[up], y: y + 1 }, wall: up },
-    Course { head, tip: Place { x: below[down], y: y + 1 }, wall: down },
+    Course { head, tip: Vertex { x: below[up], y: y + 1 }, wall: up },
+    Course { head, tip: Vertex { x: below[down], y: y + 1 }, wall: down },
   ]
   Plan { ..self, found: @found + [each], courses }
 }
@@ -212,13 +216,13 @@ proof fn peak_is_sound(plan: Plan, y: Int, i: Int, j: Int, each: Found) {
   require plan.is_sound(), are_merged(above, i, below, j), j + 1 < below.size
   require i == above.size or below[j + 1] <= above[i]
   require each.strand == peak + 1 - j % 2,
-    each.turn.place(plan.top) == Place { x: below[j + 1 - j % 2], y }
+    each.turn.vertex(plan.top) == Vertex { x: below[j + 1 - j % 2], y }
 
   spec after = plan.with_peak(each, y, j)
   claim after.is_sound()
   claim if plan.has_few_turns(y + 1) and y >= plan.top { after.has_few_turns(y + 1) }
 
-  (rows, turn) = (plan.rows, each.turn.place(plan.top))
+  (rows, turn) = (plan.rows, each.turn.vertex(plan.top))
   walls_are_right(rows, y)
   level_is_side(rows, y, i, j + 1, below[j + j % 2], turn.x)
   new_strands_have_no_turns(plan.found, plan.top, peak)
@@ -228,7 +232,7 @@ proof fn peak_is_sound(plan: Plan, y: Int, i: Int, j: Int, each: Found) {
 spec fn Plan.with_wall(self, each: Found, y: Int, j: Int) -> Plan {
   (s, below) = (Int(each.strand), walls_at(@rows, y))
   if not (s < @courses.size and 0 <= j < below.size) { return self }
-  course = Course { ..@courses[s], tip: Place { x: below[j], y: y + 1 }, wall: j }
+  course = Course { ..@courses[s], tip: Vertex { x: below[j], y: y + 1 }, wall: j }
   found = if @courses[s].tip.x == below[j] { @found } else { @found + [each] }
   Plan { ..self, found, courses: @courses.with_item_at(s, course) }
 }
@@ -244,13 +248,14 @@ proof fn wall_is_sound(plan: Plan, y: Int, strands: [u32], i: Int, j: Int, each:
   require i + 1 == above.size or below[j] <= above[i + 1],
     j + 1 == below.size or above[i] <= below[j + 1]
   require each.strand == strands[i]
-  require each.turn.place(plan.top) == Place { x: if i % 2 == 1 { below[j] } else { above[i] }, y }
+  require each.turn.vertex(plan.top)
+    == Vertex { x: if i % 2 == 1 { below[j] } else { above[i] }, y }
 
   spec after = plan.with_wall(each, y, j)
   claim after.is_sound()
   claim if plan.has_few_turns(y + 1) and y >= plan.top { after.has_few_turns(y + 1) }
 
-  (rows, s, turn) = (plan.rows, Int(each.strand), each.turn.place(plan.top))
+  (rows, s, turn) = (plan.rows, Int(each.strand), each.turn.vertex(plan.top))
   (head, upper, lower) = (plan.courses[s].head, plan.courses[s].tip, after.courses[s].tip)
   added = [turn][..Int(upper.x != lower.x)]
   walls_are_right(rows, y - 1)
