@@ -12,7 +12,7 @@ must terminate
 import parallel
 import ./core/ants
 import ./core/blending
-import ./core/borders
+import ./core/ants/sorting
 import ./core/boundaries
 import ./core/clicks as clicking
 import ./core/colors
@@ -20,7 +20,7 @@ import ./core/feathering
 import ./core/flooding { Grid, Path }
 import ./core/growing
 import ./core/outlines
-import ./core/paths { half }
+import ./core/outlines/sweeping { half }
 import ./core/runs { SharedRow, full }
 import ./core/shapes
 import ./core/sizes { check_size }
@@ -103,7 +103,7 @@ pub type View = views.View
 pub type Style<T: Plain> = ants.Style<T>
 
 // The length of a dash, and of the gap after it, from 1 to 65,535 screen pixels.
-pub type DashLength = borders.DashLength
+pub type DashLength = sorting.DashLength
 
 // The dashes of one outline in one view, on a screen of Ts. Make them with `Ants.new(outline, view,
 // style)`, and then `show`, `advance` and `hide` them.

@@ -2,7 +2,7 @@
 part ants/painting
 
 import parallel
-import ./borders { DashLength, Spot, Strip }
+import ./ants/sorting { DashLength, Spot, Strip }
 import ./boundaries
 import ./outlines { Outline }
 import ./sizes { Channels, WrongSize }
@@ -73,7 +73,7 @@ pub fn Ants.new(outline: Outline, view: View, take style: Style<T>, step: Int = 
   }
 
   channels = style.light.size
-  strips = borders.find(outline, view, style.dash, borders.best_tiling(view))
+  strips = sorting.find_strips(outline, view, style.dash, sorting.best_tiling(view))
   screen_size = view.width * view.height * channels
   var bounds = strips.map(strip => strip.start * channels)
   bounds.push(screen_size)

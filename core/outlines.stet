@@ -5,7 +5,7 @@ part outlines/traces
 
 import parallel
 import ./boundaries { PixelEdge, Vertex, is_route, is_side }
-import ./paths { Band, BandHeight, Opening, Turn }
+import ./outlines/sweeping { Band, BandHeight, Opening, Turn }
 import ./runs { Position, Row, SharedRow }
 
 // A place where four pixels meet. The photo's top left corner is (0, 0).
@@ -117,12 +117,15 @@ type Leg { band: u32, start: u32, end: u32 } where start <= end
 // The legs of a section's loops, in order.
 type Itinerary { first_loop: Size, loop_ends: List<Size>, legs: List<Leg> }
 
-pub fn trace_rows(rows: [SharedRow], band_height: BandHeight = paths.max_band_height) -> Outline {
+pub fn trace_rows(
+  rows: [SharedRow],
+  band_height: BandHeight = sweeping.max_band_height,
+) -> Outline {
   claim every index in 0..result.loop_count() { goes_along(rows, result.corners_of(index)) }
 
   lines = rows.size + 1
   bands = parallel.filled_by(lines.ceil_div(band_height), index => {
-    paths.trace_band(rows, index * band_height, min((index + 1) * band_height, lines))
+    sweeping.trace_band(rows, index * band_height, min((index + 1) * band_height, lines))
   })
 
   tracing: ProofOnly<Tracing> = proof_only(Tracing { rows, bands, band_height })
@@ -207,7 +210,7 @@ inline fn add_loop(
     decreases is_taken.sum(band => band.count(taken => not taken))
 
     proof exit_is_entry(tracing, index, wall)
-    index += 2 * Int(paths.goes_down(wall)) - 1
+    index += 2 * Int(sweeping.goes_down(wall)) - 1
     if index == top and wall == first { break }
     passage = bands[index].passages[wall]
     take_passage(edit is_taken[index], wall)

@@ -1,7 +1,7 @@
 // A plain walk around an outline on the screen, one stroke at a time. It's the model for where each
 // dash falls.
 import marquee { Corner, Outline, View, Zoom }
-import ../core/trails { head_start }
+import ../core/ants/walking { head_start }
 
 // The first screen pixel of the photo's pixel that comes just after a line. When zoomed out, that's
 // the one that has its center, so a pixel that's too small to be displayed still has a place.

@@ -1,6 +1,6 @@
 import marquee { Outline, Point, Selection, Side, View, Zoom }
 import random
-import ../core/borders { Tiling }
+import ../core/ants/sorting { Tiling }
 import ../core/views
 import ./masks { Medium, Small, blotches }
 import ./plain_borders { each_border_pixel }
@@ -9,7 +9,7 @@ import ./screens { SmallView, plain_border, scaled }
 // Each border pixel's distance along its loop, modulo two dashes.
 fn tiled_distances(outline: Outline, view: View, dash: Int, tiling: Tiling) -> Map<Int, Int> {
   var found = Map<Int, Int>()
-  for strip in borders.find(outline, view, dash, tiling) {
+  for strip in sorting.find_strips(outline, view, dash, tiling) {
     var start = 0
     for group in strip.groups {
       for spot in strip.spots[start..group.end] {
@@ -25,7 +25,7 @@ fn tiled_distances(outline: Outline, view: View, dash: Int, tiling: Tiling) -> M
 }
 
 fn distances(selection: Selection, view: View) -> Map<Int, Int> {
-  tiled_distances(selection.outline(), view, 500, borders.best_tiling(view))
+  tiled_distances(selection.outline(), view, 500, sorting.best_tiling(view))
 }
 
 fn expect_plain_distances(outline: Outline, view: View, dash: Int, tiling: Tiling) {
@@ -72,7 +72,7 @@ test "a long loop keeps its distances as it goes in and out of view" (
 test "any ratio places a far corner exactly" (screen: Side, photo: Side, x: Side) {
   dot = Selection.rectangle(x, 1, Point { x: F64(x - 1), y: 0.0 }, Point { x: F64(x), y: 1.0 })
   view = View { width: 9, height: 3, zoom: Zoom { screen, photo }, left: x * screen / photo - 4 }
-  expect_plain_distances(dot.outline(), view, 7, borders.best_tiling(view))
+  expect_plain_distances(dot.outline(), view, 7, sorting.best_tiling(view))
 }
 
 test "the farthest lines are placed exactly at any zoom" (seed: u32) {

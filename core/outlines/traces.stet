@@ -16,18 +16,18 @@ spec fn Tracing.is_sound(self) -> Bool {
 
 // Where a passage comes into a band by a wall.
 spec fn Tracing.entry(self, index: Int, wall: Int) -> Vertex {
-  paths.foot(@rows, if wall % 2 == 1 { @top(index) } else { @bottom(index) }, wall)
+  sweeping.foot(@rows, if wall % 2 == 1 { @top(index) } else { @bottom(index) }, wall)
     else Vertex { x: 0, y: 0 }
 }
 
 spec fn Tracing.exit(self, index: Int, wall: Int) -> Vertex {
-  paths.foot(@rows, if wall % 2 == 1 { @bottom(index) } else { @top(index) }, wall)
+  sweeping.foot(@rows, if wall % 2 == 1 { @bottom(index) } else { @top(index) }, wall)
     else Vertex { x: 0, y: 0 }
 }
 
 spec fn Tracing.has_exit(self, index: Int, wall: Int) -> Bool {
   0 <= index < @bands.size
-    and paths.foot(@rows, if wall % 2 == 1 { @bottom(index) } else { @top(index) }, wall)
+    and sweeping.foot(@rows, if wall % 2 == 1 { @bottom(index) } else { @top(index) }, wall)
       is not none
 }
 
@@ -37,7 +37,7 @@ proof fn exit_is_entry(tracing: Tracing, index: Int, wall: u32) {
 
   spec next = if wall % 2 == 1 { index + 1 } else { index - 1 }
   claim 0 <= next < tracing.bands.size and wall < tracing.bands[next].passages.size
-  claim paths.foot(
+  claim sweeping.foot(
     tracing.rows,
     if wall % 2 == 1 { tracing.top(next) } else { tracing.bottom(next) },
     wall,

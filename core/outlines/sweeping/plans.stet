@@ -1,5 +1,5 @@
 // What the proofs know about a sweep's strands. None of this is compiled.
-part of paths
+part of sweeping
 
 // Where a strand's top and bottom are. Until it meets its `mate` in a valley, that's -1, and its
 // lowest wall has the number `wall`.

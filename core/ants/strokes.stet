@@ -4,9 +4,9 @@
 // corner, and are a step apart at an inner one. A shared pixel is left to the second stroke, so a
 // stroke's count of pixels is also the distance to the next, and may be 0.
 import cpu/simd512
-import ./outlines { Corner, piece_size }
-import ./runs { Side }
-import ./views { Far, Projection }
+import ../outlines { Corner, piece_size }
+import ../runs { Side }
+import ../views { Far, Projection }
 
 // Vectors hold coordinates that are at most this far from the view's corner. It's also the most
 // pixels that a projection can have.

@@ -1,5 +1,5 @@
 // Puts a sweep's strands in the order that the boundary takes them, and each turn in its place.
-part of paths
+part of sweeping
 
 // `entering` walls were above the band, and the strands `last` are in its last row, which is just
 // above the line `bottom`.

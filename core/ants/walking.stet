@@ -1,10 +1,10 @@
-// Walks an outline's loops on the screen, and lists the screen pixels that they pass through.
+// Walks an outline's loops on the screen, and lists the pixels that they pass through as trails.
 import parallel
 import splitmix
-import ./outlines { Bounds, Corner, Outline, Section }
-import ./runs { Side }
+import ../outlines { Bounds, Corner, Outline, Section }
+import ../runs { Side }
 import ./strokes { Batch, Sides }
-import ./views { Projection }
+import ../views { Projection }
 
 pub const max_streak = 128
 
@@ -40,7 +40,12 @@ type Piece {
 
 // Returns the trails in the order of the outline's loops. Each has at most `batch` pieces. Their
 // distances may be short by a multiple of `period`.
-pub fn find(outline: Outline, projection: Projection, period: Side, batch: Size) -> List<Trail> {
+pub fn find_trails(
+  outline: Outline,
+  projection: Projection,
+  period: Side,
+  batch: Size,
+) -> List<Trail> {
   require projection.width * projection.height <= strokes.reach, batch > 0
 
   sections = parallel.map(outlines.sections_of(outline), section => {

@@ -1,5 +1,5 @@
 // What the proofs know about chains of strands, and their rooms. None of this is compiled.
-part of paths
+part of sweeping
 
 // Whether each strand that's placed has a room of its own, and those fill the layout.
 spec fn Layout.has_rooms(self, plan: Plan) -> Bool {

@@ -1,5 +1,5 @@
 // Finds the walls of one row.
-part of paths
+part of sweeping
 
 // One row's walls, and the strand of each. The lists have room to spare.
 type Walls { count: Size = 0, columns: List<u32> = [], strands: List<u32> = [] }

@@ -1,12 +1,12 @@
-// Finds the screen pixels that show an outline, and sorts them for painting.
+// Sorts the screen pixels of an outline's trails into strips of spots, for painting.
 import masks
 import parallel
-import ./lanes
-import ./outlines { Outline }
-import ./runs { Side }
+import ../lanes
+import ../outlines { Outline }
+import ../runs { Side }
 import ./strokes
-import ./trails { Trail, max_streak }
-import ./views { View }
+import ./walking { Trail, max_streak }
+import ../views { View }
 
 // The length of a dash, and of the gap after it, in screen pixels.
 pub type DashLength = Int where 1 <= it <= 65_535
@@ -40,12 +40,12 @@ pub fn best_tiling(view: View) -> Tiling {
 
 // Returns the strips that have spots, from the top down. Where loops share a screen pixel, or one
 // passes it twice, it has one spot, for the first time.
-pub fn find(outline: Outline, view: View, dash: DashLength, tiling: Tiling) -> List<Strip> {
+pub fn find_strips(outline: Outline, view: View, dash: DashLength, tiling: Tiling) -> List<Strip> {
   var strips = List<Strip>()
   slab_height = tiling.strip_height * tiling.strips_per_slab
   for top in 0..view.height by slab_height {
     projection = views.Projection(view, top, min(slab_height, view.height - top))
-    found = trails.find(outline, projection, 2 * dash, tiling.pieces_per_trail)
+    found = walking.find_trails(outline, projection, 2 * dash, tiling.pieces_per_trail)
     (start, size) = (top * view.width, projection.height * view.width)
     strip_size = tiling.strip_height * view.width
     strips.append(

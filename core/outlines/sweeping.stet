@@ -7,13 +7,13 @@
 // One sweep down the band finds each turn and its strand. The strands are then put in order, which
 // gives each turn its place. Following the boundary wall by wall would wait for memory at each
 // step.
-part paths/chains, paths/placing, paths/plans, paths/walls
+part sweeping/chains, sweeping/placing, sweeping/plans, sweeping/walls
 
 must only panic explicitly
 
-import ./boundaries { Vertex, is_half_selected, is_route, is_side }
-import ./lanes
-import ./runs { Coverage, Position, Row, Run, SharedRow }
+import ../boundaries { Vertex, is_half_selected, is_route, is_side }
+import ../lanes
+import ../runs { Coverage, Position, Row, Run, SharedRow }
 
 // Half of 255 is 127.5.
 pub const half: Coverage = 128
