@@ -175,6 +175,18 @@ pub fn Pick.is_widened_by(self, clicks: [Click], tolerance: F64) -> Bool {
 
 // First, each pixel's own match.
 
+// A selection to stay within cuts each match down to its own coverage, and no further.
+pub proof fn within_only_cuts_down<S: Measurable>(pick: Pick<S>) {
+  claim if pick.own().range() returns own and pick.uncut().range() returns uncut {
+    every y in 0..pick.height {
+      every x in 0..pick.width {
+        limit = pick.within?.coverage_at(x, y) else 255
+        own.coverage_at(x, y) == min(uncut.coverage_at(x, y), limit)
+      }
+    }
+  }
+}
+
 proof fn matches_grow<S: Measurable>(
   pick: Pick<S>,
   clicks: [Click],
@@ -341,6 +353,7 @@ pub fn widening_weakens_no_pixel<S: Measurable>(
 // Generic code is only proved for the types that it's given, so these name each kind of photo.
 
 fn Pick.use_each_law(self, clicks: [Click], tolerance: F64) {
+  proof within_only_cuts_down(self)
   if @ignore_grain {
     proof ignoring_grain_takes_medians(self)
     _ = ignoring_grain_keeps_the_wand_strong(self)
