@@ -94,7 +94,7 @@ type Ring {
   blurred: Size = 0,
   slot_count: Side,
   pixels: List<u16>,
-}
+} where pixels.size == slot_count * width
   claim every tail in @tails { runs.are_in_order(tail) }
 
 fn Ring.new(source: Source, patch: Patch, kernel: Kernel) -> Ring {
