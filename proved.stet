@@ -341,6 +341,8 @@ pub fn widening_weakens_no_pixel<S: Measurable>(
   if pick.ignore_grain {
     (uncut, wider_uncut) = (pick.uncut().range(), wider.uncut().range())
     proof matches_grow(pick.uncut(), clicks, tolerance, uncut, wider_uncut)
+
+    // Both ranges are the medians of those matches, so they grow too.
     proof ignoring_grain_takes_medians(pick)
     proof ignoring_grain_takes_medians(wider)
     proof medians_grow(before.range, uncut, after.range, wider_uncut, pick.within)
@@ -353,8 +355,10 @@ pub fn widening_weakens_no_pixel<S: Measurable>(
 // Generic code is only proved for the types that it's given, so these name each kind of photo.
 
 fn Pick.use_each_law(self, clicks: [Click], tolerance: F64) {
+  // No proof needs this step, but without it the law wouldn't be proved for these samples.
   proof within_only_cuts_down(self)
   if @ignore_grain {
+    // The same goes for this one.
     proof ignoring_grain_takes_medians(self)
     _ = ignoring_grain_keeps_the_wand_strong(self)
   }

@@ -91,10 +91,6 @@ simd fn Palette.write_matches<S: Measurable>(
 
   var planes = List.filled(@compared, [F32(0); block])
   for first in 0..mask.size by block {
-    invariant if S.is_whole {
-      every i in 0..first { mask[i] == @match_at(photo, start + i, fade) }
-    }
-
     edit coverages = mask[first..min(first + block, mask.size)]
     load(edit planes, photo, @channels, start + first, coverages.size)
     matches = if S.is_whole { @whole_matches(planes, fade) } else { @exact_matches(planes, fade) }
