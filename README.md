@@ -198,7 +198,7 @@ Unless a rule says otherwise, it's proved of the code that really runs, for ever
 - **Selecting by color.** `color_range` and `wand` fail exactly for the arguments that are listed above, and otherwise have the photo's size. Neither selects a pixel more strongly than `within` does. How well a pixel matches the clicked colors is only tested, and so is which failure you get.
 - **The wand** gives each pixel exactly the strength of its best path from the clicks, through the color range of the same arguments. With grain ignored, a path counts each pixel at the stronger of that and its own match, which `within` cuts down too, and no pixel gets more than the color range gives it.
 - **Raising the tolerance or adding clicks** never weakens a pixel, with either call. That's proved for u8 and u16, and only tested for F32.
-- **Ignoring grain** gives each pixel the median of the nine matches that it and its neighbors have with the setting off, and `within` then cuts that down. So if its eight neighbors share one match, that's its median, whatever its own match was. The wand gives each pixel at least the weaker of that color range and what the wand gives with the setting off.
+- **Ignoring grain** gives each pixel the median of the nine matches that it and its neighbors have with the setting off, and `within` then cuts that down. So if its eight neighbors share one match, that's its median, whatever its own match was. The wand gives each pixel at least the weaker of that color range and what the wand gives with the setting off. All of this is proved for u8 and u16, and only tested for F32.
 - **Adjusting.** `adjust` and `blend` never alter a pixel whose coverage is 0. They fail only for a buffer of the wrong size, and then alter nothing. For `blend`, that's proved whatever the adjustment. For `adjust`, it's proved only with the functions that this project passes to it. To prove it with yours, put a claim on your own call, as `darken` does in slow/importing.sh.
 - **Mixing.** The formulas that mix u8 and u16 samples give the nearest value. That each selected pixel is adjusted, and mixed with its own original, is only tested, and so is mixing F32 samples.
 - **Combining.** `plus` gives each pixel the sum of its two coverages, up to 255. `minus` gives their difference, down to 0, and `intersection` the weaker. They fail only if the sizes differ.

@@ -225,7 +225,7 @@ pub fn Selection.color_range<S: Measurable>(
 
   query = Query { width, height, photo, channels, clicks, tolerance, softness, compared }
   query.check(within)
-  range_from(query.own_matches(), within, ignore_grain)
+  range_from(query.own_matches(within, ignore_grain), within, ignore_grain)
 }
 
 // Like `color_range`, but it spreads from the clicks, between pixels that share a side. A path is
@@ -252,20 +252,28 @@ pub fn Selection.wand<S: Measurable>(
   claim if succeeds { result.width == width and result.height == height }
   claim if succeeds and within is some(limit) { result.is_within(limit) }
 
-  // It never leaks and never stops short. With the setting off, these two ranges are the same.
+  // It never leaks and never stops short.
   claim if succeeds
       and Selection.color_range(
         width, height, photo, channels, clicks, tolerance, softness, compared, within, ignore_grain,
       ) returns range
       and Selection.color_range(
-        width, height, photo, channels, clicks, tolerance, softness, compared, within,
+        width,
+        height,
+        photo,
+        channels,
+        clicks,
+        tolerance,
+        softness,
+        compared,
+        if ignore_grain { none } else { within },
       ) returns own {
-    result.is_within(range) and result.has_best_paths(range, own, clicks)
+    result.is_within(range) and result.has_best_paths(Matches { range, own, within }, clicks)
   }
 
   query = Query { width, height, photo, channels, clicks, tolerance, softness, compared }
   query.check(within)
-  wand_from(query.own_matches(), within, ignore_grain, clicks)
+  wand_from(query.own_matches(within, ignore_grain), within, ignore_grain, clicks)
 }
 
 // Returns one byte for each pixel, a row at a time.
@@ -591,42 +599,34 @@ pub spec fn Selection.is_within(self, other: Selection) -> Bool {
   }
 }
 
-// Whether each pixel is exactly as strong as the weaker of `range` and its best path from a click.
-pub spec fn Selection.has_best_paths(
-  self,
-  range: Selection,
-  own: Selection,
-  clicks: [Click],
-) -> Bool {
-  @is_same_size_as(range) and every y in 0..@height {
+// What the wand spreads through: a color `range`, each pixel's `own` match before any median, and
+// the selection that it stays `within`. Unless grain is ignored, the first two are the same.
+pub spec data Matches { range: Selection, own: Selection, within: Selection? }
+
+// What a pixel counts for on a path.
+pub spec fn Matches.strength_at(self, x: Int, y: Int) -> Int {
+  max(@range.coverage_at(x, y), min(@own.coverage_at(x, y), @within?.coverage_at(x, y) else 255))
+}
+
+// Whether some path from a click to (x, y) has no pixel that's weaker than `strength`.
+pub spec fn Matches.has_path(self, clicks: [Click], x: Int, y: Int, strength: Int) -> Bool {
+  any path: Path {
+    path.leads(clicks, x, y)
+      and every pixel in path.pixels { @strength_at(pixel.x, pixel.y) >= strength }
+  }
+}
+
+// Whether each pixel is exactly as strong as the weaker of its color range and its best path.
+pub spec fn Selection.has_best_paths(self, matches: Matches, clicks: [Click]) -> Bool {
+  @is_same_size_as(matches.range) and every y in 0..@height {
     every x in 0..@width {
       every strength in 1..256 {
         (@coverage_at(x, y) >= strength)
-          == (range.coverage_at(x, y) >= strength and has_path(range, own, clicks, x, y, strength))
+          == (matches.range.coverage_at(x, y) >= strength
+            and matches.has_path(clicks, x, y, strength))
       }
     }
   }
-}
-
-// Whether some path from a click to (x, y) has no pixel that counts for less than `strength`.
-pub spec fn has_path(
-  range: Selection,
-  own: Selection,
-  clicks: [Click],
-  x: Int,
-  y: Int,
-  strength: Int,
-) -> Bool {
-  any path: Path {
-    path.leads(clicks, x, y)
-      and every pixel in path.pixels { stronger_at(range, own, pixel.x, pixel.y) >= strength }
-  }
-}
-
-// On a path, a pixel counts for the stronger of its color range and its own match. Those only
-// differ if grain is ignored.
-pub spec fn stronger_at(range: Selection, own: Selection, x: Int, y: Int) -> Int {
-  max(range.coverage_at(x, y), own.coverage_at(x, y))
 }
 
 pub proof fn pixels_decide_equality(a: Selection, b: Selection) {

@@ -4,9 +4,7 @@ import ./core/fades { Fade }
 import ./core/feathering
 import ./core/grain { Nine }
 import ./core/growing
-import ./marquee {
-  Ants, Channels, Click, Coverage, Measurable, Selection, Side, has_path, stronger_at,
-}
+import ./marquee { Ants, Channels, Click, Coverage, Matches, Measurable, Selection, Side }
 
 pub proof fn inverting_twice_restores(selection: Selection) {
   claim selection.inverted().inverted() == selection
@@ -129,7 +127,8 @@ pub fn blend_f32(selection: Selection, edit photo: [F32], channels: Channels, ad
 }
 
 // The rest is about selecting by color, in the order that the work is done: matches, medians, and
-// then the wand's paths.
+// then the wand's paths. These laws are only tested for F32, since no claim says what such a
+// photo's matches are.
 
 // The arguments of a call.
 pub data Pick<S: Measurable> {
@@ -159,15 +158,8 @@ fn Pick.wand(self) -> Selection {
   )
 }
 
-// The same arguments with the setting off, so that each pixel has its own match.
-fn Pick.own(self) -> Pick<S> { Pick { ..self, ignore_grain: false } }
-
-// The same again with no selection to stay within, for the matches that medians are taken from.
-fn Pick.uncut(self) -> Pick<S> { Pick { ..self, within: none, ignore_grain: false } }
-
-fn Pick.widened(self, clicks: [Click], tolerance: F64) -> Pick<S> {
-  Pick { ..self, clicks, tolerance }
-}
+// The same arguments, for each pixel's own match.
+fn Pick.own(self) -> Pick<S> { Pick { ..self, within: none, ignore_grain: false } }
 
 pub fn Pick.is_widened_by(self, clicks: [Click], tolerance: F64) -> Bool {
   @tolerance <= tolerance and @clicks.all(click => clicks.has(click))
@@ -175,60 +167,57 @@ pub fn Pick.is_widened_by(self, clicks: [Click], tolerance: F64) -> Bool {
 
 // First, each pixel's own match.
 
-// A selection to stay within cuts each match down to its own coverage, and no further.
-pub proof fn within_only_cuts_down<S: Measurable>(pick: Pick<S>) {
-  claim if pick.own().range() returns own and pick.uncut().range() returns uncut {
-    every y in 0..pick.height {
-      every x in 0..pick.width {
-        limit = pick.within?.coverage_at(x, y) else 255
-        own.coverage_at(x, y) == min(uncut.coverage_at(x, y), limit)
-      }
-    }
-  }
-}
-
+// More clicks, a higher tolerance or dropping the selection to stay within never weaken a match.
 proof fn matches_grow<S: Measurable>(
   pick: Pick<S>,
   clicks: [Click],
   tolerance: F64,
+  within: Selection?,
   range: Selection,
   wider_range: Selection,
 ) {
   require S.is_whole, not pick.ignore_grain, pick.is_widened_by(clicks, tolerance)
+  require within is none or identical(within, pick.within)
   require pick.range() returns a and identical(a, range)
-  require pick.widened(clicks, tolerance).range() returns b and identical(b, wider_range)
+  require Pick { ..pick, clicks, tolerance, within }.range() returns b and identical(b, wider_range)
   claim range.is_within(wider_range)
 
   clicked = pick.clicks.map(click => click.y * pick.width + click.x)
   more_clicked = clicks.map(click => click.y * pick.width + click.x)
   compared = pick.compared else pick.channels
-  colors.more_never_matches_less(
-    pick.photo,
-    Palette.new(pick.photo, pick.channels, compared, clicked),
-    clicked,
-    Palette.new(pick.photo, pick.channels, compared, more_clicked),
-    more_clicked,
-    Fade { tolerance: pick.tolerance, softness: pick.softness },
-    Fade { tolerance, softness: pick.softness },
-  )
+  few = Palette.new(pick.photo, pick.channels, compared, clicked)
+  many = Palette.new(pick.photo, pick.channels, compared, more_clicked)
+  fade = Fade { tolerance: pick.tolerance, softness: pick.softness }
+  wider_fade = Fade { ..fade, tolerance }
+  colors.more_never_matches_less(pick.photo, few, clicked, many, more_clicked, fade, wider_fade)
+  prove every y in 0..pick.height {
+    every x in 0..pick.width { range.coverage_at(x, y) <= wider_range.coverage_at(x, y) }
+  } by {
+    // Each call cuts its palette's match down to its own limit.
+    at = y * pick.width + x
+    prove range.coverage_at(x, y)
+      == min(few.match_at(pick.photo, at, fade), pick.within?.coverage_at(x, y) else 255)
+    prove wider_range.coverage_at(x, y)
+      == min(many.match_at(pick.photo, at, wider_fade), within?.coverage_at(x, y) else 255)
+  }
 }
 
 // Next, the medians of those matches.
 
 // Ignoring grain gives each pixel the median of the nine matches that it and its neighbors had.
 pub proof fn ignoring_grain_takes_medians<S: Measurable>(pick: Pick<S>) {
-  require pick.ignore_grain
-  claim if pick.range() returns range and pick.uncut().range() returns uncut {
-    has_medians(range, uncut, pick.within)
+  require S.is_whole, pick.ignore_grain
+  claim if pick.range() returns range and pick.own().range() returns own {
+    has_medians(range, own, pick.within)
   }
 }
 
-// Whether each pixel has the median of the nine around it in `uncut`, cut down by `within`.
-pub spec fn has_medians(range: Selection, uncut: Selection, within: Selection?) -> Bool {
-  range.is_same_size_as(uncut) and every y in 0..range.height {
+// Whether each pixel has the median of the nine around it in `own`, cut down by `within`.
+pub spec fn has_medians(range: Selection, own: Selection, within: Selection?) -> Bool {
+  range.is_same_size_as(own) and every y in 0..range.height {
     every x in 0..range.width {
       limit = within?.coverage_at(x, y) else 255
-      grain.is_cut_median(range.coverage_at(x, y), limit, nine_around(uncut, x, y))
+      grain.is_cut_median(range.coverage_at(x, y), limit, nine_around(own, x, y))
     }
   }
 }
@@ -249,17 +238,15 @@ spec fn three_around(selection: Selection, x: Int, y: Int) -> [Coverage; 3] {
 // Whatever its own match was, a pixel is left with the one that its eight neighbors share.
 pub proof fn a_speck_leaves_no_pinhole(
   range: Selection,
-  uncut: Selection,
+  own: Selection,
   within: Selection?,
   x: Int,
   y: Int,
   shared_match: Coverage,
 ) {
-  require has_medians(range, uncut, within), 0 < x < range.width - 1, 0 < y < range.height - 1
+  require has_medians(range, own, within), 0 < x < range.width - 1, 0 < y < range.height - 1
   require every v in y - 1..y + 2 {
-    every u in x - 1..x + 2 {
-      (u == x and v == y) or uncut.coverage_at(u, v) == shared_match
-    }
+    every u in x - 1..x + 2 { (u == x and v == y) or own.coverage_at(u, v) == shared_match }
   }
 
   claim range.coverage_at(x, y) == min(shared_match, within?.coverage_at(x, y) else 255)
@@ -267,66 +254,73 @@ pub proof fn a_speck_leaves_no_pinhole(
 
 proof fn medians_grow(
   range: Selection,
-  uncut: Selection,
+  own: Selection,
   wider_range: Selection,
-  wider_uncut: Selection,
+  wider_own: Selection,
   within: Selection?,
 ) {
-  require has_medians(range, uncut, within), has_medians(wider_range, wider_uncut, within)
-  require uncut.is_same_size_as(wider_uncut), uncut.is_within(wider_uncut)
+  require has_medians(range, own, within), has_medians(wider_range, wider_own, within)
+  require own.is_same_size_as(wider_own), own.is_within(wider_own)
   claim range.is_within(wider_range)
 }
 
 // Then the wand's paths through both.
 
-// A wand's selection, and all that its paths depend on.
-type Spread { wand: Selection, range: Selection, own: Selection, clicks: List<Click> }
-
-fn Pick.spread(self) -> Spread {
-  Spread { wand: @wand(), range: @range(), own: @own().range(), clicks: @clicks }
-}
-
 // Stronger pixels on the way, or more clicks to spread from, never weaken a path. So the second
-// wand is only weaker than the first where its own color range holds it down.
-proof fn paths_grow(first: Spread, second: Spread) {
-  require first.wand.has_best_paths(first.range, first.own, first.clicks)
-  require second.wand.has_best_paths(second.range, second.own, second.clicks)
-  require first.wand.is_same_size_as(second.wand)
-  require every click in first.clicks { second.clicks.has(click) }
+// wand is only weaker than the first where its color range holds it down.
+pub proof fn paths_grow(
+  first: Selection,
+  matches: Matches,
+  clicks: [Click],
+  second: Selection,
+  stronger: Matches,
+  more_clicks: [Click],
+) {
+  require first.has_best_paths(matches, clicks), second.has_best_paths(stronger, more_clicks)
+  require first.is_same_size_as(second)
+  require every click in clicks { more_clicks.has(click) }
   require every x: Int {
-    every y: Int {
-      stronger_at(first.range, first.own, x, y) <= stronger_at(second.range, second.own, x, y)
-    }
+    every y: Int { matches.strength_at(x, y) <= stronger.strength_at(x, y) }
   }
 
-  claim every y in 0..first.wand.height {
-    every x in 0..first.wand.width {
-      second.wand.coverage_at(x, y)
-        >= min(first.wand.coverage_at(x, y), second.range.coverage_at(x, y))
+  claim every y in 0..first.height {
+    every x in 0..first.width {
+      second.coverage_at(x, y) >= min(first.coverage_at(x, y), stronger.range.coverage_at(x, y))
     }
   } by {
-    strength = min(first.wand.coverage_at(x, y), second.range.coverage_at(x, y))
-    prove strength == 0 or has_path(first.range, first.own, first.clicks, x, y, strength)
-    prove strength == 0 or has_path(second.range, second.own, second.clicks, x, y, strength)
+    strength = min(first.coverage_at(x, y), stronger.range.coverage_at(x, y))
+    prove strength == 0 or matches.has_path(clicks, x, y, strength)
+    prove strength == 0 or stronger.has_path(more_clicks, x, y, strength)
   }
 }
+
+// What both calls select, and the matches before any medians.
+type Picked { range: Selection, wand: Selection, own: Selection, within: Selection? }
+
+fn Pick.select(self) -> Picked {
+  own = if @ignore_grain { @own().range() } else { @range() }
+  Picked { range: @range(), wand: @wand(), own, within: @within }
+}
+
+spec fn Picked.matches(self) -> Matches { Matches { range: @range, own: @own, within: @within } }
 
 // With grain ignored, the wand gives each pixel at most what the color range does, and at least the
 // weaker of that and what it gives with the setting off.
 pub fn ignoring_grain_keeps_the_wand_strong<S: Measurable>(pick: Pick<S>) -> ProofOnly<Bool> {
-  require pick.ignore_grain
+  require S.is_whole, pick.ignore_grain
   claim if succeeds { result }
 
-  (on, off) = (pick.spread(), pick.own().spread())
+  plain = Pick { ..pick, ignore_grain: false }
+  (on, off) = (pick.select(), plain.select())
   least = on.range.intersection(off.wand)
-  proof paths_grow(off, on)
+  proof matches_grow(plain, pick.clicks, pick.tolerance, none, off.range, on.own)
+  proof paths_grow(off.wand, off.matches(), pick.clicks, on.wand, on.matches(), pick.clicks)
   proof_only(least.is_within(on.wand) and on.wand.is_within(on.range))
 }
 
 // The last law needs all three.
 
-// More clicks or a higher tolerance never weaken a pixel. This is only tested for F32, since no
-// claim says what such a photo's matches are.
+// More clicks or a higher tolerance never weaken a pixel.
 pub fn widening_weakens_no_pixel<S: Measurable>(
   pick: Pick<S>,
   clicks: [Click],
@@ -335,37 +329,28 @@ pub fn widening_weakens_no_pixel<S: Measurable>(
   require S.is_whole, pick.is_widened_by(clicks, tolerance)
   claim if succeeds { result }
 
-  wider = pick.widened(clicks, tolerance)
-  (before, after) = (pick.spread(), wider.spread())
-  proof matches_grow(pick.own(), clicks, tolerance, before.own, after.own)
+  wider = Pick { ..pick, clicks, tolerance }
+  (before, after) = (pick.select(), wider.select())
   if pick.ignore_grain {
-    (uncut, wider_uncut) = (pick.uncut().range(), wider.uncut().range())
-    proof matches_grow(pick.uncut(), clicks, tolerance, uncut, wider_uncut)
-
-    // Both ranges are the medians of those matches, so they grow too.
+    // Both ranges are the medians of matches that grow, so they grow too.
+    proof matches_grow(pick.own(), clicks, tolerance, none, before.own, after.own)
     proof ignoring_grain_takes_medians(pick)
     proof ignoring_grain_takes_medians(wider)
-    proof medians_grow(before.range, uncut, after.range, wider_uncut, pick.within)
+    proof medians_grow(before.range, before.own, after.range, after.own, pick.within)
+  } else {
+    proof matches_grow(pick, clicks, tolerance, pick.within, before.range, after.range)
   }
 
-  proof paths_grow(before, after)
+  proof paths_grow(before.wand, before.matches(), pick.clicks, after.wand, after.matches(), clicks)
   proof_only(before.range.is_within(after.range) and before.wand.is_within(after.wand))
 }
 
 // Generic code is only proved for the types that it's given, so these name each kind of photo.
 
+// The second of these uses the law about medians.
 fn Pick.use_each_law(self, clicks: [Click], tolerance: F64) {
-  // No proof needs this step, but without it the law wouldn't be proved for these samples.
-  proof within_only_cuts_down(self)
-  if @ignore_grain {
-    // The same goes for this one.
-    proof ignoring_grain_takes_medians(self)
-    _ = ignoring_grain_keeps_the_wand_strong(self)
-  }
-
-  if S.is_whole and @is_widened_by(clicks, tolerance) {
-    _ = widening_weakens_no_pixel(self, clicks, tolerance)
-  }
+  if @ignore_grain { _ = ignoring_grain_keeps_the_wand_strong(self) }
+  if @is_widened_by(clicks, tolerance) { _ = widening_weakens_no_pixel(self, clicks, tolerance) }
 }
 
 pub fn pick_u8(pick: Pick<u8>, clicks: [Click], tolerance: F64) {
@@ -376,6 +361,5 @@ pub fn pick_u16(pick: Pick<u16>, clicks: [Click], tolerance: F64) {
   pick.use_each_law(clicks, tolerance)
 }
 
-pub fn pick_f32(pick: Pick<F32>, clicks: [Click], tolerance: F64) {
-  pick.use_each_law(clicks, tolerance)
-}
+// For F32, this only has the two calls' own claims proved.
+pub fn pick_f32(pick: Pick<F32>) { _ = pick.select() }

@@ -58,43 +58,53 @@ pub fn Palette.new<S: Measurable>(
   Palette { channels, compared, colors }
 }
 
-// Returns the match of each of the photo's pixels, of which there are `count`.
-pub fn Palette.matches<S: Measurable>(self, photo: [S], count: Size, fade: Fade) -> List<Coverage> {
-  require photo.size == count * @channels
-  claim result.size == count
+// Cuts each coverage of the mask down to its pixel's match, if that's lower.
+pub fn Palette.cut_down<S: Measurable>(self, edit mask: [Coverage], photo: [S], fade: Fade) {
+  require photo.size == mask.size * @channels
+  claim every i in 0..mask.size { mask[i] <= (old mask)[i] }
   claim if S.is_whole {
-    every i in 0..count { result[i] == @match_at(photo, i, fade) }
+    every i in 0..mask.size { mask[i] == min((old mask)[i], @match_at(photo, i, fade)) }
   }
 
-  var mask = List<Coverage>.filled(count, 0)
   mask.parallel_chunks(1_024 * block, (start, edit part) => {
-    @write_matches(edit part, start, photo, fade)
+    @cut_part_down(edit part, start, photo, fade)
   })
-
-  mask
 }
 
 // This many pixels are matched side by side.
 const block = 32
 
 // This mask is for the pixels from `start` on.
-simd fn Palette.write_matches<S: Measurable>(
+simd fn Palette.cut_part_down<S: Measurable>(
   self,
   edit mask: [Coverage],
   start: Size,
   photo: [S],
   fade: Fade,
 ) {
+  claim every i in 0..mask.size { mask[i] <= (old mask)[i] }
   claim if S.is_whole {
-    every i in 0..mask.size { mask[i] == @match_at(photo, start + i, fade) }
+    every i in 0..mask.size {
+      mask[i] == min((old mask)[i], @match_at(photo, start + i, fade))
+    }
   }
 
   var planes = List.filled(@compared, [F32(0); block])
   for first in 0..mask.size by block {
+    invariant every i in 0..mask.size {
+      if i >= first {
+        mask[i] == (old mask)[i]
+      } else if S.is_whole {
+        mask[i] == min((old mask)[i], @match_at(photo, start + i, fade))
+      } else {
+        mask[i] <= (old mask)[i]
+      }
+    }
+
     edit coverages = mask[first..min(first + block, mask.size)]
     load(edit planes, photo, @channels, start + first, coverages.size)
     matches = if S.is_whole { @whole_matches(planes, fade) } else { @exact_matches(planes, fade) }
-    for k, edit coverage in coverages { coverage = matches[k] }
+    for k, edit coverage in coverages { coverage = min(coverage, matches[k]) }
   }
 }
 

@@ -2,44 +2,40 @@
 import parallel
 import ./runs { Coverage, Side }
 
-// Returns the median of the matches around each pixel. Beyond the photo's frame, the nearest pixel
-// stands in.
-pub fn medians(matches: [Coverage], width: Side, height: Side) -> List<Coverage> {
-  require matches.size == width * height
+// Cuts each coverage of the mask down to the median of the matches around its pixel, if that's
+// lower. Beyond the photo's frame, the nearest pixel stands in.
+pub fn cut_down(edit mask: [Coverage], matches: [Coverage], width: Side, height: Side) {
+  require mask.size == width * height, matches.size == mask.size
   claim never panics
-  claim result.size == matches.size
   claim every y in 0..height {
     every x in 0..width {
-      nine_around(matches, width, height, x, y).has_median(result[y * width + x])
+      i = y * width + x
+      is_cut_median(mask[i], (old mask)[i], nine_around(matches, width, height, x, y))
     }
   }
 
-  var mask = List<Coverage>.filled(matches.size, 0)
   parallel.each_index(height, y => {
     above = matches.chunk(max(y - 1, 0), width)
     below = matches.chunk(min(y + 1, height - 1), width)
-    write_medians(edit mask.chunk(y, width), above, matches.chunk(y, width), below)
+    cut_row_down(edit mask.chunk(y, width), above, matches.chunk(y, width), below)
   })
-
-  mask
 }
 
-simd fn write_medians(
-  edit mask: [Coverage],
-  above: [Coverage],
-  row: [Coverage],
-  below: [Coverage],
-) {
+simd fn cut_row_down(edit mask: [Coverage], above: [Coverage], row: [Coverage], below: [Coverage]) {
   require mask.size > 0, above.size == mask.size, row.size == mask.size, below.size == mask.size
   claim every x in 0..mask.size {
-    nine_in(above, row, below, max(x - 1, 0), x, min(x + 1, mask.size - 1)).has_median(mask[x])
+    nine = nine_in(above, row, below, max(x - 1, 0), x, min(x + 1, mask.size - 1))
+    is_cut_median(mask[x], (old mask)[x], nine)
   }
 
   // The two ends are done by themselves, so that the loop can be vectorized.
   last = mask.size - 1
-  for x in 1..last { mask[x] = median_of_nine(above, row, below, x - 1, x, x + 1) }
-  mask[0] = median_of_nine(above, row, below, 0, 0, min(1, last))
-  mask[last] = median_of_nine(above, row, below, max(last - 1, 0), last, last)
+  for x in 1..last {
+    mask[x] = min(mask[x], median_of_nine(above, row, below, x - 1, x, x + 1))
+  }
+
+  mask[0] = min(mask[0], median_of_nine(above, row, below, 0, 0, min(1, last)))
+  mask[last] = min(mask[last], median_of_nine(above, row, below, max(last - 1, 0), last, last))
 }
 
 // Once each column is sorted, the median is the middle one of three: the highest of the lows, the
@@ -70,7 +66,7 @@ inline fn in_order(a: Coverage, b: Coverage, c: Coverage) -> Three {
   Three { low: min(low, c), middle: max(low, min(high, c)), high: max(high, c) }
 }
 
-// The claims above, and those in proved.stet, use these definitions, which are never compiled.
+// The claims above are written in terms of these definitions, which are never compiled.
 
 // The matches of a pixel and its eight neighbors.
 pub spec data Nine { above: [Coverage; 3], row: [Coverage; 3], below: [Coverage; 3] }

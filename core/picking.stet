@@ -1,7 +1,8 @@
 // Selects by color, for the color range and the wand.
 //
-// Both start from each pixel's own match with the clicked colors. Ignoring grain takes the medians
-// of those. A selection to stay within only cuts them down after that, so its shape isn't smoothed.
+// Both start from each pixel's own match with the clicked colors, and ignoring grain takes the
+// medians of those. Whichever step comes last is also cut down to any selection to stay within,
+// which is quicker than a pass of its own.
 part of marquee
 
 import ./colors { Palette }
@@ -29,25 +30,46 @@ fn Query.check(self, within: read Selection?) {
   if within is some(limit) { check_photo(@width, @height, limit) }
 }
 
-fn Query.own_matches(self) -> Grid {
-  proved require @is_valid(none)
+// If medians will be taken, `within` doesn't cut these down yet, or its own shape would be
+// smoothed.
+fn Query.own_matches(self, within: read Selection?, ignore_grain: Bool) -> Grid {
+  proved require @is_valid(within)
   claim result.width == @width and result.height == @height
+  claim is_ready(result, within, ignore_grain)
 
   clicked = @clicks.map(click => click.y * @width + click.x)
   palette = Palette.new(@photo, @channels, @compared else @channels, clicked)
-  fade = Fade { tolerance: @tolerance, softness: @softness }
-  Grid { width: @width, height: @height, mask: palette.matches(@photo, @width * @height, fade) }
+  var mask = limits(@width, @height, if ignore_grain { none } else { within })
+  palette.cut_down(edit mask, @photo, Fade { tolerance: @tolerance, softness: @softness })
+  Grid { width: @width, height: @height, mask }
 }
 
-// The color range, given each pixel's own match.
+fn medians_of(own: Grid, within: read Selection?) -> List<Coverage> {
+  var mask = limits(own.width, own.height, within)
+  grain.cut_down(edit mask, own.mask, own.width, own.height)
+  mask
+}
+
+// The most that each pixel may be selected.
+fn limits(width: Side, height: Side, within: read Selection?) -> List<Coverage> {
+  require if within is some(limit) { limit.width == width and limit.height == height }
+  claim result.size == width * height
+  claim every y in 0..height {
+    every x in 0..width {
+      result[y * width + x] == (within?.coverage_at(x, y) else 255)
+    }
+  }
+
+  within?.to_mask() else Selection.everything(width, height).to_mask()
+}
+
 fn range_from(take own: Grid, within: read Selection?, ignore_grain: Bool) -> Selection {
-  require if within is some(limit) { limit.width == own.width and limit.height == own.height }
+  proved require is_ready(own, within, ignore_grain)
   claim result.width == old own.width and result.height == old own.height
   claim if within is some(limit) { result.is_within(limit) }
 
   (width, height) = (own.width, own.height)
-  var mask = if ignore_grain { grain.medians(own.mask, width, height) } else { own.mask }
-  if within is some(limit) { runs.cut_down(edit mask, limit.rows, width) }
+  mask = if ignore_grain { medians_of(own, within) } else { own.mask }
   Selection { width, height, rows: runs.from_mask(mask, width, height) }
 }
 
@@ -59,27 +81,38 @@ fn wand_from(
   ignore_grain: Bool,
   clicks: [Click],
 ) -> Selection {
-  require if within is some(limit) { limit.width == own.width and limit.height == own.height }
+  proved require is_ready(own, within, ignore_grain)
+  claim if within is some(limit) { result.is_within(limit) }
   claim if range_from(old own, within, ignore_grain) returns range
-      and range_from(old own, within, false) returns own_range {
-    result.is_within(range) and result.has_best_paths(range, own_range, clicks)
+      and range_from(old own, none, false) returns own_range {
+    result.is_within(range)
+      and result.has_best_paths(Matches { range, own: own_range, within }, clicks)
   }
 
-  claim if within is some(limit) { result.is_within(limit) }
-
   (width, height) = (own.width, own.height)
-  medians = if ignore_grain { grain.medians(own.mask, width, height) } else { none }
+  medians = if ignore_grain { medians_of(own, within) } else { none }
   var strengths = own
-  if medians is some(floor) { combine(edit strengths.mask, floor, (a, b) => max(a, b)) }
-  if within is some(limit) { runs.cut_down(edit strengths.mask, limit.rows, width) }
+  if medians is some(floor) {
+    if within is some(limit) {
+      combine(edit strengths.mask, limit.to_mask(), (a, b) => min(a, b))
+    }
+
+    combine(edit strengths.mask, floor, (a, b) => max(a, b))
+  }
 
   var mask = flooding.flood(strengths, clicks).mask
   spec reached = Grid { width, height, mask }
   if medians is some(ceiling) { combine(edit mask, ceiling, (a, b) => min(a, b)) }
   selection = Selection { width, height, rows: runs.from_mask(mask, width, height) }
   proof if range_from(old own, within, ignore_grain) returns range
-      and range_from(old own, within, false) returns own_range {
-    a_flood_finds_the_best_paths(selection, range, own_range, strengths, reached, clicks)
+      and range_from(old own, none, false) returns own_range {
+    a_flood_finds_the_best_paths(
+      selection,
+      Matches { range, own: own_range, within },
+      strengths,
+      reached,
+      clicks,
+    )
   }
 
   selection
@@ -106,36 +139,45 @@ spec fn Query.is_valid(self, within: read Selection?) -> Bool {
   )
 }
 
+// Whether `within` fits these matches, and has cut them down unless that's left to their medians.
+spec fn is_ready(own: Grid, within: read Selection?, ignore_grain: Bool) -> Bool {
+  limit = within else return true
+  limit.width == own.width
+    and limit.height == own.height
+    and (ignore_grain or every y in 0..own.height {
+      every x in 0..own.width { own.mask[y * own.width + x] <= limit.coverage_at(x, y) }
+    })
+}
+
 // This carries what a flood claims of its grids over to selections.
 proof fn a_flood_finds_the_best_paths(
   wand: Selection,
-  range: Selection,
-  own: Selection,
+  matches: Matches,
   strengths: Grid,
   reached: Grid,
   clicks: [Click],
 ) {
-  require wand.is_same_size_as(range),
+  require wand.is_same_size_as(matches.range),
     wand.width == strengths.width,
     wand.height == strengths.height
   require flooding.flood(strengths, clicks) returns _
   require identical(reached, flooding.flood(strengths, clicks))
   require every x: Int {
-    every y: Int { strengths.at(x, y) == stronger_at(range, own, x, y) }
+    every y: Int { strengths.at(x, y) == matches.strength_at(x, y) }
   }
 
   require every y in 0..wand.height {
     every x in 0..wand.width {
-      wand.coverage_at(x, y) == min(reached.at(x, y), range.coverage_at(x, y))
+      wand.coverage_at(x, y) == min(reached.at(x, y), matches.range.coverage_at(x, y))
     }
   }
 
-  claim wand.is_within(range) and wand.has_best_paths(range, own, clicks)
+  claim wand.is_within(matches.range) and wand.has_best_paths(matches, clicks)
 
   prove every y in 0..wand.height {
     every x in 0..wand.width {
       every strength in 1..256 {
-        has_path(range, own, clicks, x, y, strength) == strengths.has_path(clicks, x, y, strength)
+        matches.has_path(clicks, x, y, strength) == strengths.has_path(clicks, x, y, strength)
       }
     }
   }

@@ -8,40 +8,6 @@ pub fn Row.write_pixels(self, edit pixels: [Coverage]) {
   unpack(@runs, 0, edit pixels)
 }
 
-// Cuts each coverage of a mask down to its pixel's in the rows, if that's lower.
-pub fn cut_down(edit mask: [Coverage], rows: [SharedRow], width: Side) {
-  require mask.size == rows.size * width
-  proved require every row in rows { row.width() == width }
-  claim every y, row in rows {
-    every x in 0..width {
-      mask[y * width + x] == min((old mask)[y * width + x], row.coverage_at(x))
-    }
-  }
-
-  mask.parallel_chunks(32 * width, (start, edit band) => {
-    cut_band_down(edit band, rows[start / width..][..band.size / width], width)
-  })
-
-  prove every i in 0..mask.size {
-    mask[i] == min((old mask)[i], rows[i / width].coverage_at(i % width))
-  }
-}
-
-simd fn cut_band_down(edit mask: [Coverage], rows: [SharedRow], width: Side) {
-  require mask.size == rows.size * width
-  proved require every row in rows { row.width() == width }
-  claim every i in 0..mask.size {
-    mask[i] == min((old mask)[i], rows[i / width].coverage_at(i % width))
-  }
-
-  var limits = List<Coverage>.filled(width, 0)
-  for y, row in rows {
-    row.write_pixels(edit limits)
-    edit line = mask.chunk(y, width)
-    for x in 0..width { line[x] = min(line[x], limits[x]) }
-  }
-}
-
 // Writes the coverage of the pixels from column `left`, which is in the first run, until `pixels`
 // is full.
 internal simd fn unpack(runs: [Run], left: Position, edit pixels: [Coverage]) {
