@@ -24,14 +24,13 @@
 - A click outside the selection to stay within still gives its color, but the wand doesn't spread from it. A path counts the matches at both of its ends, so a click where that selection is faint spreads faintly.
 - The order of the clicks doesn't matter, and a repeat selects nothing more. With no clicks, nothing is selected, but a bad setting is still refused.
 - Adding a soft selection to itself makes it stronger: an edge that's feathered by 100 has its outline moved out by 24 pixels.
-- Growing and shrinking use a disc, and keep a soft edge soft.
 - Feathering by a radius fades an edge over that many pixels on each side, and no farther. It's close to a Gaussian blur whose deviation is about a third of the radius plus half a pixel. The half matters for small radii: 1, 2 and 3 give 0.82, 1.15 and 1.41.
-- If feathering would round every pixel to 0, the pixels that were selected keep a coverage of 1. So the selection is reported as too faint, and doesn't silently vanish. The price is that an adjustment changes those pixels by a 255th.
+- Pixels that feathering keeps at a coverage of 1, so that the selection doesn't vanish, are changed by a 255th of an adjustment.
 - The photo's frame isn't an edge for shrinking or feathering, but it is for the outline.
 - Every channel is mixed alike, by its stored value. To leave alpha alone, have the adjustment skip it.
 - In an F32 photo, a partly selected sample is infinite if its original or adjusted value is. It's NaN only if one of those is, or if they're opposite infinities.
-- A selection is reported as too faint only as a whole, when something is selected and no pixel is at least half selected. The price is that a faint patch beside a strong one has no dashes and no report, even if the strong one is a single pixel, and an adjustment still changes it.
-- An empty selection has an outline with no loops, and isn't reported as faint.
+- A faint patch beside a strong one has no dashes and no report, even if the strong one is a single pixel, and an adjustment still changes it.
+- An empty selection has an outline with no loops.
 - Pixels that only touch at a corner have separate loops.
 - Dashes are one screen pixel thick, lie just inside the selection, and have their length in screen pixels at any zoom. They go clockwise around a shape, and the other way around a hole. Where a loop closes, one dash may be longer or shorter.
 - Below 100%, the dashes follow the photo's pixels, and not the shrunken picture. A screen pixel has a dash if the center of any border pixel falls in it, so a tiny selection never vanishes. The price is that this screen pixel may itself show an unselected pixel, or be just off the photo, so round up the size of a view that's fitted to the photo. Where a ragged edge goes back over the same screen pixels, its dashes are shorter, and can break into specks.

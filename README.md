@@ -1,9 +1,18 @@
 # marquee
-Soft selections and marching ants for photo editors, as a Stet package.
+This Stet package gives a photo editor soft selections, and the marching ants that outline them.
 
-A selection records how strongly each pixel is selected, from 0 to 255, as rows of runs. You can draw one or pick it by color, combine it with others, grow and soften it, and blend an adjustment through it. Its outline is drawn as dashes that crawl along it at any zoom, and leave no trace.
+A selection records how strongly each pixel is selected. That's the pixel's coverage, and it goes from 0 to 255. You can draw a selection or pick it by color, combine it with others, grow and soften it, and blend an adjustment through it. Its outline is drawn as dashes that crawl along it at any zoom.
 
-Add it to your project with `stet add DIR photo/marquee`, where DIR is this folder.
+It's proved that an adjustment never alters an unselected pixel, that inverting a selection twice restores it, and that hiding the dashes puts the screen back. Which pixels a shape, a grow or a feather selects is only tested, and so is where the dashes fall. [What's proved](#whats-proved) has the whole list, with its conditions.
+
+## Getting started
+Make a project and add this package to it. DIR is the path of this folder.
+
+    stet new editor tool empty
+    cd editor
+    stet add DIR photo/marquee
+
+This program selects a face, brightens it, and shows its dashes. Save it as src/main.stet.
 
 ```stet
 import photo/marquee { Ants, Point, Selection, Style, View, Zoom }
@@ -37,7 +46,9 @@ fn main() {
 }
 ```
 
-The demo picks the sky of a made-up landscape with the wand, adds the gaps in a tree with the color range, darkens it, and saves frames of its dashes as BMP files:
+`stet run` then prints "the dashes took 366 pixels".
+
+The demo picks the sky of a made-up landscape with the wand, adds the gaps in a tree with the color range, darkens it, and saves frames of its dashes as BMP files. Run it from this folder:
 
     stet build demo/main.stet -o tmp/demo && tmp/demo tmp/pictures
 
@@ -54,18 +65,6 @@ marquee.stet and core/ants.stet describe each one. No call changes a selection, 
 | Change a photo of u8, u16 or F32 samples | `adjust` with a function, or `blend` with an adjusted copy |
 | Trace its border | `outline`, which has `loop_count` and `corners_of` |
 | Draw dashes | `Ants.new`, `show`, `advance`, `hide` |
-
-Two shapes that share an edge add up with no seam, even if a lasso has extra points on that edge. But each is rounded by itself, so **a pixel that the two together cover only in part can be off by one.** That can leave a notch of one pixel in the outline, where the edge ends. It can only be off by more if one is a rectangle whose part on the photo is under a 16th of a pixel high.
-
-**Hide the dashes before you draw on the screen,** and show them again afterward. They remember what they cover, and would put back old pixels. After a zoom, a scroll or a new selection, hide them and make new ones, passing the old ones' `step` to keep their pace. If two sets share a screen, hide the later one first.
-
-Where each loop's pattern starts is scattered, so that a field of pinholes or specks stays about half light at every step, and doesn't flash. That's a scatter, and no promise for every selection. The same outline, view, style and step always give the same picture, and scrolling doesn't shift the dashes.
-
-`outline` fails with `TooFaint` if something is selected but no pixel is at least half selected (128). Selecting by color has its own failures, below. The others are `WrongSize` for a buffer, `DifferentPhotos` for two selections, `BadRadius` for a radius that's out of range, and `BadPoint` for a NaN, an infinity or a coordinate beyond 10^12. A call that fails changes nothing. It's a panic to ask for a `row` or a loop that isn't there, or to make a `Style` whose colors are empty or differ in size. A photo's sides go up to 16,777,215 pixels.
-
-**`grown` and `shrunk` take a radius from 0 to 1,000, and `feathered` from 0 to 5,000.** You can pass on any Int that the user typed. One that's out of range fails at once with `BadRadius`, whatever the photo's size and whatever is selected. That holds the `radius` that was given and the `largest` that the call takes, and you can show its text to the user: "the radius must be from 0 to 1,000 pixels, but it's 70,000".
-
-Beyond each side of the frame, `feathered` sees the selection mirrored, as often as the radius needs. So a row a, b, c goes on c, b, a, a, b, c, and a pixel at the frame counts no more than any other.
 
 ## Selecting by color
 `color_range` selects every pixel that's like a clicked one. `wand` takes the same arguments, and selects only what it can spread to from the clicks.
@@ -98,13 +97,6 @@ fn main() {
 
 The samples can be u8, u16 or F32. Code that's generic in them needs the trait `Measurable`, which a `Sample` of your own can also meet.
 
-| Both calls fail with | For |
-|-|-|
-| `BadClick`, `TooManyClicks` | A click off the photo, or more than 64 with their repeats |
-| `BadTolerance`, `BadSoftness` | One that's negative, NaN or infinite |
-| `BadChannels` | Comparing fewer than one channel, or more than the photo has |
-| `WrongSize`, `DifferentPhotos` | A photo, or a selection to stay within, of the wrong size |
-
 ### Ignoring grain
 A grainy sky's selection is full of pinholes. To close them, pass `ignore_grain: true` to either call. It's off unless you ask for it.
 
@@ -132,62 +124,40 @@ The wand's paths then count each pixel, their ends included, at the stronger of 
 - **A twig one pixel wide is taken for grain.** It's selected with the sky, and the wand can cross it. The sharp corner of a leaf is selected too.
 - **A sliver of sky one pixel wide is left out,** but the wand passes through it to the sky beyond, as it does with the setting off.
 
-## Speed
-These times are for a photo of 12,000 by 8,000 pixels, on a shared machine with four cores and AVX-512. With only AVX2 they're about a fifth longer. The dashes are on a 4K screen that shows the whole photo.
+## The fine print
+### Adding shapes
+Two shapes that share an edge add up with no seam, even if a lasso has extra points on that edge. But each is rounded by itself, so **a pixel that the two together cover only in part can be off by one.** That can leave a notch of one pixel in the outline, where the edge ends. It can only be off by more if one is a rectangle whose part on the photo is under a 16th of a pixel high.
 
-bench/editor.stet does an editor's work three times over: twelve shapes, growing, shrinking, feathering and brightening, with dashes after every edit and while scrolling. That takes 2.2 s from a sky with 60,000 loops of leaves, and 0.5 s from a lasso. Its peak is about 170 MB beyond the photos, the mask and the screen. bench/main.stet times single calls:
+### Growing, shrinking and feathering
+**`grown` and `shrunk` take a radius from 0 to 1,000, and `feathered` from 0 to 5,000.** You can pass on any Int that the user typed. One that's out of range fails at once with `BadRadius`, whatever the photo's size and whatever is selected. That holds the `radius` that was given and the `largest` that the call takes, and you can show its text to the user: "the radius must be from 0 to 1,000 pixels, but it's 70,000".
 
-| | A feathered lasso of 20,000 points | Noise, with a run for each pixel |
-|-|-:|-:|
-| Make it | 3 ms, before feathering | 30 ms |
-| Add an ellipse | 0.7 ms | 19 ms |
-| Grow by 50, or by 500 | 7 ms, 48 ms | 67 ms, 1.5 ms |
-| Feather by 50, or by 500 | 10 ms, 38 ms | 140 ms, 160 ms |
-| Adjust RGB bytes | 7 ms | 56 ms |
-| Trace the outline | 0.5 ms | 450 ms |
-| Make new dashes | 0.3 ms | 200 ms |
-| Advance them | 0.01 ms | 0.9 ms |
+Growing and shrinking use a disc, and keep a soft edge soft. But **many small grows don't make a disc.** One pixel that's grown by 3 becomes a disc of 29 pixels, and one that's grown by 1 three times becomes a diamond of 25. So while the user holds down a key, grow the original selection by the total each time.
 
-A run takes four bytes, and selections share the rows that adding or subtracting leaves alone, so keeping old ones for undo is cheap.
+Beyond each side of the frame, `feathered` sees the selection mirrored, as often as the radius needs. So a row a, b, c goes on c, b, a, a, b, c, and a pixel at the frame counts no more than any other.
 
-The largest radii cost this much. The memory is the whole program's peak, with the selection and any mask that it came from.
+### Drawing the dashes
+**Hide the dashes before you draw on the screen,** and show them again afterward. They remember what they cover, and would put back old pixels. After a zoom, a scroll or a new selection, hide them and make new ones, passing the old ones' `step` to keep their pace. If two sets share a screen, hide the later one first.
 
-| | Grow or shrink by 1,000 | Feather by 5,000 |
-|-|-:|-:|
-| A smooth gradient on that photo | 0.6 s, 100 MB | 0.3 s, 200 MB |
-| Noise on that photo | under 0.01 s, 470 MB | 0.4 s, 590 MB |
-| Noise, 1,000,000 wide and 2 high | under 0.01 s, 15 MB | 1.5 s, 20 MB |
-| Noise, 2 wide and 1,000,000 high | 0.05 s, 70 MB | 3.3 s, 80 MB |
-| An ellipse 40,000 across, on a photo 100,000 square | 0.2 s, 60 MB | 1.7 s, 670 MB |
+Where each loop's pattern starts is scattered, so that a field of pinholes or specks stays about half light at every step, and doesn't flash. That's a scatter, and no promise for every selection. The same outline, view, style and step always give the same picture, and scrolling doesn't shift the dashes.
 
-The cost still goes up with the photo. With that ellipse and its photo scaled up to the largest size, 16,777,215 square, growing or shrinking takes 29 s and 1.4 GB, and feathering by just 1,000 takes 40 s and 19 GB.
+### Failures and limits
+A call that fails changes nothing.
 
-bench/colors.stet times selecting by color, at 12,000 by 8,000. The memory is the program's peak beyond the photo itself, and includes the selection.
+| This call | Fails with | If |
+|-|-|-|
+| `rectangle`, `ellipse`, `lasso` | `BadPoint` | A coordinate is NaN, infinite or beyond 10^12. |
+| `color_range`, `wand` | `TooManyClicks` | There are more than 64 clicks, counting repeats. |
+| | `BadClick` | A click is off the photo. |
+| | `BadTolerance`, `BadSoftness` | That setting is negative, NaN or infinite. |
+| | `BadChannels` | It would compare fewer than one channel, or more than the photo has. |
+| Any that takes a mask, a photo or a screen | `WrongSize` | That buffer has the wrong number of items. |
+| `plus`, `minus`, `intersection`, or one with `within` | `DifferentPhotos` | The widths or the heights differ. |
+| `grown`, `shrunk`, `feathered` | `BadRadius` | The radius is out of range. |
+| `outline` | `TooFaint` | Something is selected, but no pixel is at least half selected (128). |
 
-| | Clicks | Color range | Wand |
-|-|-:|-:|-:|
-| A graded, grainy sky with trees, in RGB of u8 or u16 | 5 | 0.05 s, 180 MB | 0.5 s, 210 MB |
-| That sky in u8, with no tolerance and twice the softness | 5 | 0.05 s, 270 MB | 0.6 s, 240 MB |
-| That sky in F32 | 5 | 0.16 s, 180 MB | 0.6 s, 210 MB |
-| A gray maze, one pixel wide | 1 | 0.03 s, 110 MB | 0.3 s, 190 MB |
-| RGB noise | 64 | 0.2 s, 490 MB | 2.0 s, 510 MB |
-| The most memory found: gray noise, with every third row clear | 1 | 0.05 s, 360 MB | 2.0 s, 730 MB |
-| The slowest found: RGB noise in F32, whose matches all end in a half | 64 | 3.1 s, 490 MB | 4.9 s, 540 MB |
+If a call to select by color has several mistakes, it reports the first in that table.
 
-Matching uses every core, and its time goes up with the clicks times the compared channels. The wand then spreads on one core, from each selected pixel just once.
-
-These are with `ignore_grain`. The machine was slower that day, and its times varied by half, so the same day's with the setting off are in brackets.
-
-| | Color range | Wand |
-|-|-:|-:|
-| That sky in u8 or u16, with five clicks | 0.15 s (0.11 s), 190 MB | 0.7 s (0.7 s), 280 MB |
-| That sky in F32 | 0.3 s (0.3 s), 190 MB | 0.9 s (0.9 s), 280 MB |
-| The maze | 0.06 s (0.04 s), 190 MB | 1.2 s (1.2 s), 290 MB |
-| RGB noise | 0.4 s (0.4 s), 390 MB | 2.8 s (3.0 s), 560 MB |
-| The most memory found: that gray noise | 0.09 s (0.07 s), 290 MB | 3.3 s (4.8 s), 840 MB |
-| The slowest found: that noise in F32 | 4.4 s (5.1 s), 420 MB | 8.2 s (9.1 s), 610 MB |
-
-The medians use every core, and a second byte for each pixel while they're taken. The wand keeps that byte while it spreads.
+It's a panic to ask for a `row` or a loop that isn't there, or to make a `Style` whose colors are empty or differ in size. A photo's sides go up to 16,777,215 pixels.
 
 ## What's proved
 Unless a rule says otherwise, it's proved of the code that really runs, for every call that returns. That covers photos of u8, u16 and F32, screens of those and of u32, and `ignore_grain` on or off.
@@ -225,4 +195,52 @@ slow/importing.sh runs the examples above from a new project, proves claims ther
 ## What's checked as it runs
 That each row is as wide as its photo is checked whenever a selection is made. Tracing checks that it doesn't take a path across a band twice, and that check is why it's proved to end.
 
-`stet add` reports 147 unproved guards, which are the indexes, sums and conditions that are checked as they run. Most are in joining an outline's loops, finding its screen pixels and drawing shapes. There are no calls of `panic`. It also reports 3 loops that may not end, since their proofs rest on claims, which it leaves out of that count.
+`stet add` reports 156 unproved guards, which are the indexes, sums and conditions that are checked as they run. Most are in joining an outline's loops, finding its screen pixels and drawing shapes. There are no calls of `panic`. It also reports 3 loops that may not end, since their proofs rest on claims, which it leaves out of that count.
+
+## Speed
+These times are for a photo of 12,000 by 8,000 pixels, on a shared machine with four cores and AVX-512. With only AVX2 they're about a fifth longer. The dashes are on a 4K screen that shows the whole photo.
+
+bench/editor.stet does an editor's work three times over: twelve shapes, growing, shrinking, feathering and brightening, with dashes after every edit and while scrolling. That takes 2.2 s from a sky with 60,000 loops of leaves, and 0.5 s from a lasso. Its peak is about 170 MB beyond the photos, the mask and the screen. bench/main.stet times single calls:
+
+| | A feathered lasso of 20,000 points | Noise, with a run for each pixel |
+|-|-:|-:|
+| Make it | 3 ms, before feathering | 30 ms |
+| Add an ellipse | 0.7 ms | 19 ms |
+| Grow by 50, or by 500 | 7 ms, 48 ms | 67 ms, 1.5 ms |
+| Feather by 50, or by 500 | 10 ms, 38 ms | 140 ms, 160 ms |
+| Adjust RGB bytes | 7 ms | 56 ms |
+| Trace the outline | 0.5 ms | 450 ms |
+| Make new dashes | 0.3 ms | 200 ms |
+| Advance them | 0.01 ms | 0.9 ms |
+
+A selection keeps each row as runs of pixels that have one coverage. A run takes four bytes, and selections share the rows that adding or subtracting leaves alone, so keeping old ones for undo is cheap.
+
+The largest radii cost this much. The memory is the whole program's peak, with the selection and any mask that it came from.
+
+| | Grow or shrink by 1,000 | Feather by 5,000 |
+|-|-:|-:|
+| A smooth gradient on that photo | 0.6 s, 100 MB | 0.3 s, 200 MB |
+| Noise on that photo | under 0.01 s, 470 MB | 0.4 s, 590 MB |
+| Noise, 1,000,000 wide and 2 high | under 0.01 s, 15 MB | 1.5 s, 20 MB |
+| Noise, 2 wide and 1,000,000 high | 0.05 s, 70 MB | 3.3 s, 80 MB |
+| An ellipse 40,000 across, on a photo 100,000 square | 0.2 s, 60 MB | 1.7 s, 670 MB |
+
+The cost still goes up with the photo. With that ellipse and its photo scaled up to the largest size, 16,777,215 square, growing or shrinking takes 29 s and 1.4 GB, and feathering by just 1,000 takes 40 s and 19 GB.
+
+bench/colors.stet times selecting by color, at 12,000 by 8,000. Each time is the median of three runs. The memory is the program's peak beyond the photo itself, and includes the selection.
+
+| | Clicks | Color range | Color range, ignoring grain | Wand | Wand, ignoring grain |
+|-|-:|-:|-:|-:|-:|
+| A graded, grainy sky with trees, in RGB of u8 | 5 | 0.12 s, 180 MB | 0.15 s, 190 MB | 1.0 s, 210 MB | 0.9 s, 280 MB |
+| That sky, with no tolerance and twice the softness | 5 | 0.13 s, 270 MB | 0.16 s, 210 MB | 1.1 s, 240 MB | 1.0 s, 320 MB |
+| That sky in u16 | 5 | 0.14 s, 180 MB | 0.16 s, 190 MB | 0.8 s, 210 MB | 0.8 s, 280 MB |
+| That sky in F32 | 5 | 0.3 s, 180 MB | 0.3 s, 190 MB | 1.2 s, 210 MB | 0.9 s, 280 MB |
+| A gray maze, one pixel wide | 1 | 0.05 s, 110 MB | 0.08 s, 190 MB | 1.3 s, 190 MB | 1.8 s, 290 MB |
+| RGB noise | 64 | 0.4 s, 490 MB | 0.4 s, 390 MB | 3.4 s, 520 MB | 3.2 s, 560 MB |
+| The most memory found: gray noise, with every third row clear | 1 | 0.08 s, 360 MB | 0.10 s, 290 MB | 6.5 s, 740 MB | 4.8 s, 830 MB |
+| The slowest found: RGB noise in F32, whose matches all end in a half | 64 | 4.9 s, 490 MB | 5.0 s, 420 MB | 9.7 s, 540 MB | 9.4 s, 600 MB |
+
+Matching uses every core, and its time goes up with the clicks times the compared channels. The medians use every core too, and a second byte for each pixel while they're taken. The wand keeps that byte while it spreads, which it does on one core, from each selected pixel just once.
+
+## Changing this package
+The public calls are in marquee.stet, and [core/README.md](core/README.md) is a map of the code behind them. NOTES.md has the rules that a change has to keep. Check a change with `stet prove --thorough`, and then `stet test --thorough --scripts`.

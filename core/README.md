@@ -18,8 +18,7 @@ picking.stet is a part of marquee.stet, and takes these steps in order.
 1. clicks.stet checks the arguments.
 2. colors.stet gives each pixel its **own match**, by the formula in fades.stet.
 3. If grain is ignored, grain.stet takes the **medians** of those.
-4. runs/spreading.stet cuts them down to any selection to stay within.
-5. For the wand, flooding.stet finds each pixel's best **path** from the clicks.
+4. For the wand, flooding.stet finds each pixel's best **path** from the clicks.
 
 ## From a selection to its dashes
 The **boundary** is the line between the pixels that are at least half selected and the rest. boundaries.stet defines it for the claims, and none of that file runs.
